@@ -1,0 +1,26 @@
+# Notes
+
+## Open questions about the spec
+- **Which tier is an average of exactly 5 kW in?** Taken as the higher one, 5 to 10 kW. That's the
+  safer reading: the charger stops a watt-hour short of it.
+- **May one night use up the whole month's headroom?** On the readings alone, the 1st of a month has
+  room for 15 kWh in one hour of a 5 kW tier, and then the house itself breaks the tier on the 2nd.
+  So the owner says how high the house usually peaks, and that much is kept for the days to come.
+  With 0, nothing is kept. Within that room, a peak is raised only as far as the drivers' needs
+  require, but a large need can still leave later nights with little more than the usual peak.
+- **How long does the owner's agreement last?** Taken as one named month, since the fee is monthly.
+- **What if the meter goes silent?** The spec says "on the readings so far", so charging goes on.
+  Peaks that are never reported aren't counted, and can break the tier.
+
+## Rules that must always hold
+1. Two peaks from the same day never both count toward my tier.
+2. My charger is never offered energy that would break my target tier on the readings so far,
+   unless I've agreed to a higher tier for that month.
+3. Once a tier is unavoidable, I get all of its headroom, as if I had chosen it.
+4. A peak that I've already set is mine to use again: the room in an hour is never less than what
+   would leave my three peaks as they are.
+5. Only I can choose my target or agree to a higher tier. A driver, the meter and the charger can't.
+6. A reading that's late or sent twice never makes an hour look emptier than it is.
+7. Nobody outside my household can see or change its data.
+
+## Other rules
