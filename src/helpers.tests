@@ -1,0 +1,34 @@
+// What the scenes share. A scene begins on Monday 2027-03-01, just after 10:00 in Norway.
+import server/scenarios { TestClient, anonymous, as_user }
+
+pub fn sign_up(name: Str) -> TestClient { enter("/join", name) }
+
+pub fn log_in(name: Str) -> TestClient { enter("/login", name) }
+
+fn enter(path: Str, name: Str) -> TestClient {
+  as_user(name).with_login(anonymous().post(path, "name={name}&password={name}+password", :form))
+}
+
+pub const usual_tiers = `
+  [{"from_kw":0,"monthly_nok":125},{"from_kw":2,"monthly_nok":190},
+  {"from_kw":5,"monthly_nok":300},{"from_kw":10,"monthly_nok":410}]
+  `
+
+// With the usual tiers, tier 2 ends at 5 kW.
+pub fn settings_json(
+  target_tier: Int = 2,
+  usual_peak_kw: Int = 3,
+  tiers: Str = usual_tiers,
+) -> Text {
+  """
+    \{"tiers":{tiers},"target_tier":{target_tier},
+    "charger_kw":11,"house_kw":1,"usual_peak_kw":{usual_peak_kw}}
+    """
+}
+
+// Returns the owner of a new household.
+pub fn set_up(name: Str, usual_peak_kw: Int = 3) -> TestClient {
+  owner = sign_up(name)
+  expect owner.put("/household", settings_json(usual_peak_kw: usual_peak_kw)).status() == 200
+  owner
+}

@@ -1,0 +1,43 @@
+// The owner's settings.
+import error
+import json { Json }
+import server/http { Request, Response, SignedIn }
+import server/private_rows { Private }
+import server/verbs { Verbs }
+import ./access
+import ./state { Household, database }
+import ./tariff { TierNumber, Tiers }
+import ./units { Kw }
+
+pub fn add_routes(edit router: http.Router<Text>) {
+  router.read("GET /household", show)
+  router.write("PUT /household", set_up)
+}
+
+data Settings is Json {
+  tiers: Tiers,
+  target_tier: TierNumber,
+  charger_kw: Kw,
+  house_kw: Kw,
+  usual_peak_kw: Kw,
+}
+
+fn show(caller: SignedIn<Text>, request: Request) -> Settings {
+  database.read(request, state => {
+    Household { tiers, target_tier, charger_kw, house_kw, usual_peak_kw } =
+      access.viewer_for(caller).household(state)
+    Settings { tiers, target_tier, charger_kw, house_kw, usual_peak_kw }
+  })
+}
+
+fn set_up(caller: SignedIn<Text>, request: Request, settings: Settings) -> Response {
+  Settings { tiers, target_tier, charger_kw, house_kw, usual_peak_kw } = settings
+  error.check(target_tier <= tiers.size, "there's no such tier", code: "no_such_tier")
+  household = Household { tiers, target_tier, charger_kw, house_kw, usual_peak_kw }
+
+  database.write(request, caller, (state, tx) => {
+    viewer = access.writer_for(tx)
+    state.households.put(viewer.home(), Private(viewer.home(), household))
+    http.json_of(200, settings)
+  })
+}

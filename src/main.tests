@@ -1,0 +1,62 @@
+// These tests run the real server on a simulated network, disk and clock.
+import server/access_test { Customer }
+import server/request_search
+import server/scenarios { day, kill, start, wait }
+import ./helpers { log_in, set_up, settings_json, sign_up }
+
+with scenarios
+
+fn with_server(scenario: fn()) { scenarios.run(main, scenario) }
+
+test "the owner's settings outlast a crash" {
+  with_server(() => {
+    ann = sign_up("ann")
+    expect ann.get("/household").text_at("error") == "not_set_up"
+    expect ann.put("/household", settings_json(target_tier: 3)).status() == 200
+
+    kill()
+    start([])
+    expect ann.get("/household").int_at("target_tier") == 3
+    expect ann.get("/household").json_at("tiers.2") == `{"from_kw":5.000,"monthly_nok":300.00}`
+  })
+}
+
+test "tiers that make no sense are refused, and so is a target that isn't one of them" {
+  with_server(() => {
+    ann = sign_up("ann")
+    expect ann.put("/household", settings_json(target_tier: 5)).text_at("error") == "no_such_tier"
+    for tiers in [
+      `[]`,
+      `[{"from_kw":2,"monthly_nok":100}]`,
+      `[{"from_kw":0,"monthly_nok":100},{"from_kw":0,"monthly_nok":200}]`,
+      `[{"from_kw":0,"monthly_nok":200},{"from_kw":2,"monthly_nok":100}]`,
+    ] {
+      expect ann.put("/household", settings_json(1, tiers: tiers)).text_at("field") == "tiers"
+    }
+  })
+}
+
+test "an old session needs the password to delete the account" {
+  with_server(() => {
+    ann = sign_up("ann")
+    wait(day)
+    expect ann.delete("/me").status() == 403
+    expect ann.call("DELETE", "/me", `{"password":"ann password"}`).status() == 204
+  })
+}
+
+// The next two tests find each route by themselves. If they can't make a request work, send that
+// route one here.
+fn set_up_customer(name: Str) -> Customer {
+  (owner, spare) = (set_up(name), log_in(name))
+  Customer { people: [owner], leavers: [(spare, spare.new_request("POST", "/logout", ""))] }
+}
+
+test "each route keeps households apart" {
+  set_time_limit(5m)
+  access_test.run(with_server, set_up_customer)
+}
+
+test "no sequence of requests breaks a rule" (seed: request_search.Seed) {
+  request_search.run(with_server, seed, set_up_customer)
+}

@@ -1,0 +1,35 @@
+// These tests break each rule in `State.rules` on purpose. The routes never do, so nothing else
+// would notice if a rule were weakened or removed.
+import ./tariff { Tier }
+
+fn household() -> Household {
+  tiers: Tiers = [Tier { from_kw: 0, monthly_nok: 100 }]
+  Household { tiers, target_tier: 1, charger_kw: 11, house_kw: 1, usual_peak_kw: 3 }
+}
+
+// Ann and Bo each have a household, with a row in every table.
+fn two_households() -> State {
+  var state = State {}
+  for home in ["ann", "bo"] { state.households.put(home, Private(home, household())) }
+  state
+}
+
+fn is_allowed(user_id: Str, make_edit: fn(edit State)) -> Bool {
+  before = two_households()
+  var after = copy before, tx = saved_state.fake_tx(user_id, Moment.epoch())
+  make_edit(edit after)
+  saved_state.run_rules(before, after, edit tx)
+  tx.broken_rule is none
+}
+
+test "only the owner changes a household's settings" {
+  expect is_allowed("ann", state => state.households.remove("ann"))
+  expect not is_allowed("bo", state => state.households.remove("ann"))
+  expect not is_allowed("ann", state => state.households.put("ann", Private("bo", household())))
+}
+
+test "a removed member's rows are deleted, and nobody else's are" {
+  var state = two_households(), tx = saved_state.fake_tx("ann", Moment.epoch())
+  state.remove_member(edit tx, "ann")
+  expect state.households.all().keys() == ["bo"]
+}

@@ -1,0 +1,15 @@
+// Callers speak of kWh and kW, with up to three decimal places. The arithmetic is in whole
+// watt-hours and watts, which are those numbers' `units`.
+//
+// An hour's energy in kWh is also its average power in kW, so a peak can be given as either.
+
+pub type Kilo = Decimal(3)
+
+// The most that a household can use in one hour, which is far more than any does.
+pub const max_wh = 1_000_000
+
+pub type Wh = Int where 0 <= it <= max_wh
+pub type Kwh = Kilo where 0 <= it <= 1_000
+pub type Kw = Kilo where 0 <= it <= 100
+
+pub type Nok = Decimal(2)
