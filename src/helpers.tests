@@ -1,5 +1,6 @@
 // What the scenes share. A scene begins on Monday 2027-03-01, just after 10:00 in Norway.
-import server/scenarios { TestClient, anonymous, as_user }
+import time
+import server/scenarios { Reply, TestClient, anonymous, as_user }
 
 pub fn sign_up(name: Str) -> TestClient { enter("/join", name) }
 
@@ -31,4 +32,21 @@ pub fn set_up(name: Str, usual_peak_kw: Int = 3) -> TestClient {
   owner = sign_up(name)
   expect owner.put("/household", settings_json(usual_peak_kw: usual_peak_kw)).status() == 200
   owner
+}
+
+// Reads a time such as "03-01T10:00", in 2027 and in Norway's winter time.
+pub fn at(local: Str) -> Moment {
+  time.parse("2027-{local}:00+01:00") else panic("that's a time")
+}
+
+pub fn reading_json(from: Str, kwh: Str, length: Duration = 1h) -> Text {
+  "\{\"from\":\"{at(from)}\",\"to\":\"{at(from) + length}\",\"kwh\":{kwh}}"
+}
+
+pub fn report_all(meter: TestClient, readings: [Text]) -> Reply {
+  meter.post("/readings", "\{\"readings\":[{readings.join(",")}]}")
+}
+
+pub fn report(meter: TestClient, from: Str, kwh: Str, length: Duration = 1h) {
+  expect report_all(meter, [reading_json(from, kwh, length)]).status() == 200
 }

@@ -14,6 +14,7 @@ import server/saved_state
 import ./access
 import ./accounts
 import ./household_routes
+import ./reading_routes
 import ./state { database }
 
 // A saved row can only be read for someone in its household. That takes this claim and those in
@@ -23,6 +24,7 @@ claim never uses private_rows.read_as except [access.viewer_for, access.writer_f
 fn add_routes(edit router: http.Router<Text>) {
   accounts.add_routes(edit router)
   household_routes.add_routes(edit router)
+  reading_routes.add_routes(edit router)
   router.health("/healthz", () => true)
 }
 

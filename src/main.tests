@@ -2,7 +2,7 @@
 import server/access_test { Customer }
 import server/request_search
 import server/scenarios { day, kill, start, wait }
-import ./helpers { log_in, set_up, settings_json, sign_up }
+import ./helpers { log_in, reading_json, report, report_all, set_up, settings_json, sign_up }
 
 with scenarios
 
@@ -36,6 +36,32 @@ test "tiers that make no sense are refused, and so is a target that isn't one of
   })
 }
 
+test "a repeated or late reading is ignored, even after a crash" {
+  with_server(() => {
+    ann = set_up("ann")
+    report(ann, "03-01T08:00", "2.5", 30m)
+    kill()
+    start([])
+    readings = [
+      reading_json("03-01T08:00", "2.5", 30m),
+      reading_json("03-01T08:00", "1", 10m),
+      reading_json("03-01T08:00", "3"),
+    ]
+    expect report_all(ann, readings).body == `{"recorded":1,"ignored":2}`
+  })
+}
+
+test "if one reading is refused, none of those sent with it is saved" {
+  with_server(() => {
+    ann = set_up("ann")
+    good = reading_json("03-01T08:00", "2")
+    expect report_all(ann, [good, reading_json("03-01T10:00", "2")]).text_at("error")
+      == "in_the_future"
+    expect report_all(ann, [good, reading_json("03-01T07:00", "-1")]).status() == 400
+    expect report_all(ann, [good]).int_at("recorded") == 1
+  })
+}
+
 test "an old session needs the password to delete the account" {
   with_server(() => {
     ann = sign_up("ann")
@@ -49,6 +75,7 @@ test "an old session needs the password to delete the account" {
 // route one here.
 fn set_up_customer(name: Str) -> Customer {
   (owner, spare) = (set_up(name), log_in(name))
+  report(owner, "03-01T08:00", "4")
   Customer { people: [owner], leavers: [(spare, spare.new_request("POST", "/logout", ""))] }
 }
 

@@ -2,6 +2,8 @@
 // would notice if a rule were weakened or removed.
 import ./tariff { Tier }
 
+const date = Date { year: 2027, month: 3, day: 1 }
+
 fn household() -> Household {
   tiers: Tiers = [Tier { from_kw: 0, monthly_nok: 100 }]
   Household { tiers, target_tier: 1, charger_kw: 11, house_kw: 1, usual_peak_kw: 3 }
@@ -10,7 +12,11 @@ fn household() -> Household {
 // Ann and Bo each have a household, with a row in every table.
 fn two_households() -> State {
   var state = State {}
-  for home in ["ann", "bo"] { state.households.put(home, Private(home, household())) }
+  for home in ["ann", "bo"] {
+    state.households.put(home, Private(home, household()))
+    state.days.put((home, date), Private(home, Day {}))
+  }
+
   state
 }
 
@@ -28,8 +34,15 @@ test "only the owner changes a household's settings" {
   expect not is_allowed("ann", state => state.households.put("ann", Private("bo", household())))
 }
 
+test "readings come from their own household" {
+  expect is_allowed("ann", state => state.days.remove(("ann", date)))
+  expect not is_allowed("bo", state => state.days.remove(("ann", date)))
+  expect not is_allowed("ann", state => state.days.put(("ann", date), Private("bo", Day {})))
+}
+
 test "a removed member's rows are deleted, and nobody else's are" {
   var state = two_households(), tx = saved_state.fake_tx("ann", Moment.epoch())
   state.remove_member(edit tx, "ann")
   expect state.households.all().keys() == ["bo"]
+  expect state.days.all().keys() == [("bo", date)]
 }

@@ -1,0 +1,27 @@
+// Days and months are Norway's, so a day has 23, 24 or 25 hours.
+import time { Date }
+import tzdata
+
+const norway = tzdata.load("Europe/Oslo") else panic("the zone is built in")
+
+pub const seconds_per_hour = 3_600
+pub const max_hours_per_day = 25
+
+// An hour's position in its day, from 0. On the day of a clock change, that isn't what clocks show.
+pub type HourOfDay = Int where 0 <= it < max_hours_per_day
+
+// A time within an hour, counted from its start.
+pub type Seconds = Int where 0 <= it <= seconds_per_hour
+
+pub fn date_of(moment: Moment) -> Date { norway.to_local(moment).date }
+
+pub fn start_of(date: Date) -> Moment { norway.start_of_day(date) }
+
+// Norway's offset from UTC is a whole number of hours, so its hours begin when UTC's do.
+pub fn start_of_hour(moment: Moment) -> Moment {
+  Moment.from_seconds(moment.seconds().floor_div(seconds_per_hour) * seconds_per_hour)
+}
+
+pub fn hour_of_day(moment: Moment) -> HourOfDay {
+  (moment - start_of(date_of(moment))).seconds() / seconds_per_hour
+}

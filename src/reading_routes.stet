@@ -1,0 +1,51 @@
+// The meter's readings.
+import error
+import json { Json }
+import server/http { Request, Response, SignedIn }
+import server/private_rows { Private }
+import server/verbs { Verbs }
+import ./access
+import ./readings { BadReading, Reading }
+import ./state { database }
+import ./units { Kwh }
+
+pub fn add_routes(edit router: http.Router<Text>) {
+  // One request can hold a whole month of hours.
+  router.with(http.Options { max_body: 256 << 10 }, group => group.write("POST /readings", report))
+}
+
+data SentReading is Json { from: Moment, to: Moment, kwh: Kwh }
+
+fn SentReading.checked(self, now: Moment) -> Reading {
+  Reading(@from, @to, @kwh.units, now) catch reason { fail refusal(reason) }
+}
+
+fn refusal(reason: BadReading) -> error.Error {
+  match reason {
+    :not_from_an_hour => error.bad_request("`from` must be on the hour", code: "not_from_an_hour")
+    :not_within_the_hour =>
+      error.bad_request("`to` must be within an hour after `from`", code: "not_within_the_hour")
+    :in_the_future => error.bad_request("`to` is in the future", code: "in_the_future")
+    :too_old => error.bad_request("the reading is over 366 days old", code: "too_old")
+  }
+}
+
+type SentReadings = List<SentReading> where it.size <= 1_000
+data Report is Json { readings: SentReadings }
+data Receipt is Json { recorded: Int, ignored: Int }
+
+fn report(caller: SignedIn<Text>, request: Request, sent: Report) -> Response {
+  database.write(request, caller, (state, tx) => {
+    viewer = access.writer_for(tx)
+    var recorded = 0
+    for each_sent in sent.readings {
+      Reading { date, hour, usage } = each_sent.checked(tx.now)
+      var day = viewer.day(state, date)
+      if not day.record(hour, usage) { continue }
+      state.days.put((viewer.home(), date), Private(viewer.home(), day))
+      recorded += 1
+    }
+
+    http.json_of(200, Receipt { recorded, ignored: sent.readings.size - recorded })
+  })
+}

@@ -1,0 +1,45 @@
+// What the meter has reported.
+import time { Date }
+import ./calendar { HourOfDay, Seconds, max_hours_per_day }
+import ./units { Wh }
+
+// The whole household, with its charger, used `wh` in the first `seconds` of an hour.
+pub data Usage { wh: Wh = 0, seconds: Seconds = 0 }
+
+pub data Day { hours: [Usage; max_hours_per_day] = [Usage {}; max_hours_per_day] }
+
+// Keeps whichever says more, of this reading and the hour's last. An hour's usage only grows, so a
+// lower reading came late, or from a device that restarted its count. Returns whether it was kept.
+pub fn Day.record(edit self, hour: HourOfDay, usage: Usage) -> Bool {
+  claim @hours[hour].wh == max(old @hours[hour].wh, usage.wh)
+  claim @hours[hour] == if result { usage } else { old @hours[hour] }
+  claim every other in 0..max_hours_per_day {
+    other == hour or @hours[other] == (old @hours)[other]
+  }
+
+  known = @hours[hour]
+  is_news = usage.wh > known.wh or (usage.wh == known.wh and usage.seconds > known.seconds)
+  if is_news { @hours[hour] = usage }
+  is_news
+}
+
+pub data Reading { date: Date, hour: HourOfDay, usage: Usage }
+
+pub type BadReading = not_from_an_hour | not_within_the_hour | in_the_future | too_old
+
+// A meter's clock may be this far ahead of the server's.
+const clock_tolerance = 1m
+
+// This is also the quota on how much history a household can load.
+const max_age = 24h * 366
+
+// Files the energy that was used between two times under its Norwegian day and hour.
+pub fn Reading.new(from: Moment, to: Moment, wh: Wh, now: Moment) -> Reading {
+  if from < now - max_age { fail BadReading.too_old }
+  if to > now + clock_tolerance { fail BadReading.in_the_future }
+  if not (from <= to <= from + 1h) { fail BadReading.not_within_the_hour }
+  if from != calendar.start_of_hour(from) { fail BadReading.not_from_an_hour }
+
+  usage = Usage { wh, seconds: (to - from).seconds() }
+  Reading { date: calendar.date_of(from), hour: calendar.hour_of_day(from), usage }
+}
