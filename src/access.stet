@@ -1,10 +1,12 @@
 // Who may do what. Handlers look inside rows only through these functions, and don't test the
 // caller themselves.
 import error
-import time { Date }
+import time { Date, YearMonth }
 import server/http
 import server/private_rows { Private, Reader }
 import server/saved_state { Tx }
+import ./calendar
+import ./peaks { Peaks }
 import ./readings { Day }
 import ./state { Household, State }
 
@@ -35,6 +37,10 @@ pub fn Viewer.household(self, state: State) -> Household {
 // A day that has no readings has used nothing, so far as anyone knows.
 pub fn Viewer.day(self, state: State, date: Date) -> Day {
   if state.days.get((@home(), date)) is some(stored) { @open(stored) } else { Day {} }
+}
+
+pub fn Viewer.peaks(self, state: State, month: YearMonth) -> Peaks {
+  calendar.dates_in(month).map(date => @day(state, date).peak())
 }
 
 fn Viewer.open<T: Copy>(self, stored: Private<T>) -> T {

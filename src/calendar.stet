@@ -1,5 +1,5 @@
 // Days and months are Norway's, so a day has 23, 24 or 25 hours.
-import time { Date }
+import time { Date, YearMonth }
 import tzdata
 
 const norway = tzdata.load("Europe/Oslo") else panic("the zone is built in")
@@ -16,6 +16,8 @@ pub type Seconds = Int where 0 <= it <= seconds_per_hour
 pub fn date_of(moment: Moment) -> Date { norway.to_local(moment).date }
 
 pub fn start_of(date: Date) -> Moment { norway.start_of_day(date) }
+
+pub fn dates_in(month: YearMonth) -> List<Date> { month.first_day().through(month.last_day()) }
 
 // Norway's offset from UTC is a whole number of hours, so its hours begin when UTC's do.
 pub fn start_of_hour(moment: Moment) -> Moment {

@@ -14,6 +14,7 @@ import server/saved_state
 import ./access
 import ./accounts
 import ./household_routes
+import ./month_routes
 import ./reading_routes
 import ./state { database }
 
@@ -25,6 +26,7 @@ fn add_routes(edit router: http.Router<Text>) {
   accounts.add_routes(edit router)
   household_routes.add_routes(edit router)
   reading_routes.add_routes(edit router)
+  month_routes.add_routes(edit router)
   router.health("/healthz", () => true)
 }
 

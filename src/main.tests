@@ -1,8 +1,10 @@
 // These tests run the real server on a simulated network, disk and clock.
+import tasks
+import time
 import server/access_test { Customer }
 import server/request_search
 import server/scenarios { day, kill, start, wait }
-import ./helpers { log_in, reading_json, report, report_all, set_up, settings_json, sign_up }
+import ./helpers { at, log_in, reading_json, report, report_all, set_up, settings_json, sign_up }
 
 with scenarios
 
@@ -62,6 +64,52 @@ test "if one reading is refused, none of those sent with it is saved" {
   })
 }
 
+test "only a day's highest hour counts, and days and months are Norway's" {
+  with_server(() => {
+    ann = set_up("ann")
+    report(ann, "02-10T17:00", "9")
+    report(ann, "02-10T23:00", "8")
+    report(ann, "02-11T00:00", "3")  // In UTC, this is still the 10th.
+    report(ann, "02-20T07:00", "2.999")
+    report(ann, "02-21T07:00", "1")
+    report(ann, "03-01T00:00", "7")
+
+    february = ann.get("/months/2027-02")
+    expect february.json_at("average_kw") == "4.999" and february.int_at("tier_so_far") == 2
+    expect february.json_at("monthly_nok") == "190.00"
+    expect time.parse(february.text_at("days.0.peak_hour")) == at("02-10T17:00")
+    expect List.filled_by(4, i => february.json_at("days.{i}.counts"))
+      == ["true", "true", "true", "false"]
+    expect ann.get("/months/2027-03").json_at("average_kw") == "2.333"
+    expect ann.get("/months/{each("0000-01", "9999-12")}").int_at("tier_so_far") == 1
+  })
+}
+
+test "the owner can correct a wild reading" {
+  with_server(() => {
+    ann = set_up("ann")
+    report(ann, "03-01T08:00", "400")
+    expect ann.get("/months/2027-03").int_at("tier_so_far") == 4
+    expect ann.post("/corrections", reading_json("03-01T08:00", "4")).status() == 204
+    expect ann.get("/months/2027-03").int_at("tier_so_far") == 1
+  })
+}
+
+test "whatever fails, no acknowledged reading is lost to another that's sent at the same time" {
+  with_server(() => {
+    ann = set_up("ann")
+    kwhs = [3, 9, 6]
+    replies = simulate(() => tasks.map_index(3, i => {
+      report_all(ann, [reading_json("03-01T0{i % 2}:00", "{kwhs[i]}")])
+    }))
+
+    average = ann.get("/months/2027-03").json_at("average_kw").to_float() else panic("a number")
+    for i, reply in replies {
+      if reply.end is :status(200) { expect average >= F64(kwhs[i] / 3) }
+    }
+  })
+}
+
 test "an old session needs the password to delete the account" {
   with_server(() => {
     ann = sign_up("ann")
@@ -76,6 +124,8 @@ test "an old session needs the password to delete the account" {
 fn set_up_customer(name: Str) -> Customer {
   (owner, spare) = (set_up(name), log_in(name))
   report(owner, "03-01T08:00", "4")
+  _ = owner.post("/corrections", reading_json("03-01T07:00", "3"))
+  _ = owner.get("/months/2027-03")
   Customer { people: [owner], leavers: [(spare, spare.new_request("POST", "/logout", ""))] }
 }
 

@@ -12,6 +12,7 @@ import ./units { Kwh }
 pub fn add_routes(edit router: http.Router<Text>) {
   // One request can hold a whole month of hours.
   router.with(http.Options { max_body: 256 << 10 }, group => group.write("POST /readings", report))
+  router.write("POST /corrections", correct)
 }
 
 data SentReading is Json { from: Moment, to: Moment, kwh: Kwh }
@@ -47,5 +48,18 @@ fn report(caller: SignedIn<Text>, request: Request, sent: Report) -> Response {
     }
 
     http.json_of(200, Receipt { recorded, ignored: sent.readings.size - recorded })
+  })
+}
+
+// Replaces an hour's reading, even with a lower one. Without this, one wild reading would make a
+// dear tier look unavoidable, and the charger would then make it so.
+fn correct(caller: SignedIn<Text>, request: Request, sent: SentReading) -> Response {
+  database.write(request, caller, (state, tx) => {
+    viewer = access.writer_for(tx)
+    Reading { date, hour, usage } = sent.checked(tx.now)
+    var day = viewer.day(state, date)
+    day.hours[hour] = usage
+    state.days.put((viewer.home(), date), Private(viewer.home(), day))
+    http.empty(204)
   })
 }

@@ -23,6 +23,20 @@ pub fn Day.record(edit self, hour: HourOfDay, usage: Usage) -> Bool {
   is_news
 }
 
+pub fn Day.peak_hour(self) -> HourOfDay {
+  claim every usage in @hours { usage.wh <= @hours[result].wh }
+
+  @hours.find_max_by(usage => usage.wh) else panic("a day has hours")
+}
+
+// However many high hours a day has, only this one can count.
+pub fn Day.peak(self) -> Wh {
+  claim every usage in @hours { usage.wh <= result }
+  claim any usage in @hours { usage.wh == result }
+
+  @hours[@peak_hour()].wh
+}
+
 pub data Reading { date: Date, hour: HourOfDay, usage: Usage }
 
 pub type BadReading = not_from_an_hour | not_within_the_hour | in_the_future | too_old

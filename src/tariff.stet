@@ -21,3 +21,14 @@ pub type Tiers = List<Tier>
         it[j].from_kw < it[i].from_kw and it[j].monthly_nok <= it[i].monthly_nok
       }
     }, "must rise in kW, and never fall in price"
+
+// The total of three peaks at which a tier begins.
+pub fn Tier.first_total(self) -> Int { 3 * @from_kw.units }
+
+// Returns the tier of a month whose three highest peaks add up to `total`.
+pub fn tier_for(tiers: Tiers, total: Size) -> TierNumber {
+  claim result <= tiers.size
+  claim every i in 0..tiers.size { (i < result) == (total >= 3 * tiers[i].from_kw.units) }
+
+  tiers.find_where(tier => tier.first_total() > total) else tiers.size
+}
