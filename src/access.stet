@@ -8,22 +8,47 @@ import server/saved_state { Tx }
 import ./calendar
 import ./peaks { Peaks }
 import ./readings { Day }
-import ./state { Household, State }
+import ./state { Household, Role, State }
 
-// Who is asking. The field is private, so that handlers can't read a row themselves.
+pub type Action = manage | report_readings | see_usage
+
+table may(role: Role, action: Action) -> Bool {
+  :owner  | _                => true
+  :meter  | :report_readings => true
+  :driver | :see_usage       => true
+  _       | _                => false
+}
+
+// Someone who may do what they asked to. The field is private, so that handlers can't read a row
+// themselves.
 pub check Viewer { reader: Reader }
 
-pub fn viewer_for(caller: http.SignedIn<Text>) -> Viewer {
-  claim result.reader.owner == caller.id
+pub fn viewer_for(state: State, caller: http.SignedIn<Text>, action: Action) -> Viewer {
+  claim if succeeds { is_admitted(state, caller.id, action, result) }
 
-  Viewer { reader: private_rows.read_as(caller.id) }
+  admit(state, caller.id, action)
 }
 
 // Who a change is for, which a handler can't set.
-pub fn writer_for(tx: Tx) -> Viewer {
-  claim result.reader.owner == tx.user_id
+pub fn writer_for(state: State, tx: Tx, action: Action) -> Viewer {
+  claim if succeeds { is_admitted(state, tx.user_id, action, result) }
 
-  Viewer { reader: private_rows.read_as(tx.user_id) }
+  admit(state, tx.user_id, action)
+}
+
+spec fn is_admitted(state: State, caller_id: Str, action: Action, viewer: Viewer) -> Bool {
+  state.seat_of(caller_id) is some(seat)
+    and seat.home == viewer.reader.owner
+    and (action is not :manage or seat.role is :owner)
+}
+
+fn admit(state: State, caller_id: Str, action: Action) -> Viewer {
+  seat = state.seat_of(caller_id) else fail error.new(401, code: "key_revoked")
+  if not may(seat.role, action) {
+    fail error.forbidden("this key can't do that", code: "not_allowed")
+  }
+
+  Viewer { reader: private_rows.read_as(seat.home) }
 }
 
 pub fn Viewer.home(self) -> Str { @reader.owner }

@@ -1,4 +1,5 @@
 // What the scenes share. A scene begins on Monday 2027-03-01, just after 10:00 in Norway.
+import json
 import time
 import server/scenarios { Reply, TestClient, anonymous, as_user }
 
@@ -32,6 +33,18 @@ pub fn set_up(name: Str, usual_peak_kw: Int = 3) -> TestClient {
   owner = sign_up(name)
   expect owner.put("/household", settings_json(usual_peak_kw: usual_peak_kw)).status() == 200
   owner
+}
+
+pub fn issue_key(owner: TestClient, label: Str, role: Str) -> Reply {
+  owner.post("/keys", json.object().put("label", label).put("role", role).finish())
+}
+
+pub fn holder_of(key: Reply) -> TestClient {
+  as_user(key.text_at("label")).with_header("authorization", "Bearer {key.text_at("key")}")
+}
+
+pub fn with_key(owner: TestClient, role: Str) -> TestClient {
+  holder_of(issue_key(owner, role, role))
 }
 
 // Reads a time such as "03-01T10:00", in 2027 and in Norway's winter time.

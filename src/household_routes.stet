@@ -25,7 +25,7 @@ data Settings is Json {
 fn show(caller: SignedIn<Text>, request: Request) -> Settings {
   database.read(request, state => {
     Household { tiers, target_tier, charger_kw, house_kw, usual_peak_kw } =
-      access.viewer_for(caller).household(state)
+      access.viewer_for(state, caller, :see_usage).household(state)
     Settings { tiers, target_tier, charger_kw, house_kw, usual_peak_kw }
   })
 }
@@ -36,7 +36,7 @@ fn set_up(caller: SignedIn<Text>, request: Request, settings: Settings) -> Respo
   household = Household { tiers, target_tier, charger_kw, house_kw, usual_peak_kw }
 
   database.write(request, caller, (state, tx) => {
-    viewer = access.writer_for(tx)
+    viewer = access.writer_for(state, tx, :manage)
     state.households.put(viewer.home(), Private(viewer.home(), household))
     http.json_of(200, settings)
   })

@@ -14,6 +14,7 @@ import server/saved_state
 import ./access
 import ./accounts
 import ./household_routes
+import ./key_routes
 import ./month_routes
 import ./reading_routes
 import ./state { database }
@@ -24,9 +25,15 @@ claim never uses private_rows.read_as except [access.viewer_for, access.writer_f
 
 fn add_routes(edit router: http.Router<Text>) {
   accounts.add_routes(edit router)
-  household_routes.add_routes(edit router)
-  reading_routes.add_routes(edit router)
-  month_routes.add_routes(edit router)
+  key_routes.add_routes(edit router)
+
+  // These take a household's keys, as well as its owner's sessions.
+  router.with(http.Options { caller_kinds: ["_", "team_key"] }, group => {
+    household_routes.add_routes(edit group)
+    reading_routes.add_routes(edit group)
+    month_routes.add_routes(edit group)
+  })
+
   router.health("/healthz", () => true)
 }
 

@@ -3,8 +3,11 @@ import tasks
 import time
 import server/access_test { Customer }
 import server/request_search
-import server/scenarios { day, kill, start, wait }
-import ./helpers { at, log_in, reading_json, report, report_all, set_up, settings_json, sign_up }
+import server/scenarios { day, kill, start, stored_rows, wait }
+import ./helpers {
+  at, holder_of, issue_key, log_in, reading_json, report, report_all, set_up, settings_json,
+  sign_up, with_key,
+}
 
 with scenarios
 
@@ -110,6 +113,44 @@ test "whatever fails, no acknowledged reading is lost to another that's sent at 
   })
 }
 
+test "a meter's key reports for its household, until it's revoked" {
+  with_server(() => {
+    ann = set_up("ann")
+    key = issue_key(ann, "hall", "meter")
+    meter = holder_of(key)
+    report(meter, "03-01T08:00", "6")
+    expect with_key(ann, "driver").get("/months/2027-03").json_at("average_kw") == "2.000"
+    expect meter.post("/corrections", reading_json("03-01T08:00", "0")).status() == 403
+    expect ann.get("/keys").text_at("keys.0.role") == "meter"
+    expect issue_key(ann, "spouse", "owner").text_at("error") == "bad_role"
+
+    expect ann.delete("/keys/{key.text_at("id")}").status() == 204
+    expect report_all(meter, []).status() == 401
+  })
+}
+
+test "an old session needs the password to make a key" {
+  with_server(() => {
+    ann = set_up("ann")
+    wait(day)
+    expect issue_key(ann, "hall", "meter").status() == 403
+    expect ann.post("/keys", `{"label":"a","role":"meter","password":"ann password"}`).status()
+      == 201
+  })
+}
+
+test "a household's keys and data end with its owner's account" {
+  with_server(() => {
+    ann = set_up("ann")
+    meter = with_key(ann, "meter")
+    report(meter, "03-01T08:00", "6")
+    expect ann.delete("/me").status() == 204
+    wait(10s)
+    expect report_all(meter, []).status() == 401
+    expect ["households", "keys", "days"].all(name => stored_rows(name).is_empty())
+  })
+}
+
 test "an old session needs the password to delete the account" {
   with_server(() => {
     ann = sign_up("ann")
@@ -123,10 +164,27 @@ test "an old session needs the password to delete the account" {
 // route one here.
 fn set_up_customer(name: Str) -> Customer {
   (owner, spare) = (set_up(name), log_in(name))
-  report(owner, "03-01T08:00", "4")
+  driver = holder_of(issue_key(owner, "{name} driver", "driver"))
+  meter = holder_of(issue_key(owner, "{name} meter", "meter"))
+  charger = holder_of(issue_key(owner, "{name} charger", "charger"))
+  spare_key = issue_key(owner, "{name} lodger", "driver")
+
+  report(meter, "03-01T08:00", "4")
   _ = owner.post("/corrections", reading_json("03-01T07:00", "3"))
   _ = owner.get("/months/2027-03")
-  Customer { people: [owner], leavers: [(spare, spare.new_request("POST", "/logout", ""))] }
+
+  Customer {
+    people: [owner, driver, meter, charger],
+    leavers: [
+      (spare, spare.new_request("POST", "/logout", "")),
+      (holder_of(spare_key), owner.new_request("DELETE", "/keys/{spare_key.text_at("id")}", "")),
+    ],
+    refused: [
+      (driver, "POST PUT DELETE /* except /join /login"),
+      (meter, "/* except /readings /healthz /join /login"),
+      (charger, "/* except /healthz /join /login"),
+    ],
+  }
 }
 
 test "each route keeps households apart" {

@@ -24,7 +24,7 @@ data MonthReply is Json {
 
 fn show(caller: SignedIn<Text>, request: Request, month: YearMonth) -> MonthReply {
   database.read(request, state => {
-    viewer = access.viewer_for(caller)
+    viewer = access.viewer_for(state, caller, :see_usage)
     tiers = viewer.household(state).tiers
     month_peaks = viewer.peaks(state, month)
     top_days = peaks.top_days(month_peaks)

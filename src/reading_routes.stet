@@ -37,7 +37,7 @@ data Receipt is Json { recorded: Int, ignored: Int }
 
 fn report(caller: SignedIn<Text>, request: Request, sent: Report) -> Response {
   database.write(request, caller, (state, tx) => {
-    viewer = access.writer_for(tx)
+    viewer = access.writer_for(state, tx, :report_readings)
     var recorded = 0
     for each_sent in sent.readings {
       Reading { date, hour, usage } = each_sent.checked(tx.now)
@@ -55,7 +55,7 @@ fn report(caller: SignedIn<Text>, request: Request, sent: Report) -> Response {
 // dear tier look unavoidable, and the charger would then make it so.
 fn correct(caller: SignedIn<Text>, request: Request, sent: SentReading) -> Response {
   database.write(request, caller, (state, tx) => {
-    viewer = access.writer_for(tx)
+    viewer = access.writer_for(state, tx, :manage)
     Reading { date, hour, usage } = sent.checked(tx.now)
     var day = viewer.day(state, date)
     day.hours[hour] = usage

@@ -1,6 +1,7 @@
 // The stored data, and the rules that it follows. Rows are kept in memory, and each change is
 // synced to a log on disk before its response is sent.
 import time { Date }
+import server/api_keys
 import server/private_rows { Private }
 import server/saved_state { Tx }
 import server/store
@@ -16,9 +17,24 @@ pub data Household {
   usual_peak_kw: Kw,  // The peak that the house is expected to reach by itself on each day to come.
 } where target_tier <= tiers.size
 
+pub type Role = owner | driver | meter | charger
+
+// A caller's place in a household.
+pub data Seat { home: Text, role: Role }
+
+// The id of a caller who sends a key is this, followed by the key's id.
+pub const key_prefix = "key:"
+
+pub data SeatIndexes { home: store.Index<Text> }
+
+pub SeatIndexes is store.Indexes<Text, Seat> {
+  fn add_keys(edit self, _caller_id: Text, seat: Seat) { @home.add(seat.home) }
+}
+
 // A household's id is its owner's member id, and is called `home` in keys.
 pub type State {
   pub households: store.Table<Text, Private<Household>> = store.Table(),
+  pub keys: store.Table<Text, Seat, store.InMemory, SeatIndexes> = store.Table(),  // by caller id
   pub days: store.Table<(Text, Date), Private<Day>> = store.Table(),
 }
 
@@ -26,10 +42,20 @@ pub State is store.Tables
 
 pub const database = saved_state.Database<State>.new()
 
+// Every member owns one household. Returns none for a key that has been revoked.
+pub fn State.seat_of(self, caller_id: Str) -> Seat? {
+  if caller_id.starts_with(key_prefix) { return @keys.get(caller_id) }
+  if caller_id.is_empty() { return none }
+  Seat { home: caller_id, role: :owner }
+}
+
 // Deletes a removed member's household. The library calls it as that member.
 pub fn State.remove_member(edit self, edit tx: Tx, _member_id: Str) {
-  State { households: _, days: _ } = self  // A new table won't compile until it's listed here.
+  // A new table won't compile until it's listed here.
+  State { households: _, keys: _, days: _ } = self
   @households.remove(tx.user_id)
+  api_keys.revoke_team_keys(edit tx, tx.user_id)
+  for id in @keys.all_with_key(it => it.home, tx.user_id).keys() { @keys.remove(id) }
   _ = @days.remove_range(:under(tx.user_id))
 }
 
@@ -38,21 +64,32 @@ pub State is saved_state.Stored {
 
   // This runs after every change, whichever route made it. If a rule is broken, nothing is saved.
   fn rules(before: State, after: State, edit tx: Tx) {
-    State { households, days } = after  // A new table won't compile until it's listed here.
+    State { households, keys, days } = after  // A new table won't compile until it's listed here.
+    seat = before.seat_of(tx.user_id)
 
     only_owner = households.all_changes(before.households, (home, _, row) => {
-      home == tx.user_id and is_kept_for(row, home)
+      acts_as(seat, home, :owner) and is_kept_for(row, home)
     })
 
     tx.guard_rule("only the owner changes a household's settings", only_owner)
 
+    owner_gives_keys = keys.all_old_rows(before.keys, key => acts_as(seat, key.home, :owner))
+      and keys.all_new_values(
+        before.keys,
+        key => key,
+        key => acts_as(seat, key.home, :owner) and key.role is not :owner,
+      )
+    tx.guard_rule("only the owner gives or revokes a key, and no key is an owner", owner_gives_keys)
+
     own_readings = days.all_changes(before.days, ((home, _), _, row) => {
-      home == tx.user_id and is_kept_for(row, home)
+      (acts_as(seat, home, :owner) or acts_as(seat, home, :meter)) and is_kept_for(row, home)
     })
 
-    tx.guard_rule("readings come from their own household", own_readings)
+    tx.guard_rule("readings come from the household's meter or owner", own_readings)
   }
 }
+
+fn acts_as(seat: Seat?, home: Str, role: Role) -> Bool { seat == some(Seat { home, role }) }
 
 // A row's owner decides who can read it, so it has to be the household in the row's key.
 fn is_kept_for<T>(row: Private<T>?, home: Str) -> Bool {

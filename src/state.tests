@@ -15,6 +15,9 @@ fn two_households() -> State {
   for home in ["ann", "bo"] {
     state.households.put(home, Private(home, household()))
     state.days.put((home, date), Private(home, Day {}))
+    for role in [Role.driver, :meter, :charger] {
+      state.keys.put("key:{home}-{role.name}", Seat { home, role })
+    }
   }
 
   state
@@ -30,13 +33,26 @@ fn is_allowed(user_id: Str, make_edit: fn(edit State)) -> Bool {
 
 test "only the owner changes a household's settings" {
   expect is_allowed("ann", state => state.households.remove("ann"))
-  expect not is_allowed("bo", state => state.households.remove("ann"))
+  expect not is_allowed(each("bo", "", "key:ann-driver", "key:ann-meter"), state => {
+    state.households.remove("ann")
+  })
+
   expect not is_allowed("ann", state => state.households.put("ann", Private("bo", household())))
 }
 
-test "readings come from their own household" {
-  expect is_allowed("ann", state => state.days.remove(("ann", date)))
-  expect not is_allowed("bo", state => state.days.remove(("ann", date)))
+test "only the owner gives or revokes a key, and no key is an owner" {
+  (meter, owner) = (Seat { home: "ann", role: :meter }, Seat { home: "ann", role: :owner })
+  other = each("bo", "key:ann-driver")
+  expect is_allowed("ann", state => state.keys.put("key:new", meter))
+  expect not is_allowed("ann", state => state.keys.put("key:new", owner))
+  expect not is_allowed(other, state => state.keys.put("key:new", meter))
+  expect not is_allowed(other, state => state.keys.remove("key:ann-meter"))
+}
+
+test "readings come from the household's meter or owner" {
+  expect is_allowed(each("ann", "key:ann-meter"), state => state.days.remove(("ann", date)))
+  other = each("bo", "key:bo-meter", "key:ann-charger", "key:revoked")
+  expect not is_allowed(other, state => state.days.remove(("ann", date)))
   expect not is_allowed("ann", state => state.days.put(("ann", date), Private("bo", Day {})))
 }
 
@@ -44,5 +60,6 @@ test "a removed member's rows are deleted, and nobody else's are" {
   var state = two_households(), tx = saved_state.fake_tx("ann", Moment.epoch())
   state.remove_member(edit tx, "ann")
   expect state.households.all().keys() == ["bo"]
+  expect state.keys.all().values().map(key => key.home) == ["bo", "bo", "bo"]
   expect state.days.all().keys() == [("bo", date)]
 }
