@@ -32,6 +32,12 @@ pub fn top_days(peaks: Peaks) -> [Size; 3] {
   [first, second, highest_day(peaks, [first, second, no_day])]
 }
 
+// Returns the two days that would count along with `day`, if that were to count.
+pub fn top_two_except(peaks: Peaks, day: Size) -> (Size, Size) {
+  first = highest_day(peaks, [day, no_day, no_day])
+  (first, highest_day(peaks, [day, first, no_day]))
+}
+
 // Whether any three different days' peaks add up to at least `wh`.
 pub spec fn reaches(peaks: Peaks, wh: Int) -> Bool {
   any a in 0..peaks.size {

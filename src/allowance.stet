@@ -1,0 +1,94 @@
+// How high an hour may go without moving the month into a dearer tier.
+import ./peaks { Peaks, reaches, top_days, top_total, top_two_except }
+import ./tariff { TierNumber, Tiers }
+import ./units { Wh, max_wh }
+
+pub data Month {
+  peaks: Peaks,
+  tiers: Tiers,
+  target_tier: TierNumber,
+  agreed_tier: TierNumber? = none,
+  usual_peak: Wh = 0,
+}
+
+// Days with no readings count as 0, so no later reading can bring the month below this tier.
+pub fn Month.tier_so_far(self) -> TierNumber { tariff.tier_for(@tiers, top_total(@peaks)) }
+
+// The tier that the charger has to stay within.
+pub fn Month.tier_in_force(self) -> TierNumber {
+  max(max(@target_tier, @agreed_tier else @target_tier), @tier_so_far())
+}
+
+// The last tier has no end, so only the charger's own size limits it.
+pub fn Month.is_unlimited(self) -> Bool { @tier_in_force() >= @tiers.size }
+
+// Whether the tier at this index is one to keep out of: the owner hasn't chosen it or agreed to it,
+// and the readings so far haven't reached it.
+pub spec fn Month.must_avoid(self, index: Int) -> Bool {
+  0 <= index < @tiers.size
+    and index + 1 > @target_tier
+    and index + 1 > (@agreed_tier else 0)
+    and not reaches(@peaks, 3 * @tiers[index].from_kw.units)
+}
+
+// Whether an hour of `day` can come to `wh`, and leave the month out of every such tier.
+pub spec fn Month.can_bear(self, day: Int, wh: Int) -> Bool {
+  every index in 0..@tiers.size {
+    if @must_avoid(index) {
+      every a in 0..@peaks.size {
+        every b in 0..@peaks.size {
+          a == b
+            or a == day
+            or b == day
+            or @peaks[a] + @peaks[b] + wh < 3 * @tiers[index].from_kw.units
+        }
+      }
+    }
+  }
+}
+
+// The peak to reckon with for `other`, as seen from `day`.
+spec fn Month.expected(self, other: Int, day: Int) -> Int {
+  peak = @peaks.get(other) else 0
+  if other > day { max(peak, @usual_peak) } else { peak }
+}
+
+// The most that the whole household may use in one hour of `day`.
+pub fn Month.ceiling(self, day: Size) -> Wh {
+  require day < @peaks.size
+  claim @can_bear(day, result)
+
+  // Peaks that are already set can be used again.
+  claim result >= @peaks[day] and result >= @peaks[top_days(@peaks)[2]]
+
+  // Nothing is held back but the usual peak: one more watt-hour would reach a tier to avoid.
+  claim result == max_wh or any index in 0..@tiers.size {
+    @must_avoid(index) and any a in 0..@peaks.size {
+      any b in 0..@peaks.size {
+        a != b
+          and a != day
+          and b != day
+          and @expected(a, day) + @expected(b, day) + result + 1 >= 3 * @tiers[index].from_kw.units
+      }
+    }
+  }
+
+  if @is_unlimited() { return max_wh }
+
+  next_tier = @tiers[@tier_in_force()]  // Tiers are numbered from 1.
+  expected: Peaks = List.filled_by(@peaks.size, other => {
+    if other > day { max(@peaks[other], @usual_peak) } else { @peaks[other] }
+  })
+
+  (first, second) = top_two_except(expected, day)
+  max(next_tier.first_total() - 1 - expected[first] - expected[second], @level_set(day))
+}
+
+// An hour of `day` that stays at or below this leaves the month's three peaks as they are.
+fn Month.level_set(self, day: Size) -> Wh { max(@peaks[day], @peaks[top_days(@peaks)[2]]) }
+
+pub proof fn unavoidable_tier_is_as_good_as_chosen(month: Month, day: Size, tier: TierNumber) {
+  require day < month.peaks.size, tier <= month.tiers.size
+  require reaches(month.peaks, 3 * month.tiers[tier - 1].from_kw.units)
+  claim month.ceiling(day) >= Month { ..month, target_tier: tier, agreed_tier: none }.ceiling(day)
+}

@@ -1,0 +1,41 @@
+import ./peaks { peaks_of }
+import ./tariff { example_tiers }
+
+// The target ends at 5 kW, so the three peaks have to stay under 15 kWh.
+pub fn month_of(first_days: [Wh], usual_peak: Wh = 0) -> Month {
+  Month { peaks: peaks_of(first_days), tiers: example_tiers, target_tier: 2, usual_peak }
+}
+
+test "low peaks on other days leave more room today" {
+  expect month_of([4_000, 3_000, 2_000]).ceiling(3) == 7_999
+  expect month_of([6_000, 5_000, 2_000]).ceiling(3) == 3_999
+}
+
+test "today's own peak doesn't count against today" {
+  expect month_of([4_000, 3_000, 7_000]).ceiling(2) == 7_999
+  expect month_of([4_000, 3_000, 7_000]).ceiling(3) == 3_999
+}
+
+test "the usual peak is kept for the days to come, as long as there are any" {
+  expect month_of([], 3_000).ceiling(0) == 8_999
+  expect month_of([], 3_000).ceiling(29) == 11_999
+  expect month_of([], 3_000).ceiling(30) == 14_999
+}
+
+test "keeping the usual peak never takes away a peak that's already set" {
+  expect month_of([9_000, 2_500, 2_400], 4_000).ceiling(3) == 2_400
+  expect month_of([9_000, 2_500, 2_400, 3_000], 4_000).ceiling(3) == 3_000
+}
+
+test "a tier's headroom opens at the watt-hour that makes it unavoidable" {
+  expect month_of([5_000, 5_000, 4_999]).ceiling(3) == 4_999
+  expect month_of([5_000, 5_000, 5_000]).ceiling(3) == 19_999
+  expect month_of([15_000]).ceiling(1) == 14_999
+  expect month_of([30_000]).is_unlimited()
+}
+
+test "an agreement can raise the tier, and never lowers it" {
+  month = month_of([4_000, 3_000])
+  expect Month { ..month, agreed_tier: 3 }.ceiling(2) == 22_999
+  expect Month { ..month, agreed_tier: 1 }.ceiling(2) == 7_999
+}
