@@ -5,8 +5,8 @@ import time { Date, YearMonth }
 import server/http
 import server/private_rows { Private, Reader }
 import server/saved_state { Tx }
+import ./allowance { Month }
 import ./calendar
-import ./peaks { Peaks }
 import ./readings { Day }
 import ./state { Household, Role, State }
 
@@ -64,8 +64,15 @@ pub fn Viewer.day(self, state: State, date: Date) -> Day {
   if state.days.get((@home(), date)) is some(stored) { @open(stored) } else { Day {} }
 }
 
-pub fn Viewer.peaks(self, state: State, month: YearMonth) -> Peaks {
-  calendar.dates_in(month).map(date => @day(state, date).peak())
+pub fn Viewer.month(self, state: State, month: YearMonth) -> Month {
+  household = @household(state)
+  Month {
+    peaks: calendar.dates_in(month).map(date => @day(state, date).peak()),
+    tiers: household.tiers,
+    target_tier: household.target_tier,
+    agreed_tier: state.agreements.get((@home(), month)).map(stored => @open(stored).tier),
+    usual_peak: household.usual_peak_kw.units,
+  }
 }
 
 fn Viewer.open<T: Copy>(self, stored: Private<T>) -> T {

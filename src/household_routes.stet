@@ -37,6 +37,12 @@ fn set_up(caller: SignedIn<Text>, request: Request, settings: Settings) -> Respo
 
   database.write(request, caller, (state, tx) => {
     viewer = access.writer_for(state, tx, :manage)
+
+    // An agreement is to a tier at its price, and other tiers would give its number a new meaning.
+    if state.households.has(viewer.home()) and viewer.household(state).tiers != tiers {
+      _ = state.agreements.remove_range(:under(viewer.home()))
+    }
+
     state.households.put(viewer.home(), Private(viewer.home(), household))
     http.json_of(200, settings)
   })

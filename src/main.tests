@@ -1,4 +1,5 @@
 // These tests run the real server on a simulated network, disk and clock.
+import json
 import tasks
 import time
 import server/access_test { Customer }
@@ -6,7 +7,7 @@ import server/request_search
 import server/scenarios { day, kill, start, stored_rows, wait }
 import ./helpers {
   at, holder_of, issue_key, log_in, reading_json, report, report_all, set_up, settings_json,
-  sign_up, with_key,
+  sign_up, usual_tiers, with_key,
 }
 
 with scenarios
@@ -129,6 +130,42 @@ test "a meter's key reports for its household, until it's revoked" {
   })
 }
 
+test "only the owner can agree to a higher tier, and it's for one month" {
+  with_server(() => {
+    ann = set_up("ann")
+    agreement = "/months/2027-03/agreement"
+    other = with_key(ann, each("driver", "meter", "charger"))
+    expect other.put(agreement, `{"tier":3}`).status() == 403
+    expect ann.get("/months/2027-03").int_at("tier_in_force") == 2
+
+    expect ann.put(agreement, `{"tier":3}`).int_at("tier_in_force") == 3
+    expect ann.get("/months/2027-04").int_at("tier_in_force") == 2
+    expect ann.delete(agreement).status() == 204
+    expect ann.get("/months/2027-03").int_at("tier_in_force") == 2
+  })
+}
+
+test "an agreement is to a real tier, for this month or the next" {
+  with_server(() => {
+    ann = set_up("ann")
+    expect ann.put("/months/2027-04/agreement", `{"tier":4}`).status() == 200
+    expect ann.put("/months/2027-04/agreement", `{"tier":5}`).text_at("error") == "no_such_tier"
+    month = each("2027-02", "2027-05")
+    expect ann.put("/months/{month}/agreement", `{"tier":3}`).text_at("error") == "wrong_month"
+  })
+}
+
+test "new tiers or prices withdraw an agreement, and other settings don't" {
+  with_server(() => {
+    ann = set_up("ann")
+    _ = ann.put("/months/2027-03/agreement", `{"tier":3}`)
+    _ = ann.put("/household", settings_json(target_tier: 1))
+    expect ann.get("/months/2027-03").json_at("agreed_tier") == "3"
+    _ = ann.put("/household", settings_json(tiers: usual_tiers.replace("300", "350")))
+    expect ann.get("/months/2027-03").json_at("agreed_tier") == "null"
+  })
+}
+
 test "an old session needs the password to make a key" {
   with_server(() => {
     ann = set_up("ann")
@@ -168,9 +205,13 @@ fn set_up_customer(name: Str) -> Customer {
   meter = holder_of(issue_key(owner, "{name} meter", "meter"))
   charger = holder_of(issue_key(owner, "{name} charger", "charger"))
   spare_key = issue_key(owner, "{name} lodger", "driver")
+  with_password =
+    json.object().put("label", name).put("role", "meter").put("password", "{name} password")
+  _ = owner.post("/keys", with_password.finish())
 
   report(meter, "03-01T08:00", "4")
   _ = owner.post("/corrections", reading_json("03-01T07:00", "3"))
+  _ = owner.put("/months/2027-03/agreement", `{"tier":3}`)
   _ = owner.get("/months/2027-03")
 
   Customer {

@@ -1,53 +1,97 @@
-// How a month stands.
+// How a month stands, and the owner's agreement to a higher tier for it.
+import error
 import json { Json }
 import time { Date, YearMonth }
-import server/http { Request, SignedIn }
+import server/http { Request, Response, SignedIn }
+import server/private_rows { Private }
 import server/verbs { Verbs }
-import ./access
+import ./access { Viewer }
 import ./calendar
 import ./peaks
-import ./state { database }
-import ./tariff
+import ./state { Agreement, State, database }
+import ./tariff { TierNumber }
 import ./units { Kilo, Nok }
 
-pub fn add_routes(edit router: http.Router<Text>) { router.read("GET /months/:month", show) }
+pub fn add_routes(edit router: http.Router<Text>) {
+  router.read("GET /months/:month", show)
+  router.write("PUT /months/:month/agreement", agree)
+  router.write("DELETE /months/:month/agreement", withdraw)
+}
 
 data DayReply { date: Date, peak_hour: Moment, peak_kwh: Kilo, counts: Bool }
 
-data MonthReply is Json {
+data MonthReply {
   month: YearMonth,
   average_kw: Kilo,
   tier_so_far: Int,
   monthly_nok: Nok,
+  agreed_tier: Int?,
+  tier_in_force: Int,
   days: List<DayReply>,
+}
+
+MonthReply is Json { writes_null = true }
+
+fn describe(state: State, viewer: Viewer, month: YearMonth) -> MonthReply {
+  standing = viewer.month(state, month)
+  top_days = peaks.top_days(standing.peaks)
+
+  var days = List<DayReply>()
+  for index, date in calendar.dates_in(month) {
+    if standing.peaks[index] == 0 { continue }
+    days.push(DayReply {
+      date,
+      peak_hour: calendar.start_of(date) + 1h * viewer.day(state, date).peak_hour(),
+      peak_kwh: Kilo.units(standing.peaks[index]),
+      counts: top_days.has(index),
+    })
+  }
+
+  MonthReply {
+    month,
+    // Rounding up could show the next tier's threshold.
+    average_kw: Kilo.units(peaks.top_total(standing.peaks) / 3),
+    tier_so_far: standing.tier_so_far(),
+    monthly_nok: standing.tiers[standing.tier_so_far() - 1].monthly_nok,
+    agreed_tier: standing.agreed_tier,
+    tier_in_force: standing.tier_in_force(),
+    days,
+  }
 }
 
 fn show(caller: SignedIn<Text>, request: Request, month: YearMonth) -> MonthReply {
   database.read(request, state => {
-    viewer = access.viewer_for(state, caller, :see_usage)
-    tiers = viewer.household(state).tiers
-    month_peaks = viewer.peaks(state, month)
-    top_days = peaks.top_days(month_peaks)
+    describe(state, access.viewer_for(state, caller, :see_usage), month)
+  })
+}
 
-    var days = List<DayReply>()
-    for index, date in calendar.dates_in(month) {
-      if month_peaks[index] == 0 { continue }
-      days.push(DayReply {
-        date,
-        peak_hour: calendar.start_of(date) + 1h * viewer.day(state, date).peak_hour(),
-        peak_kwh: Kilo.units(month_peaks[index]),
-        counts: top_days.has(index),
-      })
-    }
+data NewAgreement is Json { tier: TierNumber }
 
-    total = peaks.top_total(month_peaks)
-    tier_so_far = tariff.tier_for(tiers, total)
-    MonthReply {
-      month,
-      average_kw: Kilo.units(total / 3),  // Rounding up could show the next tier's threshold.
-      tier_so_far,
-      monthly_nok: tiers[tier_so_far - 1].monthly_nok,
-      days,
-    }
+fn agree(
+  caller: SignedIn<Text>,
+  request: Request,
+  month: YearMonth,
+  new: NewAgreement,
+) -> Response {
+  database.write(request, caller, (state, tx) => {
+    viewer = access.writer_for(state, tx, :manage)
+    tier_count = viewer.household(state).tiers.size
+    error.check(new.tier <= tier_count, "there's no such tier", code: "no_such_tier")
+    months_ahead = calendar.date_of(tx.now).year_month().months_until(month)
+    error.check(0 <= months_ahead <= 1, "it must be this month or the next", code: "wrong_month")
+
+    state.agreements.put((viewer.home(), month), Private(viewer.home(), Agreement {
+      tier: new.tier,
+    }))
+
+    http.json_of(200, describe(state, viewer, month))
+  })
+}
+
+fn withdraw(caller: SignedIn<Text>, request: Request, month: YearMonth) -> Response {
+  database.write(request, caller, (state, tx) => {
+    viewer = access.writer_for(state, tx, :manage)
+    state.agreements.remove((viewer.home(), month))
+    http.empty(204)
   })
 }

@@ -1,6 +1,6 @@
 // The stored data, and the rules that it follows. Rows are kept in memory, and each change is
 // synced to a log on disk before its response is sent.
-import time { Date }
+import time { Date, YearMonth }
 import server/api_keys
 import server/private_rows { Private }
 import server/saved_state { Tx }
@@ -16,6 +16,9 @@ pub data Household {
   house_kw: Kw,       // What the rest of the house is expected to draw while a car charges.
   usual_peak_kw: Kw,  // The peak that the house is expected to reach by itself on each day to come.
 } where target_tier <= tiers.size
+
+// The owner's leave to go up to this tier in one month.
+pub data Agreement { tier: TierNumber }
 
 pub type Role = owner | driver | meter | charger
 
@@ -35,6 +38,7 @@ pub SeatIndexes is store.Indexes<Text, Seat> {
 pub type State {
   pub households: store.Table<Text, Private<Household>> = store.Table(),
   pub keys: store.Table<Text, Seat, store.InMemory, SeatIndexes> = store.Table(),  // by caller id
+  pub agreements: store.Table<(Text, YearMonth), Private<Agreement>> = store.Table(),
   pub days: store.Table<(Text, Date), Private<Day>> = store.Table(),
 }
 
@@ -52,10 +56,11 @@ pub fn State.seat_of(self, caller_id: Str) -> Seat? {
 // Deletes a removed member's household. The library calls it as that member.
 pub fn State.remove_member(edit self, edit tx: Tx, _member_id: Str) {
   // A new table won't compile until it's listed here.
-  State { households: _, keys: _, days: _ } = self
+  State { households: _, keys: _, agreements: _, days: _ } = self
   @households.remove(tx.user_id)
   api_keys.revoke_team_keys(edit tx, tx.user_id)
   for id in @keys.all_with_key(it => it.home, tx.user_id).keys() { @keys.remove(id) }
+  _ = @agreements.remove_range(:under(tx.user_id))
   _ = @days.remove_range(:under(tx.user_id))
 }
 
@@ -64,7 +69,8 @@ pub State is saved_state.Stored {
 
   // This runs after every change, whichever route made it. If a rule is broken, nothing is saved.
   fn rules(before: State, after: State, edit tx: Tx) {
-    State { households, keys, days } = after  // A new table won't compile until it's listed here.
+    // A new table won't compile until it's listed here.
+    State { households, keys, agreements, days } = after
     seat = before.seat_of(tx.user_id)
 
     only_owner = households.all_changes(before.households, (home, _, row) => {
@@ -72,6 +78,12 @@ pub State is saved_state.Stored {
     })
 
     tx.guard_rule("only the owner changes a household's settings", only_owner)
+
+    owner_agrees = agreements.all_changes(before.agreements, ((home, _), _, row) => {
+      acts_as(seat, home, :owner) and is_kept_for(row, home)
+    })
+
+    tx.guard_rule("only the owner agrees to a higher tier", owner_agrees)
 
     owner_gives_keys = keys.all_old_rows(before.keys, key => acts_as(seat, key.home, :owner))
       and keys.all_new_values(

@@ -14,6 +14,7 @@ fn two_households() -> State {
   var state = State {}
   for home in ["ann", "bo"] {
     state.households.put(home, Private(home, household()))
+    state.agreements.put((home, date.year_month()), Private(home, Agreement { tier: 1 }))
     state.days.put((home, date), Private(home, Day {}))
     for role in [Role.driver, :meter, :charger] {
       state.keys.put("key:{home}-{role.name}", Seat { home, role })
@@ -40,6 +41,15 @@ test "only the owner changes a household's settings" {
   expect not is_allowed("ann", state => state.households.put("ann", Private("bo", household())))
 }
 
+test "only the owner agrees to a higher tier" {
+  key = ("ann", date.year_month())
+  higher = Agreement { tier: 2 }
+  expect is_allowed("ann", state => state.agreements.put(key, Private("ann", higher)))
+  expect not is_allowed("ann", state => state.agreements.put(key, Private("bo", higher)))
+  other = each("bo", "key:ann-driver", "key:ann-charger")
+  expect not is_allowed(other, state => state.agreements.put(key, Private("ann", higher)))
+}
+
 test "only the owner gives or revokes a key, and no key is an owner" {
   (meter, owner) = (Seat { home: "ann", role: :meter }, Seat { home: "ann", role: :owner })
   other = each("bo", "key:ann-driver")
@@ -61,5 +71,6 @@ test "a removed member's rows are deleted, and nobody else's are" {
   state.remove_member(edit tx, "ann")
   expect state.households.all().keys() == ["bo"]
   expect state.keys.all().values().map(key => key.home) == ["bo", "bo", "bo"]
+  expect state.agreements.all().keys() == [("bo", date.year_month())]
   expect state.days.all().keys() == [("bo", date)]
 }
