@@ -10,13 +10,14 @@ import ./calendar
 import ./readings { Day }
 import ./state { Household, Role, State }
 
-pub type Action = manage | report_readings | see_usage
+pub type Action = manage | report_readings | see_usage | see_limit
 
 table may(role: Role, action: Action) -> Bool {
-  :owner  | _                => true
-  :meter  | :report_readings => true
-  :driver | :see_usage       => true
-  _       | _                => false
+  :owner   | _                        => true
+  :meter   | :report_readings         => true
+  :driver  | :see_usage or :see_limit => true
+  :charger | :see_limit               => true
+  _        | _                        => false
 }
 
 // Someone who may do what they asked to. The field is private, so that handlers can't read a row

@@ -87,6 +87,12 @@ pub fn Month.ceiling(self, day: Size) -> Wh {
 // An hour of `day` that stays at or below this leaves the month's three peaks as they are.
 fn Month.level_set(self, day: Size) -> Wh { max(@peaks[day], @peaks[top_days(@peaks)[2]]) }
 
+// How high an hour of `day` can go at no cost to other nights: to a peak that's already set, or
+// to the one that the house is expected to set anyway.
+pub fn Month.free_level(self, day: Size) -> Wh {
+  min(max(@level_set(day), @usual_peak), @ceiling(day))
+}
+
 pub proof fn unavoidable_tier_is_as_good_as_chosen(month: Month, day: Size, tier: TierNumber) {
   require day < month.peaks.size, tier <= month.tiers.size
   require reaches(month.peaks, 3 * month.tiers[tier - 1].from_kw.units)

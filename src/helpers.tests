@@ -1,7 +1,7 @@
 // What the scenes share. A scene begins on Monday 2027-03-01, just after 10:00 in Norway.
 import json
 import time
-import server/scenarios { Reply, TestClient, anonymous, as_user }
+import server/scenarios { Reply, TestClient, anonymous, as_user, move_clock }
 
 pub fn sign_up(name: Str) -> TestClient { enter("/join", name) }
 
@@ -51,6 +51,9 @@ pub fn with_key(owner: TestClient, role: Str) -> TestClient {
 pub fn at(local: Str) -> Moment {
   time.parse("2027-{local}:00+01:00") else panic("that's a time")
 }
+
+// The clock moves by whole milliseconds, so without the extra one it could stop just short.
+pub fn skip_to(local: Str) { move_clock(at(local) - Clock.now() + 1ms) }
 
 pub fn reading_json(from: Str, kwh: Str, length: Duration = 1h) -> Text {
   "\{\"from\":\"{at(from)}\",\"to\":\"{at(from) + length}\",\"kwh\":{kwh}}"

@@ -13,6 +13,7 @@ import server/private_rows
 import server/saved_state
 import ./access
 import ./accounts
+import ./charging_routes
 import ./household_routes
 import ./key_routes
 import ./month_routes
@@ -32,6 +33,7 @@ fn add_routes(edit router: http.Router<Text>) {
     household_routes.add_routes(edit group)
     reading_routes.add_routes(edit group)
     month_routes.add_routes(edit group)
+    charging_routes.add_routes(edit group)
   })
 
   router.health("/healthz", () => true)

@@ -223,7 +223,7 @@ fn set_up_customer(name: Str) -> Customer {
     refused: [
       (driver, "POST PUT DELETE /* except /join /login"),
       (meter, "/* except /readings /healthz /join /login"),
-      (charger, "/* except /healthz /join /login"),
+      (charger, "/* except /limit /healthz /join /login"),
     ],
   }
 }

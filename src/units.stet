@@ -9,6 +9,7 @@ pub type Kilo = Decimal(3)
 pub const max_wh = 1_000_000
 
 pub type Wh = Int where 0 <= it <= max_wh
+pub type Watts = Int where 0 <= it <= 100_000
 pub type Kwh = Kilo where 0 <= it <= 1_000
 pub type Kw = Kilo where 0 <= it <= 100
 

@@ -1,0 +1,50 @@
+// What the charger is offered for the rest of this hour.
+import ./allowance { Month }
+import ./calendar { Seconds, seconds_per_hour }
+import ./readings { Usage }
+import ./units { Watts, Wh }
+
+pub data Loads { charger: Watts, house: Watts }
+
+// An hour that has run for `elapsed` seconds, and its latest reading.
+pub data Hour { usage: Usage = Usage {}, elapsed: Seconds = 0 } where elapsed < seconds_per_hour
+
+// Nobody knows what has been used since the reading, so the charger is taken to have drawn its
+// limit all that time. Counting from now would offer the same room again at every call.
+fn Hour.unmetered_seconds(self) -> Int { seconds_per_hour - min(@usage.seconds, @elapsed) }
+
+pub fn Hour.room_under(self, level: Wh) -> Wh { max(level - @usage.wh, 0) }
+
+// The steady power at which the charger, with the house beside it, ends the hour at `level`.
+pub fn Hour.charging_power(self, level: Wh, loads: Loads) -> Watts {
+  household_power = @room_under(level) * seconds_per_hour / @unmetered_seconds()
+  (household_power - loads.house).clamp(0, loads.charger)
+}
+
+// The charger may draw `watts` until the hour ends, which comes to `wh`.
+pub data Offer { watts: Watts, wh: Wh }
+
+// Where the hour ends up, rounded up, if the house and the charger both draw steadily from its
+// reading on. A reading from a clock that runs ahead only counts up to now.
+spec fn final_wh(hour: Hour, house: Int, charger: Int) -> Int {
+  seconds = 3_600 - min(hour.usage.seconds, hour.elapsed)
+  hour.usage.wh + ((house + charger) * seconds).ceil_div(3_600)
+}
+
+// Every limit that a charger gets comes from here. `level` is how high the hour is wanted to go,
+// and can't take it past the month's ceiling.
+pub fn offer(month: Month, day: Size, hour: Hour, loads: Loads, level: Wh) -> Offer {
+  require day < month.peaks.size
+
+  // The tier holds whether the charger goes by the energy or by the power.
+  claim result.wh == 0 or month.can_bear(day, hour.usage.wh + result.wh)
+  claim result.watts == 0 or month.can_bear(day, final_wh(hour, loads.house, result.watts))
+
+  // One more watt would be too much for the charger, the level or the ceiling.
+  claim result.watts <= loads.charger
+  claim result.watts == loads.charger
+    or final_wh(hour, loads.house, result.watts + 1) > min(level, month.ceiling(day))
+
+  watts = hour.charging_power(min(level, month.ceiling(day)), loads)
+  Offer { watts, wh: watts * (seconds_per_hour - hour.elapsed) / seconds_per_hour }
+}

@@ -1,0 +1,46 @@
+import server/scenarios
+import ./helpers { at, report, set_up, skip_to, with_key }
+import ./main
+
+with scenarios
+
+fn with_server(scenario: fn()) { scenarios.run(main.main, scenario) }
+
+test "the charger may reuse today's peak, but not tomorrow" {
+  with_server(() => {
+    ann = set_up("ann")
+    (meter, charger) = (with_key(ann, "meter"), with_key(ann, "charger"))
+    expect charger.get("/limit").json_at("limit_kw") == "2.000"  // Up to the usual peak.
+
+    report(meter, "03-01T07:00", "7")
+    limit = charger.get("/limit")
+    expect limit.json_at("limit_kw") == "6.000" and limit.json_at("room_kwh") == "8.999"
+    expect limit.text_at("valid_until") == "{at("03-01T11:00")}"
+
+    skip_to("03-02T00:00")
+    next_day = charger.get("/limit")
+    expect next_day.json_at("limit_kw") == "2.000" and next_day.json_at("room_kwh") == "4.999"
+  })
+}
+
+test "the room shrinks as the meter reports, until a higher tier is unavoidable" {
+  with_server(() => {
+    ann = set_up("ann", usual_peak_kw: 0)
+    skip_to("03-03T18:30")
+    report(ann, "03-01T17:00", "5")
+    report(ann, "03-02T17:00", "4")
+    report(ann, "03-03T18:00", "2", 10m)
+    expect ann.get("/limit").json_at("room_kwh") == "3.999"
+
+    report(ann, "03-03T18:00", "5.999", 20m)
+    full = ann.get("/limit")
+    expect full.json_at("room_kwh") == "0.000" and full.json_at("limit_kw") == "0.000"
+
+    report(ann, "03-03T18:00", "6", 21m)
+    opened = ann.get("/limit")
+    expect opened.json_at("room_kwh") == "14.999" and opened.int_at("tier_in_force") == 3
+
+    report(ann, "03-03T18:00", "21", 30m)
+    expect ann.get("/limit").json_at("room_kwh") == "null"
+  })
+}
