@@ -7,22 +7,30 @@ import server/private_rows { Private, Reader }
 import server/saved_state { Tx }
 import ./allowance { Month }
 import ./calendar
+import ./needs { Need }
 import ./readings { Day }
 import ./state { Household, Role, State }
 
-pub type Action = manage | report_readings | see_usage | see_limit
+pub type Action =
+  | manage
+  | report_readings
+  | report_delivery
+  | ask_for_charge
+  | see_usage
+  | see_needs
+  | see_limit
 
 table may(role: Role, action: Action) -> Bool {
-  :owner   | _                        => true
-  :meter   | :report_readings         => true
-  :driver  | :see_usage or :see_limit => true
-  :charger | :see_limit               => true
-  _        | _                        => false
+  :owner   | _                => true
+  :driver  | :ask_for_charge or :see_usage or :see_needs or :see_limit => true
+  :meter   | :report_readings => true
+  :charger | :report_delivery or :see_needs or :see_limit => true
+  _        | _                => false
 }
 
-// Someone who may do what they asked to. The field is private, so that handlers can't read a row
-// themselves.
-pub check Viewer { reader: Reader }
+// Someone who may do what they asked to. The fields are private, so that handlers can't test a role
+// or read a row themselves.
+pub check Viewer { reader: Reader, caller_id: Text, role: Role }
 
 pub fn viewer_for(state: State, caller: http.SignedIn<Text>, action: Action) -> Viewer {
   claim if succeeds { is_admitted(state, caller.id, action, result) }
@@ -49,7 +57,7 @@ fn admit(state: State, caller_id: Str, action: Action) -> Viewer {
     fail error.forbidden("this key can't do that", code: "not_allowed")
   }
 
-  Viewer { reader: private_rows.read_as(seat.home) }
+  Viewer { reader: private_rows.read_as(seat.home), caller_id, role: seat.role }
 }
 
 pub fn Viewer.home(self) -> Str { @reader.owner }
@@ -73,6 +81,31 @@ pub fn Viewer.month(self, state: State, month: YearMonth) -> Month {
     target_tier: household.target_tier,
     agreed_tier: state.agreements.get((@home(), month)).map(stored => @open(stored).tier),
     usual_peak: household.usual_peak_kw.units,
+  }
+}
+
+pub fn Viewer.need(self, state: State, id: Str) -> Need {
+  @open(error.found(state.needs.get((@home(), id))))
+}
+
+// The needs with their ids, earliest deadline first. Of equals, the one that was made first leads.
+pub fn Viewer.open_needs(self, state: State, now: Moment) -> List<(Text, Need)> {
+  @needs(state).filter(((_, need)) => need.is_open(now)).sorted_by(((_, need)) => need.due)
+}
+
+pub fn Viewer.remove_needs(self, edit state: State, is_unwanted: fn(Need) -> Bool) {
+  for (id, need) in @needs(state) {
+    if is_unwanted(need) { state.needs.remove((@home(), id)) }
+  }
+}
+
+fn Viewer.needs(self, state: State) -> List<(Text, Need)> {
+  state.needs.all().under(@home()).to_list().map((((_, id), stored)) => (id, @open(stored)))
+}
+
+pub fn Viewer.permit_canceling(self, need: Need) {
+  if @role is not :owner and need.driver != @caller_id {
+    fail error.forbidden("that's another driver's need", code: "not_allowed")
   }
 }
 

@@ -17,6 +17,10 @@ pub fn date_of(moment: Moment) -> Date { norway.to_local(moment).date }
 
 pub fn start_of(date: Date) -> Moment { norway.start_of_day(date) }
 
+pub fn day_after(date: Date) -> Date { date.plus_days(1) else panic("it's before the year 10000") }
+
+pub fn end_of(date: Date) -> Moment { start_of(day_after(date)) }
+
 pub fn dates_in(month: YearMonth) -> List<Date> { month.first_day().through(month.last_day()) }
 
 // Norway's offset from UTC is a whole number of hours, so its hours begin when UTC's do.

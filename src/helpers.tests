@@ -66,3 +66,10 @@ pub fn report_all(meter: TestClient, readings: [Text]) -> Reply {
 pub fn report(meter: TestClient, from: Str, kwh: Str, length: Duration = 1h) {
   expect report_all(meter, [reading_json(from, kwh, length)]).status() == 200
 }
+
+pub fn ask(driver: TestClient, kwh: Int, by: Str, car: Str = "") -> Reply {
+  driver.post(
+    "/needs",
+    json.object().put("kwh", kwh).put("by", "{at(by)}").put("car", car).finish(),
+  )
+}

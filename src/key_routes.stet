@@ -55,7 +55,9 @@ fn revoke(caller: SignedIn<Text>, request: Request, id: Str) -> Response {
   database.write(request, caller, (state, tx) => {
     viewer = access.writer_for(state, tx, :manage)
     api_keys.revoke(edit tx, :team(viewer.home()), id)  // This fails for another household's key.
-    state.keys.remove("{key_prefix}{id}")
+    caller_id = "{key_prefix}{id}"
+    state.keys.remove(caller_id)
+    viewer.remove_needs(edit state, need => need.driver == caller_id)
     http.empty(204)
   })
 }

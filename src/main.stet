@@ -17,6 +17,7 @@ import ./charging_routes
 import ./household_routes
 import ./key_routes
 import ./month_routes
+import ./need_routes
 import ./reading_routes
 import ./state { database }
 
@@ -33,6 +34,7 @@ fn add_routes(edit router: http.Router<Text>) {
     household_routes.add_routes(edit group)
     reading_routes.add_routes(edit group)
     month_routes.add_routes(edit group)
+    need_routes.add_routes(edit group)
     charging_routes.add_routes(edit group)
   })
 

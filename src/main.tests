@@ -6,7 +6,7 @@ import server/access_test { Customer }
 import server/request_search
 import server/scenarios { day, kill, start, stored_rows, wait }
 import ./helpers {
-  at, holder_of, issue_key, log_in, reading_json, report, report_all, set_up, settings_json,
+  ask, at, holder_of, issue_key, log_in, reading_json, report, report_all, set_up, settings_json,
   sign_up, usual_tiers, with_key,
 }
 
@@ -213,6 +213,8 @@ fn set_up_customer(name: Str) -> Customer {
   _ = owner.post("/corrections", reading_json("03-01T07:00", "3"))
   _ = owner.put("/months/2027-03/agreement", `{"tier":3}`)
   _ = owner.get("/months/2027-03")
+  need = ask(driver, 60, "03-02T07:00", "{name} car").text_at("id")
+  _ = charger.put("/needs/{need}/delivered", `{"kwh":2}`)
 
   Customer {
     people: [owner, driver, meter, charger],
@@ -221,9 +223,10 @@ fn set_up_customer(name: Str) -> Customer {
       (holder_of(spare_key), owner.new_request("DELETE", "/keys/{spare_key.text_at("id")}", "")),
     ],
     refused: [
-      (driver, "POST PUT DELETE /* except /join /login"),
+      (driver, "POST PUT DELETE /* except /needs /needs/:id /join /login"),
       (meter, "/* except /readings /healthz /join /login"),
-      (charger, "/* except /limit /healthz /join /login"),
+      (charger, "/* except /limit /needs /needs/:id/delivered /healthz /join /login"),
+      (charger, "POST /needs"),
     ],
   }
 }

@@ -5,6 +5,7 @@ import server/api_keys
 import server/private_rows { Private }
 import server/saved_state { Tx }
 import server/store
+import ./needs { Need }
 import ./readings { Day }
 import ./tariff { TierNumber, Tiers }
 import ./units { Kw }
@@ -40,6 +41,7 @@ pub type State {
   pub keys: store.Table<Text, Seat, store.InMemory, SeatIndexes> = store.Table(),  // by caller id
   pub agreements: store.Table<(Text, YearMonth), Private<Agreement>> = store.Table(),
   pub days: store.Table<(Text, Date), Private<Day>> = store.Table(),
+  pub needs: store.Table<(Text, Text), Private<Need>> = store.Table(),
 }
 
 pub State is store.Tables
@@ -56,12 +58,13 @@ pub fn State.seat_of(self, caller_id: Str) -> Seat? {
 // Deletes a removed member's household. The library calls it as that member.
 pub fn State.remove_member(edit self, edit tx: Tx, _member_id: Str) {
   // A new table won't compile until it's listed here.
-  State { households: _, keys: _, agreements: _, days: _ } = self
+  State { households: _, keys: _, agreements: _, days: _, needs: _ } = self
   @households.remove(tx.user_id)
   api_keys.revoke_team_keys(edit tx, tx.user_id)
   for id in @keys.all_with_key(it => it.home, tx.user_id).keys() { @keys.remove(id) }
   _ = @agreements.remove_range(:under(tx.user_id))
   _ = @days.remove_range(:under(tx.user_id))
+  _ = @needs.remove_range(:under(tx.user_id))
 }
 
 pub State is saved_state.Stored {
@@ -70,7 +73,7 @@ pub State is saved_state.Stored {
   // This runs after every change, whichever route made it. If a rule is broken, nothing is saved.
   fn rules(before: State, after: State, edit tx: Tx) {
     // A new table won't compile until it's listed here.
-    State { households, keys, agreements, days } = after
+    State { households, keys, agreements, days, needs } = after
     seat = before.seat_of(tx.user_id)
 
     only_owner = households.all_changes(before.households, (home, _, row) => {
@@ -98,6 +101,12 @@ pub State is saved_state.Stored {
     })
 
     tx.guard_rule("readings come from the household's meter or owner", own_readings)
+
+    own_needs = needs.all_changes(before.needs, ((home, _), _, row) => {
+      seat?.home == home and not acts_as(seat, home, :meter) and is_kept_for(row, home)
+    })
+
+    tx.guard_rule("needs are changed by the household's owner, drivers or charger", own_needs)
   }
 }
 

@@ -9,12 +9,15 @@ fn household() -> Household {
   Household { tiers, target_tier: 1, charger_kw: 11, house_kw: 1, usual_peak_kw: 3 }
 }
 
+fn need() -> Need { Need { driver: "", car: "", wh: 1, due: Moment.epoch() } }
+
 // Ann and Bo each have a household, with a row in every table.
 fn two_households() -> State {
   var state = State {}
   for home in ["ann", "bo"] {
     state.households.put(home, Private(home, household()))
     state.agreements.put((home, date.year_month()), Private(home, Agreement { tier: 1 }))
+    state.needs.put((home, "1"), Private(home, need()))
     state.days.put((home, date), Private(home, Day {}))
     for role in [Role.driver, :meter, :charger] {
       state.keys.put("key:{home}-{role.name}", Seat { home, role })
@@ -66,11 +69,20 @@ test "readings come from the household's meter or owner" {
   expect not is_allowed("ann", state => state.days.put(("ann", date), Private("bo", Day {})))
 }
 
+test "needs are changed by the household's owner, drivers or charger" {
+  insider = each("ann", "key:ann-driver", "key:ann-charger")
+  expect is_allowed(insider, state => state.needs.remove(("ann", "1")))
+  expect not is_allowed(insider, state => state.needs.put(("ann", "2"), Private("bo", need())))
+  other = each("bo", "key:bo-driver", "key:ann-meter")
+  expect not is_allowed(other, state => state.needs.remove(("ann", "1")))
+}
+
 test "a removed member's rows are deleted, and nobody else's are" {
   var state = two_households(), tx = saved_state.fake_tx("ann", Moment.epoch())
   state.remove_member(edit tx, "ann")
   expect state.households.all().keys() == ["bo"]
   expect state.keys.all().values().map(key => key.home) == ["bo", "bo", "bo"]
   expect state.agreements.all().keys() == [("bo", date.year_month())]
+  expect state.needs.all().keys() == [("bo", "1")]
   expect state.days.all().keys() == [("bo", date)]
 }

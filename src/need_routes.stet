@@ -1,0 +1,84 @@
+// What drivers need, and how much of it the charger has delivered.
+import error
+import json { Json }
+import server/http { Request, Response, SignedIn }
+import server/private_rows { Private }
+import server/verbs { Verbs }
+import ./access
+import ./needs { CarName, Need }
+import ./state { database }
+import ./units { Kilo, Kwh }
+
+pub fn add_routes(edit router: http.Router<Text>) {
+  router.read("GET /needs", list)
+  router.write("POST /needs", create)
+  router.write("DELETE /needs/:id", cancel)
+  router.write("PUT /needs/:id/delivered", report_delivery)
+}
+
+const max_open_needs = 20
+
+data NeedReply is Json { id: Text, car: Text, kwh: Kilo, by: Moment, delivered_kwh: Kilo }
+data NeedsReply is Json { needs: List<NeedReply> }
+
+fn describe(id: Str, need: Need) -> NeedReply {
+  NeedReply {
+    id,
+    car: need.car,
+    kwh: Kilo.units(need.wh),
+    by: need.due,
+    delivered_kwh: Kilo.units(need.delivered),
+  }
+}
+
+fn list(caller: SignedIn<Text>, request: Request) -> NeedsReply {
+  now = Clock.now()
+  database.read(request, state => {
+    open = access.viewer_for(state, caller, :see_needs).open_needs(state, now)
+    NeedsReply { needs: open.map(((id, need)) => describe(id, need)) }
+  })
+}
+
+data NewNeed is Json { kwh: Kwh, by: Moment, car: CarName = "" }
+
+fn create(caller: SignedIn<Text>, request: Request, new: NewNeed) -> Response {
+  database.write(request, caller, (state, tx) => {
+    viewer = access.writer_for(state, tx, :ask_for_charge)
+    error.check(
+      needs.is_valid_deadline(new.by, tx.now),
+      "`by` must be later today or tomorrow",
+      code: "bad_deadline",
+    )
+
+    viewer.remove_needs(edit state, need => not need.is_open(tx.now))
+    if state.needs.count_under(viewer.home()) >= max_open_needs {
+      fail error.conflict("the household has too many open needs", code: "too_many_needs")
+    }
+
+    id = tx.new_id()
+    need = Need { driver: tx.user_id, car: new.car, wh: new.kwh.units, due: new.by }
+    state.needs.insert((viewer.home(), id), Private(viewer.home(), need))
+    http.json_of(201, describe(id, need))
+  })
+}
+
+fn cancel(caller: SignedIn<Text>, request: Request, id: Str) -> Response {
+  database.write(request, caller, (state, tx) => {
+    viewer = access.writer_for(state, tx, :ask_for_charge)
+    viewer.permit_canceling(viewer.need(state, id))
+    state.needs.remove((viewer.home(), id))
+    http.empty(204)
+  })
+}
+
+data Delivery is Json { kwh: Kwh }
+
+fn report_delivery(caller: SignedIn<Text>, request: Request, id: Str, sent: Delivery) -> Response {
+  database.write(request, caller, (state, tx) => {
+    viewer = access.writer_for(state, tx, :report_delivery)
+    var need = viewer.need(state, id)
+    need.record_delivery(sent.kwh.units)
+    state.needs.put((viewer.home(), id), Private(viewer.home(), need))
+    http.json_of(200, describe(id, need))
+  })
+}
