@@ -19,6 +19,8 @@ pub fn start_of(date: Date) -> Moment { norway.start_of_day(date) }
 
 pub fn day_after(date: Date) -> Date { date.plus_days(1) else panic("it's before the year 10000") }
 
+pub fn month_after(date: Date) -> YearMonth { day_after(date.year_month().last_day()).year_month() }
+
 pub fn end_of(date: Date) -> Moment { start_of(day_after(date)) }
 
 pub fn dates_in(month: YearMonth) -> List<Date> { month.first_day().through(month.last_day()) }

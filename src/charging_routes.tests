@@ -1,5 +1,5 @@
 import server/scenarios
-import ./helpers { at, report, set_up, skip_to, with_key }
+import ./helpers { ask, at, report, set_up, skip_to, with_key }
 import ./main
 
 with scenarios
@@ -42,5 +42,28 @@ test "the room shrinks as the meter reports, until a higher tier is unavoidable"
 
     report(ann, "03-03T18:00", "21", 30m)
     expect ann.get("/limit").json_at("room_kwh") == "null"
+  })
+}
+
+test "a need raises the limit as far as the tier allows, and further once the owner agrees" {
+  with_server(() => {
+    ann = set_up("ann")
+    (driver, charger) = (with_key(ann, "driver"), with_key(ann, "charger"))
+    skip_to("03-03T01:00")
+    report(ann, "03-01T17:00", "4")
+    report(ann, "03-02T17:00", "4")
+
+    later = ask(driver, 24, "03-03T07:00").text_at("id")
+    expect charger.get("/limit").json_at("limit_kw") == "4.000"
+    sooner = ask(driver, 30, "03-03T06:00").text_at("id")
+    limit = charger.get("/limit")
+    expect limit.json_at("limit_kw") == "5.999" and limit.text_at("need_id") == sooner
+
+    _ = ann.put("/months/2027-03/agreement", `{"tier":3}`)
+    expect charger.get("/limit").json_at("limit_kw") == "9.000"
+
+    _ = charger.put("/needs/{sooner}/delivered", `{"kwh":30}`)
+    after = charger.get("/limit")
+    expect after.json_at("limit_kw") == "4.000" and after.text_at("need_id") == later
   })
 }

@@ -1,0 +1,108 @@
+// Chooses how high the hours of today and tomorrow should go, so that the cars get their charge
+// with peaks that are as low as that allows. It only proposes: `charging.offer` keeps the tier.
+//
+// Times here are seconds from the start of the current hour.
+import ./allowance { Month }
+import ./calendar { seconds_per_hour }
+import ./charging { Hour, Loads, Offer }
+import ./units { Wh }
+
+// What's left of a need.
+pub data Demand { wh: Wh, due: Size }
+
+pub data Outlook {
+  month: Month,
+  day: Size,
+  next_month: Month,
+  hour: Hour,
+  midnight: Size,
+  loads: Loads,
+  demands: List<Demand>,  // Earliest deadline first.
+} where day < month.peaks.size, midnight >= seconds_per_hour
+
+// What the household's hours are filled to. Only a day's highest hour counts, so there's nothing
+// to gain by giving its hours different levels.
+pub data Levels { today: Wh, tomorrow: Wh }
+
+pub fn Outlook.is_last_day(self) -> Bool { @day + 1 == @month.peaks.size }
+
+// Tomorrow's month and its place in it, once today's hours have gone up to `today`.
+pub fn Outlook.tomorrow(self, today: Wh) -> (Month, Size) {
+  if @is_last_day() { return (@next_month, 0) }
+
+  var month = @month
+  month.peaks[@day] = max(month.peaks[@day], today)
+  (month, @day + 1)
+}
+
+// The energy that the charger can deliver from now until `end`.
+pub fn Outlook.energy_until(self, levels: Levels, end: Int) -> Int {
+  this_hour =
+    @hour.charging_power(levels.today, @loads) * max(min(end, seconds_per_hour) - @hour.elapsed, 0)
+  later_today =
+    Hour {}.charging_power(levels.today, @loads) * max(min(end, @midnight) - seconds_per_hour, 0)
+  tomorrow = Hour {}.charging_power(levels.tomorrow, @loads) * max(end - @midnight, 0)
+  (this_hour + later_today + tomorrow) / seconds_per_hour
+}
+
+// What each demand gets. Serving the earliest deadline first delivers the most in all.
+pub fn Outlook.shares(self, levels: Levels) -> List<Int> {
+  var shares = List<Int>(), given = 0
+  for demand in @demands {
+    share = min(demand.wh, @energy_until(levels, demand.due) - given)
+    shares.push(share)
+    given += share
+  }
+
+  shares
+}
+
+fn Outlook.delivered(self, levels: Levels) -> Int { @shares(levels).sum() }
+
+const search_step: Wh = 100
+
+// Today and tomorrow compete for the same headroom. This finds the split that delivers the most,
+// and of those the most even one.
+fn Outlook.best_split(self) -> Levels {
+  lowest = @month.free_level(@day)
+  saturating = @hour.usage.wh + @loads.house + @loads.charger  // The charger can use no more.
+  highest = min(@month.ceiling(@day), max(saturating, lowest))
+
+  // The steps are round numbers, so that a split is still on offer once today's peak has risen.
+  var splits = List<Levels>()
+  for step in lowest / search_step..=highest.ceil_div(search_step) {
+    today = (step * search_step).clamp(lowest, highest)
+    (month, day) = @tomorrow(today)
+    splits.push(Levels { today, tomorrow: month.ceiling(day) })
+  }
+
+  splits.max_by(split => (@delivered(split), min(split.today, split.tomorrow)))
+    else panic("there's at least one step")
+}
+
+fn Levels.lowered_to(self, cap: Wh, free: Levels) -> Levels {
+  Levels {
+    today: min(@today, max(cap, free.today)),
+    tomorrow: min(@tomorrow, max(cap, free.tomorrow)),
+  }
+}
+
+// Takes the best split, and lowers it for as long as no car loses by that. Headroom that isn't
+// needed tonight is then left for other nights.
+pub fn Outlook.levels(self) -> Levels {
+  best = @best_split()
+  most = @delivered(best)
+  free_today = @month.free_level(@day)
+  (month, day) = @tomorrow(free_today)
+  free = Levels { today: free_today, tomorrow: month.free_level(day) }
+
+  var low: Wh = 0, high: Wh = max(best.today, best.tomorrow)
+  while low < high {
+    middle = (low + high) / 2
+    if @delivered(best.lowered_to(middle, free)) == most { high = middle } else { low = middle + 1 }
+  }
+
+  best.lowered_to(high, free)
+}
+
+pub fn Outlook.offer(self) -> Offer { charging.offer(@month, @day, @hour, @loads, @levels().today) }

@@ -1,0 +1,135 @@
+import ./allowance { month_of }
+import ./readings { Usage }
+
+// It's 22:00 on the day after the listed ones, and the car has to be ready at 07:00.
+fn evening(earlier_peaks: [Wh], wh: Wh, usual_peak: Wh = 3_000) -> Outlook {
+  Outlook {
+    month: month_of(earlier_peaks, usual_peak),
+    day: earlier_peaks.size,
+    next_month: month_of([], usual_peak),
+    hour: Hour {},
+    midnight: 2 * 3_600,
+    loads: Loads { charger: 11_000, house: 1_000 },
+    demands: [Demand { wh, due: 9 * 3_600 }],
+  }
+}
+
+test "a small need raises no peak" {
+  expect evening([4_000, 4_000, 3_500], 10_000).levels() == Levels { today: 3_500, tomorrow: 3_500 }
+}
+
+test "a larger need is spread evenly over the night" {
+  expect evening([3_000, 3_000], 36_000).levels() == Levels { today: 5_000, tomorrow: 5_000 }
+}
+
+test "when headroom is short, it goes to the day that has more of the night" {
+  outlook = evening([3_000, 3_000], 70_000)
+  expect outlook.levels() == Levels { today: 3_000, tomorrow: 8_999 }
+  expect outlook.shares(outlook.levels()) == [2 * 2_000 + 7 * 7_999]
+}
+
+test "a peak that's set today is used until midnight, which spares tomorrow" {
+  var outlook = evening([3_000, 3_000], 12_000 + 7 * 2_500)
+  outlook.month.peaks[2] = 7_000
+  expect outlook.levels() == Levels { today: 7_000, tomorrow: 3_500 }
+}
+
+test "a new month starts with all of its headroom" {
+  outlook = evening(List.filled(30, Wh(4_999)), 90_000)
+  expect outlook.levels() == Levels { today: 5_001, tomorrow: 8_999 }
+}
+
+test "the earliest deadline is served first" {
+  var outlook = evening([5_000, 5_000, 4_999], 0)
+  outlook.demands = [Demand { wh: 9_000, due: 2 * 3_600 }, Demand { wh: 9_000, due: 9 * 3_600 }]
+  expect outlook.shares(outlook.levels()) == [7_998, 9_000]
+}
+
+// Generated nights use whole hundreds of watt-hours, so that the plain search below stays short.
+type Hundreds = Int where 0 <= it <= 70
+type Evening = Int where 1 <= it <= 8
+type Morning = Int where 0 <= it <= 8
+type Wanted = Int where 0 <= it <= 90
+
+data Night {
+  peaks: [Hundreds; 4],  // The last is today's.
+  usual_peak: Hundreds,
+  hours_today: Evening,
+  hours_tomorrow: Morning,
+  kwh: Wanted,
+}
+
+fn Night.outlook(self) -> Outlook {
+  hours = @hours_today + @hours_tomorrow
+  Outlook {
+    ..evening([], 0),
+    month: month_of(@peaks.map(peak => Wh(peak * 100)), @usual_peak * 100),
+    day: 3,
+    midnight: @hours_today * 3_600,
+    demands: [Demand { wh: @kwh * 1_000, due: hours * 3_600 }],
+  }
+}
+
+// The spec's rule, worked out with nothing from the code but the example tiers' thresholds.
+fn plain_tier(peaks: [Wh]) -> Int {
+  total = peaks.sorted().last_items(3).sum()
+  [0, 2_000, 5_000, 10_000].count(from => total >= 3 * from)
+}
+
+fn with_levels(month: Month, today: Wh, tomorrow: Wh) -> List<Wh> {
+  month.peaks[..3] + [max(month.peaks[3], today), tomorrow]
+}
+
+test "both days' levels together keep the tier" (night: Night) {
+  outlook = night.outlook()
+  levels = outlook.levels()
+  expect plain_tier(with_levels(outlook.month, levels.today, levels.tomorrow))
+    <= max(2, plain_tier(outlook.month.peaks))
+}
+
+test "no other levels that keep the tier deliver more" (night: Night) {
+  set_time_limit(120s)
+  outlook = Night { ..night, usual_peak: 0 }.outlook()
+  planned = outlook.delivered(outlook.levels())
+  tier = max(2, plain_tier(outlook.month.peaks))
+  for today in 0..=12_000 by 500 {
+    for tomorrow in 0..=12_000 by 500 {
+      if plain_tier(with_levels(outlook.month, today, tomorrow)) > tier { break }
+      possible =
+        night.hours_today * max(today - 1_000, 0) + night.hours_tomorrow * max(tomorrow - 1_000, 0)
+      expect planned >= min(possible, night.kwh * 1_000)
+    }
+  }
+}
+
+// The charger asks every half hour and draws all that it's offered, and the house draws as
+// expected.
+test "a charger that follows its limits gets what was planned, in the same tier" (night: Night) {
+  set_time_limit(120s)
+  var outlook = night.outlook(), charged = 0
+  promised = outlook.delivered(outlook.levels())
+  var tier = max(2, plain_tier(outlook.month.peaks))
+
+  hours = night.hours_today + night.hours_tomorrow
+  for hour in 0..hours {
+    is_today = hour < night.hours_today
+    outlook.day = if is_today { 3 } else { 4 }
+    outlook.midnight = (night.hours_today - hour + if is_today { 0 } else { 24 }) * 3_600
+    var used = 0
+    for elapsed in [0, 1_800] {
+      outlook.hour = Hour { usage: Usage { wh: used, seconds: elapsed }, elapsed }
+      wh = max(night.kwh * 1_000 - charged, 0)
+      outlook.demands = [Demand { wh, due: (hours - hour) * 3_600 }]
+      drawn = outlook.offer().watts / 2
+      charged += drawn
+      used += drawn + 500
+      outlook.month.peaks[outlook.day] = max(outlook.month.peaks[outlook.day], used)
+    }
+
+    // The house alone may make a tier unavoidable, and the charger never does.
+    if used > 1_000 { expect plain_tier(outlook.month.peaks) <= tier }
+    tier = max(tier, plain_tier(outlook.month.peaks))
+  }
+
+  expect charged >= promised - 2 * hours  // Each half hour is rounded down to a whole watt-hour.
+}
