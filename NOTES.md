@@ -6,8 +6,8 @@
 - **May one night use up the whole month's headroom?** On the readings alone, the 1st of a month has
   room for 15 kWh in one hour of a 5 kW tier, and then the house itself breaks the tier on the 2nd.
   So the owner says how high the house usually peaks, and that much is kept for the days to come.
-  With 0, nothing is kept. Within that room, a peak is raised only as far as the drivers' needs
-  require, but a large need can still leave later nights with little more than the usual peak.
+  Within that room, a peak is raised only as far as the drivers' needs require, but a large need
+  can still leave later nights with little more than the usual peak.
 - **How long does the owner's agreement last?** Taken as one named month, since the fee is monthly.
 - **What if the meter goes silent?** The spec says "on the readings so far", so charging goes on.
   Peaks that are never reported aren't counted, and can break the tier.
@@ -24,3 +24,4 @@
 7. Nobody outside my household can see or change its data.
 
 ## Other rules
+- If `house_kw` is above `usual_peak_kw`, that's what is kept for the days to come.

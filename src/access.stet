@@ -80,7 +80,7 @@ pub fn Viewer.month(self, state: State, month: YearMonth) -> Month {
     tiers: household.tiers,
     target_tier: household.target_tier,
     agreed_tier: state.agreements.get((@home(), month)).map(stored => @open(stored).tier),
-    usual_peak: household.usual_peak_kw.units,
+    usual_peak: allowance.peak_to_keep(household.usual_peak_kw.units, household.house_kw.units),
   }
 }
 

@@ -1,7 +1,7 @@
 // How high an hour may go without moving the month into a dearer tier.
 import ./peaks { Peaks, reaches, top_days, top_total, top_two_except }
 import ./tariff { TierNumber, Tiers }
-import ./units { Wh, max_wh }
+import ./units { Watts, Wh, max_wh }
 
 pub data Month {
   peaks: Peaks,
@@ -10,6 +10,10 @@ pub data Month {
   agreed_tier: TierNumber? = none,
   usual_peak: Wh = 0,
 }
+
+// What to keep for each day to come. A house that draws `house` for an hour peaks at that at least,
+// whatever its owner says is usual.
+pub fn peak_to_keep(usual_peak: Wh, house: Watts) -> Wh { max(usual_peak, house) }
 
 // Days with no readings count as 0, so no later reading can bring the month below this tier.
 pub fn Month.tier_so_far(self) -> TierNumber { tariff.tier_for(@tiers, top_total(@peaks)) }

@@ -15,6 +15,11 @@ fn Hour.unmetered_seconds(self) -> Int { seconds_per_hour - min(@usage.seconds, 
 
 pub fn Hour.room_under(self, level: Wh) -> Wh { max(level - @usage.wh, 0) }
 
+// Where the hour is expected to end if the charger draws nothing more.
+pub fn Hour.level_without_charging(self, loads: Loads) -> Int {
+  @usage.wh + loads.house * @unmetered_seconds() / seconds_per_hour
+}
+
 // The steady power at which the charger, with the house beside it, ends the hour at `level`.
 pub fn Hour.charging_power(self, level: Wh, loads: Loads) -> Watts {
   household_power = @room_under(level) * seconds_per_hour / @unmetered_seconds()

@@ -59,12 +59,18 @@ pub fn Outlook.shares(self, levels: Levels) -> List<Int> {
 
 fn Outlook.delivered(self, levels: Levels) -> Int { @shares(levels).sum() }
 
+// The house goes on drawing while the charger waits, so a plan can't count on a lower peak today.
+fn Outlook.lowest_today(self) -> Wh {
+  house_alone = @hour.level_without_charging(@loads)
+  max(@month.free_level(@day), min(house_alone, @month.ceiling(@day)))
+}
+
 const search_step: Wh = 100
 
 // Today and tomorrow compete for the same headroom. This finds the split that delivers the most,
 // and of those the most even one.
 fn Outlook.best_split(self) -> Levels {
-  lowest = @month.free_level(@day)
+  lowest = @lowest_today()
   saturating = @hour.usage.wh + @loads.house + @loads.charger  // The charger can use no more.
   highest = min(@month.ceiling(@day), max(saturating, lowest))
 
@@ -92,7 +98,7 @@ fn Levels.lowered_to(self, cap: Wh, free: Levels) -> Levels {
 pub fn Outlook.levels(self) -> Levels {
   best = @best_split()
   most = @delivered(best)
-  free_today = @month.free_level(@day)
+  free_today = @lowest_today()
   (month, day) = @tomorrow(free_today)
   free = Levels { today: free_today, tomorrow: month.free_level(day) }
 

@@ -1,4 +1,4 @@
-import ./allowance { month_of }
+import ./allowance { month_of, peak_to_keep }
 import ./readings { Usage }
 
 // It's 22:00 on the day after the listed ones, and the car has to be ready at 07:00.
@@ -39,6 +39,13 @@ test "a new month starts with all of its headroom" {
   expect outlook.levels() == Levels { today: 5_001, tomorrow: 8_999 }
 }
 
+test "tomorrow isn't promised headroom that the house will use in the rest of this hour" {
+  hour = Hour { usage: Usage { wh: 5_000, seconds: 1_800 }, elapsed: 1_800 }
+  var outlook = Outlook { ..evening([3_000, 3_000], 90_000), hour }
+  outlook.month.peaks[2] = 5_000
+  expect outlook.levels() == Levels { today: 5_500, tomorrow: 6_499 }
+}
+
 test "the earliest deadline is served first" {
   var outlook = evening([5_000, 5_000, 4_999], 0)
   outlook.demands = [Demand { wh: 9_000, due: 2 * 3_600 }, Demand { wh: 9_000, due: 9 * 3_600 }]
@@ -63,11 +70,18 @@ fn Night.outlook(self) -> Outlook {
   hours = @hours_today + @hours_tomorrow
   Outlook {
     ..evening([], 0),
-    month: month_of(@peaks.map(peak => Wh(peak * 100)), @usual_peak * 100),
+    month: month_of(@peaks.map(peak => Wh(peak * 100)), peak_to_keep(@usual_peak * 100, 1_000)),
     day: 3,
     midnight: @hours_today * 3_600,
     demands: [Demand { wh: @kwh * 1_000, due: hours * 3_600 }],
   }
+}
+
+test "the house's own draw is reckoned with on both days, even if its usual peak is given as 0" {
+  night = Night { peaks: [21, 0, 0, 0], usual_peak: 0, hours_today: 1, hours_tomorrow: 1, kwh: 11 }
+  expect night.outlook().levels() == Levels { today: 6_400, tomorrow: 6_499 }
+  after_a_high_peak = Night { ..night, peaks: [0, 0, 70, 0], kwh: 7 }
+  expect after_a_high_peak.outlook().levels() == Levels { today: 4_000, tomorrow: 3_999 }
 }
 
 // The spec's rule, worked out with nothing from the code but the example tiers' thresholds.
@@ -92,9 +106,11 @@ test "no other levels that keep the tier deliver more" (night: Night) {
   outlook = Night { ..night, usual_peak: 0 }.outlook()
   planned = outlook.delivered(outlook.levels())
   tier = max(2, plain_tier(outlook.month.peaks))
-  for today in 0..=12_000 by 500 {
-    for tomorrow in 0..=12_000 by 500 {
-      if plain_tier(with_levels(outlook.month, today, tomorrow)) > tier { break }
+
+  // The house alone brings these two days, and the ones after them, to 1 kWh.
+  for today in 1_000..=12_000 by 500 {
+    for tomorrow in 1_000..=12_000 by 500 {
+      if plain_tier(with_levels(outlook.month, today, tomorrow) + [1_000, 1_000]) > tier { break }
       possible =
         night.hours_today * max(today - 1_000, 0) + night.hours_tomorrow * max(tomorrow - 1_000, 0)
       expect planned >= min(possible, night.kwh * 1_000)
