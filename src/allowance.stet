@@ -1,7 +1,7 @@
 // How high an hour may go without moving the month into a dearer tier.
 import ./peaks { Peaks, reaches, top_days, top_total, top_two_except }
 import ./tariff { TierNumber, Tiers }
-import ./units { Watts, Wh, max_wh }
+import ./units { Nok, Watts, Wh, max_wh }
 
 pub data Month {
   peaks: Peaks,
@@ -22,6 +22,8 @@ pub fn Month.tier_so_far(self) -> TierNumber { tariff.tier_for(@tiers, top_total
 pub fn Month.tier_in_force(self) -> TierNumber {
   max(max(@target_tier, @agreed_tier else @target_tier), @tier_so_far())
 }
+
+pub fn Month.fee(self, tier: TierNumber) -> Nok { @tiers[tier - 1].monthly_nok }
 
 // The last tier has no end, so only the charger's own size limits it.
 pub fn Month.is_unlimited(self) -> Bool { @tier_in_force() >= @tiers.size }

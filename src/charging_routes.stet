@@ -1,16 +1,20 @@
-// The charger's limit.
+// The charger's limit, and the plan behind it.
 import json { Json }
+import time { YearMonth }
 import server/http { Request, SignedIn }
 import server/verbs { Verbs }
 import ./access { Viewer }
-import ./allowance { Month }
 import ./calendar
 import ./charging { Hour, Loads }
+import ./forecast
 import ./planner { Demand, Outlook }
 import ./state { State, database }
-import ./units { Kilo }
+import ./units { Kilo, Nok }
 
-pub fn add_routes(edit router: http.Router<Text>) { router.read("GET /limit", show_limit) }
+pub fn add_routes(edit router: http.Router<Text>) {
+  router.read("GET /limit", show_limit)
+  router.read("GET /plan", show_plan)
+}
 
 fn outlook_at(state: State, viewer: Viewer, now: Moment) -> Outlook {
   household = viewer.household(state)
@@ -27,11 +31,6 @@ fn outlook_at(state: State, viewer: Viewer, now: Moment) -> Outlook {
       Demand { wh: need.remaining(), due: (need.due - hour_start).seconds() }
     }),
   }
-}
-
-// What the tier leaves of an hour, which is none if the tier has no end.
-fn room_kwh(month: Month, day: Size, hour: Hour) -> Kilo? {
-  if month.is_unlimited() { none } else { Kilo.units(hour.room_under(month.ceiling(day))) }
 }
 
 data LimitReply {
@@ -59,8 +58,83 @@ fn show_limit(caller: SignedIn<Text>, request: Request) -> LimitReply {
       valid_until: calendar.start_of_hour(now) + 1h,
       need_id: open_needs.first_where(((_, need)) => need.remaining() > 0).map(((id, _)) => id),
       used_kwh: Kilo.units(outlook.hour.usage.wh),
-      room_kwh: room_kwh(outlook.month, outlook.day, outlook.hour),
+      room_kwh: forecast.room_now(outlook).map(wh => Kilo.units(wh)),
       tier_in_force: outlook.month.tier_in_force(),
     }
   })
+}
+
+data PlannedNeedReply { id: Text, car: Text, by: Moment, planned_kwh: Kilo, shortfall_kwh: Kilo }
+
+data HourReply { from: Moment, room_kwh: Kilo?, charge_kwh: Kilo }
+HourReply is Json { writes_null = true }
+
+data UpgradeReply {
+  month: YearMonth,
+  tier: Int,
+  extra_nok: Nok,
+  room_kwh: Kilo?,
+  planned_kwh: Kilo,
+  shortfall_kwh: Kilo,
+}
+
+UpgradeReply is Json { writes_null = true }
+
+data PlanReply is Json {
+  tier_in_force: Int,
+  planned_kwh: Kilo,
+  shortfall_kwh: Kilo,
+  needs: List<PlannedNeedReply>,
+  hours: List<HourReply>,
+  higher_tiers: List<UpgradeReply>,
+}
+
+fn show_plan(caller: SignedIn<Text>, request: Request) -> PlanReply {
+  now = Clock.now()
+  database.read(request, state => {
+    viewer = access.viewer_for(state, caller, :see_usage)
+    outlook = outlook_at(state, viewer, now)
+    plan = forecast.plan(outlook)
+
+    var needs = List<PlannedNeedReply>()
+    for index, (id, need) in viewer.open_needs(state, now) {
+      needs.push(PlannedNeedReply {
+        id,
+        car: need.car,
+        by: need.due,
+        planned_kwh: Kilo.units(plan.shares[index]),
+        shortfall_kwh: Kilo.units(need.remaining() - plan.shares[index]),
+      })
+    }
+
+    var hours = List<HourReply>()
+    for index, hour in plan.hours {
+      hours.push(HourReply {
+        from: calendar.start_of_hour(now) + 1h * index,
+        room_kwh: hour.room.map(wh => Kilo.units(wh)),
+        charge_kwh: Kilo.units(hour.charge),
+      })
+    }
+
+    PlanReply {
+      tier_in_force: outlook.month.tier_in_force(),
+      planned_kwh: Kilo.units(plan.shares.sum()),
+      shortfall_kwh: Kilo.units(plan.shortfall),
+      needs,
+      hours,
+      higher_tiers: forecast.upgrades(outlook).map(upgrade => describe_upgrade(upgrade, now)),
+    }
+  })
+}
+
+fn describe_upgrade(upgrade: forecast.Upgrade, now: Moment) -> UpgradeReply {
+  today = calendar.date_of(now)
+  UpgradeReply {
+    month: if upgrade.is_next_month { calendar.month_after(today) } else { today.year_month() },
+    tier: upgrade.tier,
+    extra_nok: upgrade.extra_fee,
+    room_kwh: upgrade.plan.hours[0].room.map(wh => Kilo.units(wh)),
+    planned_kwh: Kilo.units(upgrade.plan.shares.sum()),
+    shortfall_kwh: Kilo.units(upgrade.plan.shortfall),
+  }
 }

@@ -52,7 +52,7 @@ fn describe(state: State, viewer: Viewer, month: YearMonth) -> MonthReply {
     // Rounding up could show the next tier's threshold.
     average_kw: Kilo.units(peaks.top_total(standing.peaks) / 3),
     tier_so_far: standing.tier_so_far(),
-    monthly_nok: standing.tiers[standing.tier_so_far() - 1].monthly_nok,
+    monthly_nok: standing.fee(standing.tier_so_far()),
     agreed_tier: standing.agreed_tier,
     tier_in_force: standing.tier_in_force(),
     days,

@@ -2,7 +2,7 @@ import ./allowance { month_of, peak_to_keep }
 import ./readings { Usage }
 
 // It's 22:00 on the day after the listed ones, and the car has to be ready at 07:00.
-fn evening(earlier_peaks: [Wh], wh: Wh, usual_peak: Wh = 3_000) -> Outlook {
+pub fn evening(earlier_peaks: [Wh], wh: Wh, usual_peak: Wh = 3_000) -> Outlook {
   Outlook {
     month: month_of(earlier_peaks, usual_peak),
     day: earlier_peaks.size,
@@ -58,7 +58,7 @@ type Evening = Int where 1 <= it <= 8
 type Morning = Int where 0 <= it <= 8
 type Wanted = Int where 0 <= it <= 90
 
-data Night {
+pub data Night {
   peaks: [Hundreds; 4],  // The last is today's.
   usual_peak: Hundreds,
   hours_today: Evening,
@@ -66,7 +66,7 @@ data Night {
   kwh: Wanted,
 }
 
-fn Night.outlook(self) -> Outlook {
+pub fn Night.outlook(self) -> Outlook {
   hours = @hours_today + @hours_tomorrow
   Outlook {
     ..evening([], 0),

@@ -1,0 +1,70 @@
+// What the night is expected to bring, and what a higher tier would change.
+import ./allowance { Month }
+import ./calendar { seconds_per_hour }
+import ./charging { Hour }
+import ./planner { Outlook }
+import ./tariff { TierNumber }
+import ./units { Nok, Wh }
+
+// What the tier leaves of an hour, which is none if the tier has no end.
+fn room_in(month: Month, day: Size, hour: Hour) -> Wh? {
+  if month.is_unlimited() { none } else { hour.room_under(month.ceiling(day)) }
+}
+
+pub fn room_now(outlook: Outlook) -> Wh? { room_in(outlook.month, outlook.day, outlook.hour) }
+
+pub data PlannedHour { room: Wh?, charge: Int }
+
+// `shares` has what each demand gets, and `hours` runs from this hour to the last deadline.
+pub data Plan { shares: List<Int>, shortfall: Int, hours: List<PlannedHour> }
+
+pub fn plan(outlook: Outlook) -> Plan {
+  levels = outlook.levels()
+  shares = outlook.shares(levels)
+  planned = shares.sum()
+  (tomorrows_month, tomorrow) = outlook.tomorrow(levels.today)
+
+  hours = List.filled_by(max(last_due(outlook).ceil_div(seconds_per_hour), 1), index => {
+    start = index * seconds_per_hour
+    room = if index == 0 {
+      room_now(outlook)
+    } else if start < outlook.midnight {
+      room_in(outlook.month, outlook.day, Hour {})
+    } else {
+      room_in(tomorrows_month, tomorrow, Hour {})
+    }
+
+    // The charger runs without a break until all that's planned has been delivered.
+    charged_before = min(outlook.energy_until(levels, start), planned)
+    charged_after = min(outlook.energy_until(levels, start + seconds_per_hour), planned)
+    PlannedHour { room, charge: charged_after - charged_before }
+  })
+
+  Plan { shares, shortfall: outlook.demands.sum(demand => demand.wh) - planned, hours }
+}
+
+fn last_due(outlook: Outlook) -> Size { outlook.demands.last()?.due else 0 }
+
+// The plan as it would be if the owner made one agreement.
+pub data Upgrade { is_next_month: Bool, tier: TierNumber, extra_fee: Nok, plan: Plan }
+
+// Lists each tier above the one in force, for each month that the needs reach into.
+pub fn upgrades(outlook: Outlook) -> List<Upgrade> {
+  reaches_next_month = outlook.is_last_day() and last_due(outlook) > outlook.midnight
+  upgrades_in(outlook, false) + if reaches_next_month { upgrades_in(outlook, true) } else { [] }
+}
+
+fn upgrades_in(outlook: Outlook, is_next_month: Bool) -> List<Upgrade> {
+  month = if is_next_month { outlook.next_month } else { outlook.month }
+  in_force = month.tier_in_force()
+
+  var changed = copy outlook, found = List<Upgrade>()
+  for tier in in_force + 1..=month.tiers.size {
+    edit agreed = if is_next_month { changed.next_month } else { changed.month }
+    agreed.agreed_tier = TierNumber(tier)
+    extra_fee = month.fee(tier) - month.fee(in_force)
+    found.push(Upgrade { is_next_month, tier, extra_fee, plan: plan(changed) })
+  }
+
+  found
+}
