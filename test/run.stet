@@ -1,19 +1,34 @@
-// Runs the built server, for what a simulation can't show: real sockets and files, and speed.
-// It starts in an empty folder, with the program's path in PROGRAM, and its address in URL.
+// Runs the built server on the largest household that its limits allow, with real sockets and
+// files. It starts in an empty folder, with the program's path in PROGRAM, and its address in URL.
 import exec
 import json { Json }
 import settings
+import tasks
 import unix
 import web
 
+type Kilo = Decimal(3)
+
 data Login is Json { name: Text, password: Text }
 data Joined is Json { token: Text }
-data Settings is Json { target_tier: Int }
+data Tier { from_kw: Int, monthly_nok: Int }
 
-const settings_json = `
-  {"tiers":[{"from_kw":0,"monthly_nok":125},{"from_kw":5,"monthly_nok":300}],
-  "target_tier":2,"charger_kw":11,"house_kw":1,"usual_peak_kw":3}
-  `
+data Settings is Json {
+  tiers: List<Tier>,
+  target_tier: Int = 1,
+  charger_kw: Int = 100,
+  house_kw: Int = 0,
+  usual_peak_kw: Int = 0,
+}
+
+data Reading { from: Moment, to: Moment, kwh: Kilo }
+data Report is Json { readings: List<Reading> }
+data Receipt is Json { recorded: Int }
+data Need is Json { kwh: Int, by: Moment, car: Text }
+data PlannedNeed { id: Text }
+data HigherTier { tier: Int }
+data Plan is Json { needs: List<PlannedNeed>, higher_tiers: List<HigherTier> }
+data Limit is Json { limit_kw: Kilo }
 
 // Starts the server, and waits until it says that it's ready.
 fn start() -> exec.Child {
@@ -24,18 +39,54 @@ fn start() -> exec.Child {
   server
 }
 
+// Wide tiers and a large charger give the planner the most to search.
+fn set_up(api: web.Client) {
+  tiers =
+    List.filled_by(20, i => Tier { from_kw: if i == 0 { 0 } else { 280 + i }, monthly_nok: i })
+  body = json.encode(Settings { tiers })
+  _ = api.request("/household", web.Request { method: "PUT", body: :json(body) })
+}
+
+// Sends the last 8,000 hours, in the largest batches.
+fn load_history(api: web.Client) {
+  this_hour = Moment.from_seconds(Clock.now().seconds() / 3_600 * 3_600)
+  for batch in 0..8 {
+    readings = List.filled_by(1_000, i => {
+      to = this_hour - 1h * (batch * 1_000 + i)
+      Reading { from: to - 1h, to, kwh: 1.234 }
+    })
+
+    receipt = api.post_json<Receipt>("/readings", json.encode(Report { readings }))
+    if receipt.recorded != 1_000 { panic("a reading wasn't recorded") }
+  }
+}
+
 fn main() {
   url = settings.url("URL") else panic("URL isn't set")
   var api = web.Client { site: web.site(url) }, server = start()
   login = Login { name: "ann", password: "a long password" }
   token = api.post_json<Joined>("/join", json.encode(login)).token
   api.auth = web.bearer_from_secret(copy token, url)
-  _ = api.request("/household", web.Request { method: "PUT", body: :json(settings_json) })
 
-  // The settings are really on the disk.
+  set_up(api)
+  load_history(api)
+  for i in 1..=20 {
+    need = Need { kwh: 1_000, by: Clock.now() + 1h * i, car: "a".repeat(100) }
+    _ = api.post("/needs", :json(json.encode(need)))
+  }
+
+  // All of that is really on the disk.
   _ = exec.stop(server, :kill, 0s)
   server = start()
-  if api.get_json<Settings>("/household").target_tier != 2 { panic("the settings are lost") }
+
+  began = Clock.monotonic()
+  plans = tasks.map_index(8, _ => api.get_json<Plan>("/plan"))
+  Console.print("8 plans at once took {Clock.monotonic() - began}")
+  if plans.any(plan => plan.needs.size != 20 or plan.higher_tiers.size < 19) {
+    panic("a plan is incomplete")
+  }
+
+  if api.get_json<Limit>("/limit").limit_kw != 100 { panic("the charger is held back") }
 
   // On Windows, :term is a kill.
   stopped = exec.stop(server, :term, 10s)
