@@ -25,3 +25,24 @@
 
 ## Other rules
 - If `house_kw` is above `usual_peak_kw`, that's what is kept for the days to come.
+- Days and months are those of Europe/Oslo. The three peaks are always divided by three, so a day
+  with no readings counts as 0.
+- Of two readings for one hour, the higher is kept, and of equal ones the later. A meter can replace
+  an owner's correction by sending a higher reading again.
+- A reading may end up to a minute in the future, and be up to 366 days old. A request holds up to
+  1,000, and saves none if one is refused.
+- Since its last reading, the charger is taken to have drawn its present limit. So without a new
+  reading, `limit_kwh` shrinks as the hour passes.
+- The limit doesn't stop at a need. With no need, it still fills hours to today's peak, the month's
+  third or the usual peak, whichever is highest, as far as the tier allows.
+- The household has one charger. If the needs don't all fit, the plan delivers as much as it can in
+  all, to the earliest deadline first. It splits headroom between two days in steps of 0.1 kWh.
+- A need that the charger reports nothing for counts as undelivered, so the limit rises toward the
+  ceiling as its deadline nears.
+- Needs add up, even one driver's. A driver cancels only their own, and revoking their key cancels
+  them all. A household has at most 20 whose deadlines haven't passed.
+- A new target applies at once, and to later months. Changing a tier or its price withdraws every
+  agreement. Past months are shown with today's tiers and target.
+- A household has up to 20 tiers that begin at up to 300 kW, and 100 keys. Its three powers are at
+  most 100 kW, and a reading or a need at most 1,000 kWh.
+- Deleting the owner's account deletes the household and ends its keys.

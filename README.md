@@ -2,3 +2,97 @@
 
 An HTTP service that tells a car charger how much it may draw this hour without pushing the
 household into a more expensive monthly grid tier.
+
+A Norwegian grid fee depends on the average of the month's three highest hours, each from a
+different day. The service works out how much room that leaves in each hour. The charger always
+gets what costs nothing, such as the room under a peak that's already set today. When a driver needs
+more, the limit rises just as far as it takes, up to the edge of the owner's tier. If that isn't
+enough, the plan says what each higher tier would deliver and cost, and the owner can agree to one.
+
+## Run it
+
+    stet build
+    tmp/main
+
+It listens on 127.0.0.1:8080 and keeps its data in data/. `HOST`, `PORT` and `DATA` change those.
+This walk-through uses curl 7.82 or later, jq and GNU date:
+
+```sh
+api() { key=$1 path=$2; shift 2; curl -s "127.0.0.1:8080$path" -H "Authorization: Bearer $key" "$@"; }
+
+# The owner signs up, enters the grid company's tiers, and aims to stay under 5 kW.
+owner=$(curl -s 127.0.0.1:8080/join --json '{"name":"kari","password":"a long password"}' | jq -r .token)
+api $owner /household -X PUT --json '{
+  "tiers": [{"from_kw":0,"monthly_nok":125}, {"from_kw":2,"monthly_nok":190},
+            {"from_kw":5,"monthly_nok":300}, {"from_kw":10,"monthly_nok":410}],
+  "target_tier": 2, "charger_kw": 11, "house_kw": 1, "usual_peak_kw": 3}'
+
+meter=$(api $owner /keys --json '{"label":"Fuse box","role":"meter"}' | jq -r .key)
+charger=$(api $owner /keys --json '{"label":"Garage","role":"charger"}' | jq -r .key)
+driver=$(api $owner /keys --json '{"label":"Ola","role":"driver"}' | jq -r .key)
+
+# The meter reports this hour so far, and a driver asks for 60 kWh within six hours.
+api $meter /readings --json '{"readings":[
+  {"from":"'$(date -u +%FT%H:00:00Z)'","to":"'$(date -u +%FT%TZ)'","kwh":0.8}]}'
+api $driver /needs --json '{"kwh":60,"by":"'$(date -u -d '6 hours' +%FT%TZ)'","car":"Leaf"}'
+
+api $charger /limit
+api $driver /plan | jq '{shortfall_kwh, higher_tiers}'
+
+# The owner agrees to tier 3, for this month only.
+api $owner /months/$(TZ=Europe/Oslo date +%Y-%m)/agreement -X PUT --json '{"tier":3}'
+api $charger /limit
+```
+
+## Routes
+
+Amounts are kWh or kW with up to three decimals, and times are RFC 3339. Tiers are numbered from 1.
+The owner may use every route, and a key only those that list its role.
+
+| Route | Keys | What it does |
+|-|-|-|
+| `POST /join`, `/login`, `/logout`, `DELETE /me` | | The owner's account, which has one household |
+| `PUT /household` | | Sets the tiers, the target and the three powers below |
+| `GET /household` | driver | Shows them |
+| `POST /keys`, `GET /keys`, `DELETE /keys/:id` | | Keys for a `meter`, a `charger` or a `driver`. Ten minutes after login, making one needs `password` |
+| `POST /readings` | meter | Each reading is the whole household's energy, charger included, `from` the start of an hour `to` a time in it or its end |
+| `POST /corrections` | | Replaces an hour with one reading, even a lower one |
+| `GET /months/:month` | driver | Each day's peak, the three that count, and the tier so far |
+| `PUT`, `DELETE /months/:month/agreement` | | Agrees to a higher tier for this month or the next, or takes that back |
+| `POST /needs`, `DELETE /needs/:id` | driver | Asks for `kwh` `by` a time today or tomorrow, or cancels that |
+| `GET /needs` | driver, charger | The open needs, earliest first |
+| `PUT /needs/:id/delivered` | charger | Reports the total `kwh` that this need has had |
+| `GET /limit` | driver, charger | `limit_kw` until `valid_until`, which comes to `limit_kwh`, and the `need_id` to serve. `room_kwh` is all that the tier leaves of this hour, and is null in the top tier |
+| `GET /plan` | driver | Room and charge for each hour, what each need will lack, and the same for `higher_tiers` |
+
+`charger_kw` is the most that the charger can draw. `house_kw` is what the rest of the house draws
+while it does. `usual_peak_kw` is the house's own highest hour on a normal day, which is kept free
+for the rest of the month.
+
+The charger should ask again after each reading, and must stop at `valid_until` if it has no new
+limit. If you start in the middle of a month, send that month's earlier hours first.
+
+## What's proved
+
+- A day's peak is its highest hour, and the three peaks that count are the highest from three
+  different days.
+- An offer never takes the month, on its peaks so far, into a tier that the owner hasn't chosen or
+  agreed to and that it hasn't already reached. That holds for `limit_kwh`, and for `limit_kw` with
+  the house drawing `house_kw` beside it.
+- An hour's ceiling is never below today's peak or the month's third. Only the usual peak is held
+  back: with that counted, one more watt-hour would reach the next tier.
+- Once a tier is unavoidable, the ceiling is at least what choosing that tier would give.
+- A meter's reading never lowers an hour.
+- A stored setting, reading, agreement or need can only be read for a caller in its household. This
+  trusts sign-in. Finding a key's household is only tested.
+
+The tier's proofs start from a month's peaks and settings. Filing readings under Norwegian days,
+saving and loading them, and putting the results into replies are only tested. So is the planner,
+which proposes how much of the room to use and forecasts the later hours. It's compared with a plain
+search, and followed through generated nights.
+
+That only the owner changes settings, agreements and keys is checked on every write. What each role
+may do, and that data survives crashes and simultaneous requests, are tested.
+
+The house itself can still break a tier, by using more than its owner said. NOTES.md has the open
+questions and the smaller rules.
