@@ -52,8 +52,10 @@ pub fn at(local: Str) -> Moment {
   time.parse("2027-{local}:00+01:00") else panic("that's a time")
 }
 
+pub fn skip_to(local: Str) { skip_to_moment(at(local)) }
+
 // The clock moves by whole milliseconds, so without the extra one it could stop just short.
-pub fn skip_to(local: Str) { move_clock(at(local) - Clock.now() + 1ms) }
+pub fn skip_to_moment(moment: Moment) { move_clock(moment - Clock.now() + 1ms) }
 
 pub fn reading_json(from: Str, kwh: Str, length: Duration = 1h) -> Text {
   "\{\"from\":\"{at(from)}\",\"to\":\"{at(from) + length}\",\"kwh\":{kwh}}"
