@@ -1,7 +1,8 @@
 // Follows a household for days on end. Its meter, its charger and its driver use only the routes.
 import json
+import random
 import server/scenarios { TestClient }
-import ./helpers { at, report_all, set_up, skip_to_moment, with_key }
+import ./helpers { at, report_all, set_up, sign_up, skip_to_moment, usual_tiers, with_key }
 import ./main
 import ./units { Kilo }
 
@@ -27,16 +28,20 @@ type Home {
   charger: TestClient,
   driver: TestClient,
   now: Moment,
+  reading_every: Duration,
+  stops_at_need: Bool = true,
   used_this_hour: Int = 0,
+  highest_hour: Int = 0,
   cars: List<Car> = [],
 }
 
-fn Home.new(owner: TestClient, start: Moment) -> Home {
+fn Home.new(owner: TestClient, start: Moment, reading_every: Duration) -> Home {
   home = Home {
     meter: with_key(owner, "meter"),
     charger: with_key(owner, "charger"),
     driver: with_key(owner, "driver"),
     now: start,
+    reading_every,
   }
 
   skip_to_moment(start)
@@ -53,26 +58,32 @@ fn Home.limit_watts(self) -> Int {
   json.decode<Kilo>(@charger.get("/limit").json_at("limit_kw")).units
 }
 
-// The charger draws its limit until the need is met, and then reports what it has delivered.
+// The charger asks for its limit, draws that, and then reports what it has delivered.
 fn Home.charge(edit self, length: Duration) {
-  waiting = @cars.find_where(car => car.charged < car.wanted and @now < car.due) else return
-  offered = @limit_watts() * length.seconds()
-  edit car = @cars[waiting]
-  drawn = min(offered, car.wanted - car.charged)
-  car.charged += drawn
-  @used_this_hour += drawn
+  waiting = @cars.find_where(car => car.charged < car.wanted and @now < car.due)
+  if waiting is none and @stops_at_need { return }
+  var drawn = @limit_watts() * length.seconds()
 
-  delivery = json.object().put("kwh", kwh_of(car.charged)).finish()
-  expect @charger.put("/needs/{car.need_id}/delivered", delivery).status() == 200
+  if waiting is some(index) {
+    edit car = @cars[index]
+    if @stops_at_need { drawn = min(drawn, car.wanted - car.charged) }
+    car.charged += drawn
+    delivery = json.object().put("kwh", kwh_of(car.charged)).finish()
+    expect @charger.put("/needs/{car.need_id}/delivered", delivery).status() == 200
+  }
+
+  @used_this_hour += drawn
 }
 
-// Lets the time pass until the meter's next reading, and sends that.
+// Lets part of an hour pass, and sends a reading if one is then due.
 fn Home.live(edit self, length: Duration, house_watts: Int) {
   from = Moment.from_seconds(@now.seconds() / 3_600 * 3_600)
   @charge(length)
   @used_this_hour += house_watts * length.seconds()
+  @highest_hour = max(@highest_hour, @used_this_hour)
   @now += length
   skip_to_moment(@now)
+  if @now.seconds() % @reading_every.seconds() != 0 { return }
 
   reading =
     json.object().put("from", "{from}").put("to", "{@now}").put("kwh", kwh_of(@used_this_hour))
@@ -83,7 +94,7 @@ fn Home.live(edit self, length: Duration, house_watts: Int) {
 // The house draws 1 kW, and 3 kW from 17:00 to 18:00. That's when the car is plugged in, from the
 // 1st to the 30th, and it's needed at 07:00.
 fn live_through_january(wh: Int, reading_every: Duration) -> Home {
-  var home = Home(set_up("ann"), at("01-01T00:00"))
+  var home = Home(set_up("ann"), at("01-01T00:00"), reading_every)
   while home.now < at("02-01T00:00") {
     if home.cars.size < 30 and home.now == at("01-01T17:00") + 24h * home.cars.size {
       home.plug_in(wh, home.now + 14h)
@@ -112,5 +123,115 @@ test "a large need at dinner time every day costs no tier" {
   with_server(() => {
     home = live_through_january(45_000, reading_every)
     expect home.driver.get("/months/2027-01").int_at("tier_so_far") == 2
+  })
+}
+
+// The target tier ends at 5 kW, so these are the powers that are inside it.
+type HouseWatts = Int where 0 <= it < 5_000
+type ChargerKw = Int where 1 <= it <= 22
+
+table Season   | first_day: Str {
+  ordinary     | "03-10"
+  spring_shift | "03-27"
+  new_month    | "03-30"
+  autumn_shift | "10-30"
+}
+
+table Pace | step: Duration {
+  hourly   | 1h
+  halves   | 30m
+  thirds   | 20m
+}
+
+// How much the house draws of all that it may.
+type Habit = everything | anything | in_bursts
+
+// Three days in a house that stays within its two powers. The seed chooses when the car comes and
+// goes, and what the house draws.
+data Days {
+  house: HouseWatts,
+  usual_peak: HouseWatts,
+  charger_kw: ChargerKw,
+  season: Season,
+  pace: Pace,  // How often the charger asks.
+  is_meter_hourly: Bool,
+  stops_at_need: Bool,
+  habit: Habit,
+  seed: u32,
+}
+
+fn Days.most_for_house(self, moment: Moment) -> Int {
+  if 6 <= clock_hour(moment) < 22 { max(@usual_peak, @house) } else { @house }
+}
+
+// The watt-hours that the charger can deliver between two times, under the usual peak.
+fn Days.room_under_usual_peak(self, from: Moment, to: Moment) -> Int {
+  joules = List.filled_by((to - from).seconds() / 60, minute => {
+    spare = max(@usual_peak - @most_for_house(from + 1m * minute), 0)
+    min(spare, @charger_kw * 1_000) * 60
+  })
+
+  joules.sum() / joules_per_wh
+}
+
+fn Days.set_up(self) -> Home {
+  owner = sign_up("ann")
+  settings = """
+    \{"tiers":{usual_tiers},"target_tier":2,"charger_kw":{@charger_kw},
+    "house_kw":{Kilo.units(@house)},"usual_peak_kw":{Kilo.units(@usual_peak)}}
+    """
+  expect owner.put("/household", settings).status() == 200
+
+  reading_every = if @is_meter_hourly { 1h } else { @pace.step }
+  var home = Home(owner, at("{@season.first_day}T00:00"), reading_every)
+  home.stops_at_need = @stops_at_need
+  home
+}
+
+// `wanted` gives the size of a need that's made at one time and is due at another.
+fn Days.live_through(self, wanted: fn(Moment, Moment) -> Int) -> Home {
+  var home = @set_up(), rng = random.new(@seed)
+  steps_in_23_hours = 23 * 3_600 / @pace.step.seconds()
+  end = home.now + 72h
+  var arrival = home.now + @pace.step * rng.below(steps_in_23_hours)
+
+  while home.now < end {
+    if home.now == arrival {
+      due = arrival + @pace.step * rng.between(1, steps_in_23_hours)
+      if due <= end { home.plug_in(wanted(arrival, due), due) }
+      arrival = due + @pace.step * rng.below(steps_in_23_hours / 2)
+    }
+
+    most = @most_for_house(home.now)
+    home.live(@pace.step, match @habit {
+      :everything => most
+      :anything => rng.between(0, most)
+      :in_bursts => most * rng.below(2)
+    })
+  }
+
+  home
+}
+
+type Wanted = Int where 1 <= it <= 20
+
+test "whatever the needs, a house within its two powers keeps its tier" (days: Days, tens: Wanted) {
+  set_time_limit(120s)
+  with_server(() => {
+    home = days.live_through((_, _) => tens * 10_000)
+    for month in ["2027-03", "2027-04", "2027-10", "2027-11"] {
+      expect home.driver.get("/months/{month}").int_at("tier_in_force") == 2
+    }
+  })
+}
+
+type Quarters = Int where 0 <= it <= 3
+
+test "needs that fit under the usual peak are met there" (days: Days, spare: Quarters) {
+  set_time_limit(120s)
+  with_server(() => {
+    home = days.live_through((from, to) => days.room_under_usual_peak(from, to) * (4 - spare) / 4)
+    expect kwh_of(home.highest_hour).units <= max(days.usual_peak, days.house)
+    expect home.cars.all(car => car.charged >= car.wanted)
   })
 }
