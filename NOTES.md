@@ -1,16 +1,10 @@
 # Notes
 
 ## Open questions about the spec
-- **Which tier is an average of exactly 5 kW in?** Taken as the higher one, 5 to 10 kW. That's the
-  safer reading: the charger stops a watt-hour short of it.
-- **May one night use up the whole month's headroom?** On the readings alone, the 1st of a month has
-  room for 15 kWh in one hour of a 5 kW tier, and then the house itself breaks the tier on the 2nd.
-  So the owner says how high the house usually peaks, and that much is kept for the days to come.
-  Within that room, a peak is raised only as far as the drivers' needs require, but a large need
-  can still leave later nights with little more than the usual peak.
-- **How long does the owner's agreement last?** Taken as one named month, since the fee is monthly.
-- **What if the meter goes silent?** The spec says "on the readings so far", so charging goes on.
-  Peaks that are never reported aren't counted, and can break the tier.
+- **When does a need "fit under my usual peak"?** Taken to be when it can be met with the house
+  drawing its two powers in full, since nobody knows that it will draw less. So a need that's made
+  and due in the same daytime raises the limit, even if the house then stays quiet. It also takes a
+  charger that reports what it has delivered before it asks again.
 
 ## Rules that must always hold
 1. Two peaks from the same day never both count toward my tier.
@@ -22,9 +16,15 @@
 5. Only I can choose my target or agree to a higher tier. A driver, the meter and the charger can't.
 6. A reading that's late or sent twice never makes an hour look emptier than it is.
 7. Nobody outside my household can see or change its data.
+8. If my usual peak is inside my tier, my house stays within its two powers and each hour is
+   reported by its end, a charger that follows its limits never takes me past the tier in force.
+9. In such a house, needs that fit under my usual peak never raise my three peaks above it.
 
 ## Other rules
+- An average of exactly 5 kW is in the tier that begins there, so the charger stops a watt-hour short.
 - If `house_kw` is above `usual_peak_kw`, that's what is kept for the days to come.
+- A large need can leave later nights with little more than the usual peak.
+- Charging goes on if the meter is silent. Peaks that are never reported can break the tier.
 - Days and months are those of Europe/Oslo. The three peaks are always divided by three, so a day
   with no readings counts as 0.
 - Of two readings for one hour, the higher is kept, and of equal ones the later. A meter can replace

@@ -65,9 +65,17 @@ The owner may use every route, and a key only those that list its role.
 | `GET /limit` | driver, charger | `limit_kw` until `valid_until`, which comes to `limit_kwh`, and the `need_id` to serve. `room_kwh` is all that the tier leaves of this hour, and is null in the top tier |
 | `GET /plan` | driver | Room and charge for each hour, what each need will lack, and the same for `higher_tiers` |
 
-`charger_kw` is the most that the charger can draw. `house_kw` is what the rest of the house draws
-while it does. `usual_peak_kw` is the house's own highest hour on a normal day, which is kept free
-for the rest of the month.
+`charger_kw` is the most that the charger can draw. The other two powers say what the rest of the
+house is taken to draw, by Norwegian clocks, every day:
+
+- `house_kw` from 22:00 until 06:00.
+- `usual_peak_kw` from 06:00 until 22:00, or `house_kw` if that's higher. It's the house's own
+  highest hour on a normal day, and is also kept free on each day that's left of the month.
+
+The limit, the plan and the higher tiers all reckon with those, for whatever part of an hour no
+reading covers yet. So room that the house leaves unused goes to the charger at the next reading.
+`room_kwh` is for the house and the charger together. A house that draws more than these powers can
+still raise its peaks, and its tier.
 
 The charger should ask again after each reading, and must stop at `valid_until` if it has no new
 limit. If you start in the middle of a month, send that month's earlier hours first.
@@ -89,10 +97,10 @@ limit. If you start in the middle of a month, send that month's earlier hours fi
 The tier's proofs start from a month's peaks and settings. Filing readings under Norwegian days,
 saving and loading them, and putting the results into replies are only tested. So is the planner,
 which proposes how much of the room to use and forecasts the later hours. It's compared with a plain
-search, and followed through generated nights.
+search, and followed through generated nights. That a house within its two powers keeps its tier,
+and that needs which fit under the usual peak raise no peak above it, are tested on generated days.
 
 That only the owner changes settings, agreements and keys is checked on every write. What each role
 may do, and that data survives crashes and simultaneous requests, are tested.
 
-The house itself can still break a tier, by using more than its owner said. NOTES.md has the open
-questions and the smaller rules.
+NOTES.md has an open question and the smaller rules.

@@ -8,12 +8,12 @@ pub data Month {
   tiers: Tiers,
   target_tier: TierNumber,
   agreed_tier: TierNumber? = none,
-  usual_peak: Wh = 0,
+  usual_peak: Watts = 0,
 }
 
-// What to keep for each day to come. A house that draws `house` for an hour peaks at that at least,
-// whatever its owner says is usual.
-pub fn peak_to_keep(usual_peak: Wh, house: Watts) -> Wh { max(usual_peak, house) }
+// What to keep for each day to come, and for the house in the daytime. A house that draws `house`
+// for an hour peaks at that at least, whatever its owner says is usual.
+pub fn peak_to_keep(usual_peak: Watts, house: Watts) -> Watts { max(usual_peak, house) }
 
 // Days with no readings count as 0, so no later reading can bring the month below this tier.
 pub fn Month.tier_so_far(self) -> TierNumber { tariff.tier_for(@tiers, top_total(@peaks)) }

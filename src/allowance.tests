@@ -2,7 +2,7 @@ import ./peaks { peaks_of }
 import ./tariff { example_tiers }
 
 // The target ends at 5 kW, so the three peaks have to stay under 15 kWh.
-pub fn month_of(first_days: [Wh], usual_peak: Wh = 0) -> Month {
+pub fn month_of(first_days: [Wh], usual_peak: Watts = 0) -> Month {
   Month { peaks: peaks_of(first_days), tiers: example_tiers, target_tier: 2, usual_peak }
 }
 

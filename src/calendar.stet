@@ -1,6 +1,7 @@
 // Days and months are Norway's, so a day has 23, 24 or 25 hours.
-import time { Date, YearMonth }
+import time { Date, TimeOfDay, YearMonth }
 import tzdata
+import zone { LocalTime }
 
 const norway = tzdata.load("Europe/Oslo") else panic("the zone is built in")
 
@@ -22,6 +23,18 @@ pub fn day_after(date: Date) -> Date { date.plus_days(1) else panic("it's before
 pub fn month_after(date: Date) -> YearMonth { day_after(date.year_month().last_day()).year_month() }
 
 pub fn end_of(date: Date) -> Moment { start_of(day_after(date)) }
+
+// When clocks show this hour. They change at night, so they show one from 03:00 on exactly once.
+fn when_clocks_show(date: Date, hour: Int) -> Moment {
+  wall = LocalTime { date, time: TimeOfDay { hour, minute: 0, second: 0, ms: 0 } }
+  :unique(moment) = norway.to_moment(wall) else panic("clocks don't change at that hour")
+  moment
+}
+
+// The start and end of the hours in which a house may reach its usual peak.
+pub fn daytime_of(date: Date) -> (Moment, Moment) {
+  (when_clocks_show(date, 6), when_clocks_show(date, 22))
+}
 
 pub fn dates_in(month: YearMonth) -> List<Date> { month.first_day().through(month.last_day()) }
 

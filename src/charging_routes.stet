@@ -1,13 +1,13 @@
 // The charger's limit, and the plan behind it.
 import json { Json }
-import time { YearMonth }
+import time { Date, YearMonth }
 import server/http { Request, SignedIn }
 import server/verbs { Verbs }
 import ./access { Viewer }
 import ./calendar
 import ./charging { Hour, Loads }
 import ./forecast
-import ./planner { Demand, Outlook }
+import ./planner { Demand, Outlook, Span }
 import ./state { State, database }
 import ./units { Kilo, Nok }
 
@@ -26,11 +26,18 @@ fn outlook_at(state: State, viewer: Viewer, now: Moment) -> Outlook {
     next_month: viewer.month(state, calendar.month_after(today)),
     hour: Hour { usage, elapsed: (now - hour_start).seconds() },
     midnight: (calendar.end_of(today) - hour_start).seconds(),
-    loads: Loads { charger: household.charger_kw.units, house: household.house_kw.units },
+    daytime_today: daytime_from(hour_start, today),
+    daytime_tomorrow: daytime_from(hour_start, calendar.day_after(today)),
+    night_loads: Loads { charger: household.charger_kw.units, house: household.house_kw.units },
     demands: viewer.open_needs(state, now).map(((_, need)) => {
       Demand { wh: need.remaining(), due: (need.due - hour_start).seconds() }
     }),
   }
+}
+
+fn daytime_from(hour_start: Moment, date: Date) -> Span {
+  (start, end) = calendar.daytime_of(date)
+  Span { start: (start - hour_start).seconds(), end: (end - hour_start).seconds() }
 }
 
 data LimitReply {

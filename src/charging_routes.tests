@@ -1,5 +1,5 @@
-import server/scenarios
-import ./helpers { ask, at, log_in, report, set_up, skip_to, with_key }
+import server/scenarios { Reply }
+import ./helpers { ask, at, log_in, report, set_up, settings_json, skip_to, with_key }
 import ./main
 
 with scenarios
@@ -10,12 +10,13 @@ test "the charger may reuse today's peak, but not tomorrow" {
   with_server(() => {
     ann = set_up("ann")
     (meter, charger) = (with_key(ann, "meter"), with_key(ann, "charger"))
+    skip_to("03-01T22:00")
     expect charger.get("/limit").json_at("limit_kw") == "2.000"  // Up to the usual peak.
 
     report(meter, "03-01T07:00", "7")
     limit = charger.get("/limit")
     expect limit.json_at("limit_kw") == "6.000" and limit.json_at("room_kwh") == "8.999"
-    expect limit.text_at("valid_until") == "{at("03-01T11:00")}"
+    expect limit.text_at("valid_until") == "{at("03-01T23:00")}"
 
     skip_to("03-02T00:00")
     next_day = charger.get("/limit")
@@ -54,17 +55,17 @@ test "a need raises the limit as far as the tier allows, and further once the ow
     report(ann, "03-02T17:00", "4")
 
     later = ask(driver, 24, "03-03T07:00").text_at("id")
-    expect charger.get("/limit").json_at("limit_kw") == "4.000"
+    expect charger.get("/limit").json_at("limit_kw") == "4.334"
     sooner = ask(driver, 30, "03-03T06:00").text_at("id")
     limit = charger.get("/limit")
     expect limit.json_at("limit_kw") == "5.999" and limit.text_at("need_id") == sooner
 
     _ = ann.put("/months/2027-03/agreement", `{"tier":3}`)
-    expect charger.get("/limit").json_at("limit_kw") == "9.000"
+    expect charger.get("/limit").json_at("limit_kw") == "9.334"
 
     _ = charger.put("/needs/{sooner}/delivered", `{"kwh":30}`)
     after = charger.get("/limit")
-    expect after.json_at("limit_kw") == "4.000" and after.text_at("need_id") == later
+    expect after.json_at("limit_kw") == "4.334" and after.text_at("need_id") == later
   })
 }
 
@@ -78,7 +79,7 @@ test "the plan says what a higher tier would make possible, and agreeing to it d
     _ = ask(driver, 54, "03-03T07:00")
 
     before = driver.get("/plan")
-    expect before.json_at("needs.0.shortfall_kwh") == "18.006" and before.int_at("hours.size") == 6
+    expect before.json_at("needs.0.shortfall_kwh") == "20.006" and before.int_at("hours.size") == 6
     expect before.int_at("higher_tiers.size") == 2
     expect before.json_at("higher_tiers.0") == `
       {"month":"2027-03","tier":3,"extra_nok":110.00,"room_kwh":21.999,"planned_kwh":54.000,"shortfall_kwh":0.000}
@@ -123,5 +124,86 @@ test "the hour that the clocks repeat is an hour of its own" {
     report(ann, "10-31T23:00", "2", 30m)
     limit = ann.get("/limit")
     expect limit.json_at("room_kwh") == "12.999" and limit.json_at("limit_kw") == "7.000"
+  })
+}
+
+fn charges_in(plan: Reply) -> List<Text> {
+  List.filled_by(plan.int_at("hours.size"), hour => plan.json_at("hours.{hour}.charge_kwh"))
+}
+
+fn hours_of(count: Size, kwh: Text) -> List<Text> { List.filled(count, kwh) }
+
+test "a need at dinner time waits for the night, or for room that the house leaves unused" {
+  with_server(() => {
+    ann = set_up("ann")
+    skip_to("03-01T17:00")
+    _ = ask(ann, 12, "03-02T07:00")
+    limit = ann.get("/limit")
+    expect limit.json_at("limit_kw") == "0.000" and limit.json_at("room_kwh") == "8.999"
+    plan = ann.get("/plan")
+    expect plan.json_at("shortfall_kwh") == "0.000"
+    expect charges_in(plan) == hours_of(5, "0.000") + hours_of(6, "2.000") + hours_of(3, "0.000")
+
+    skip_to("03-01T17:30")
+    report(ann, "03-01T17:00", "0.5", 30m)
+    later = ann.get("/limit")
+    expect later.json_at("limit_kw") == "2.000" and later.json_at("limit_kwh") == "1.000"
+    expect later.json_at("room_kwh") == "8.499"
+  })
+}
+
+test "the daytime runs from 06:00 to 22:00 by the clock, even on a day when it changes" {
+  // These are 05:00, 06:00, 21:00 and 22:00. In summer, clocks are an hour ahead of `skip_to`.
+  (day, hours) =
+    each(("03-01", [5, 6, 21, 22]), ("03-28", [4, 5, 20, 21]), ("10-31", [5, 6, 21, 22]))
+  with_server(() => {
+    charger = with_key(set_up("ann"), "charger")
+    limits = hours.map(hour => {
+      skip_to("{day}T{hour.zero_pad(2)}:00")
+      charger.get("/limit").json_at("limit_kw")
+    })
+
+    expect limits == ["2.000", "0.000", "0.000", "2.000"]
+  })
+}
+
+test "the plan goes by tomorrow's clock too, in a night that's an hour shorter or longer" {
+  // Each is from 21:00 to 07:00 by the clock.
+  (from, by, night) = each(("03-27T21:00", "03-28T06:00", 7), ("10-30T20:00", "10-31T07:00", 9))
+  with_server(() => {
+    driver = with_key(set_up("ann"), "driver")
+    skip_to(from)
+    _ = ask(driver, 3 * night + 2, by)
+    expect charges_in(driver.get("/plan"))
+      == hours_of(1, "1.000") + hours_of(night, "3.000") + hours_of(1, "1.000")
+  })
+}
+
+test "by day, a peak is shared with the higher of the house's two powers" {
+  (house_kw, by_day, by_night) = each((1, "4.000", "6.000"), (4, "3.000", "3.000"))
+  with_server(() => {
+    ann = set_up("ann")
+    expect ann.put("/household", settings_json(house_kw: house_kw)).status() == 200
+    report(ann, "03-01T07:00", "7")
+    expect ann.get("/limit").json_at("limit_kw") == by_day
+    skip_to("03-01T22:00")
+    expect ann.get("/limit").json_at("limit_kw") == by_night
+  })
+}
+
+test "an evening's plan and its higher tiers leave the house its usual peak" {
+  with_server(() => {
+    ann = set_up("ann")
+    skip_to("03-03T17:00")
+    report(ann, "03-01T17:00", "4")
+    report(ann, "03-02T17:00", "4")
+    _ = ask(ann, 30, "03-03T23:00")
+    expect ann.get("/limit").json_at("limit_kw") == "3.999"
+
+    plan = ann.get("/plan")
+    expect plan.json_at("planned_kwh") == "25.994" and plan.json_at("shortfall_kwh") == "4.006"
+    expect charges_in(plan) == hours_of(5, "3.999") + hours_of(1, "5.999")
+    expect plan.int_at("higher_tiers.0.tier") == 3
+      and plan.json_at("higher_tiers.0.planned_kwh") == "30.000"
   })
 }

@@ -1,8 +1,8 @@
 import ./planner { Night, evening }
 
 test "the plan gives each hour's room and charge, until the deadline" {
-  found = plan(evening([3_000, 3_000], 36_000))
-  expect found.hours.map(hour => hour.charge) == List.filled(9, 4_000)
+  found = plan(evening([3_000, 3_000], 34_000))
+  expect found.hours.map(hour => hour.charge) == List.filled(8, 4_000) + [2_000]
 
   // Tonight's peak of 5 kWh leaves less for tomorrow.
   expect found.hours[1].room == 8_999 and found.hours[2].room == 6_999

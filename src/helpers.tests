@@ -21,10 +21,11 @@ pub fn settings_json(
   target_tier: Int = 2,
   usual_peak_kw: Int = 3,
   tiers: Str = usual_tiers,
+  house_kw: Int = 1,
 ) -> Text {
   """
     \{"tiers":{tiers},"target_tier":{target_tier},
-    "charger_kw":11,"house_kw":1,"usual_peak_kw":{usual_peak_kw}}
+    "charger_kw":11,"house_kw":{house_kw},"usual_peak_kw":{usual_peak_kw}}
     """
 }
 

@@ -10,13 +10,22 @@ import ./units { Wh }
 // What's left of a need.
 pub data Demand { wh: Wh, due: Size }
 
+// From `start` up to, but not including, `end`. It may have begun or ended before this hour.
+pub data Span { start: Int, end: Int }
+
+fn Span.seconds_shared_with(self, other: Span) -> Int {
+  max(min(@end, other.end) - max(@start, other.start), 0)
+}
+
 pub data Outlook {
   month: Month,
   day: Size,
   next_month: Month,
   hour: Hour,
   midnight: Size,
-  loads: Loads,
+  daytime_today: Span,
+  daytime_tomorrow: Span,
+  night_loads: Loads,
   demands: List<Demand>,  // Earliest deadline first.
 } where day < month.peaks.size, midnight >= seconds_per_hour
 
@@ -35,14 +44,30 @@ pub fn Outlook.tomorrow(self, today: Wh) -> (Month, Size) {
   (month, @day + 1)
 }
 
+// Nobody knows when in the daytime the house will reach its usual peak, so it's taken to be there
+// all that time.
+fn Outlook.daytime_loads(self) -> Loads { Loads { ..@night_loads, house: @month.usual_peak } }
+
+fn Outlook.loads_now(self) -> Loads {
+  if @daytime_today.start <= 0 < @daytime_today.end { @daytime_loads() } else { @night_loads }
+}
+
+// The watt-seconds that the charger can deliver in `span`, which lies in one day's later hours.
+fn Outlook.joules_in(self, span: Span, daytime: Span, level: Wh) -> Int {
+  by_day = span.seconds_shared_with(daytime)
+  by_night = max(span.end - span.start, 0) - by_day
+  Hour {}.charging_power(level, @daytime_loads()) * by_day
+    + Hour {}.charging_power(level, @night_loads) * by_night
+}
+
 // The energy that the charger can deliver from now until `end`.
 pub fn Outlook.energy_until(self, levels: Levels, end: Int) -> Int {
-  this_hour =
-    @hour.charging_power(levels.today, @loads) * max(min(end, seconds_per_hour) - @hour.elapsed, 0)
-  later_today =
-    Hour {}.charging_power(levels.today, @loads) * max(min(end, @midnight) - seconds_per_hour, 0)
-  tomorrow = Hour {}.charging_power(levels.tomorrow, @loads) * max(end - @midnight, 0)
-  (this_hour + later_today + tomorrow) / seconds_per_hour
+  seconds_now = max(min(end, seconds_per_hour) - @hour.elapsed, 0)
+  later_today = Span { start: seconds_per_hour, end: min(end, @midnight) }
+  joules = @hour.charging_power(levels.today, @loads_now()) * seconds_now
+    + @joules_in(later_today, @daytime_today, levels.today)
+    + @joules_in(Span { start: @midnight, end }, @daytime_tomorrow, levels.tomorrow)
+  joules / seconds_per_hour
 }
 
 // What each demand gets. Serving the earliest deadline first delivers the most in all.
@@ -61,7 +86,7 @@ fn Outlook.delivered(self, levels: Levels) -> Int { @shares(levels).sum() }
 
 // The house goes on drawing while the charger waits, so a plan can't count on a lower peak today.
 fn Outlook.lowest_today(self) -> Wh {
-  house_alone = @hour.level_without_charging(@loads)
+  house_alone = @hour.level_without_charging(@loads_now())
   max(@month.free_level(@day), min(house_alone, @month.ceiling(@day)))
 }
 
@@ -71,7 +96,8 @@ const search_step: Wh = 100
 // and of those the most even one.
 fn Outlook.best_split(self) -> Levels {
   lowest = @lowest_today()
-  saturating = @hour.usage.wh + @loads.house + @loads.charger  // The charger can use no more.
+  heaviest = if @daytime_today.end > 0 { @daytime_loads() } else { @night_loads }
+  saturating = @hour.usage.wh + heaviest.house + heaviest.charger  // The charger can use no more.
   highest = min(@month.ceiling(@day), max(saturating, lowest))
 
   // The steps are round numbers, so that a split is still on offer once today's peak has risen.
@@ -111,4 +137,6 @@ pub fn Outlook.levels(self) -> Levels {
   best.lowered_to(high, free)
 }
 
-pub fn Outlook.offer(self) -> Offer { charging.offer(@month, @day, @hour, @loads, @levels().today) }
+pub fn Outlook.offer(self) -> Offer {
+  charging.offer(@month, @day, @hour, @loads_now(), @levels().today)
+}

@@ -1,15 +1,30 @@
 import ./allowance { month_of, peak_to_keep }
 import ./readings { Usage }
+import ./units { Watts }
 
-// It's 22:00 on the day after the listed ones, and the car has to be ready at 07:00.
-pub fn evening(earlier_peaks: [Wh], wh: Wh, usual_peak: Wh = 3_000) -> Outlook {
+// 06:00 to 22:00 of a day that ends this many hours from now.
+fn daytime_before(hours_to_midnight: Int) -> Span {
+  Span { start: (hours_to_midnight - 18) * 3_600, end: (hours_to_midnight - 2) * 3_600 }
+}
+
+fn Outlook.set_hours_to_midnight(edit self, hours: Int) {
+  @midnight = hours * 3_600
+  @daytime_today = daytime_before(hours)
+  @daytime_tomorrow = daytime_before(hours + 24)
+}
+
+// It's 22:00 on the day after the listed ones, and the car has to be ready at 07:00. In the
+// last of those nine hours, the house is taken to be at its usual peak.
+pub fn evening(earlier_peaks: [Wh], wh: Wh, usual_peak: Watts = 3_000) -> Outlook {
   Outlook {
     month: month_of(earlier_peaks, usual_peak),
     day: earlier_peaks.size,
     next_month: month_of([], usual_peak),
     hour: Hour {},
     midnight: 2 * 3_600,
-    loads: Loads { charger: 11_000, house: 1_000 },
+    daytime_today: daytime_before(2),
+    daytime_tomorrow: daytime_before(26),
+    night_loads: Loads { charger: 11_000, house: 1_000 },
     demands: [Demand { wh, due: 9 * 3_600 }],
   }
 }
@@ -19,17 +34,18 @@ test "a small need raises no peak" {
 }
 
 test "a larger need is spread evenly over the night" {
-  expect evening([3_000, 3_000], 36_000).levels() == Levels { today: 5_000, tomorrow: 5_000 }
+  outlook = evening([3_000, 3_000], 8 * 4_000 + 2_000)
+  expect outlook.levels() == Levels { today: 5_000, tomorrow: 5_000 }
 }
 
 test "when headroom is short, it goes to the day that has more of the night" {
   outlook = evening([3_000, 3_000], 70_000)
   expect outlook.levels() == Levels { today: 3_000, tomorrow: 8_999 }
-  expect outlook.shares(outlook.levels()) == [2 * 2_000 + 7 * 7_999]
+  expect outlook.shares(outlook.levels()) == [2 * 2_000 + 6 * 7_999 + 5_999]
 }
 
 test "a peak that's set today is used until midnight, which spares tomorrow" {
-  var outlook = evening([3_000, 3_000], 12_000 + 7 * 2_500)
+  var outlook = evening([3_000, 3_000], 12_000 + 6 * 2_500 + 500)
   outlook.month.peaks[2] = 7_000
   expect outlook.levels() == Levels { today: 7_000, tomorrow: 3_500 }
 }
@@ -68,13 +84,21 @@ pub data Night {
 
 pub fn Night.outlook(self) -> Outlook {
   hours = @hours_today + @hours_tomorrow
-  Outlook {
+  var outlook = Outlook {
     ..evening([], 0),
     month: month_of(@peaks.map(peak => Wh(peak * 100)), peak_to_keep(@usual_peak * 100, 1_000)),
     day: 3,
-    midnight: @hours_today * 3_600,
     demands: [Demand { wh: @kwh * 1_000, due: hours * 3_600 }],
   }
+
+  outlook.set_hours_to_midnight(@hours_today)
+  outlook
+}
+
+// What the house is taken to draw in each of the night's hours, which are counted from 0.
+fn Night.house_in(self, hour: Int) -> Int {
+  clock = (24 - @hours_today + hour) % 24
+  if 6 <= clock < 22 { max(@usual_peak * 100, 1_000) } else { 1_000 }
 }
 
 test "the house's own draw is reckoned with on both days, even if its usual peak is given as 0" {
@@ -101,18 +125,24 @@ test "both days' levels together keep the tier" (night: Night) {
     <= max(2, plain_tier(outlook.month.peaks))
 }
 
-test "no other levels that keep the tier deliver more" (night: Night) {
+test "no other levels that keep the tier deliver more" (drawn: Night) {
   set_time_limit(120s)
-  outlook = Night { ..night, usual_peak: 0 }.outlook()
+  night = Night { ..drawn, usual_peak: each(0, drawn.usual_peak) }
+  outlook = night.outlook()
   planned = outlook.delivered(outlook.levels())
   tier = max(2, plain_tier(outlook.month.peaks))
 
-  // The house alone brings these two days, and the ones after them, to 1 kWh.
-  for today in 1_000..=12_000 by 500 {
-    for tomorrow in 1_000..=12_000 by 500 {
-      if plain_tier(with_levels(outlook.month, today, tomorrow) + [1_000, 1_000]) > tier { break }
-      possible =
-        night.hours_today * max(today - 1_000, 0) + night.hours_tomorrow * max(tomorrow - 1_000, 0)
+  // The house alone brings these two days, and the ones after them, to its usual peak.
+  usual: Wh = max(night.usual_peak * 100, 1_000)
+  for today in usual..=12_000 by 500 {
+    for tomorrow in usual..=12_000 by 500 {
+      if plain_tier(with_levels(outlook.month, today, tomorrow) + [usual, usual]) > tier { break }
+      var possible = 0
+      for hour in 0..night.hours_today + night.hours_tomorrow {
+        level = if hour < night.hours_today { today } else { tomorrow }
+        possible += level - night.house_in(hour)
+      }
+
       expect planned >= min(possible, night.kwh * 1_000)
     }
   }
@@ -130,22 +160,33 @@ test "a charger that follows its limits gets what was planned, in the same tier"
   for hour in 0..hours {
     is_today = hour < night.hours_today
     outlook.day = if is_today { 3 } else { 4 }
-    outlook.midnight = (night.hours_today - hour + if is_today { 0 } else { 24 }) * 3_600
-    var used = 0
+    outlook.set_hours_to_midnight(night.hours_today - hour + if is_today { 0 } else { 24 })
+    var used = 0, has_drawn = false
     for elapsed in [0, 1_800] {
       outlook.hour = Hour { usage: Usage { wh: used, seconds: elapsed }, elapsed }
       wh = max(night.kwh * 1_000 - charged, 0)
       outlook.demands = [Demand { wh, due: (hours - hour) * 3_600 }]
       drawn = outlook.offer().watts / 2
       charged += drawn
-      used += drawn + 500
+      used += drawn + night.house_in(hour) / 2
       outlook.month.peaks[outlook.day] = max(outlook.month.peaks[outlook.day], used)
-    }
 
-    // The house alone may make a tier unavoidable, and the charger never does.
-    if used > 1_000 { expect plain_tier(outlook.month.peaks) <= tier }
-    tier = max(tier, plain_tier(outlook.month.peaks))
+      // The house alone may make a tier unavoidable, and the charger never does.
+      if drawn > 0 { has_drawn = true }
+      if has_drawn { expect plain_tier(outlook.month.peaks) <= tier }
+      tier = max(tier, plain_tier(outlook.month.peaks))
+    }
   }
 
   expect charged >= promised - 2 * hours  // Each half hour is rounded down to a whole watt-hour.
+}
+
+test "a tier that the house makes unavoidable by day is the charger's from that reading on" {
+  night = Night { peaks: [70, 69, 0, 0], usual_peak: 22, hours_today: 3, hours_tomorrow: 0, kwh: 3 }
+  var outlook = night.outlook()
+  expect outlook.offer().watts == 0
+
+  outlook.hour = Hour { usage: Usage { wh: 1_100, seconds: 1_800 }, elapsed: 1_800 }
+  outlook.month.peaks[3] = 1_100
+  expect outlook.month.tier_in_force() == 3 and outlook.offer().watts > 0
 }

@@ -14,8 +14,8 @@ pub data Household {
   tiers: Tiers,
   target_tier: TierNumber,
   charger_kw: Kw,     // The most that the charger can draw.
-  house_kw: Kw,       // What the rest of the house is expected to draw while a car charges.
-  usual_peak_kw: Kw,  // The peak that the house is expected to reach by itself on each day to come.
+  house_kw: Kw,       // What the rest of the house is expected to draw at night.
+  usual_peak_kw: Kw,  // What it may draw in the daytime, and so its peak on each day to come.
 } where target_tier <= tiers.size
 
 // The owner's leave to go up to this tier in one month.
