@@ -235,3 +235,13 @@ test "needs that fit under the usual peak are met there" (days: Days, spare: Qua
     expect home.cars.all(car => car.charged >= car.wanted)
   })
 }
+
+test "a need that only just fits raises no peak, though its deliveries are rounded down" {
+  (step, reading_every) = each((10m, 10m), (20m, 20m), (20m, 1h))
+  with_server(() => {
+    var home = Home(set_up("ann"), at("03-01T22:00"), reading_every)
+    home.plug_in(16_000, at("03-02T06:00"))
+    while home.now < at("03-02T06:00") { home.live(step, 1_000) }
+    expect kwh_of(home.highest_hour) == 3 and kwh_of(home.cars[0].charged) == 16
+  })
+}
