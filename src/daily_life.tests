@@ -245,3 +245,15 @@ test "a need that only just fits raises no peak, though its deliveries are round
     expect kwh_of(home.highest_hour) == 3 and kwh_of(home.cars[0].charged) == 16
   })
 }
+
+// Rounding only matters if the house leaves nothing unused, and a step isn't whole watt-hours.
+test "needs with nothing to spare are met under the usual peak" (drawn: Days) {
+  set_time_limit(120s)
+  (house, usual_peak) = (min(drawn.house, drawn.usual_peak), max(drawn.house, drawn.usual_peak))
+  days = Days { ..drawn, house, usual_peak, habit: :everything, pace: :thirds }
+  with_server(() => {
+    home = days.live_through((from, to) => days.room_under_usual_peak(from, to))
+    expect kwh_of(home.highest_hour).units <= usual_peak
+    expect home.cars.all(car => car.charged >= car.wanted)
+  })
+}
