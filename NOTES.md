@@ -37,6 +37,7 @@
   third or the usual peak, whichever is highest, as far as the tier allows.
 - The household has one charger. If the needs don't all fit, the plan delivers as much as it can in
   all, to the earliest deadline first. It splits headroom between two days in steps of 0.1 kWh.
+- A peak isn't raised above the usual one for less than a watt-hour, which may only be rounding.
 - A need that the charger reports nothing for counts as undelivered, so the limit rises toward the
   ceiling as its deadline nears.
 - Needs add up, even one driver's. A driver cancels only their own, and revoking their key cancels

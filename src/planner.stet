@@ -52,7 +52,8 @@ fn Outlook.loads_now(self) -> Loads {
   if @daytime_today.start <= 0 < @daytime_today.end { @daytime_loads() } else { @night_loads }
 }
 
-// The watt-seconds that the charger can deliver in `span`, which lies in one day's later hours.
+// What the charger can deliver in `span`, which is after this hour and within one day. A joule is a
+// watt for a second, so nothing is rounded.
 fn Outlook.joules_in(self, span: Span, daytime: Span, level: Wh) -> Int {
   by_day = span.seconds_shared_with(daytime)
   by_night = max(span.end - span.start, 0) - by_day
@@ -60,14 +61,17 @@ fn Outlook.joules_in(self, span: Span, daytime: Span, level: Wh) -> Int {
     + Hour {}.charging_power(level, @night_loads) * by_night
 }
 
-// The energy that the charger can deliver from now until `end`.
-pub fn Outlook.energy_until(self, levels: Levels, end: Int) -> Int {
+fn Outlook.joules_until(self, levels: Levels, end: Int) -> Int {
   seconds_now = max(min(end, seconds_per_hour) - @hour.elapsed, 0)
   later_today = Span { start: seconds_per_hour, end: min(end, @midnight) }
-  joules = @hour.charging_power(levels.today, @loads_now()) * seconds_now
+  @hour.charging_power(levels.today, @loads_now()) * seconds_now
     + @joules_in(later_today, @daytime_today, levels.today)
     + @joules_in(Span { start: @midnight, end }, @daytime_tomorrow, levels.tomorrow)
-  joules / seconds_per_hour
+}
+
+// The energy that the charger can deliver from now until `end`.
+pub fn Outlook.energy_until(self, levels: Levels, end: Int) -> Int {
+  @joules_until(levels, end) / seconds_per_hour
 }
 
 // What each demand gets. Serving the earliest deadline first delivers the most in all.
@@ -137,6 +141,26 @@ pub fn Outlook.levels(self) -> Levels {
   best.lowered_to(high, free)
 }
 
+// Whether every demand can be met with no hour above the usual peak. A charger reports whole
+// watt-hours, so what's left of a need is rounded up, and the energy that it's compared with is
+// too.
+fn Outlook.fits_under_usual_peak(self) -> Bool {
+  (month, day) = @tomorrow(@lowest_today())
+  usual = Levels {
+    today: min(@month.usual_peak, @month.ceiling(@day)),
+    tomorrow: min(month.usual_peak, month.ceiling(day)),
+  }
+
+  var wanted = 0
+  for demand in @demands {
+    wanted += demand.wh
+    if wanted > @joules_until(usual, demand.due).ceil_div(seconds_per_hour) { return false }
+  }
+
+  true
+}
+
 pub fn Outlook.offer(self) -> Offer {
-  charging.offer(@month, @day, @hour, @loads_now(), @levels().today)
+  level = if @fits_under_usual_peak() { @month.free_level(@day) } else { @levels().today }
+  charging.offer(@month, @day, @hour, @loads_now(), level)
 }
