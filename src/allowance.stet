@@ -59,6 +59,19 @@ spec fn Month.expected(self, other: Int, day: Int) -> Int {
   if other > day { max(peak, @usual_peak) } else { peak }
 }
 
+// Like `can_bear`, with the house reaching its usual peak on each later day.
+spec fn Month.leaves_usual_peaks(self, day: Int, wh: Int) -> Bool {
+  every index in 0..@tiers.size {
+    every a in 0..@peaks.size {
+      every b in 0..@peaks.size {
+        if @must_avoid(index) and a != b and a != day and b != day {
+          @expected(a, day) + @expected(b, day) + wh < 3 * @tiers[index].from_kw.units
+        }
+      }
+    }
+  }
+}
+
 // The most that the whole household may use in one hour of `day`.
 pub fn Month.ceiling(self, day: Size) -> Wh {
   require day < @peaks.size
@@ -66,6 +79,9 @@ pub fn Month.ceiling(self, day: Size) -> Wh {
 
   // Peaks that are already set can be used again.
   claim result >= @peaks[day] and result >= @peaks[top_days(@peaks)[2]]
+
+  // A new peak leaves room for the usual one on the days to come.
+  claim result == max(@peaks[day], @peaks[top_days(@peaks)[2]]) or @leaves_usual_peaks(day, result)
 
   // Nothing is held back but the usual peak: one more watt-hour would reach a tier to avoid.
   claim result == max_wh or any index in 0..@tiers.size {
@@ -103,4 +119,84 @@ pub proof fn unavoidable_tier_is_as_good_as_chosen(month: Month, day: Size, tier
   require day < month.peaks.size, tier <= month.tiers.size
   require reaches(month.peaks, 3 * month.tiers[tier - 1].from_kw.units)
   claim month.ceiling(day) >= Month { ..month, target_tier: tier, agreed_tier: none }.ceiling(day)
+}
+
+// Whether the month keeps its tier even if the house reaches its usual peak on `day`, and on every
+// day after it.
+spec fn Month.is_on_course(self, day: Int) -> Bool {
+  every index in 0..@tiers.size {
+    if @must_avoid(index) {
+      every a in 0..@peaks.size {
+        every b in 0..@peaks.size {
+          every c in 0..@peaks.size {
+            a == b
+              or a == c
+              or b == c
+              or @expected(a, day - 1) + @expected(b, day - 1) + @expected(c, day - 1)
+                < 3 * @tiers[index].from_kw.units
+          }
+        }
+      }
+    }
+  }
+}
+
+pub proof fn month_begins_on_course(month: Month) {
+  require every peak in month.peaks { peak == 0 }
+  require month.is_unlimited()
+    or month.usual_peak < month.tiers[month.tier_in_force()].from_kw.units
+  claim month.is_on_course(0)
+}
+
+proof fn ceiling_leaves_the_usual_peak(month: Month, day: Size, index: Size, a: Size, b: Size) {
+  require day < month.peaks.size, a < month.peaks.size, b < month.peaks.size
+  require a != b, a != day, b != day, month.must_avoid(index), month.is_on_course(day)
+  claim month.expected(a, day) + month.expected(b, day) + month.ceiling(day)
+    < 3 * month.tiers[index].from_kw.units
+
+  // One of the three days that count is neither a nor b, and is at least as high as the third.
+  top = top_days(month.peaks)
+  c = if top[0] != a and top[0] != b {
+    top[0]
+  } else if top[1] != a and top[1] != b {
+    top[1]
+  } else {
+    top[2]
+  }
+
+  prove month.expected(a, day - 1) + month.expected(b, day - 1) + month.expected(c, day - 1)
+    < 3 * month.tiers[index].from_kw.units
+  prove month.expected(a, day - 1) + month.expected(b, day - 1) + month.expected(day, day - 1)
+    < 3 * month.tiers[index].from_kw.units
+}
+
+// An hour goes up to the ceiling with the charger, or up to the usual peak without it.
+pub proof fn month_stays_on_course(before: Month, after: Month, day: Size, wh: Wh) {
+  require day < before.peaks.size, before.is_on_course(day)
+  require wh <= max(before.ceiling(day), before.usual_peak)
+  require after == Month { ..before, peaks: after.peaks }, after.peaks.size == before.peaks.size
+  require every other in 0..before.peaks.size {
+    after.peaks[other]
+      == if other == day { max(before.peaks[day], wh) } else { before.peaks[other] }
+  }
+
+  claim after.is_on_course(day) and after.is_on_course(day + 1)
+  claim every index in 0..before.tiers.size { after.must_avoid(index) == before.must_avoid(index) }
+
+  prove every index in 0..before.tiers.size {
+    every a in 0..before.peaks.size {
+      every b in 0..before.peaks.size {
+        if before.must_avoid(index) and a != b and a != day and b != day {
+          before.expected(a, day) + before.expected(b, day) + before.ceiling(day)
+            < 3 * before.tiers[index].from_kw.units
+        }
+      }
+    }
+  } by {
+    ceiling_leaves_the_usual_peak(before, day, index, a, b)
+  }
+
+  prove every index in 0..before.tiers.size {
+    if after.must_avoid(index) { before.must_avoid(index) }
+  }
 }

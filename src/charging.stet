@@ -31,7 +31,7 @@ pub data Offer { watts: Watts, wh: Wh }
 
 // Where the hour ends up, rounded up, if the house and the charger both draw steadily from its
 // reading on. A reading from a clock that runs ahead only counts up to now.
-spec fn final_wh(hour: Hour, house: Int, charger: Int) -> Int {
+pub spec fn final_wh(hour: Hour, house: Int, charger: Int) -> Int {
   seconds = 3_600 - min(hour.usage.seconds, hour.elapsed)
   hour.usage.wh + ((house + charger) * seconds).ceil_div(3_600)
 }
@@ -44,6 +44,9 @@ pub fn offer(month: Month, day: Size, hour: Hour, loads: Loads, level: Wh) -> Of
   // The tier holds whether the charger goes by the energy or by the power.
   claim result.wh == 0 or month.can_bear(day, hour.usage.wh + result.wh)
   claim result.watts == 0 or month.can_bear(day, final_wh(hour, loads.house, result.watts))
+
+  claim result.watts == 0
+    or final_wh(hour, loads.house, result.watts) <= min(level, month.ceiling(day))
 
   // One more watt would be too much for the charger, the level or the ceiling.
   claim result.watts <= loads.charger

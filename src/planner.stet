@@ -4,7 +4,7 @@
 // Times here are seconds from the start of the current hour.
 import ./allowance { Month }
 import ./calendar { seconds_per_hour }
-import ./charging { Hour, Loads, Offer }
+import ./charging { Hour, Loads, Offer, final_wh }
 import ./units { Wh }
 
 // What's left of a need.
@@ -161,6 +161,12 @@ fn Outlook.fits_under_usual_peak(self) -> Bool {
 }
 
 pub fn Outlook.offer(self) -> Offer {
+  // The limit leaves room for the house to draw its usual peak by day, and its other power by
+  // night.
+  spec is_daytime = @daytime_today.start <= 0 and @daytime_today.end > 0
+  spec house = if is_daytime { @month.usual_peak } else { @night_loads.house }
+  claim result.watts == 0 or final_wh(@hour, house, result.watts) <= @month.ceiling(@day)
+
   level = if @fits_under_usual_peak() { @month.free_level(@day) } else { @levels().today }
   charging.offer(@month, @day, @hour, @loads_now(), level)
 }
