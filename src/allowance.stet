@@ -148,28 +148,6 @@ pub proof fn month_begins_on_course(month: Month) {
   claim month.is_on_course(0)
 }
 
-proof fn ceiling_leaves_the_usual_peak(month: Month, day: Size, index: Size, a: Size, b: Size) {
-  require day < month.peaks.size, a < month.peaks.size, b < month.peaks.size
-  require a != b, a != day, b != day, month.must_avoid(index), month.is_on_course(day)
-  claim month.expected(a, day) + month.expected(b, day) + month.ceiling(day)
-    < 3 * month.tiers[index].from_kw.units
-
-  // One of the three days that count is neither a nor b, and is at least as high as the third.
-  top = top_days(month.peaks)
-  c = if top[0] != a and top[0] != b {
-    top[0]
-  } else if top[1] != a and top[1] != b {
-    top[1]
-  } else {
-    top[2]
-  }
-
-  prove month.expected(a, day - 1) + month.expected(b, day - 1) + month.expected(c, day - 1)
-    < 3 * month.tiers[index].from_kw.units
-  prove month.expected(a, day - 1) + month.expected(b, day - 1) + month.expected(day, day - 1)
-    < 3 * month.tiers[index].from_kw.units
-}
-
 // An hour goes up to the ceiling with the charger, or up to the usual peak without it.
 pub proof fn month_stays_on_course(before: Month, after: Month, day: Size, wh: Wh) {
   require day < before.peaks.size, before.is_on_course(day)
@@ -183,19 +161,8 @@ pub proof fn month_stays_on_course(before: Month, after: Month, day: Size, wh: W
   claim after.is_on_course(day) and after.is_on_course(day + 1)
   claim every index in 0..before.tiers.size { after.must_avoid(index) == before.must_avoid(index) }
 
-  prove every index in 0..before.tiers.size {
-    every a in 0..before.peaks.size {
-      every b in 0..before.peaks.size {
-        if before.must_avoid(index) and a != b and a != day and b != day {
-          before.expected(a, day) + before.expected(b, day) + before.ceiling(day)
-            < 3 * before.tiers[index].from_kw.units
-        }
-      }
-    }
-  } by {
-    ceiling_leaves_the_usual_peak(before, day, index, a, b)
-  }
-
+  // This holds even of a peak that's used again, since the month was on course with it.
+  prove before.leaves_usual_peaks(day, before.ceiling(day))
   prove every index in 0..before.tiers.size {
     if after.must_avoid(index) { before.must_avoid(index) }
   }

@@ -45,6 +45,7 @@ pub fn offer(month: Month, day: Size, hour: Hour, loads: Loads, level: Wh) -> Of
   claim result.wh == 0 or month.can_bear(day, hour.usage.wh + result.wh)
   claim result.watts == 0 or month.can_bear(day, final_wh(hour, loads.house, result.watts))
 
+  // The hour goes no higher than it was wanted to, and leaves the later days their usual peaks.
   claim result.watts == 0
     or final_wh(hour, loads.house, result.watts) <= min(level, month.ceiling(day))
 

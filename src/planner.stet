@@ -142,8 +142,7 @@ pub fn Outlook.levels(self) -> Levels {
 }
 
 // Whether every demand can be met with no hour above the usual peak. A charger reports whole
-// watt-hours, so what's left of a need is rounded up, and the energy that it's compared with is
-// too.
+// watt-hours, so what's left of a need is rounded up, and the energy here is too.
 fn Outlook.fits_under_usual_peak(self) -> Bool {
   (month, day) = @tomorrow(@lowest_today())
   usual = Levels {
@@ -161,8 +160,7 @@ fn Outlook.fits_under_usual_peak(self) -> Bool {
 }
 
 pub fn Outlook.offer(self) -> Offer {
-  // The limit leaves room for the house to draw its usual peak by day, and its other power by
-  // night.
+  // The limit leaves the house its usual peak by day, and its other power by night.
   spec is_daytime = @daytime_today.start <= 0 and @daytime_today.end > 0
   spec house = if is_daytime { @month.usual_peak } else { @night_loads.house }
   claim result.watts == 0 or final_wh(@hour, house, result.watts) <= @month.ceiling(@day)
