@@ -86,9 +86,13 @@ limit. If you start in the middle of a month, send that month's earlier hours fi
   different days.
 - An offer never takes the month, on its peaks so far, into a tier that the owner hasn't chosen or
   agreed to and that it hasn't already reached. That holds for `limit_kwh`, and for `limit_kw` with
-  the house drawing `house_kw` beside it.
+  the house drawing its daytime or night-time power beside it. Telling day from night by the clock
+  is only tested.
 - An hour's ceiling is never below today's peak or the month's third. Only the usual peak is held
   back: with that counted, one more watt-hour would reach the next tier.
+- If the house's two powers are inside the tier, a new month keeps that tier for as long as each
+  hour ends within its ceiling or the usual peak, and the settings and agreement stay the same. Any
+  one limit ends its hour within the ceiling. That several limits in one hour do is only tested.
 - Once a tier is unavoidable, the ceiling is at least what choosing that tier would give.
 - A meter's reading never lowers an hour.
 - A stored setting, reading, agreement or need can only be read for a caller in its household. This
@@ -97,8 +101,9 @@ limit. If you start in the middle of a month, send that month's earlier hours fi
 The tier's proofs start from a month's peaks and settings. Filing readings under Norwegian days,
 saving and loading them, and putting the results into replies are only tested. So is the planner,
 which proposes how much of the room to use and forecasts the later hours. It's compared with a plain
-search, and followed through generated nights. That a house within its two powers keeps its tier,
-and that needs which fit under the usual peak raise no peak above it, are tested on generated days.
+search, and followed through generated nights. The routes are followed through a January and through
+generated days, to test that a house within its two powers keeps its tier, and that needs which fit
+under the usual peak raise no peak above it.
 
 That only the owner changes settings, agreements and keys is checked on every write. What each role
 may do, and that data survives crashes and simultaneous requests, are tested.
