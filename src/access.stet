@@ -8,7 +8,7 @@ import server/saved_state { Tx }
 import ./allowance { Month }
 import ./calendar
 import ./needs { Need }
-import ./readings { Day }
+import ./readings { Day, Reading }
 import ./state { Household, Role, State }
 
 pub type Action =
@@ -71,6 +71,30 @@ pub fn Viewer.household(self, state: State) -> Household {
 // A day that has no readings has used nothing, so far as anyone knows.
 pub fn Viewer.day(self, state: State, date: Date) -> Day {
   if state.days.get((@home(), date)) is some(stored) { @open(stored) } else { Day {} }
+}
+
+// Saves each reading unless its hour already has one that says more. Returns how many it saved.
+pub fn Viewer.record(self, edit state: State, readings: [Reading]) -> Int {
+  claim @changes_own_days_only(old state, state)
+
+  var recorded = 0
+  for Reading { date, hour, usage } in readings {
+    invariant @changes_own_days_only(old state, state)
+
+    var day = @day(state, date)
+    if not day.record(hour, usage) { continue }
+    state.days.put((@home(), date), Private(@home(), day))
+    recorded += 1
+  }
+
+  recorded
+}
+
+spec fn Viewer.changes_own_days_only(self, before: State, after: State) -> Bool {
+  every key: (Text, Date) {
+    after.days.row(key) == before.days.row(key)
+      or (key.0 == @home() and after.days.row(key)?.owner == @home())
+  }
 }
 
 pub fn Viewer.month(self, state: State, month: YearMonth) -> Month {

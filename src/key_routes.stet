@@ -30,8 +30,9 @@ fn create(caller: SignedIn<Text>, request: Request, new: NewKey) -> Response {
     new.label,
     database,
     password_grace: 10m,
-    (state, _, key) => {
-      state.keys.insert("{key_prefix}{key.id}", Seat { home, role: new.role })
+    (state, tx, key) => {
+      seat = Seat { home: access.writer_for(state, tx, :manage).home(), role: new.role }
+      state.keys.insert("{key_prefix}{key.id}", seat)
       http.json_of(201, KeyReply { id: key.id, label: key.label, role: new.role })
     },
     rights: :team(home),
@@ -56,7 +57,7 @@ fn revoke(caller: SignedIn<Text>, request: Request, id: Str) -> Response {
     viewer = access.writer_for(state, tx, :manage)
     api_keys.revoke(edit tx, :team(viewer.home()), id)  // This fails for another household's key.
     caller_id = "{key_prefix}{id}"
-    state.keys.remove(caller_id)
+    if state.keys.get(caller_id)?.home == viewer.home() { state.keys.remove(caller_id) }
     viewer.remove_needs(edit state, need => need.driver == caller_id)
     http.empty(204)
   })

@@ -38,15 +38,7 @@ data Receipt is Json { recorded: Int, ignored: Int }
 fn report(caller: SignedIn<Text>, request: Request, sent: Report) -> Response {
   database.write(request, caller, (state, tx) => {
     viewer = access.writer_for(state, tx, :report_readings)
-    var recorded = 0
-    for each_sent in sent.readings {
-      Reading { date, hour, usage } = each_sent.checked(tx.now)
-      var day = viewer.day(state, date)
-      if not day.record(hour, usage) { continue }
-      state.days.put((viewer.home(), date), Private(viewer.home(), day))
-      recorded += 1
-    }
-
+    recorded = viewer.record(edit state, sent.readings.map(reading => reading.checked(tx.now)))
     http.json_of(200, Receipt { recorded, ignored: sent.readings.size - recorded })
   })
 }

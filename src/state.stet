@@ -59,6 +59,7 @@ pub fn State.seat_of(self, caller_id: Str) -> Seat? {
 pub fn State.remove_member(edit self, edit tx: Tx, _member_id: Str) {
   // A new table won't compile until it's listed here.
   State { households: _, keys: _, agreements: _, days: _, needs: _ } = self
+  if not acts_as(@seat_of(tx.user_id), tx.user_id, :owner) { panic("a member is an owner") }
   @households.remove(tx.user_id)
   api_keys.revoke_team_keys(edit tx, tx.user_id)
   for id in @keys.all_with_key(it => it.home, tx.user_id).keys() { @keys.remove(id) }
@@ -80,13 +81,15 @@ pub State is saved_state.Stored {
       acts_as(seat, home, :owner) and is_kept_for(row, home)
     })
 
-    tx.guard_rule("only the owner changes a household's settings", only_owner)
+    kept_only_owner = tx.keeps_rule("only the owner changes a household's settings", only_owner)
+    proved require kept_only_owner
 
     owner_agrees = agreements.all_changes(before.agreements, ((home, _), _, row) => {
       acts_as(seat, home, :owner) and is_kept_for(row, home)
     })
 
-    tx.guard_rule("only the owner agrees to a higher tier", owner_agrees)
+    kept_owner_agrees = tx.keeps_rule("only the owner agrees to a higher tier", owner_agrees)
+    proved require kept_owner_agrees
 
     owner_gives_keys = keys.all_old_rows(before.keys, key => acts_as(seat, key.home, :owner))
       and keys.all_new_values(
@@ -94,19 +97,27 @@ pub State is saved_state.Stored {
         key => key,
         key => acts_as(seat, key.home, :owner) and key.role is not :owner,
       )
-    tx.guard_rule("only the owner gives or revokes a key, and no key is an owner", owner_gives_keys)
+    kept_owner_gives_keys = tx.keeps_rule(
+      "only the owner gives or revokes a key, and no key is an owner",
+      owner_gives_keys,
+    )
+    proved require kept_owner_gives_keys
 
     own_readings = days.all_changes(before.days, ((home, _), _, row) => {
       (acts_as(seat, home, :owner) or acts_as(seat, home, :meter)) and is_kept_for(row, home)
     })
 
-    tx.guard_rule("readings come from the household's meter or owner", own_readings)
+    kept_own_readings =
+      tx.keeps_rule("readings come from the household's meter or owner", own_readings)
+    proved require kept_own_readings
 
     own_needs = needs.all_changes(before.needs, ((home, _), _, row) => {
       seat?.home == home and not acts_as(seat, home, :meter) and is_kept_for(row, home)
     })
 
-    tx.guard_rule("needs are changed by the household's owner, drivers or charger", own_needs)
+    kept_own_needs =
+      tx.keeps_rule("needs are changed by the household's owner, drivers or charger", own_needs)
+    proved require kept_own_needs
   }
 }
 
