@@ -6,7 +6,7 @@ import server/http
 import server/private_rows { Private, Reader }
 import server/saved_state { Tx }
 import ./allowance { Month }
-import ./calendar
+import ./calendar { max_hours_per_day }
 import ./needs { Need }
 import ./readings { Day, Reading }
 import ./state { Household, Role, State }
@@ -77,9 +77,13 @@ pub fn Viewer.day(self, state: State, date: Date) -> Day {
 pub fn Viewer.record(self, edit state: State, readings: [Reading]) -> Int {
   claim @changes_own_days_only(old state, state)
 
+  // No hour is lowered, no reading is lost, and an hour only changes to a reading that's for it.
+  claim @has_filed(readings, old state, state)
+
   var recorded = 0
-  for Reading { date, hour, usage } in readings {
+  for done, Reading { date, hour, usage } in readings {
     invariant @changes_own_days_only(old state, state)
+    invariant @has_filed(readings[..done], old state, state)
 
     var day = @day(state, date)
     if not day.record(hour, usage) { continue }
@@ -88,6 +92,24 @@ pub fn Viewer.record(self, edit state: State, readings: [Reading]) -> Int {
   }
 
   recorded
+}
+
+// What's saved of a day, which claims use in place of `day`.
+pub spec fn Viewer.saved_day(self, state: State, date: Date) -> Day {
+  stored = state.days.row((@home(), date)) else return Day {}
+  stored.read(@reader) else Day {}
+}
+
+spec fn Viewer.has_filed(self, readings: [Reading], before: State, after: State) -> Bool {
+  (every reading in readings {
+    @saved_day(after, reading.date).hours[reading.hour].wh >= reading.usage.wh
+  })
+    and every date: Date {
+      every hour in 0..max_hours_per_day {
+        (was, now) = (@saved_day(before, date).hours[hour], @saved_day(after, date).hours[hour])
+        now == was or (now.wh >= was.wh and readings.has(Reading { date, hour, usage: now }))
+      }
+    }
 }
 
 spec fn Viewer.changes_own_days_only(self, before: State, after: State) -> Bool {

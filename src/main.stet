@@ -21,9 +21,16 @@ import ./need_routes
 import ./reading_routes
 import ./state { database }
 
-// A saved row can only be read for someone in its household. That takes this claim and those in
-// src/access.stet. It trusts sign-in, and doesn't hide keys or counts.
-claim never uses private_rows.read_as except [access.viewer_for, access.writer_for]
+// A saved row can only be read for someone in its household, or to check a change against the
+// rules. That takes these claims and those in src/access.stet. It trusts sign-in, and doesn't hide
+// keys or counts.
+claim never uses private_rows.read_as except [
+  access.viewer_for,
+  access.writer_for,
+  state.State.rules,
+]
+
+claim never uses private_rows.Private.read_for_index
 
 fn add_routes(edit router: http.Router<Text>) {
   accounts.add_routes(edit router)

@@ -23,6 +23,11 @@ pub fn Day.record(edit self, hour: HourOfDay, usage: Usage) -> Bool {
   is_news
 }
 
+// Whether no hour looks emptier than it did in `earlier`.
+pub fn Day.covers(self, earlier: Day) -> Bool {
+  every hour in 0..max_hours_per_day { @hours[hour].wh >= earlier.hours[hour].wh }
+}
+
 pub fn Day.peak_hour(self) -> HourOfDay {
   claim every usage in @hours { usage.wh <= @hours[result].wh }
 

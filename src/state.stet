@@ -2,7 +2,7 @@
 // synced to a log on disk before its response is sent.
 import time { Date, YearMonth }
 import server/api_keys
-import server/private_rows { Private }
+import server/private_rows { Private, Reader }
 import server/saved_state { Tx }
 import server/store
 import ./needs { Need }
@@ -111,6 +111,14 @@ pub State is saved_state.Stored {
       tx.keeps_rule("readings come from the household's meter or owner", own_readings)
     proved require kept_own_readings
 
+    owner_lowers = days.all_changes(before.days, ((home, _), old_row, row) => {
+      reader = private_rows.read_as(home)
+      acts_as(seat, home, :owner) or day_in(row, reader).covers(day_in(old_row, reader))
+    })
+
+    kept_owner_lowers = tx.keeps_rule("only the owner lowers an hour", owner_lowers)
+    proved require kept_owner_lowers
+
     own_needs = needs.all_changes(before.needs, ((home, _), _, row) => {
       seat?.home == home and not acts_as(seat, home, :meter) and is_kept_for(row, home)
     })
@@ -126,4 +134,10 @@ fn acts_as(seat: Seat?, home: Str, role: Role) -> Bool { seat == some(Seat { hom
 // A row's owner decides who can read it, so it has to be the household in the row's key.
 fn is_kept_for<T>(row: Private<T>?, home: Str) -> Bool {
   if row is some(saved) { saved.owner == home } else { true }
+}
+
+// A day that has no row has no readings.
+fn day_in(row: Private<Day>?, reader: Reader) -> Day {
+  stored = row else return Day {}
+  stored.read(reader) else Day {}
 }

@@ -1,8 +1,11 @@
 // These tests break each rule in `State.rules` on purpose. The routes never do, so nothing else
 // would notice if a rule were weakened or removed.
+import ./readings { Usage }
 import ./tariff { Tier }
+import ./units { Wh }
 
 const date = Date { year: 2027, month: 3, day: 1 }
+const the_day_before = Date { year: 2027, month: 2, day: 28 }
 
 fn household() -> Household {
   tiers: Tiers = [Tier { from_kw: 0, monthly_nok: 100 }]
@@ -10,6 +13,12 @@ fn household() -> Household {
 }
 
 fn need() -> Need { Need { driver: "", car: "", wh: 1, due: Moment.epoch() } }
+
+fn day_with(wh: Wh) -> Day {
+  var day = Day {}
+  day.hours[24] = Usage { wh, seconds: 3_600 }
+  day
+}
 
 // Ann and Bo each have a household, with a row in every table.
 fn two_households() -> State {
@@ -19,6 +28,7 @@ fn two_households() -> State {
     state.agreements.put((home, date.year_month()), Private(home, Agreement { tier: 1 }))
     state.needs.put((home, "1"), Private(home, need()))
     state.days.put((home, date), Private(home, Day {}))
+    state.days.put((home, the_day_before), Private(home, day_with(2_000)))
     for role in [Role.driver, :meter, :charger] {
       state.keys.put("key:{home}-{role.name}", Seat { home, role })
     }
@@ -69,6 +79,17 @@ test "readings come from the household's meter or owner" {
   expect not is_allowed("ann", state => state.days.put(("ann", date), Private("bo", Day {})))
 }
 
+test "only the owner lowers an hour" {
+  key = ("ann", the_day_before)
+  expect is_allowed("key:ann-meter", state => state.days.put(key, Private("ann", day_with(2_001))))
+  expect not is_allowed(
+    "key:ann-meter",
+    state => state.days.put(key, Private("ann", day_with(1_999))),
+  )
+  expect not is_allowed("key:ann-meter", state => state.days.remove(key))
+  expect is_allowed("ann", state => state.days.put(key, Private("ann", day_with(1_999))))
+}
+
 test "needs are changed by the household's owner, drivers or charger" {
   insider = each("ann", "key:ann-driver", "key:ann-charger")
   expect is_allowed(insider, state => state.needs.remove(("ann", "1")))
@@ -84,5 +105,5 @@ test "a removed member's rows are deleted, and nobody else's are" {
   expect state.keys.all().values().map(key => key.home) == ["bo", "bo", "bo"]
   expect state.agreements.all().keys() == [("bo", date.year_month())]
   expect state.needs.all().keys() == [("bo", "1")]
-  expect state.days.all().keys() == [("bo", date)]
+  expect state.days.all().keys() == [("bo", the_day_before), ("bo", date)]
 }
