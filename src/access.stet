@@ -9,7 +9,7 @@ import ./allowance { Month }
 import ./calendar { max_hours_per_day }
 import ./needs { Need }
 import ./readings { Day, Reading }
-import ./state { Household, Role, State }
+import ./state { Agreement, Household, Role, State }
 
 pub type Action =
   | manage
@@ -119,7 +119,34 @@ spec fn Viewer.changes_own_days_only(self, before: State, after: State) -> Bool 
   }
 }
 
+spec fn Viewer.saved_household(self, state: State) -> Household? {
+  (try state.households.row(@home())).read(@reader)
+}
+
+spec fn Viewer.saved_agreement(self, state: State, month: YearMonth) -> Agreement? {
+  (try state.agreements.row((@home(), month))).read(@reader)
+}
+
+// Whether `standing` has this household's settings, its agreement for this very month, and the peak
+// of each of that month's days.
+spec fn Viewer.is_saved_as(self, state: State, month: YearMonth, standing: Month) -> Bool {
+  household = @saved_household(state) else return false
+  standing.tiers == household.tiers
+    and standing.target_tier == household.target_tier
+    and standing.usual_peak == max(household.usual_peak_kw.units, household.house_kw.units)
+    and standing.agreed_tier == @saved_agreement(state, month)?.tier
+    and standing.peaks.size == month.last_day().day
+    and every date: Date {
+      if date.year_month() == month {
+        standing.peaks.get(date.day - 1) == @saved_day(state, date).peak()
+      }
+    }
+}
+
 pub fn Viewer.month(self, state: State, month: YearMonth) -> Month {
+  claim succeeds == (@saved_household(state) is not none)
+  claim if succeeds { @is_saved_as(state, month, result) }
+
   household = @household(state)
   Month {
     peaks: calendar.dates_in(month).map(date => @day(state, date).peak()),

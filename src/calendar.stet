@@ -36,7 +36,14 @@ pub fn daytime_of(date: Date) -> (Moment, Moment) {
   (when_clocks_show(date, 6), when_clocks_show(date, 22))
 }
 
-pub fn dates_in(month: YearMonth) -> List<Date> { month.first_day().through(month.last_day()) }
+pub fn dates_in(month: YearMonth) -> List<Date> {
+  claim result.size == month.last_day().day
+  claim every index in 0..result.size {
+    result[index].year_month() == month and result[index].day == index + 1
+  }
+
+  List.filled_by(month.last_day().day, index => month.first_day().with_day(index + 1))
+}
 
 // Norway's offset from UTC is a whole number of hours, so its hours begin when UTC's do.
 pub fn start_of_hour(moment: Moment) -> Moment {

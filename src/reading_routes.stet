@@ -4,9 +4,10 @@ import json { Json }
 import server/http { Request, Response, SignedIn }
 import server/private_rows { Private }
 import server/verbs { Verbs }
-import ./access
+import ./access { Viewer }
+import ./calendar
 import ./readings { BadReading, Reading }
-import ./state { database }
+import ./state { State, database }
 import ./units { Kwh }
 
 pub fn add_routes(edit router: http.Router<Text>) {
@@ -17,7 +18,16 @@ pub fn add_routes(edit router: http.Router<Text>) {
 
 data SentReading is Json { from: Moment, to: Moment, kwh: Kwh }
 
+spec fn SentReading.is_filed_as(self, reading: Reading) -> Bool {
+  reading.date == calendar.date_of(@from)
+    and reading.hour == calendar.hour_of_day(@from)
+    and reading.usage.wh == @kwh.units
+    and reading.usage.seconds == (@to - @from).seconds()
+}
+
 fn SentReading.checked(self, now: Moment) -> Reading {
+  claim if succeeds { @is_filed_as(result) }
+
   Reading(@from, @to, @kwh.units, now) catch reason { fail refusal(reason) }
 }
 
@@ -35,10 +45,30 @@ type SentReadings = List<SentReading> where it.size <= 1_000
 data Report is Json { readings: SentReadings }
 data Receipt is Json { recorded: Int, ignored: Int }
 
+fn record(edit state: State, viewer: Viewer, readings: [SentReading], now: Moment) -> Int {
+  // Once a reading is accepted, its own day and hour show at least that much.
+  claim if succeeds {
+    every sent in readings {
+      day = viewer.saved_day(state, calendar.date_of(sent.from))
+      day.hours[calendar.hour_of_day(sent.from)].wh >= sent.kwh.units
+    }
+  }
+
+  var checked = List<Reading>()
+  for done, sent in readings {
+    invariant checked.size == done
+    invariant every i in 0..done { readings[i].is_filed_as(checked[i]) }
+
+    checked.push(sent.checked(now))
+  }
+
+  viewer.record(edit state, checked)
+}
+
 fn report(caller: SignedIn<Text>, request: Request, sent: Report) -> Response {
   database.write(request, caller, (state, tx) => {
     viewer = access.writer_for(state, tx, :report_readings)
-    recorded = viewer.record(edit state, sent.readings.map(reading => reading.checked(tx.now)))
+    recorded = record(edit state, viewer, sent.readings, tx.now)
     http.json_of(200, Receipt { recorded, ignored: sent.readings.size - recorded })
   })
 }
