@@ -119,7 +119,7 @@ spec fn Viewer.changes_own_days_only(self, before: State, after: State) -> Bool 
   }
 }
 
-spec fn Viewer.saved_household(self, state: State) -> Household? {
+pub spec fn Viewer.saved_household(self, state: State) -> Household? {
   (try state.households.row(@home())).read(@reader)
 }
 

@@ -112,6 +112,10 @@ fn Month.level_set(self, day: Size) -> Wh { max(@peaks[day], @peaks[top_days(@pe
 // How high an hour of `day` can go at no cost to other nights: to a peak that's already set, or
 // to the one that the house is expected to set anyway.
 pub fn Month.free_level(self, day: Size) -> Wh {
+  require day < @peaks.size
+  claim @peaks[day] <= result and @peaks[top_days(@peaks)[2]] <= result <= @ceiling(day)
+  claim result <= max(max(@peaks[day], @peaks[top_days(@peaks)[2]]), @usual_peak)
+
   min(max(@level_set(day), @usual_peak), @ceiling(day))
 }
 

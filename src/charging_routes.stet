@@ -4,8 +4,9 @@ import time { Date, YearMonth }
 import server/http { Request, SignedIn }
 import server/verbs { Verbs }
 import ./access { Viewer }
+import ./allowance { Month }
 import ./calendar
-import ./charging { Hour, Loads }
+import ./charging { Hour, Loads, final_wh }
 import ./forecast
 import ./planner { Demand, Outlook, Span }
 import ./state { State, database }
@@ -52,23 +53,70 @@ data LimitReply {
 
 LimitReply is Json { writes_null = true }
 
+// Whether `limit` is right for the household's saved rows at `now`, when `month` is how the month
+// of `now` stands.
+spec fn is_right(
+  limit: LimitReply,
+  month: Month,
+  state: State,
+  viewer: Viewer,
+  now: Moment,
+) -> Bool {
+  household = viewer.saved_household(state) else return false
+  (today, hour_start) = (calendar.date_of(now), calendar.start_of_hour(now))
+  (day, watts, wh) = (today.day - 1, limit.limit_kw.units, limit.limit_kwh.units)
+  usage = viewer.saved_day(state, today).hours[calendar.hour_of_day(now)]
+  hour = Hour { usage, elapsed: (now - hour_start).seconds() }
+  (dawn, dusk) = calendar.daytime_of(today)
+  is_daytime = (dawn - hour_start).seconds() <= 0 < (dusk - hour_start).seconds()
+  house = if is_daytime { month.usual_peak } else { household.house_kw.units }
+
+  keeps_tier = (wh == 0 or month.can_bear(day, usage.wh + wh))
+    and (watts == 0 or month.can_bear(day, final_wh(hour, house, watts)))
+    and (watts == 0 or final_wh(hour, house, watts) <= month.ceiling(day))
+    and limit.valid_until == hour_start + 1h
+
+  gives_what_is_free =
+    watts == household.charger_kw.units or final_wh(hour, house, watts + 1) > month.free_level(day)
+
+  shows_all_room = match limit.room_kwh {
+    some(room) => not month.is_unlimited() and room.units == max(month.ceiling(day) - usage.wh, 0)
+    none => month.is_unlimited()
+  }
+
+  keeps_tier and gives_what_is_free and shows_all_room
+}
+
+fn limit_at(state: State, viewer: Viewer, now: Moment) -> LimitReply {
+  claim succeeds == (viewer.saved_household(state) is not none)
+  claim if succeeds {
+    is_right(result, viewer.month(state, calendar.date_of(now).year_month()), state, viewer, now)
+  }
+
+  outlook = outlook_at(state, viewer, now)
+  offer = outlook.offer()
+  open_needs = viewer.open_needs(state, now)
+  LimitReply {
+    limit_kw: Kilo.units(offer.watts),
+    limit_kwh: Kilo.units(offer.wh),
+    valid_until: calendar.start_of_hour(now) + 1h,
+    need_id: open_needs.first_where(((_, need)) => need.remaining() > 0).map(((id, _)) => id),
+    used_kwh: Kilo.units(outlook.hour.usage.wh),
+    room_kwh: forecast.room_now(outlook).map(wh => Kilo.units(wh)),
+    tier_in_force: outlook.month.tier_in_force(),
+  }
+}
+
 fn show_limit(caller: SignedIn<Text>, request: Request) -> LimitReply {
+  claim if succeeds {
+    any limit_at(_, _, time) returned limit { result == limit and Clock.now returned time }
+  }
+
   now = Clock.now()
-  database.read(request, state => {
-    viewer = access.viewer_for(state, caller, :see_limit)
-    outlook = outlook_at(state, viewer, now)
-    offer = outlook.offer()
-    open_needs = viewer.open_needs(state, now)
-    LimitReply {
-      limit_kw: Kilo.units(offer.watts),
-      limit_kwh: Kilo.units(offer.wh),
-      valid_until: calendar.start_of_hour(now) + 1h,
-      need_id: open_needs.first_where(((_, need)) => need.remaining() > 0).map(((id, _)) => id),
-      used_kwh: Kilo.units(outlook.hour.usage.wh),
-      room_kwh: forecast.room_now(outlook).map(wh => Kilo.units(wh)),
-      tier_in_force: outlook.month.tier_in_force(),
-    }
-  })
+  database.read(
+    request,
+    state => limit_at(state, access.viewer_for(state, caller, :see_limit), now),
+  )
 }
 
 data PlannedNeedReply { id: Text, car: Text, by: Moment, planned_kwh: Kilo, shortfall_kwh: Kilo }

@@ -126,6 +126,8 @@ fn Levels.lowered_to(self, cap: Wh, free: Levels) -> Levels {
 // Takes the best split, and lowers it for as long as no car loses by that. Headroom that isn't
 // needed tonight is then left for other nights.
 pub fn Outlook.levels(self) -> Levels {
+  claim result.today >= @month.free_level(@day)
+
   best = @best_split()
   most = @delivered(best)
   free_today = @lowest_today()
@@ -164,6 +166,15 @@ pub fn Outlook.offer(self) -> Offer {
   spec is_daytime = @daytime_today.start <= 0 and @daytime_today.end > 0
   spec house = if is_daytime { @month.usual_peak } else { @night_loads.house }
   claim result.watts == 0 or final_wh(@hour, house, result.watts) <= @month.ceiling(@day)
+  claim result.watts == 0 or @month.can_bear(@day, final_wh(@hour, house, result.watts))
+  claim result.wh == 0 or @month.can_bear(@day, @hour.usage.wh + result.wh)
+
+  // The charger always gets what costs nothing, and no more unless the needs call for it.
+  claim result.watts == @night_loads.charger
+    or final_wh(@hour, house, result.watts + 1) > @month.free_level(@day)
+  claim if @fits_under_usual_peak() and result.watts > 0 {
+    final_wh(@hour, house, result.watts) <= @month.free_level(@day)
+  }
 
   level = if @fits_under_usual_peak() { @month.free_level(@day) } else { @levels().today }
   charging.offer(@month, @day, @hour, @loads_now(), level)
