@@ -54,7 +54,7 @@ pub spec fn Month.can_bear(self, day: Int, wh: Int) -> Bool {
 }
 
 // The peak to reckon with for `other`, as seen from `day`.
-spec fn Month.expected(self, other: Int, day: Int) -> Int {
+pub spec fn Month.expected(self, other: Int, day: Int) -> Int {
   peak = @peaks.get(other) else 0
   if other > day { max(peak, @usual_peak) } else { peak }
 }
@@ -127,7 +127,7 @@ pub proof fn unavoidable_tier_is_as_good_as_chosen(month: Month, day: Size, tier
 
 // Whether the month keeps its tier even if the house reaches its usual peak on `day`, and on every
 // day after it.
-spec fn Month.is_on_course(self, day: Int) -> Bool {
+pub spec fn Month.is_on_course(self, day: Int) -> Bool {
   every index in 0..@tiers.size {
     if @must_avoid(index) {
       every a in 0..@peaks.size {
@@ -150,6 +150,15 @@ pub proof fn month_begins_on_course(month: Month) {
   require month.is_unlimited()
     or month.usual_peak < month.tiers[month.tier_in_force()].from_kw.units
   claim month.is_on_course(0)
+}
+
+pub proof fn higher_tier_stays_on_course(before: Month, after: Month, day: Size) {
+  require before.is_on_course(day)
+  require after
+    == Month { ..before, target_tier: after.target_tier, agreed_tier: after.agreed_tier }
+  require after.target_tier >= before.target_tier
+  require (after.agreed_tier else 0) >= (before.agreed_tier else 0)
+  claim after.is_on_course(day)
 }
 
 // An hour goes up to the ceiling with the charger, or up to the usual peak without it.

@@ -14,6 +14,7 @@ import server/saved_state
 import ./access
 import ./accounts
 import ./charging_routes
+import ./following
 import ./household_routes
 import ./key_routes
 import ./month_routes
