@@ -207,3 +207,18 @@ test "an evening's plan and its higher tiers leave the house its usual peak" {
       and plan.json_at("higher_tiers.0.planned_kwh") == "30.000"
   })
 }
+
+test "a month's last day isn't promised room that the house will use the day before" {
+  with_server(() => {
+    driver = with_key(set_up("ann"), "driver")
+    skip_to("03-30T09:00")
+    report(log_in("ann"), "03-29T17:00", "10")
+    _ = ask(driver, 30, "03-31T05:00")  // That's 06:00 by the clock.
+
+    // Today's ceiling is 1.999 kWh, but the house will reach 3. That leaves 1.999 for tomorrow.
+    plan = driver.get("/plan")
+    expect plan.json_at("hours.0.room_kwh") == "1.999"
+    expect plan.json_at("hours.14.room_kwh") == "1.999"
+    expect plan.json_at("planned_kwh") == "7.992"
+  })
+}

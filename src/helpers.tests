@@ -2,6 +2,8 @@
 import json
 import time
 import server/scenarios { Reply, TestClient, anonymous, as_user, move_clock }
+import ./tariff { Tier, Tiers }
+import ./units { Kilo, Nok }
 
 pub fn sign_up(name: Str) -> TestClient { enter("/join", name) }
 
@@ -15,6 +17,21 @@ pub const usual_tiers = `
   [{"from_kw":0,"monthly_nok":125},{"from_kw":2,"monthly_nok":190},
   {"from_kw":5,"monthly_nok":300},{"from_kw":10,"monthly_nok":410}]
   `
+
+// For generated households. In the narrow tariff, one hour can pass several tiers.
+pub type Tariff = usual | narrow | wide
+
+pub fn Tariff.thresholds(self) -> List<Int> {
+  match self {
+    :usual => [0, 2_000, 5_000, 10_000]
+    :narrow => [0, 3_000, 3_500, 4_001, 6_000]
+    :wide => [0, 5_000, 10_000, 15_000, 20_000]
+  }
+}
+
+pub fn Tariff.tiers(self) -> Tiers {
+  @thresholds().map(from => Tier { from_kw: Kilo.units(from), monthly_nok: Nok.units(from) })
+}
 
 // With the usual tiers, tier 2 ends at 5 kW.
 pub fn settings_json(

@@ -40,8 +40,25 @@ pub fn Outlook.tomorrow(self, today: Wh) -> (Month, Size) {
   if @is_last_day() { return (@next_month, 0) }
 
   var month = @month
-  month.peaks[@day] = max(month.peaks[@day], today)
+  month.peaks[@day] = max(month.peaks[@day], @peak_today(today))
   (month, @day + 1)
+}
+
+// The house doesn't stop at today's level. But it may draw less than expected, so a plan can't
+// count on the headroom of a tier that it would make unavoidable.
+fn Outlook.peak_today(self, level: Wh) -> Wh {
+  later_hours = if @daytime_today.end > seconds_per_hour {
+    @month.usual_peak
+  } else if @midnight > seconds_per_hour {
+    @night_loads.house
+  } else {
+    0
+  }
+
+  house_alone = max(@hour.level_without_charging(@loads_now()), later_hours)
+  if house_alone <= level { return level }
+  edge_of_tier = Month { ..@month, usual_peak: 0 }.ceiling(@day)
+  max(level, min(house_alone, edge_of_tier))
 }
 
 // Nobody knows when in the daytime the house will reach its usual peak, so it's taken to be there
@@ -96,24 +113,43 @@ fn Outlook.lowest_today(self) -> Wh {
 
 const search_step: Wh = 100
 
+// In the middle of an hour, the house's energy and the charger's power are each rounded down.
+const rounding_error: Wh = 2
+
+data Split { levels: Levels, delivered: Int }
+
+fn Split.evenness(self) -> Wh { min(@levels.today, @levels.tomorrow) }
+
 // Today and tomorrow compete for the same headroom. This finds the split that delivers the most,
 // and of those the most even one.
 fn Outlook.best_split(self) -> Levels {
+  claim result.today >= @month.free_level(@day)
+
   lowest = @lowest_today()
   heaviest = if @daytime_today.end > 0 { @daytime_loads() } else { @night_loads }
   saturating = @hour.usage.wh + heaviest.house + heaviest.charger  // The charger can use no more.
   highest = min(@month.ceiling(@day), max(saturating, lowest))
 
   // The steps are round numbers, so that a split is still on offer once today's peak has risen.
-  var splits = List<Levels>()
+  var splits = List<Split>()
   for step in lowest / search_step..=highest.ceil_div(search_step) {
+    invariant every split in splits { split.levels.today >= lowest }
+
     today = (step * search_step).clamp(lowest, highest)
     (month, day) = @tomorrow(today)
-    splits.push(Levels { today, tomorrow: month.ceiling(day) })
+    levels = Levels { today, tomorrow: month.ceiling(day) }
+    splits.push(Split { levels, delivered: @delivered(levels) })
   }
 
-  splits.max_by(split => (@delivered(split), min(split.today, split.tomorrow)))
+  best = splits.max_by(split => (split.delivered, split.evenness()))
     else panic("there's at least one step")
+  if best.delivered == @demands.sum(demand => demand.wh) { return best.levels }
+
+  // If rounding could break a tie, the next reading could move one car's charge to another.
+  tied = splits.max_by(
+    split => (split.delivered >= best.delivered - rounding_error, split.evenness())
+  ) else panic("there's at least one step")
+  if tied.evenness() > best.evenness() + rounding_error { tied.levels } else { best.levels }
 }
 
 fn Levels.lowered_to(self, cap: Wh, free: Levels) -> Levels {

@@ -1,0 +1,180 @@
+// Compares what a plan promises each need with what a charger that follows its limits then gets.
+import ./allowance { Month }
+import ./charging { Hour, Loads }
+import ./forecast
+import ./helpers { Tariff }
+import ./planner { Demand, Outlook, Span }
+import ./readings { Usage }
+import ./units { Wh }
+
+type Hundreds = Int where 0 <= it <= 120
+type HouseHundreds = Int where 0 <= it <= 50
+type ChargerKw = Int where 1 <= it <= 22
+type Target = Int where 1 <= it <= 3
+type ClockHour = Int where 0 <= it <= 23
+type WantedKwh = Int where 1 <= it <= 90
+type HalfHours = Int where 1 <= it <= 48
+
+// Which day of a 30-day month it is, from 0.
+table When    | day: Size {
+  second_last | 28
+  last        | 29
+  third_last  | 27
+  mid_month   | 14
+}
+
+// How often the charger asks, just after a reading. In thirds, a step isn't whole watt-hours.
+table Pace | seconds: Int {
+  halves   | 1_800
+  thirds   | 1_200
+}
+
+data Wish { kwh: WantedKwh, due_in: HalfHours }
+type Wishes = List<Wish> where 1 <= it.size <= 4
+
+// A plan is made as an hour begins, or a step into it. From then on, the house draws its two
+// powers in full.
+data Occasion {
+  when: When,
+  hour: ClockHour,
+  pace: Pace,
+  used_in_first_step: Hundreds?,
+  peaks: [Hundreds; 4],  // The last is today's.
+  tariff: Tariff,
+  target: Target,
+  has_agreement: Bool,
+  house: HouseHundreds,
+  usual_peak: HouseHundreds,
+  charger_kw: ChargerKw,
+  wishes: Wishes,
+  stops_at_need: Bool,
+}
+
+// Time is counted in seconds from the start of the plan's day, and energy in joules.
+const seconds_per_day = 86_400
+
+data Car { due: Int, wanted: Int, charged: Int = 0 }
+
+type Drive { occasion: Occasion, months: List<Month>, now: Int, used: Int = 0, cars: List<Car> }
+
+fn Drive.new(occasion: Occasion) -> Drive {
+  empty = Month {
+    peaks: List.filled(30, Wh(0)),
+    tiers: occasion.tariff.tiers(),
+    target_tier: occasion.target,
+    usual_peak: max(occasion.usual_peak, occasion.house) * 100,
+  }
+
+  var month = copy empty
+  if occasion.has_agreement { month.agreed_tier = occasion.target + 1 }
+  for index, day in [0, 1, 2, occasion.when.day] { month.peaks[day] = occasion.peaks[index] * 100 }
+
+  used = (occasion.used_in_first_step else 0) * 100
+  month.peaks[occasion.when.day] = max(month.peaks[occasion.when.day], used)
+
+  step = occasion.pace.seconds
+  now = occasion.hour * 3_600 + if occasion.used_in_first_step is none { 0 } else { step }
+  cars = occasion.wishes
+    .map(wish => Car {
+      due: (now + wish.due_in * 1_800).round_up(step),
+      wanted: wish.kwh * 3_600_000,
+    })
+    .sorted_by(car => car.due)
+  Drive { occasion, months: [month, empty], now, used: used * 3_600, cars }
+}
+
+// Which of the two months it is, and which of its days.
+fn Drive.today(self) -> (Size, Size) {
+  day = @occasion.when.day + @now / seconds_per_day
+  (day / 30, day % 30)
+}
+
+fn Drive.outlook(self) -> Outlook {
+  (month, day) = @today()
+  (elapsed, hour_start) = (@now % 3_600, @now / 3_600 * 3_600)
+  midnight = seconds_per_day - hour_start % seconds_per_day
+  Outlook {
+    month: @months[month],
+    day,
+    next_month: @months[1],
+    hour: Hour { usage: Usage { wh: @used / 3_600, seconds: elapsed }, elapsed },
+    midnight,
+    daytime_today: Span { start: midnight - 18 * 3_600, end: midnight - 2 * 3_600 },
+    daytime_tomorrow: Span { start: midnight + 6 * 3_600, end: midnight + 22 * 3_600 },
+    night_loads: Loads { charger: @occasion.charger_kw * 1_000, house: @occasion.house * 100 },
+    demands: @cars.filter(car => @now < car.due).map(car => {
+      Demand { wh: car.wanted / 3_600 - car.charged / 3_600, due: car.due - hour_start }
+    }),
+  }
+}
+
+// The charger serves the earliest deadline first, and goes on to the next car when one is full.
+fn Drive.take_step(edit self) {
+  step = @occasion.pace.seconds
+  offered = @outlook().offer().watts * step
+  var left = offered
+  for edit car in @cars {
+    given = if @now < car.due { min(left, car.wanted - car.charged) } else { 0 }
+    car.charged += given
+    left -= given
+  }
+
+  (month, day) = @today()
+  is_daytime = 6 <= @now / 3_600 % 24 < 22
+  house = if is_daytime { @months[month].usual_peak } else { @occasion.house * 100 }
+  @used += house * step + if @occasion.stops_at_need { offered - left } else { offered }
+  @months[month].peaks[day] = max(@months[month].peaks[day], @used / 3_600)
+  @now += step
+  if @now % 3_600 == 0 { @used = 0 }
+}
+
+fn expect_promises_kept(occasion: Occasion) {
+  var drive = Drive(occasion)
+  began = drive.now
+  promised = forecast.plan(drive.outlook()).shares
+  while drive.cars.any(car => drive.now < car.due) { drive.take_step() }
+
+  // Each limit can lose a watt-hour to rounding.
+  total = drive.cars.sum(car => car.charged) / 3_600
+  expect total >= promised.sum() - (drive.now - began) / occasion.pace.seconds
+
+  // The two days' split is in steps of 0.1 kWh, and a later plan may find a better one between two.
+  for index, car in drive.cars {
+    expect car.charged / 3_600 >= promised[index] - 100 * (car.due - began).ceil_div(3_600)
+  }
+}
+
+test "each need gets what the plan promised it" (occasion: Occasion) {
+  set_time_limit(120s)
+  expect_promises_kept(occasion)
+}
+
+type Hours = Int where 1 <= it <= 12
+
+// Any split of the headroom then delivers as much in all, so only rounding tells them apart.
+test "so does a need that's due at midnight, when tomorrow's has as many hours" (
+  drawn: Occasion,
+  hours: Hours,
+) {
+  set_time_limit(120s)
+  wishes: Wishes = [Wish { kwh: 90, due_in: 2 * hours }, Wish { kwh: 90, due_in: 4 * hours }]
+  expect_promises_kept(Occasion { ..drawn, hour: 24 - hours, used_in_first_step: none, wishes })
+}
+
+test "a reading at twenty to midnight doesn't move tonight's charge to tomorrow's car" {
+  expect_promises_kept(Occasion {
+    when: :second_last,
+    hour: 23,
+    pace: :thirds,
+    used_in_first_step: none,
+    peaks: [0, 0, 0, 0],
+    tariff: :usual,
+    target: 1,
+    has_agreement: false,
+    house: 1,
+    usual_peak: 0,
+    charger_kw: 4,
+    wishes: [Wish { kwh: 90, due_in: 2 }, Wish { kwh: 90, due_in: 4 }],
+    stops_at_need: false,
+  })
+}
