@@ -1,4 +1,5 @@
-// Compares what a plan promises each need with what a charger that follows its limits then gets.
+// Compares what a plan promises each need with what a charger that follows its limits then gets,
+// and with a plain search.
 import ./allowance { Month }
 import ./charging { Hour, Loads }
 import ./forecast
@@ -108,6 +109,11 @@ fn Drive.outlook(self) -> Outlook {
   }
 }
 
+fn Drive.house_at(self, time: Int) -> Int {
+  is_daytime = 6 <= time / 3_600 % 24 < 22
+  100 * if is_daytime { max(@occasion.usual_peak, @occasion.house) } else { @occasion.house }
+}
+
 // The charger serves the earliest deadline first, and goes on to the next car when one is full.
 fn Drive.take_step(edit self) {
   step = @occasion.pace.seconds
@@ -120,9 +126,7 @@ fn Drive.take_step(edit self) {
   }
 
   (month, day) = @today()
-  is_daytime = 6 <= @now / 3_600 % 24 < 22
-  house = if is_daytime { @months[month].usual_peak } else { @occasion.house * 100 }
-  @used += house * step + if @occasion.stops_at_need { offered - left } else { offered }
+  @used += @house_at(@now) * step + if @occasion.stops_at_need { offered - left } else { offered }
   @months[month].peaks[day] = max(@months[month].peaks[day], @used / 3_600)
   @now += step
   if @now % 3_600 == 0 { @used = 0 }
@@ -177,4 +181,61 @@ test "a reading at twenty to midnight doesn't move tonight's charge to tomorrow'
     wishes: [Wish { kwh: 90, due_in: 2 }, Wish { kwh: 90, due_in: 4 }],
     stops_at_need: false,
   })
+}
+
+// The spec's rule, worked out with nothing from the code.
+fn plain_tier(tariff: Tariff, peaks: [Int]) -> Int {
+  total = peaks.sorted().last_items(3).sum()
+  tariff.thresholds().count(from => total >= 3 * from)
+}
+
+// Whether both months keep their tiers if today and tomorrow peak at these levels, and each later
+// day at `later`.
+fn Drive.keeps_tiers(self, today: Int, tomorrow: Int, later: Int) -> Bool {
+  so_far = @months.flat_map(month => month.peaks.map(peak => Int(peak)))
+  peaks = List.filled_by(60, day => match day - @occasion.when.day {
+    0 => max(so_far[day], today)
+    1 => tomorrow
+    else => if day > @occasion.when.day { later } else { so_far[day] }
+  })
+
+  Occasion { tariff, target, has_agreement, .. } = @occasion
+  allowed = max(target + if has_agreement { 1 } else { 0 }, plain_tier(tariff, so_far))
+  plain_tier(tariff, peaks[..30]) <= allowed
+    and (@occasion.when is not :last or plain_tier(tariff, peaks[30..]) <= target)
+}
+
+// The watt-hours that the cars get if every hour is filled to its day's level.
+fn Drive.delivered_at(self, today: Int, tomorrow: Int) -> Int {
+  var given = 0, available = 0, now = @now
+  for car in @cars {
+    while now < car.due {
+      level = if now < seconds_per_day { today } else { tomorrow }
+      watts = (level - @house_at(now)).clamp(0, @occasion.charger_kw * 1_000)
+      available += watts * @occasion.pace.seconds
+      now += @occasion.pace.seconds
+    }
+
+    given = min(given + car.wanted, available)
+  }
+
+  given / 3_600
+}
+
+test "on any day, the plan keeps the tiers, and no levels that do deliver more" (drawn: Occasion) {
+  set_time_limit(120s)
+  drive = Drive(Occasion { ..drawn, used_in_first_step: none })
+  levels = drive.outlook().levels()
+  expect drive.keeps_tiers(levels.today, levels.tomorrow, later: 0)
+
+  planned = forecast.plan(drive.outlook()).shares.sum()
+  expect planned == drive.delivered_at(levels.today, levels.tomorrow)
+
+  usual = max(drawn.usual_peak, drawn.house) * 100
+  for today in usual..=27_000 by 700 {
+    for tomorrow in usual..=27_000 by 700 {
+      if not drive.keeps_tiers(today, tomorrow, later: usual) { break }
+      expect planned >= drive.delivered_at(today, tomorrow)
+    }
+  }
 }
