@@ -3,6 +3,7 @@ import json
 import random
 import server/scenarios { TestClient }
 import ./helpers { at, report_all, set_up, sign_up, skip_to_moment, usual_tiers, with_key }
+import ./ledger { clock_hour }
 import ./main
 import ./units { Kilo }
 
@@ -14,12 +15,6 @@ fn with_server(scenario: fn()) { scenarios.run(main.main, scenario) }
 const joules_per_wh = 3_600
 
 fn kwh_of(joules: Int) -> Kilo { Kilo.units(joules / joules_per_wh) }
-
-// What Norwegian clocks show in 2027, worked out without the server's calendar.
-fn clock_hour(moment: Moment) -> Int {
-  is_summer = at("03-28T02:00") <= moment < at("10-31T02:00")
-  (moment.seconds() / 3_600 + if is_summer { 2 } else { 1 }) % 24
-}
 
 data Car { need_id: Text, due: Moment, wanted: Int, charged: Int = 0 }
 

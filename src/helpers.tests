@@ -29,6 +29,12 @@ pub fn Tariff.thresholds(self) -> List<Int> {
   }
 }
 
+// The spec's rule, worked out with nothing from the code.
+pub fn Tariff.tier_of(self, peaks: [Int]) -> Int {
+  total = peaks.sorted().last_items(3).sum()
+  @thresholds().count(from => total >= 3 * from)
+}
+
 pub fn Tariff.tiers(self) -> Tiers {
   @thresholds().map(from => Tier { from_kw: Kilo.units(from), monthly_nok: Nok.units(from) })
 }

@@ -120,6 +120,13 @@ data Split { levels: Levels, delivered: Int }
 
 fn Split.evenness(self) -> Wh { min(@levels.today, @levels.tomorrow) }
 
+// Whether the split decides which car goes short.
+fn Outlook.do_cars_compete(self, delivered: Int) -> Bool {
+  @demands.count(demand => demand.wh > 0) > 1
+    and @demands.any(demand => demand.due > @midnight)
+    and delivered < @demands.sum(demand => demand.wh)
+}
+
 // Today and tomorrow compete for the same headroom. This finds the split that delivers the most,
 // and of those the most even one.
 fn Outlook.best_split(self) -> Levels {
@@ -143,7 +150,7 @@ fn Outlook.best_split(self) -> Levels {
 
   best = splits.max_by(split => (split.delivered, split.evenness()))
     else panic("there's at least one step")
-  if best.delivered == @demands.sum(demand => demand.wh) { return best.levels }
+  if not @do_cars_compete(best.delivered) { return best.levels }
 
   // If rounding could break a tie, the next reading could move one car's charge to another.
   tied = splits.max_by(

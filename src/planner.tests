@@ -62,6 +62,12 @@ test "tomorrow isn't promised headroom that the house will use in the rest of th
   expect outlook.levels() == Levels { today: 5_500, tomorrow: 6_499 }
 }
 
+test "a lone car gets the last watt-hour, however little it's worth" {
+  var outlook = Outlook { ..evening([3_996, 3_000], 0), hour: Hour { elapsed: 1_800 } }
+  outlook.demands = [Demand { wh: 90_000, due: 3_600 }]
+  expect outlook.offer().wh == (8_003 - 1_000) / 2
+}
+
 test "the earliest deadline is served first" {
   var outlook = evening([5_000, 5_000, 4_999], 0)
   outlook.demands = [Demand { wh: 9_000, due: 2 * 3_600 }, Demand { wh: 9_000, due: 9 * 3_600 }]

@@ -183,12 +183,6 @@ test "a reading at twenty to midnight doesn't move tonight's charge to tomorrow'
   })
 }
 
-// The spec's rule, worked out with nothing from the code.
-fn plain_tier(tariff: Tariff, peaks: [Int]) -> Int {
-  total = peaks.sorted().last_items(3).sum()
-  tariff.thresholds().count(from => total >= 3 * from)
-}
-
 // Whether both months keep their tiers if today and tomorrow peak at these levels, and each later
 // day at `later`.
 fn Drive.keeps_tiers(self, today: Int, tomorrow: Int, later: Int) -> Bool {
@@ -200,9 +194,9 @@ fn Drive.keeps_tiers(self, today: Int, tomorrow: Int, later: Int) -> Bool {
   })
 
   Occasion { tariff, target, has_agreement, .. } = @occasion
-  allowed = max(target + if has_agreement { 1 } else { 0 }, plain_tier(tariff, so_far))
-  plain_tier(tariff, peaks[..30]) <= allowed
-    and (@occasion.when is not :last or plain_tier(tariff, peaks[30..]) <= target)
+  allowed = max(target + if has_agreement { 1 } else { 0 }, tariff.tier_of(so_far))
+  tariff.tier_of(peaks[..30]) <= allowed
+    and (@occasion.when is not :last or tariff.tier_of(peaks[30..]) <= target)
 }
 
 // The watt-hours that the cars get if every hour is filled to its day's level.
