@@ -1,9 +1,10 @@
 // Follows a household for days on end. Its meter, its charger and its driver use only the routes.
 import json
 import random
+import time { YearMonth }
 import server/scenarios { TestClient }
-import ./helpers { at, report_all, set_up, sign_up, skip_to_moment, usual_tiers, with_key }
-import ./ledger { clock_hour }
+import ./helpers { at, log_in, report_all, set_up, sign_up, skip_to_moment, usual_tiers, with_key }
+import ./ledger { Entry, Ledger, Settings, clock_date, clock_hour, hour_start }
 import ./main
 import ./units { Kilo }
 
@@ -16,6 +17,9 @@ const joules_per_wh = 3_600
 
 fn kwh_of(joules: Int) -> Kilo { Kilo.units(joules / joules_per_wh) }
 
+// How readings reach the server. The one that ends an hour is always on time.
+type Post = prompt | late | twice
+
 data Car { need_id: Text, due: Moment, wanted: Int, charged: Int = 0 }
 
 type Home {
@@ -24,8 +28,11 @@ type Home {
   driver: TestClient,
   now: Moment,
   reading_every: Duration,
+  post: Post = :prompt,
+  held: List<Entry> = [],  // Readings that will be sent along with the next.
   stops_at_need: Bool = true,
   used_this_hour: Int = 0,
+  has_charged_this_hour: Bool = false,
   highest_hour: Int = 0,
   cars: List<Car> = [],
 }
@@ -47,20 +54,20 @@ fn Home.plug_in(edit self, wh: Int, due: Moment) {
   need = json.object().put("kwh", Kilo.units(wh)).put("by", "{due}").finish()
   need_id = @driver.post("/needs", need).text_at("id")
   @cars.push(Car { need_id, due, wanted: wh * joules_per_wh })
-}
-
-fn Home.limit_watts(self) -> Int {
-  json.decode<Kilo>(@charger.get("/limit").json_at("limit_kw")).units
+  @cars.sort_by(car => car.due)
 }
 
 // The charger asks for its limit, draws that, and then reports what it has delivered.
 fn Home.charge(edit self, length: Duration) {
   waiting = @cars.find_where(car => car.charged < car.wanted and @now < car.due)
   if waiting is none and @stops_at_need { return }
-  var drawn = @limit_watts() * length.seconds()
+  limit = @charger.get("/limit")
+  var drawn = json.decode<Kilo>(limit.json_at("limit_kw")).units * length.seconds()
+  if drawn > 0 { @has_charged_this_hour = true }
 
   if waiting is some(index) {
     edit car = @cars[index]
+    expect limit.text_at("need_id") == car.need_id
     if @stops_at_need { drawn = min(drawn, car.wanted - car.charged) }
     car.charged += drawn
     delivery = json.object().put("kwh", kwh_of(car.charged)).finish()
@@ -72,18 +79,29 @@ fn Home.charge(edit self, length: Duration) {
 
 // Lets part of an hour pass, and sends a reading if one is then due.
 fn Home.live(edit self, length: Duration, house_watts: Int) {
-  from = Moment.from_seconds(@now.seconds() / 3_600 * 3_600)
+  from = hour_start(@now)
+  if @now == from {
+    @used_this_hour = 0
+    @has_charged_this_hour = false
+  }
+
   @charge(length)
   @used_this_hour += house_watts * length.seconds()
   @highest_hour = max(@highest_hour, @used_this_hour)
   @now += length
   skip_to_moment(@now)
-  if @now.seconds() % @reading_every.seconds() != 0 { return }
+  if @now.seconds() % @reading_every.seconds() == 0 { @send(@reading_since(from)) }
+}
 
-  reading =
-    json.object().put("from", "{from}").put("to", "{@now}").put("kwh", kwh_of(@used_this_hour))
-  expect report_all(@meter, [reading.finish()]).status() == 200
-  if @now == from + 1h { @used_this_hour = 0 }
+fn Home.reading_since(self, from: Moment) -> Entry {
+  Entry { from, to: @now, wh: @used_this_hour / joules_per_wh }
+}
+
+fn Home.send(edit self, reading: Entry) {
+  is_late = @post is :late and reading.to < reading.from + 1h
+  sent = if is_late { copy @held } else { [reading] + @held }
+  expect report_all(@meter, sent.map(entry => entry.json())).status() == 200
+  @held = if is_late or @post is :twice { [reading] } else { [] }
 }
 
 // The house draws 1 kW, and 3 kW from 17:00 to 18:00. That's when the car is plugged in, from the
@@ -132,6 +150,11 @@ table Season   | first_day: Str {
   autumn_shift | "10-30"
 }
 
+// The months of its first day and its last, which may be the same.
+fn Season.months(self) -> List<YearMonth> {
+  [0h, 71h].map(passed => clock_date(at("{@first_day}T00:00") + passed).year_month())
+}
+
 table Pace | step: Duration {
   hourly   | 1h
   halves   | 30m
@@ -140,6 +163,14 @@ table Pace | step: Duration {
 
 // How much the house draws of all that it may.
 type Habit = everything | anything | in_bursts
+
+fn Habit.draw(self, most: Int, edit rng: random.Rng) -> Int {
+  match self {
+    :everything => most
+    :anything => rng.between(0, most)
+    :in_bursts => most * rng.below(2)
+  }
+}
 
 // Three days in a house that stays within its two powers. The seed chooses when the car comes and
 // goes, and what the house draws.
@@ -197,12 +228,7 @@ fn Days.live_through(self, wanted: fn(Moment, Moment) -> Int) -> Home {
       arrival = due + @pace.step * rng.below(steps_in_23_hours / 2)
     }
 
-    most = @most_for_house(home.now)
-    home.live(@pace.step, match @habit {
-      :everything => most
-      :anything => rng.between(0, most)
-      :in_bursts => most * rng.below(2)
-    })
+    home.live(@pace.step, @habit.draw(@most_for_house(home.now), edit rng))
   }
 
   home
@@ -250,5 +276,116 @@ test "needs with nothing to spare are met under the usual peak" (drawn: Days) {
     home = days.live_through((from, to) => days.room_under_usual_peak(from, to))
     expect kwh_of(home.highest_hour).units <= usual_peak
     expect home.cars.all(car => car.charged >= car.wanted)
+  })
+}
+
+type AgreedTier = Int where 2 <= it <= 4
+
+// What an owner may do as an hour begins.
+type Decision = agree(AgreedTier) | withdraw | change(Settings) | correct_a_wild_reading
+type Decisions = List<Decision> where it.size <= 6
+
+// Three days with any tariff and target, several cars at once, and an owner who steps in. The seed
+// chooses the needs, and when each decision is made.
+data BusyDays {
+  settings: Settings,
+  season: Season,
+  pace: Pace,
+  is_meter_hourly: Bool,
+  post: Post,
+  stops_at_need: Bool,
+  habit: Habit,
+  decisions: Decisions,
+  seed: u32,
+}
+
+// The ledger has what the household really used, whatever the server has been told.
+fn decide(decision: Decision, home: Home, edit ledger: Ledger) {
+  (owner, month) = (log_in("ann"), clock_date(home.now).year_month())
+  match decision {
+    :agree(tier) => {
+      expect owner.put("/months/{month}/agreement", "\{\"tier\":{tier}}").status() == 200
+      ledger.agreements[month] = tier
+    }
+    :withdraw => {
+      expect owner.delete("/months/{month}/agreement").status() == 204
+      _ = ledger.agreements.swap_remove(month)
+    }
+    :change(settings) => {
+      expect owner.put("/household", settings.json()).status() == 200
+      ledger.change_settings(settings)
+    }
+    :correct_a_wild_reading => {
+      right = ledger.fullest_reading(home.now - 1h)
+      expect report_all(home.meter, [Entry { ..right, wh: 400_000 }.json()]).status() == 200
+      expect owner.post("/corrections", right.json()).status() == 204
+    }
+  }
+}
+
+// Returns what the household really used. The house alone may pass a tier, if the owner has lowered
+// it or its powers aren't inside it, but never in an hour that the charger has drawn in.
+fn BusyDays.live_through(self) -> Ledger {
+  owner = sign_up("ann")
+  expect owner.put("/household", @settings.json()).status() == 200
+  reading_every = if @is_meter_hourly { 1h } else { @pace.step }
+  var home = Home(owner, at("{@season.first_day}T00:00"), reading_every)
+  home.post = @post
+  home.stops_at_need = @stops_at_need
+
+  var ledger = Ledger { settings: @settings }, rng = random.new(@seed)
+  decided_in = @decisions.map(_ => rng.below(72))
+  for hour in 0..72 {
+    for index, decision in @decisions {
+      if decided_in[index] == hour { decide(decision, home, edit ledger) }
+    }
+
+    (from, month) = (home.now, clock_date(home.now).year_month())
+    while home.now < from + 1h {
+      if rng.below(4 * 3_600 / @pace.step.seconds()) == 0 {
+        home.plug_in(rng.between(1, 60_000), home.now + @pace.step * rng.between(1, 20))
+      }
+
+      in_force = ledger.tier_in_force(month)
+      home.live(@pace.step, @habit.draw(ledger.settings.house_at(from), edit rng))
+      ledger.entries.push(home.reading_since(from))
+      if home.has_charged_this_hour { expect ledger.tier_so_far(month) <= in_force }
+    }
+  }
+
+  for month in @season.months() {
+    expect home.driver.get("/months/{month}").int_at("tier_in_force") == ledger.tier_in_force(month)
+  }
+
+  ledger
+}
+
+test "whatever the owner decides, the charger never takes a month past its tier" (days: BusyDays) {
+  set_time_limit(120s)
+  with_server(() => { _ = days.live_through() })
+}
+
+// An agreement and corrections leave a month on course, which a lower tier or other powers may not.
+test "a busy house within its two powers keeps to its target or its agreement" (
+  drawn: BusyDays,
+  tier: AgreedTier,
+) {
+  set_time_limit(120s)
+  edge = drawn.settings.tariff.thresholds().get(drawn.settings.target) else 6_001
+  (house, usual_peak) = (drawn.settings.house % edge, drawn.settings.usual_peak % edge)
+  days = BusyDays {
+    ..drawn,
+    settings: Settings { ..drawn.settings, house, usual_peak },
+    decisions: drawn.decisions.map(decision => {
+      if decision is :agree(_) { Decision.agree(tier) } else { :correct_a_wild_reading }
+    }),
+  }
+
+  with_server(() => {
+    ledger = days.live_through()
+    for month in days.season.months() {
+      expect ledger.tier_so_far(month)
+        <= max(days.settings.target, ledger.agreements.get(month) else 0)
+    }
   })
 }
