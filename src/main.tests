@@ -4,7 +4,8 @@ import tasks
 import time
 import server/access_test { Customer }
 import server/request_search
-import server/scenarios { day, kill, start, stored_rows, wait }
+import server/scenarios { anonymous, day, kill, start, stored_rows, wait }
+import server/two_worlds
 import ./helpers {
   ask, at, holder_of, issue_key, log_in, reading_json, report, report_all, set_up, settings_json,
   sign_up, usual_tiers, with_key,
@@ -24,6 +25,19 @@ test "the owner's settings outlast a crash" {
     start([])
     expect ann.get("/household").int_at("target_tier") == 3
     expect ann.get("/household").json_at("tiers.2") == `{"from_kw":5.000,"monthly_nok":300.00}`
+  })
+}
+
+test "an owner and a driver see their own household's settings, and no other's" {
+  with_server(() => {
+    owners = [sign_up("ann"), sign_up("bo"), sign_up("cy")]
+    saved = List.filled_by(3, i => owners[i].put("/household", settings_json(i + 1, i)))
+    for i, owner in owners {
+      expect saved[i].int_at("target_tier") == i + 1
+      for reader in [owner, with_key(owner, "driver")] {
+        expect reader.get("/household").body == saved[i].body
+      }
+    }
   })
 }
 
@@ -200,7 +214,10 @@ test "an old session needs the password to delete the account" {
 // The next two tests find each route by themselves. If they can't make a request work, send that
 // route one here.
 fn set_up_customer(name: Str) -> Customer {
-  (owner, spare) = (set_up(name), log_in(name))
+  // Settings have no text, so it takes a fee of its own to tell one customer's from another's.
+  (owner, spare) = (sign_up(name), log_in(name))
+  fee = 987_650 + (access_test.names.find(name) else panic("that's one of the names"))
+  _ = owner.put("/household", settings_json(tiers: usual_tiers.replace("410", "{fee}.43")))
   driver = holder_of(issue_key(owner, "{name} driver", "driver"))
   meter = holder_of(issue_key(owner, "{name} meter", "meter"))
   charger = holder_of(issue_key(owner, "{name} charger", "charger"))
@@ -238,4 +255,23 @@ test "each route keeps households apart" {
 
 test "no sequence of requests breaks a rule" (seed: request_search.Seed) {
   request_search.run(with_server, seed, set_up_customer)
+}
+
+// The access test knows a leak by a name. This compares every byte, so it sees numbers too.
+test "nothing that a household saves makes a difference to anyone outside it" {
+  set_time_limit(5m)
+  two_worlds.run(with_server, worlds => {
+    (ann, bo) = (sign_up("ann"), set_up("bo"))
+    keys = ["driver", "meter", "charger"].map(role => with_key(bo, role))
+    _ = worlds.secretly(owner: ann, outsiders: [bo, sign_up("cy"), anonymous()] + keys, () => {
+      expect ann.put("/household", settings_json(1, usual_peak_kw: 4)).status() == 200
+      report(with_key(ann, "meter"), "03-01T08:00", "7")
+      expect ann.put("/months/2027-03/agreement", `{"tier":3}`).status() == 200
+      ask(ann, 30, "03-02T07:00", "Leaf")
+    })
+
+    report(bo, "03-01T08:00", "2")
+    _ = ask(bo, 60, "03-02T07:00")
+    worlds.also_get(["/months/2027-03"])
+  })
 }
