@@ -8,6 +8,7 @@ import ./allowance { Month }
 import ./calendar
 import ./charging { Hour, Loads, final_wh }
 import ./forecast
+import ./needs { Need }
 import ./planner { Demand, Outlook, Span }
 import ./state { State, database }
 import ./units { Kilo, Nok }
@@ -17,11 +18,14 @@ pub fn add_routes(edit router: http.Router<Text>) {
   router.read("GET /plan", show_plan)
 }
 
-fn outlook_at(state: State, viewer: Viewer, now: Moment) -> Outlook {
-  household = viewer.household(state)
+// All that the limit and the plan are made from. The outlook has a demand for each of the needs.
+pub data Situation { now: Moment, outlook: Outlook, open_needs: List<(Text, Need)> }
+
+pub fn situation_at(state: State, viewer: Viewer, now: Moment) -> Situation {
+  (household, open_needs) = (viewer.household(state), viewer.open_needs(state, now))
   (today, hour_start) = (calendar.date_of(now), calendar.start_of_hour(now))
   usage = viewer.day(state, today).hours[calendar.hour_of_day(now)]
-  Outlook {
+  outlook = Outlook {
     month: viewer.month(state, today.year_month()),
     day: today.day - 1,
     next_month: viewer.month(state, calendar.month_after(today)),
@@ -30,10 +34,12 @@ fn outlook_at(state: State, viewer: Viewer, now: Moment) -> Outlook {
     daytime_today: daytime_from(hour_start, today),
     daytime_tomorrow: daytime_from(hour_start, calendar.day_after(today)),
     night_loads: Loads { charger: household.charger_kw.units, house: household.house_kw.units },
-    demands: viewer.open_needs(state, now).map(((_, need)) => {
+    demands: open_needs.map(((_, need)) => {
       Demand { wh: need.remaining(), due: (need.due - hour_start).seconds() }
     }),
   }
+
+  Situation { now, outlook, open_needs }
 }
 
 fn daytime_from(hour_start: Moment, date: Date) -> Span {
@@ -93,9 +99,12 @@ fn limit_at(state: State, viewer: Viewer, now: Moment) -> LimitReply {
     is_right(result, viewer.month(state, calendar.date_of(now).year_month()), state, viewer, now)
   }
 
-  outlook = outlook_at(state, viewer, now)
+  describe_limit(situation_at(state, viewer, now))
+}
+
+fn describe_limit(situation: Situation) -> LimitReply {
+  Situation { now, outlook, open_needs } = situation
   offer = outlook.offer()
-  open_needs = viewer.open_needs(state, now)
   LimitReply {
     limit_kw: Kilo.units(offer.watts),
     limit_kwh: Kilo.units(offer.wh),
@@ -144,41 +153,44 @@ data PlanReply is Json {
   higher_tiers: List<UpgradeReply>,
 }
 
+fn describe_plan(situation: Situation) -> PlanReply {
+  Situation { now, outlook, open_needs } = situation
+  plan = forecast.plan(outlook)
+
+  var needs = List<PlannedNeedReply>()
+  for index, (id, need) in open_needs {
+    needs.push(PlannedNeedReply {
+      id,
+      car: need.car,
+      by: need.due,
+      planned_kwh: Kilo.units(plan.shares[index]),
+      shortfall_kwh: Kilo.units(need.remaining() - plan.shares[index]),
+    })
+  }
+
+  var hours = List<HourReply>()
+  for index, hour in plan.hours {
+    hours.push(HourReply {
+      from: calendar.start_of_hour(now) + 1h * index,
+      room_kwh: hour.room.map(wh => Kilo.units(wh)),
+      charge_kwh: Kilo.units(hour.charge),
+    })
+  }
+
+  PlanReply {
+    tier_in_force: outlook.month.tier_in_force(),
+    planned_kwh: Kilo.units(plan.shares.sum()),
+    shortfall_kwh: Kilo.units(plan.shortfall),
+    needs,
+    hours,
+    higher_tiers: forecast.upgrades(outlook).map(upgrade => describe_upgrade(upgrade, now)),
+  }
+}
+
 fn show_plan(caller: SignedIn<Text>, request: Request) -> PlanReply {
   now = Clock.now()
   database.read(request, state => {
-    viewer = access.viewer_for(state, caller, :see_usage)
-    outlook = outlook_at(state, viewer, now)
-    plan = forecast.plan(outlook)
-
-    var needs = List<PlannedNeedReply>()
-    for index, (id, need) in viewer.open_needs(state, now) {
-      needs.push(PlannedNeedReply {
-        id,
-        car: need.car,
-        by: need.due,
-        planned_kwh: Kilo.units(plan.shares[index]),
-        shortfall_kwh: Kilo.units(need.remaining() - plan.shares[index]),
-      })
-    }
-
-    var hours = List<HourReply>()
-    for index, hour in plan.hours {
-      hours.push(HourReply {
-        from: calendar.start_of_hour(now) + 1h * index,
-        room_kwh: hour.room.map(wh => Kilo.units(wh)),
-        charge_kwh: Kilo.units(hour.charge),
-      })
-    }
-
-    PlanReply {
-      tier_in_force: outlook.month.tier_in_force(),
-      planned_kwh: Kilo.units(plan.shares.sum()),
-      shortfall_kwh: Kilo.units(plan.shortfall),
-      needs,
-      hours,
-      higher_tiers: forecast.upgrades(outlook).map(upgrade => describe_upgrade(upgrade, now)),
-    }
+    describe_plan(situation_at(state, access.viewer_for(state, caller, :see_usage), now))
   })
 }
 

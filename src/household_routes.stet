@@ -4,8 +4,8 @@ import json { Json }
 import server/http { Request, Response, SignedIn }
 import server/private_rows { Private }
 import server/verbs { Verbs }
-import ./access
-import ./state { Household, database }
+import ./access { Viewer }
+import ./state { Household, State, database }
 import ./tariff { TierNumber, Tiers }
 import ./units { Kw }
 
@@ -14,7 +14,7 @@ pub fn add_routes(edit router: http.Router<Text>) {
   router.write("PUT /household", set_up)
 }
 
-data Settings is Json {
+pub data Settings is Json {
   tiers: Tiers,
   target_tier: TierNumber,
   charger_kw: Kw,
@@ -22,12 +22,13 @@ data Settings is Json {
   usual_peak_kw: Kw,
 }
 
+pub fn describe(state: State, viewer: Viewer) -> Settings {
+  Household { tiers, target_tier, charger_kw, house_kw, usual_peak_kw } = viewer.household(state)
+  Settings { tiers, target_tier, charger_kw, house_kw, usual_peak_kw }
+}
+
 fn show(caller: SignedIn<Text>, request: Request) -> Settings {
-  database.read(request, state => {
-    Household { tiers, target_tier, charger_kw, house_kw, usual_peak_kw } =
-      access.viewer_for(state, caller, :see_usage).household(state)
-    Settings { tiers, target_tier, charger_kw, house_kw, usual_peak_kw }
-  })
+  database.read(request, state => describe(state, access.viewer_for(state, caller, :see_usage)))
 }
 
 fn set_up(caller: SignedIn<Text>, request: Request, settings: Settings) -> Response {

@@ -19,6 +19,7 @@ import ./household_routes
 import ./key_routes
 import ./month_routes
 import ./need_routes
+import ./privacy
 import ./reading_routes
 import ./state { database }
 

@@ -6,7 +6,8 @@ import server/http { Request, Response, SignedIn }
 import server/private_rows { Private }
 import server/verbs { Verbs }
 import ./access { Viewer }
-import ./calendar
+import ./allowance { Month }
+import ./calendar { HourOfDay }
 import ./peaks
 import ./state { Agreement, State, database }
 import ./tariff { TierNumber }
@@ -20,7 +21,7 @@ pub fn add_routes(edit router: http.Router<Text>) {
 
 data DayReply { date: Date, peak_hour: Moment, peak_kwh: Kilo, counts: Bool }
 
-data MonthReply {
+pub data MonthReply {
   month: YearMonth,
   average_kw: Kilo,
   tier_so_far: Int,
@@ -32,8 +33,12 @@ data MonthReply {
 
 MonthReply is Json { writes_null = true }
 
-fn describe(state: State, viewer: Viewer, month: YearMonth) -> MonthReply {
-  standing = viewer.month(state, month)
+pub fn describe(state: State, viewer: Viewer, month: YearMonth) -> MonthReply {
+  peak_hours = calendar.dates_in(month).map(date => viewer.day(state, date).peak_hour())
+  reply_for(month, viewer.month(state, month), peak_hours)
+}
+
+fn reply_for(month: YearMonth, standing: Month, peak_hours: [HourOfDay]) -> MonthReply {
   top_days = peaks.top_days(standing.peaks)
 
   var days = List<DayReply>()
@@ -41,7 +46,7 @@ fn describe(state: State, viewer: Viewer, month: YearMonth) -> MonthReply {
     if standing.peaks[index] == 0 { continue }
     days.push(DayReply {
       date,
-      peak_hour: calendar.start_of(date) + 1h * viewer.day(state, date).peak_hour(),
+      peak_hour: calendar.start_of(date) + 1h * peak_hours[index],
       peak_kwh: Kilo.units(standing.peaks[index]),
       counts: top_days.has(index),
     })
