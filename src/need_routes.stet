@@ -5,7 +5,7 @@ import server/http { Request, Response, SignedIn }
 import server/private_rows { Private }
 import server/verbs { Verbs }
 import ./access
-import ./needs { CarName, Need }
+import ./needs { CarName, Need, max_open_needs }
 import ./state { database }
 import ./units { Kilo, Kwh }
 
@@ -15,8 +15,6 @@ pub fn add_routes(edit router: http.Router<Text>) {
   router.write("DELETE /needs/:id", cancel)
   router.write("PUT /needs/:id/delivered", report_delivery)
 }
-
-const max_open_needs = 20
 
 data NeedReply is Json { id: Text, car: Text, kwh: Kilo, by: Moment, delivered_kwh: Kilo }
 data NeedsReply is Json { needs: List<NeedReply> }

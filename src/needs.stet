@@ -2,6 +2,8 @@
 import ./calendar
 import ./units { Wh }
 
+pub const max_open_needs = 20
+
 pub type CarName = Text where it.size <= 100
 
 // `driver` is the id of the caller who asked.

@@ -5,7 +5,7 @@ import server/api_keys
 import server/private_rows { Private, Reader }
 import server/saved_state { Tx }
 import server/store
-import ./needs { Need }
+import ./needs { Need, max_open_needs }
 import ./readings { Day }
 import ./tariff { TierNumber, Tiers }
 import ./units { Kw }
@@ -126,6 +126,13 @@ pub State is saved_state.Stored {
     kept_own_needs =
       tx.keeps_rule("needs are changed by the household's owner, drivers or charger", own_needs)
     proved require kept_own_needs
+
+    within_quota = needs.all_changes(before.needs, ((home, _), old_row, _) => {
+      old_row is not none or needs.count_under(home) <= max_open_needs
+    })
+
+    kept_within_quota = tx.keeps_rule("a household's needs are within its quota", within_quota)
+    proved require kept_within_quota
   }
 }
 

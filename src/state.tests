@@ -98,6 +98,17 @@ test "needs are changed by the household's owner, drivers or charger" {
   expect not is_allowed(other, state => state.needs.remove(("ann", "1")))
 }
 
+fn add_needs(edit state: State, count: Int) {
+  for i in 0..count {
+    state.needs.insert(("ann", "new {i}"), Private("ann", need()))
+  }
+}
+
+test "a household's needs are within its quota" {
+  expect is_allowed("ann", state => add_needs(edit state, 19))  // She has one already.
+  expect not is_allowed("ann", state => add_needs(edit state, 20))
+}
+
 test "a removed member's rows are deleted, and nobody else's are" {
   var state = two_households(), tx = saved_state.fake_tx("ann", Moment.epoch())
   state.remove_member(edit tx, "ann")
