@@ -19,6 +19,7 @@ import ./household_routes
 import ./key_routes
 import ./month_routes
 import ./need_routes
+import ./needs { Quota }
 import ./privacy
 import ./reading_routes
 import ./state { database }
@@ -54,8 +55,10 @@ fn sign_in(request: http.SignInRequest) -> auth.SignIn<Text> {
   members.identify_caller(request, database.members())
 }
 
+fn main() { serve(Quota {}) }
+
 // HOSTS lists the names that the server answers to, and DATA is the folder for its data.
-fn main() {
+pub fn serve(quota: Quota) {
   system.private_file_modes()  // so that this machine's other users can't read what it saves
   host = settings.host("HOST") else "127.0.0.1"
   port = settings.port("PORT") else 8080
@@ -67,7 +70,7 @@ fn main() {
 
   // Check the settings first, since opening the data may upgrade it, and that can't be undone.
   http_config.validate(host)
-  with saved_state.Store = database.open() {
+  with saved_state.Store = database.open(), settings.Given = settings.give(quota) {
     // Up to four cores serve requests. They share what's provided above, and each has its own
     // copy of anything that's created inside this call.
     cores.each(config.core_count(port), _ => {

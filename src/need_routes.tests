@@ -1,6 +1,6 @@
 import tasks
 import server/scenarios { kill, start, stored_rows }
-import ./helpers { ask, holder_of, issue_key, set_up, skip_to, with_key }
+import ./helpers { ask, holder_of, issue_key, set_up, sign_up, skip_to, with_key }
 import ./main
 
 with scenarios
@@ -52,11 +52,31 @@ test "a need is canceled by its driver, by the owner, or with its driver's key" 
   })
 }
 
-test "drivers who ask at the same time can't pass the quota" {
+test "a household's drivers share a quota of 20, until a need is canceled or due" {
   with_server(() => {
     ann = set_up("ann")
+    driver = with_key(ann, "driver")
+    first = ask(ann, 1, "03-02T07:00").text_at("id")
+    for _ in 0..19 { expect ask(driver, 1, "03-01T12:00").status() == 201 }
+    expect ask(driver, 1, "03-02T07:00").text_at("error") == "too_many_needs"
+
+    expect ann.delete("/needs/{first}").status() == 204
+    expect ask(driver, 1, "03-02T07:00").status() == 201
+    expect ask(driver, 1, "03-02T07:00").status() == 409
+    skip_to("03-01T12:00")
+    expect ask(driver, 1, "03-02T07:00").status() == 201
+  })
+}
+
+fn serve_one_need() -> u8 {
+  main.serve(Quota { open_needs: 1 }) catch _ { return 1 }
+  0
+}
+
+test "drivers who ask at the same time can't pass the quota" {
+  scenarios.run(serve_one_need, () => {
+    ann = sign_up("ann")
     drivers = List.filled_by(3, _ => with_key(ann, "driver"))
-    for _ in 0..19 { _ = ask(ann, 1, "03-02T07:00") }
     statuses =
       simulate(only: [], () => tasks.map_index(3, i => ask(drivers[i], 1, "03-02T07:00").status()))
     expect statuses.sorted() == [201, 409, 409]
