@@ -1,13 +1,13 @@
 // Proves that a charger which follows its limits keeps the tier, however often it asks in an hour.
 // Nothing calls this code.
 import ./allowance { Month, month_stays_on_course }
-import ./charging { Hour, Loads, final_wh, offer }
+import ./charging { Hour, final_wh }
 import ./peaks { top_days }
-import ./units { Wh }
+import ./units { Watts, Wh }
 
 // One second of an hour, in which the whole household used `joules`. The charger's latest limit was
-// worked out from `month` and `hour`, with the planner wanting `level`.
-pub spec data Second { joules: Int, month: Month, hour: Hour, level: Wh }
+// `watts`, which was worked out from `month` and `hour`.
+pub spec data Second { joules: Int, watts: Watts, month: Month, hour: Hour }
 
 spec fn joules_in(seconds: [Second]) -> Int { seconds.sum(second => second.joules) }
 
@@ -30,12 +30,14 @@ spec fn is_metered(seconds: [Second], at: Int) -> Bool {
 }
 
 // Whether the house kept within its power in second `at`, and the charger within its latest limit.
-spec fn is_followed(before: Month, day: Size, loads: Loads, seconds: [Second], at: Int) -> Bool {
-  Second { joules, month, hour, level } = seconds.get(at) else return false
+// What this asks of the limit is claimed of each reply, in charging_routes.stet.
+spec fn is_followed(before: Month, day: Size, house: Watts, seconds: [Second], at: Int) -> Bool {
+  Second { joules, watts, month, hour } = seconds.get(at) else return false
   day < before.peaks.size
     and is_metered(seconds, at)
     and has_reading(before, month, day, hour.usage.wh)
-    and 0 <= joules <= loads.house + offer(month, day, hour, loads, level).watts
+    and (watts == 0 or final_wh(hour, house, watts) <= month.ceiling(day))
+    and 0 <= joules <= house + watts
 }
 
 // Whether the house and the charger could draw as in second `at`, from its reading to the hour's
@@ -51,12 +53,12 @@ pub proof fn followed_hour_keeps_the_tier(
   before: Month,
   after: Month,
   day: Size,
-  loads: Loads,
+  house: Watts,
   seconds: [Second],
 ) {
-  require day < before.peaks.size, before.is_on_course(day), loads.house <= before.usual_peak
+  require day < before.peaks.size, before.is_on_course(day), house <= before.usual_peak
   require seconds.size == 3_600
-  require every at in 0..seconds.size { is_followed(before, day, loads, seconds, at) }
+  require every at in 0..seconds.size { is_followed(before, day, house, seconds, at) }
 
   require has_reading(before, after, day, joules_in(seconds) / 3_600)
 
@@ -65,7 +67,7 @@ pub proof fn followed_hour_keeps_the_tier(
   claim every index in 0..before.tiers.size { after.must_avoid(index) == before.must_avoid(index) }
 
   ceiling_has_room_for_the_house(before, day)
-  followed_seconds_are_sustainable(before, day, loads, seconds, 3_600)
+  followed_seconds_are_sustainable(before, day, house, seconds, 3_600)
   sustainable_seconds_fit(seconds, 3_600, before.ceiling(day))
   month_stays_on_course(before, after, day, joules_in(seconds) / 3_600)
 }
@@ -73,13 +75,13 @@ pub proof fn followed_hour_keeps_the_tier(
 proof fn followed_seconds_are_sustainable(
   before: Month,
   day: Size,
-  loads: Loads,
+  house: Watts,
   seconds: [Second],
   count: Size,
 ) {
-  require day < before.peaks.size, loads.house <= before.ceiling(day)
+  require day < before.peaks.size, house <= before.ceiling(day)
   require count <= seconds.size, seconds.size == 3_600
-  require every at in 0..seconds.size { is_followed(before, day, loads, seconds, at) }
+  require every at in 0..seconds.size { is_followed(before, day, house, seconds, at) }
 
   claim every at in 0..count { is_sustainable(seconds, at, before.ceiling(day)) }
 
@@ -87,14 +89,14 @@ proof fn followed_seconds_are_sustainable(
     (at, ceiling) = (count - 1, before.ceiling(day))
     second = seconds[at]
     from = second.hour.usage.seconds
-    followed_seconds_are_sustainable(before, day, loads, seconds, at)
+    followed_seconds_are_sustainable(before, day, house, seconds, at)
     sustainable_seconds_fit(seconds, from, ceiling)
     reading_raises_no_ceiling(before, second.month, day, second.hour.usage.wh)
-    watts = offer(second.month, day, second.hour, loads, second.level).watts
+    watts = second.watts
     if watts == 0 {
       prove joules_in(seconds[..0]) + second.joules * (3_600 - 0) < (ceiling + 1) * 3_600
     } else {
-      prove final_wh(second.hour, loads.house, watts) <= ceiling
+      prove final_wh(second.hour, house, watts) <= ceiling
       prove joules_in(seconds[..from]) + second.joules * (3_600 - from) < (ceiling + 1) * 3_600
     }
 
