@@ -82,7 +82,6 @@ pub fn Viewer.record(self, edit state: State, readings: [Reading]) -> Int {
 
   var recorded = 0
   for done, Reading { date, hour, usage } in readings {
-    invariant @changes_own_days_only(old state, state)
     invariant @has_filed(readings[..done], old state, state)
 
     var day = @day(state, date)

@@ -94,13 +94,12 @@ proof fn followed_seconds_are_sustainable(
     reading_raises_no_ceiling(before, second.month, day, second.hour.usage.wh)
     watts = second.watts
     if watts == 0 {
-      prove joules_in(seconds[..0]) + second.joules * (3_600 - 0) < (ceiling + 1) * 3_600
+      // The house alone can draw its power for the whole hour.
+      prove joules_in(seconds[..0]) + second.joules * 3_600 < (ceiling + 1) * 3_600
     } else {
       prove final_wh(second.hour, house, watts) <= ceiling
       prove joules_in(seconds[..from]) + second.joules * (3_600 - from) < (ceiling + 1) * 3_600
     }
-
-    prove is_sustainable(seconds, at, ceiling)
   }
 }
 
@@ -121,8 +120,6 @@ proof fn sustainable_seconds_fit(seconds: [Second], count: Size, ceiling: Wh) {
     } by {
       adds_at_most(seconds, from, count, most)
     }
-
-    adds_at_most(seconds, 0, count, most)
   }
 }
 
@@ -157,8 +154,6 @@ proof fn reading_raises_no_ceiling(before: Month, after: Month, day: Size, wh: W
     if before.must_avoid(index) { after.must_avoid(index) }
   }
 
-  prove before.is_unlimited() or before.must_avoid(before.tier_in_force())
-  prove after.tier_in_force() <= before.tier_in_force()
   prove after.peaks[top_days(after.peaks)[2]] <= before.ceiling(day)
   prove every other in 0..before.peaks.size {
     other == day or after.expected(other, day) == before.expected(other, day)

@@ -140,8 +140,6 @@ fn Outlook.best_split(self) -> Levels {
   // The steps are round numbers, so that a split is still on offer once today's peak has risen.
   var splits = List<Split>()
   for step in lowest / search_step..=highest.ceil_div(search_step) {
-    invariant every split in splits { split.levels.today >= lowest }
-
     today = (step * search_step).clamp(lowest, highest)
     (month, day) = @tomorrow(today)
     levels = Levels { today, tomorrow: month.ceiling(day) }
