@@ -5,6 +5,12 @@
   drawing its two powers in full, since nobody knows that it will draw less. So a need that's made
   and due in the same daytime raises the limit, even if the house then stays quiet. It also takes a
   charger that reports what it has delivered before it asks again.
+- **Does rule 8 hold after I lower my tier or change my powers?** Taken to be no, since peaks that
+  were set before can leave the house too little room. A limit also doesn't know what the charger
+  has drawn since the last reading, so a change in the middle of an hour can let that hour pass the
+  new tier. Should the charger then wait for a reading? Rule 2 holds either way.
+- **May the meter's clock be wrong under rule 8?** Taken to be no. If it's a minute ahead, its hour
+  begins under the last hour's limit.
 
 ## Rules that must always hold
 1. Two peaks from the same day never both count toward my tier.
@@ -37,6 +43,10 @@
   third or the usual peak, whichever is highest, as far as the tier allows.
 - The household has one charger. If the needs don't all fit, the plan delivers as much as it can in
   all, to the earliest deadline first. It splits headroom between two days in steps of 0.1 kWh.
+- If cars go short, a later plan can move up to 0.1 kWh for each hour from one to another, to
+  deliver more in all. It can move more if the charger asks without a new reading.
+- A plan takes today's peak to be at least what the house will draw by itself, but never counts on a
+  higher tier that this would make unavoidable.
 - A peak isn't raised above the usual one for less than a watt-hour, which may only be rounding.
 - A need that the charger reports nothing for counts as undelivered, so the limit rises toward the
   ceiling as its deadline nears.

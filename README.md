@@ -77,35 +77,63 @@ reading covers yet. So room that the house leaves unused goes to the charger at 
 `room_kwh` is for the house and the charger together. A house that draws more than these powers can
 still raise its peaks, and its tier.
 
-The charger should ask again after each reading, and must stop at `valid_until` if it has no new
-limit. If you start in the middle of a month, send that month's earlier hours first.
+The charger must keep under `limit_kw` at all times, and not draw `limit_kwh` any faster. It should
+ask again after each reading, and must stop at `valid_until` if it has no new limit. If you start in
+the middle of a month, send that month's earlier hours first.
 
 ## What's proved
 
+**The tier**
 - A day's peak is its highest hour, and the three peaks that count are the highest from three
   different days.
-- An offer never takes the month, on its peaks so far, into a tier that the owner hasn't chosen or
-  agreed to and that it hasn't already reached. That holds for `limit_kwh`, and for `limit_kw` with
-  the house drawing its daytime or night-time power beside it. Telling day from night by the clock
-  is only tested.
-- An hour's ceiling is never below today's peak or the month's third. Only the usual peak is held
-  back: with that counted, one more watt-hour would reach the next tier.
-- If the house's two powers are inside the tier, a new month keeps that tier for as long as each
-  hour ends within its ceiling or the usual peak, and the settings and agreement stay the same. Any
-  one limit ends its hour within the ceiling. That several limits in one hour do is only tested.
+- The reply to `GET /limit` is made from the household's saved settings, this month's agreement and
+  this month's readings. On those, it never takes the month into a tier that the owner hasn't chosen
+  or agreed to and that it hasn't already reached. That holds for `limit_kwh`, and for `limit_kw`
+  with the house drawing its daytime or night-time power beside it.
+- `room_kwh` is all that's left of the hour's ceiling, which is never below today's peak or the
+  month's third. Only the usual peak is held back: with that counted, one more watt-hour would reach
+  the next tier. The limit always gives the charger what it can use of a peak that's already set.
 - Once a tier is unavoidable, the ceiling is at least what choosing that tier would give.
-- A meter's reading never lowers an hour.
-- A stored setting, reading, agreement or need can only be read for a caller in its household. This
-  trusts sign-in. Finding a key's household is only tested.
+- If the house's two powers are inside the tier, a new month is on course to keep it. It's still on
+  course after any hour in which the house keeps to its power and the charger to its latest
+  `limit_kw`, however often it asks, and however late that hour's readings come. A higher target or
+  agreement between two hours keeps it on course too. This assumes that the meter and its clock are
+  right, that earlier hours have been reported, and that nothing else changes.
+- If the planner finds that the needs fit under the usual peak, it takes the hour no higher than
+  that, or than a peak that's already set. That it finds so whenever they do is only tested.
 
-The tier's proofs start from a month's peaks and settings. Filing readings under Norwegian days,
-saving and loading them, and putting the results into replies are only tested. So is the planner,
-which proposes how much of the room to use and forecasts the later hours. It's compared with a plain
-search, and followed through generated nights. The routes are followed through a January and through
-generated days, to test that a house within its two powers keeps its tier, and that needs which fit
-under the usual peak raise no peak above it.
+**The saved data,** for every route. The first two are also checked on every write.
+- Only the owner changes settings, agreements and keys, or lowers an hour. Only the owner and the
+  meter change readings, and only the owner, the drivers and the charger change needs.
+- A household never has more than 20 needs.
+- Saving readings leaves each one's hour at that much or more, and changes no other hour. It lowers
+  none, even if the owner sent them. That takes a correction.
 
-That only the owner changes settings, agreements and keys is checked on every write. What each role
-may do, and that data survives crashes and simultaneous requests, are tested.
+**Other households**
+- A stored setting, reading, agreement or need can only be read for a caller in its household, or to
+  check a write against the rules above.
+- Another household's settings, agreements and readings make no difference to `GET /household`, to
+  `GET /months/:month`, or to what the limit and the plan are made from, even in a refusal.
 
-NOTES.md has an open question and the smaller rules.
+The proofs trust the store, sign-in and the time zone's tables, and say nothing of how long a reply
+takes or of a request that panics.
+
+## What's only tested
+
+- **The clock.** Which Norwegian day and hour a time is in, and when the daytime runs, are compared
+  with a plain count for every hour from 2025 to 2060.
+- **Requests and replies.** Reading and writing JSON, corrections, and the figures for a month.
+  Generated requests are compared with a plain ledger. They include late and repeated readings,
+  agreements, new settings and crashes.
+- **The planner,** which proposes how much of the room to use and forecasts the later hours. With up
+  to four needs, in mid-month and on a month's last days, it's compared with a plain search, and
+  with what each car gets if the house draws its two powers and the charger asks after each reading.
+- **Whole days.** The routes are followed through a January and through generated days, to test that
+  the charger keeps the tier and that needs which fit under the usual peak raise no peak above it.
+  For the tier, the days have several tariffs, targets and cars, late and repeated readings, and an
+  owner who steps in as an hour begins.
+- **Access.** What else each role may do, finding a key's household, and that another household's
+  needs and keys make no difference to any reply.
+- **Failures.** That data survives crashes and simultaneous requests.
+
+NOTES.md has the open questions and the smaller rules.
