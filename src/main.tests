@@ -4,7 +4,7 @@ import tasks
 import time
 import server/access_test { Customer }
 import server/request_search
-import server/scenarios { anonymous, day, kill, start, stored_rows, wait }
+import server/scenarios { anonymous, checkpoint, day, kill, start, stored_rows, wait }
 import server/two_worlds
 import ./helpers {
   ask, at, holder_of, issue_key, log_in, reading_json, report, report_all, set_up, settings_json,
@@ -141,6 +141,15 @@ test "a meter's key reports for its household, until it's revoked" {
 
     expect ann.delete("/keys/{key.text_at("id")}").status() == 204
     expect report_all(meter, []).status() == 401
+  })
+}
+
+test "a key that's sent in place of its id stays out of the log" {
+  with_server(() => {
+    ann = set_up("ann")
+    (secret, since) = (issue_key(ann, "Ola", "driver").text_at("key"), checkpoint())
+    expect ann.delete("/keys/{secret}").status() == 404
+    expect not since.was_logged(secret)
   })
 }
 
