@@ -25,6 +25,8 @@
 8. If my usual peak is inside my tier, my house stays within its two powers and each hour is
    reported by its end, a charger that follows its limits never takes me past the tier in force.
 9. In such a house, needs that fit under my usual peak never raise my three peaks above it.
+10. My household can only make the server keep a limited amount, however many keys it goes through.
+11. The server's log never quotes what a caller sent, since that may be a key.
 
 ## Other rules
 - An average of exactly 5 kW is in the tier that begins there, so the charger stops a watt-hour short.
@@ -56,4 +58,8 @@
   agreement. Past months are shown with today's tiers and target.
 - A household has up to 20 tiers that begin at up to 300 kW, and 100 keys. Its three powers are at
   most 100 kW, and a reading or a need at most 1,000 kWh.
+- A write that repeats an `idempotency-key` header within a day gets the first reply. Each caller may
+  use 1,000 of those a day, and then gets 429 unless they leave the header out. Making and canceling
+  needs also share 1,000 for the household, which come back over a day. Readings and deliveries
+  ignore the header, since a repeat only says the same again.
 - Deleting the owner's account deletes the household and ends its keys.

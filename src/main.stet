@@ -22,6 +22,7 @@ import ./need_routes
 import ./needs { Quota }
 import ./privacy
 import ./reading_routes
+import ./retries
 import ./state { database }
 
 // A saved row can only be read for someone in its household, or to check a change against the
@@ -68,7 +69,8 @@ pub fn serve(quota: Quota) {
 
   // Check the settings first, since opening the data may upgrade it, and that can't be undone.
   http_config.validate(host)
-  with saved_state.Store = database.open(), settings.Given = settings.give(quota) {
+  options = saved_state.Options { max_idempotency_keys_per_caller: retries.max_per_day }
+  with saved_state.Store = database.open(options), settings.Given = settings.give(quota) {
     // Up to four cores serve requests. They share what's provided above, and each has its own
     // copy of anything that's created inside this call.
     cores.each(config.core_count(port), _ => {

@@ -7,6 +7,7 @@ import server/private_rows { Private }
 import server/verbs { Verbs }
 import ./access
 import ./needs { CarName, Need, Quota }
+import ./retries
 import ./state { database }
 import ./units { Kilo, Kwh }
 
@@ -42,6 +43,7 @@ data NewNeed is Json { kwh: Kwh, by: Moment, car: CarName = "" }
 
 fn create(caller: SignedIn<Text>, request: Request, new: NewNeed) -> Response {
   quota = settings.Given<Quota>.get().open_needs
+  retries.count(request, caller, :ask_for_charge)
   database.write(request, caller, (state, tx) => {
     viewer = access.writer_for(state, tx, :ask_for_charge)
     error.check(
@@ -63,6 +65,7 @@ fn create(caller: SignedIn<Text>, request: Request, new: NewNeed) -> Response {
 }
 
 fn cancel(caller: SignedIn<Text>, request: Request, id: Str) -> Response {
+  retries.count(request, caller, :ask_for_charge)
   database.write(request, caller, (state, tx) => {
     viewer = access.writer_for(state, tx, :ask_for_charge)
     viewer.permit_canceling(viewer.need(state, id))
@@ -74,7 +77,7 @@ fn cancel(caller: SignedIn<Text>, request: Request, id: Str) -> Response {
 data Delivery is Json { kwh: Kwh }
 
 fn report_delivery(caller: SignedIn<Text>, request: Request, id: Str, sent: Delivery) -> Response {
-  database.write(request, caller, (state, tx) => {
+  database.write(request, retries.unremembered(caller), (state, tx) => {
     viewer = access.writer_for(state, tx, :report_delivery)
     var need = viewer.need(state, id)
     need.record_delivery(sent.kwh.units)

@@ -7,6 +7,7 @@ import server/verbs { Verbs }
 import ./access { Viewer }
 import ./calendar
 import ./readings { BadReading, Reading }
+import ./retries
 import ./state { State, database }
 import ./units { Kwh }
 
@@ -66,7 +67,7 @@ fn record(edit state: State, viewer: Viewer, readings: [SentReading], now: Momen
 }
 
 fn report(caller: SignedIn<Text>, request: Request, sent: Report) -> Response {
-  database.write(request, caller, (state, tx) => {
+  database.write(request, retries.unremembered(caller), (state, tx) => {
     viewer = access.writer_for(state, tx, :report_readings)
     recorded = record(edit state, viewer, sent.readings, tx.now)
     http.json_of(200, Receipt { recorded, ignored: sent.readings.size - recorded })

@@ -1,6 +1,6 @@
 // The server keeps the reply to a write that has an idempotency key, in memory that every household
 // shares.
-import server/scenarios { Reply, TestClient, stored_rows }
+import server/scenarios { Reply, TestClient, stored_rows, wait }
 import ./helpers {
   ask, holder_of, issue_key, reading_json, report_all, set_up, settings_json, with_key,
 }
@@ -86,5 +86,24 @@ test "whatever a household sends, and by however many keys, at most 1,000 replie
     expect replies_kept() <= 1_000
     expect statuses[..accepted].all(status => status < 300)
     expect statuses[accepted..].all(status => status == 429)
+  })
+}
+
+test "a household that has used its allowance can still do without the header, or wait" {
+  with_server(() => {
+    (ann, bo) = (set_up("ann"), set_up("bo"))
+    (meter, first, second) =
+      (with_key(ann, "meter"), with_key(ann, "driver"), with_key(ann, "driver"))
+    for i in 0..1_000 {
+      expect meter.with_header("idempotency-key", "{i}").delete("/needs/0").status() == 403
+      expect first.with_header("idempotency-key", "{i}").delete("/needs/0").status() == 404
+    }
+
+    retrying = second.with_header("idempotency-key", "k")
+    expect ask(retrying, 5, "03-02T07:00").status() == 429
+    expect ask(second, 5, "03-02T07:00").status() == 201
+    expect ask(bo.with_header("idempotency-key", "k"), 5, "03-02T07:00").status() == 201
+    wait(2m)
+    expect ask(retrying, 5, "03-02T07:00").status() == 201
   })
 }
