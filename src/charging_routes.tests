@@ -222,3 +222,17 @@ test "a month's last day isn't promised room that the house will use the day bef
     expect plan.json_at("planned_kwh") == "7.992"
   })
 }
+
+test "a quiet day isn't filled to the usual peak if the month's last night needs the room" {
+  with_server(() => {
+    _ = set_up("ann")
+    skip_to("01-30T23:00")
+    ann = log_in("ann")
+    for day in [28, 29, 30] { report(ann, "01-{day}T17:00", "1.5") }
+    _ = ask(ann, 72, "01-31T07:00")
+
+    // With today left at 1.5 kWh, tomorrow's hours can go to 11.999, which is room for 75.493.
+    expect ann.get("/plan").json_at("shortfall_kwh") == "0.000"
+    expect ann.get("/limit").json_at("limit_kw") == "1.000"  // The most even split that will do.
+  })
+}
