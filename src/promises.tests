@@ -1,5 +1,6 @@
 // Compares what a plan promises each need with what a charger that follows its limits then gets,
 // and with a plain search.
+import arrays
 import ./allowance { Month }
 import ./charging { Hour, Loads }
 import ./forecast
@@ -216,20 +217,46 @@ fn Drive.delivered_at(self, today: Int, tomorrow: Int) -> Int {
   given / 3_600
 }
 
-test "on any day, the plan keeps the tiers, and no levels that do deliver more" (drawn: Occasion) {
-  set_time_limit(120s)
-  drive = Drive(Occasion { ..drawn, used_in_first_step: none })
+fn expect_no_better_levels(occasion: Occasion) {
+  drive = Drive(Occasion { ..occasion, used_in_first_step: none })
   levels = drive.outlook().levels()
   expect drive.keeps_tiers(levels.today, levels.tomorrow, later: 0)
 
   planned = forecast.plan(drive.outlook()).shares.sum()
   expect planned == drive.delivered_at(levels.today, levels.tomorrow)
 
-  usual = max(drawn.usual_peak, drawn.house) * 100
-  for today in usual..=27_000 by 700 {
-    for tomorrow in usual..=27_000 by 700 {
-      if not drive.keeps_tiers(today, tomorrow, later: usual) { break }
-      expect planned >= drive.delivered_at(today, tomorrow)
+  // No level can be below what the house draws by itself. Today, its usual peak may be past.
+  usual = max(occasion.usual_peak, occasion.house) * 100
+  least_today = if occasion.hour < 22 { usual } else { occasion.house * 100 }
+  for first in [least_today, usual] {
+    for today in first..=27_000 by 700 {
+      for tomorrow in usual..=27_000 by 700 {
+        if not drive.keeps_tiers(today, tomorrow, later: usual) { break }
+        expect planned >= drive.delivered_at(today, tomorrow)
+      }
     }
   }
+}
+
+test "on any day, the plan keeps the tiers, and no levels that do deliver more" (drawn: Occasion) {
+  set_time_limit(120s)
+  expect_no_better_levels(drawn)
+}
+
+// Few drawn months have stayed under their usual peak, where any hour that's filled may count.
+test "late on a quiet month's last days, the plan is the best one and is kept" (drawn: Occasion) {
+  set_time_limit(120s)
+  usual_peak = max(drawn.usual_peak, drawn.house)
+  occasion = Occasion {
+    ..drawn,
+    when: each(When.third_last, :second_last, :last),
+    hour: 21 + drawn.hour % 3,
+    house: min(drawn.usual_peak, drawn.house),
+    usual_peak,
+    peaks: arrays.map(drawn.peaks, peak => Hundreds(peak % (usual_peak + 1))),
+    used_in_first_step: drawn.used_in_first_step.map(used => Hundreds(used % (usual_peak + 1))),
+  }
+
+  expect_no_better_levels(occasion)
+  expect_promises_kept(occasion)
 }
