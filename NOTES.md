@@ -43,6 +43,8 @@
   reading, `limit_kwh` shrinks as the hour passes.
 - The limit doesn't stop at a need. With no need, it still fills hours to today's peak, the month's
   third or the usual peak, whichever is highest, as far as the tier allows.
+- On the two evenings before a month's last day, today stays under the usual peak if that gets the
+  cars more by leaving the room to tomorrow.
 - The household has one charger. If the needs don't all fit, the plan delivers as much as it can in
   all, to the earliest deadline first. It splits headroom between two days in steps of 0.1 kWh.
 - If cars go short, a later plan can move up to 0.1 kWh for each hour from one to another, to

@@ -109,14 +109,25 @@ pub fn Month.ceiling(self, day: Size) -> Wh {
 // An hour of `day` that stays at or below this leaves the month's three peaks as they are.
 fn Month.level_set(self, day: Size) -> Wh { max(@peaks[day], @peaks[top_days(@peaks)[2]]) }
 
-// How high an hour of `day` can go at no cost to other nights: to a peak that's already set, or
-// to the one that the house is expected to set anyway.
+// How high an hour of `day` goes when no need calls for anything else: to a peak that's already
+// set, or to the one that the house is expected to set anyway.
 pub fn Month.free_level(self, day: Size) -> Wh {
   require day < @peaks.size
   claim @peaks[day] <= result and @peaks[top_days(@peaks)[2]] <= result <= @ceiling(day)
   claim result <= max(max(@peaks[day], @peaks[top_days(@peaks)[2]]), @usual_peak)
 
   min(max(@level_set(day), @usual_peak), @ceiling(day))
+}
+
+// How high an hour of `day` can go at no cost to the next day. On the two days before a month's
+// last, too few usual peaks are left to take the place of one that only the charger has set.
+pub fn Month.least_level(self, day: Size) -> Wh {
+  require day < @peaks.size
+  claim @peaks[day] <= result and @peaks[top_days(@peaks)[2]] <= result <= @free_level(day)
+  claim result == @free_level(day) or day + 2 == @peaks.size or day + 3 == @peaks.size
+
+  days_left = @peaks.size - 1 - day
+  if 1 <= days_left <= 2 { @level_set(day) } else { @free_level(day) }
 }
 
 pub proof fn unavoidable_tier_is_as_good_as_chosen(month: Month, day: Size, tier: TierNumber) {

@@ -83,7 +83,7 @@ spec fn is_right(
     and limit.valid_until == hour_start + 1h
 
   gives_what_is_free =
-    watts == household.charger_kw.units or final_wh(hour, house, watts + 1) > month.free_level(day)
+    watts == household.charger_kw.units or final_wh(hour, house, watts + 1) > month.least_level(day)
 
   shows_all_room = match limit.room_kwh {
     some(room) => not month.is_unlimited() and room.units == max(month.ceiling(day) - usage.wh, 0)

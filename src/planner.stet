@@ -106,10 +106,12 @@ pub fn Outlook.shares(self, levels: Levels) -> List<Int> {
 fn Outlook.delivered(self, levels: Levels) -> Int { @shares(levels).sum() }
 
 // The house goes on drawing while the charger waits, so a plan can't count on a lower peak today.
-fn Outlook.lowest_today(self) -> Wh {
+fn Outlook.raised_by_house(self, level: Wh) -> Wh {
   house_alone = @hour.level_without_charging(@loads_now())
-  max(@month.free_level(@day), min(house_alone, @month.ceiling(@day)))
+  max(level, min(house_alone, @month.ceiling(@day)))
 }
+
+fn Outlook.free_today(self) -> Wh { @raised_by_house(@month.free_level(@day)) }
 
 const search_step: Wh = 100
 
@@ -129,10 +131,10 @@ fn Outlook.do_cars_compete(self, delivered: Int) -> Bool {
 
 // Today and tomorrow compete for the same headroom. This finds the split that delivers the most,
 // and of those the most even one.
-fn Outlook.best_split(self) -> Levels {
-  claim result.today >= @month.free_level(@day)
+fn Outlook.best_split_from(self, lowest: Wh) -> Levels {
+  require lowest <= @month.ceiling(@day)
+  claim result.today >= lowest
 
-  lowest = @lowest_today()
   heaviest = if @daytime_today.end > 0 { @daytime_loads() } else { @night_loads }
   saturating = @hour.usage.wh + heaviest.house + heaviest.charger  // The charger can use no more.
   highest = min(@month.ceiling(@day), max(saturating, lowest))
@@ -157,6 +159,19 @@ fn Outlook.best_split(self) -> Levels {
   if tied.evenness() > best.evenness() + rounding_error { tied.levels } else { best.levels }
 }
 
+// Today only stays under its free level if the cars get more by that.
+fn Outlook.best_split(self) -> Levels {
+  claim result.today >= @month.least_level(@day)
+
+  (free, least) = (@free_today(), @raised_by_house(@month.least_level(@day)))
+  filled = @best_split_from(free)
+  if least == free { return filled }
+
+  (spared, delivered) = (@best_split_from(least), @delivered(filled))
+  tie = if @do_cars_compete(delivered) { rounding_error } else { 0 }
+  if @delivered(spared) > delivered + tie { spared } else { filled }
+}
+
 fn Levels.lowered_to(self, cap: Wh, free: Levels) -> Levels {
   Levels {
     today: min(@today, max(cap, free.today)),
@@ -167,11 +182,11 @@ fn Levels.lowered_to(self, cap: Wh, free: Levels) -> Levels {
 // Takes the best split, and lowers it for as long as no car loses by that. Headroom that isn't
 // needed tonight is then left for other nights.
 pub fn Outlook.levels(self) -> Levels {
-  claim result.today >= @month.free_level(@day)
+  claim result.today >= @month.least_level(@day)
 
   best = @best_split()
   most = @delivered(best)
-  free_today = @lowest_today()
+  free_today = @free_today()
   (month, day) = @tomorrow(free_today)
   free = Levels { today: free_today, tomorrow: month.free_level(day) }
 
@@ -187,7 +202,7 @@ pub fn Outlook.levels(self) -> Levels {
 // Whether every demand can be met with no hour above the usual peak. A charger reports whole
 // watt-hours, so what's left of a need is rounded up, and the energy here is too.
 fn Outlook.fits_under_usual_peak(self) -> Bool {
-  (month, day) = @tomorrow(@lowest_today())
+  (month, day) = @tomorrow(@free_today())
   usual = Levels {
     today: min(@month.usual_peak, @month.ceiling(@day)),
     tomorrow: min(month.usual_peak, month.ceiling(day)),
@@ -210,9 +225,15 @@ pub fn Outlook.offer(self) -> Offer {
   claim result.watts == 0 or @month.can_bear(@day, final_wh(@hour, house, result.watts))
   claim result.wh == 0 or @month.can_bear(@day, @hour.usage.wh + result.wh)
 
-  // The charger always gets what costs nothing, and no more unless the needs call for it.
+  // The charger always gets what costs nothing.
   claim result.watts == @night_loads.charger
-    or final_wh(@hour, house, result.watts + 1) > @month.free_level(@day)
+    or final_wh(@hour, house, result.watts + 1) > @month.least_level(@day)
+
+  // Unless the needs call for something else, the hour goes to its free level and no higher.
+  claim if @fits_under_usual_peak() and result.watts < @night_loads.charger {
+    final_wh(@hour, house, result.watts + 1) > @month.free_level(@day)
+  }
+
   claim if @fits_under_usual_peak() and result.watts > 0 {
     final_wh(@hour, house, result.watts) <= @month.free_level(@day)
   }
