@@ -49,6 +49,9 @@ pub fn offer(month: Month, day: Size, hour: Hour, loads: Loads, level: Wh) -> Of
   claim result.watts == 0
     or final_wh(hour, loads.house, result.watts) <= min(level, month.ceiling(day))
 
+  // The energy is what that power comes to in the rest of the hour.
+  claim result.wh == result.watts * (3_600 - hour.elapsed) / 3_600
+
   // One more watt would be too much for the charger, the level or the ceiling.
   claim result.watts <= loads.charger
   claim result.watts == loads.charger

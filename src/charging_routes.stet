@@ -82,6 +82,9 @@ spec fn is_right(
     and (watts == 0 or final_wh(hour, house, watts) <= month.ceiling(day))
     and limit.valid_until == hour_start + 1h
 
+  can_be_drawn =
+    watts <= household.charger_kw.units and wh == watts * (3_600 - hour.elapsed) / 3_600
+
   gives_what_is_free =
     watts == household.charger_kw.units or final_wh(hour, house, watts + 1) > month.least_level(day)
 
@@ -90,7 +93,7 @@ spec fn is_right(
     none => month.is_unlimited()
   }
 
-  keeps_tier and gives_what_is_free and shows_all_room
+  keeps_tier and can_be_drawn and gives_what_is_free and shows_all_room
 }
 
 fn limit_at(state: State, viewer: Viewer, now: Moment) -> LimitReply {

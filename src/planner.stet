@@ -225,6 +225,10 @@ pub fn Outlook.offer(self) -> Offer {
   claim result.watts == 0 or @month.can_bear(@day, final_wh(@hour, house, result.watts))
   claim result.wh == 0 or @month.can_bear(@day, @hour.usage.wh + result.wh)
 
+  // The energy and the power say the same, and the charger can draw it.
+  claim result.wh == result.watts * (3_600 - @hour.elapsed) / 3_600
+  claim result.watts <= @night_loads.charger
+
   // The charger always gets what costs nothing.
   claim result.watts == @night_loads.charger
     or final_wh(@hour, house, result.watts + 1) > @month.least_level(@day)

@@ -67,6 +67,8 @@ fn record(edit state: State, viewer: Viewer, readings: [SentReading], now: Momen
 }
 
 fn report(caller: SignedIn<Text>, request: Request, sent: Report) -> Response {
+  claim before record(_, _, readings, _) { readings == sent.readings }
+
   database.write(request, retries.unremembered(caller), (state, tx) => {
     viewer = access.writer_for(state, tx, :report_readings)
     recorded = record(edit state, viewer, sent.readings, tx.now)
