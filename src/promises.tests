@@ -1,6 +1,5 @@
 // Compares what a plan promises each need with what a charger that follows its limits then gets,
 // and with a plain search.
-import arrays
 import ./allowance { Month }
 import ./charging { Hour, Loads }
 import ./forecast
@@ -247,15 +246,16 @@ test "on any day, the plan keeps the tiers, and no levels that do deliver more" 
 test "late on a quiet month's last days, the plan is the best one and is kept" (drawn: Occasion) {
   set_time_limit(120s)
   usual_peak = max(drawn.usual_peak, drawn.house)
-  occasion = Occasion {
+  var occasion = Occasion {
     ..drawn,
     when: each(When.third_last, :second_last, :last),
     hour: 21 + drawn.hour % 3,
     house: min(drawn.usual_peak, drawn.house),
     usual_peak,
-    peaks: arrays.map(drawn.peaks, peak => Hundreds(peak % (usual_peak + 1))),
     used_in_first_step: drawn.used_in_first_step.map(used => Hundreds(used % (usual_peak + 1))),
   }
+
+  for edit peak in occasion.peaks { peak %= usual_peak + 1 }
 
   expect_no_better_levels(occasion)
   expect_promises_kept(occasion)
