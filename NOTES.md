@@ -5,12 +5,32 @@
   drawing its two powers in full, since nobody knows that it will draw less. So a need that's made
   and due in the same daytime raises the limit, even if the house then stays quiet. It also takes a
   charger that reports what it has delivered before it asks again.
+- **Should the charger stop further short of a tier?** It stops a watt-hour short, so rule 8 takes a
+  perfect meter. Each of these took a month from tier 2 to tier 3, with a house that kept to its
+  powers: readings with only two decimals (5.000 kW), an hourly reading that came 10 seconds after
+  midnight (5.002), and a meter whose clock was a minute ahead (5.010). A margin of 0.1 kWh would
+  have covered all three, but every limit at the ceiling would be that much lower.
 - **Does rule 8 hold after I lower my tier or change my powers?** Taken to be no, since peaks that
   were set before can leave the house too little room. A limit also doesn't know what the charger
-  has drawn since the last reading, so a change in the middle of an hour can let that hour pass the
-  new tier. Should the charger then wait for a reading? Rule 2 holds either way.
-- **May the meter's clock be wrong under rule 8?** Taken to be no. If it's a minute ahead, its hour
-  begins under the last hour's limit.
+  has drawn since the last reading. With an hourly meter, withdrawing an agreement at 20 past ended
+  a month at 5.555 kW, where stopping would have kept it under 5. Should the charger then wait for a
+  reading? Rule 2 holds either way.
+- **Should a correction be final?** Taken to be no: the higher reading always wins, so that no hour
+  can look emptier than it is. So a meter that sends a wild reading again undoes my correction, and
+  the charger gets the dearer tier's room. The alternative is to ignore the meter for a corrected
+  hour that has ended.
+- **May a plan change when nothing but time has passed?** Taken to be yes, since the server doesn't
+  remember its limits. If today and tomorrow have about as many hours of charging, asking between
+  two readings can shift room to tomorrow. A lone car that was promised 9.4 kWh got 8.9, and of two
+  cars that were both short, the earlier one's share fell from 22 kWh to 8.2 in ten seconds. The
+  alternative is to save each limit, which would also tell what was drawn before a tier is lowered.
+- **Should a need that's due in mid-hour get that hour's whole room?** Taken to be no: a limit is
+  one steady power until the hour ends. So 5 kWh from 01:00 to 01:30 is 2 short, and a dearer tier
+  is offered, though the hour has room for 7. And 2 kWh from 22:00 to 22:20 doesn't count as fitting
+  under a usual peak of 3. The alternative is a limit that ends at the deadline.
+- **May anyone sign up?** Taken to be yes. One address can make 600 accounts in an hour, each with
+  its own quotas, so a server that strangers can reach can still be filled. The alternative is
+  invitations, or a limit on the number of households.
 
 ## Rules that must always hold
 1. Two peaks from the same day never both count toward my tier.
@@ -25,8 +45,8 @@
 8. If my usual peak is inside my tier, my house stays within its two powers and each hour is
    reported by its end, a charger that follows its limits never takes me past the tier in force.
 9. In such a house, needs that fit under my usual peak never raise my three peaks above it.
-10. My household can only make the server keep a limited amount, however many keys it goes through.
-11. The server's log never quotes what a caller sent, since that may be a key.
+10. What my household can make the server keep in a day is limited, however many keys I make.
+11. The server's log never quotes a caller's own text, since that may be a key.
 
 ## Other rules
 - An average of exactly 5 kW is in the tier that begins there, so the charger stops a watt-hour short.
@@ -48,7 +68,7 @@
 - The household has one charger. If the needs don't all fit, the plan delivers as much as it can in
   all, to the earliest deadline first. It splits headroom between two days in steps of 0.1 kWh.
 - If cars go short, a later plan can move up to 0.1 kWh for each hour from one to another, to
-  deliver more in all. It can move more if the charger asks without a new reading.
+  deliver more in all.
 - A plan takes today's peak to be at least what the house will draw by itself, but never counts on a
   higher tier that this would make unavoidable.
 - A peak isn't raised above the usual one for less than a watt-hour, which may only be rounding.
@@ -60,8 +80,8 @@
   agreement. Past months are shown with today's tiers and target.
 - A household has up to 20 tiers that begin at up to 300 kW, and 100 keys. Its three powers are at
   most 100 kW, and a reading or a need at most 1,000 kWh.
-- A write that repeats an `idempotency-key` header within a day gets the first reply. Each caller may
-  use 1,000 of those a day, and then gets 429 unless they leave the header out. Making and canceling
-  needs also share 1,000 for the household, which come back over a day. Readings and deliveries
-  ignore the header, since a repeat only says the same again.
+- A write that repeats an `idempotency-key` header within a day gets the first reply. Each caller
+  may use 1,000 of those a day, and then gets 429 unless they leave the header out. Making and
+  canceling needs also share 1,000 for the household, which come back over a day. Readings and
+  deliveries ignore the header, since a repeat only says the same again.
 - Deleting the owner's account deletes the household and ends its keys.

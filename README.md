@@ -5,9 +5,9 @@ household into a more expensive monthly grid tier.
 
 A Norwegian grid fee depends on the average of the month's three highest hours, each from a
 different day. The service works out how much room that leaves in each hour. The charger always
-gets what costs nothing, such as the room under a peak that's already set today. When a driver needs
-more, the limit rises just as far as it takes, up to the edge of the owner's tier. If that isn't
-enough, the plan says what each higher tier would deliver and cost, and the owner can agree to one.
+gets the room under a peak that's already set, which costs nothing. When a driver needs more, the
+limit rises just as far as it takes, up to the edge of the owner's tier. If that isn't enough, the
+plan says what each higher tier would deliver and cost, and the owner can agree to one.
 
 ## Run it
 
@@ -89,31 +89,36 @@ the middle of a month, send that month's earlier hours first.
 - The reply to `GET /limit` is made from the household's saved settings, this month's agreement and
   this month's readings. On those, it never takes the month into a tier that the owner hasn't chosen
   or agreed to and that it hasn't already reached. That holds for `limit_kwh`, and for `limit_kw`
-  with the house drawing its daytime or night-time power beside it.
-- `room_kwh` is all that's left of the hour's ceiling, which is never below today's peak or the
-  month's third. Only the usual peak is held back: with that counted, one more watt-hour would reach
-  the next tier. The limit always gives the charger what it can use of a peak that's already set.
+  with the house drawing its daytime or night-time power beside it. `limit_kw` is never above
+  `charger_kw`, and `limit_kwh` is what it comes to in the rest of the hour.
+- That reply's `room_kwh` is all that's left of the hour's ceiling, which is never below today's
+  peak or the month's third. Only the usual peak is held back: with that counted, one more watt-hour
+  would reach the next tier. The limit always gives the charger what it can use of a peak that's
+  already set. That it rises to the ceiling when a need calls for that is only tested.
 - Once a tier is unavoidable, the ceiling is at least what choosing that tier would give.
 - If the house's two powers are inside the tier, a new month is on course to keep it. It's still on
   course after any hour in which the house keeps to its power and the charger to its latest
   `limit_kw`, however often it asks, and however late that hour's readings come. A higher target or
-  agreement between two hours keeps it on course too. This assumes that the meter and its clock are
-  right, that earlier hours have been reported, and that nothing else changes.
+  agreement between two hours keeps it on course too. This assumes that the meter is right to the
+  watt-hour and the second, that earlier hours have been reported, and that nothing else changes.
 - If the planner finds that the needs fit under the usual peak, it takes the hour no higher than
-  that, or than a peak that's already set. That it finds so whenever they do is only tested.
+  that, or than a peak that's already set. That it's given the household's needs, and finds so
+  whenever they do fit, is only tested.
 
-**The saved data,** for every route. The first two are also checked on every write.
+**The saved data.** The first two are proved for every route, and are also checked on every write.
 - Only the owner changes settings, agreements and keys, or lowers an hour. Only the owner and the
   meter change readings, and only the owner, the drivers and the charger change needs.
 - A household never has more than 20 needs.
 - Saving readings leaves each one's hour at that much or more, and changes no other hour. It lowers
-  none, even if the owner sent them. That takes a correction.
+  none, even if the owner sent them. That takes a correction. `POST /readings` saves a batch as it
+  was sent. That it always does so before it answers 200, and saves nothing else, is only tested.
 
 **Other households**
 - A stored setting, reading, agreement or need can only be read for a caller in its household, or to
   check a write against the rules above.
-- Another household's settings, agreements and readings make no difference to `GET /household`, to
-  `GET /months/:month`, or to what the limit and the plan are made from, even in a refusal.
+- Once a caller has been let in, another household's settings, agreements and readings make no
+  difference to the settings or the month that are looked up for them, or to what the limit and the
+  plan are made from, even in a refusal. That the routes add nothing to those is only tested.
 
 The proofs trust the store, sign-in and the time zone's tables, and say nothing of how long a reply
 takes or of a request that panics.
@@ -125,9 +130,10 @@ takes or of a request that panics.
 - **Requests and replies.** Reading and writing JSON, corrections, and the figures for a month.
   Generated requests are compared with a plain ledger. They include late and repeated readings,
   agreements, new settings and crashes.
-- **The planner,** which proposes how much of the room to use and forecasts the later hours. With up
-  to four needs, in mid-month and on a month's last days, it's compared with a plain search, and
-  with what each car gets if the house draws its two powers and the charger asks after each reading.
+- **The planner,** which proposes how much of the room to use, and makes the figures in `GET /plan`.
+  With up to four needs, in mid-month and on a month's last days, it's compared with a plain search.
+  It's also compared with what each car gets if the house draws its two powers, and the charger asks
+  at the moment of each reading and at no other.
 - **Whole days.** The routes are followed through a January and through generated days, to test that
   the charger keeps the tier and that needs which fit under the usual peak raise no peak above it.
   For the tier, the days have several tariffs, targets and cars, late and repeated readings, and an
@@ -135,5 +141,7 @@ takes or of a request that panics.
 - **Access.** What else each role may do, finding a key's household, and that another household's
   needs and keys make no difference to any reply.
 - **Failures.** That data survives crashes and simultaneous requests.
+- **Sharing a server.** That a household can't pile up the replies that are kept for retries, and
+  that no text from a request reaches the log.
 
 NOTES.md has the open questions and the smaller rules.
