@@ -99,3 +99,16 @@ pub fn ask(driver: TestClient, kwh: Int, by: Str, car: Str = "") -> Reply {
     json.object().put("kwh", kwh).put("by", "{at(by)}").put("car", car).finish(),
   )
 }
+
+// Returns the owner of a household with README.md's settings, at 01:00 on 10 January. The month has
+// these peaks, from the 2nd on, so by default an hour has room for 5.199 kWh.
+pub fn january_night(peaks: List<Text> = ["4.9", "4.9"]) -> TestClient {
+  skip_to("01-10T01:00")
+  owner = set_up("ann")
+  for index, kwh in peaks { report(owner, "01-0{index + 2}T17:00", kwh) }
+  skip_to("01-10T01:00")  // Signing up takes time.
+  owner
+}
+
+// That's more than `january_night` has room for.
+pub fn ask_for_60_kwh(driver: TestClient) { expect ask(driver, 60, "01-10T06:00").status() == 201 }
