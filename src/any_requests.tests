@@ -133,11 +133,12 @@ fn Scene.check_limit(self) {
   expect units_at(reply, "used_kwh") == reading.wh and units_at(reply, "room_kwh") == room
   expect reply.int_at("tier_in_force") == @ledger.tier_in_force(@month(0))
 
-  // If the house and the charger draw all that they may, the month keeps its tier.
+  // If the house and the charger draw all that they may, and the meter adds the margin to that, the
+  // month keeps its tier.
   (watts, unmetered) = (units_at(reply, "limit_kw") else 0, (end - reading.to).seconds())
   var after = copy @ledger
   wh = reading.wh + ((watts + settings.house_at(@now)) * unmetered).ceil_div(3_600)
-  after.entries.push(Entry { from: reading.from, to: end, wh })
+  after.entries.push(Entry { from: reading.from, to: end, wh: wh + settings.margin_wh() })
   expect watts == 0 or after.tier_so_far(@month(0)) <= @ledger.tier_in_force(@month(0))
 
   // A car that needs it gets all of the room that the house leaves.

@@ -30,6 +30,7 @@ type Home {
   reading_every: Duration,
   post: Post = :prompt,
   held: List<Entry> = [],  // Readings that will be sent along with the next.
+  overcount: Int = 0,      // The watt-hours that the meter adds to each whole hour.
   stops_at_need: Bool = true,
   used_this_hour: Int = 0,
   has_charged_this_hour: Bool = false,
@@ -94,7 +95,8 @@ fn Home.live(edit self, length: Duration, house_watts: Int) {
 }
 
 fn Home.reading_since(self, from: Moment) -> Entry {
-  Entry { from, to: @now, wh: @used_this_hour / joules_per_wh }
+  error = if @now == from + 1h { @overcount } else { 0 }
+  Entry { from, to: @now, wh: @used_this_hour / joules_per_wh + error }
 }
 
 fn Home.send(edit self, reading: Entry) {
@@ -292,6 +294,7 @@ data BusyDays {
   season: Season,
   pace: Pace,
   is_meter_hourly: Bool,
+  is_meter_high: Bool,  // By the whole margin.
   post: Post,
   stops_at_need: Bool,
   habit: Habit,
@@ -299,7 +302,7 @@ data BusyDays {
   seed: u32,
 }
 
-// The ledger has what the household really used, whatever the server has been told.
+// The ledger has what the household will be billed for, whatever the server has been told.
 fn decide(decision: Decision, home: Home, edit ledger: Ledger) {
   (owner, month) = (log_in("ann"), clock_date(home.now).year_month())
   match decision {
@@ -323,8 +326,8 @@ fn decide(decision: Decision, home: Home, edit ledger: Ledger) {
   }
 }
 
-// Returns what the household really used. The house alone may pass a tier, if the owner has lowered
-// it or its powers aren't inside it, but never in an hour that the charger has drawn in.
+// Returns what the household is billed for. The house alone may pass a tier, if the owner has
+// lowered it or its powers aren't inside it, but never in an hour that the charger has drawn in.
 fn BusyDays.live_through(self) -> Ledger {
   owner = sign_up("ann")
   expect owner.put("/household", @settings.json()).status() == 200
@@ -340,6 +343,7 @@ fn BusyDays.live_through(self) -> Ledger {
       if decided_in[index] == hour { decide(decision, home, edit ledger) }
     }
 
+    if @is_meter_high { home.overcount = ledger.settings.margin_wh() }
     (from, month) = (home.now, clock_date(home.now).year_month())
     while home.now < from + 1h {
       if rng.below(4 * 3_600 / @pace.step.seconds()) == 0 {
@@ -376,6 +380,7 @@ test "a busy house within its two powers keeps to its target or its agreement" (
   days = BusyDays {
     ..drawn,
     settings: Settings { ..drawn.settings, house, usual_peak },
+    is_meter_high: false,  // It would show the house above its powers.
     decisions: drawn.decisions.map(decision => {
       if decision is :agree(_) { Decision.agree(tier) } else { :correct_a_wild_reading }
     }),

@@ -37,6 +37,8 @@ pub fn Settings.json(self) -> Text {
     """
 }
 
+pub fn Settings.margin_wh(self) -> Int { 100 }
+
 pub fn Settings.daytime_house(self) -> Int { max(@usual_peak, @house) }
 
 pub fn Settings.house_at(self, moment: Moment) -> Int {
