@@ -5,11 +5,6 @@
   drawing its two powers in full, since nobody knows that it will draw less. So a need that's made
   and due in the same daytime raises the limit, even if the house then stays quiet. It also takes a
   charger that reports what it has delivered before it asks again.
-- **Should the charger stop further short of a tier?** It stops a watt-hour short, so rule 8 takes a
-  perfect meter. Each of these took a month from tier 2 to tier 3, with a house that kept to its
-  powers: readings with only two decimals (5.000 kW), an hourly reading that came 10 seconds after
-  midnight (5.002), and a meter whose clock was a minute ahead (5.010). A margin of 0.1 kWh would
-  have covered all three, but every limit at the ceiling would be that much lower.
 - **Does rule 8 hold after I lower my tier or change my powers?** Taken to be no, since peaks that
   were set before can leave the house too little room. A limit also doesn't know what the charger
   has drawn since the last reading. With an hourly meter, withdrawing an agreement at 20 past ended
@@ -36,20 +31,24 @@
 1. Two peaks from the same day never both count toward my tier.
 2. My charger is never offered energy that would break my target tier on the readings so far,
    unless I've agreed to a higher tier for that month.
-3. Once a tier is unavoidable, I get all of its headroom, as if I had chosen it.
+3. Once a tier is unavoidable, I get all of its headroom, as if I had chosen it. The charger
+   leaves my margin of it, as of any room.
 4. A peak that I've already set is mine to use again: the room in an hour is never less than what
-   would leave my three peaks as they are.
+   would leave my three peaks as they are. The charger leaves my margin of that room too.
 5. Only I can choose my target or agree to a higher tier. A driver, the meter and the charger can't.
 6. A reading that's late or sent twice never makes an hour look emptier than it is.
 7. Nobody outside my household can see or change its data.
 8. If my usual peak is inside my tier, my house stays within its two powers and each hour is
    reported by its end, a charger that follows its limits never takes me past the tier in force.
-9. In such a house, needs that fit under my usual peak never raise my three peaks above it.
+9. In such a house, needs that fit under my usual peak never raise my three peaks above it. They
+   have to fit with my margin left unused.
 10. What my household can make the server keep in a day is limited, however many keys I make.
 11. The server's log never quotes a caller's own text, since that may be a key.
+12. Whenever my charger is offered anything, the hour can end `margin_kwh` higher than the limit
+    reckoned with, and I still keep the tier in force.
 
 ## Other rules
-- An average of exactly 5 kW is in the tier that begins there, so the charger stops a watt-hour short.
+- An average of exactly 5 kW is in the tier that begins there, so the room ends a watt-hour short.
 - If `house_kw` is above `usual_peak_kw`, that's what is kept for the days to come.
 - A large need can leave later nights with little more than the usual peak.
 - Charging goes on if the meter is silent. Peaks that are never reported can break the tier.
@@ -62,7 +61,7 @@
 - Since its last reading, the charger is taken to have drawn its present limit. So without a new
   reading, `limit_kwh` shrinks as the hour passes.
 - The limit doesn't stop at a need. With no need, it still fills hours to today's peak, the month's
-  third or the usual peak, whichever is highest, as far as the tier allows.
+  third or the usual peak, whichever is highest, as far as the tier and the margin allow.
 - On the two evenings before a month's last day, today stays under the usual peak if that gets the
   cars more by leaving the room to tomorrow.
 - The household has one charger. If the needs don't all fit, the plan delivers as much as it can in

@@ -4,10 +4,11 @@ An HTTP service that tells a car charger how much it may draw this hour without 
 household into a more expensive monthly grid tier.
 
 A Norwegian grid fee depends on the average of the month's three highest hours, each from a
-different day. The service works out how much room that leaves in each hour. The charger always
-gets the room under a peak that's already set, which costs nothing. When a driver needs more, the
-limit rises just as far as it takes, up to the edge of the owner's tier. If that isn't enough, the
-plan says what each higher tier would deliver and cost, and the owner can agree to one.
+different day. The service works out how much room that leaves in each hour. The charger gets the
+room under a peak that's already set, which costs nothing. When a driver needs more, the limit rises
+just as far as it takes. It always stays a margin short of the edge of the owner's tier. If that
+isn't enough, the plan says what each higher tier would deliver and cost, and the owner can agree to
+one.
 
 ## Run it
 
@@ -52,7 +53,7 @@ The owner may use every route, and a key only those that list its role.
 | Route | Keys | What it does |
 |-|-|-|
 | `POST /join`, `/login`, `/logout`, `DELETE /me` | | The owner's account, which has one household |
-| `PUT /household` | | Sets the tiers, the target and the three powers below |
+| `PUT /household` | | Sets the tiers, the target, and the three powers and the margin below |
 | `GET /household` | driver | Shows them |
 | `POST /keys`, `GET /keys`, `DELETE /keys/:id` | | Keys for a `meter`, a `charger` or a `driver`. Ten minutes after login, making one needs `password` |
 | `POST /readings` | meter | Each reading is the whole household's energy, charger included, `from` the start of an hour `to` a time in it or its end |
@@ -76,6 +77,10 @@ The limit, the plan and the higher tiers all reckon with those, for whatever par
 reading covers yet. So room that the house leaves unused goes to the charger at the next reading.
 `room_kwh` is for the house and the charger together. A house that draws more than these powers can
 still raise its peaks, and its tier.
+
+No meter is exact, so the limit, the plan and the higher tiers leave `margin_kwh` of each hour's
+room unused, even where the room comes from a peak that's already set. It's from 0 to 2, and is 0.1
+whenever it's left out. `room_kwh` includes it, and the top tier has none.
 
 The charger must keep under `limit_kw` at all times, and not draw `limit_kwh` any faster. It should
 ask again after each reading, and must stop at `valid_until` if it has no new limit. If you start in

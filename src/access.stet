@@ -133,6 +133,7 @@ spec fn Viewer.is_saved_as(self, state: State, month: YearMonth, standing: Month
   standing.tiers == household.tiers
     and standing.target_tier == household.target_tier
     and standing.usual_peak == max(household.usual_peak_kw.units, household.house_kw.units)
+    and standing.margin == household.margin_kwh.units
     and standing.agreed_tier == @saved_agreement(state, month)?.tier
     and standing.peaks.size == month.last_day().day
     and every date: Date {
@@ -153,6 +154,7 @@ pub fn Viewer.month(self, state: State, month: YearMonth) -> Month {
     target_tier: household.target_tier,
     agreed_tier: state.agreements.get((@home(), month)).map(stored => @open(stored).tier),
     usual_peak: allowance.peak_to_keep(household.usual_peak_kw.units, household.house_kw.units),
+    margin: household.margin_kwh.units,
   }
 }
 

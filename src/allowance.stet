@@ -9,6 +9,7 @@ pub data Month {
   target_tier: TierNumber,
   agreed_tier: TierNumber? = none,
   usual_peak: Watts = 0,
+  margin: Wh = 0,
 }
 
 // What to keep for each day to come, and for the house in the daytime. A house that draws `house`
@@ -106,28 +107,42 @@ pub fn Month.ceiling(self, day: Size) -> Wh {
   max(next_tier.first_total() - 1 - expected[first] - expected[second], @level_set(day))
 }
 
+// How high the charger may take an hour of `day`. The top tier has no edge to stay clear of.
+pub fn Month.charging_ceiling(self, day: Size) -> Wh {
+  require day < @peaks.size
+  claim result == 0 or @can_bear(day, result + @margin)
+
+  if @is_unlimited() { @ceiling(day) } else { max(@ceiling(day) - @margin, 0) }
+}
+
 // An hour of `day` that stays at or below this leaves the month's three peaks as they are.
 fn Month.level_set(self, day: Size) -> Wh { max(@peaks[day], @peaks[top_days(@peaks)[2]]) }
+
+// Whether `level` is up to the peaks that are already set, or as near them as the margin allows.
+spec fn Month.reuses_peaks(self, day: Size, level: Wh) -> Bool {
+  (level >= @peaks[day] and level >= @peaks[top_days(@peaks)[2]])
+    or (not @is_unlimited() and level + @margin >= @ceiling(day))
+}
 
 // How high an hour of `day` goes when no need calls for anything else: to a peak that's already
 // set, or to the one that the house is expected to set anyway.
 pub fn Month.free_level(self, day: Size) -> Wh {
   require day < @peaks.size
-  claim @peaks[day] <= result and @peaks[top_days(@peaks)[2]] <= result <= @ceiling(day)
+  claim @reuses_peaks(day, result) and result <= @charging_ceiling(day)
   claim result <= max(max(@peaks[day], @peaks[top_days(@peaks)[2]]), @usual_peak)
 
-  min(max(@level_set(day), @usual_peak), @ceiling(day))
+  min(max(@level_set(day), @usual_peak), @charging_ceiling(day))
 }
 
 // How high an hour of `day` can go at no cost to the next day. On the two days before a month's
 // last, too few usual peaks are left to take the place of one that only the charger has set.
 pub fn Month.least_level(self, day: Size) -> Wh {
   require day < @peaks.size
-  claim @peaks[day] <= result and @peaks[top_days(@peaks)[2]] <= result <= @free_level(day)
+  claim @reuses_peaks(day, result) and result <= @free_level(day)
   claim result == @free_level(day) or day + 2 == @peaks.size or day + 3 == @peaks.size
 
   days_left = @peaks.size - 1 - day
-  if 1 <= days_left <= 2 { @level_set(day) } else { @free_level(day) }
+  if 1 <= days_left <= 2 { min(@level_set(day), @free_level(day)) } else { @free_level(day) }
 }
 
 pub proof fn unavoidable_tier_is_as_good_as_chosen(month: Month, day: Size, tier: TierNumber) {

@@ -141,9 +141,10 @@ fn Scene.check_limit(self) {
   after.entries.push(Entry { from: reading.from, to: end, wh: wh + settings.margin_wh() })
   expect watts == 0 or after.tier_so_far(@month(0)) <= @ledger.tier_in_force(@month(0))
 
-  // A car that needs it gets all of the room that the house leaves.
+  // A car that needs it gets all of the room that the house and the margin leave.
   if @now < @is_needed_until {
-    spare = (room else 1_000_000) * 3_600 / unmetered - settings.house_at(@now)
+    usable = room.map(all => all - settings.margin_wh()) else 1_000_000
+    spare = usable * 3_600 / unmetered - settings.house_at(@now)
     most = spare.clamp(0, settings.charger_kw * 1_000)
     expect units_at(reply, "limit_kwh") == most * (end - @now).seconds() / 3_600
   }

@@ -37,26 +37,28 @@ pub spec fn final_wh(hour: Hour, house: Int, charger: Int) -> Int {
 }
 
 // Every limit that a charger gets comes from here. `level` is how high the hour is wanted to go,
-// and can't take it past the month's ceiling.
+// and can't take it into the margin under the month's ceiling.
 pub fn offer(month: Month, day: Size, hour: Hour, loads: Loads, level: Wh) -> Offer {
   require day < month.peaks.size
 
-  // The tier holds whether the charger goes by the energy or by the power.
-  claim result.wh == 0 or month.can_bear(day, hour.usage.wh + result.wh)
-  claim result.watts == 0 or month.can_bear(day, final_wh(hour, loads.house, result.watts))
+  // The tier holds whether the charger goes by the energy or by the power, and even if the hour
+  // ends higher by the margin.
+  claim result.wh == 0 or month.can_bear(day, hour.usage.wh + result.wh + month.margin)
+  claim result.watts == 0
+    or month.can_bear(day, final_wh(hour, loads.house, result.watts) + month.margin)
 
   // The hour goes no higher than it was wanted to, and leaves the later days their usual peaks.
   claim result.watts == 0
-    or final_wh(hour, loads.house, result.watts) <= min(level, month.ceiling(day))
+    or final_wh(hour, loads.house, result.watts) <= min(level, month.charging_ceiling(day))
 
   // The energy is what that power comes to in the rest of the hour.
   claim result.wh == result.watts * (3_600 - hour.elapsed) / 3_600
 
-  // One more watt would be too much for the charger, the level or the ceiling.
+  // One more watt would be too much for the charger, the level or the margin.
   claim result.watts <= loads.charger
   claim result.watts == loads.charger
-    or final_wh(hour, loads.house, result.watts + 1) > min(level, month.ceiling(day))
+    or final_wh(hour, loads.house, result.watts + 1) > min(level, month.charging_ceiling(day))
 
-  watts = hour.charging_power(min(level, month.ceiling(day)), loads)
+  watts = hour.charging_power(min(level, month.charging_ceiling(day)), loads)
   Offer { watts, wh: watts * (seconds_per_hour - hour.elapsed) / seconds_per_hour }
 }

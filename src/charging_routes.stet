@@ -76,10 +76,11 @@ spec fn is_right(
   (dawn, dusk) = calendar.daytime_of(today)
   is_daytime = (dawn - hour_start).seconds() <= 0 < (dusk - hour_start).seconds()
   house = if is_daytime { month.usual_peak } else { household.house_kw.units }
+  margin = if month.is_unlimited() { 0 } else { household.margin_kwh.units }
 
-  keeps_tier = (wh == 0 or month.can_bear(day, usage.wh + wh))
-    and (watts == 0 or month.can_bear(day, final_wh(hour, house, watts)))
-    and (watts == 0 or final_wh(hour, house, watts) <= month.ceiling(day))
+  keeps_tier = (wh == 0 or month.can_bear(day, usage.wh + wh + margin))
+    and (watts == 0 or month.can_bear(day, final_wh(hour, house, watts) + margin))
+    and (watts == 0 or final_wh(hour, house, watts) + margin <= month.ceiling(day))
     and limit.valid_until == hour_start + 1h
 
   can_be_drawn =

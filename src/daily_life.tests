@@ -3,7 +3,9 @@ import json
 import random
 import time { YearMonth }
 import server/scenarios { TestClient }
-import ./helpers { at, log_in, report_all, set_up, sign_up, skip_to_moment, usual_tiers, with_key }
+import ./helpers {
+  Margin, at, log_in, report_all, set_up, sign_up, skip_to_moment, usual_tiers, with_key,
+}
 import ./ledger { Entry, Ledger, Settings, clock_date, clock_hour, hour_start }
 import ./main
 import ./units { Kilo }
@@ -179,6 +181,7 @@ fn Habit.draw(self, most: Int, edit rng: random.Rng) -> Int {
 data Days {
   house: HouseWatts,
   usual_peak: HouseWatts,
+  margin: Margin,
   charger_kw: ChargerKw,
   season: Season,
   pace: Pace,  // How often the charger asks.
@@ -192,10 +195,12 @@ fn Days.most_for_house(self, moment: Moment) -> Int {
   if 6 <= clock_hour(moment) < 22 { max(@usual_peak, @house) } else { @house }
 }
 
-// The watt-hours that the charger can deliver between two times, under the usual peak.
+// The watt-hours that the charger can deliver between two times, under the usual peak. A usual
+// peak that's close to the tier's edge has the margin taken out of it.
 fn Days.room_under_usual_peak(self, from: Moment, to: Moment) -> Int {
+  level = min(@usual_peak, 14_999 - 2 * max(@usual_peak, @house) - @margin.wh())
   joules = List.filled_by((to - from).seconds() / 60, minute => {
-    spare = max(@usual_peak - @most_for_house(from + 1m * minute), 0)
+    spare = max(level - @most_for_house(from + 1m * minute), 0)
     min(spare, @charger_kw * 1_000) * 60
   })
 
@@ -206,7 +211,8 @@ fn Days.set_up(self) -> Home {
   owner = sign_up("ann")
   settings = """
     \{"tiers":{usual_tiers},"target_tier":2,"charger_kw":{@charger_kw},
-    "house_kw":{Kilo.units(@house)},"usual_peak_kw":{Kilo.units(@usual_peak)}}
+    "house_kw":{Kilo.units(@house)},"usual_peak_kw":{Kilo.units(@usual_peak)},
+    "margin_kwh":{Kilo.units(@margin.wh())}}
     """
   expect owner.put("/household", settings).status() == 200
 

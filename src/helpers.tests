@@ -39,16 +39,28 @@ pub fn Tariff.tiers(self) -> Tiers {
   @thresholds().map(from => Tier { from_kw: Kilo.units(from), monthly_nok: Nok.units(from) })
 }
 
-// With the usual tiers, tier 2 ends at 5 kW.
+type MarginWh = Int where 0 <= it <= 2_000
+
+// For generated households, so that many have no margin at all.
+pub type Margin = zero | of(MarginWh)
+
+pub fn Margin.wh(self) -> Int {
+  if self is :of(wh) { wh } else { 0 }
+}
+
+// With the usual tiers, tier 2 ends at 5 kW. With no margin, a scene's figures show a tier's very
+// edge. A `margin_kwh` of none is left out.
 pub fn settings_json(
   target_tier: Int = 2,
   usual_peak_kw: Int = 3,
   tiers: Str = usual_tiers,
   house_kw: Int = 1,
+  margin_kwh: Str? = "0",
 ) -> Text {
+  margin = if margin_kwh is some(kwh) { ",\"margin_kwh\":{kwh}" } else { "" }
   """
     \{"tiers":{tiers},"target_tier":{target_tier},
-    "charger_kw":11,"house_kw":{house_kw},"usual_peak_kw":{usual_peak_kw}}
+    "charger_kw":11,"house_kw":{house_kw},"usual_peak_kw":{usual_peak_kw}{margin}}
     """
 }
 
@@ -104,7 +116,8 @@ pub fn ask(driver: TestClient, kwh: Int, by: Str, car: Str = "") -> Reply {
 // these peaks, from the 2nd on, so by default an hour has room for 5.199 kWh.
 pub fn january_night(peaks: List<Text> = ["4.9", "4.9"]) -> TestClient {
   skip_to("01-10T01:00")
-  owner = set_up("ann")
+  owner = sign_up("ann")
+  expect owner.put("/household", settings_json(margin_kwh: none)).status() == 200
   for index, kwh in peaks { report(owner, "01-0{index + 2}T17:00", kwh) }
   skip_to("01-10T01:00")  // Signing up takes time.
   owner

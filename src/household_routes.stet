@@ -7,7 +7,7 @@ import server/verbs { Verbs }
 import ./access { Viewer }
 import ./state { Household, State, database }
 import ./tariff { TierNumber, Tiers }
-import ./units { Kw }
+import ./units { Kw, Margin, default_margin }
 
 pub fn add_routes(edit router: http.Router<Text>) {
   router.read("GET /household", show)
@@ -20,11 +20,13 @@ pub data Settings is Json {
   charger_kw: Kw,
   house_kw: Kw,
   usual_peak_kw: Kw,
+  margin_kwh: Margin = default_margin,
 }
 
 pub fn describe(state: State, viewer: Viewer) -> Settings {
-  Household { tiers, target_tier, charger_kw, house_kw, usual_peak_kw } = viewer.household(state)
-  Settings { tiers, target_tier, charger_kw, house_kw, usual_peak_kw }
+  Household { tiers, target_tier, charger_kw, house_kw, usual_peak_kw, margin_kwh } =
+    viewer.household(state)
+  Settings { tiers, target_tier, charger_kw, house_kw, usual_peak_kw, margin_kwh }
 }
 
 fn show(caller: SignedIn<Text>, request: Request) -> Settings {
@@ -32,9 +34,9 @@ fn show(caller: SignedIn<Text>, request: Request) -> Settings {
 }
 
 fn set_up(caller: SignedIn<Text>, request: Request, settings: Settings) -> Response {
-  Settings { tiers, target_tier, charger_kw, house_kw, usual_peak_kw } = settings
+  Settings { tiers, target_tier, charger_kw, house_kw, usual_peak_kw, margin_kwh } = settings
   error.check(target_tier <= tiers.size, "there's no such tier", code: "no_such_tier")
-  household = Household { tiers, target_tier, charger_kw, house_kw, usual_peak_kw }
+  household = Household { tiers, target_tier, charger_kw, house_kw, usual_peak_kw, margin_kwh }
 
   database.write(request, caller, (state, tx) => {
     viewer = access.writer_for(state, tx, :manage)

@@ -1,7 +1,7 @@
 // A plain model of one household, for the scenes of 2027. It uses none of the server's code.
 import json
 import time { Date, YearMonth }
-import ./helpers { Tariff, at }
+import ./helpers { Margin, Tariff, at }
 import ./units { Kilo }
 
 // The seconds since 1970, as Norwegian clocks show them.
@@ -28,16 +28,18 @@ pub data Settings {
   charger_kw: ChargerKw,
   house: HouseWatts,
   usual_peak: HouseWatts,
+  margin: Margin?,  // It's left out if it's none.
 }
 
 pub fn Settings.json(self) -> Text {
+  margin = if @margin is none { "" } else { ",\"margin_kwh\":{Kilo.units(@margin_wh())}" }
   """
     \{"tiers":{json.encode(@tariff.tiers())},"target_tier":{@target},"charger_kw":{@charger_kw},
-    "house_kw":{Kilo.units(@house)},"usual_peak_kw":{Kilo.units(@usual_peak)}}
+    "house_kw":{Kilo.units(@house)},"usual_peak_kw":{Kilo.units(@usual_peak)}{margin}}
     """
 }
 
-pub fn Settings.margin_wh(self) -> Int { 100 }
+pub fn Settings.margin_wh(self) -> Int { @margin?.wh() else 100 }
 
 pub fn Settings.daytime_house(self) -> Int { max(@usual_peak, @house) }
 

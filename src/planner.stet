@@ -108,7 +108,7 @@ fn Outlook.delivered(self, levels: Levels) -> Int { @shares(levels).sum() }
 // The house goes on drawing while the charger waits, so a plan can't count on a lower peak today.
 fn Outlook.raised_by_house(self, level: Wh) -> Wh {
   house_alone = @hour.level_without_charging(@loads_now())
-  max(level, min(house_alone, @month.ceiling(@day)))
+  max(level, min(house_alone, @month.charging_ceiling(@day)))
 }
 
 fn Outlook.free_today(self) -> Wh { @raised_by_house(@month.free_level(@day)) }
@@ -132,19 +132,19 @@ fn Outlook.do_cars_compete(self, delivered: Int) -> Bool {
 // Today and tomorrow compete for the same headroom. This finds the split that delivers the most,
 // and of those the most even one.
 fn Outlook.best_split_from(self, lowest: Wh) -> Levels {
-  require lowest <= @month.ceiling(@day)
+  require lowest <= @month.charging_ceiling(@day)
   claim result.today >= lowest
 
   heaviest = if @daytime_today.end > 0 { @daytime_loads() } else { @night_loads }
   saturating = @hour.usage.wh + heaviest.house + heaviest.charger  // The charger can use no more.
-  highest = min(@month.ceiling(@day), max(saturating, lowest))
+  highest = min(@month.charging_ceiling(@day), max(saturating, lowest))
 
   // The steps are round numbers, so that a split is still on offer once today's peak has risen.
   var splits = List<Split>()
   for step in lowest / search_step..=highest.ceil_div(search_step) {
     today = (step * search_step).clamp(lowest, highest)
     (month, day) = @tomorrow(today)
-    levels = Levels { today, tomorrow: month.ceiling(day) }
+    levels = Levels { today, tomorrow: month.charging_ceiling(day) }
     splits.push(Split { levels, delivered: @delivered(levels) })
   }
 
@@ -204,8 +204,8 @@ pub fn Outlook.levels(self) -> Levels {
 fn Outlook.fits_under_usual_peak(self) -> Bool {
   (month, day) = @tomorrow(@free_today())
   usual = Levels {
-    today: min(@month.usual_peak, @month.ceiling(@day)),
-    tomorrow: min(month.usual_peak, month.ceiling(day)),
+    today: min(@month.usual_peak, @month.charging_ceiling(@day)),
+    tomorrow: min(month.usual_peak, month.charging_ceiling(day)),
   }
 
   var wanted = 0
@@ -221,9 +221,10 @@ pub fn Outlook.offer(self) -> Offer {
   // The limit leaves the house its usual peak by day, and its other power by night.
   spec is_daytime = @daytime_today.start <= 0 and @daytime_today.end > 0
   spec house = if is_daytime { @month.usual_peak } else { @night_loads.house }
-  claim result.watts == 0 or final_wh(@hour, house, result.watts) <= @month.ceiling(@day)
-  claim result.watts == 0 or @month.can_bear(@day, final_wh(@hour, house, result.watts))
-  claim result.wh == 0 or @month.can_bear(@day, @hour.usage.wh + result.wh)
+  claim result.watts == 0 or final_wh(@hour, house, result.watts) <= @month.charging_ceiling(@day)
+  claim result.watts == 0
+    or @month.can_bear(@day, final_wh(@hour, house, result.watts) + @month.margin)
+  claim result.wh == 0 or @month.can_bear(@day, @hour.usage.wh + result.wh + @month.margin)
 
   // The energy and the power say the same, and the charger can draw it.
   claim result.wh == result.watts * (3_600 - @hour.elapsed) / 3_600

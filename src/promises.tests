@@ -3,7 +3,7 @@
 import ./allowance { Month }
 import ./charging { Hour, Loads }
 import ./forecast
-import ./helpers { Tariff }
+import ./helpers { Margin, Tariff }
 import ./planner { Demand, Outlook, Span }
 import ./readings { Usage }
 import ./units { Wh }
@@ -46,6 +46,7 @@ data Occasion {
   has_agreement: Bool,
   house: HouseHundreds,
   usual_peak: HouseHundreds,
+  margin: Margin,
   charger_kw: ChargerKw,
   wishes: Wishes,
   stops_at_need: Bool,
@@ -64,6 +65,7 @@ fn Drive.new(occasion: Occasion) -> Drive {
     tiers: occasion.tariff.tiers(),
     target_tier: occasion.target,
     usual_peak: max(occasion.usual_peak, occasion.house) * 100,
+    margin: occasion.margin.wh(),
   }
 
   var month = copy empty
@@ -177,6 +179,7 @@ test "a reading at twenty to midnight doesn't move tonight's charge to tomorrow'
     has_agreement: false,
     house: 1,
     usual_peak: 0,
+    margin: :zero,
     charger_kw: 4,
     wishes: [Wish { kwh: 90, due_in: 2 }, Wish { kwh: 90, due_in: 4 }],
     stops_at_need: false,
@@ -199,6 +202,15 @@ fn Drive.keeps_tiers(self, today: Int, tomorrow: Int, later: Int) -> Bool {
     and (@occasion.when is not :last or tariff.tier_of(peaks[30..]) <= target)
 }
 
+// Whether they also do if either day's hours end higher by the margin. A day on which the charger
+// can't draw needs none.
+fn Drive.leaves_margin(self, today: Int, tomorrow: Int, later: Int) -> Bool {
+  (margin, house) = (@occasion.margin.wh(), @occasion.house * 100)
+  @keeps_tiers(today, tomorrow, later)
+    and (today <= house or @keeps_tiers(today + margin, later, later))
+    and (tomorrow <= house or @keeps_tiers(today, tomorrow + margin, later))
+}
+
 // The watt-hours that the cars get if every hour is filled to its day's level.
 fn Drive.delivered_at(self, today: Int, tomorrow: Int) -> Int {
   var given = 0, available = 0, now = @now
@@ -219,7 +231,7 @@ fn Drive.delivered_at(self, today: Int, tomorrow: Int) -> Int {
 fn expect_no_better_levels(occasion: Occasion) {
   drive = Drive(Occasion { ..occasion, used_in_first_step: none })
   levels = drive.outlook().levels()
-  expect drive.keeps_tiers(levels.today, levels.tomorrow, later: 0)
+  expect drive.leaves_margin(levels.today, levels.tomorrow, later: 0)
 
   planned = forecast.plan(drive.outlook()).shares.sum()
   expect planned == drive.delivered_at(levels.today, levels.tomorrow)
@@ -230,7 +242,7 @@ fn expect_no_better_levels(occasion: Occasion) {
   for first in [least_today, usual] {
     for today in first..=27_000 by 700 {
       for tomorrow in usual..=27_000 by 700 {
-        if not drive.keeps_tiers(today, tomorrow, later: usual) { break }
+        if not drive.leaves_margin(today, tomorrow, later: usual) { break }
         expect planned >= drive.delivered_at(today, tomorrow)
       }
     }

@@ -8,7 +8,7 @@ import server/store
 import ./needs { Need, max_open_needs }
 import ./readings { Day }
 import ./tariff { TierNumber, Tiers }
-import ./units { Kw }
+import ./units { Kw, Margin, default_margin }
 
 pub data Household {
   tiers: Tiers,
@@ -16,6 +16,7 @@ pub data Household {
   charger_kw: Kw,     // The most that the charger can draw.
   house_kw: Kw,       // What the rest of the house is expected to draw at night.
   usual_peak_kw: Kw,  // What it may draw in the daytime, and so its peak on each day to come.
+  margin_kwh: Margin = default_margin,
 } where target_tier <= tiers.size
 
 // The owner's leave to go up to this tier in one month.

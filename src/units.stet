@@ -13,4 +13,9 @@ pub type Watts = Int where 0 <= it <= 100_000
 pub type Kwh = Kilo where 0 <= it <= 1_000
 pub type Kw = Kilo where 0 <= it <= 100
 
+// How much of each hour's room the charger leaves unused, since no meter is exact.
+pub type Margin = Kilo where 0 <= it <= 2
+
+pub const default_margin: Margin = 0.1
+
 pub type Nok = Decimal(2)
