@@ -71,6 +71,7 @@ fn Scene.report(edit self, entries: List<Entry>) {
 }
 
 fn Scene.act(edit self, action: Action) {
+  earlier_room = @ledger.room(@now)
   match action {
     :report(first, second) => {
       entries: List<Entry> = [@entry(first), @entry(second)]
@@ -110,6 +111,10 @@ fn Scene.act(edit self, action: Action) {
       start([])
     }
   }
+
+  if action is :correct(_) | :agree(_, _) | :withdraw(_) | :change(_) {
+    @ledger.note_lowering(earlier_room, @now)
+  }
 }
 
 fn units_at(reply: Reply, path: Str) -> Int? {
@@ -129,7 +134,7 @@ fn Scene.check_limit(self) {
   skip_to_moment(@now)  // Requests and restarts take time, which the ledger doesn't count.
   (reply, settings) = (@charger.get("/limit"), @ledger.settings)
   (reading, end) = (@ledger.fullest_reading(hour_start(@now)), hour_start(@now) + 1h)
-  room = @ledger.ceiling(clock_date(@now)).map(ceiling => ceiling - reading.wh)
+  room = @ledger.room(@now)
   expect units_at(reply, "used_kwh") == reading.wh and units_at(reply, "room_kwh") == room
   expect reply.int_at("tier_in_force") == @ledger.tier_in_force(@month(0))
 
@@ -141,8 +146,11 @@ fn Scene.check_limit(self) {
   after.entries.push(Entry { from: reading.from, to: end, wh: wh + settings.margin_wh() })
   expect watts == 0 or after.tier_so_far(@month(0)) <= @ledger.tier_in_force(@month(0))
 
-  // A car that needs it gets all of the room that the house and the margin leave.
-  if @now < @is_needed_until {
+  if @ledger.is_waiting(@now) {
+    expect watts == 0 and units_at(reply, "limit_kwh") == 0
+    expect units_at(@owner.get("/plan"), "hours.0.charge_kwh") == 0
+  } else if @now < @is_needed_until {
+    // A car that needs it gets all of the room that the house and the margin leave.
     usable = room.map(all => all - settings.margin_wh()) else 1_000_000
     spare = usable * 3_600 / unmetered - settings.house_at(@now)
     most = spare.clamp(0, settings.charger_kw * 1_000)

@@ -289,7 +289,7 @@ test "needs with nothing to spare are met under the usual peak" (drawn: Days) {
 
 type AgreedTier = Int where 2 <= it <= 4
 
-// What an owner may do as an hour begins.
+// What an owner may do, just before the charger asks for its limit.
 type Decision = agree(AgreedTier) | withdraw | change(Settings) | correct_a_wild_reading
 type Decisions = List<Decision> where it.size <= 6
 
@@ -300,7 +300,7 @@ data BusyDays {
   season: Season,
   pace: Pace,
   is_meter_hourly: Bool,
-  is_meter_high: Bool,  // By the whole margin.
+  is_meter_high: Bool,  // By the least margin that the hour has had.
   post: Post,
   stops_at_need: Bool,
   habit: Habit,
@@ -320,12 +320,20 @@ fn decide(decision: Decision, home: Home, edit ledger: Ledger) {
       expect owner.delete("/months/{month}/agreement").status() == 204
       _ = ledger.agreements.swap_remove(month)
     }
-    :change(settings) => {
+    :change(drawn) => {
+      // Powers that change in mid-hour would misdescribe what the house has already drawn.
+      Settings { house, usual_peak, .. } = if home.now == hour_start(home.now) {
+        drawn
+      } else {
+        ledger.settings
+      }
+
+      settings = Settings { ..drawn, house, usual_peak }
       expect owner.put("/household", settings.json()).status() == 200
       ledger.change_settings(settings)
     }
     :correct_a_wild_reading => {
-      right = ledger.fullest_reading(home.now - 1h)
+      right = ledger.fullest_reading(hour_start(home.now) - 1h)
       expect report_all(home.meter, [Entry { ..right, wh: 400_000 }.json()]).status() == 200
       expect owner.post("/corrections", right.json()).status() == 204
     }
@@ -333,7 +341,8 @@ fn decide(decision: Decision, home: Home, edit ledger: Ledger) {
 }
 
 // Returns what the household is billed for. The house alone may pass a tier, if the owner has
-// lowered it or its powers aren't inside it, but never in an hour that the charger has drawn in.
+// lowered it or its powers aren't inside it, but never in an hour that the charger has drawn in
+// since the owner's last decision.
 fn BusyDays.live_through(self) -> Ledger {
   owner = sign_up("ann")
   expect owner.put("/household", @settings.json()).status() == 200
@@ -343,15 +352,22 @@ fn BusyDays.live_through(self) -> Ledger {
   home.stops_at_need = @stops_at_need
 
   var ledger = Ledger { settings: @settings }, rng = random.new(@seed)
-  decided_in = @decisions.map(_ => rng.below(72))
-  for hour in 0..72 {
-    for index, decision in @decisions {
-      if decided_in[index] == hour { decide(decision, home, edit ledger) }
-    }
-
-    if @is_meter_high { home.overcount = ledger.settings.margin_wh() }
+  steps = 72 * 3_600 / @pace.step.seconds()
+  decided_at = @decisions.map(_ => home.now + @pace.step * rng.below(steps))
+  for _ in 0..72 {
     (from, month) = (home.now, clock_date(home.now).year_month())
     while home.now < from + 1h {
+      for index, decision in @decisions {
+        if decided_at[index] != home.now { continue }
+        decide(decision, home, edit ledger)
+        home.has_charged_this_hour = false
+      }
+
+      if @is_meter_high {
+        margin = ledger.settings.margin_wh()
+        home.overcount = if home.now == from { margin } else { min(home.overcount, margin) }
+      }
+
       if rng.below(4 * 3_600 / @pace.step.seconds()) == 0 {
         home.plug_in(rng.between(1, 60_000), home.now + @pace.step * rng.between(1, 20))
       }
@@ -397,6 +413,60 @@ test "a busy house within its two powers keeps to its target or its agreement" (
     for month in days.season.months() {
       expect ledger.tier_so_far(month)
         <= max(days.settings.target, ledger.agreements.get(month) else 0)
+    }
+  })
+}
+
+// The ways in which a household can be in tier 4 as an hour begins, and then leave it.
+type Lowering = withdraw | agree_to_less | lower_the_target | correct_a_wild_reading
+type Peak = Int where 0 <= it <= 6_000
+type FiveMinutes = Int where 1 <= it <= 11
+
+test "however and whenever the owner lowers the tier, the charger doesn't go on to break it" (
+  settings: Settings,
+  peaks: [Peak; 2],
+  lowered_after: FiveMinutes,
+  meter: Pace,
+  post: Post,
+) {
+  set_time_limit(120s)
+  lowering = each(Lowering.all)
+  with_server(() => {
+    (owner, from) = (sign_up("ann"), at("03-10T01:00"))
+    var home = Home(owner, from, meter.step), ledger = Ledger { settings }
+    home.post = post
+    decide(:change(settings), home, edit ledger)
+    for index, wh in peaks {
+      hour = from - 24h * (index + 1)
+      ledger.entries.push(Entry { from: hour, to: hour + 1h, wh })
+      expect report_all(home.meter, [ledger.entries[index].json()]).status() == 200
+    }
+
+    wild = Entry { ..ledger.entries[0], wh: 400_000 }
+    match lowering {
+      :withdraw | :agree_to_less => decide(:agree(4), home, edit ledger)
+      :lower_the_target => decide(:change(Settings { ..settings, target: 4 }), home, edit ledger)
+      :correct_a_wild_reading => expect report_all(home.meter, [wild.json()]).status() == 200
+    }
+
+    home.plug_in(60_000, from + 1h)
+    for _ in 0..lowered_after { home.live(5m, settings.house) }
+    match lowering {
+      :withdraw => decide(:withdraw, home, edit ledger)
+      :agree_to_less => decide(:agree(2), home, edit ledger)
+      :lower_the_target => decide(:change(settings), home, edit ledger)
+      :correct_a_wild_reading =>
+        expect log_in("ann").post("/corrections", ledger.entries[0].json()).status() == 204
+    }
+
+    home.has_charged_this_hour = false
+    ledger.entries.push(home.reading_since(from))
+    month = clock_date(from).year_month()
+    for _ in lowered_after..12 {
+      in_force = ledger.tier_in_force(month)
+      home.live(5m, settings.house)
+      ledger.entries.push(home.reading_since(from))
+      if home.has_charged_this_hour { expect ledger.tier_so_far(month) <= in_force }
     }
   })
 }

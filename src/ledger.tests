@@ -56,7 +56,8 @@ pub fn Entry.json(self) -> Text {
 pub data Ledger {
   settings: Settings,
   agreements: Map<YearMonth, Int> = Map(),
-  entries: List<Entry> = [],  // Every reading that hasn't been corrected.
+  entries: List<Entry> = [],   // Every reading that hasn't been corrected.
+  lowered_at: Moment? = none,  // When the owner last lowered an hour's room.
 }
 
 pub fn Ledger.change_settings(edit self, settings: Settings) {
@@ -99,4 +100,20 @@ pub fn Ledger.ceiling(self, date: Date) -> Int? {
     peaks[..date.day - 1] + peaks[date.day..].map(peak => max(peak, @settings.daytime_house()))
   already_set = max(peaks[date.day - 1], peaks.sorted().last_items(3)[0])
   max(3 * next_tier - 1 - others.sorted().last_items(2).sum(), already_set)
+}
+
+pub fn Ledger.room(self, now: Moment) -> Int? {
+  @ceiling(clock_date(now)).map(ceiling => ceiling - @fullest_reading(hour_start(now)).wh)
+}
+
+// Call this after each change of the owner's, with the room that there was before it.
+pub fn Ledger.note_lowering(edit self, earlier_room: Int?, now: Moment) {
+  room = @room(now) else return
+  if room < (earlier_room else Int.max_value()) { @lowered_at = now }
+}
+
+pub fn Ledger.is_waiting(self, now: Moment) -> Bool {
+  @lowered_at is some(time)
+    and hour_start(time) == hour_start(now)
+    and @fullest_reading(hour_start(now)).to < time
 }
