@@ -6,10 +6,7 @@
   and due in the same daytime raises the limit, even if the house then stays quiet. It also takes a
   charger that reports what it has delivered before it asks again.
 - **Does rule 8 hold after I lower my tier or change my powers?** Taken to be no, since peaks that
-  were set before can leave the house too little room. A limit also doesn't know what the charger
-  has drawn since the last reading. With an hourly meter, withdrawing an agreement at 20 past ended
-  a month at 5.555 kW, where stopping would have kept it under 5. Should the charger then wait for a
-  reading? Rule 2 holds either way.
+  were set before can leave the house too little room. Rule 2 holds either way.
 - **Should a correction be final?** Taken to be no: the higher reading always wins, so that no hour
   can look emptier than it is. So a meter that sends a wild reading again undoes my correction, and
   the charger gets the dearer tier's room. The alternative is to ignore the meter for a corrected
@@ -41,11 +38,13 @@
 8. If my usual peak is inside my tier, my house stays within its two powers and each hour is
    reported by its end, a charger that follows its limits never takes me past the tier in force.
 9. In such a house, needs that fit under my usual peak never raise my three peaks above it. They
-   have to fit with my margin left unused.
+   have to fit with my margin left unused, and without the time that rule 13 stops the charger.
 10. What my household can make the server keep in a day is limited, however many keys I make.
 11. The server's log never quotes a caller's own text, since that may be a key.
 12. Whenever my charger is offered anything, the hour can end `margin_kwh` higher than the limit
     reckoned with, and I still keep the tier in force.
+13. Once I've lowered an hour's room, my charger is offered nothing more in that hour until the meter
+    has said what was used up to then. This comes before rules 3 and 4.
 
 ## Other rules
 - An average of exactly 5 kW is in the tier that begins there, so the room ends a watt-hour short.
@@ -60,6 +59,9 @@
   1,000, and saves none if one is refused.
 - Since its last reading, the charger is taken to have drawn its present limit. So without a new
   reading, `limit_kwh` shrinks as the hour passes.
+- A wait is counted in whole seconds, and goes by the `to` of the reading that's kept for the hour,
+  whoever sent it and whenever. So a correction can end one, and can bring it back by covering less.
+- A first `PUT /household` starts no wait. Nor does a new margin, which leaves `room_kwh` as it is.
 - The limit doesn't stop at a need. With no need, it still fills hours to today's peak, the month's
   third or the usual peak, whichever is highest, as far as the tier and the margin allow.
 - On the two evenings before a month's last day, today stays under the usual peak if that gets the

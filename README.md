@@ -82,6 +82,12 @@ No meter is exact, so the limit, the plan and the higher tiers leave `margin_kwh
 room unused, even where the room comes from a peak that's already set. It's from 0 to 2, and is 0.1
 whenever it's left out. `room_kwh` includes it, and the top tier has none.
 
+If the owner lowers this hour's `room_kwh` by a change to the settings, an agreement or a correction,
+the charger may already have used too much. So it waits: the limit is 0, and the plan and the higher
+tiers charge nothing in this hour, until the hour's readings cover the time up to that change or the
+hour ends. Going from null to a number is lowering it. Neither a restart nor a higher tier ends the
+wait, and the charger only learns of it when it next asks.
+
 The charger must keep under `limit_kw` at all times, and not draw `limit_kwh` any faster. It should
 ask again after each reading, and must stop at `valid_until` if it has no new limit. If you start in
 the middle of a month, send that month's earlier hours first.

@@ -6,10 +6,10 @@ import server/http
 import server/private_rows { Private, Reader }
 import server/saved_state { Tx }
 import ./allowance { Month }
-import ./calendar { max_hours_per_day }
+import ./calendar { Seconds, max_hours_per_day }
 import ./needs { Need }
 import ./readings { Day, Reading }
-import ./state { Agreement, Household, Role, State }
+import ./state { Agreement, Household, Role, State, Wait }
 
 pub type Action =
   | manage
@@ -156,6 +156,16 @@ pub fn Viewer.month(self, state: State, month: YearMonth) -> Month {
     usual_peak: allowance.peak_to_keep(household.usual_peak_kw.units, household.house_kw.units),
     margin: household.margin_kwh.units,
   }
+}
+
+pub spec fn Viewer.saved_wait(self, state: State) -> Wait? {
+  (try state.waits.row(@home())).read(@reader)
+}
+
+// How far into this hour the owner last lowered its room, which is 0 if they haven't.
+pub fn Viewer.lowered_at(self, state: State, hour_start: Moment) -> Seconds {
+  since = @open(state.waits.get(@home()) else return 0).since
+  if hour_start <= since < hour_start + 1h { (since - hour_start).seconds() } else { 0 }
 }
 
 pub fn Viewer.need(self, state: State, id: Str) -> Need {

@@ -6,8 +6,14 @@ import ./units { Watts, Wh }
 
 pub data Loads { charger: Watts, house: Watts }
 
-// An hour that has run for `elapsed` seconds, and its latest reading.
-pub data Hour { usage: Usage = Usage {}, elapsed: Seconds = 0 } where elapsed < seconds_per_hour
+// An hour that has run for `elapsed` seconds, and its latest reading. If the owner has lowered its
+// room, they last did so `lowered_at` seconds into it.
+pub data Hour { usage: Usage = Usage {}, elapsed: Seconds = 0, lowered_at: Seconds = 0 }
+  where elapsed < seconds_per_hour
+
+// Whether the meter has yet to say what was drawn under an earlier limit, which may have been
+// higher.
+pub fn Hour.is_waiting(self) -> Bool { @usage.seconds < @lowered_at }
 
 // Nobody knows what has been used since the reading, so the charger is taken to have drawn its
 // limit all that time. Counting from now would offer the same room again at every call.
@@ -22,6 +28,7 @@ pub fn Hour.level_without_charging(self, loads: Loads) -> Int {
 
 // The steady power at which the charger, with the house beside it, ends the hour at `level`.
 pub fn Hour.charging_power(self, level: Wh, loads: Loads) -> Watts {
+  if @is_waiting() { return 0 }
   household_power = @room_under(level) * seconds_per_hour / @unmetered_seconds()
   (household_power - loads.house).clamp(0, loads.charger)
 }
@@ -54,9 +61,12 @@ pub fn offer(month: Month, day: Size, hour: Hour, loads: Loads, level: Wh) -> Of
   // The energy is what that power comes to in the rest of the hour.
   claim result.wh == result.watts * (3_600 - hour.elapsed) / 3_600
 
-  // One more watt would be too much for the charger, the level or the margin.
+  claim if hour.is_waiting() { result.watts == 0 }
+
+  // Otherwise, one more watt would be too much for the charger, the level or the margin.
   claim result.watts <= loads.charger
-  claim result.watts == loads.charger
+  claim hour.is_waiting()
+    or result.watts == loads.charger
     or final_wh(hour, loads.house, result.watts + 1) > min(level, month.charging_ceiling(day))
 
   watts = hour.charging_power(min(level, month.charging_ceiling(day)), loads)

@@ -29,7 +29,11 @@ pub fn situation_at(state: State, viewer: Viewer, now: Moment) -> Situation {
     month: viewer.month(state, today.year_month()),
     day: today.day - 1,
     next_month: viewer.month(state, calendar.month_after(today)),
-    hour: Hour { usage, elapsed: (now - hour_start).seconds() },
+    hour: Hour {
+      usage,
+      elapsed: (now - hour_start).seconds(),
+      lowered_at: viewer.lowered_at(state, hour_start),
+    },
     midnight: (calendar.end_of(today) - hour_start).seconds(),
     daytime_today: daytime_from(hour_start, today),
     daytime_tomorrow: daytime_from(hour_start, calendar.day_after(today)),
@@ -86,6 +90,10 @@ spec fn is_right(
   can_be_drawn =
     watts <= household.charger_kw.units and wh == watts * (3_600 - hour.elapsed) / 3_600
 
+  must_wait = viewer.saved_wait(state) is some(wait)
+    and hour_start <= wait.since < hour_start + 1h
+    and usage.seconds < (wait.since - hour_start).seconds()
+
   gives_what_is_free =
     watts == household.charger_kw.units or final_wh(hour, house, watts + 1) > month.least_level(day)
 
@@ -94,7 +102,10 @@ spec fn is_right(
     none => month.is_unlimited()
   }
 
-  keeps_tier and can_be_drawn and gives_what_is_free and shows_all_room
+  keeps_tier
+    and can_be_drawn
+    and shows_all_room
+    and if must_wait { watts == 0 and wh == 0 } else { gives_what_is_free }
 }
 
 fn limit_at(state: State, viewer: Viewer, now: Moment) -> LimitReply {

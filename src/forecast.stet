@@ -7,7 +7,7 @@ import ./tariff { TierNumber }
 import ./units { Nok, Wh }
 
 // What the tier leaves of an hour, which is none if the tier has no end.
-fn room_in(month: Month, day: Size, hour: Hour) -> Wh? {
+pub fn room_in(month: Month, day: Size, hour: Hour) -> Wh? {
   if month.is_unlimited() { none } else { hour.room_under(month.ceiling(day)) }
 }
 

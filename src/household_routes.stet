@@ -8,6 +8,7 @@ import ./access { Viewer }
 import ./state { Household, State, database }
 import ./tariff { TierNumber, Tiers }
 import ./units { Kw, Margin, default_margin }
+import ./waits
 
 pub fn add_routes(edit router: http.Router<Text>) {
   router.read("GET /household", show)
@@ -42,11 +43,12 @@ fn set_up(caller: SignedIn<Text>, request: Request, settings: Settings) -> Respo
     viewer = access.writer_for(state, tx, :manage)
 
     // An agreement is to a tier at its price, and other tiers would give its number a new meaning.
-    if state.households.has(viewer.home()) and viewer.household(state).tiers != tiers {
-      _ = state.agreements.remove_range(:under(viewer.home()))
-    }
+    has_new_tiers = state.households.has(viewer.home()) and viewer.household(state).tiers != tiers
+    waits.start_if_lowered(edit state, viewer, tx.now, changed => {
+      if has_new_tiers { _ = changed.agreements.remove_range(:under(viewer.home())) }
+      changed.households.put(viewer.home(), Private(viewer.home(), household))
+    })
 
-    state.households.put(viewer.home(), Private(viewer.home(), household))
     http.json_of(200, settings)
   })
 }

@@ -12,6 +12,7 @@ import ./peaks
 import ./state { Agreement, State, database }
 import ./tariff { TierNumber }
 import ./units { Kilo, Nok }
+import ./waits
 
 pub fn add_routes(edit router: http.Router<Text>) {
   router.read("GET /months/:month", show)
@@ -85,9 +86,10 @@ fn agree(
     months_ahead = calendar.date_of(tx.now).year_month().months_until(month)
     error.check(0 <= months_ahead <= 1, "it must be this month or the next", code: "wrong_month")
 
-    state.agreements.put((viewer.home(), month), Private(viewer.home(), Agreement {
-      tier: new.tier,
-    }))
+    agreement = Agreement { tier: new.tier }
+    waits.start_if_lowered(edit state, viewer, tx.now, changed => {
+      changed.agreements.put((viewer.home(), month), Private(viewer.home(), agreement))
+    })
 
     http.json_of(200, describe(state, viewer, month))
   })
@@ -96,7 +98,10 @@ fn agree(
 fn withdraw(caller: SignedIn<Text>, request: Request, month: YearMonth) -> Response {
   database.write(request, caller, (state, tx) => {
     viewer = access.writer_for(state, tx, :manage)
-    state.agreements.remove((viewer.home(), month))
+    waits.start_if_lowered(edit state, viewer, tx.now, changed => {
+      changed.agreements.remove((viewer.home(), month))
+    })
+
     http.empty(204)
   })
 }

@@ -230,12 +230,16 @@ pub fn Outlook.offer(self) -> Offer {
   claim result.wh == result.watts * (3_600 - @hour.elapsed) / 3_600
   claim result.watts <= @night_loads.charger
 
-  // The charger always gets what costs nothing.
-  claim result.watts == @night_loads.charger
+  // The charger gets nothing while it waits for the meter, and otherwise all that costs nothing.
+  claim if @hour.is_waiting() { result.watts == 0 }
+  claim @hour.is_waiting()
+    or result.watts == @night_loads.charger
     or final_wh(@hour, house, result.watts + 1) > @month.least_level(@day)
 
   // Unless the needs call for something else, the hour goes to its free level and no higher.
-  claim if @fits_under_usual_peak() and result.watts < @night_loads.charger {
+  claim if @fits_under_usual_peak()
+      and not @hour.is_waiting()
+      and result.watts < @night_loads.charger {
     final_wh(@hour, house, result.watts + 1) > @month.free_level(@day)
   }
 

@@ -1,6 +1,6 @@
-// Proves that one household's settings, agreements and readings make no difference to what another
-// is told, even by a refusal. Nothing calls this code. Add a function for each new route that reads
-// those tables.
+// Proves that one household's settings, agreements, readings and wait make no difference to what
+// another is told, even by a refusal. Nothing calls this code. Add a function for each new route
+// that reads those tables.
 import time { Date, YearMonth }
 import server/private_rows { Private }
 import ./access { Viewer }
@@ -8,7 +8,7 @@ import ./charging_routes
 import ./household_routes
 import ./month_routes
 import ./readings { Day }
-import ./state { Agreement, Household, State }
+import ./state { Agreement, Household, State, Wait }
 
 type Outcome<T, E> = replied(T) | refused(E)
 
@@ -17,7 +17,11 @@ fn outcome<T, E>(f: fn() -> T fails E) -> Outcome<T, E> {
 }
 
 // A row that's none is removed.
-pub type Change = settings(Household?) | agreement(YearMonth, Agreement?) | day(Date, Day?)
+pub type Change =
+  | settings(Household?)
+  | agreement(YearMonth, Agreement?)
+  | day(Date, Day?)
+  | wait(Wait?)
 
 fn apply(edit state: State, home: Str, change: Change) {
   match change {
@@ -27,6 +31,8 @@ fn apply(edit state: State, home: Str, change: Change) {
     :agreement(month, none) => state.agreements.remove((home, month))
     :day(date, some(row)) => state.days.put((home, date), Private(home, row))
     :day(date, none) => state.days.remove((home, date))
+    :wait(some(row)) => state.waits.put(home, Private(home, row))
+    :wait(none) => state.waits.remove(home)
   }
 }
 

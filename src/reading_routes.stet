@@ -10,6 +10,7 @@ import ./readings { BadReading, Reading }
 import ./retries
 import ./state { State, database }
 import ./units { Kwh }
+import ./waits
 
 pub fn add_routes(edit router: http.Router<Text>) {
   // One request can hold a whole month of hours.
@@ -84,7 +85,10 @@ fn correct(caller: SignedIn<Text>, request: Request, sent: SentReading) -> Respo
     Reading { date, hour, usage } = sent.checked(tx.now)
     var day = viewer.day(state, date)
     day.hours[hour] = usage
-    state.days.put((viewer.home(), date), Private(viewer.home(), day))
+    waits.start_if_lowered(edit state, viewer, tx.now, changed => {
+      changed.days.put((viewer.home(), date), Private(viewer.home(), day))
+    })
+
     http.empty(204)
   })
 }

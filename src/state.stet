@@ -22,6 +22,9 @@ pub data Household {
 // The owner's leave to go up to this tier in one month.
 pub data Agreement { tier: TierNumber }
 
+// When the owner last lowered an hour's room. It means nothing once that hour has ended.
+pub data Wait { since: Moment }
+
 pub type Role = owner | driver | meter | charger
 
 // A caller's place in a household.
@@ -43,6 +46,7 @@ pub type State {
   pub agreements: store.Table<(Text, YearMonth), Private<Agreement>> = store.Table(),
   pub days: store.Table<(Text, Date), Private<Day>> = store.Table(),
   pub needs: store.Table<(Text, Text), Private<Need>> = store.Table(),
+  pub waits: store.Table<Text, Private<Wait>> = store.Table(),
 }
 
 pub State is store.Tables
@@ -59,7 +63,7 @@ pub fn State.seat_of(self, caller_id: Str) -> Seat? {
 // Deletes a removed member's household. The library calls it as that member.
 pub fn State.remove_member(edit self, edit tx: Tx, _member_id: Str) {
   // A new table won't compile until it's listed here.
-  State { households: _, keys: _, agreements: _, days: _, needs: _ } = self
+  State { households: _, keys: _, agreements: _, days: _, needs: _, waits: _ } = self
   if not acts_as(@seat_of(tx.user_id), tx.user_id, :owner) { panic("a member is an owner") }
   @households.remove(tx.user_id)
   api_keys.revoke_team_keys(edit tx, tx.user_id)
@@ -67,6 +71,7 @@ pub fn State.remove_member(edit self, edit tx: Tx, _member_id: Str) {
   _ = @agreements.remove_range(:under(tx.user_id))
   _ = @days.remove_range(:under(tx.user_id))
   _ = @needs.remove_range(:under(tx.user_id))
+  @waits.remove(tx.user_id)
 }
 
 pub State is saved_state.Stored {
@@ -75,7 +80,7 @@ pub State is saved_state.Stored {
   // This runs after every change, whichever route made it. If a rule is broken, nothing is saved.
   fn rules(before: State, after: State, edit tx: Tx) {
     // A new table won't compile until it's listed here.
-    State { households, keys, agreements, days, needs } = after
+    State { households, keys, agreements, days, needs, waits } = after
     seat = before.seat_of(tx.user_id)
 
     only_owner = households.all_changes(before.households, (home, _, row) => {
@@ -91,6 +96,13 @@ pub State is saved_state.Stored {
 
     kept_owner_agrees = tx.keeps_rule("only the owner agrees to a higher tier", owner_agrees)
     proved require kept_owner_agrees
+
+    own_waits = waits.all_changes(before.waits, (home, _, row) => {
+      acts_as(seat, home, :owner) and is_kept_for(row, home)
+    })
+
+    kept_own_waits = tx.keeps_rule("only the owner changes what the charger waits for", own_waits)
+    proved require kept_own_waits
 
     owner_gives_keys = keys.all_old_rows(before.keys, key => acts_as(seat, key.home, :owner))
       and keys.all_new_values(

@@ -27,6 +27,7 @@ fn two_households() -> State {
     state.households.put(home, Private(home, household()))
     state.agreements.put((home, date.year_month()), Private(home, Agreement { tier: 1 }))
     state.needs.put((home, "1"), Private(home, need()))
+    state.waits.put(home, Private(home, Wait { since: Moment.epoch() }))
     state.days.put((home, date), Private(home, Day {}))
     state.days.put((home, the_day_before), Private(home, day_with(2_000)))
     for role in [Role.driver, :meter, :charger] {
@@ -61,6 +62,14 @@ test "only the owner agrees to a higher tier" {
   expect not is_allowed("ann", state => state.agreements.put(key, Private("bo", higher)))
   other = each("bo", "key:ann-driver", "key:ann-charger")
   expect not is_allowed(other, state => state.agreements.put(key, Private("ann", higher)))
+}
+
+test "only the owner changes what the charger waits for" {
+  later = Wait { since: Moment.epoch() + 1s }
+  expect is_allowed("ann", state => state.waits.put("ann", Private("ann", later)))
+  expect not is_allowed("ann", state => state.waits.put("ann", Private("bo", later)))
+  other = each("bo", "key:ann-driver", "key:ann-meter", "key:ann-charger")
+  expect not is_allowed(other, state => state.waits.remove("ann"))
 }
 
 test "only the owner gives or revokes a key, and no key is an owner" {
@@ -112,7 +121,7 @@ test "a household's needs are within its quota" {
 test "a removed member's rows are deleted, and nobody else's are" {
   var state = two_households(), tx = saved_state.fake_tx("ann", Moment.epoch())
   state.remove_member(edit tx, "ann")
-  expect state.households.all().keys() == ["bo"]
+  expect state.households.all().keys() == ["bo"] and state.waits.all().keys() == ["bo"]
   expect state.keys.all().values().map(key => key.home) == ["bo", "bo", "bo"]
   expect state.agreements.all().keys() == [("bo", date.year_month())]
   expect state.needs.all().keys() == [("bo", "1")]
