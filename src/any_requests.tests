@@ -36,6 +36,7 @@ type Action =
   | report(Sent, Sent)
   | report_all_again
   | correct(Sent)
+  | contradict_corrections(is_owner: Bool)
   | agree(is_next_month: Bool, tier: Tier)
   | withdraw(is_next_month: Bool)
   | change(Settings)
@@ -52,6 +53,7 @@ type Scene {
   now: Moment,
   ledger: Ledger,
   sent: List<Entry> = [],
+  corrections: List<Entry> = [],
   is_needed_until: Moment = Moment.epoch(),
 }
 
@@ -65,9 +67,12 @@ fn Scene.month(self, months_ahead: Int) -> YearMonth {
   clock_date(@now).year_month().plus_months(months_ahead) else panic("it's 2027")
 }
 
-fn Scene.report(edit self, entries: List<Entry>) {
-  expect report_all(@meter, entries.map(entry => entry.json())).status() == 200
-  @ledger.entries.extend(entries)
+fn Scene.report(edit self, sender: TestClient, entries: List<Entry>) {
+  receipt = report_all(sender, entries.map(entry => entry.json()))
+  var recorded = 0
+  for entry in entries { recorded += Int(@ledger.report(entry)) }
+  expect receipt.int_at("recorded") == recorded
+  expect receipt.int_at("ignored") == entries.size - recorded
 }
 
 fn Scene.act(edit self, action: Action) {
@@ -76,12 +81,17 @@ fn Scene.act(edit self, action: Action) {
     :report(first, second) => {
       entries: List<Entry> = [@entry(first), @entry(second)]
       @sent.extend(entries)
-      @report(entries)
+      @report(@meter, entries)
     }
-    :report_all_again => @report(@sent.reversed())
+    :report_all_again => @report(@meter, @sent.reversed())
+    :contradict_corrections(is_owner) => {
+      higher = @corrections.map(entry => Entry { ..entry, wh: entry.wh + 500 })
+      @report(if is_owner { @owner } else { @meter }, higher)
+    }
     :correct(sent) => {
       expect @owner.post("/corrections", @entry(sent).json()).status() == 204
       @ledger.correct(@entry(sent))
+      @corrections.push(@entry(sent))
     }
     :agree(is_next_month, tier) => {
       month = @month(Int(is_next_month))

@@ -333,9 +333,12 @@ fn decide(decision: Decision, home: Home, edit ledger: Ledger) {
       ledger.change_settings(settings)
     }
     :correct_a_wild_reading => {
-      right = ledger.fullest_reading(hour_start(home.now) - 1h)
-      expect report_all(home.meter, [Entry { ..right, wh: 400_000 }.json()]).status() == 200
+      end = hour_start(home.now)
+      right = Entry { ..ledger.fullest_reading(end - 1h), to: end }
+      wild = Entry { ..right, wh: 400_000 }
+      expect report_all(home.meter, [wild.json()]).status() == 200
       expect owner.post("/corrections", right.json()).status() == 204
+      expect report_all(home.meter, [wild.json()]).status() == 200  // The meter tries again.
     }
   }
 }

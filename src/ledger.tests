@@ -56,7 +56,8 @@ pub fn Entry.json(self) -> Text {
 pub data Ledger {
   settings: Settings,
   agreements: Map<YearMonth, Int> = Map(),
-  entries: List<Entry> = [],   // Every reading that hasn't been corrected.
+  entries: List<Entry> = [],  // Every reading that hasn't been corrected.
+  final_hours: Set<Moment> = Set(),
   lowered_at: Moment? = none,  // When the owner last lowered an hour's room.
 }
 
@@ -65,7 +66,17 @@ pub fn Ledger.change_settings(edit self, settings: Settings) {
   @settings = settings
 }
 
+// Returns whether the reading says more than was known of an hour that's still open.
+pub fn Ledger.report(edit self, entry: Entry) -> Bool {
+  if @final_hours.has(entry.from) { return false }
+  known = @fullest_reading(entry.from)
+  @entries.push(entry)
+  (entry.wh, entry.to) > (known.wh, known.to)
+}
+
 pub fn Ledger.correct(edit self, entry: Entry) {
+  _ = @final_hours.swap_remove(entry.from)
+  if entry.to == entry.from + 1h { @final_hours.add(entry.from) }
   @entries.retain(other => other.from != entry.from)
   @entries.push(entry)
 }
