@@ -7,10 +7,6 @@
   charger that reports what it has delivered before it asks again.
 - **Does rule 8 hold after I lower my tier or change my powers?** Taken to be no, since peaks that
   were set before can leave the house too little room. Rule 2 holds either way.
-- **Should a correction be final?** Taken to be no: the higher reading always wins, so that no hour
-  can look emptier than it is. So a meter that sends a wild reading again undoes my correction, and
-  the charger gets the dearer tier's room. The alternative is to ignore the meter for a corrected
-  hour that has ended.
 - **May a plan change when nothing but time has passed?** Taken to be yes, since the server doesn't
   remember its limits. If today and tomorrow have about as many hours of charging, asking between
   two readings can shift room to tomorrow. A lone car that was promised 9.4 kWh got 8.9, and of two
@@ -45,6 +41,7 @@
     reckoned with, and I still keep the tier in force.
 13. Once I've lowered an hour's room, my charger is offered nothing more in that hour until the meter
     has said what was used up to then. This comes before rules 3 and 4.
+14. Only I can change an hour that I've corrected in full, and only by another correction.
 
 ## Other rules
 - An average of exactly 5 kW is in the tier that begins there, so the room ends a watt-hour short.
@@ -53,8 +50,8 @@
 - Charging goes on if the meter is silent. Peaks that are never reported can break the tier.
 - Days and months are those of Europe/Oslo. The three peaks are always divided by three, so a day
   with no readings counts as 0.
-- Of two readings for one hour, the higher is kept, and of equal ones the later. A meter can replace
-  an owner's correction by sending a higher reading again.
+- Of two readings for one hour, the higher is kept, and of equal ones the later. That also goes for a
+  correction that isn't final, as none is that was saved before corrections could be.
 - A reading may end up to a minute in the future, and be up to 366 days old. A request holds up to
   1,000, and saves none if one is refused.
 - Since its last reading, the charger is taken to have drawn its present limit. So without a new

@@ -57,7 +57,7 @@ The owner may use every route, and a key only those that list its role.
 | `GET /household` | driver | Shows them |
 | `POST /keys`, `GET /keys`, `DELETE /keys/:id` | | Keys for a `meter`, a `charger` or a `driver`. Ten minutes after login, making one needs `password` |
 | `POST /readings` | meter | Each reading is the whole household's energy, charger included, `from` the start of an hour `to` a time in it or its end |
-| `POST /corrections` | | Replaces an hour with one reading, even a lower one |
+| `POST /corrections` | | Replaces an hour with one reading, even a lower one. If that covers the whole hour, it's final: later readings for the hour count as `ignored`, even the owner's, and only another correction changes it. One that covers part of an hour leaves it open |
 | `GET /months/:month` | driver | Each day's peak, the three that count, and the tier so far |
 | `PUT`, `DELETE /months/:month/agreement` | | Agrees to a higher tier for this month or the next, or takes that back |
 | `POST /needs`, `DELETE /needs/:id` | driver | Asks for `kwh` `by` a time today or tomorrow, or cancels that |

@@ -73,11 +73,12 @@ pub fn Viewer.day(self, state: State, date: Date) -> Day {
   if state.days.get((@home(), date)) is some(stored) { @open(stored) } else { Day {} }
 }
 
-// Saves each reading unless its hour already has one that says more. Returns how many it saved.
+// Saves each reading unless its hour is final or has one that says more. Returns how many it saved.
 pub fn Viewer.record(self, edit state: State, readings: [Reading]) -> Int {
   claim @changes_own_days_only(old state, state)
 
-  // No hour is lowered, no reading is lost, and an hour only changes to a reading that's for it.
+  // No hour is lowered, and an hour only changes to a reading that's for it. A final hour doesn't
+  // change at all, and no reading for another is lost.
   claim @has_filed(readings, old state, state)
 
   var recorded = 0
@@ -101,8 +102,12 @@ pub spec fn Viewer.saved_day(self, state: State, date: Date) -> Day {
 
 spec fn Viewer.has_filed(self, readings: [Reading], before: State, after: State) -> Bool {
   (every reading in readings {
-    @saved_day(after, reading.date).hours[reading.hour].wh >= reading.usage.wh
+    day = @saved_day(after, reading.date)
+    day.is_final[reading.hour] or day.hours[reading.hour].wh >= reading.usage.wh
   })
+    and (every date: Date {
+      @saved_day(after, date).keeps_final_hours(@saved_day(before, date))
+    })
     and every date: Date {
       every hour in 0..max_hours_per_day {
         (was, now) = (@saved_day(before, date).hours[hour], @saved_day(after, date).hours[hour])

@@ -1,5 +1,6 @@
 // A correction of a whole hour is final.
-import server/scenarios { TestClient }
+import tasks
+import server/scenarios { TestClient, kill, start }
 import ./helpers {
   ask_for_60_kwh, january_night, reading_json, report, report_all, skip_to, with_key,
 }
@@ -39,5 +40,39 @@ test "a wild reading that's sent again doesn't undo its correction" {
     expect peak_on_the_5th(ann) == "1.000"
     limit = ann.get("/limit")
     expect limit.int_at("tier_in_force") == 2 and limit.json_at("limit_kw") == "4.099"
+  })
+}
+
+test "only another correction changes a final hour, and not the owner's reading or a restart" {
+  with_server(() => {
+    (ann, _) = after_a_correction()
+    kill()
+    start([])
+    expect report_all(ann, [reading_json(wild_hour, "3")]).int_at("ignored") == 1
+    expect peak_on_the_5th(ann) == "1.000"
+    correct(ann, "2")
+    expect peak_on_the_5th(ann) == "2.000"
+  })
+}
+
+test "a correction of part of an hour opens it to readings again" {
+  with_server(() => {
+    (ann, meter) = after_a_correction()
+    correct(ann, "0.5", each(30m, 1h - 1s))
+    expect report_all(meter, [reading_json(wild_hour, "1.2")]).int_at("recorded") == 1
+    expect peak_on_the_5th(ann) == "1.200"
+  })
+}
+
+test "whatever fails, an acknowledged correction outlasts readings that are sent at the same time" {
+  with_server(() => {
+    ann = january_night()
+    meter = with_key(ann, "meter")
+    replies = simulate(() => tasks.map_index(3, i => match i {
+      0 => ann.post("/corrections", reading_json(wild_hour, "1"))
+      else => report_all(meter, [reading_json(wild_hour, "{50 + i}")])
+    }))
+
+    if replies[0].end is :status(204) { expect peak_on_the_5th(ann) == "1.000" }
   })
 }

@@ -1,6 +1,7 @@
 // The meter's readings.
 import error
 import json { Json }
+import time { Date }
 import server/http { Request, Response, SignedIn }
 import server/private_rows { Private }
 import server/verbs { Verbs }
@@ -48,12 +49,18 @@ data Report is Json { readings: SentReadings }
 data Receipt is Json { recorded: Int, ignored: Int }
 
 fn record(edit state: State, viewer: Viewer, readings: [SentReading], now: Moment) -> Int {
-  // Once a reading is accepted, its own day and hour show at least that much.
+  // Once a reading is accepted, its own day and hour show at least that much, or are final.
   claim if succeeds {
     every sent in readings {
       day = viewer.saved_day(state, calendar.date_of(sent.from))
-      day.hours[calendar.hour_of_day(sent.from)].wh >= sent.kwh.units
+      hour = calendar.hour_of_day(sent.from)
+      day.is_final[hour] or day.hours[hour].wh >= sent.kwh.units
     }
+  }
+
+  // Whoever sent them, readings change no final hour.
+  claim every date: Date {
+    viewer.saved_day(state, date).keeps_final_hours(viewer.saved_day(old state, date))
   }
 
   var checked = List<Reading>()
@@ -84,7 +91,7 @@ fn correct(caller: SignedIn<Text>, request: Request, sent: SentReading) -> Respo
     viewer = access.writer_for(state, tx, :manage)
     Reading { date, hour, usage } = sent.checked(tx.now)
     var day = viewer.day(state, date)
-    day.hours[hour] = usage
+    day.correct(hour, usage)
     waits.start_if_lowered(edit state, viewer, tx.now, changed => {
       changed.days.put((viewer.home(), date), Private(viewer.home(), day))
     })

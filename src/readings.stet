@@ -1,26 +1,51 @@
 // What the meter has reported.
 import time { Date }
-import ./calendar { HourOfDay, Seconds, max_hours_per_day }
+import ./calendar { HourOfDay, Seconds, max_hours_per_day, seconds_per_hour }
 import ./units { Wh }
 
 // The whole household, with its charger, used `wh` in the first `seconds` of an hour.
 pub data Usage { wh: Wh = 0, seconds: Seconds = 0 }
 
-pub data Day { hours: [Usage; max_hours_per_day] = [Usage {}; max_hours_per_day] }
+// An hour is final if its last correction covered all of it.
+pub data Day {
+  hours: [Usage; max_hours_per_day] = [Usage {}; max_hours_per_day],
+  is_final: [Bool; max_hours_per_day] = [false; max_hours_per_day],
+}
 
-// Keeps whichever says more, of this reading and the hour's last. An hour's usage only grows, so a
-// lower reading came late, or from a device that restarted its count. Returns whether it was kept.
+// Keeps whichever says more, of this reading and the hour's last, unless the hour is final. An
+// hour's usage only grows, so a lower reading came late, or from a device that restarted its count.
+// Returns whether it was kept.
 pub fn Day.record(edit self, hour: HourOfDay, usage: Usage) -> Bool {
-  claim @hours[hour].wh == max(old @hours[hour].wh, usage.wh)
+  claim @is_final == old @is_final
+  claim if @is_final[hour] {
+    not result
+  } else {
+    @hours[hour].wh == max(old @hours[hour].wh, usage.wh)
+  }
+
   claim @hours[hour] == if result { usage } else { old @hours[hour] }
   claim every other in 0..max_hours_per_day {
     other == hour or @hours[other] == (old @hours)[other]
   }
 
+  if @is_final[hour] { return false }
   known = @hours[hour]
   is_news = usage.wh > known.wh or (usage.wh == known.wh and usage.seconds > known.seconds)
   if is_news { @hours[hour] = usage }
   is_news
+}
+
+pub fn Day.correct(edit self, hour: HourOfDay, usage: Usage) {
+  @hours[hour] = usage
+  @is_final[hour] = usage.seconds == seconds_per_hour
+}
+
+// Whether the same hours are final as in `earlier`, and none of them has changed.
+pub fn Day.keeps_final_hours(self, earlier: Day) -> Bool {
+  every hour in 0..max_hours_per_day {
+    @is_final[hour] == earlier.is_final[hour]
+      and (not @is_final[hour] or @hours[hour] == earlier.hours[hour])
+  }
 }
 
 // Whether no hour looks emptier than it did in `earlier`.

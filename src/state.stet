@@ -132,6 +132,15 @@ pub State is saved_state.Stored {
     kept_owner_lowers = tx.keeps_rule("only the owner lowers an hour", owner_lowers)
     proved require kept_owner_lowers
 
+    owner_corrects = days.all_changes(before.days, ((home, _), old_row, row) => {
+      reader = private_rows.read_as(home)
+      acts_as(seat, home, :owner) or day_in(row, reader).keeps_final_hours(day_in(old_row, reader))
+    })
+
+    kept_owner_corrects =
+      tx.keeps_rule("only the owner makes an hour final, or changes one that is", owner_corrects)
+    proved require kept_owner_corrects
+
     own_needs = needs.all_changes(before.needs, ((home, _), _, row) => {
       seat?.home == home and not acts_as(seat, home, :meter) and is_kept_for(row, home)
     })

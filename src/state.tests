@@ -39,7 +39,10 @@ fn two_households() -> State {
 }
 
 fn is_allowed(user_id: Str, make_edit: fn(edit State)) -> Bool {
-  before = two_households()
+  is_allowed_from(two_households(), user_id, make_edit)
+}
+
+fn is_allowed_from(before: State, user_id: Str, make_edit: fn(edit State)) -> Bool {
   var after = copy before, tx = saved_state.fake_tx(user_id, Moment.epoch())
   make_edit(edit after)
   saved_state.run_rules(before, after, edit tx)
@@ -97,6 +100,23 @@ test "only the owner lowers an hour" {
   )
   expect not is_allowed("key:ann-meter", state => state.days.remove(key))
   expect is_allowed("ann", state => state.days.put(key, Private("ann", day_with(1_999))))
+}
+
+test "only the owner makes an hour final, or changes one that is" {
+  key = ("ann", the_day_before)
+  var closed = day_with(2_000), raised = day_with(2_001)
+  closed.is_final[24] = true
+  raised.is_final[24] = true
+  (was, day) = each((day_with(2_000), closed), (closed, day_with(2_000)), (closed, raised))
+
+  var before = two_households()
+  before.days.put(key, Private("ann", was))
+  expect is_allowed_from(before, "ann", state => state.days.put(key, Private("ann", day)))
+  expect not is_allowed_from(
+    before,
+    "key:ann-meter",
+    state => state.days.put(key, Private("ann", day)),
+  )
 }
 
 test "needs are changed by the household's owner, drivers or charger" {
