@@ -10,7 +10,7 @@ import ./charging { Hour, Loads, final_wh }
 import ./forecast
 import ./needs { Need }
 import ./planner { Demand, Outlook, Span }
-import ./state { State, database }
+import ./state { State, Wait, database }
 import ./units { Kilo, Nok }
 
 pub fn add_routes(edit router: http.Router<Text>) {
@@ -63,6 +63,14 @@ data LimitReply {
 
 LimitReply is Json { writes_null = true }
 
+// Whether the owner has lowered this hour's room since the time that its reading covers.
+spec fn must_wait(state: State, viewer: Viewer, now: Moment) -> Bool {
+  Wait { since } = viewer.saved_wait(state) else return false
+  hour_start = calendar.start_of_hour(now)
+  usage = viewer.saved_day(state, calendar.date_of(now)).hours[calendar.hour_of_day(now)]
+  hour_start <= since < hour_start + 1h and usage.seconds < (since - hour_start).seconds()
+}
+
 // Whether `limit` is right for the household's saved rows at `now`, when `month` is how the month
 // of `now` stands.
 spec fn is_right(
@@ -80,19 +88,16 @@ spec fn is_right(
   (dawn, dusk) = calendar.daytime_of(today)
   is_daytime = (dawn - hour_start).seconds() <= 0 < (dusk - hour_start).seconds()
   house = if is_daytime { month.usual_peak } else { household.house_kw.units }
-  margin = if month.is_unlimited() { 0 } else { household.margin_kwh.units }
+  margin = household.margin_kwh.units
+  unused = if month.is_unlimited() { 0 } else { margin }
 
   keeps_tier = (wh == 0 or month.can_bear(day, usage.wh + wh + margin))
     and (watts == 0 or month.can_bear(day, final_wh(hour, house, watts) + margin))
-    and (watts == 0 or final_wh(hour, house, watts) + margin <= month.ceiling(day))
+    and (watts == 0 or final_wh(hour, house, watts) + unused <= month.ceiling(day))
     and limit.valid_until == hour_start + 1h
 
   can_be_drawn =
     watts <= household.charger_kw.units and wh == watts * (3_600 - hour.elapsed) / 3_600
-
-  must_wait = viewer.saved_wait(state) is some(wait)
-    and hour_start <= wait.since < hour_start + 1h
-    and usage.seconds < (wait.since - hour_start).seconds()
 
   gives_what_is_free =
     watts == household.charger_kw.units or final_wh(hour, house, watts + 1) > month.least_level(day)
@@ -105,7 +110,7 @@ spec fn is_right(
   keeps_tier
     and can_be_drawn
     and shows_all_room
-    and if must_wait { watts == 0 and wh == 0 } else { gives_what_is_free }
+    and if must_wait(state, viewer, now) { watts == 0 and wh == 0 } else { gives_what_is_free }
 }
 
 fn limit_at(state: State, viewer: Viewer, now: Moment) -> LimitReply {
@@ -114,7 +119,11 @@ fn limit_at(state: State, viewer: Viewer, now: Moment) -> LimitReply {
     is_right(result, viewer.month(state, calendar.date_of(now).year_month()), state, viewer, now)
   }
 
-  describe_limit(situation_at(state, viewer, now))
+  situation = situation_at(state, viewer, now)
+  prove situation.outlook.hour.is_waiting() == must_wait(state, viewer, now)
+  prove viewer.saved_household(state) is some(household)
+    and household.margin_kwh.units == situation.outlook.month.margin
+  describe_limit(situation)
 }
 
 fn describe_limit(situation: Situation) -> LimitReply {

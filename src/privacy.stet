@@ -63,6 +63,10 @@ pub fn changes_no_month(
   if other_home == viewer.home() { return proof_only(true) }
   before = outcome(() => month_routes.describe(state, viewer, month))
   apply(edit state, other_home, change)
+  prove every date: Date {
+    state.days.row((viewer.home(), date)) == (old state).days.row((viewer.home(), date))
+  }
+
   after = outcome(() => month_routes.describe(state, viewer, month))
   proof_only(identical(before, after))
 }
