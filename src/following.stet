@@ -30,13 +30,21 @@ spec fn is_metered(seconds: [Second], at: Int) -> Bool {
 }
 
 // Whether the house kept within its power in second `at`, and the charger within its latest limit.
-// What this asks of the limit is claimed of each reply, in charging_routes.stet.
-spec fn is_followed(before: Month, day: Size, house: Watts, seconds: [Second], at: Int) -> Bool {
+// What this asks of the limit is claimed of each reply, in charging_routes.stet, for any `error` up
+// to the margin in force.
+spec fn is_followed(
+  before: Month,
+  day: Size,
+  house: Watts,
+  error: Wh,
+  seconds: [Second],
+  at: Int,
+) -> Bool {
   Second { joules, watts, month, hour } = seconds.get(at) else return false
   day < before.peaks.size
     and is_metered(seconds, at)
     and has_reading(before, month, day, hour.usage.wh)
-    and (watts == 0 or final_wh(hour, house, watts) <= month.ceiling(day))
+    and (watts == 0 or final_wh(hour, house, watts) + error <= month.ceiling(day))
     and 0 <= joules <= house + watts
 }
 
@@ -48,48 +56,53 @@ spec fn is_sustainable(seconds: [Second], at: Int, ceiling: Int) -> Bool {
   }
 }
 
-// This is the step from one hour to the next, and `month_begins_on_course` is the first.
+// This is the step from one hour to the next, and `month_begins_on_course` is the first. The meter
+// bills the hour at `billed`, which may be `error` too high.
 pub proof fn followed_hour_keeps_the_tier(
   before: Month,
   after: Month,
   day: Size,
   house: Watts,
+  error: Wh,
   seconds: [Second],
+  billed: Wh,
 ) {
-  require day < before.peaks.size, before.is_on_course(day), house <= before.usual_peak
+  require day < before.peaks.size, before.is_on_course(day)
+  require house + error <= max(before.usual_peak, before.ceiling(day))
   require seconds.size == 3_600
-  require every at in 0..seconds.size { is_followed(before, day, house, seconds, at) }
+  require every at in 0..seconds.size { is_followed(before, day, house, error, seconds, at) }
 
-  require has_reading(before, after, day, joules_in(seconds) / 3_600)
+  require billed <= joules_in(seconds) / 3_600 + error, has_reading(before, after, day, billed)
 
-  claim joules_in(seconds) / 3_600 <= before.ceiling(day)
+  claim joules_in(seconds) / 3_600 + error <= before.ceiling(day)
   claim after.is_on_course(day) and after.is_on_course(day + 1)
   claim every index in 0..before.tiers.size { after.must_avoid(index) == before.must_avoid(index) }
 
   ceiling_has_room_for_the_house(before, day)
-  followed_seconds_are_sustainable(before, day, house, seconds, 3_600)
-  sustainable_seconds_fit(seconds, 3_600, before.ceiling(day))
-  month_stays_on_course(before, after, day, joules_in(seconds) / 3_600)
+  followed_seconds_are_sustainable(before, day, house, error, seconds, 3_600)
+  sustainable_seconds_fit(seconds, 3_600, before.ceiling(day) - error)
+  month_stays_on_course(before, after, day, billed)
 }
 
 proof fn followed_seconds_are_sustainable(
   before: Month,
   day: Size,
   house: Watts,
+  error: Wh,
   seconds: [Second],
   count: Size,
 ) {
-  require day < before.peaks.size, house <= before.ceiling(day)
+  require day < before.peaks.size, house + error <= before.ceiling(day)
   require count <= seconds.size, seconds.size == 3_600
-  require every at in 0..seconds.size { is_followed(before, day, house, seconds, at) }
+  require every at in 0..seconds.size { is_followed(before, day, house, error, seconds, at) }
 
-  claim every at in 0..count { is_sustainable(seconds, at, before.ceiling(day)) }
+  claim every at in 0..count { is_sustainable(seconds, at, before.ceiling(day) - error) }
 
   if count > 0 {
-    (at, ceiling) = (count - 1, before.ceiling(day))
+    (at, ceiling) = (count - 1, before.ceiling(day) - error)
     second = seconds[at]
     from = second.hour.usage.seconds
-    followed_seconds_are_sustainable(before, day, house, seconds, at)
+    followed_seconds_are_sustainable(before, day, house, error, seconds, at)
     sustainable_seconds_fit(seconds, from, ceiling)
     reading_raises_no_ceiling(before, second.month, day, second.hour.usage.wh)
     watts = second.watts
