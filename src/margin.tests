@@ -1,7 +1,7 @@
 // No meter is exact, so the charger leaves some of each hour's room unused.
 import json
 import server/scenarios
-import ./helpers { ask_for_60_kwh, january_night, report, settings_json, skip_to }
+import ./helpers { ask, ask_for_60_kwh, january_night, log_in, report, settings_json, skip_to }
 import ./main
 import ./units { Kilo }
 
@@ -88,5 +88,18 @@ test "a new margin withdraws no agreement" {
     _ = ann.put("/months/2027-01/agreement", `{"tier":3}`)
     expect ann.put("/household", settings_json(margin_kwh: "0.5")).status() == 200
     expect ann.get("/months/2027-01").json_at("agreed_tier") == "3"
+  })
+}
+
+test "what the margin takes from under the usual peak is made up where there's room" {
+  with_server(() => {
+    _ = january_night(["6", "5.95"])  // That leaves 3.049 kWh.
+    skip_to("01-31T22:00")
+    ann = log_in("ann")
+    _ = ask(ann, 16, "02-01T06:00")
+    plan = ann.get("/plan")
+    expect plan.json_at("hours.0.charge_kwh") == "1.949"
+    expect plan.json_at("hours.2.charge_kwh") == "2.017"
+      and plan.json_at("shortfall_kwh") == "0.000"
   })
 }
