@@ -1,24 +1,10 @@
 # Notes
 
 ## Open questions about the spec
-- **When does a need "fit under my usual peak"?** Taken to be when it can be met with the house
-  drawing its two powers in full, since nobody knows that it will draw less. So a need that's made
-  and due in the same daytime raises the limit, even if the house then stays quiet. It also takes a
-  charger that reports what it has delivered before it asks again.
-- **Does rule 8 hold after I lower my tier or change my powers?** Taken to be no, since peaks that
-  were set before can leave the house too little room. Rule 2 holds either way.
-- **May a plan change when nothing but time has passed?** Taken to be yes, since the server doesn't
-  remember its limits. If today and tomorrow have about as many hours of charging, asking between
-  two readings can shift room to tomorrow. A lone car that was promised 9.4 kWh got 8.9, and of two
-  cars that were both short, the earlier one's share fell from 22 kWh to 8.2 in ten seconds. The
-  alternative is to save each limit, which would also tell what was drawn before a tier is lowered.
-- **Should a need that's due in mid-hour get that hour's whole room?** Taken to be no: a limit is
-  one steady power until the hour ends. So 5 kWh from 01:00 to 01:30 is 2 short, and a dearer tier
-  is offered, though the hour has room for 7. And 2 kWh from 22:00 to 22:20 doesn't count as fitting
-  under a usual peak of 3. The alternative is a limit that ends at the deadline.
-- **May anyone sign up?** Taken to be yes. One address can make 600 accounts in an hour, each with
-  its own quotas, so a server that strangers can reach can still be filled. The alternative is
-  invitations, or a limit on the number of households.
+- **Which gives way when the margin or a wait takes room from under my usual peak?** Taken to be
+  rule 9: the car's charge is made up in other hours, inside the tier. With 3.049 kWh of room on 31
+  January, 16 kWh from 22:00 to 06:00 takes 1 February to 3.017 kWh, over a usual peak of 3. The
+  alternative is to leave the car short, which takes remembering that its need once fitted.
 
 ## Rules that must always hold
 1. Two peaks from the same day never both count toward my tier.
@@ -33,14 +19,16 @@
 7. Nobody outside my household can see or change its data.
 8. If my usual peak is inside my tier, my house stays within its two powers and each hour is
    reported by its end, a charger that follows its limits never takes me past the tier in force.
+   That isn't promised for a month in which I lower my tier or change my powers, or for errors
+   larger than the margin.
 9. In such a house, needs that fit under my usual peak never raise my three peaks above it. They
    have to fit with my margin left unused, and without the time that rule 13 stops the charger.
 10. What my household can make the server keep in a day is limited, however many keys I make.
 11. The server's log never quotes a caller's own text, since that may be a key.
 12. Whenever my charger is offered anything, the hour can end `margin_kwh` higher than the limit
     reckoned with, and I still keep the tier in force.
-13. Once I've lowered an hour's room, my charger is offered nothing more in that hour until the meter
-    has said what was used up to then. This comes before rules 3 and 4.
+13. Once I've lowered an hour's room, my charger is offered nothing more in that hour until the
+    meter has said what was used up to then. This comes before rules 3 and 4.
 14. Only I can change an hour that I've corrected in full, and only by another correction.
 
 ## Other rules
@@ -50,14 +38,15 @@
 - Charging goes on if the meter is silent. Peaks that are never reported can break the tier.
 - Days and months are those of Europe/Oslo. The three peaks are always divided by three, so a day
   with no readings counts as 0.
-- Of two readings for one hour, the higher is kept, and of equal ones the later. That also goes for a
-  correction that isn't final, as none is that was saved before corrections could be.
+- Of two readings for one hour, the higher is kept, and of equal ones the later. That also goes for
+  a correction of part of an hour, and for any that was saved by a build without final corrections.
 - A reading may end up to a minute in the future, and be up to 366 days old. A request holds up to
   1,000, and saves none if one is refused.
 - Since its last reading, the charger is taken to have drawn its present limit. So without a new
   reading, `limit_kwh` shrinks as the hour passes.
 - A wait is counted in whole seconds, and goes by the `to` of the reading that's kept for the hour,
-  whoever sent it and whenever. So a correction can end one, and can bring it back by covering less.
+  even from a clock that runs ahead. The owner's reading or correction can end one too, and a
+  correction that covers less of the hour brings it back.
 - A first `PUT /household` starts no wait. Nor does a new margin, which leaves `room_kwh` as it is.
 - The limit doesn't stop at a need. With no need, it still fills hours to today's peak, the month's
   third or the usual peak, whichever is highest, as far as the tier and the margin allow.

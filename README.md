@@ -82,15 +82,31 @@ No meter is exact, so the limit, the plan and the higher tiers leave `margin_kwh
 room unused, even where the room comes from a peak that's already set. It's from 0 to 2, and is 0.1
 whenever it's left out. `room_kwh` includes it, and the top tier has none.
 
-If the owner lowers this hour's `room_kwh` by a change to the settings, an agreement or a correction,
-the charger may already have used too much. So it waits: the limit is 0, and the plan and the higher
-tiers charge nothing in this hour, until the hour's readings cover the time up to that change or the
-hour ends. Going from null to a number is lowering it. Neither a restart nor a higher tier ends the
-wait, and the charger only learns of it when it next asks.
+If the owner lowers this hour's `room_kwh` by a change to the settings, an agreement or a
+correction, the charger may already have used too much. So it waits: the limit is 0, and the plan
+and the higher tiers charge nothing in this hour, until the hour's readings cover the time up to
+that change or the hour ends. Going from null to a number is lowering it. Neither a restart nor a
+higher tier ends the wait, and the charger only learns of it when it next asks.
 
 The charger must keep under `limit_kw` at all times, and not draw `limit_kwh` any faster. It should
 ask again after each reading, and must stop at `valid_until` if it has no new limit. If you start in
 the middle of a month, send that month's earlier hours first.
+
+## What it doesn't promise
+
+- **A need fits under the usual peak** only if it does so with the house drawing its two powers in
+  full, and a charger that reports its deliveries before it asks again. So a need that's made and
+  due in the same daytime raises the limit, even if the house then stays quiet.
+- **A plan is a forecast,** and may change between readings. If two cars are both short, much of
+  one's share can move to the other.
+- **A deadline in mid-hour gets only its share of that hour,** since a limit is one steady power. So
+  5 kWh from 01:00 to 01:30 is 2 short, in an hour with room for 7.
+- **Anyone who can reach the server may sign up.** Each account has its own quotas, so strangers
+  with many accounts could fill it.
+- **A charger that follows its limits keeps the tier** (rule 8 in NOTES.md), but that isn't promised
+  for a month in which the owner lowers the tier or changes the powers, or for errors larger than
+  the margin. The margin is only kept in hours that the charger draws in, so give the two powers as
+  the meter counts them.
 
 ## What's proved
 
@@ -100,34 +116,43 @@ the middle of a month, send that month's earlier hours first.
 - The reply to `GET /limit` is made from the household's saved settings, this month's agreement and
   this month's readings. On those, it never takes the month into a tier that the owner hasn't chosen
   or agreed to and that it hasn't already reached. That holds for `limit_kwh`, and for `limit_kw`
-  with the house drawing its daytime or night-time power beside it. `limit_kw` is never above
-  `charger_kw`, and `limit_kwh` is what it comes to in the rest of the hour.
+  with the house drawing its daytime or night-time power beside it, even if the hour ends
+  `margin_kwh` higher. `limit_kw` is never above `charger_kw`, and `limit_kwh` is what it comes to
+  in the rest of the hour.
+- The limit is 0 if the hour's reading doesn't cover the saved time at which the owner lowered its
+  room. The function that changes settings, agreements and corrections saves that time whenever the
+  room falls. That every such route uses it, and that nothing else starts a wait, is only tested.
 - That reply's `room_kwh` is all that's left of the hour's ceiling, which is never below today's
   peak or the month's third. Only the usual peak is held back: with that counted, one more watt-hour
-  would reach the next tier. The limit always gives the charger what it can use of a peak that's
-  already set. That it rises to the ceiling when a need calls for that is only tested.
+  would reach the next tier. Outside a wait, the limit gives the charger what it can use of a peak
+  that's already set, as far as the margin allows. That it rises to the margin when a need calls for
+  that is only tested.
 - Once a tier is unavoidable, the ceiling is at least what choosing that tier would give.
 - If the house's two powers are inside the tier, a new month is on course to keep it. It's still on
   course after any hour in which the house keeps to its power and the charger to its latest
   `limit_kw`, however often it asks, and however late that hour's readings come. A higher target or
-  agreement between two hours keeps it on course too. This assumes that the meter is right to the
-  watt-hour and the second, that earlier hours have been reported, and that nothing else changes.
+  agreement between two hours keeps it on course too. The reading that ends the hour may be too high
+  by the margin, if the ceiling has that much to spare above the house's own power. This assumes
+  that readings within the hour are right to the watt-hour and the second, that earlier hours have
+  been reported, and that nothing else changes.
 - If the planner finds that the needs fit under the usual peak, it takes the hour no higher than
   that, or than a peak that's already set. That it's given the household's needs, and finds so
   whenever they do fit, is only tested.
 
 **The saved data.** The first two are proved for every route, and are also checked on every write.
-- Only the owner changes settings, agreements and keys, or lowers an hour. Only the owner and the
-  meter change readings, and only the owner, the drivers and the charger change needs.
+- Only the owner changes settings, agreements, keys and the time of a wait, lowers an hour, makes
+  one final or changes one that is. Only the owner and the meter change readings, and only the
+  owner, the drivers and the charger change needs.
 - A household never has more than 20 needs.
-- Saving readings leaves each one's hour at that much or more, and changes no other hour. It lowers
-  none, even if the owner sent them. That takes a correction. `POST /readings` saves a batch as it
-  was sent. That it always does so before it answers 200, and saves nothing else, is only tested.
+- Saving readings leaves each one's hour at that much or more, unless it's final, and changes no
+  other hour. It lowers none, and changes none that's final, even if the owner sent them. That takes
+  a correction. `POST /readings` saves a batch as it was sent. That it always does so before it
+  answers 200, and saves nothing else, is only tested. So is which corrections make an hour final.
 
 **Other households**
-- A stored setting, reading, agreement or need can only be read for a caller in its household, or to
-  check a write against the rules above.
-- Once a caller has been let in, another household's settings, agreements and readings make no
+- A stored setting, reading, agreement, wait or need can only be read for a caller in its household,
+  or to check a write against the rules above.
+- Once a caller has been let in, another household's settings, agreements, readings and wait make no
   difference to the settings or the month that are looked up for them, or to what the limit and the
   plan are made from, even in a refusal. That the routes add nothing to those is only tested.
 
@@ -140,15 +165,16 @@ takes or of a request that panics.
   with a plain count for every hour from 2025 to 2060.
 - **Requests and replies.** Reading and writing JSON, corrections, and the figures for a month.
   Generated requests are compared with a plain ledger. They include late and repeated readings,
-  agreements, new settings and crashes.
+  agreements, new settings and margins, waits and crashes.
 - **The planner,** which proposes how much of the room to use, and makes the figures in `GET /plan`.
-  With up to four needs, in mid-month and on a month's last days, it's compared with a plain search.
-  It's also compared with what each car gets if the house draws its two powers, and the charger asks
-  at the moment of each reading and at no other.
+  That those leave the margin, and charge nothing during a wait, is only tested too. With up to four
+  needs, in mid-month and on a month's last days, it's compared with a plain search. It's also
+  compared with what each car gets if the house draws its two powers, and the charger asks at the
+  moment of each reading and at no other.
 - **Whole days.** The routes are followed through a January and through generated days, to test that
   the charger keeps the tier and that needs which fit under the usual peak raise no peak above it.
-  For the tier, the days have several tariffs, targets and cars, late and repeated readings, and an
-  owner who steps in as an hour begins.
+  For the tier, the days have several tariffs, targets and cars, late and repeated readings, a
+  meter that's high by the margin, and an owner who steps in at any time.
 - **Access.** What else each role may do, finding a key's household, and that another household's
   needs and keys make no difference to any reply.
 - **Failures.** That data survives crashes and simultaneous requests.
