@@ -110,6 +110,7 @@ proof fn followed_seconds_are_sustainable(
       // The house alone can draw its power for the whole hour.
       prove joules_in(seconds[..0]) + second.joules * 3_600 < (ceiling + 1) * 3_600
     } else {
+      // The limit reckoned with that draw from its own reading on.
       prove final_wh(second.hour, house, watts) <= ceiling
       prove joules_in(seconds[..from]) + second.joules * (3_600 - from) < (ceiling + 1) * 3_600
     }
