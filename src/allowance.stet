@@ -111,8 +111,10 @@ pub fn Month.ceiling(self, day: Size) -> Wh {
 pub fn Month.charging_ceiling(self, day: Size) -> Wh {
   require day < @peaks.size
   claim result == 0 or @can_bear(day, result + @margin)
+  claim result == if @is_unlimited() { max_wh } else { max(@ceiling(day) - @margin, 0) }
 
-  if @is_unlimited() { @ceiling(day) } else { max(@ceiling(day) - @margin, 0) }
+  ceiling = @ceiling(day)
+  if ceiling == max_wh { ceiling } else { max(ceiling - @margin, 0) }
 }
 
 // An hour of `day` that stays at or below this leaves the month's three peaks as they are.
