@@ -121,8 +121,9 @@ the middle of a month, send that month's earlier hours first.
   in the rest of the hour.
 - The limit is 0 if the hour's reading doesn't cover the saved time at which the owner lowered its
   room. The function that changes settings, agreements and corrections saves that time whenever the
-  room falls. That every such route uses it, and that nothing else starts a wait, is only tested.
-- That reply's `room_kwh` is all that's left of the hour's ceiling, which is never below today's
+  room falls. That every such route uses it, that its room is the reply's `room_kwh`, and that
+  nothing else starts a wait, are only tested.
+- The reply's `room_kwh` is all that's left of the hour's ceiling, which is never below today's
   peak or the month's third. Only the usual peak is held back: with that counted, one more watt-hour
   would reach the next tier. Outside a wait, the limit gives the charger what it can use of a peak
   that's already set, as far as the margin allows. That it rises to the margin when a need calls for
