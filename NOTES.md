@@ -1,10 +1,10 @@
 # Notes
 
 ## Open questions about the spec
-- **Which gives way when the margin or a wait takes room from under my usual peak?** Taken to be
-  rule 9: the car's charge is made up in other hours, inside the tier. With 3.049 kWh of room on 31
-  January, 16 kWh from 22:00 to 06:00 takes 1 February to 3.017 kWh, over a usual peak of 3. The
-  alternative is to leave the car short, which takes remembering that its need once fitted.
+- **Does my usual peak limit the month's level too?** Taken to be yes, since no limit would let a
+  later day go higher. After a peak of 10 kWh, with a usual peak of 3, the level is at most 1.899.
+  The tier and the margin alone would allow 2.449. It only shows when the level is under the usual
+  peak, so it changes `level_kw` and `shortfall_kwh`, and never a limit.
 
 ## Rules that must always hold
 1. Two peaks from the same day never both count toward my tier.
@@ -23,6 +23,7 @@
    larger than the margin.
 9. In such a house, needs that fit under my usual peak never raise my three peaks above it. They
    have to fit with my margin left unused, and without the time that rule 13 stops the charger.
+   Otherwise this gives way, and the charge is made up in other hours, inside the tier.
 10. What my household can make the server keep in a day is limited, however many keys I make.
 11. The server's log never quotes a caller's own text, since that may be a key.
 12. Whenever my charger is offered anything, the hour can end `margin_kwh` higher than the limit
@@ -30,11 +31,16 @@
 13. Once I've lowered an hour's room, my charger is offered nothing more in that hour until the
     meter has said what was used up to then. This comes before rules 3 and 4.
 14. Only I can change an hour that I've corrected in full, and only by another correction.
+15. No need, however large, takes the room that's kept for bookings to come. If the hour ends as the
+    limit reckoned, every later day of the month can still reach the level.
+16. No routine changes my tier in force or `room_kwh`, or gets the charger past them.
+17. Each booking is one need, with one `id`. What it has had, or that it's canceled, survives a
+    restart.
 
 ## Other rules
 - An average of exactly 5 kW is in the tier that begins there, so the room ends a watt-hour short.
 - If `house_kw` is above `usual_peak_kw`, that's what is kept for the days to come.
-- A large need can leave later nights with little more than the usual peak.
+- A large need can leave later nights with little more than the usual peak or the month's level.
 - Charging goes on if the meter is silent. Peaks that are never reported can break the tier.
 - Days and months are those of Europe/Oslo. The three peaks are always divided by three, so a day
   with no readings counts as 0.
@@ -51,7 +57,9 @@
 - The limit doesn't stop at a need. With no need, it still fills hours to today's peak, the month's
   third or the usual peak, whichever is highest, as far as the tier and the margin allow.
 - On the two evenings before a month's last day, today stays under the usual peak if that gets the
-  cars more by leaving the room to tomorrow.
+  cars more by leaving the room to tomorrow. It goes no lower than it would if no level were kept.
+- A booking that hasn't begun can raise today's limit, unless it begins tomorrow and today's other
+  needs can do without that.
 - The household has one charger. If the needs don't all fit, the plan delivers as much as it can in
   all, to the earliest deadline first. It splits headroom between two days in steps of 0.1 kWh.
 - If cars go short, a later plan can move up to 0.1 kWh for each hour from one to another, to
@@ -62,13 +70,20 @@
 - A need that the charger reports nothing for counts as undelivered, so the limit rises toward the
   ceiling as its deadline nears.
 - Needs add up, even one driver's. A driver cancels only their own, and revoking their key cancels
-  them all. A household has at most 20 whose deadlines haven't passed.
+  them all. A household has at most 20 whose deadlines haven't passed, besides its bookings.
+- A booking is its routine's driver's. Of needs that are due together, it ranks as if it was made
+  with its routine. It takes deliveries from when it's listed until the day after it's due has ended.
+- As for any need, the midnight that ends tomorrow counts as tomorrow. So a booking that's due on
+  Wednesday at 00:00 is listed from Monday.
+- If the clocks' change makes both `from` and `by` mean 03:00, that booking begins the day before.
+- The level shares the charger among the bookings to come, and counts no other need. What one has
+  had before it begins is left out of the level and the shortfall, but not out of `kwh`.
 - A new target applies at once, and to later months. Changing a tier or its price withdraws every
   agreement. Past months are shown with today's tiers and target.
 - A household has up to 20 tiers that begin at up to 300 kW, and 100 keys. Its three powers are at
-  most 100 kW, and a reading or a need at most 1,000 kWh.
+  most 100 kW, and a reading, a need or a routine at most 1,000 kWh.
 - A write that repeats an `idempotency-key` header within a day gets the first reply. Each caller
   may use 1,000 of those a day, and then gets 429 unless they leave the header out. Making and
-  canceling needs also share 1,000 for the household, which come back over a day. Readings and
-  deliveries ignore the header, since a repeat only says the same again.
+  canceling needs and routines also share 1,000 for the household, which come back over a day.
+  Readings and deliveries ignore the header, since a repeat only says the same again.
 - Deleting the owner's account deletes the household and ends its keys.
