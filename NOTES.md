@@ -72,7 +72,7 @@
 - Needs add up, even one driver's. A driver cancels only their own, and revoking their key cancels
   them all. A household has at most 20 whose deadlines haven't passed, besides its bookings.
 - A booking is its routine's driver's. Of needs that are due together, it ranks as if it was made
-  with its routine. It takes deliveries from when it's listed until the day after it's due has ended.
+  with its routine. It takes deliveries from when it's listed to the end of the day after it's due.
 - As for any need, the midnight that ends tomorrow counts as tomorrow. So a booking that's due on
   Wednesday at 00:00 is listed from Monday.
 - If the clocks' change makes both `from` and `by` mean 03:00, that booking begins the day before.

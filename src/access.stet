@@ -9,6 +9,7 @@ import ./allowance { Month }
 import ./calendar { Seconds, max_hours_per_day }
 import ./needs { Need }
 import ./readings { Day, Reading }
+import ./routines { Routine }
 import ./state { Agreement, Household, Role, State, Wait }
 
 pub type Action =
@@ -192,11 +193,32 @@ fn Viewer.needs(self, state: State) -> List<(Text, Need)> {
   state.needs.all().under(@home()).to_list().map((((_, id), stored)) => (id, @open(stored)))
 }
 
+pub fn Viewer.routine(self, state: State, id: Str) -> Routine {
+  @open(error.found(state.routines.get((@home(), id))))
+}
+
+// The routines with their ids, oldest first.
+pub fn Viewer.routines(self, state: State) -> List<(Text, Routine)> {
+  state.routines.all().under(@home()).to_list().map((((_, id), stored)) => (id, @open(stored)))
+}
+
+pub fn Viewer.remove_routine(self, edit state: State, id: Str) {
+  state.routines.remove((@home(), id))
+}
+
 pub fn Viewer.permit_canceling(self, need: Need) {
-  if @role is not :owner and need.driver != @caller_id {
+  if not @speaks_for(need.driver) {
     fail error.forbidden("that's another driver's need", code: "not_allowed")
   }
 }
+
+pub fn Viewer.permit_ending(self, routine: Routine) {
+  if not @speaks_for(routine.driver) {
+    fail error.forbidden("that's another driver's routine", code: "not_allowed")
+  }
+}
+
+fn Viewer.speaks_for(self, driver: Str) -> Bool { @role is :owner or driver == @caller_id }
 
 fn Viewer.open<T: Copy>(self, stored: Private<T>) -> T {
   stored.read(@reader) else panic("a row belongs to the household in its key")

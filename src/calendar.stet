@@ -14,6 +14,25 @@ pub type HourOfDay = Int where 0 <= it < max_hours_per_day
 // A time within an hour, counted from its start.
 pub type Seconds = Int where 0 <= it <= seconds_per_hour
 
+// What Norwegian clocks show, on no day in particular.
+pub data ClockTime { hour: time.Hour, minute: time.MinuteOrSecond }
+
+pub ClockTime is Shown {
+  fn text(self) -> Text { "{@hour.zero_pad(2)}:{@minute.zero_pad(2)}" }
+}
+
+pub ClockTime is FromText {
+  misfit = "must be a time from 00:00 to 23:59"
+
+  fn read(text: Str) -> ClockTime? {
+    if text.size != 5 or text[2] != ':' { return none }
+    ClockTime {
+      hour: try time.Hour.of(try text.bytes[..2].parse_digits(10)),
+      minute: try time.MinuteOrSecond.of(try text.bytes[3..].parse_digits(10)),
+    }
+  }
+}
+
 pub fn date_of(moment: Moment) -> Date { norway.to_local(moment).date }
 
 pub fn start_of(date: Date) -> Moment { norway.start_of_day(date) }

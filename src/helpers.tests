@@ -112,6 +112,22 @@ pub fn ask(driver: TestClient, kwh: Int, by: Str, car: Str = "") -> Reply {
   )
 }
 
+pub fn add_routine(
+  driver: TestClient,
+  kwh: Int,
+  days: List<Text>,
+  from: Str,
+  by: Str,
+  car: Str = "",
+) -> Reply {
+  times = json.object().put("days", days).put("from", from).put("by", by)
+  driver.post("/routines", times.put("kwh", kwh).put("car", car).finish())
+}
+
+pub fn sundays_of(driver: TestClient, kwh: Int) -> Reply {
+  add_routine(driver, kwh, ["sun"], "17:00", "07:00")
+}
+
 // Returns the owner of a household with README.md's settings, at 01:00 on 10 January. The month has
 // these peaks, from the 2nd on, so by default an hour has room for 5.199 kWh.
 pub fn january_night(peaks: List<Text> = ["4.9", "4.9"]) -> TestClient {

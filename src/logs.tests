@@ -22,6 +22,9 @@ fn requests() -> List<(Text, Text, Text)> {
     ("POST", "/needs", "\{\"kwh\":1,\"by\":\"{at("03-02T07:00")}\",\"car\":\"MARK\"}"),
     ("DELETE", "/needs/MARK", ""),
     ("PUT", "/needs/MARK/delivered", `{"kwh":1}`),
+    ("POST", "/routines", `{"kwh":1,"days":["mon"],"from":"17:00","by":"07:00","car":"MARK"}`),
+    ("POST", "/routines", `{"kwh":1,"days":["MARK"],"from":"MARK","by":"MARK"}`),
+    ("DELETE", "/routines/MARK", ""),
     ("GET", "/limit?MARK=MARK", ""),
     ("POST", "/MARK", ""),
     ("DELETE", "/me", `{"password":"MARK"}`),

@@ -23,6 +23,7 @@ import ./needs { Quota }
 import ./privacy
 import ./reading_routes
 import ./retries
+import ./routine_routes
 import ./state { database }
 
 // A saved row can only be read for someone in its household, or to check a change against the
@@ -46,6 +47,7 @@ fn add_routes(edit router: http.Router<Text>) {
     reading_routes.add_routes(edit group)
     month_routes.add_routes(edit group)
     need_routes.add_routes(edit group)
+    routine_routes.add_routes(edit group)
     charging_routes.add_routes(edit group)
   })
 

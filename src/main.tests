@@ -7,8 +7,8 @@ import server/request_search
 import server/scenarios { anonymous, checkpoint, day, kill, start, stored_rows, wait }
 import server/two_worlds
 import ./helpers {
-  ask, at, holder_of, issue_key, log_in, reading_json, report, report_all, set_up, settings_json,
-  sign_up, usual_tiers, with_key,
+  add_routine, ask, at, holder_of, issue_key, log_in, reading_json, report, report_all, set_up,
+  settings_json, sign_up, usual_tiers, with_key,
 }
 
 with scenarios
@@ -240,6 +240,7 @@ fn set_up_customer(name: Str) -> Customer {
   _ = owner.put("/months/2027-03/agreement", `{"tier":3}`)
   _ = owner.get("/months/2027-03")
   need = ask(driver, 60, "03-02T07:00", "{name} car").text_at("id")
+  _ = add_routine(driver, 40, ["tue"], "17:00", "07:00", "{name} van")
   _ = charger.put("/needs/{need}/delivered", `{"kwh":2}`)
 
   Customer {
@@ -249,7 +250,7 @@ fn set_up_customer(name: Str) -> Customer {
       (holder_of(spare_key), owner.new_request("DELETE", "/keys/{spare_key.text_at("id")}", "")),
     ],
     refused: [
-      (driver, "POST PUT DELETE /* except /needs /needs/:id /join /login"),
+      (driver, "POST PUT DELETE /* except /needs /needs/:id /routines /routines/:id /join /login"),
       (meter, "/* except /readings /healthz /join /login"),
       (charger, "/* except /limit /needs /needs/:id/delivered /healthz /join /login"),
       (charger, "POST /needs"),
@@ -276,6 +277,7 @@ test "nothing that a household saves makes a difference to anyone outside it" {
       expect ann.put("/household", settings_json(1, usual_peak_kw: 4)).status() == 200
       report(with_key(ann, "meter"), "03-01T08:00", "7")
       expect ann.put("/months/2027-03/agreement", `{"tier":3}`).status() == 200
+      expect add_routine(ann, 45, ["tue"], "17:00", "07:00", "Leaf").status() == 201
       ask(ann, 30, "03-02T07:00", "Leaf")
     })
 

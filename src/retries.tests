@@ -2,7 +2,7 @@
 // shares.
 import server/scenarios { Reply, TestClient, stored_rows, wait }
 import ./helpers {
-  ask, holder_of, issue_key, reading_json, report_all, set_up, settings_json, with_key,
+  ask, holder_of, issue_key, reading_json, report_all, set_up, settings_json, sundays_of, with_key,
 }
 import ./main
 
@@ -39,6 +39,8 @@ table Write | role: Str {
   delivery  | "charger"
   need      | "driver"
   cancel    | "driver"
+  routine   | "driver"
+  end       | "driver"
 }
 
 // `retrying` is `client` with a new idempotency key.
@@ -58,6 +60,17 @@ fn Write.send(self, client: TestClient, retrying: TestClient, standing_need: Str
     }
     :cancel => {
       path = "/needs/{ask(client, 5, "03-02T07:00").text_at("id")}"
+      reply = retrying.delete(path)
+      _ = client.delete(path)
+      reply
+    }
+    :routine => {
+      reply = sundays_of(retrying, 5)
+      if reply.status() == 201 { _ = client.delete("/routines/{reply.text_at("id")}") }
+      reply
+    }
+    :end => {
+      path = "/routines/{sundays_of(client, 5).text_at("id")}"
       reply = retrying.delete(path)
       _ = client.delete(path)
       reply

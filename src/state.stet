@@ -7,6 +7,7 @@ import server/saved_state { Tx }
 import server/store
 import ./needs { Need, max_open_needs }
 import ./readings { Day }
+import ./routines { Routine, max_routines }
 import ./tariff { TierNumber, Tiers }
 import ./units { Kw, Margin, default_margin }
 
@@ -47,6 +48,7 @@ pub type State {
   pub days: store.Table<(Text, Date), Private<Day>> = store.Table(),
   pub needs: store.Table<(Text, Text), Private<Need>> = store.Table(),
   pub waits: store.Table<Text, Private<Wait>> = store.Table(),
+  pub routines: store.Table<(Text, Text), Private<Routine>> = store.Table(),
 }
 
 pub State is store.Tables
@@ -63,7 +65,7 @@ pub fn State.seat_of(self, caller_id: Str) -> Seat? {
 // Deletes a removed member's household. The library calls it as that member.
 pub fn State.remove_member(edit self, edit tx: Tx, _member_id: Str) {
   // A new table won't compile until it's listed here.
-  State { households: _, keys: _, agreements: _, days: _, needs: _, waits: _ } = self
+  State { households: _, keys: _, agreements: _, days: _, needs: _, waits: _, routines: _ } = self
   if not acts_as(@seat_of(tx.user_id), tx.user_id, :owner) { panic("a member is an owner") }
   @households.remove(tx.user_id)
   api_keys.revoke_team_keys(edit tx, tx.user_id)
@@ -72,6 +74,7 @@ pub fn State.remove_member(edit self, edit tx: Tx, _member_id: Str) {
   _ = @days.remove_range(:under(tx.user_id))
   _ = @needs.remove_range(:under(tx.user_id))
   @waits.remove(tx.user_id)
+  _ = @routines.remove_range(:under(tx.user_id))
 }
 
 pub State is saved_state.Stored {
@@ -80,7 +83,7 @@ pub State is saved_state.Stored {
   // This runs after every change, whichever route made it. If a rule is broken, nothing is saved.
   fn rules(before: State, after: State, edit tx: Tx) {
     // A new table won't compile until it's listed here.
-    State { households, keys, agreements, days, needs, waits } = after
+    State { households, keys, agreements, days, needs, waits, routines } = after
     seat = before.seat_of(tx.user_id)
 
     only_owner = households.all_changes(before.households, (home, _, row) => {
@@ -155,6 +158,21 @@ pub State is saved_state.Stored {
 
     kept_within_quota = tx.keeps_rule("a household's needs are within its quota", within_quota)
     proved require kept_within_quota
+
+    own_routines = routines.all_changes(before.routines, ((home, _), _, row) => {
+      (acts_as(seat, home, :owner) or acts_as(seat, home, :driver)) and is_kept_for(row, home)
+    })
+
+    kept_own_routines =
+      tx.keeps_rule("routines are changed by the household's owner or drivers", own_routines)
+    proved require kept_own_routines
+
+    few_routines = routines.all_changes(before.routines, ((home, _), old_row, _) => {
+      old_row is not none or routines.count_under(home) <= max_routines
+    })
+
+    kept_few_routines = tx.keeps_rule("a household's routines are within its quota", few_routines)
+    proved require kept_few_routines
   }
 }
 

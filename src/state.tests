@@ -1,5 +1,6 @@
 // These tests break each rule in `State.rules` on purpose. The routes never do, so nothing else
 // would notice if a rule were weakened or removed.
+import ./calendar { ClockTime }
 import ./readings { Usage }
 import ./tariff { Tier }
 import ./units { Wh }
@@ -14,6 +15,11 @@ fn household() -> Household {
 
 fn need() -> Need { Need { driver: "", car: "", wh: 1, due: Moment.epoch() } }
 
+fn routine() -> Routine {
+  noon = ClockTime { hour: 12, minute: 0 }
+  Routine { driver: "", car: "", wh: 1, days: [:mon], from: noon, by: noon, made: Moment.epoch() }
+}
+
 fn day_with(wh: Wh) -> Day {
   var day = Day {}
   day.hours[24] = Usage { wh, seconds: 3_600 }
@@ -27,6 +33,7 @@ fn two_households() -> State {
     state.households.put(home, Private(home, household()))
     state.agreements.put((home, date.year_month()), Private(home, Agreement { tier: 1 }))
     state.needs.put((home, "1"), Private(home, need()))
+    state.routines.put((home, "1"), Private(home, routine()))
     state.waits.put(home, Private(home, Wait { since: Moment.epoch() }))
     state.days.put((home, date), Private(home, Day {}))
     state.days.put((home, the_day_before), Private(home, day_with(2_000)))
@@ -138,6 +145,26 @@ test "a household's needs are within its quota" {
   expect not is_allowed("ann", state => add_needs(edit state, 20))
 }
 
+test "routines are changed by the household's owner or drivers" {
+  key = ("ann", "1")
+  insider = each("ann", "key:ann-driver")
+  expect is_allowed(insider, state => state.routines.remove(key))
+  expect not is_allowed(insider, state => state.routines.put(key, Private("bo", routine())))
+  other = each("bo", "key:bo-driver", "key:ann-meter", "key:ann-charger")
+  expect not is_allowed(other, state => state.routines.remove(key))
+}
+
+fn add_routines(edit state: State, count: Int) {
+  for i in 0..count {
+    state.routines.insert(("ann", "new {i}"), Private("ann", routine()))
+  }
+}
+
+test "a household's routines are within its quota" {
+  expect is_allowed("ann", state => add_routines(edit state, 9))  // She has one already.
+  expect not is_allowed("ann", state => add_routines(edit state, 10))
+}
+
 test "a removed member's rows are deleted, and nobody else's are" {
   var state = two_households(), tx = saved_state.fake_tx("ann", Moment.epoch())
   state.remove_member(edit tx, "ann")
@@ -145,5 +172,6 @@ test "a removed member's rows are deleted, and nobody else's are" {
   expect state.keys.all().values().map(key => key.home) == ["bo", "bo", "bo"]
   expect state.agreements.all().keys() == [("bo", date.year_month())]
   expect state.needs.all().keys() == [("bo", "1")]
+  expect state.routines.all().keys() == [("bo", "1")]
   expect state.days.all().keys() == [("bo", the_day_before), ("bo", date)]
 }
