@@ -63,7 +63,8 @@
 - The household has one charger. If the needs don't all fit, the plan delivers as much as it can in
   all, to the earliest deadline first. It splits headroom between two days in steps of 0.1 kWh.
 - If cars go short, a later plan can move up to 0.1 kWh for each hour from one to another, to
-  deliver more in all.
+  deliver more in all. It can move more if a booking has yet to begin, and a need begins or ends in
+  mid-hour.
 - A plan takes today's peak to be at least what the house will draw by itself, but never counts on a
   higher tier that this would make unavoidable.
 - A peak isn't raised above the usual one for less than a watt-hour, which may only be rounding.

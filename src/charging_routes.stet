@@ -9,8 +9,9 @@ import ./calendar
 import ./charging { Hour, Loads, final_wh }
 import ./forecast
 import ./needs { Need }
-import ./planner { Demand, Outlook, Span }
+import ./planner { Demand, Outlook }
 import ./state { State, Wait, database }
+import ./timetable { Span }
 import ./units { Kilo, Nok }
 
 pub fn add_routes(edit router: http.Router<Text>) {

@@ -4,7 +4,7 @@ import ./calendar { seconds_per_hour }
 import ./charging { Hour }
 import ./planner { Outlook }
 import ./tariff { TierNumber }
-import ./units { Nok, Wh }
+import ./units { Nok, Wh, joules_per_wh }
 
 // What the tier leaves of an hour, which is none if the tier has no end.
 pub fn room_in(month: Month, day: Size, hour: Hour) -> Wh? {
@@ -20,7 +20,7 @@ pub data Plan { shares: List<Int>, shortfall: Int, hours: List<PlannedHour> }
 
 pub fn plan(outlook: Outlook) -> Plan {
   levels = outlook.levels()
-  shares = outlook.shares(levels)
+  (shares, timetable) = outlook.schedule(levels)
   planned = shares.sum()
   (tomorrows_month, tomorrow) = outlook.tomorrow(levels.today)
 
@@ -34,10 +34,9 @@ pub fn plan(outlook: Outlook) -> Plan {
       room_in(tomorrows_month, tomorrow, Hour {})
     }
 
-    // The charger runs without a break until all that's planned has been delivered.
-    charged_before = min(outlook.energy_until(levels, start), planned)
-    charged_after = min(outlook.energy_until(levels, start + seconds_per_hour), planned)
-    PlannedHour { room, charge: charged_after - charged_before }
+    before = timetable.delivered_by(outlook.joules_until(levels, start))
+    after = timetable.delivered_by(outlook.joules_until(levels, start + seconds_per_hour))
+    PlannedHour { room, charge: after / joules_per_wh - before / joules_per_wh }
   })
 
   Plan { shares, shortfall: outlook.demands.sum(demand => demand.wh) - planned, hours }

@@ -1,21 +1,15 @@
 // Chooses how high the hours of today and tomorrow should go, so that the cars get their charge
 // with peaks that are as low as that allows. It only proposes: `charging.offer` keeps the tier.
 //
-// Times here are seconds from the start of the current hour.
+// Times here are seconds from the start of the current hour, so one that's before it is negative.
 import ./allowance { Month }
 import ./calendar { seconds_per_hour }
 import ./charging { Hour, Loads, Offer, final_wh }
-import ./units { Wh }
+import ./timetable { Span, Timetable }
+import ./units { Wh, joules_per_wh }
 
-// What's left of a need.
-pub data Demand { wh: Wh, due: Size }
-
-// From `start` up to, but not including, `end`. It may have begun or ended before this hour.
-pub data Span { start: Int, end: Int }
-
-fn Span.seconds_shared_with(self, other: Span) -> Int {
-  max(min(@end, other.end) - max(@start, other.start), 0)
-}
+// What's left of a need. It only has a `from` if it has yet to begin.
+pub data Demand { wh: Wh, due: Size, from: Size? = none }
 
 pub data Outlook {
   month: Month,
@@ -69,16 +63,16 @@ fn Outlook.loads_now(self) -> Loads {
   if @daytime_today.start <= 0 < @daytime_today.end { @daytime_loads() } else { @night_loads }
 }
 
-// What the charger can deliver in `span`, which is after this hour and within one day. A joule is a
-// watt for a second, so nothing is rounded.
+// What the charger can deliver in `span`, which is after this hour and within one day.
 fn Outlook.joules_in(self, span: Span, daytime: Span, level: Wh) -> Int {
-  by_day = span.seconds_shared_with(daytime)
+  by_day = span.overlap(daytime)
   by_night = max(span.end - span.start, 0) - by_day
   Hour {}.charging_power(level, @daytime_loads()) * by_day
     + Hour {}.charging_power(level, @night_loads) * by_night
 }
 
-fn Outlook.joules_until(self, levels: Levels, end: Int) -> Int {
+// What the charger can deliver from now until `end`.
+pub fn Outlook.joules_until(self, levels: Levels, end: Int) -> Int {
   seconds_now = max(min(end, seconds_per_hour) - @hour.elapsed, 0)
   later_today = Span { start: seconds_per_hour, end: min(end, @midnight) }
   @hour.charging_power(levels.today, @loads_now()) * seconds_now
@@ -86,22 +80,24 @@ fn Outlook.joules_until(self, levels: Levels, end: Int) -> Int {
     + @joules_in(Span { start: @midnight, end }, @daytime_tomorrow, levels.tomorrow)
 }
 
-// The energy that the charger can deliver from now until `end`.
-pub fn Outlook.energy_until(self, levels: Levels, end: Int) -> Int {
-  @joules_until(levels, end) / seconds_per_hour
+fn Outlook.window(self, levels: Levels, demand: Demand) -> Span {
+  start = if demand.from is some(from) { @joules_until(levels, from) } else { 0 }
+  Span { start, end: @joules_until(levels, demand.due) }
 }
 
-// What each demand gets. Serving the earliest deadline first delivers the most in all.
-pub fn Outlook.shares(self, levels: Levels) -> List<Int> {
-  var shares = List<Int>(), given = 0
-  for demand in @demands {
-    share = min(demand.wh, @energy_until(levels, demand.due) - given)
-    shares.push(share)
-    given += share
-  }
+// The watt-hours that each demand gets, and the timetable that delivers them.
+pub fn Outlook.schedule(self, levels: Levels) -> (List<Int>, Timetable) {
+  var timetable = Timetable(), given = 0
+  shares = @demands.map(demand => {
+    earlier = given
+    given += timetable.serve(@window(levels, demand), demand.wh * joules_per_wh)
+    given / joules_per_wh - earlier / joules_per_wh
+  })
 
-  shares
+  (shares, timetable)
 }
+
+fn Outlook.shares(self, levels: Levels) -> List<Int> { @schedule(levels).0 }
 
 fn Outlook.delivered(self, levels: Levels) -> Int { @shares(levels).sum() }
 
@@ -179,6 +175,19 @@ fn Levels.lowered_to(self, cap: Wh, free: Levels) -> Levels {
   }
 }
 
+// The lowest level that's enough, given that `highest` is, and so is any above one that is.
+fn lowest_level(highest: Wh, is_enough: fn(Wh) -> Bool) -> Wh {
+  claim result <= highest
+
+  var low: Wh = 0, high = highest
+  while low < high {
+    middle = (low + high) / 2
+    if is_enough(middle) { high = middle } else { low = middle + 1 }
+  }
+
+  high
+}
+
 // Takes the best split, and lowers it for as long as no car loses by that. Headroom that isn't
 // needed tonight is then left for other nights.
 pub fn Outlook.levels(self) -> Levels {
@@ -190,13 +199,19 @@ pub fn Outlook.levels(self) -> Levels {
   (month, day) = @tomorrow(free_today)
   free = Levels { today: free_today, tomorrow: month.free_level(day) }
 
-  var low: Wh = 0, high: Wh = max(best.today, best.tomorrow)
-  while low < high {
-    middle = (low + high) / 2
-    if @delivered(best.lowered_to(middle, free)) == most { high = middle } else { low = middle + 1 }
-  }
+  cap = lowest_level(max(best.today, best.tomorrow), level => {
+    @delivered(best.lowered_to(level, free)) == most
+  })
 
-  best.lowered_to(high, free)
+  even = best.lowered_to(cap, free)
+  if not @demands.any(demand => (demand.from else 0) >= @midnight) { return even }
+
+  // A demand that begins tomorrow may be all that holds the cap up, and has no use for today.
+  cap_today = lowest_level(even.today, level => {
+    @delivered(Levels { ..even, today: even.lowered_to(level, free).today }) == most
+  })
+
+  Levels { ..even, today: even.lowered_to(cap_today, free).today }
 }
 
 // Whether every demand can be met with no hour above the usual peak. A charger reports whole
@@ -208,10 +223,12 @@ fn Outlook.fits_under_usual_peak(self) -> Bool {
     tomorrow: min(month.usual_peak, month.charging_ceiling(day)),
   }
 
-  var wanted = 0
+  var timetable = Timetable()
   for demand in @demands {
-    wanted += demand.wh
-    if wanted > @joules_until(usual, demand.due).ceil_div(seconds_per_hour) { return false }
+    var window = @window(usual, demand)
+    window.end += joules_per_wh - 1
+    wanted = demand.wh * joules_per_wh
+    if timetable.serve(window, wanted) < wanted { return false }
   }
 
   true

@@ -74,6 +74,39 @@ test "the earliest deadline is served first" {
   expect outlook.shares(outlook.levels()) == [7_998, 9_000]
 }
 
+test "a demand that hasn't begun leaves the hours before it to one that's due later" {
+  var outlook = evening([5_000, 5_000, 4_999], 0)
+  outlook.demands = [
+    Demand { wh: 9_000, from: 3_600, due: 2 * 3_600 },
+    Demand { wh: 90_000, due: 3 * 3_600 },
+  ]
+  expect outlook.shares(outlook.levels()) == [3_999, 2 * 3_999]
+}
+
+test "a demand that begins tomorrow raises tomorrow, and today only as far as others need" {
+  (wh, today) = each((0, 3_000), (6_000, 4_000))
+  var outlook = evening([3_000, 3_000], 0)
+  outlook.demands = [
+    Demand { wh, due: 2 * 3_600 },
+    Demand { wh: 20_000, from: 3 * 3_600, due: 7 * 3_600 },
+  ]
+  expect outlook.levels() == Levels { today, tomorrow: 6_000 }
+}
+
+test "a demand only fits under the usual peak in the time after it begins" {
+  var outlook = evening([3_000, 3_000], 0)
+  outlook.demands = [Demand { wh: 4_000, from: 3_600, due: 3 * 3_600 }]
+  expect outlook.offer().watts == 2_000
+  outlook.demands[0].wh = 5_000
+  expect outlook.offer().watts == 2_500
+}
+
+test "a demand that begins in mid-hour isn't promised half a watt-hour too much" {
+  var outlook = evening([3_000, 3_000], 0)
+  outlook.demands = [Demand { wh: 1_000, from: 1_800, due: 3_600 }]
+  expect outlook.shares(Levels { today: 1_999, tomorrow: 0 }) == [499]
+}
+
 // Generated nights use whole hundreds of watt-hours, so that the plain search below stays short.
 type Hundreds = Int where 0 <= it <= 70
 type Evening = Int where 1 <= it <= 8

@@ -4,8 +4,9 @@ import ./allowance { Month }
 import ./charging { Hour, Loads }
 import ./forecast
 import ./helpers { Margin, Tariff }
-import ./planner { Demand, Outlook, Span }
+import ./planner { Demand, Outlook }
 import ./readings { Usage }
+import ./timetable { Span }
 import ./units { Wh }
 
 type Hundreds = Int where 0 <= it <= 120
@@ -30,7 +31,8 @@ table Pace | seconds: Int {
   thirds   | 1_200
 }
 
-data Wish { kwh: WantedKwh, due_in: HalfHours }
+// A wish that has `lasts` begins that long before it's due, as a booking does.
+data Wish { kwh: WantedKwh, due_in: HalfHours, lasts: HalfHours? = none }
 type Wishes = List<Wish> where 1 <= it.size <= 4
 
 // A plan is made as an hour begins, or a step into it. From then on, the house draws its two
@@ -55,7 +57,7 @@ data Occasion {
 // Time is counted in seconds from the start of the plan's day, and energy in joules.
 const seconds_per_day = 86_400
 
-data Car { due: Int, wanted: Int, charged: Int = 0 }
+data Car { from: Int, due: Int, wanted: Int, charged: Int = 0 }
 
 type Drive { occasion: Occasion, months: List<Month>, now: Int, used: Int = 0, cars: List<Car> }
 
@@ -79,12 +81,17 @@ fn Drive.new(occasion: Occasion) -> Drive {
   now = occasion.hour * 3_600 + if occasion.used_in_first_step is none { 0 } else { step }
   cars = occasion.wishes
     .map(wish => Car {
+      from: wish.lasts.map(lasts => max(now + (wish.due_in - lasts) * 1_800, 0) / step * step)
+        else 0,
       due: (now + wish.due_in * 1_800).round_up(step),
       wanted: wish.kwh * 3_600_000,
     })
     .sorted_by(car => car.due)
   Drive { occasion, months: [month, empty], now, used: used * 3_600, cars }
 }
+
+// Whether there are several needs, and one of them has yet to begin.
+fn Drive.has_later_rival(self) -> Bool { @cars.size > 1 and @cars.any(car => car.from > @now) }
 
 // Which of the two months it is, and which of its days.
 fn Drive.today(self) -> (Size, Size) {
@@ -106,7 +113,8 @@ fn Drive.outlook(self) -> Outlook {
     daytime_tomorrow: Span { start: midnight + 6 * 3_600, end: midnight + 22 * 3_600 },
     night_loads: Loads { charger: @occasion.charger_kw * 1_000, house: @occasion.house * 100 },
     demands: @cars.filter(car => @now < car.due).map(car => {
-      Demand { wh: car.wanted / 3_600 - car.charged / 3_600, due: car.due - hour_start }
+      from: Size? = if @now < car.from { car.from - hour_start } else { none }
+      Demand { wh: car.wanted / 3_600 - car.charged / 3_600, due: car.due - hour_start, from }
     }),
   }
 }
@@ -117,15 +125,22 @@ fn Drive.house_at(self, time: Int) -> Int {
 }
 
 // The charger serves the earliest deadline first, and goes on to the next car when one is full.
-fn Drive.take_step(edit self) {
-  step = @occasion.pace.seconds
-  offered = @outlook().offer().watts * step
+// Returns what's left over.
+fn share_out(edit cars: List<Car>, now: Int, offered: Int) -> Int {
   var left = offered
-  for edit car in @cars {
-    given = if @now < car.due { min(left, car.wanted - car.charged) } else { 0 }
+  for edit car in cars {
+    given = if car.from <= now < car.due { min(left, car.wanted - car.charged) } else { 0 }
     car.charged += given
     left -= given
   }
+
+  left
+}
+
+fn Drive.take_step(edit self) {
+  step = @occasion.pace.seconds
+  offered = @outlook().offer().watts * step
+  left = share_out(edit @cars, @now, offered)
 
   (month, day) = @today()
   @used += @house_at(@now) * step + if @occasion.stops_at_need { offered - left } else { offered }
@@ -136,13 +151,19 @@ fn Drive.take_step(edit self) {
 
 fn expect_promises_kept(occasion: Occasion) {
   var drive = Drive(occasion)
-  began = drive.now
+  (began, has_later_rival) = (drive.now, drive.has_later_rival())
   promised = forecast.plan(drive.outlook()).shares
   while drive.cars.any(car => drive.now < car.due) { drive.take_step() }
 
   // Each limit can lose a watt-hour to rounding.
   total = drive.cars.sum(car => car.charged) / 3_600
   expect total >= promised.sum() - (drive.now - began) / occasion.pace.seconds
+
+  // A reading changes what part of an hour is worth. So if a need begins later, and can't use what
+  // another leaves, a later plan may deliver more in all by moving much of one's share to the
+  // other.
+  has_part_hours = drive.cars.any(car => car.from % 3_600 != 0 or car.due % 3_600 != 0)
+  if has_part_hours and has_later_rival { return }
 
   // The two days' split is in steps of 0.1 kWh, and a later plan may find a better one between two.
   for index, car in drive.cars {
@@ -186,6 +207,29 @@ test "a reading at twenty to midnight doesn't move tonight's charge to tomorrow'
   })
 }
 
+test "a reading moves charge from a deadline in mid-hour to a later booking, to deliver more" {
+  var drive = Drive(Occasion {
+    when: :third_last,
+    hour: 21,
+    pace: :thirds,
+    used_in_first_step: none,
+    peaks: [0, 0, 0, 0],
+    tariff: :narrow,
+    target: 1,
+    has_agreement: false,
+    house: 0,
+    usual_peak: 0,
+    margin: :zero,
+    charger_kw: 5,
+    wishes: [Wish { kwh: 3, due_in: 1 }, Wish { kwh: 4, due_in: 7, lasts: 1 }],
+    stops_at_need: false,
+  })
+
+  expect forecast.plan(drive.outlook()).shares == [3_000, 2_999]
+  while drive.cars.any(car => drive.now < car.due) { drive.take_step() }
+  expect drive.cars.map(car => car.charged / 3_600) == [2_750, 3_332]
+}
+
 // Whether both months keep their tiers if today and tomorrow peak at these levels, and each later
 // day at `later`.
 fn Drive.keeps_tiers(self, today: Int, tomorrow: Int, later: Int) -> Bool {
@@ -213,19 +257,15 @@ fn Drive.leaves_margin(self, today: Int, tomorrow: Int, later: Int) -> Bool {
 
 // The watt-hours that the cars get if every hour is filled to its day's level.
 fn Drive.delivered_at(self, today: Int, tomorrow: Int) -> Int {
-  var given = 0, available = 0, now = @now
-  for car in @cars {
-    while now < car.due {
-      level = if now < seconds_per_day { today } else { tomorrow }
-      watts = (level - @house_at(now)).clamp(0, @occasion.charger_kw * 1_000)
-      available += watts * @occasion.pace.seconds
-      now += @occasion.pace.seconds
-    }
-
-    given = min(given + car.wanted, available)
+  var cars = copy @cars, now = @now
+  while cars.any(car => now < car.due) {
+    level = if now < seconds_per_day { today } else { tomorrow }
+    watts = (level - @house_at(now)).clamp(0, @occasion.charger_kw * 1_000)
+    _ = share_out(edit cars, now, watts * @occasion.pace.seconds)
+    now += @occasion.pace.seconds
   }
 
-  given / 3_600
+  cars.sum(car => car.charged) / 3_600
 }
 
 fn expect_no_better_levels(occasion: Occasion) {
@@ -236,6 +276,10 @@ fn expect_no_better_levels(occasion: Occasion) {
   planned = forecast.plan(drive.outlook()).shares.sum()
   expect planned == drive.delivered_at(levels.today, levels.tomorrow)
 
+  // Between cars that compete, the planner takes two watt-hours as a tie, and it may do so twice.
+  // That shows when each car has a day to itself.
+  tie = if drive.has_later_rival() { 4 } else { 0 }
+
   // No level can be below what the house draws by itself. Today, its usual peak may be past.
   usual = max(occasion.usual_peak, occasion.house) * 100
   least_today = if occasion.hour < 22 { usual } else { occasion.house * 100 }
@@ -243,7 +287,7 @@ fn expect_no_better_levels(occasion: Occasion) {
     for today in first..=27_000 by 700 {
       for tomorrow in usual..=27_000 by 700 {
         if not drive.leaves_margin(today, tomorrow, later: usual) { break }
-        expect planned >= drive.delivered_at(today, tomorrow)
+        expect planned >= drive.delivered_at(today, tomorrow) - tie
       }
     }
   }

@@ -8,6 +8,9 @@ pub type Kilo = Decimal(3)
 // The most that a household can use in one hour, which is far more than any does.
 pub const max_wh = 1_000_000
 
+// A joule is a watt for a second, so counting in those rounds nothing.
+pub const joules_per_wh = 3_600
+
 pub type Wh = Int where 0 <= it <= max_wh
 pub type Watts = Int where 0 <= it <= 100_000
 pub type Kwh = Kilo where 0 <= it <= 1_000
