@@ -9,7 +9,7 @@ import ./allowance { Month }
 import ./calendar { Seconds, max_hours_per_day }
 import ./needs { Need }
 import ./readings { Day, Reading }
-import ./routines { Routine }
+import ./routines { Progress, Routine }
 import ./state { Agreement, Household, Role, State, Wait }
 
 pub type Action =
@@ -174,13 +174,36 @@ pub fn Viewer.lowered_at(self, state: State, hour_start: Moment) -> Seconds {
   if hour_start <= since < hour_start + 1h { (since - hour_start).seconds() } else { 0 }
 }
 
-pub fn Viewer.need(self, state: State, id: Str) -> Need {
-  @open(error.found(state.needs.get((@home(), id))))
+pub fn Viewer.need(self, state: State, id: Str, now: Moment) -> Need {
+  if state.needs.get((@home(), id)) is some(stored) { return @open(stored) }
+  for (booking_id, booking) in @booked_needs(state, now) {
+    if booking_id == id { return booking }
+  }
+
+  fail error.not_found()
 }
 
 // The needs with their ids, earliest deadline first. Of equals, the one that was made first leads.
 pub fn Viewer.open_needs(self, state: State, now: Moment) -> List<(Text, Need)> {
-  @needs(state).filter(((_, need)) => need.is_open(now)).sorted_by(((_, need)) => need.due)
+  (@needs(state) + @booked_needs(state, now))
+    .filter(((_, need)) => need.is_open(now))
+    .sorted_by(((id, need)) => (need.due, id[..]))
+}
+
+pub fn Viewer.save_delivery(self, edit state: State, id: Str, need: Need, now: Moment) {
+  if need.routine_id is some(routine_id) {
+    @save_progress(edit state, routine_id, need.due, Progress { delivered: need.delivered }, now)
+  } else {
+    state.needs.put((@home(), id), Private(@home(), need))
+  }
+}
+
+pub fn Viewer.cancel(self, edit state: State, id: Str, need: Need, now: Moment) {
+  if need.routine_id is some(routine_id) {
+    @save_progress(edit state, routine_id, need.due, Progress { is_canceled: true }, now)
+  } else {
+    state.needs.remove((@home(), id))
+  }
 }
 
 pub fn Viewer.remove_needs(self, edit state: State, is_unwanted: fn(Need) -> Bool) {
@@ -204,6 +227,41 @@ pub fn Viewer.routines(self, state: State) -> List<(Text, Routine)> {
 
 pub fn Viewer.remove_routine(self, edit state: State, id: Str) {
   state.routines.remove((@home(), id))
+  _ = state.bookings.remove_range(:under((@home(), id)))
+}
+
+// The bookings that are due on these dates and aren't canceled, with their ids.
+fn Viewer.bookings(self, state: State, dates: [Date]) -> List<(Text, Need)> {
+  @routines(state).flat_map(((routine_id, routine)) => dates.filter_map(date => {
+    booking = try routine.booking(routine_id, date)
+    saved = state.bookings.get((@home(), routine_id, date))
+    progress = saved.map(stored => @open(stored)) else Progress {}
+    if progress.is_canceled { return none }
+    (routines.booking_id(routine_id, date), Need { ..booking, delivered: progress.delivered })
+  }))
+}
+
+// The bookings that have become needs, of which some may be past their deadlines.
+fn Viewer.booked_needs(self, state: State, now: Moment) -> List<(Text, Need)> {
+  last = needs.last_deadline(now)
+  dates = routines.earliest_date_known(now).through(calendar.date_of(last))
+  @bookings(state, dates).filter(((_, booking)) => booking.due <= last)
+}
+
+// This also drops the routine's rows that nothing reads any more, so it never has more than four.
+fn Viewer.save_progress(
+  self,
+  edit state: State,
+  routine_id: Str,
+  due: Moment,
+  progress: Progress,
+  now: Moment,
+) {
+  for key in state.bookings.keys_in(:under((@home(), routine_id))) {
+    if key.2 < routines.earliest_date_known(now) { state.bookings.remove(key) }
+  }
+
+  state.bookings.put((@home(), routine_id, calendar.date_of(due)), Private(@home(), progress))
 }
 
 pub fn Viewer.permit_canceling(self, need: Need) {

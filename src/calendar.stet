@@ -39,20 +39,27 @@ pub fn start_of(date: Date) -> Moment { norway.start_of_day(date) }
 
 pub fn day_after(date: Date) -> Date { date.plus_days(1) else panic("it's before the year 10000") }
 
+pub fn day_before(date: Date) -> Date { date.plus_days(-1) else panic("it's after the year 0") }
+
 pub fn month_after(date: Date) -> YearMonth { day_after(date.year_month().last_day()).year_month() }
 
 pub fn end_of(date: Date) -> Moment { start_of(day_after(date)) }
 
-// When clocks show this hour. They change at night, so they show one from 03:00 on exactly once.
-fn when_clocks_show(date: Date, hour: Int) -> Moment {
-  wall = LocalTime { date, time: TimeOfDay { hour, minute: 0, second: 0, ms: 0 } }
-  :unique(moment) = norway.to_moment(wall) else panic("clocks don't change at that hour")
-  moment
+// When clocks first show this time. If they skip it, that's when they jump, to 03:00.
+pub fn when_clocks_show(date: Date, clock: ClockTime) -> Moment {
+  time_of_day = TimeOfDay { hour: clock.hour, minute: clock.minute, second: 0, ms: 0 }
+  match norway.to_moment(LocalTime { date, time: time_of_day }) {
+    :unique(moment) | :ambiguous(moment, _) => moment
+    :skipped(earlier, _) => norway.next_change(earlier) else panic("the clocks then jump")
+  }
 }
+
+const dawn = ClockTime { hour: 6, minute: 0 }
+const dusk = ClockTime { hour: 22, minute: 0 }
 
 // The start and end of the hours in which a house may reach its usual peak.
 pub fn daytime_of(date: Date) -> (Moment, Moment) {
-  (when_clocks_show(date, 6), when_clocks_show(date, 22))
+  (when_clocks_show(date, dawn), when_clocks_show(date, dusk))
 }
 
 pub fn dates_in(month: YearMonth) -> List<Date> {

@@ -39,12 +39,17 @@ pub fn situation_at(state: State, viewer: Viewer, now: Moment) -> Situation {
     daytime_today: daytime_from(hour_start, today),
     daytime_tomorrow: daytime_from(hour_start, calendar.day_after(today)),
     night_loads: Loads { charger: household.charger_kw.units, house: household.house_kw.units },
-    demands: open_needs.map(((_, need)) => {
-      Demand { wh: need.remaining(), due: (need.due - hour_start).seconds() }
-    }),
+    demands: open_needs.map(((_, need)) => demand_for(need, now)),
   }
 
   Situation { now, outlook, open_needs }
+}
+
+fn demand_for(need: Need, now: Moment) -> Demand {
+  hour_start = calendar.start_of_hour(now)
+  var demand = Demand { wh: need.remaining(), due: (need.due - hour_start).seconds() }
+  if need.from is some(from) and now < from { demand.from = Size((from - hour_start).seconds()) }
+  demand
 }
 
 fn daytime_from(hour_start: Moment, date: Date) -> Span {
@@ -130,11 +135,12 @@ fn limit_at(state: State, viewer: Viewer, now: Moment) -> LimitReply {
 fn describe_limit(situation: Situation) -> LimitReply {
   Situation { now, outlook, open_needs } = situation
   offer = outlook.offer()
+  served = open_needs.first_where(((_, need)) => need.has_begun(now) and need.remaining() > 0)
   LimitReply {
     limit_kw: Kilo.units(offer.watts),
     limit_kwh: Kilo.units(offer.wh),
     valid_until: calendar.start_of_hour(now) + 1h,
-    need_id: open_needs.first_where(((_, need)) => need.remaining() > 0).map(((id, _)) => id),
+    need_id: served.map(((id, _)) => id),
     used_kwh: Kilo.units(outlook.hour.usage.wh),
     room_kwh: forecast.room_now(outlook).map(wh => Kilo.units(wh)),
     tier_in_force: outlook.month.tier_in_force(),

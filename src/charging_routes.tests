@@ -1,5 +1,7 @@
-import server/scenarios { Reply }
-import ./helpers { ask, at, log_in, report, set_up, settings_json, skip_to, with_key }
+import server/scenarios
+import ./helpers {
+  ask, at, charges_in, hours_of, log_in, report, set_up, settings_json, skip_to, with_key,
+}
 import ./main
 
 with scenarios
@@ -126,12 +128,6 @@ test "the hour that the clocks repeat is an hour of its own" {
     expect limit.json_at("room_kwh") == "12.999" and limit.json_at("limit_kw") == "7.000"
   })
 }
-
-fn charges_in(plan: Reply) -> List<Text> {
-  List.filled_by(plan.int_at("hours.size"), hour => plan.json_at("hours.{hour}.charge_kwh"))
-}
-
-fn hours_of(count: Size, kwh: Text) -> List<Text> { List.filled(count, kwh) }
 
 test "a need at dinner time waits for the night, or for room that the house leaves unused" {
   with_server(() => {

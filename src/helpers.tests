@@ -124,6 +124,9 @@ pub fn add_routine(
   driver.post("/routines", times.put("kwh", kwh).put("car", car).finish())
 }
 
+pub const working_days: List<Text> = ["mon", "tue", "wed", "thu", "fri"]
+pub const every_day: List<Text> = ["mon", "tue", "wed", "thu", "fri", "sat", "sun"]
+
 pub fn sundays_of(driver: TestClient, kwh: Int) -> Reply {
   add_routine(driver, kwh, ["sun"], "17:00", "07:00")
 }
@@ -138,6 +141,29 @@ pub fn january_night(peaks: List<Text> = ["4.9", "4.9"]) -> TestClient {
   skip_to("01-10T01:00")  // Signing up takes time.
   owner
 }
+
+pub data Keys { driver: TestClient, charger: TestClient, meter: TestClient }
+
+// Sets up a household for "ann" at this time, with README.md's settings and no readings.
+pub fn example_household(local: Str) -> Keys {
+  skip_to(local)
+  owner = sign_up("ann")
+  expect owner.put("/household", settings_json(margin_kwh: none)).status() == 200
+  keys = Keys {
+    driver: with_key(owner, "driver"),
+    charger: with_key(owner, "charger"),
+    meter: with_key(owner, "meter"),
+  }
+
+  skip_to(local)  // Signing up takes time.
+  keys
+}
+
+pub fn charges_in(plan: Reply) -> List<Text> {
+  List.filled_by(plan.int_at("hours.size"), hour => plan.json_at("hours.{hour}.charge_kwh"))
+}
+
+pub fn hours_of(count: Size, kwh: Text) -> List<Text> { List.filled(count, kwh) }
 
 // That's more than `january_night` has room for.
 pub fn ask_for_60_kwh(driver: TestClient) { expect ask(driver, 60, "01-10T06:00").status() == 201 }

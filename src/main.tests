@@ -241,7 +241,8 @@ fn set_up_customer(name: Str) -> Customer {
   _ = owner.get("/months/2027-03")
   need = ask(driver, 60, "03-02T07:00", "{name} car").text_at("id")
   _ = add_routine(driver, 40, ["tue"], "17:00", "07:00", "{name} van")
-  _ = charger.put("/needs/{need}/delivered", `{"kwh":2}`)
+  booking = driver.get("/needs").text_at("needs.1.id")
+  for id in [need, booking] { _ = charger.put("/needs/{id}/delivered", `{"kwh":2}`) }
 
   Customer {
     people: [owner, driver, meter, charger],

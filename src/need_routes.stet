@@ -18,7 +18,18 @@ pub fn add_routes(edit router: http.Router<Text>) {
   router.write("PUT /needs/:id/delivered", report_delivery)
 }
 
-data NeedReply is Json { id: Text, car: Text, kwh: Kilo, by: Moment, delivered_kwh: Kilo }
+data NeedReply {
+  id: Text,
+  car: Text,
+  kwh: Kilo,
+  from: Moment?,
+  by: Moment,
+  delivered_kwh: Kilo,
+  routine_id: Text?,
+}
+
+NeedReply is Json { writes_null = true }
+
 data NeedsReply is Json { needs: List<NeedReply> }
 
 fn describe(id: Str, need: Need) -> NeedReply {
@@ -26,8 +37,10 @@ fn describe(id: Str, need: Need) -> NeedReply {
     id,
     car: need.car,
     kwh: Kilo.units(need.wh),
+    from: need.from,
     by: need.due,
     delivered_kwh: Kilo.units(need.delivered),
+    routine_id: need.routine_id,
   }
 }
 
@@ -68,8 +81,9 @@ fn cancel(caller: SignedIn<Text>, request: Request, id: Str) -> Response {
   retries.count(request, caller, :ask_for_charge)
   database.write(request, caller, (state, tx) => {
     viewer = access.writer_for(state, tx, :ask_for_charge)
-    viewer.permit_canceling(viewer.need(state, id))
-    state.needs.remove((viewer.home(), id))
+    need = viewer.need(state, id, tx.now)
+    viewer.permit_canceling(need)
+    viewer.cancel(edit state, id, need, tx.now)
     http.empty(204)
   })
 }
@@ -79,9 +93,9 @@ data Delivery is Json { kwh: Kwh }
 fn report_delivery(caller: SignedIn<Text>, request: Request, id: Str, sent: Delivery) -> Response {
   database.write(request, retries.unremembered(caller), (state, tx) => {
     viewer = access.writer_for(state, tx, :report_delivery)
-    var need = viewer.need(state, id)
+    var need = viewer.need(state, id, tx.now)
     need.record_delivery(sent.kwh.units)
-    state.needs.put((viewer.home(), id), Private(viewer.home(), need))
+    viewer.save_delivery(edit state, id, need, tx.now)
     http.json_of(200, describe(id, need))
   })
 }

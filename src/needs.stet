@@ -11,8 +11,19 @@ pub data Quota { open_needs: NeedCount = max_open_needs }
 
 pub type CarName = Text where it.size <= 100
 
-// `driver` is the id of the caller who asked.
-pub data Need { driver: Text, car: CarName, wh: Wh, due: Moment, delivered: Wh = 0 }
+// `driver` is the id of the caller who asked. Only a routine's booking has a `from` and a
+// `routine_id`.
+pub data Need {
+  driver: Text,
+  car: CarName,
+  wh: Wh,
+  due: Moment,
+  delivered: Wh = 0,
+  from: Moment? = none,
+  routine_id: Text? = none,
+}
+
+pub fn Need.has_begun(self, now: Moment) -> Bool { (@from else now) <= now }
 
 pub fn Need.is_open(self, now: Moment) -> Bool { now < @due }
 
@@ -22,6 +33,8 @@ pub fn Need.remaining(self) -> Wh { max(@wh - @delivered, 0) }
 pub fn Need.record_delivery(edit self, total: Wh) { @delivered = max(@delivered, total) }
 
 // A plan reaches as far as the end of tomorrow.
-pub fn is_valid_deadline(due: Moment, now: Moment) -> Bool {
-  now < due <= calendar.end_of(calendar.day_after(calendar.date_of(now)))
+pub fn last_deadline(now: Moment) -> Moment {
+  calendar.end_of(calendar.day_after(calendar.date_of(now)))
 }
+
+pub fn is_valid_deadline(due: Moment, now: Moment) -> Bool { now < due <= last_deadline(now) }

@@ -7,7 +7,7 @@ import server/saved_state { Tx }
 import server/store
 import ./needs { Need, max_open_needs }
 import ./readings { Day }
-import ./routines { Routine, max_routines }
+import ./routines { Progress, Routine, max_routines }
 import ./tariff { TierNumber, Tiers }
 import ./units { Kw, Margin, default_margin }
 
@@ -49,6 +49,7 @@ pub type State {
   pub needs: store.Table<(Text, Text), Private<Need>> = store.Table(),
   pub waits: store.Table<Text, Private<Wait>> = store.Table(),
   pub routines: store.Table<(Text, Text), Private<Routine>> = store.Table(),
+  pub bookings: store.Table<(Text, Text, Date), Private<Progress>> = store.Table(),  // by routine
 }
 
 pub State is store.Tables
@@ -65,7 +66,17 @@ pub fn State.seat_of(self, caller_id: Str) -> Seat? {
 // Deletes a removed member's household. The library calls it as that member.
 pub fn State.remove_member(edit self, edit tx: Tx, _member_id: Str) {
   // A new table won't compile until it's listed here.
-  State { households: _, keys: _, agreements: _, days: _, needs: _, waits: _, routines: _ } = self
+  State {
+    households: _,
+    keys: _,
+    agreements: _,
+    days: _,
+    needs: _,
+    waits: _,
+    routines: _,
+    bookings: _,
+  } = self
+
   if not acts_as(@seat_of(tx.user_id), tx.user_id, :owner) { panic("a member is an owner") }
   @households.remove(tx.user_id)
   api_keys.revoke_team_keys(edit tx, tx.user_id)
@@ -75,6 +86,7 @@ pub fn State.remove_member(edit self, edit tx: Tx, _member_id: Str) {
   _ = @needs.remove_range(:under(tx.user_id))
   @waits.remove(tx.user_id)
   _ = @routines.remove_range(:under(tx.user_id))
+  _ = @bookings.remove_range(:under(tx.user_id))
 }
 
 pub State is saved_state.Stored {
@@ -83,7 +95,7 @@ pub State is saved_state.Stored {
   // This runs after every change, whichever route made it. If a rule is broken, nothing is saved.
   fn rules(before: State, after: State, edit tx: Tx) {
     // A new table won't compile until it's listed here.
-    State { households, keys, agreements, days, needs, waits, routines } = after
+    State { households, keys, agreements, days, needs, waits, routines, bookings } = after
     seat = before.seat_of(tx.user_id)
 
     only_owner = households.all_changes(before.households, (home, _, row) => {
@@ -173,6 +185,16 @@ pub State is saved_state.Stored {
 
     kept_few_routines = tx.keeps_rule("a household's routines are within its quota", few_routines)
     proved require kept_few_routines
+
+    own_bookings = bookings.all_changes(before.bookings, ((home, _, _), _, row) => {
+      seat?.home == home and not acts_as(seat, home, :meter) and is_kept_for(row, home)
+    })
+
+    kept_own_bookings = tx.keeps_rule(
+      "bookings are changed by the household's owner, drivers or charger",
+      own_bookings,
+    )
+    proved require kept_own_bookings
   }
 }
 
