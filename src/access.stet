@@ -248,6 +248,17 @@ fn Viewer.booked_needs(self, state: State, now: Moment) -> List<(Text, Need)> {
   @bookings(state, dates).filter(((_, booking)) => booking.due <= last)
 }
 
+// The bookings that have time in `month`, haven't begun and aren't canceled, earliest deadline
+// first.
+pub fn Viewer.bookings_to_come(self, state: State, month: YearMonth, now: Moment) -> List<Need> {
+  (first, after) = (month.first_day(), calendar.day_after(month.last_day()))
+  (start, end) = (calendar.start_of(first), calendar.start_of(after))
+  @bookings(state, first.through(after))
+    .map(((_, booking)) => booking)
+    .filter(booking => booking.from is some(from) and now < from < end and start < booking.due)
+    .sorted_by(booking => booking.due)
+}
+
 // This also drops the routine's rows that nothing reads any more, so it never has more than four.
 fn Viewer.save_progress(
   self,

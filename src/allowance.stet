@@ -147,6 +147,26 @@ pub fn Month.least_level(self, day: Size) -> Wh {
   if 1 <= days_left <= 2 { min(@level_set(day), @free_level(day)) } else { @free_level(day) }
 }
 
+// The highest level that every day from `day` on can reach, with room for the margin on any one of
+// them. It's 0 if the margin leaves nothing.
+pub fn Month.highest_level(self, day: Size) -> Wh {
+  require day < @peaks.size
+
+  if @is_unlimited() { return max_wh }
+  (days_left, spare) = (@peaks.size - day, @tiers[@tier_in_force()].first_total() - 1 - @margin)
+
+  // One, two or all three of the peaks that count may be at the level.
+  var level: Int = max_wh
+  for other in day..@peaks.size { level = min(level, @charging_ceiling(other)) }
+  if days_left >= 2 {
+    beside_them = if days_left == 2 { @peaks[..day] } else { @peaks[..] }
+    level = min(level, (spare - (beside_them.max() else panic("a month has other days"))) / 2)
+  }
+
+  if days_left >= 3 { level = min(level, spare / 3) }
+  max(level, 0)
+}
+
 pub proof fn unavoidable_tier_is_as_good_as_chosen(month: Month, day: Size, tier: TierNumber) {
   require day < month.peaks.size, tier <= month.tiers.size
   require reaches(month.peaks, 3 * month.tiers[tier - 1].from_kw.units)

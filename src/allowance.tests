@@ -39,3 +39,15 @@ test "an agreement can raise the tier, and never lowers it" {
   expect Month { ..month, agreed_tier: 3 }.ceiling(2) == 22_999
   expect Month { ..month, agreed_tier: 1 }.ceiling(2) == 7_999
 }
+
+test "a level has to fit on every day that's left, with one margin" {
+  expect Month { ..month_of([]), margin: 100 }.highest_level(0) == 4_966
+  expect Month { ..month_of([6_000]), margin: 100 }.highest_level(each(0, 1, 28)) == 4_449
+  expect month_of([6_000]).highest_level(29) == 4_499
+  expect month_of([6_000]).highest_level(30) == 8_999
+  expect Month { ..month_of([14_999]), margin: 100 }.highest_level(1) == 0
+}
+
+test "the usual peak limits the level as it does each day's ceiling" {
+  expect Month { ..month_of([10_000], 3_000), margin: 100 }.highest_level(each(0, 1)) == 1_899
+}

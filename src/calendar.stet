@@ -62,6 +62,14 @@ pub fn daytime_of(date: Date) -> (Moment, Moment) {
   (when_clocks_show(date, dawn), when_clocks_show(date, dusk))
 }
 
+// The seconds of daytime since 1970. Clocks change at night, so every day has as many.
+pub fn daytime_until(moment: Moment) -> Int {
+  date = date_of(moment)
+  (start, end) = daytime_of(date)
+  length = (end - start).seconds()
+  date.day_number() * length + (moment - start).seconds().clamp(0, length)
+}
+
 pub fn dates_in(month: YearMonth) -> List<Date> {
   claim result.size == month.last_day().day
   claim every index in 0..result.size {

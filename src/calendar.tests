@@ -43,6 +43,8 @@ test "every hour from 2025 to 2060 is filed under its own day and month" {
 
       expect start_of(date) == midnight and end_of(date) == moment
       expect daytime_of(date) == (moment - 18h, moment - 2h)
+      expect daytime_until(moment - 3h) - daytime_until(midnight) == 15 * 3_600
+      expect daytime_until(moment) - daytime_until(midnight) == 16 * 3_600
       expect month_after(date) == month.plus_months(1)
     }
   }

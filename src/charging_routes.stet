@@ -6,7 +6,7 @@ import server/verbs { Verbs }
 import ./access { Viewer }
 import ./allowance { Month }
 import ./calendar
-import ./charging { Hour, Loads, final_wh }
+import ./charging { Hour, final_wh }
 import ./forecast
 import ./needs { Need }
 import ./planner { Demand, Outlook }
@@ -38,7 +38,7 @@ pub fn situation_at(state: State, viewer: Viewer, now: Moment) -> Situation {
     midnight: (calendar.end_of(today) - hour_start).seconds(),
     daytime_today: daytime_from(hour_start, today),
     daytime_tomorrow: daytime_from(hour_start, calendar.day_after(today)),
-    night_loads: Loads { charger: household.charger_kw.units, house: household.house_kw.units },
+    night_loads: household.night_loads(),
     demands: open_needs.map(((_, need)) => demand_for(need, now)),
   }
 

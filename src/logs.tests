@@ -17,6 +17,7 @@ fn requests() -> List<(Text, Text, Text)> {
     ("POST", "/readings", `{"readings":[{"from":"MARK","MARK":1}]}`),
     ("POST", "/corrections", reading_json("03-01T08:00", `"MARK"`)),
     ("GET", "/months/MARK", ""),
+    ("GET", "/months/MARK/bookings", ""),
     ("PUT", "/months/MARK/agreement", `{"tier":"MARK"}`),
     ("DELETE", "/months/MARK/agreement", ""),
     ("POST", "/needs", "\{\"kwh\":1,\"by\":\"{at("03-02T07:00")}\",\"car\":\"MARK\"}"),

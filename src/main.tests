@@ -239,6 +239,7 @@ fn set_up_customer(name: Str) -> Customer {
   _ = owner.post("/corrections", reading_json("03-01T07:00", "3"))
   _ = owner.put("/months/2027-03/agreement", `{"tier":3}`)
   _ = owner.get("/months/2027-03")
+  _ = owner.get("/months/2027-03/bookings")
   need = ask(driver, 60, "03-02T07:00", "{name} car").text_at("id")
   _ = add_routine(driver, 40, ["tue"], "17:00", "07:00", "{name} van")
   booking = driver.get("/needs").text_at("needs.1.id")
@@ -284,6 +285,6 @@ test "nothing that a household saves makes a difference to anyone outside it" {
 
     report(bo, "03-01T08:00", "2")
     _ = ask(bo, 60, "03-02T07:00")
-    worlds.also_get(["/months/2027-03"])
+    worlds.also_get(["/months/2027-03", "/months/2027-03/bookings"])
   })
 }

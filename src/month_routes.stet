@@ -1,4 +1,5 @@
-// How a month stands, and the owner's agreement to a higher tier for it.
+// How a month stands, what each tier buys its bookings, and the owner's agreement to a higher tier
+// for it.
 import error
 import json { Json }
 import time { Date, YearMonth }
@@ -8,6 +9,9 @@ import server/verbs { Verbs }
 import ./access { Viewer }
 import ./allowance { Month }
 import ./calendar { HourOfDay }
+import ./charging { Loads }
+import ./month_level { Booking }
+import ./needs { Need }
 import ./peaks
 import ./state { Agreement, State, database }
 import ./tariff { TierNumber }
@@ -16,6 +20,7 @@ import ./waits
 
 pub fn add_routes(edit router: http.Router<Text>) {
   router.read("GET /months/:month", show)
+  router.read("GET /months/:month/bookings", show_bookings)
   router.write("PUT /months/:month/agreement", agree)
   router.write("DELETE /months/:month/agreement", withdraw)
 }
@@ -71,6 +76,53 @@ fn show(caller: SignedIn<Text>, request: Request, month: YearMonth) -> MonthRepl
   })
 }
 
+fn check_is_this_or_next(month: YearMonth, now: Moment) {
+  months_ahead = calendar.date_of(now).year_month().months_until(month)
+  error.check(0 <= months_ahead <= 1, "it must be this month or the next", code: "wrong_month")
+}
+
+data TierReply { tier: Int, extra_nok: Nok, level_kw: Kilo, shortfall_kwh: Kilo }
+pub data BookingsReply is Json { count: Int, kwh: Kilo, tiers: List<TierReply> }
+
+pub fn describe_bookings(
+  state: State,
+  viewer: Viewer,
+  month: YearMonth,
+  now: Moment,
+) -> BookingsReply {
+  today = calendar.date_of(now)
+  first_day_left = if month == today.year_month() { today.day - 1 } else { 0 }
+  (standing, loads) = (viewer.month(state, month), viewer.household(state).night_loads())
+  bookings_reply(viewer.bookings_to_come(state, month, now), standing, first_day_left, loads)
+}
+
+fn bookings_reply(to_come: [Need], standing: Month, day: Size, loads: Loads) -> BookingsReply {
+  (bookings, in_force) = (to_come.map(need => Booking.of(need)), standing.tier_in_force())
+
+  var tiers = List<TierReply>()
+  for tier in in_force..=standing.tiers.size {
+    agreed = Month { ..standing, agreed_tier: TierNumber(tier) }
+    level = month_level.level_for(bookings, agreed, day, loads)
+    tiers.push(TierReply {
+      tier,
+      extra_nok: standing.fee(tier) - standing.fee(in_force),
+      level_kw: Kilo.units(level),
+      shortfall_kwh: Kilo.units(month_level.shortfall(bookings, agreed, loads, level)),
+    })
+  }
+
+  BookingsReply { count: to_come.size, kwh: Kilo.units(to_come.sum(need => need.wh)), tiers }
+}
+
+fn show_bookings(caller: SignedIn<Text>, request: Request, month: YearMonth) -> BookingsReply {
+  now = Clock.now()
+  database.read(request, state => {
+    viewer = access.viewer_for(state, caller, :see_usage)
+    check_is_this_or_next(month, now)
+    describe_bookings(state, viewer, month, now)
+  })
+}
+
 data NewAgreement is Json { tier: TierNumber }
 
 fn agree(
@@ -83,8 +135,7 @@ fn agree(
     viewer = access.writer_for(state, tx, :manage)
     tier_count = viewer.household(state).tiers.size
     error.check(new.tier <= tier_count, "there's no such tier", code: "no_such_tier")
-    months_ahead = calendar.date_of(tx.now).year_month().months_until(month)
-    error.check(0 <= months_ahead <= 1, "it must be this month or the next", code: "wrong_month")
+    check_is_this_or_next(month, tx.now)
 
     agreement = Agreement { tier: new.tier }
     waits.start_if_lowered(edit state, viewer, tx.now, changed => {

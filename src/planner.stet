@@ -5,6 +5,7 @@
 import ./allowance { Month }
 import ./calendar { seconds_per_hour }
 import ./charging { Hour, Loads, Offer, final_wh }
+import ./month_level { lowest_level }
 import ./timetable { Span, Timetable }
 import ./units { Wh, joules_per_wh }
 
@@ -173,19 +174,6 @@ fn Levels.lowered_to(self, cap: Wh, free: Levels) -> Levels {
     today: min(@today, max(cap, free.today)),
     tomorrow: min(@tomorrow, max(cap, free.tomorrow)),
   }
-}
-
-// The lowest level that's enough, given that `highest` is, and so is any above one that is.
-fn lowest_level(highest: Wh, is_enough: fn(Wh) -> Bool) -> Wh {
-  claim result <= highest
-
-  var low: Wh = 0, high = highest
-  while low < high {
-    middle = (low + high) / 2
-    if is_enough(middle) { high = middle } else { low = middle + 1 }
-  }
-
-  high
 }
 
 // Takes the best split, and lowers it for as long as no car loses by that. Headroom that isn't

@@ -51,6 +51,7 @@ test "the meter and the charger can't use routines" {
     (id, device) = (sundays_of(ann, 40).text_at("id"), with_key(ann, each("meter", "charger")))
     expect sundays_of(device, 40).status() == 403
     expect device.get("/routines").status() == 403
+    expect device.get("/months/2027-03/bookings").status() == 403
     expect device.delete("/routines/{id}").status() == 403
   })
 }

@@ -5,6 +5,7 @@ import server/api_keys
 import server/private_rows { Private, Reader }
 import server/saved_state { Tx }
 import server/store
+import ./charging { Loads }
 import ./needs { Need, max_open_needs }
 import ./readings { Day }
 import ./routines { Progress, Routine, max_routines }
@@ -19,6 +20,10 @@ pub data Household {
   usual_peak_kw: Kw,  // What it may draw in the daytime, and so its peak on each day to come.
   margin_kwh: Margin = default_margin,
 } where target_tier <= tiers.size
+
+pub fn Household.night_loads(self) -> Loads {
+  Loads { charger: @charger_kw.units, house: @house_kw.units }
+}
 
 // The owner's leave to go up to this tier in one month.
 pub data Agreement { tier: TierNumber }

@@ -1,0 +1,69 @@
+// The hourly total that a month's bookings to come call for, which is kept free on its later days.
+import ./allowance { Month }
+import ./calendar
+import ./charging { Hour, Loads }
+import ./needs { Need }
+import ./timetable { Span, Timetable }
+import ./units { Wh, joules_per_wh }
+
+// A time, as the seconds of daytime and of night that have passed since 1970.
+pub data Elapsed { by_day: Int, by_night: Int }
+
+fn Elapsed.at(moment: Moment) -> Elapsed {
+  by_day = calendar.daytime_until(moment)
+  Elapsed { by_day, by_night: moment.seconds() - by_day }
+}
+
+// What's left of a booking to come. Lists of these have the earliest deadline first.
+pub data Booking { wh: Wh, from: Elapsed, due: Elapsed }
+
+pub fn Booking.of(need: Need) -> Booking {
+  from = need.from else panic("a booking has a beginning")
+  Booking { wh: need.remaining(), from: Elapsed.at(from), due: Elapsed.at(need.due) }
+}
+
+// The joules that the bookings get if every hour is filled to `level`.
+fn delivered(bookings: [Booking], month: Month, night_loads: Loads, level: Wh) -> Int {
+  by_day = Hour {}.charging_power(level, Loads { ..night_loads, house: month.usual_peak })
+  by_night = Hour {}.charging_power(level, night_loads)
+
+  var timetable = Timetable(), given = 0
+  for Booking { wh, from, due } in bookings {
+    window = Span {
+      start: by_day * from.by_day + by_night * from.by_night,
+      end: by_day * due.by_day + by_night * due.by_night,
+    }
+
+    given += timetable.serve(window, wh * joules_per_wh)
+  }
+
+  given
+}
+
+// The month's level, when `day` is the first of its days that's left.
+pub fn level_for(bookings: [Booking], month: Month, day: Size, night_loads: Loads) -> Wh {
+  require day < month.peaks.size
+
+  if bookings.is_empty() { return 0 }
+  highest = month.highest_level(day)
+  most = delivered(bookings, month, night_loads, highest)
+  lowest_level(highest, level => delivered(bookings, month, night_loads, level) == most)
+}
+
+pub fn shortfall(bookings: [Booking], month: Month, night_loads: Loads, level: Wh) -> Int {
+  bookings.sum(booking => booking.wh)
+    - delivered(bookings, month, night_loads, level) / joules_per_wh
+}
+
+// The lowest level that's enough, given that `highest` is, and so is any above one that is.
+pub fn lowest_level(highest: Wh, is_enough: fn(Wh) -> Bool) -> Wh {
+  claim result <= highest
+
+  var low: Wh = 0, high = highest
+  while low < high {
+    middle = (low + high) / 2
+    if is_enough(middle) { high = middle } else { low = middle + 1 }
+  }
+
+  high
+}
