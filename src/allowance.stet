@@ -97,14 +97,18 @@ pub fn Month.ceiling(self, day: Size) -> Wh {
   }
 
   if @is_unlimited() { return max_wh }
+  max(@room_beside(day, @usual_peak), @level_set(day))
+}
 
+// What the tier leaves for a peak on `day`, if each later day reaches `kept`. It may be negative.
+fn Month.room_beside(self, day: Size, kept: Wh) -> Int {
   next_tier = @tiers[@tier_in_force()]  // Tiers are numbered from 1.
   expected: Peaks = List.filled_by(@peaks.size, other => {
-    if other > day { max(@peaks[other], @usual_peak) } else { @peaks[other] }
+    if other > day { max(@peaks[other], kept) } else { @peaks[other] }
   })
 
   (first, second) = top_two_except(expected, day)
-  max(next_tier.first_total() - 1 - expected[first] - expected[second], @level_set(day))
+  next_tier.first_total() - 1 - expected[first] - expected[second]
 }
 
 // How high the charger may take an hour of `day`. The top tier has no edge to stay clear of.
@@ -165,6 +169,14 @@ pub fn Month.highest_level(self, day: Size) -> Wh {
 
   if days_left >= 3 { level = min(level, spare / 3) }
   max(level, 0)
+}
+
+// How high the charger may take an hour of `day`, and still leave `level` to each later day.
+pub fn Month.ceiling_keeping(self, day: Size, level: Wh) -> Wh {
+  require day < @peaks.size
+
+  if level <= @usual_peak or @is_unlimited() { return @charging_ceiling(day) }
+  max(@room_beside(day, level) - @margin, @free_level(day))
 }
 
 pub proof fn unavoidable_tier_is_as_good_as_chosen(month: Month, day: Size, tier: TierNumber) {

@@ -51,3 +51,10 @@ test "a level has to fit on every day that's left, with one margin" {
 test "the usual peak limits the level as it does each day's ceiling" {
   expect Month { ..month_of([10_000], 3_000), margin: 100 }.highest_level(each(0, 1)) == 1_899
 }
+
+test "a level is kept for the days to come, but not out of a peak that's already set" {
+  expect month_of([], 3_000).ceiling_keeping(0, each(0, 3_000)) == 8_999
+  expect month_of([], 3_000).ceiling_keeping(0, 4_500) == 5_999
+  expect month_of([7_000], 3_000).ceiling_keeping(0, 4_500) == 7_000
+  expect month_of([], 3_000).ceiling_keeping(30, 4_500) == 14_999
+}

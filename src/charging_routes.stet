@@ -8,6 +8,7 @@ import ./allowance { Month }
 import ./calendar
 import ./charging { Hour, final_wh }
 import ./forecast
+import ./month_level { Booking, Kept }
 import ./needs { Need }
 import ./planner { Demand, Outlook }
 import ./state { State, Wait, database }
@@ -26,10 +27,20 @@ pub fn situation_at(state: State, viewer: Viewer, now: Moment) -> Situation {
   (household, open_needs) = (viewer.household(state), viewer.open_needs(state, now))
   (today, hour_start) = (calendar.date_of(now), calendar.start_of_hour(now))
   usage = viewer.day(state, today).hours[calendar.hour_of_day(now)]
+  (month, day) = (viewer.month(state, today.year_month()), today.day - 1)
+  next_month = viewer.month(state, calendar.month_after(today))
+  to_come = viewer.bookings_to_come(state, today.year_month(), now)
+  next_to_come = if day + 1 == month.peaks.size {
+    viewer.bookings_to_come(state, calendar.month_after(today), now)
+  } else {
+    []
+  }
+
+  night_loads = household.night_loads()
   outlook = Outlook {
-    month: viewer.month(state, today.year_month()),
-    day: today.day - 1,
-    next_month: viewer.month(state, calendar.month_after(today)),
+    month,
+    day,
+    next_month,
     hour: Hour {
       usage,
       elapsed: (now - hour_start).seconds(),
@@ -38,8 +49,10 @@ pub fn situation_at(state: State, viewer: Viewer, now: Moment) -> Situation {
     midnight: (calendar.end_of(today) - hour_start).seconds(),
     daytime_today: daytime_from(hour_start, today),
     daytime_tomorrow: daytime_from(hour_start, calendar.day_after(today)),
-    night_loads: household.night_loads(),
+    night_loads,
     demands: open_needs.map(((_, need)) => demand_for(need, now)),
+    kept: Kept(to_come.map(need => Booking.of(need)), month, day, night_loads),
+    kept_next_month: Kept(next_to_come.map(need => Booking.of(need)), next_month, 0, night_loads),
   }
 
   Situation { now, outlook, open_needs }
@@ -179,6 +192,7 @@ data PlanReply is Json {
   tier_in_force: Int,
   planned_kwh: Kilo,
   shortfall_kwh: Kilo,
+  held_back_kwh: Kilo,
   needs: List<PlannedNeedReply>,
   hours: List<HourReply>,
   higher_tiers: List<UpgradeReply>,
@@ -212,6 +226,7 @@ fn describe_plan(situation: Situation) -> PlanReply {
     tier_in_force: outlook.month.tier_in_force(),
     planned_kwh: Kilo.units(plan.shares.sum()),
     shortfall_kwh: Kilo.units(plan.shortfall),
+    held_back_kwh: Kilo.units(forecast.held_back(outlook, plan)),
     needs,
     hours,
     higher_tiers: forecast.upgrades(outlook).map(upgrade => describe_upgrade(upgrade, now)),

@@ -4,7 +4,8 @@ import random
 import time { YearMonth }
 import server/scenarios { TestClient }
 import ./helpers {
-  Margin, at, log_in, report_all, set_up, sign_up, skip_to_moment, usual_tiers, with_key,
+  Keys, Margin, add_routine, at, every_day, example_household, log_in, report_all, set_up, sign_up,
+  skip_to_moment, usual_tiers, with_key,
 }
 import ./ledger { Entry, Ledger, Settings, clock_date, clock_hour, hour_start }
 import ./main
@@ -140,6 +141,35 @@ test "a large need at dinner time every day costs no tier" {
   with_server(() => {
     home = live_through_january(45_000, reading_every)
     expect home.driver.get("/months/2027-01").int_at("tier_so_far") == 2
+  })
+}
+
+test "45 kWh every night gets an even share of the month, in the same tier" {
+  set_time_limit(300s)
+  with_server(() => {
+    Keys { driver, charger, meter } = example_household("01-01T12:00")
+    _ = add_routine(driver, 45, every_day, "22:00", "07:00")
+
+    var charged = Map<Text, Int>(), now = at("01-01T12:00")
+    while now < at("02-01T00:00") {
+      limit = charger.get("/limit")
+      id = json.decode<Text?>(limit.json_at("need_id"))
+      drawn = if id is none { 0 } else { json.decode<Kilo>(limit.json_at("limit_kw")).units }
+      house = if 6 <= clock_hour(now) < 22 { 3_000 } else { 1_000 }
+      reading = Entry { from: now, to: now + 1h, wh: house + drawn }
+
+      now += 1h
+      skip_to_moment(now)
+      expect report_all(meter, [reading.json()]).status() == 200
+      served = id else continue
+      charged.get_or_insert(served, 0) += drawn
+      delivery = json.object().put("kwh", Kilo.units(charged.get(served) else 0)).finish()
+      expect charger.put("/needs/{served}/delivered", delivery).status() == 200
+    }
+
+    // The last is due on 1 February.
+    expect charged.size == 31 and charged.values()[..30].all(wh => 33_500 <= wh <= 33_900)
+    expect driver.get("/months/2027-01").int_at("tier_so_far") == 2
   })
 }
 

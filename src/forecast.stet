@@ -44,6 +44,13 @@ pub fn plan(outlook: Outlook) -> Plan {
 
 fn last_due(outlook: Outlook) -> Size { outlook.demands.last()?.due else 0 }
 
+// How much more `plan` would deliver if no level were kept.
+pub fn held_back(outlook: Outlook, plan: Plan) -> Int {
+  if not outlook.keeps_a_level() { return 0 }
+  unkept = outlook.with_no_level()
+  max(unkept.delivered(unkept.levels()) - plan.shares.sum(), 0)
+}
+
 // The plan as it would be if the owner made one agreement.
 pub data Upgrade { is_next_month: Bool, tier: TierNumber, extra_fee: Nok, plan: Plan }
 
@@ -59,8 +66,7 @@ fn upgrades_in(outlook: Outlook, is_next_month: Bool) -> List<Upgrade> {
 
   var changed = copy outlook, found = List<Upgrade>()
   for tier in in_force + 1..=month.tiers.size {
-    edit agreed = if is_next_month { changed.next_month } else { changed.month }
-    agreed.agreed_tier = TierNumber(tier)
+    changed.agree(is_next_month, TierNumber(tier))
     extra_fee = month.fee(tier) - month.fee(in_force)
     found.push(Upgrade { is_next_month, tier, extra_fee, plan: plan(changed) })
   }

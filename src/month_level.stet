@@ -40,19 +40,23 @@ fn delivered(bookings: [Booking], month: Month, night_loads: Loads, level: Wh) -
   given
 }
 
-// The month's level, when `day` is the first of its days that's left.
-pub fn level_for(bookings: [Booking], month: Month, day: Size, night_loads: Loads) -> Wh {
+// A month's level, with the bookings that it's for.
+pub data Kept { level: Wh = 0, bookings: List<Booking> = [] }
+
+// `day` is the first of the month's days that's left.
+pub fn Kept.new(take bookings: List<Booking>, month: Month, day: Size, night_loads: Loads) -> Kept {
   require day < month.peaks.size
 
-  if bookings.is_empty() { return 0 }
+  if bookings.is_empty() { return Kept {} }
   highest = month.highest_level(day)
   most = delivered(bookings, month, night_loads, highest)
-  lowest_level(highest, level => delivered(bookings, month, night_loads, level) == most)
+  level = lowest_level(highest, tried => delivered(bookings, month, night_loads, tried) == most)
+  Kept { level, bookings }
 }
 
-pub fn shortfall(bookings: [Booking], month: Month, night_loads: Loads, level: Wh) -> Int {
-  bookings.sum(booking => booking.wh)
-    - delivered(bookings, month, night_loads, level) / joules_per_wh
+pub fn Kept.shortfall(self, month: Month, night_loads: Loads) -> Int {
+  @bookings.sum(booking => booking.wh)
+    - delivered(@bookings, month, night_loads, @level) / joules_per_wh
 }
 
 // The lowest level that's enough, given that `highest` is, and so is any above one that is.

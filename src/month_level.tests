@@ -1,7 +1,8 @@
 // The month's level, and what each tier buys.
 import server/scenarios { Reply, TestClient }
 import ./helpers {
-  Keys, add_routine, example_household, log_in, report, sign_up, skip_to, sundays_of, working_days,
+  Keys, add_routine, ask, example_household, log_in, report, sign_up, skip_to, sundays_of,
+  working_days,
 }
 import ./main
 
@@ -114,5 +115,83 @@ test "what a booking has had before it begins lowers the level" {
     _ = charger.put("/needs/{charger.get("/needs").text_at("needs.0.id")}/delivered", `{"kwh":8}`)
     january = bookings_in("01", driver)
     expect totals(january) == "1 16.000" and january.json_at("tiers.0.level_kw") == "2.000"
+  })
+}
+
+test "a large need leaves the level to later days, until the routine ends" {
+  with_server(() => {
+    Keys { driver, .. } = example_household("01-05T01:00")
+    id = sundays_of(driver, 40).text_at("id")
+    _ = ask(driver, 60, "01-05T06:00")
+    (limit, plan) = (driver.get("/limit"), driver.get("/plan"))
+    expect limit.json_at("limit_kw") == "4.469" and limit.json_at("room_kwh") == "8.999"
+    expect plan.json_at("planned_kwh") == "22.345" and plan.json_at("held_back_kwh") == "17.150"
+    expect plan.json_at("hours.1.room_kwh") == "8.999"
+    expect plan.json_at("higher_tiers.0.planned_kwh") == "55.000"
+
+    expect driver.delete("/routines/{id}").status() == 204
+    expect driver.get("/limit").json_at("limit_kw") == "7.899"
+    expect driver.get("/plan").json_at("held_back_kwh") == "0.000"
+  })
+}
+
+test "the level shares what the month's peaks leave, and takes nothing from one that's set" {
+  (peaks, limit_kw, room, held_back) =
+    each((["6"], "3.450", "5.999", "7.245"), (["5", "5", "4.999"], "3.899", "4.999", "0.000"))
+  with_server(() => {
+    Keys { driver, meter, .. } = example_household("01-05T01:00")
+    for index, kwh in peaks { report(meter, "01-0{index + 2}T17:00", kwh) }
+    _ = sundays_of(driver, 40)
+    _ = ask(driver, 60, "01-05T06:00")
+    limit = driver.get("/limit")
+    expect limit.json_at("limit_kw") == limit_kw and limit.json_at("room_kwh") == room
+    expect driver.get("/plan").json_at("held_back_kwh") == held_back
+  })
+}
+
+test "the level never takes the limit below what it would be with no needs or routines" {
+  with_server(() => {
+    Keys { driver, meter, .. } = example_household("01-05T01:00")
+    report(meter, "01-05T00:00", "6.001")
+    expect driver.get("/limit").json_at("limit_kw") == "5.001"
+    _ = sundays_of(driver, 40)
+    _ = ask(driver, 60, "01-05T06:00")
+    expect driver.get("/limit").json_at("limit_kw") == "5.001"
+  })
+}
+
+test "a higher tier keeps its own level, and agreeing to it delivers what the plan said" {
+  with_server(() => {
+    Keys { driver, .. } = example_household("01-05T01:00")
+    _ = sundays_of(driver, 200)
+    _ = ask(driver, 60, "01-05T06:00")
+    expect driver.get("/plan").json_at("higher_tiers.0.planned_kwh") == "44.835"
+    _ = log_in("ann").put("/months/2027-01/agreement", `{"tier":3}`)
+    expect driver.get("/plan").json_at("planned_kwh") == "44.835"
+  })
+}
+
+test "on a month's last night, tomorrow keeps the next month's level" {
+  with_server(() => {
+    Keys { driver, .. } = example_household("01-31T23:00")
+    _ = sundays_of(driver, 200)
+    _ = ask(driver, 100, "02-01T02:00")
+    plan = driver.get("/plan")
+    expect plan.json_at("hours.0.charge_kwh") == "11.000"
+    expect plan.json_at("hours.1.charge_kwh") == "3.967"
+    expect plan.json_at("held_back_kwh") == "7.864"
+    expect plan.text_at("higher_tiers.2.month") == "2027-02"
+    expect plan.json_at("higher_tiers.2.planned_kwh") == "28.934"
+  })
+}
+
+test "late in a quiet month, today is only spared for tomorrow if it would be with no level" {
+  (kwh, limit_kw) = each((45, "2.000"), (90, "0.500"))
+  with_server(() => {
+    Keys { driver, meter, .. } = example_household("01-29T23:00")
+    for day in [27, 28, 29] { report(meter, "01-{day}T17:00", "1.5") }
+    _ = add_routine(driver, 56, ["sun"], "22:00", "06:00")
+    _ = ask(driver, kwh, "01-30T06:00")
+    expect driver.get("/limit").json_at("limit_kw") == limit_kw
   })
 }

@@ -10,7 +10,7 @@ import ./access { Viewer }
 import ./allowance { Month }
 import ./calendar { HourOfDay }
 import ./charging { Loads }
-import ./month_level { Booking }
+import ./month_level { Booking, Kept }
 import ./needs { Need }
 import ./peaks
 import ./state { Agreement, State, database }
@@ -102,12 +102,12 @@ fn bookings_reply(to_come: [Need], standing: Month, day: Size, loads: Loads) -> 
   var tiers = List<TierReply>()
   for tier in in_force..=standing.tiers.size {
     agreed = Month { ..standing, agreed_tier: TierNumber(tier) }
-    level = month_level.level_for(bookings, agreed, day, loads)
+    kept = Kept(copy bookings, agreed, day, loads)
     tiers.push(TierReply {
       tier,
       extra_nok: standing.fee(tier) - standing.fee(in_force),
-      level_kw: Kilo.units(level),
-      shortfall_kwh: Kilo.units(month_level.shortfall(bookings, agreed, loads, level)),
+      level_kw: Kilo.units(kept.level),
+      shortfall_kwh: Kilo.units(kept.shortfall(agreed, loads)),
     })
   }
 

@@ -5,7 +5,8 @@
 import ./allowance { Month }
 import ./calendar { seconds_per_hour }
 import ./charging { Hour, Loads, Offer, final_wh }
-import ./month_level { lowest_level }
+import ./month_level { Kept, lowest_level }
+import ./tariff { TierNumber }
 import ./timetable { Span, Timetable }
 import ./units { Wh, joules_per_wh }
 
@@ -22,6 +23,8 @@ pub data Outlook {
   daytime_tomorrow: Span,
   night_loads: Loads,
   demands: List<Demand>,  // Earliest deadline first.
+  kept: Kept = Kept {},
+  kept_next_month: Kept = Kept {},  // Only a month's last day has any use for this.
 } where day < month.peaks.size, midnight >= seconds_per_hour
 
 // What the household's hours are filled to. Only a day's highest hour counts, so there's nothing
@@ -29,6 +32,30 @@ pub data Outlook {
 pub data Levels { today: Wh, tomorrow: Wh }
 
 pub fn Outlook.is_last_day(self) -> Bool { @day + 1 == @month.peaks.size }
+
+pub fn Outlook.keeps_a_level(self) -> Bool { @kept.level > 0 or @kept_next_month.level > 0 }
+
+pub fn Outlook.with_no_level(self) -> Outlook {
+  Outlook { ..self, kept: Kept {}, kept_next_month: Kept {} }
+}
+
+// Each tier has its own level.
+pub fn Outlook.agree(edit self, is_next_month: Bool, tier: TierNumber) {
+  if is_next_month {
+    @next_month.agreed_tier = tier
+    @kept_next_month = Kept(@kept_next_month.bookings, @next_month, 0, @night_loads)
+  } else {
+    @month.agreed_tier = tier
+    @kept = Kept(@kept.bookings, @month, @day, @night_loads)
+  }
+}
+
+fn Outlook.ceiling_today(self) -> Wh { @month.ceiling_keeping(@day, @kept.level) }
+
+fn Outlook.ceiling_tomorrow(self, today: Wh) -> Wh {
+  (month, day) = @tomorrow(today)
+  month.ceiling_keeping(day, if @is_last_day() { @kept_next_month.level } else { @kept.level })
+}
 
 // Tomorrow's month and its place in it, once today's hours have gone up to `today`.
 pub fn Outlook.tomorrow(self, today: Wh) -> (Month, Size) {
@@ -100,12 +127,12 @@ pub fn Outlook.schedule(self, levels: Levels) -> (List<Int>, Timetable) {
 
 fn Outlook.shares(self, levels: Levels) -> List<Int> { @schedule(levels).0 }
 
-fn Outlook.delivered(self, levels: Levels) -> Int { @shares(levels).sum() }
+pub fn Outlook.delivered(self, levels: Levels) -> Int { @shares(levels).sum() }
 
 // The house goes on drawing while the charger waits, so a plan can't count on a lower peak today.
 fn Outlook.raised_by_house(self, level: Wh) -> Wh {
   house_alone = @hour.level_without_charging(@loads_now())
-  max(level, min(house_alone, @month.charging_ceiling(@day)))
+  max(level, min(house_alone, @ceiling_today()))
 }
 
 fn Outlook.free_today(self) -> Wh { @raised_by_house(@month.free_level(@day)) }
@@ -129,19 +156,18 @@ fn Outlook.do_cars_compete(self, delivered: Int) -> Bool {
 // Today and tomorrow compete for the same headroom. This finds the split that delivers the most,
 // and of those the most even one.
 fn Outlook.best_split_from(self, lowest: Wh) -> Levels {
-  require lowest <= @month.charging_ceiling(@day)
+  require lowest <= @ceiling_today()
   claim result.today >= lowest
 
   heaviest = if @daytime_today.end > 0 { @daytime_loads() } else { @night_loads }
   saturating = @hour.usage.wh + heaviest.house + heaviest.charger  // The charger can use no more.
-  highest = min(@month.charging_ceiling(@day), max(saturating, lowest))
+  highest = min(@ceiling_today(), max(saturating, lowest))
 
   // The steps are round numbers, so that a split is still on offer once today's peak has risen.
   var splits = List<Split>()
   for step in lowest / search_step..=highest.ceil_div(search_step) {
     today = (step * search_step).clamp(lowest, highest)
-    (month, day) = @tomorrow(today)
-    levels = Levels { today, tomorrow: month.charging_ceiling(day) }
+    levels = Levels { today, tomorrow: @ceiling_tomorrow(today) }
     splits.push(Split { levels, delivered: @delivered(levels) })
   }
 
@@ -157,16 +183,26 @@ fn Outlook.best_split_from(self, lowest: Wh) -> Levels {
 }
 
 // Today only stays under its free level if the cars get more by that.
-fn Outlook.best_split(self) -> Levels {
-  claim result.today >= @month.least_level(@day)
+fn Outlook.best_split_down_to(self, least: Wh) -> Levels {
+  require least <= @free_today()
+  claim result.today >= least
 
-  (free, least) = (@free_today(), @raised_by_house(@month.least_level(@day)))
+  free = @free_today()
   filled = @best_split_from(free)
   if least == free { return filled }
 
   (spared, delivered) = (@best_split_from(least), @delivered(filled))
   tie = if @do_cars_compete(delivered) { rounding_error } else { 0 }
   if @delivered(spared) > delivered + tie { spared } else { filled }
+}
+
+// Keeping a level is never the reason for that.
+fn Outlook.best_split(self) -> Levels {
+  claim result.today >= @month.least_level(@day)
+
+  (free, least) = (@free_today(), @raised_by_house(@month.least_level(@day)))
+  if least == free or not @keeps_a_level() { return @best_split_down_to(least) }
+  @best_split_down_to(min(@with_no_level().best_split_down_to(least).today, free))
 }
 
 fn Levels.lowered_to(self, cap: Wh, free: Levels) -> Levels {
