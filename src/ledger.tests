@@ -1,7 +1,7 @@
 // A plain model of one household, for the scenes of 2027. It uses none of the server's code.
 import json
 import time { Date, YearMonth }
-import ./helpers { Margin, Tariff, at }
+import ./helpers { Margin, Tariff, at, every_day }
 import ./units { Kilo }
 
 // The seconds since 1970, as Norwegian clocks show them.
@@ -53,12 +53,47 @@ pub fn Entry.json(self) -> Text {
   json.object().put("from", "{@from}").put("to", "{@to}").put("kwh", Kilo.units(@wh)).finish()
 }
 
+// Routines go by half hours, so that the model can step through a month.
+const step = 30m
+
+type HalfHour = Int where 0 <= it < 48
+type DayBits = Int where 1 <= it < 128  // Monday is the lowest.
+type RoutineKwh = Int where 0 <= it <= 70
+
+pub data Routine { kwh: RoutineKwh, days: DayBits, from: HalfHour, by: HalfHour }
+
+fn Routine.is_on(self, weekday: Int) -> Bool { (@days >> (weekday - 1)) % 2 == 1 }
+
+fn clock_text(time: HalfHour) -> Text { "{(time / 2).zero_pad(2)}:{(time % 2 * 30).zero_pad(2)}" }
+
+pub fn Routine.json(self) -> Text {
+  // Monday to Sunday.
+  days = Date.from_day_number(4)
+    .through(Date.from_day_number(10))
+    .filter(date => @is_on(date.weekday()))
+    .map(date => every_day[date.weekday() - 1])
+  times = json.object().put("from", clock_text(@from)).put("by", clock_text(@by))
+  times.put("kwh", @kwh).put("days", days).finish()
+}
+
+// The first moment at which clocks show this time or a later one.
+fn moment_of(day_number: Int, time: HalfHour) -> Moment {
+  shown = day_number * 86_400 + time * 1_800
+  var moment = Moment.from_seconds(shown - 7_200)
+  while clock_seconds(moment) < shown { moment += step }
+  moment
+}
+
+pub data Booking { routine_id: Text, from: Moment, due: Moment, wh: Int }
+
 pub data Ledger {
   settings: Settings,
   agreements: Map<YearMonth, Int> = Map(),
   entries: List<Entry> = [],  // Every reading that hasn't been corrected.
   final_hours: Set<Moment> = Set(),
   lowered_at: Moment? = none,  // When the owner last lowered an hour's room.
+  routines: List<(Text, Routine)> = [],
+  canceled: List<Booking> = [],
 }
 
 pub fn Ledger.change_settings(edit self, settings: Settings) {
@@ -127,4 +162,74 @@ pub fn Ledger.is_waiting(self, now: Moment) -> Bool {
   @lowered_at is some(time)
     and hour_start(time) == hour_start(now)
     and @fullest_reading(hour_start(now)).to < time
+}
+
+// Every booking that's due in the next nine weeks and isn't canceled, earliest deadline first.
+fn Ledger.bookings(self, now: Moment) -> List<Booking> {
+  var found = List<Booking>()
+  for (routine_id, routine) in @routines {
+    for day in clock_date(now).day_number()..=clock_date(now).day_number() + 63 {
+      if not routine.is_on(Date.from_day_number(day).weekday()) { continue }
+      due = moment_of(day, routine.by)
+      from = [day - 1, day].map(it => moment_of(it, routine.from)).filter(it => it < due).max()
+        else panic("the day before has one")
+      booking = Booking { routine_id, from, due, wh: routine.kwh * 1_000 }
+      if now < due and not @canceled.has(booking) { found.push(booking) }
+    }
+  }
+
+  found.sorted_by(booking => booking.due)
+}
+
+pub fn Ledger.booked_needs(self, now: Moment) -> List<Booking> {
+  @bookings(now).filter(booking => booking.due <= moment_of(clock_date(now).day_number() + 2, 0))
+}
+
+pub fn Ledger.bookings_to_come(self, month: YearMonth, now: Moment) -> List<Booking> {
+  @bookings(now).filter(booking => {
+    now < booking.from
+      and [booking.from, booking.due - 1s].any(time => clock_date(time).year_month() == month)
+  })
+}
+
+// The joules that the bookings get from a charger that fills each hour to `level`.
+pub fn Ledger.delivered(self, bookings: [Booking], level: Int) -> Int {
+  var drawn = Map<Moment, Int>(), total = 0
+  for booking in bookings {
+    var wanted = booking.wh * 3_600, now = booking.from
+    while now < booking.due {
+      watts = (level - @settings.house_at(now)).clamp(0, @settings.charger_kw * 1_000)
+      given = min(wanted, watts * step.seconds() - (drawn.get(now) else 0))
+      drawn.get_or_insert(now, 0) += given
+      wanted -= given
+      total += given
+      now += step
+    }
+  }
+
+  total
+}
+
+// Whether every day from `first` on can reach `level`, and any one of them the margin above it.
+pub fn Ledger.lets_reach(self, first: Date, level: Int) -> Bool {
+  (peaks, in_force) = (@peaks(first.year_month()), @tier_in_force(first.year_month()))
+  filled = peaks[..first.day - 1] + peaks[first.day - 1..].map(peak => max(peak, level))
+  for day in first.day - 1..peaks.size {
+    var high = copy filled
+    high[day] = max(high[day], level + @settings.margin_wh())
+    if @settings.tariff.tier_of(high) > in_force { return false }
+  }
+
+  true
+}
+
+// No day can go above its own ceiling either, which leaves the later ones their usual peak.
+pub fn Ledger.highest_level(self, first: Date) -> Int {
+  ceilings = first.through(first.year_month().last_day()).filter_map(date => @ceiling(date))
+  var level = max((ceilings.min() else 100_000) - @settings.margin_wh(), 0)
+  for stride in [1_000, 30, 1] {
+    while level >= stride and not @lets_reach(first, level - stride + 1) { level -= stride }
+  }
+
+  level
 }
