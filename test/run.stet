@@ -4,6 +4,7 @@ import exec
 import json { Json }
 import settings
 import tasks
+import time
 import unix
 import web
 
@@ -25,9 +26,11 @@ data Reading { from: Moment, to: Moment, kwh: Kilo }
 data Report is Json { readings: List<Reading> }
 data Receipt is Json { recorded: Int }
 data Need is Json { kwh: Int, by: Moment, car: Text }
+data Routine is Json { kwh: Int, days: List<Text>, from: Text, by: Text, car: Text }
 data PlannedNeed { id: Text }
 data HigherTier { tier: Int }
 data Plan is Json { needs: List<PlannedNeed>, higher_tiers: List<HigherTier> }
+data Bookings is Json { count: Int, tiers: List<HigherTier> }
 data Limit is Json { limit_kw: Kilo }
 
 // Starts the server, and waits until it says that it's ready.
@@ -61,6 +64,38 @@ fn load_history(api: web.Client) {
   }
 }
 
+// Each has a booking of 24 hours on every day.
+fn add_routines(api: web.Client) {
+  days: List<Text> = ["mon", "tue", "wed", "thu", "fri", "sat", "sun"]
+  for hour in 10..20 {
+    (from, by) = ("{hour}:01", "{hour}:01")
+    routine = Routine { kwh: 1_000, days: copy days, from, by, car: "a".repeat(100) }
+    _ = api.post("/routines", :json(json.encode(routine)))
+  }
+}
+
+fn check_plans(api: web.Client, fewest_needs: Int, most_needs: Int) {
+  began = Clock.monotonic()
+  plans = tasks.map_index(8, _ => api.get_json<Plan>("/plan"))
+  Console.print("8 plans at once took {Clock.monotonic() - began}")
+  for plan in plans {
+    if not (fewest_needs <= plan.needs.size <= most_needs) or plan.higher_tiers.size < 19 {
+      panic("a plan is incomplete")
+    }
+  }
+
+  if api.get_json<Limit>("/limit").limit_kw != 100 { panic("the charger is held back") }
+}
+
+// Two days from now, it's this month or the next in Norway.
+fn check_bookings(api: web.Client) {
+  month = time.date(Clock.now() + 48h).year_month()
+  began = Clock.monotonic()
+  bookings = api.get_json<Bookings>("/months/{month}/bookings")
+  Console.print("{bookings.count} bookings took {Clock.monotonic() - began}")
+  if bookings.count < 10 or bookings.tiers.size != 20 { panic("the bookings are incomplete") }
+}
+
 fn main() {
   url = settings.url("URL") else panic("URL isn't set")
   var api = web.Client { site: web.site(url) }, server = start()
@@ -79,14 +114,10 @@ fn main() {
   _ = exec.stop(server, :kill, 0s)
   server = start()
 
-  began = Clock.monotonic()
-  plans = tasks.map_index(8, _ => api.get_json<Plan>("/plan"))
-  Console.print("8 plans at once took {Clock.monotonic() - began}")
-  if plans.any(plan => plan.needs.size != 20 or plan.higher_tiers.size < 19) {
-    panic("a plan is incomplete")
-  }
-
-  if api.get_json<Limit>("/limit").limit_kw != 100 { panic("the charger is held back") }
+  check_plans(api, 20, 20)
+  add_routines(api)
+  check_plans(api, 30, 40)
+  check_bookings(api)
 
   // On Windows, :term is a kill.
   stopped = exec.stop(server, :term, 10s)
