@@ -175,6 +175,10 @@ pub fn Viewer.lowered_at(self, state: State, hour_start: Moment) -> Seconds {
 }
 
 pub fn Viewer.need(self, state: State, id: Str, now: Moment) -> Need {
+  claim if succeeds {
+    result.routine_id is not none or state.needs.row((@home(), id)) is not none
+  }
+
   if state.needs.get((@home(), id)) is some(stored) { return @open(stored) }
   for (booking_id, booking) in @booked_needs(state, now) {
     if booking_id == id { return booking }
@@ -230,8 +234,27 @@ pub fn Viewer.remove_routine(self, edit state: State, id: Str) {
   _ = state.bookings.remove_range(:under((@home(), id)))
 }
 
+pub fn Viewer.remove_routines_of(self, edit state: State, driver: Str) {
+  claim @changes_own_bookings_only(old state, state)
+
+  for (id, routine) in @routines(state) {
+    invariant @changes_own_bookings_only(old state, state)
+
+    if routine.driver == driver { @remove_routine(edit state, id) }
+  }
+}
+
+spec fn Viewer.changes_own_bookings_only(self, before: State, after: State) -> Bool {
+  every key: (Text, Text, Date) {
+    after.bookings.row(key) == before.bookings.row(key)
+      or (key.0 == @home() and (after.bookings.row(key)?.owner else @home()) == @home())
+  }
+}
+
 // The bookings that are due on these dates and aren't canceled, with their ids.
 fn Viewer.bookings(self, state: State, dates: [Date]) -> List<(Text, Need)> {
+  claim every booking in result { booking.1.routine_id is not none }
+
   @routines(state).flat_map(((routine_id, routine)) => dates.filter_map(date => {
     booking = try routine.booking(routine_id, date)
     saved = state.bookings.get((@home(), routine_id, date))
@@ -268,7 +291,11 @@ fn Viewer.save_progress(
   progress: Progress,
   now: Moment,
 ) {
+  claim @changes_own_bookings_only(old state, state)
+
   for key in state.bookings.keys_in(:under((@home(), routine_id))) {
+    invariant @changes_own_bookings_only(old state, state)
+
     if key.2 < routines.earliest_date_known(now) { state.bookings.remove(key) }
   }
 

@@ -151,32 +151,103 @@ pub fn Month.least_level(self, day: Size) -> Wh {
   if 1 <= days_left <= 2 { min(@level_set(day), @free_level(day)) } else { @free_level(day) }
 }
 
+// The peak of `other` once each day from `day` on has reached `level`.
+spec fn Month.filled(self, other: Int, day: Int, level: Int) -> Int {
+  peak = @peaks.get(other) else 0
+  if other >= day { max(peak, level) } else { peak }
+}
+
+// Whether the month keeps its tier if each day from `day` on reaches `level`, and any one of them
+// ends higher by the margin.
+pub spec fn Month.lets_reach(self, day: Int, level: Int) -> Bool {
+  every index in 0..@tiers.size {
+    if @must_avoid(index) {
+      every a in day..@peaks.size {
+        every b in 0..@peaks.size {
+          every c in 0..@peaks.size {
+            a == b
+              or a == c
+              or b == c
+              or @filled(a, day, level + @margin) + @filled(b, day, level) + @filled(c, day, level)
+                < 3 * @tiers[index].from_kw.units
+          }
+        }
+      }
+    }
+  }
+}
+
 // The highest level that every day from `day` on can reach, with room for the margin on any one of
 // them. It's 0 if the margin leaves nothing.
 pub fn Month.highest_level(self, day: Size) -> Wh {
   require day < @peaks.size
+  claim result == 0 or @lets_reach(day, result)
 
   if @is_unlimited() { return max_wh }
   (days_left, spare) = (@peaks.size - day, @tiers[@tier_in_force()].first_total() - 1 - @margin)
 
   // One, two or all three of the peaks that count may be at the level.
   var level: Int = max_wh
-  for other in day..@peaks.size { level = min(level, @charging_ceiling(other)) }
+  for other in day..@peaks.size {
+    invariant level <= max_wh
+      and every done in day..other { level <= 0 or @can_bear(done, level + @margin) }
+
+    level = min(level, @charging_ceiling(other))
+  }
+
   if days_left >= 2 {
     beside_them = if days_left == 2 { @peaks[..day] } else { @peaks[..] }
     level = min(level, (spare - (beside_them.max() else panic("a month has other days"))) / 2)
   }
 
   if days_left >= 3 { level = min(level, spare / 3) }
+  prove every other in day..@peaks.size { level <= 0 or @can_bear(other, level + @margin) }
+  prove every other in 0..@peaks.size {
+    if level > 0 and (days_left >= 3 or (days_left == 2 and other < day)) {
+      2 * level + @peaks[other] <= spare
+    }
+  }
+
+  prove every index in 0..@tiers.size {
+    if @must_avoid(index) { spare + @margin < 3 * @tiers[index].from_kw.units }
+  }
+
   max(level, 0)
+}
+
+// Like `can_bear`, with each later day reaching `level`.
+spec fn Month.leaves_level(self, day: Int, level: Int, wh: Int) -> Bool {
+  every index in 0..@tiers.size {
+    every a in 0..@peaks.size {
+      every b in 0..@peaks.size {
+        if @must_avoid(index) and a != b and a != day and b != day {
+          @filled(a, day, level) + @filled(b, day, level) + wh < 3 * @tiers[index].from_kw.units
+        }
+      }
+    }
+  }
 }
 
 // How high the charger may take an hour of `day`, and still leave `level` to each later day.
 pub fn Month.ceiling_keeping(self, day: Size, level: Wh) -> Wh {
   require day < @peaks.size
+  claim @free_level(day) <= result <= @charging_ceiling(day)
 
-  if level <= @usual_peak or @is_unlimited() { return @charging_ceiling(day) }
-  max(@room_beside(day, level) - @margin, @free_level(day))
+  // A new peak above the level leaves room for the level on the days to come.
+  claim result <= max(@level_set(day), level) or @leaves_level(day, level, result + @margin)
+
+  if @is_unlimited() { return max_wh }
+  if level <= @usual_peak {
+    prove every other in 0..@peaks.size {
+      other == day or @filled(other, day, level) <= @expected(other, day)
+    }
+
+    return @charging_ceiling(day)
+  }
+
+  room = @room_beside(day, level)
+  prove @leaves_level(day, level, room)
+  max(room - @margin, @free_level(day))
 }
 
 pub proof fn unavoidable_tier_is_as_good_as_chosen(month: Month, day: Size, tier: TierNumber) {
@@ -239,4 +310,52 @@ pub proof fn month_stays_on_course(before: Month, after: Month, day: Size, wh: W
   prove every index in 0..before.tiers.size {
     if after.must_avoid(index) { before.must_avoid(index) }
   }
+}
+
+// An hour that the charger takes no higher than it may leaves the level to every later day.
+pub proof fn hour_leaves_the_level(before: Month, after: Month, day: Size, level: Wh, wh: Wh) {
+  require day < before.peaks.size, before.lets_reach(day, level)
+  require wh <= before.ceiling_keeping(day, level)
+  require after == Month { ..before, peaks: after.peaks }, after.peaks.size == before.peaks.size
+  require every other in 0..before.peaks.size {
+    after.peaks[other]
+      == if other == day { max(before.peaks[day], wh) } else { before.peaks[other] }
+  }
+
+  claim after.lets_reach(day + 1, level)
+
+  prove every index in 0..before.tiers.size {
+    if after.must_avoid(index) { before.must_avoid(index) }
+  }
+
+  if wh <= max(before.peaks[day], level) {
+    prove every other in 0..before.peaks.size {
+      after.filled(other, day + 1, level) <= before.filled(other, day, level)
+    }
+  } else if wh <= before.level_set(day) {
+    third_peak_leaves_the_level(before, day, level, wh)
+  } else {
+    prove before.leaves_level(day, level, wh + before.margin)
+  }
+}
+
+// One of the three days that count could stand in for `day`.
+proof fn third_peak_leaves_the_level(month: Month, day: Size, level: Wh, wh: Wh) {
+  require day < month.peaks.size, month.lets_reach(day, level)
+  require wh <= month.peaks[top_days(month.peaks)[2]]
+  claim every index in 0..month.tiers.size {
+    every a in day..month.peaks.size {
+      every b in 0..month.peaks.size {
+        if month.must_avoid(index) and a != b {
+          month.filled(a, day, level + month.margin) + month.filled(b, day, level) + wh
+            < 3 * month.tiers[index].from_kw.units
+        }
+      }
+    }
+  }
+
+  top = top_days(month.peaks)
+  prove month.filled(top[0], day, level) >= wh
+    and month.filled(top[1], day, level) >= wh
+    and month.filled(top[2], day, level) >= wh
 }

@@ -8,7 +8,6 @@ import ./allowance { Month }
 import ./calendar
 import ./charging { Hour, final_wh }
 import ./forecast
-import ./month_level { Booking, Kept }
 import ./needs { Need }
 import ./planner { Demand, Outlook }
 import ./state { State, Wait, database }
@@ -27,20 +26,10 @@ pub fn situation_at(state: State, viewer: Viewer, now: Moment) -> Situation {
   (household, open_needs) = (viewer.household(state), viewer.open_needs(state, now))
   (today, hour_start) = (calendar.date_of(now), calendar.start_of_hour(now))
   usage = viewer.day(state, today).hours[calendar.hour_of_day(now)]
-  (month, day) = (viewer.month(state, today.year_month()), today.day - 1)
-  next_month = viewer.month(state, calendar.month_after(today))
-  to_come = viewer.bookings_to_come(state, today.year_month(), now)
-  next_to_come = if day + 1 == month.peaks.size {
-    viewer.bookings_to_come(state, calendar.month_after(today), now)
-  } else {
-    []
-  }
-
-  night_loads = household.night_loads()
-  outlook = Outlook {
-    month,
-    day,
-    next_month,
+  var outlook = Outlook {
+    month: viewer.month(state, today.year_month()),
+    day: today.day - 1,
+    next_month: viewer.month(state, calendar.month_after(today)),
     hour: Hour {
       usage,
       elapsed: (now - hour_start).seconds(),
@@ -49,11 +38,14 @@ pub fn situation_at(state: State, viewer: Viewer, now: Moment) -> Situation {
     midnight: (calendar.end_of(today) - hour_start).seconds(),
     daytime_today: daytime_from(hour_start, today),
     daytime_tomorrow: daytime_from(hour_start, calendar.day_after(today)),
-    night_loads,
+    night_loads: household.night_loads(),
     demands: open_needs.map(((_, need)) => demand_for(need, now)),
-    kept: Kept(to_come.map(need => Booking.of(need)), month, day, night_loads),
-    kept_next_month: Kept(next_to_come.map(need => Booking.of(need)), next_month, 0, night_loads),
   }
+
+  outlook.keep_levels_for(
+    viewer.bookings_to_come(state, today.year_month(), now),
+    viewer.bookings_to_come(state, calendar.month_after(today), now),
+  )
 
   Situation { now, outlook, open_needs }
 }

@@ -59,10 +59,7 @@ fn revoke(caller: SignedIn<Text>, request: Request, id: Str) -> Response {
     caller_id = "{key_prefix}{id}"
     if state.keys.get(caller_id)?.home == viewer.home() { state.keys.remove(caller_id) }
     viewer.remove_needs(edit state, need => need.driver == caller_id)
-    for (routine_id, routine) in viewer.routines(state) {
-      if routine.driver == caller_id { viewer.remove_routine(edit state, routine_id) }
-    }
-
+    viewer.remove_routines_of(edit state, caller_id)
     tx.log_after_commit("key {id} was revoked")
     http.empty(204)
   })

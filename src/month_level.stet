@@ -46,6 +46,7 @@ pub data Kept { level: Wh = 0, bookings: List<Booking> = [] }
 // `day` is the first of the month's days that's left.
 pub fn Kept.new(take bookings: List<Booking>, month: Month, day: Size, night_loads: Loads) -> Kept {
   require day < month.peaks.size
+  claim result.level == 0 or month.lets_reach(day, result.level)
 
   if bookings.is_empty() { return Kept {} }
   highest = month.highest_level(day)

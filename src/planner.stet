@@ -5,7 +5,8 @@
 import ./allowance { Month }
 import ./calendar { seconds_per_hour }
 import ./charging { Hour, Loads, Offer, final_wh }
-import ./month_level { Kept, lowest_level }
+import ./month_level { Booking, Kept, lowest_level }
+import ./needs { Need }
 import ./tariff { TierNumber }
 import ./timetable { Span, Timetable }
 import ./units { Wh, joules_per_wh }
@@ -32,6 +33,13 @@ pub data Outlook {
 pub data Levels { today: Wh, tomorrow: Wh }
 
 pub fn Outlook.is_last_day(self) -> Bool { @day + 1 == @month.peaks.size }
+
+// Sets the levels from this month's bookings to come, and the next month's.
+pub fn Outlook.keep_levels_for(edit self, to_come: [Need], next_to_come: [Need]) {
+  @kept = Kept(to_come.map(need => Booking.of(need)), @month, @day, @night_loads)
+  if not @is_last_day() { return }
+  @kept_next_month = Kept(next_to_come.map(need => Booking.of(need)), @next_month, 0, @night_loads)
+}
 
 pub fn Outlook.keeps_a_level(self) -> Bool { @kept.level > 0 or @kept_next_month.level > 0 }
 
@@ -157,7 +165,7 @@ fn Outlook.do_cars_compete(self, delivered: Int) -> Bool {
 // and of those the most even one.
 fn Outlook.best_split_from(self, lowest: Wh) -> Levels {
   require lowest <= @ceiling_today()
-  claim result.today >= lowest
+  claim lowest <= result.today <= @ceiling_today()
 
   heaviest = if @daytime_today.end > 0 { @daytime_loads() } else { @night_loads }
   saturating = @hour.usage.wh + heaviest.house + heaviest.charger  // The charger can use no more.
@@ -185,7 +193,7 @@ fn Outlook.best_split_from(self, lowest: Wh) -> Levels {
 // Today only stays under its free level if the cars get more by that.
 fn Outlook.best_split_down_to(self, least: Wh) -> Levels {
   require least <= @free_today()
-  claim result.today >= least
+  claim least <= result.today <= @ceiling_today()
 
   free = @free_today()
   filled = @best_split_from(free)
@@ -198,7 +206,7 @@ fn Outlook.best_split_down_to(self, least: Wh) -> Levels {
 
 // Keeping a level is never the reason for that.
 fn Outlook.best_split(self) -> Levels {
-  claim result.today >= @month.least_level(@day)
+  claim @month.least_level(@day) <= result.today <= @ceiling_today()
 
   (free, least) = (@free_today(), @raised_by_house(@month.least_level(@day)))
   if least == free or not @keeps_a_level() { return @best_split_down_to(least) }
@@ -215,7 +223,7 @@ fn Levels.lowered_to(self, cap: Wh, free: Levels) -> Levels {
 // Takes the best split, and lowers it for as long as no car loses by that. Headroom that isn't
 // needed tonight is then left for other nights.
 pub fn Outlook.levels(self) -> Levels {
-  claim result.today >= @month.least_level(@day)
+  claim @month.least_level(@day) <= result.today <= @ceiling_today()
 
   best = @best_split()
   most = @delivered(best)
@@ -266,6 +274,10 @@ pub fn Outlook.offer(self) -> Offer {
   claim result.watts == 0
     or @month.can_bear(@day, final_wh(@hour, house, result.watts) + @month.margin)
   claim result.wh == 0 or @month.can_bear(@day, @hour.usage.wh + result.wh + @month.margin)
+
+  // No demand takes the room that's kept for later days.
+  claim result.watts == 0
+    or final_wh(@hour, house, result.watts) <= @month.ceiling_keeping(@day, @kept.level)
 
   // The energy and the power say the same, and the charger can draw it.
   claim result.wh == result.watts * (3_600 - @hour.elapsed) / 3_600

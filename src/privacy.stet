@@ -71,6 +71,27 @@ pub fn changes_no_month(
   proof_only(identical(before, after))
 }
 
+pub fn changes_no_bookings(
+  edit state: State,
+  viewer: Viewer,
+  month: YearMonth,
+  now: Moment,
+  other_home: Str,
+  change: Change,
+) -> ProofOnly<Bool> fails nothing {
+  claim result
+
+  if other_home == viewer.home() { return proof_only(true) }
+  before = outcome(() => month_routes.describe_bookings(state, viewer, month, now))
+  apply(edit state, other_home, change)
+  prove every date: Date {
+    state.days.row((viewer.home(), date)) == (old state).days.row((viewer.home(), date))
+  }
+
+  after = outcome(() => month_routes.describe_bookings(state, viewer, month, now))
+  proof_only(identical(before, after))
+}
+
 // The limit and the plan are made from a Situation alone.
 pub fn changes_no_limit_or_plan(
   edit state: State,
