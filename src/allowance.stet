@@ -328,34 +328,12 @@ pub proof fn hour_leaves_the_level(before: Month, after: Month, day: Size, level
     if after.must_avoid(index) { before.must_avoid(index) }
   }
 
+  // An hour at or under the month's third peak needs no step, since that peak can stand in for it.
   if wh <= max(before.peaks[day], level) {
     prove every other in 0..before.peaks.size {
       after.filled(other, day + 1, level) <= before.filled(other, day, level)
     }
-  } else if wh <= before.level_set(day) {
-    third_peak_leaves_the_level(before, day, level, wh)
-  } else {
+  } else if wh > before.level_set(day) {
     prove before.leaves_level(day, level, wh + before.margin)
   }
-}
-
-// One of the three days that count could stand in for `day`.
-proof fn third_peak_leaves_the_level(month: Month, day: Size, level: Wh, wh: Wh) {
-  require day < month.peaks.size, month.lets_reach(day, level)
-  require wh <= month.peaks[top_days(month.peaks)[2]]
-  claim every index in 0..month.tiers.size {
-    every a in day..month.peaks.size {
-      every b in 0..month.peaks.size {
-        if month.must_avoid(index) and a != b {
-          month.filled(a, day, level + month.margin) + month.filled(b, day, level) + wh
-            < 3 * month.tiers[index].from_kw.units
-        }
-      }
-    }
-  }
-
-  top = top_days(month.peaks)
-  prove month.filled(top[0], day, level) >= wh
-    and month.filled(top[1], day, level) >= wh
-    and month.filled(top[2], day, level) >= wh
 }

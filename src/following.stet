@@ -112,6 +112,8 @@ proof fn followed_seconds_are_sustainable(
     } else {
       // The limit reckoned with that draw from its own reading on.
       prove final_wh(second.hour, house, watts) <= ceiling
+
+      // So the second is sustainable from that reading.
       prove joules_in(seconds[..from]) + second.joules * (3_600 - from) < (ceiling + 1) * 3_600
     }
   }

@@ -84,10 +84,6 @@ pub fn changes_no_bookings(
   if other_home == viewer.home() { return proof_only(true) }
   before = outcome(() => month_routes.describe_bookings(state, viewer, month, now))
   apply(edit state, other_home, change)
-  prove every date: Date {
-    state.days.row((viewer.home(), date)) == (old state).days.row((viewer.home(), date))
-  }
-
   after = outcome(() => month_routes.describe_bookings(state, viewer, month, now))
   proof_only(identical(before, after))
 }
