@@ -8,7 +8,8 @@ different day. The service works out how much room that leaves in each hour. The
 room under a peak that's already set, which costs nothing. When a driver needs more, the limit rises
 just as far as it takes. It always stays a margin short of the edge of the owner's tier. If that
 isn't enough, the plan says what each higher tier would deliver and cost, and the owner can agree to
-one.
+one. Drivers can also enter their weekly routines, and the service then saves the month's room for
+those.
 
 ## Run it
 
@@ -43,6 +44,14 @@ api $driver /plan | jq '{shortfall_kwh, higher_tiers}'
 # The owner agrees to tier 3, for this month only.
 api $owner /months/$(TZ=Europe/Oslo date +%Y-%m)/agreement -X PUT --json '{"tier":3}'
 api $charger /limit
+
+# The driver wants 45 kWh by 07:00 on working days, and plugs in at 22:00 the night before.
+api $driver /routines --json '{"kwh":45,"days":["mon","tue","wed","thu","fri"],
+  "from":"22:00","by":"07:00","car":"Leaf"}'
+
+# What each tier buys for the rest of the month, and what saving room for that costs tonight.
+api $driver /months/$(TZ=Europe/Oslo date +%Y-%m)/bookings
+api $driver /plan | jq '{planned_kwh, held_back_kwh}'
 ```
 
 ## Routes
@@ -59,12 +68,14 @@ The owner may use every route, and a key only those that list its role.
 | `POST /readings` | meter | Each reading is the whole household's energy, charger included, `from` the start of an hour `to` a time in it or its end |
 | `POST /corrections` | | Replaces an hour with one reading, even a lower one. If that covers the whole hour, it's final: later readings for the hour count as `ignored`, even the owner's, and only another correction changes it. One that covers part of an hour leaves it open |
 | `GET /months/:month` | driver | Each day's peak, the three that count, and the tier so far |
+| `GET /months/:month/bookings` | driver | For this month or the next, the `count` and `kwh` of the bookings to come. `tiers` has the tier in force and each above it, with `extra_nok`, `level_kw` and the bookings' `shortfall_kwh` at that level |
 | `PUT`, `DELETE /months/:month/agreement` | | Agrees to a higher tier for this month or the next, or takes that back |
 | `POST /needs`, `DELETE /needs/:id` | driver | Asks for `kwh` `by` a time today or tomorrow, or cancels that |
-| `GET /needs` | driver, charger | The open needs, earliest first |
+| `GET /needs` | driver, charger | The open needs, earliest first. `from` and `routine_id` are null unless it's a booking |
 | `PUT /needs/:id/delivered` | charger | Reports the total `kwh` that this need has had |
+| `POST /routines`, `GET /routines`, `DELETE /routines/:id` | driver | Asks for `kwh` on `days` (`mon` to `sun`), `from` one `HH:MM` `by` another in Norwegian time, lists those oldest first, or ends one with its needs. A household has up to 10. A driver ends only their own, and revoking their key ends them all |
 | `GET /limit` | driver, charger | `limit_kw` until `valid_until`, which comes to `limit_kwh`, and the `need_id` to serve. `room_kwh` is all that the tier leaves of this hour, and is null in the top tier |
-| `GET /plan` | driver | Room and charge for each hour, what each need will lack, and the same for `higher_tiers` |
+| `GET /plan` | driver | Room and charge for each hour, what each need will lack, and the same for `higher_tiers`. `held_back_kwh` is how much more it would deliver if no level were kept |
 
 `charger_kw` is the most that the charger can draw. The other two powers say what the rest of the
 house is taken to draw, by Norwegian clocks, every day:
@@ -92,6 +103,26 @@ The charger must keep under `limit_kw` at all times, and not draw `limit_kwh` an
 ask again after each reading, and must stop at `valid_until` if it has no new limit. If you start in
 the middle of a month, send that month's earlier hours first.
 
+## Routines
+
+A routine has a *booking* due at `by` on each of its days, which begins at the last `from` before
+that. One that's already under way counts. A time that the clocks skip means 03:00, and a repeated
+one its first.
+
+A booking that's due today or tomorrow is a need like any other, but doesn't count toward the 20.
+Canceling it drops that booking alone. The limit and the plan reckon with it before it begins, but
+nothing is planned for it until then, and `need_id` doesn't name it.
+
+A month's *bookings to come* have time in it, haven't begun and aren't canceled. One that spans two
+months counts whole in both. The month's *level* is the lowest hourly total, for the house and the
+charger together, at which they get the most that they can, with the house at its two powers. It's
+no higher than the tier and the margin let every remaining day reach, today included, and is 0 with
+no bookings to come.
+
+The limit and the plan keep that level free on each later day of the month, as they keep the usual
+peak, even if that leaves a car short tonight. Each higher tier uses its own level. Keeping it never
+takes the limit below what it would be with no needs or routines, and doesn't change `room_kwh`.
+
 ## What it doesn't promise
 
 - **A need fits under the usual peak** only if it does so with the house drawing its two powers in
@@ -101,6 +132,11 @@ the middle of a month, send that month's earlier hours first.
   one's share can move to the other.
 - **A deadline in mid-hour gets only its share of that hour,** since a limit is one steady power. So
   5 kWh from 01:00 to 01:30 is 2 short, in an hour with room for 7.
+- **A booking that begins in mid-hour** is only named in `need_id` from then on, and `valid_until`
+  is still the hour's end. A charger that waits for a `need_id` has to ask again at the `from` that
+  `GET /needs` shows, or it loses that part of the hour.
+- **The level keeps room, and not the charger's time.** A need that's due before a booking is still
+  served first, and a month's `shortfall_kwh` counts no other needs.
 - **Anyone who can reach the server may sign up.** Each account has its own quotas, so strangers
   with many accounts could fill it.
 - **A charger that follows its limits keeps the tier** (rule 8 in NOTES.md), but that isn't promised
@@ -140,22 +176,37 @@ the middle of a month, send that month's earlier hours first.
   that, or than a peak that's already set. That it's given the household's needs, and finds so
   whenever they do fit, is only tested.
 
+**The month's level**
+- If a level is above 0, every remaining day of the month can reach it without leaving the tier in
+  force, even if one of them ends higher by the margin.
+- Whatever the needs, the power that the planner offers takes the hour no higher than a ceiling that
+  keeps the level it's given. If every remaining day could reach that level, every later day still
+  can after an hour that ends at or under that ceiling.
+- Keeping a level takes nothing from what the charger is offered for free, which is a peak that's
+  already set or the usual peak, as far as the tier and the margin allow. For the usual peak on the
+  two days before a month's last, that's only tested.
+- What's proved above of the limit, `room_kwh` and the tier holds with any routines.
+- Finding the bookings, that the level is the lowest that gets them the most, and that the planner
+  is given that level, are only tested.
+
 **The saved data.** The first two are proved for every route, and are also checked on every write.
 - Only the owner changes settings, agreements, keys and the time of a wait, lowers an hour, makes
   one final or changes one that is. Only the owner and the meter change readings, and only the
-  owner, the drivers and the charger change needs.
-- A household never has more than 20 needs.
+  owner, the drivers and the charger change needs and bookings. Only the owner and the drivers
+  change routines.
+- A household never has more than 10 routines, or 20 needs besides its bookings.
 - Saving readings leaves each one's hour at that much or more, unless it's final, and changes no
   other hour. It lowers none, and changes none that's final, even if the owner sent them. That takes
   a correction. `POST /readings` saves a batch as it was sent. That it always does so before it
   answers 200, and saves nothing else, is only tested. So is which corrections make an hour final.
 
 **Other households**
-- A stored setting, reading, agreement, wait or need can only be read for a caller in its household,
-  or to check a write against the rules above.
+- A stored setting, reading, agreement, wait, need, routine or booking can only be read for a caller
+  in its household, or to check a write against the rules above.
 - Once a caller has been let in, another household's settings, agreements, readings and wait make no
-  difference to the settings or the month that are looked up for them, or to what the limit and the
-  plan are made from, even in a refusal. That the routes add nothing to those is only tested.
+  difference to the settings, the month or the month's bookings that are looked up for them, or to
+  what the limit and the plan are made from, even in a refusal. That the routes add nothing to those
+  is only tested.
 
 The proofs trust the store, sign-in and the time zone's tables, and say nothing of how long a reply
 takes or of a request that panics.
@@ -169,15 +220,19 @@ takes or of a request that panics.
   agreements, new settings and margins, waits and crashes.
 - **The planner,** which proposes how much of the room to use, and makes the figures in `GET /plan`.
   That those leave the margin, and charge nothing during a wait, is only tested too. With up to four
-  needs, in mid-month and on a month's last days, it's compared with a plain search. It's also
-  compared with what each car gets if the house draws its two powers, and the charger asks at the
-  moment of each reading and at no other.
+  needs, some of which begin later, in mid-month and on a month's last days, it's compared with a
+  plain search. It's also compared with what each car gets if the house draws its two powers, and
+  the charger asks at the moment of each reading and at no other.
+- **Routines.** For generated routines on the half hour, the bookings and each tier's level and
+  shortfall are compared with the plain ledger, across months' ends, clock changes and crashes. A
+  January of 45 kWh a night is followed hour by hour. That the plan and its higher tiers keep the
+  level, `held_back_kwh`, and that a booking keeps its `id` and its deliveries, have examples.
 - **Whole days.** The routes are followed through a January and through generated days, to test that
   the charger keeps the tier and that needs which fit under the usual peak raise no peak above it.
   For the tier, the days have several tariffs, targets and cars, late and repeated readings, a
   meter that's high by the margin, and an owner who steps in at any time.
 - **Access.** What else each role may do, finding a key's household, and that another household's
-  needs and keys make no difference to any reply.
+  needs, routines and keys make no difference to any reply.
 - **Failures.** That data survives crashes and simultaneous requests.
 - **Sharing a server.** That a household can't pile up the replies that are kept for retries, and
   that no text from a request reaches the log.
