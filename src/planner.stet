@@ -133,9 +133,15 @@ pub fn Outlook.schedule(self, levels: Levels) -> (List<Int>, Timetable) {
   (shares, timetable)
 }
 
-fn Outlook.shares(self, levels: Levels) -> List<Int> { @schedule(levels).0 }
+// The total of those shares. The searches call this often, so it makes no list of them.
+pub fn Outlook.delivered(self, levels: Levels) -> Int {
+  var timetable = Timetable(), given = 0
+  for demand in @demands {
+    given += timetable.serve(@window(levels, demand), demand.wh * joules_per_wh)
+  }
 
-pub fn Outlook.delivered(self, levels: Levels) -> Int { @shares(levels).sum() }
+  given / joules_per_wh
+}
 
 // The house goes on drawing while the charger waits, so a plan can't count on a lower peak today.
 fn Outlook.raised_by_house(self, level: Wh) -> Wh {

@@ -13,6 +13,8 @@ fn Outlook.set_hours_to_midnight(edit self, hours: Int) {
   @daytime_tomorrow = daytime_before(hours + 24)
 }
 
+fn Outlook.shares(self, levels: Levels) -> List<Int> { @schedule(levels).0 }
+
 // It's 22:00 on the day after the listed ones, and the car has to be ready at 07:00. In the
 // last of those nine hours, the house is taken to be at its usual peak.
 pub fn evening(earlier_peaks: [Wh], wh: Wh, usual_peak: Watts = 3_000) -> Outlook {

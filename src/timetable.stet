@@ -19,20 +19,22 @@ pub fn Timetable.new() -> Timetable { Timetable {} }
 // have to be served earliest deadline first, which also delivers the most in all.
 pub fn Timetable.serve(edit self, window: Span, wanted: Int) -> Int {
   at = @busy.partition_point(span => span.end < window.start)
-  var run = Span { start: window.start, end: window.start }, given = 0
-  loop {
-    gap = max((@busy.get(at)?.start else window.end) - run.end, 0)
-    share = min(wanted - given, gap)
-    run.end += share
-    given += share
-    if at == @busy.size or run.end < @busy[at].start { break }
-
-    reached = @busy.remove(at)
-    run = Span { start: min(run.start, reached.start), end: reached.end }
+  if at == @busy.size or window.start < @busy[at].start {
+    @busy.insert(at, Span { start: window.start, end: window.start })
   }
 
-  @busy.insert(at, run)
-  given
+  // The stretch that the window begins in grows, and takes in each one that it reaches.
+  var given = 0
+  loop {
+    gap = (@busy.get(at + 1)?.start else window.end) - @busy[at].end
+    share = min(wanted - given, gap)
+    @busy[at].end += share
+    given += share
+    if at + 1 == @busy.size or share < gap { return given }
+
+    reached = @busy.remove(at + 1)
+    @busy[at].end = reached.end
+  }
 }
 
 pub fn Timetable.delivered_by(self, position: Int) -> Int {
