@@ -1,10 +1,13 @@
 # Notes
 
 ## Open questions about the spec
-- **Does my usual peak limit the month's level too?** Taken to be yes, since no limit would let a
-  later day go higher. After a peak of 10 kWh, with a usual peak of 3, the level is at most 1.899.
-  The tier and the margin alone would allow 2.449. It only shows when the level is under the usual
-  peak, so it changes `level_kw` and `shortfall_kwh`, and never a limit.
+- **Should `limit_a` round up even if that takes room from tomorrow?** Taken to be yes, since no
+  rule forbids it. But when today and tomorrow share too little headroom, a higher peak before
+  midnight lowers every hour after it, so the car can end up with less than if it had rounded down.
+- **Does rule 9 count in whole amperes, for a charger that follows `limit_a`?** Taken to be yes.
+  With README.md's settings and 230 W an ampere, 10 kWh from 01:00 to 06:00 just fits at 2 kW, but
+  not at 8 A. The car falls behind, `limit_kw` rises, and 9 A takes an hour to 3.07 kWh. Staying
+  under the usual peak would leave the car short.
 
 ## Rules that must always hold
 1. Two peaks from the same day never both count toward my tier.
@@ -23,6 +26,7 @@
    larger than the margin.
 9. In such a house, needs that fit under my usual peak never raise my three peaks above it. They
    have to fit with my margin left unused, and without the time that rule 13 stops the charger.
+   For a charger that follows `limit_a`, they have to fit in whole amperes, rounded down.
    Otherwise this gives way, and the charge is made up in other hours, inside the tier.
 10. What my household can make the server keep in a day is limited, however many keys I make.
 11. The server's log never quotes a caller's own text, since that may be a key.
@@ -36,6 +40,9 @@
 16. No routine changes my tier in force or `room_kwh`, or gets the charger past them.
 17. Each booking is one need, with one `id`. What it has had, or that it's canceled, survives a
     restart.
+18. `limit_a` is null, 0 or a whole number from 6 up, and never comes to more than `charger_kw`.
+19. Setting, changing or removing `watts_per_amp` changes no figure in the limit or the plan but
+    `limit_a`.
 
 ## Other rules
 - An average of exactly 5 kW is in the tier that begins there, so the room ends a watt-hour short.
@@ -56,6 +63,8 @@
 - A first `PUT /household` starts no wait. Nor does a new margin, which leaves `room_kwh` as it is.
 - The limit doesn't stop at a need. With no need, it still fills hours to today's peak, the month's
   third or the usual peak, whichever is highest, as far as the tier and the margin allow.
+- Rules 2, 8, 12, 13, 15 and 16 hold for `limit_a` as for `limit_kw`. So it only rounds up if that
+  fits `charger_kw` and leaves the tier, the margin, and the later days' usual peak and level.
 - On the two evenings before a month's last day, today stays under the usual peak if that gets the
   cars more by leaving the room to tomorrow. It goes no lower than it would if no level were kept.
 - A booking that hasn't begun can raise today's limit, unless it begins tomorrow and today's other
@@ -79,6 +88,8 @@
 - If the clocks' change makes both `from` and `by` mean 03:00, that booking begins the day before.
 - The level shares the charger among the bookings to come, and counts no other need. What one has
   had before it begins is left out of the level and the shortfall, but not out of `kwh`.
+- The usual peak limits the level too. After a peak of 10 kWh, with a usual peak of 3, the level is
+  at most 1.899, where the tier and the margin alone would allow 2.449.
 - A new target applies at once, and to later months. Changing a tier or its price withdraws every
   agreement. Past months are shown with today's tiers and target.
 - A household has up to 20 tiers that begin at up to 300 kW, and 100 keys. Its three powers are at
