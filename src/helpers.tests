@@ -49,18 +49,21 @@ pub fn Margin.wh(self) -> Int {
 }
 
 // With the usual tiers, tier 2 ends at 5 kW. With no margin, a scene's figures show a tier's very
-// edge. A `margin_kwh` of none is left out.
+// edge. A `margin_kwh` or a `watts_per_amp` of none is left out.
 pub fn settings_json(
   target_tier: Int = 2,
   usual_peak_kw: Int = 3,
   tiers: Str = usual_tiers,
   house_kw: Int = 1,
   margin_kwh: Str? = "0",
+  charger_kw: Str = "11",
+  watts_per_amp: Str? = none,
 ) -> Text {
   margin = if margin_kwh is some(kwh) { ",\"margin_kwh\":{kwh}" } else { "" }
+  amps = if watts_per_amp is some(watts) { ",\"watts_per_amp\":{watts}" } else { "" }
   """
     \{"tiers":{tiers},"target_tier":{target_tier},
-    "charger_kw":11,"house_kw":{house_kw},"usual_peak_kw":{usual_peak_kw}{margin}}
+    "charger_kw":{charger_kw},"house_kw":{house_kw},"usual_peak_kw":{usual_peak_kw}{margin}{amps}}
     """
 }
 

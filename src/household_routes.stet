@@ -7,7 +7,7 @@ import server/verbs { Verbs }
 import ./access { Viewer }
 import ./state { Household, State, database }
 import ./tariff { TierNumber, Tiers }
-import ./units { Kw, Margin, default_margin }
+import ./units { Kw, Margin, WattsPerAmp, default_margin }
 import ./waits
 
 pub fn add_routes(edit router: http.Router<Text>) {
@@ -15,19 +15,22 @@ pub fn add_routes(edit router: http.Router<Text>) {
   router.write("PUT /household", set_up)
 }
 
-pub data Settings is Json {
+pub data Settings {
   tiers: Tiers,
   target_tier: TierNumber,
   charger_kw: Kw,
   house_kw: Kw,
   usual_peak_kw: Kw,
   margin_kwh: Margin = default_margin,
+  watts_per_amp: WattsPerAmp? = none,
 }
 
+pub Settings is Json { writes_null = true }
+
 pub fn describe(state: State, viewer: Viewer) -> Settings {
-  Household { tiers, target_tier, charger_kw, house_kw, usual_peak_kw, margin_kwh } =
+  Household { tiers, target_tier, charger_kw, house_kw, usual_peak_kw, margin_kwh, watts_per_amp } =
     viewer.household(state)
-  Settings { tiers, target_tier, charger_kw, house_kw, usual_peak_kw, margin_kwh }
+  Settings { tiers, target_tier, charger_kw, house_kw, usual_peak_kw, margin_kwh, watts_per_amp }
 }
 
 fn show(caller: SignedIn<Text>, request: Request) -> Settings {
@@ -35,9 +38,18 @@ fn show(caller: SignedIn<Text>, request: Request) -> Settings {
 }
 
 fn set_up(caller: SignedIn<Text>, request: Request, settings: Settings) -> Response {
-  Settings { tiers, target_tier, charger_kw, house_kw, usual_peak_kw, margin_kwh } = settings
+  Settings { tiers, target_tier, charger_kw, house_kw, usual_peak_kw, margin_kwh, watts_per_amp } =
+    settings
   error.check(target_tier <= tiers.size, "there's no such tier", code: "no_such_tier")
-  household = Household { tiers, target_tier, charger_kw, house_kw, usual_peak_kw, margin_kwh }
+  household = Household {
+    tiers,
+    target_tier,
+    charger_kw,
+    house_kw,
+    usual_peak_kw,
+    margin_kwh,
+    watts_per_amp,
+  }
 
   database.write(request, caller, (state, tx) => {
     viewer = access.writer_for(state, tx, :manage)

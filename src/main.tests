@@ -226,7 +226,8 @@ fn set_up_customer(name: Str) -> Customer {
   // Settings have no text, so it takes a fee of its own to tell one customer's from another's.
   (owner, spare) = (sign_up(name), log_in(name))
   fee = 987_650 + (access_test.names.find(name) else panic("that's one of the names"))
-  _ = owner.put("/household", settings_json(tiers: usual_tiers.replace("410", "{fee}.43")))
+  tiers = usual_tiers.replace("410", "{fee}.43")
+  _ = owner.put("/household", settings_json(tiers: tiers, watts_per_amp: "230"))
   driver = holder_of(issue_key(owner, "{name} driver", "driver"))
   meter = holder_of(issue_key(owner, "{name} meter", "meter"))
   charger = holder_of(issue_key(owner, "{name} charger", "charger"))

@@ -10,7 +10,7 @@ import ./needs { Need, max_open_needs }
 import ./readings { Day }
 import ./routines { Progress, Routine, max_routines }
 import ./tariff { TierNumber, Tiers }
-import ./units { Kw, Margin, default_margin }
+import ./units { Kw, Margin, WattsPerAmp, default_margin }
 
 pub data Household {
   tiers: Tiers,
@@ -19,6 +19,7 @@ pub data Household {
   house_kw: Kw,       // What the rest of the house is expected to draw at night.
   usual_peak_kw: Kw,  // What it may draw in the daytime, and so its peak on each day to come.
   margin_kwh: Margin = default_margin,
+  watts_per_amp: WattsPerAmp? = none,
 } where target_tier <= tiers.size
 
 pub fn Household.night_loads(self) -> Loads {

@@ -21,4 +21,7 @@ pub type Margin = Kilo where 0 <= it <= 2
 
 pub const default_margin: Margin = 0.1
 
+// What each ampere of the charger's comes to, which is 230 W on one phase.
+pub type WattsPerAmp = Int where 100 <= it <= 1_000
+
 pub type Nok = Decimal(2)
