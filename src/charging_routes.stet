@@ -5,6 +5,7 @@ import server/http { Request, SignedIn }
 import server/verbs { Verbs }
 import ./access { Viewer }
 import ./allowance { Month }
+import ./amperes { Amps }
 import ./calendar
 import ./charging { Hour, final_wh }
 import ./forecast
@@ -12,7 +13,7 @@ import ./needs { Need }
 import ./planner { Demand, Outlook }
 import ./state { State, Wait, database }
 import ./timetable { Span }
-import ./units { Kilo, Nok }
+import ./units { Kilo, Nok, WattsPerAmp }
 
 pub fn add_routes(edit router: http.Router<Text>) {
   router.read("GET /limit", show_limit)
@@ -20,7 +21,12 @@ pub fn add_routes(edit router: http.Router<Text>) {
 }
 
 // All that the limit and the plan are made from. The outlook has a demand for each of the needs.
-pub data Situation { now: Moment, outlook: Outlook, open_needs: List<(Text, Need)> }
+pub data Situation {
+  now: Moment,
+  outlook: Outlook,
+  open_needs: List<(Text, Need)>,
+  watts_per_amp: WattsPerAmp?,
+}
 
 pub fn situation_at(state: State, viewer: Viewer, now: Moment) -> Situation {
   (household, open_needs) = (viewer.household(state), viewer.open_needs(state, now))
@@ -47,7 +53,7 @@ pub fn situation_at(state: State, viewer: Viewer, now: Moment) -> Situation {
     viewer.bookings_to_come(state, calendar.month_after(today), now),
   )
 
-  Situation { now, outlook, open_needs }
+  Situation { now, outlook, open_needs, watts_per_amp: household.watts_per_amp }
 }
 
 fn demand_for(need: Need, now: Moment) -> Demand {
@@ -65,6 +71,7 @@ fn daytime_from(hour_start: Moment, date: Date) -> Span {
 data LimitReply {
   limit_kw: Kilo,
   limit_kwh: Kilo,
+  limit_a: Amps?,
   valid_until: Moment,
   need_id: Text?,
   used_kwh: Kilo,
@@ -138,12 +145,13 @@ fn limit_at(state: State, viewer: Viewer, now: Moment) -> LimitReply {
 }
 
 fn describe_limit(situation: Situation) -> LimitReply {
-  Situation { now, outlook, open_needs } = situation
+  Situation { now, outlook, open_needs, watts_per_amp } = situation
   offer = outlook.offer()
   served = open_needs.first_where(((_, need)) => need.has_begun(now) and need.remaining() > 0)
   LimitReply {
     limit_kw: Kilo.units(offer.watts),
     limit_kwh: Kilo.units(offer.wh),
+    limit_a: watts_per_amp.map(per_amp => amperes.rounded_down(offer.watts, per_amp)),
     valid_until: calendar.start_of_hour(now) + 1h,
     need_id: served.map(((id, _)) => id),
     used_kwh: Kilo.units(outlook.hour.usage.wh),
@@ -191,7 +199,7 @@ data PlanReply is Json {
 }
 
 fn describe_plan(situation: Situation) -> PlanReply {
-  Situation { now, outlook, open_needs } = situation
+  Situation { now, outlook, open_needs, .. } = situation
   plan = forecast.plan(outlook)
 
   var needs = List<PlannedNeedReply>()
