@@ -10,3 +10,9 @@ pub fn rounded_down(watts: Watts, watts_per_amp: WattsPerAmp) -> Amps {
   amps = watts / watts_per_amp
   if amps < min_amps { 0 } else { amps }
 }
+
+// If that would come to more than `most`, it rounds down instead.
+pub fn rounded_up(watts: Watts, most: Watts, watts_per_amp: WattsPerAmp) -> Amps {
+  amps = max(watts.ceil_div(watts_per_amp), min_amps)
+  if amps * watts_per_amp <= most { amps } else { rounded_down(watts, watts_per_amp) }
+}

@@ -151,7 +151,7 @@ fn describe_limit(situation: Situation) -> LimitReply {
   LimitReply {
     limit_kw: Kilo.units(offer.watts),
     limit_kwh: Kilo.units(offer.wh),
-    limit_a: watts_per_amp.map(per_amp => amperes.rounded_down(offer.watts, per_amp)),
+    limit_a: watts_per_amp.map(per_amp => outlook.in_amps(offer.watts, per_amp)),
     valid_until: calendar.start_of_hour(now) + 1h,
     need_id: served.map(((id, _)) => id),
     used_kwh: Kilo.units(outlook.hour.usage.wh),

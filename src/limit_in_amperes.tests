@@ -1,6 +1,8 @@
 // Some chargers take a whole number of amperes, and no car charges on fewer than 6.
 import server/scenarios { Reply, TestClient, kill, start }
-import ./helpers { ask, report, settings_json, sign_up, skip_to }
+import ./helpers {
+  ask, ask_for_60_kwh, january_night, report, settings_json, sign_up, skip_to, sundays_of,
+}
 import ./main
 
 with scenarios
@@ -82,5 +84,103 @@ test "nor does a peak that's already set, though it's above the usual one" {
     report(ann, "01-05T00:00", "4.5")
     expect ask(ann, 15, "01-05T06:00").status() == 201
     expect limits(ann) == "3.500 kW, 15 A"
+  })
+}
+
+test "a need that raises the limit rounds it up, to at least 6 A, and changes no other figure" {
+  (watts_per_amp, amps) = each(("230", 14), ("250", 12), ("690", 6))
+  with_server(() => {
+    ann = one_phase()
+    expect ask(ann, 15, "01-05T06:00").status() == 201
+    expect set_amps(ann, watts_per_amp).status() == 200
+    expect limits(ann) == "3.000 kW, {amps} A"
+    expect ann.get("/limit").json_at("room_kwh") == "8.999"
+    expect ann.get("/plan").json_at("planned_kwh") == "15.000"
+  })
+}
+
+test "so does a booking" {
+  with_server(() => {
+    ann = one_phase("01-09T17:00")
+    expect sundays_of(ann, 20).status() == 201
+    expect limits(ann) == "0.286 kW, 6 A"
+  })
+}
+
+test "it isn't rounded up past charger_kw" {
+  (charger_kw, watts_per_amp, amps) =
+    each(("3.600", "230", 15), ("3.600", "690", 0), ("3.680", "230", 16))
+  with_server(() => {
+    ann = one_phase()
+    expect set_amps(ann, watts_per_amp, charger_kw).status() == 200
+    expect ask(ann, 30, "01-05T06:00").status() == 201
+    expect limits(ann) == "{charger_kw} kW, {amps} A"
+  })
+}
+
+// The hour has room for 4.199 kW beside the house, and 18 A or 6 A comes to 4.14.
+test "nor into the margin" {
+  (watts_per_amp, down, up) = each(("230", 17, 18), ("690", 0, 6))
+  with_server(() => {
+    ann = january_night()
+    expect ask(ann, 20, "01-10T06:00").status() == 201
+    for (margin, amps) in [("0.1", down), ("0.06", down), ("0.059", up)] {
+      settings = settings_json(margin_kwh: margin, watts_per_amp: watts_per_amp)
+      expect ann.put("/household", settings).status() == 200
+      expect limits(ann) == "4.000 kW, {amps} A"
+    }
+  })
+}
+
+test "nor past the tier, late in an hour that's nearly full" {
+  with_server(() => {
+    ann = january_night()
+    expect set_amps(ann, "230").status() == 200
+    ask_for_60_kwh(ann)
+    skip_to("01-10T01:30")
+    report(ann, "01-10T01:00", "4.099", 30m)
+    expect limits(ann) == "1.000 kW, 0 A"
+  })
+}
+
+test "nor into the room that's kept for bookings to come" {
+  (watts_per_amp, kept, unkept) = each(("230", 17, 18), ("690", 0, 6))
+  with_server(() => {
+    ann = one_phase()
+    expect set_amps(ann, watts_per_amp).status() == 200
+    routine = sundays_of(ann, 60).text_at("id")  // That makes the level 4.966.
+    expect ask(ann, 20, "01-05T06:00").status() == 201
+    expect limits(ann) == "3.967 kW, {kept} A"
+
+    expect ann.delete("/routines/{routine}").status() == 204
+    expect limits(ann) == "4.000 kW, {unkept} A"
+  })
+}
+
+test "a charger that waits for the meter gets no amperes either" {
+  with_server(() => {
+    ann = one_phase()
+    expect ask(ann, 15, "01-05T06:00").status() == 201
+    expect ann.put("/months/2027-01/agreement", `{"tier":3}`).status() == 200
+    skip_to("01-05T01:20")
+    expect ann.delete("/months/2027-01/agreement").status() == 204
+    expect limits(ann) == "0.000 kW, 0 A"
+  })
+}
+
+test "a new watts_per_amp in mid-hour starts no wait, and changes nothing but limit_a" {
+  with_server(() => {
+    ann = one_phase()
+    expect ask(ann, 15, "01-05T06:00").status() == 201
+    expect sundays_of(ann, 20).status() == 201
+    expect ann.put("/months/2027-01/agreement", `{"tier":3}`).status() == 200
+    skip_to("01-05T01:20")
+    (limit, plan) = (ann.get("/limit"), ann.get("/plan"))
+    for (watts_per_amp, amps) in [("690", "6"), ("null", "null"), ("100", "33")] {
+      expect set_amps(ann, watts_per_amp).status() == 200
+      skip_to("01-05T01:20")
+      expect ann.get("/limit").body == limit.body.replace(`"limit_a":14`, "\"limit_a\":{amps}")
+      expect ann.get("/plan").body == plan.body
+    }
   })
 }

@@ -3,13 +3,14 @@
 //
 // Times here are seconds from the start of the current hour, so one that's before it is negative.
 import ./allowance { Month }
+import ./amperes { Amps }
 import ./calendar { seconds_per_hour }
 import ./charging { Hour, Loads, Offer, final_wh }
 import ./month_level { Booking, Kept, lowest_level }
 import ./needs { Need }
 import ./tariff { TierNumber }
 import ./timetable { Span, Timetable }
-import ./units { Wh, joules_per_wh }
+import ./units { Watts, WattsPerAmp, Wh, joules_per_wh }
 
 // What's left of a need. It only has a `from` if it has yet to begin.
 pub data Demand { wh: Wh, due: Size, from: Size? = none }
@@ -308,4 +309,18 @@ pub fn Outlook.offer(self) -> Offer {
 
   level = if @fits_under_usual_peak() { @month.free_level(@day) } else { @levels().today }
   charging.offer(@month, @day, @hour, @loads_now(), level)
+}
+
+fn Outlook.power_at(self, level: Wh) -> Watts {
+  charging.offer(@month, @day, @hour, @loads_now(), level).watts
+}
+
+// The offer's `watts` in whole amperes. If the needs have raised it, a little too much is better
+// than a car that's short, so it's rounded up if today's ceiling allows.
+pub fn Outlook.in_amps(self, watts: Watts, watts_per_amp: WattsPerAmp) -> Amps {
+  if watts > @power_at(@month.free_level(@day)) {
+    amperes.rounded_up(watts, @power_at(@ceiling_today()), watts_per_amp)
+  } else {
+    amperes.rounded_down(watts, watts_per_amp)
+  }
 }
