@@ -2,7 +2,7 @@
 import json
 import time { YearMonth }
 import server/scenarios { Reply, TestClient, kill, start }
-import ./helpers { at, report_all, sign_up, skip_to_moment, with_key }
+import ./helpers { amps_in, at, report_all, sign_up, skip_to_moment, with_key }
 import ./ledger { Entry, Ledger, Settings, clock_date, hour_start }
 import ./main
 import ./units { Kilo }
@@ -155,6 +155,8 @@ fn Scene.check_limit(self) {
   wh = reading.wh + ((watts + settings.house_at(@now)) * unmetered).ceil_div(3_600)
   after.entries.push(Entry { from: reading.from, to: end, wh: wh + settings.margin_wh() })
   expect watts == 0 or after.tier_so_far(@month(0)) <= @ledger.tier_in_force(@month(0))
+
+  expect amps_in(reply) == @ledger.amps(watts, level: 0, @now)
 
   if @ledger.is_waiting(@now) {
     expect watts == 0 and units_at(reply, "limit_kwh") == 0

@@ -2,7 +2,7 @@
 import json
 import time { Date }
 import server/scenarios { Reply, TestClient, kill, start }
-import ./helpers { at, report_all, sign_up, skip_to_moment, with_key }
+import ./helpers { amps_in, at, report_all, sign_up, skip_to_moment, watts_drawn, with_key }
 import ./ledger { Entry, Ledger, Routine, Settings, clock_date }
 import ./main
 import ./units { Kilo }
@@ -90,11 +90,16 @@ fn Scene.act(edit self, action: Action) {
   skip_to_moment(@now)  // Requests and restarts take time, which the ledger doesn't count.
 }
 
+fn Scene.level(self) -> Int {
+  bookings = @driver.get("/months/{clock_date(@now).year_month()}/bookings")
+  units_at(bookings, "tiers.0.level_kw") else 0
+}
+
 fn Scene.follow_the_limit(edit self) {
   today = clock_date(@now)
   month = today.year_month()
-  level = units_at(@driver.get("/months/{month}/bookings"), "tiers.0.level_kw") else 0
-  watts = units_at(@driver.get("/limit"), "limit_kw") else 0
+  level = @level()
+  watts = watts_drawn(@driver.get("/limit"), @ledger.settings.watts_per_amp)
   in_force = @ledger.tier_in_force(month)
 
   @pass(1h)
@@ -142,10 +147,13 @@ fn Scene.check_limit(self) {
   expect units_at(limit, "room_kwh") == @ledger.room(@now)
   expect limit.int_at("tier_in_force") == @ledger.tier_in_force(today.year_month())
 
+  (watts, unraised) = (units_at(limit, "limit_kw") else 0, units_at(quiet, "limit_kw") else 0)
+  expect unraised == @ledger.unraised_watts(@now)
+  expect amps_in(limit) == @ledger.amps(watts, @level(), @now)
+  expect amps_in(quiet) == @ledger.amps(unraised, level: 0, @now)
+
   // On the two days before the last, needs may lower the limit with no level kept.
-  if not (1 <= today.year_month().last_day().day - today.day <= 2) {
-    expect (units_at(limit, "limit_kw") else 0) >= (units_at(quiet, "limit_kw") else 0)
-  }
+  if not (1 <= today.year_month().last_day().day - today.day <= 2) { expect watts >= unraised }
 }
 
 fn Scene.new(now: Moment, settings: Settings) -> Scene {

@@ -4,10 +4,10 @@ import random
 import time { YearMonth }
 import server/scenarios { TestClient }
 import ./helpers {
-  Keys, Margin, add_routine, at, every_day, example_household, log_in, report_all, set_up, sign_up,
-  skip_to_moment, usual_tiers, with_key,
+  Keys, Margin, add_routine, at, every_day, example_household, log_in, report_all, set_up,
+  settings_json, sign_up, skip_to_moment, usual_tiers, watts_drawn, with_key,
 }
-import ./ledger { Entry, Ledger, Settings, clock_date, clock_hour, hour_start }
+import ./ledger { Entry, Ledger, Settings, WattsPerAmp, clock_date, clock_hour, hour_start }
 import ./main
 import ./units { Kilo }
 
@@ -34,6 +34,7 @@ type Home {
   post: Post = :prompt,
   held: List<Entry> = [],  // Readings that will be sent along with the next.
   overcount: Int = 0,      // The watt-hours that the meter adds to each whole hour.
+  watts_per_amp: Int? = none,
   stops_at_need: Bool = true,
   used_this_hour: Int = 0,
   has_charged_this_hour: Bool = false,
@@ -66,7 +67,7 @@ fn Home.charge(edit self, length: Duration) {
   waiting = @cars.find_where(car => car.charged < car.wanted and @now < car.due)
   if waiting is none and @stops_at_need { return }
   limit = @charger.get("/limit")
-  var drawn = json.decode<Kilo>(limit.json_at("limit_kw")).units * length.seconds()
+  var drawn = watts_drawn(limit, @watts_per_amp) * length.seconds()
   if drawn > 0 { @has_charged_this_hour = true }
 
   if waiting is some(index) {
@@ -213,6 +214,7 @@ data Days {
   usual_peak: HouseWatts,
   margin: Margin,
   charger_kw: ChargerKw,
+  watts_per_amp: WattsPerAmp?,
   season: Season,
   pace: Pace,  // How often the charger asks.
   is_meter_hourly: Bool,
@@ -226,12 +228,15 @@ fn Days.most_for_house(self, moment: Moment) -> Int {
 }
 
 // The watt-hours that the charger can deliver between two times, under the usual peak. A usual
-// peak that's close to the tier's edge has the margin taken out of it.
+// peak that's close to the tier's edge has the margin taken out of it. A charger that takes amperes
+// can only use whole ones, from 6 up.
 fn Days.room_under_usual_peak(self, from: Moment, to: Moment) -> Int {
   level = min(@usual_peak, 14_999 - 2 * max(@usual_peak, @house) - @margin.wh())
   joules = List.filled_by((to - from).seconds() / 60, minute => {
     spare = max(level - @most_for_house(from + 1m * minute), 0)
-    min(spare, @charger_kw * 1_000) * 60
+    watts = min(spare, @charger_kw * 1_000)
+    per_amp = @watts_per_amp else return watts * 60
+    if watts >= 6 * per_amp { (watts - watts % per_amp) * 60 } else { 0 }
   })
 
   joules.sum() / joules_per_wh
@@ -242,13 +247,14 @@ fn Days.set_up(self) -> Home {
   settings = """
     \{"tiers":{usual_tiers},"target_tier":2,"charger_kw":{@charger_kw},
     "house_kw":{Kilo.units(@house)},"usual_peak_kw":{Kilo.units(@usual_peak)},
-    "margin_kwh":{Kilo.units(@margin.wh())}}
+    "margin_kwh":{Kilo.units(@margin.wh())},"watts_per_amp":{json.encode(@watts_per_amp)}}
     """
   expect owner.put("/household", settings).status() == 200
 
   reading_every = if @is_meter_hourly { 1h } else { @pace.step }
   var home = Home(owner, at("{@season.first_day}T00:00"), reading_every)
   home.stops_at_need = @stops_at_need
+  home.watts_per_amp = @watts_per_amp
   home
 }
 
@@ -286,8 +292,9 @@ test "whatever the needs, a house within its two powers keeps its tier" (days: D
 
 type Quarters = Int where 0 <= it <= 3
 
-test "needs that fit under the usual peak are met there" (days: Days, spare: Quarters) {
+test "needs that fit under the usual peak are met there" (drawn: Days, spare: Quarters) {
   set_time_limit(120s)
+  days = Days { ..drawn, watts_per_amp: each(none, drawn.watts_per_amp) }
   with_server(() => {
     home = days.live_through((from, to) => days.room_under_usual_peak(from, to) * (4 - spare) / 4)
     expect kwh_of(home.highest_hour).units <= max(days.usual_peak, days.house)
@@ -305,11 +312,26 @@ test "a need that only just fits raises no peak, though its deliveries are round
   })
 }
 
+test "a car that falls behind on whole amperes catches up, and is ready" {
+  (watts_per_amp, kwh) = (each(230, 690), each(8, 10, 15))
+  with_server(() => {
+    owner = sign_up("ann")
+    settings = settings_json(margin_kwh: none, watts_per_amp: "{watts_per_amp}")
+    expect owner.put("/household", settings).status() == 200
+    var home = Home(owner, at("01-05T01:00"), 1h)
+    home.watts_per_amp = watts_per_amp
+    home.plug_in(kwh * 1_000, at("01-05T06:00"))
+    while home.now < at("01-05T06:00") { home.live(1h, 1_000) }
+    expect kwh_of(home.cars[0].charged).units == kwh * 1_000
+  })
+}
+
 // Rounding only matters if the house leaves nothing unused, and a step isn't whole watt-hours.
 test "needs with nothing to spare are met under the usual peak" (drawn: Days) {
   set_time_limit(120s)
   (house, usual_peak) = (min(drawn.house, drawn.usual_peak), max(drawn.house, drawn.usual_peak))
-  days = Days { ..drawn, house, usual_peak, habit: :everything, pace: :thirds }
+  watts_per_amp = each(none, drawn.watts_per_amp)
+  days = Days { ..drawn, house, usual_peak, watts_per_amp, habit: :everything, pace: :thirds }
   with_server(() => {
     home = days.live_through((from, to) => days.room_under_usual_peak(from, to))
     expect kwh_of(home.highest_hour).units <= usual_peak
@@ -406,6 +428,7 @@ fn BusyDays.live_through(self) -> Ledger {
       }
 
       in_force = ledger.tier_in_force(month)
+      home.watts_per_amp = ledger.settings.watts_per_amp
       home.live(@pace.step, @habit.draw(ledger.settings.house_at(from), edit rng))
       ledger.entries.push(home.reading_since(from))
       if home.has_charged_this_hour { expect ledger.tier_so_far(month) <= in_force }
@@ -468,6 +491,7 @@ test "however and whenever the owner lowers the tier, the charger doesn't go on 
     (owner, from) = (sign_up("ann"), at("03-10T01:00"))
     var home = Home(owner, from, meter.step), ledger = Ledger { settings }
     home.post = post
+    home.watts_per_amp = settings.watts_per_amp
     decide(:change(settings), home, edit ledger)
     for index, wh in peaks {
       hour = from - 24h * (index + 1)

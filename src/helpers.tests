@@ -162,6 +162,14 @@ pub fn example_household(local: Str) -> Keys {
   keys
 }
 
+pub fn amps_in(limit: Reply) -> Int? { json.decode<Int?>(limit.json_at("limit_a")) }
+
+// What a charger draws under this limit. It goes by `limit_a` if it takes amperes.
+pub fn watts_drawn(limit: Reply, watts_per_amp: Int?) -> Int {
+  per_amp = watts_per_amp else return json.decode<Kilo>(limit.json_at("limit_kw")).units
+  limit.int_at("limit_a") * per_amp
+}
+
 pub fn charges_in(plan: Reply) -> List<Text> {
   List.filled_by(plan.int_at("hours.size"), hour => plan.json_at("hours.{hour}.charge_kwh"))
 }

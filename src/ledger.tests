@@ -21,6 +21,7 @@ pub fn hour_start(moment: Moment) -> Moment {
 type Target = Int where 1 <= it <= 4
 type ChargerKw = Int where 1 <= it <= 22
 type HouseWatts = Int where 0 <= it <= 6_000
+pub type WattsPerAmp = Int where 100 <= it <= 1_000
 
 pub data Settings {
   tariff: Tariff,
@@ -29,12 +30,14 @@ pub data Settings {
   house: HouseWatts,
   usual_peak: HouseWatts,
   margin: Margin?,  // It's left out if it's none.
+  watts_per_amp: WattsPerAmp?,
 }
 
 pub fn Settings.json(self) -> Text {
   margin = if @margin is none { "" } else { ",\"margin_kwh\":{Kilo.units(@margin_wh())}" }
   """
     \{"tiers":{json.encode(@tariff.tiers())},"target_tier":{@target},"charger_kw":{@charger_kw},
+    "watts_per_amp":{json.encode(@watts_per_amp)},
     "house_kw":{Kilo.units(@house)},"usual_peak_kw":{Kilo.units(@usual_peak)}{margin}}
     """
 }
@@ -232,4 +235,40 @@ pub fn Ledger.highest_level(self, first: Date) -> Int {
   }
 
   level
+}
+
+// Whether the charger can draw `watts` from this hour's reading on, and the hour end higher by the
+// margin, and leave each later day its usual peak and `level`.
+pub fn Ledger.has_room_for(self, watts: Int, level: Int, now: Moment) -> Bool {
+  (today, reading) = (clock_date(now), @fullest_reading(hour_start(now)))
+  unmetered = (reading.from + 1h - reading.to).seconds()
+  wh = reading.wh + ((watts + @settings.house_at(now)) * unmetered).ceil_div(3_600)
+
+  (peaks, kept) = (@peaks(today.year_month()), max(@settings.daytime_house(), level))
+  later = peaks[today.day..].map(peak => max(peak, kept))
+  month = peaks[..today.day - 1] + [wh + @settings.margin_wh()] + later
+  watts <= @settings.charger_kw * 1_000
+    and @settings.tariff.tier_of(month) <= @tier_in_force(today.year_month())
+}
+
+// The limit with no needs or routines, which fills the hour to a peak that's set, or the usual one.
+pub fn Ledger.unraised_watts(self, now: Moment) -> Int {
+  if @is_waiting(now) { return 0 }
+  (today, reading) = (clock_date(now), @fullest_reading(hour_start(now)))
+  peaks = @peaks(today.year_month())
+  var wh =
+    max(max(peaks[today.day - 1], peaks.sorted().last_items(3)[0]), @settings.daytime_house())
+  if @ceiling(today) is some(ceiling) { wh = min(wh, ceiling - @settings.margin_wh()) }
+  unmetered = (reading.from + 1h - reading.to).seconds()
+  spare = (wh - reading.wh) * 3_600 / unmetered - @settings.house_at(now)
+  spare.clamp(0, @settings.charger_kw * 1_000)
+}
+
+// What `limit_a` should be, if `limit_kw` is `watts` and the month keeps `level`.
+pub fn Ledger.amps(self, watts: Int, level: Int, now: Moment) -> Int? {
+  per_amp = try @settings.watts_per_amp
+  var up = 6
+  while up * per_amp < watts { up += 1 }
+  if watts > @unraised_watts(now) and @has_room_for(up * per_amp, level, now) { return up }
+  if watts >= 6 * per_amp { watts / per_amp } else { 0 }
 }
