@@ -11,7 +11,7 @@ import ./charging { Hour, final_wh }
 import ./forecast
 import ./needs { Need }
 import ./planner { Demand, Outlook }
-import ./state { State, Wait, database }
+import ./state { Household, State, Wait, database }
 import ./timetable { Span }
 import ./units { Kilo, Nok, WattsPerAmp }
 
@@ -89,6 +89,19 @@ spec fn must_wait(state: State, viewer: Viewer, now: Moment) -> Bool {
   hour_start <= since < hour_start + 1h and usage.seconds < (since - hour_start).seconds()
 }
 
+spec fn saved_hour(state: State, viewer: Viewer, now: Moment) -> Hour {
+  usage = viewer.saved_day(state, calendar.date_of(now)).hours[calendar.hour_of_day(now)]
+  Hour { usage, elapsed: (now - calendar.start_of_hour(now)).seconds() }
+}
+
+// What the house is taken to draw in the hour of `now`.
+spec fn house_at(household: Household, month: Month, now: Moment) -> Int {
+  hour_start = calendar.start_of_hour(now)
+  (dawn, dusk) = calendar.daytime_of(calendar.date_of(now))
+  is_daytime = (dawn - hour_start).seconds() <= 0 < (dusk - hour_start).seconds()
+  if is_daytime { month.usual_peak } else { household.house_kw.units }
+}
+
 // Whether `limit` is right for the household's saved rows at `now`, when `month` is how the month
 // of `now` stands.
 spec fn is_right(
@@ -101,15 +114,11 @@ spec fn is_right(
   household = viewer.saved_household(state) else return false
   (today, hour_start) = (calendar.date_of(now), calendar.start_of_hour(now))
   (day, watts, wh) = (today.day - 1, limit.limit_kw.units, limit.limit_kwh.units)
-  usage = viewer.saved_day(state, today).hours[calendar.hour_of_day(now)]
-  hour = Hour { usage, elapsed: (now - hour_start).seconds() }
-  (dawn, dusk) = calendar.daytime_of(today)
-  is_daytime = (dawn - hour_start).seconds() <= 0 < (dusk - hour_start).seconds()
-  house = if is_daytime { month.usual_peak } else { household.house_kw.units }
+  (hour, house) = (saved_hour(state, viewer, now), house_at(household, month, now))
   margin = household.margin_kwh.units
   unused = if month.is_unlimited() { 0 } else { margin }
 
-  keeps_tier = (wh == 0 or month.can_bear(day, usage.wh + wh + margin))
+  keeps_tier = (wh == 0 or month.can_bear(day, hour.usage.wh + wh + margin))
     and (watts == 0 or month.can_bear(day, final_wh(hour, house, watts) + margin))
     and (watts == 0 or final_wh(hour, house, watts) + unused <= month.ceiling(day))
     and limit.valid_until == hour_start + 1h
@@ -121,7 +130,8 @@ spec fn is_right(
     watts == household.charger_kw.units or final_wh(hour, house, watts + 1) > month.least_level(day)
 
   shows_all_room = match limit.room_kwh {
-    some(room) => not month.is_unlimited() and room.units == max(month.ceiling(day) - usage.wh, 0)
+    some(room) =>
+      not month.is_unlimited() and room.units == max(month.ceiling(day) - hour.usage.wh, 0)
     none => month.is_unlimited()
   }
 
@@ -131,16 +141,53 @@ spec fn is_right(
     and if must_wait(state, viewer, now) { watts == 0 and wh == 0 } else { gives_what_is_free }
 }
 
+// Whether `limit_a` is the power rounded down or up, and a charger that goes by it keeps the tier.
+spec fn has_right_amps(
+  limit: LimitReply,
+  month: Month,
+  state: State,
+  viewer: Viewer,
+  now: Moment,
+) -> Bool {
+  household = viewer.saved_household(state) else return false
+  per_amp = household.watts_per_amp else return limit.limit_a is none
+  amps = limit.limit_a else return false
+  (hour, house) = (saved_hour(state, viewer, now), house_at(household, month, now))
+  margin = household.margin_kwh.units
+  unused = if month.is_unlimited() { 0 } else { margin }
+  (day, wh) = (calendar.date_of(now).day - 1, final_wh(hour, house, amps * per_amp))
+
+  amperes.is_rounded(amps, limit.limit_kw.units, per_amp)
+    and (amps == 0 or amps >= 6)
+    and amps * per_amp <= household.charger_kw.units
+    and (amps == 0 or month.can_bear(day, wh + margin))
+    and (amps == 0 or wh + unused <= month.ceiling(day))
+}
+
 fn limit_at(state: State, viewer: Viewer, now: Moment) -> LimitReply {
   claim succeeds == (viewer.saved_household(state) is not none)
   claim if succeeds {
     is_right(result, viewer.month(state, calendar.date_of(now).year_month()), state, viewer, now)
   }
 
+  claim if succeeds {
+    has_right_amps(
+      result,
+      viewer.month(state, calendar.date_of(now).year_month()),
+      state,
+      viewer,
+      now,
+    )
+  }
+
   situation = situation_at(state, viewer, now)
   prove situation.outlook.hour.is_waiting() == must_wait(state, viewer, now)
   prove viewer.saved_household(state) is some(household)
     and household.margin_kwh.units == situation.outlook.month.margin
+  prove viewer.saved_household(state) is some(household)
+    and household.watts_per_amp == situation.watts_per_amp
+  prove viewer.saved_household(state) is some(household)
+    and household.night_loads() == situation.outlook.night_loads
   describe_limit(situation)
 }
 
@@ -249,5 +296,13 @@ fn describe_upgrade(upgrade: forecast.Upgrade, now: Moment) -> UpgradeReply {
     room_kwh: upgrade.plan.hours[0].room.map(wh => Kilo.units(wh)),
     planned_kwh: Kilo.units(upgrade.plan.shares.sum()),
     shortfall_kwh: Kilo.units(upgrade.plan.shortfall),
+  }
+}
+
+pub proof fn watts_per_amp_changes_only_limit_a(before: Situation, after: Situation) {
+  require identical(after, Situation { ..before, watts_per_amp: after.watts_per_amp })
+  claim describe_plan(after) == describe_plan(before)
+  claim if describe_limit(before) returns was and describe_limit(after) returns limit {
+    limit == LimitReply { ..was, limit_a: limit.limit_a }
   }
 }

@@ -30,8 +30,8 @@ spec fn is_metered(seconds: [Second], at: Int) -> Bool {
 }
 
 // Whether the house kept within its power in second `at`, and the charger within its latest limit.
-// What this asks of the limit is claimed of each reply, in charging_routes.stet, for any `error` up
-// to the margin in force.
+// What this asks of the limit is claimed of each reply's power and its amperes, in
+// charging_routes.stet, for any `error` up to the margin in force.
 spec fn is_followed(
   before: Month,
   day: Size,

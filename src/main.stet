@@ -20,6 +20,7 @@ import ./key_routes
 import ./month_routes
 import ./need_routes
 import ./needs { Quota }
+import ./other_figures
 import ./privacy
 import ./reading_routes
 import ./retries
