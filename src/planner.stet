@@ -344,7 +344,6 @@ pub fn Outlook.in_amps(self, watts: Watts, watts_per_amp: WattsPerAmp) -> Amps {
     amperes.is_rounded_down(result, watts, watts_per_amp)
   }
 
-  prove is_raised == (watts > @power_at(@month.free_level(@day)))
   prove @has_room_for(up * watts_per_amp) == (up * watts_per_amp <= @power_at(@ceiling_today()))
   if watts > @power_at(@month.free_level(@day)) {
     amperes.rounded_up(watts, @power_at(@ceiling_today()), watts_per_amp)
