@@ -20,6 +20,7 @@ data Settings is Json {
   charger_kw: Int = 100,
   house_kw: Int = 0,
   usual_peak_kw: Int = 0,
+  watts_per_amp: Int = 100,
 }
 
 data Reading { from: Moment, to: Moment, kwh: Kilo }
@@ -31,7 +32,7 @@ data PlannedNeed { id: Text }
 data HigherTier { tier: Int }
 data Plan is Json { needs: List<PlannedNeed>, higher_tiers: List<HigherTier> }
 data Bookings is Json { count: Int, tiers: List<HigherTier> }
-data Limit is Json { limit_kw: Kilo }
+data Limit is Json { limit_kw: Kilo, limit_a: Int }
 
 // Starts the server, and waits until it says that it's ready.
 fn start() -> exec.Child {
@@ -84,7 +85,8 @@ fn check_plans(api: web.Client, fewest_needs: Int, most_needs: Int) {
     }
   }
 
-  if api.get_json<Limit>("/limit").limit_kw != 100 { panic("the charger is held back") }
+  limit = api.get_json<Limit>("/limit")
+  if limit.limit_kw != 100 or limit.limit_a != 1_000 { panic("the charger is held back") }
 }
 
 // Two days from now, it's this month or the next in Norway.
