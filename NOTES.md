@@ -2,8 +2,9 @@
 
 ## Open questions about the spec
 - **Should `limit_a` round up even if that takes room from tomorrow?** Taken to be yes, since no
-  rule forbids it. But when today and tomorrow share too little headroom, a higher peak before
-  midnight lowers every hour after it, so the car can end up with less than if it had rounded down.
+  rule forbids it, but it can leave a car shorter. With README.md's settings and 690 W an ampere,
+  48 kWh from 23:00 to 06:00 gets 6 A for 2.2 kW. That peak lowers every hour after midnight, so the
+  plan is then 9.3 kWh short. After rounding down to 0, it would be 0.6 short.
 - **Does rule 9 count in whole amperes, for a charger that follows `limit_a`?** Taken to be yes.
   With README.md's settings and 230 W an ampere, 10 kWh from 01:00 to 06:00 just fits at 2 kW, but
   not at 8 A. The car falls behind, `limit_kw` rises, and 9 A takes an hour to 3.07 kWh. Staying

@@ -184,3 +184,21 @@ test "a new watts_per_amp in mid-hour starts no wait, and changes nothing but li
     }
   })
 }
+
+// The charger draws its 6 A, or the 0 that rounding down would give. NOTES.md asks the owner which.
+test "rounding up before midnight can take room from the hours after it" {
+  (hour_kwh, charged_kwh, short_kwh) = each(("5.14", "4.14", "9.306"), ("1", "0", "0.606"))
+  with_server(() => {
+    ann = one_phase("01-05T23:00")
+    expect set_amps(ann, "690").status() == 200
+    expect ask(ann, 48, "01-06T06:00").status() == 201
+    expect limits(ann) == "2.200 kW, 6 A"
+    expect ann.get("/plan").json_at("shortfall_kwh") == "0.000"
+
+    skip_to("01-06T00:00")
+    report(ann, "01-05T23:00", hour_kwh)
+    need = ann.get("/limit").text_at("need_id")
+    expect ann.put("/needs/{need}/delivered", "\{\"kwh\":{charged_kwh}}").status() == 200
+    expect ann.get("/plan").json_at("shortfall_kwh") == short_kwh
+  })
+}
