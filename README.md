@@ -22,12 +22,13 @@ This walk-through uses curl 7.82 or later, jq and GNU date:
 ```sh
 api() { key=$1 path=$2; shift 2; curl -s "127.0.0.1:8080$path" -H "Authorization: Bearer $key" "$@"; }
 
-# The owner signs up, enters the grid company's tiers, and aims to stay under 5 kW.
+# The owner signs up, enters the grid company's tiers, and aims to stay under 5 kW. The charger
+# takes amperes, on three phases at 400 V.
 owner=$(curl -s 127.0.0.1:8080/join --json '{"name":"kari","password":"a long password"}' | jq -r .token)
 api $owner /household -X PUT --json '{
   "tiers": [{"from_kw":0,"monthly_nok":125}, {"from_kw":2,"monthly_nok":190},
             {"from_kw":5,"monthly_nok":300}, {"from_kw":10,"monthly_nok":410}],
-  "target_tier": 2, "charger_kw": 11, "house_kw": 1, "usual_peak_kw": 3}'
+  "target_tier": 2, "charger_kw": 11, "house_kw": 1, "usual_peak_kw": 3, "watts_per_amp": 690}'
 
 meter=$(api $owner /keys --json '{"label":"Fuse box","role":"meter"}' | jq -r .key)
 charger=$(api $owner /keys --json '{"label":"Garage","role":"charger"}' | jq -r .key)
@@ -43,7 +44,7 @@ api $driver /plan | jq '{shortfall_kwh, higher_tiers}'
 
 # The owner agrees to tier 3, for this month only.
 api $owner /months/$(TZ=Europe/Oslo date +%Y-%m)/agreement -X PUT --json '{"tier":3}'
-api $charger /limit
+api $charger /limit | jq '{limit_kw, limit_a}'
 
 # The driver wants 45 kWh by 07:00 on working days, and plugs in at 22:00 the night before.
 api $driver /routines --json '{"kwh":45,"days":["mon","tue","wed","thu","fri"],
@@ -62,7 +63,7 @@ The owner may use every route, and a key only those that list its role.
 | Route | Keys | What it does |
 |-|-|-|
 | `POST /join`, `/login`, `/logout`, `DELETE /me` | | The owner's account, which has one household |
-| `PUT /household` | | Sets the tiers, the target, and the three powers and the margin below |
+| `PUT /household` | | Sets the tiers, the target, and the three powers, the margin and `watts_per_amp` below |
 | `GET /household` | driver | Shows them |
 | `POST /keys`, `GET /keys`, `DELETE /keys/:id` | | Keys for a `meter`, a `charger` or a `driver`. Ten minutes after login, making one needs `password` |
 | `POST /readings` | meter | Each reading is the whole household's energy, charger included, `from` the start of an hour `to` a time in it or its end |
@@ -74,7 +75,7 @@ The owner may use every route, and a key only those that list its role.
 | `GET /needs` | driver, charger | The open needs, earliest first. `from` and `routine_id` are null unless it's a booking |
 | `PUT /needs/:id/delivered` | charger | Reports the total `kwh` that this need has had |
 | `POST /routines`, `GET /routines`, `DELETE /routines/:id` | driver | Asks for `kwh` on `days` (`mon` to `sun`), `from` one `HH:MM` `by` another in Norwegian time, lists those oldest first, or ends one with its needs. A household has up to 10. A driver ends only their own, and revoking their key ends them all |
-| `GET /limit` | driver, charger | `limit_kw` until `valid_until`, which comes to `limit_kwh`, and the `need_id` to serve. `room_kwh` is all that the tier leaves of this hour, and is null in the top tier |
+| `GET /limit` | driver, charger | `limit_kw` until `valid_until`, which comes to `limit_kwh`, and the `need_id` to serve. `limit_a` is the limit in amperes. `room_kwh` is all that the tier leaves of this hour, and is null in the top tier |
 | `GET /plan` | driver | Room and charge for each hour, what each need will lack, and the same for `higher_tiers`. `held_back_kwh` is how much more it would deliver if no level were kept |
 
 `charger_kw` is the most that the charger can draw. The other two powers say what the rest of the
@@ -99,9 +100,22 @@ and the higher tiers charge nothing in this hour, until the hour's readings cove
 that change or the hour ends. Going from null to a number is lowering it. Neither a restart nor a
 higher tier ends the wait, and the charger only learns of it when it next asks.
 
-The charger must keep under `limit_kw` at all times, and not draw `limit_kwh` any faster. It should
-ask again after each reading, and must stop at `valid_until` if it has no new limit. If you start in
-the middle of a month, send that month's earlier hours first.
+The charger must keep under `limit_kw` at all times, or else under `limit_a`, and not draw
+`limit_kwh` any faster. It should ask again after each reading, and must stop at `valid_until` if it
+has no new limit. If you start in the middle of a month, send that month's earlier hours first.
+
+## Amperes
+
+For a charger that takes whole amperes, set `watts_per_amp` to a whole number from 100 to 1,000.
+That's 230 for one phase, and 690 for three phases at 400 V. If it's null or left out there's none,
+and `limit_a` is null. It changes no other figure.
+
+The charger may follow `limit_a` in place of `limit_kw`, until the same `valid_until`. As a rule,
+it's `limit_kw` rounded down to whole amperes, and is 0 if that's under 6.
+
+When the needs have raised `limit_kw` above what it would be with no needs or routines, it's rounded
+up instead, and to at least 6. It's still rounded down if that would come to more than `charger_kw`,
+or take from the tier, the margin, or the usual peak and the level that are kept for later days.
 
 ## Routines
 
@@ -130,6 +144,10 @@ takes the limit below what it would be with no needs or routines, and doesn't ch
   due in the same daytime raises the limit, even if the house then stays quiet.
 - **A plan is a forecast,** and may change between readings. If two cars are both short, much of
   one's share can move to the other.
+- **Whole amperes may deliver less than the plan shows,** since it reckons in kW, as `limit_kwh`
+  does. Room for less than 6 A goes unused, and rounding up before midnight can take room from the
+  hours after it. A need that only fits under the usual peak in kW falls behind, and raises the
+  limit later.
 - **A deadline in mid-hour gets only its share of that hour,** since a limit is one steady power. So
   5 kWh from 01:00 to 01:30 is 2 short, in an hour with room for 7.
 - **A booking that begins in mid-hour** is only named in `need_id` from then on, and `valid_until`
@@ -189,6 +207,17 @@ takes the limit below what it would be with no needs or routines, and doesn't ch
 - Finding the bookings, that the level is the lowest that gets them the most, and that the planner
   is given that level, are only tested.
 
+**Amperes**
+- The reply's `limit_a` is null just when no `watts_per_amp` is saved. Otherwise it's `limit_kw`
+  rounded down or up, is 0 or at least 6, and never comes to more than `charger_kw`. It's 0 whenever
+  `limit_kw` is, as in a wait.
+- A charger that follows it keeps the tier and the margin, as is proved above for `limit_kw`.
+- The planner rounds up just when the power is above what it would offer with no needs or level, and
+  the result fits the charger and the ceiling that keeps the level. It never passes that ceiling.
+  That it's given the household's needs and level is only tested.
+- Two saved states that differ only in `watts_per_amp` give the same plan, and the same limit but
+  for `limit_a`. That `PUT /household` then saves nothing else, such as a wait, is only tested.
+
 **The saved data.** The first two are proved for every route, and are also checked on every write.
 - Only the owner changes settings, agreements, keys and the time of a wait, lowers an hour, makes
   one final or changes one that is. Only the owner and the meter change readings, and only the
@@ -217,7 +246,7 @@ takes or of a request that panics.
   with a plain count for every hour from 2025 to 2060.
 - **Requests and replies.** Reading and writing JSON, corrections, and the figures for a month.
   Generated requests are compared with a plain ledger. They include late and repeated readings,
-  agreements, new settings and margins, waits and crashes.
+  agreements, new settings and margins, amperes, waits and crashes.
 - **The planner,** which proposes how much of the room to use, and makes the figures in `GET /plan`.
   That those leave the margin, and charge nothing during a wait, is only tested too. With up to four
   needs, some of which begin later, in mid-month and on a month's last days, it's compared with a
@@ -230,7 +259,8 @@ takes or of a request that panics.
 - **Whole days.** The routes are followed through a January and through generated days, to test that
   the charger keeps the tier and that needs which fit under the usual peak raise no peak above it.
   For the tier, the days have several tariffs, targets and cars, late and repeated readings, a
-  meter that's high by the margin, and an owner who steps in at any time.
+  meter that's high by the margin, and an owner who steps in at any time. In generated days, the
+  charger follows either `limit_kw` or `limit_a`.
 - **Access.** What else each role may do, finding a key's household, and that another household's
   needs, routines and keys make no difference to any reply.
 - **Failures.** That data survives crashes and simultaneous requests.
