@@ -164,59 +164,65 @@ takes the limit below what it would be with no needs or routines, and doesn't ch
 
 ## What's proved
 
+An hour's *ceiling* is the most that the tier lets the house and the charger use in it together.
+
+What's proved of a single limit goes by the readings so far. It takes the house to keep to its two
+powers, and the charger to have drawn no more than that limit since the hour's last reading. So an
+earlier hour that's reported late can still cost a tier, even if it's only minutes late. It isn't
+proved that a car gets its charge, or what the plan shows.
+
 **The tier**
 - A day's peak is its highest hour, and the three peaks that count are the highest from three
   different days.
-- The reply to `GET /limit` is made from the household's saved settings, this month's agreement and
-  this month's readings. On those, it never takes the month into a tier that the owner hasn't chosen
-  or agreed to and that it hasn't already reached. That holds for `limit_kwh`, and for `limit_kw`
-  with the house drawing its daytime or night-time power beside it, even if the hour ends
-  `margin_kwh` higher. `limit_kw` is never above `charger_kw`, and `limit_kwh` is what it comes to
-  in the rest of the hour.
-- The limit is 0 if the hour's reading doesn't cover the saved time at which the owner lowered its
-  room. The function that changes settings, agreements and corrections saves that time whenever the
-  room falls. That every such route uses it, that its room is the reply's `room_kwh`, and that
-  nothing else starts a wait, are only tested.
+- `GET /limit` goes by the household's saved settings, and this month's agreement and readings.
+  Neither `limit_kw` nor `limit_kwh` takes the month into a tier that the owner hasn't chosen or
+  agreed to and that it hasn't already reached, even if the hour ends `margin_kwh` higher.
+- `limit_kw` is never above `charger_kw`, and `limit_kwh` is what it comes to in the rest of the
+  hour.
+- Once a wait is saved, the limit is 0 until the hour's reading covers that time, or the hour ends.
+  The function that changes settings, agreements and corrections saves a wait whenever the room
+  falls. That every such route uses it, that its room is the reply's `room_kwh`, and that nothing
+  else starts a wait, are only tested.
 - The reply's `room_kwh` is all that's left of the hour's ceiling, which is never below today's
   peak or the month's third. Only the usual peak is held back: with that counted, one more watt-hour
-  would reach the next tier. Outside a wait, the limit gives the charger what it can use of a peak
-  that's already set, as far as the margin allows. That it rises to the margin when a need calls for
-  that is only tested.
+  would reach the next tier.
+- Outside a wait, `limit_kw` gives the charger what it can use of a peak that's already set, as far
+  as the margin allows. That it rises to the margin when a need calls for that is only tested.
 - Once a tier is unavoidable, the ceiling is at least what choosing that tier would give.
-- If the house's two powers are inside the tier, a new month is on course to keep it. It's still on
-  course after any hour in which the house keeps to its power and the charger to its latest
-  `limit_kw`, however often it asks, and however late that hour's readings come. A higher target or
-  agreement between two hours keeps it on course too. The reading that ends the hour may be too high
-  by the margin, if the ceiling has that much to spare above the house's own power. This assumes
-  that readings within the hour are right to the watt-hour and the second, that earlier hours have
-  been reported, and that nothing else changes.
+- A charger that follows its latest `limit_kw` keeps the tier hour after hour, from the month's
+  start, however often it asks and however few readings come in mid-hour. This assumes that:
+  - The house keeps to its two powers, and those are inside the tier.
+  - Each hour is reported in full before the next one's first limit.
+  - Readings in mid-hour are right to the watt-hour and the second. The one that ends the hour may
+    be too high by the margin, if the ceiling has that much to spare above the house's own power.
+  - Nothing else changes, apart from a higher target or agreement between two hours.
 - If the planner finds that the needs fit under the usual peak, it takes the hour no higher than
-  that, or than a peak that's already set. That it's given the household's needs, and finds so
-  whenever they do fit, is only tested.
+  that, or than a peak that's already set. That it finds so whenever they do fit is only tested.
 
 **The month's level**
 - If a level is above 0, every remaining day of the month can reach it without leaving the tier in
   force, even if one of them ends higher by the margin.
-- Whatever the needs, the power that the planner offers takes the hour no higher than a ceiling that
-  keeps the level it's given. If every remaining day could reach that level, every later day still
-  can after an hour that ends at or under that ceiling.
-- Keeping a level takes nothing from what the charger is offered for free, which is a peak that's
-  already set or the usual peak, as far as the tier and the margin allow. For the usual peak on the
-  two days before a month's last, that's only tested.
+- No need makes the planner give away the level's room. If every remaining day could reach the
+  level, every later day still can after an hour that ends as the planner reckoned.
+- Keeping a level takes nothing from what `limit_kw` offers for free, which is a peak that's already
+  set or the usual peak, as far as the tier and the margin allow. For the usual peak on the two days
+  before a month's last, that's only tested.
 - What's proved above of the limit, `room_kwh` and the tier holds with any routines.
-- Finding the bookings, that the level is the lowest that gets them the most, and that the planner
-  is given that level, are only tested.
+- Finding the bookings, and that the level is the lowest that gets them the most, are only tested.
 
 **Amperes**
 - The reply's `limit_a` is null just when no `watts_per_amp` is saved. Otherwise it's `limit_kw`
   rounded down or up, is 0 or at least 6, and never comes to more than `charger_kw`. It's 0 whenever
-  `limit_kw` is, as in a wait.
+  `limit_kw` is, as in a wait. Where there's no room for 6 A, it can be 0 night after night while
+  the plan shows no shortfall.
 - A charger that follows it keeps the tier and the margin, as is proved above for `limit_kw`.
-- The planner rounds up just when the power is above what it would offer with no needs or level, and
-  the result fits the charger and the ceiling that keeps the level. It never passes that ceiling.
-  That it's given the household's needs and level is only tested.
+- The planner rounds up just when the needs have raised the power, and the result fits the charger
+  and leaves the tier, the margin, and the later days' usual peak and level.
 - Two saved states that differ only in `watts_per_amp` give the same plan, and the same limit but
   for `limit_a`. That `PUT /household` then saves nothing else, such as a wait, is only tested.
+
+Where a rule above names the planner, it's proved of the planner alone. That `GET /limit` gives it
+the household's needs and level, and passes on its answer, is only tested.
 
 **The saved data.** The first two are proved for every route, and are also checked on every write.
 - Only the owner changes settings, agreements, keys and the time of a wait, lowers an hour, makes
@@ -267,4 +273,4 @@ takes or of a request that panics.
 - **Sharing a server.** That a household can't pile up the replies that are kept for retries, and
   that no text from a request reaches the log.
 
-NOTES.md has the open questions and the smaller rules.
+NOTES.md has the open questions and the smaller rules, and REVIEWS.md the gaps that a review found.
