@@ -60,3 +60,62 @@ an ampere, as in the walk-through, and in the rest `limit_kw`.
    `valid_until` be when the booking begins?
 
 The limits that the owner has already settled, such as open sign-up, aren't listed again.
+
+## 2027-01-07, second review, at 6b691c4
+
+**No bug found.** This looked where the first review didn't, and adds six gaps.
+
+### What was tried
+- **Old data.** Folders written by 2ff5d9e, 87a0d77 and 10201bc opened in this build, with their
+  readings, keys, needs, deliveries and kept replies. Each old build then refused the newer data,
+  and lost none of it.
+- **The built server:** README.md's walk-through; a key sent in 17 headers, the method and the
+  query, which never reached the log; idempotency keys used by another driver, body or route; 60
+  keys revoked while their drivers wrote; 43,200 readings and a restart; a kill just after
+  `DELETE /me`, and the same name joining again. A deleted account's keys work for about 10 ms more.
+- **4,070 generated households, each followed for 60 hours,** with overlapping needs and routines, in
+  kW or amperes, mostly near months' ends and clock changes. None left its tier, and the 300 that
+  were checked to fit under the usual peak stayed there. Of 2,380 plans in kW, 38 delivered over
+  0.5 kWh less than they showed. The 17 that I looked at were made on a month's third-last day, as
+  in gap 11.
+- **The largest household on a month's last three days,** where the planner searches most. The
+  slowest plan took 0.26 s.
+
+The last two used a copy of the server that takes the time from a header. The gaps were all seen in
+the program as it's committed.
+
+### Gaps for the owner to decide
+The settings and the household are as in the first review, with a charger that follows `limit_kw`.
+
+9. **A small error in `house_kw` grows all month, and costs a tier.** Ask for 15 kWh from 22:00 to
+   06:00 on each night of January, which fits under the usual peak. If the house draws 1 kW at
+   night, the month's average is 3.000. At 1.1 kW it's 4.999, at 1.15 it's 7.450, in tier 3, and at
+   1.5 it's 11.833, in tier 4. The house alone never passes 3 kW. Each hour ends a little above the
+   last peak, and the next is then filled to that one. Rule 8 leaves such a house out, but README.md
+   doesn't say that the error adds up. Should the limit go above the usual peak when no need calls
+   for it?
+10. **An hour that's never reported to its end hides a higher tier.** Let the meter's last reading
+    in each hour be at :55. At 01:00 on 5 and 6 January, ask for 60 kWh by 06:00. The true peaks are
+    8.899, 3.742 and 3, which average 5.21, in tier 3. `GET /months/2027-01` shows 4.779 and tier 2,
+    and no reply says that an hour is incomplete. With whole hours it's 4.966. Rule 8 leaves this
+    out too. Should the rest of a past hour be estimated, or the month show which are incomplete?
+11. **A plan on a month's third-last day can count on room that midnight takes away.** At 23:00 on
+    29 January, make a routine of 60 kWh for Sundays, from 17:00 by 07:00, and ask for 37 kWh by
+    06:00. The plan shows no shortfall and nothing held back. At midnight, with only two days left,
+    the level rises from 4.966 to 5.899, and the car gets 31.5 kWh. A plan is a forecast, but here
+    all went as it reckoned, and the driver is asleep. Should it use the level that tomorrow will
+    have?
+12. **A month's last night spends the next month's room, and leaves its own unused.** At 22:00 on
+    31 January, ask for 27 kWh by 06:00. Every hour goes to 4.375, though January has room for 15
+    kWh before midnight, and the other 12 fit under February's usual peak. Asking for 45 kWh from
+    00:00 to 06:00 on 5 February is then planned 39.144, where it would have had all 45. Should the
+    room that ends at midnight be used first?
+13. **A car that's away keeps `need_id` from one that's at home.** At 01:00 on 5 January, one driver
+    asks for 5 kWh by 06:00 and never plugs in, as when a routine is left on over a holiday. Another
+    asks for 8 by 07:00. `need_id` names the first until 06:00, while the limit climbs from 2.5 to
+    7.5 kW. A charger that goes by it has one hour left for the second car, at 5.899 kW. Should the
+    charger be able to say that a car isn't there?
+14. **Repeats of one request use up the household's 1,000 idempotency keys.** A driver's app that
+    repeats one `POST /needs` 1,000 times then gets 429 in place of the first reply, though the need
+    was made. So does the owner, with a new key. Leaving the header out, as NOTES.md allows, would
+    make that need twice. Should a repeat be free?
