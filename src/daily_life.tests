@@ -174,6 +174,36 @@ test "45 kWh every night gets an even share of the month, in the same tier" {
   })
 }
 
+// Returns a household with README.md's settings and no readings.
+fn example_home(local: Str, watts_per_amp: Int? = none) -> Home {
+  owner = sign_up("ann")
+  settings = settings_json(margin_kwh: none, watts_per_amp: json.encode(watts_per_amp))
+  expect owner.put("/household", settings).status() == 200
+  var home = Home(owner, at(local), 1h)
+  home.watts_per_amp = watts_per_amp
+  home
+}
+
+fn Home.live_an_hour(edit self, night_watts: Int = 1_000) {
+  @live(1h, if 6 <= clock_hour(@now) < 22 { 3_000 } else { night_watts })
+}
+
+test "a house that draws more at night than its owner said only peaks higher by that much" {
+  set_time_limit(300s)
+  (night_watts, average_kw) = each((1_150, "3.150"), (1_500, "3.500"))
+  with_server(() => {
+    var home = example_home("01-01T00:00")
+    while home.now < at("02-01T00:00") {
+      if clock_hour(home.now) == 22 and home.cars.size < 30 { home.plug_in(15_000, home.now + 8h) }
+      home.live_an_hour(night_watts)
+    }
+
+    expect home.cars.size == 30 and home.cars.all(car => car.charged == car.wanted)
+    month = home.driver.get("/months/2027-01")
+    expect month.json_at("average_kw") == average_kw and month.int_at("tier_so_far") == 2
+  })
+}
+
 // The target tier ends at 5 kW, so these are the powers that are inside it.
 type HouseWatts = Int where 0 <= it < 5_000
 type ChargerKw = Int where 1 <= it <= 22
