@@ -332,6 +332,38 @@ test "needs that fit under the usual peak are met there" (drawn: Days, spare: Qu
   })
 }
 
+type Excess = Int where 0 <= it <= 500
+
+// The house may draw more than its two powers, and the day may begin with a higher peak.
+test "while the needs fit, an error never adds up from hour to hour" (
+  drawn: Days,
+  excess: Excess,
+  first_hour: Peak,
+  spare: Quarters,
+) {
+  set_time_limit(120s)
+
+  // These leave the usual peak its room in the tier, whatever the first hour and the excess take.
+  (house, usual_peak) = (drawn.house / 4, drawn.usual_peak * 3 / 5)
+  days = Days { ..drawn, house, usual_peak, margin: :zero, is_meter_hourly: true }
+  with_server(() => {
+    var home = days.set_up()
+    home.live(1h, first_hour)
+    home.highest_hour = 0
+    for hour in 1..72 {
+      if hour % 24 == 21 and hour < 48 {
+        due = home.now + 10h
+        home.plug_in(days.room_under_usual_peak(home.now, due) * (4 - spare) / 4, due)
+      }
+
+      home.live(1h, days.most_for_house(home.now) + excess)
+    }
+
+    expect kwh_of(home.highest_hour).units <= max(usual_peak, house) + excess
+    expect home.cars.all(car => car.charged >= car.wanted)
+  })
+}
+
 test "a need that only just fits raises no peak, though its deliveries are rounded down" {
   (step, reading_every) = each((10m, 10m), (20m, 20m), (20m, 1h))
   with_server(() => {

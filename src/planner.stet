@@ -307,6 +307,11 @@ pub fn Outlook.offer(self) -> Offer {
     final_wh(@hour, house, result.watts) <= @month.free_level(@day)
   }
 
+  // Needs that fit under the usual peak take no hour above it, whatever peaks are set.
+  claim if @fits_under_usual_peak() and result.watts > 0 {
+    final_wh(@hour, house, result.watts) <= @month.usual_peak
+  }
+
   level = if @fits_under_usual_peak() { @month.free_level(@day) } else { @levels().today }
   charging.offer(@month, @day, @hour, @loads_now(), level)
 }

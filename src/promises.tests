@@ -255,17 +255,20 @@ fn Drive.leaves_margin(self, today: Int, tomorrow: Int, later: Int) -> Bool {
     and (tomorrow <= house or @keeps_tiers(today, tomorrow + margin, later))
 }
 
-// The watt-hours that the cars get if every hour is filled to its day's level.
-fn Drive.delivered_at(self, today: Int, tomorrow: Int) -> Int {
+// The watt-hours that the cars get if the hour of each time is filled to `level_at` that time.
+fn Drive.delivered_with(self, level_at: fn(Int) -> Int) -> Int {
   var cars = copy @cars, now = @now
   while cars.any(car => now < car.due) {
-    level = if now < seconds_per_day { today } else { tomorrow }
-    watts = (level - @house_at(now)).clamp(0, @occasion.charger_kw * 1_000)
+    watts = (level_at(now) - @house_at(now)).clamp(0, @occasion.charger_kw * 1_000)
     _ = share_out(edit cars, now, watts * @occasion.pace.seconds)
     now += @occasion.pace.seconds
   }
 
   cars.sum(car => car.charged) / 3_600
+}
+
+fn Drive.delivered_at(self, today: Int, tomorrow: Int) -> Int {
+  @delivered_with(time => if time < seconds_per_day { today } else { tomorrow })
 }
 
 fn expect_no_better_levels(occasion: Occasion) {
@@ -315,4 +318,68 @@ test "late on a quiet month's last days, the plan is the best one and is kept" (
 
   expect_no_better_levels(occasion)
   expect_promises_kept(occasion)
+}
+
+// The most that an hour of today or tomorrow can come to and set no new peak.
+fn Drive.costs_nothing(self, is_today: Bool) -> Int {
+  usual = max(@occasion.usual_peak, @occasion.house) * 100
+  if not is_today and @occasion.when is :last { return usual }
+  peaks = @months[0].peaks
+  today = if is_today { peaks[@occasion.when.day] } else { 0 }
+  max(usual, max(today, peaks.sorted().last_items(3)[0]))
+}
+
+// Each hour's level is rounded up to a watt-hour, so together they leave less than this to spare.
+const notch = 100
+
+// Needs here begin and end on the hour, so that the plan shows how high each hour is filled.
+fn expect_no_hour_too_high(occasion: Occasion) {
+  var wishes = copy occasion.wishes
+  for edit wish in wishes {
+    wish.due_in = wish.due_in.round_up(2)
+    wish.lasts = wish.lasts.map(lasts => HalfHours(lasts.round_up(2)))
+  }
+
+  drive = Drive(Occasion { ..occasion, wishes, used_in_first_step: none })
+  (plan, levels) = (forecast.plan(drive.outlook()), drive.outlook().levels())
+  (planned, usual) = (plan.shares.sum(), max(occasion.usual_peak, occasion.house) * 100)
+  expect planned == drive.delivered_at(levels.today, levels.tomorrow)
+
+  // The limit fills this hour to the usual peak, or as far as the plan does.
+  expect drive.outlook().offer().watts
+    <= max(usual - drive.house_at(drive.now), plan.hours[0].charge + notch)
+
+  filled = List.filled_by(plan.hours.size, hour => {
+    drive.house_at(drive.now + hour * 3_600) + plan.hours[hour].charge
+  })
+
+  for hour, level in filled {
+    lower = level - notch
+    if lower < usual { continue }
+
+    // No other hour could take some of this one's charge, and stay under it and its own day's
+    // level.
+    expect planned > drive.delivered_with(time => {
+      other = (time - drive.now) / 3_600
+      of_day = if time < seconds_per_day { levels.today } else { levels.tomorrow }
+      if other == hour { lower } else { max(filled[other], min(lower - notch, of_day)) }
+    })
+
+    // Nor could its day do with a lower new peak, even if the other used all that costs nothing.
+    is_today = occasion.hour + hour < 24
+    if lower >= drive.costs_nothing(is_today) {
+      (today, tomorrow) = if is_today { (lower, levels.tomorrow) } else { (levels.today, lower) }
+      expect planned > drive.delivered_at(today, tomorrow)
+    }
+  }
+}
+
+test "no hour goes further above the usual peak than the needs call for" (drawn: Occasion) {
+  set_time_limit(120s)
+
+  // Most drawn needs are more than their hours have room for.
+  share = each(1, 4, 12)
+  var occasion = copy drawn
+  for edit wish in occasion.wishes { wish.kwh = wish.kwh.ceil_div(share) }
+  expect_no_hour_too_high(occasion)
 }
