@@ -17,7 +17,8 @@
 3. Once a tier is unavoidable, I get all of its headroom, as if I had chosen it. The charger
    leaves my margin of it, as of any room.
 4. A peak that I've already set is mine to use again: the room in an hour is never less than what
-   would leave my three peaks as they are. The charger leaves my margin of that room too.
+   would leave my three peaks as they are. Needs use it before they set a new one, and the charger
+   leaves my margin of that room too.
 5. Only I can choose my target or agree to a higher tier. A driver, the meter and the charger can't.
 6. A reading that's late or sent twice never makes an hour look emptier than it is.
 7. Nobody outside my household can see or change its data.
@@ -44,6 +45,9 @@
 18. `limit_a` is null, 0 or a whole number from 6 up, and never comes to more than `charger_kw`.
 19. Setting, changing or removing `watts_per_amp` changes no figure in the limit or the plan but
     `limit_a`.
+20. While our needs fit under my usual peak, no hour is filled above it, whatever peaks are set.
+    For a charger that follows `limit_a`, they have to fit as rule 9 says.
+21. Holding an hour under its day's level never makes a plan deliver less.
 
 ## Other rules
 - An average of exactly 5 kW is in the tier that begins there, so the room ends a watt-hour short.
@@ -62,14 +66,15 @@
   even from a clock that runs ahead. The owner's reading or correction can end one too, and a
   correction that covers less of the hour brings it back.
 - A first `PUT /household` starts no wait. Nor does a new margin, which leaves `room_kwh` as it is.
-- The limit doesn't stop at a need. With no need, it still fills hours to today's peak, the month's
-  third or the usual peak, whichever is highest, as far as the tier and the margin allow.
+- The limit doesn't stop at a need. With no need, it still fills hours to the usual peak, as far as
+  the tier and the margin allow.
+- A peak that's already set is today's, or the month's third if that's higher.
 - Rules 2, 8, 12, 13, 15 and 16 hold for `limit_a` as for `limit_kw`. So it only rounds up if that
   fits `charger_kw` and leaves the tier, the margin, and the later days' usual peak and level.
 - On the two evenings before a month's last day, today stays under the usual peak if that gets the
   cars more by leaving the room to tomorrow. It goes no lower than it would if no level were kept.
-- A booking that hasn't begun can raise today's limit, unless it begins tomorrow and today's other
-  needs can do without that.
+- A booking only raises the limit before the hour in which it begins if other needs have to make way
+  for it. One that begins in mid-hour raises that whole hour.
 - The household has one charger. If the needs don't all fit, the plan delivers as much as it can in
   all, to the earliest deadline first. It splits headroom between two days in steps of 0.1 kWh.
 - If cars go short, a later plan can move up to 0.1 kWh for each hour from one to another, to

@@ -130,8 +130,19 @@ spec fn Month.reuses_peaks(self, day: Size, level: Wh) -> Bool {
     or (not @is_unlimited() and level + @margin >= @ceiling(day))
 }
 
-// How high an hour of `day` goes when no need calls for anything else: to a peak that's already
-// set, or to the one that the house is expected to set anyway.
+// How high an hour of `day` goes when no need calls for anything else. That's never to a peak
+// that's already set: a house that draws a little more than expected would then raise it hour by
+// hour.
+pub fn Month.usual_level(self, day: Size) -> Wh {
+  require day < @peaks.size
+  claim result <= @usual_peak and result <= @free_level(day)
+  claim result == @usual_peak or result + @margin >= @ceiling(day)
+
+  min(@usual_peak, @charging_ceiling(day))
+}
+
+// How high an hour of `day` can go at no cost: to a peak that's already set, or to the one that the
+// house is expected to set anyway.
 pub fn Month.free_level(self, day: Size) -> Wh {
   require day < @peaks.size
   claim @reuses_peaks(day, result) and result <= @charging_ceiling(day)

@@ -126,8 +126,8 @@ spec fn is_right(
   can_be_drawn =
     watts <= household.charger_kw.units and wh == watts * (3_600 - hour.elapsed) / 3_600
 
-  gives_what_is_free =
-    watts == household.charger_kw.units or final_wh(hour, house, watts + 1) > month.least_level(day)
+  gives_usual_room = watts == household.charger_kw.units
+    or final_wh(hour, house, watts + 1) > min(month.least_level(day), month.usual_peak)
 
   shows_all_room = match limit.room_kwh {
     some(room) =>
@@ -138,7 +138,7 @@ spec fn is_right(
   keeps_tier
     and can_be_drawn
     and shows_all_room
-    and if must_wait(state, viewer, now) { watts == 0 and wh == 0 } else { gives_what_is_free }
+    and if must_wait(state, viewer, now) { watts == 0 and wh == 0 } else { gives_usual_room }
 }
 
 // Whether `limit_a` is the power rounded down or up, and a charger that goes by it keeps the tier.
@@ -293,9 +293,9 @@ fn describe_upgrade(upgrade: forecast.Upgrade, now: Moment) -> UpgradeReply {
     month: if upgrade.is_next_month { calendar.month_after(today) } else { today.year_month() },
     tier: upgrade.tier,
     extra_nok: upgrade.extra_fee,
-    room_kwh: upgrade.plan.hours[0].room.map(wh => Kilo.units(wh)),
-    planned_kwh: Kilo.units(upgrade.plan.shares.sum()),
-    shortfall_kwh: Kilo.units(upgrade.plan.shortfall),
+    room_kwh: upgrade.room.map(wh => Kilo.units(wh)),
+    planned_kwh: Kilo.units(upgrade.planned),
+    shortfall_kwh: Kilo.units(upgrade.shortfall),
   }
 }
 

@@ -16,11 +16,13 @@ test "the charger may reuse today's peak, but not tomorrow" {
     expect charger.get("/limit").json_at("limit_kw") == "2.000"  // Up to the usual peak.
 
     report(meter, "03-01T07:00", "7")
+    need = ask(ann, 24, "03-02T06:00").text_at("id")
     limit = charger.get("/limit")
     expect limit.json_at("limit_kw") == "6.000" and limit.json_at("room_kwh") == "8.999"
     expect limit.text_at("valid_until") == "{at("03-01T23:00")}"
 
     skip_to("03-02T00:00")
+    _ = charger.put("/needs/{need}/delivered", `{"kwh":12}`)
     next_day = charger.get("/limit")
     expect next_day.json_at("limit_kw") == "2.000" and next_day.json_at("room_kwh") == "4.999"
   })
@@ -125,7 +127,7 @@ test "the hour that the clocks repeat is an hour of its own" {
     skip_to("10-31T23:30")  // This is in the day's 25th hour.
     report(ann, "10-31T23:00", "2", 30m)
     limit = ann.get("/limit")
-    expect limit.json_at("room_kwh") == "12.999" and limit.json_at("limit_kw") == "7.000"
+    expect limit.json_at("room_kwh") == "12.999" and limit.json_at("limit_kw") == "1.000"
   })
 }
 
@@ -176,13 +178,17 @@ test "the plan goes by tomorrow's clock too, in a night that's an hour shorter o
 }
 
 test "by day, a peak is shared with the higher of the house's two powers" {
-  (house_kw, by_day, by_night) = each((1, "4.000", "6.000"), (4, "3.000", "3.000"))
+  // Each need takes all that sets no new peak.
+  (house_kw, kwh, by_day, by_night) = each((1, 28, "4.000", "6.000"), (4, 9, "3.000", "3.000"))
   with_server(() => {
     ann = set_up("ann")
     expect ann.put("/household", settings_json(house_kw: house_kw)).status() == 200
     report(ann, "03-01T07:00", "7")
+    skip_to("03-01T21:00")
+    need = ask(ann, kwh, "03-02T06:00").text_at("id")
     expect ann.get("/limit").json_at("limit_kw") == by_day
     skip_to("03-01T22:00")
+    _ = ann.put("/needs/{need}/delivered", "\{\"kwh\":{by_day}}")
     expect ann.get("/limit").json_at("limit_kw") == by_night
   })
 }

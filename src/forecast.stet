@@ -20,11 +20,12 @@ pub data Plan { shares: List<Int>, shortfall: Int, hours: List<PlannedHour> }
 
 pub fn plan(outlook: Outlook) -> Plan {
   levels = outlook.levels()
-  (shares, timetable) = outlook.schedule(levels)
+  powers = outlook.powers(outlook.hourly_levels(levels))
+  (shares, timetable) = outlook.schedule(powers)
   planned = shares.sum()
   (tomorrows_month, tomorrow) = outlook.tomorrow(levels.today)
 
-  hours = List.filled_by(max(last_due(outlook).ceil_div(seconds_per_hour), 1), index => {
+  hours = List.filled_by(powers.size, index => {
     start = index * seconds_per_hour
     room = if index == 0 {
       room_now(outlook)
@@ -34,15 +35,15 @@ pub fn plan(outlook: Outlook) -> Plan {
       room_in(tomorrows_month, tomorrow, Hour {})
     }
 
-    before = timetable.delivered_by(outlook.joules_until(levels, start))
-    after = timetable.delivered_by(outlook.joules_until(levels, start + seconds_per_hour))
+    before = timetable.delivered_by(outlook.joules_at(powers, start))
+    after = timetable.delivered_by(outlook.joules_at(powers, start + seconds_per_hour))
     PlannedHour { room, charge: after / joules_per_wh - before / joules_per_wh }
   })
 
-  Plan { shares, shortfall: outlook.demands.sum(demand => demand.wh) - planned, hours }
+  Plan { shares, shortfall: wanted(outlook) - planned, hours }
 }
 
-fn last_due(outlook: Outlook) -> Size { outlook.demands.last()?.due else 0 }
+fn wanted(outlook: Outlook) -> Int { outlook.demands.sum(demand => demand.wh) }
 
 // How much more `plan` would deliver if no level were kept.
 pub fn held_back(outlook: Outlook, plan: Plan) -> Int {
@@ -51,12 +52,19 @@ pub fn held_back(outlook: Outlook, plan: Plan) -> Int {
   max(unkept.delivered(unkept.levels()) - plan.shares.sum(), 0)
 }
 
-// The plan as it would be if the owner made one agreement.
-pub data Upgrade { is_next_month: Bool, tier: TierNumber, extra_fee: Nok, plan: Plan }
+// This hour's room and the plan's totals, as they would be if the owner made one agreement.
+pub data Upgrade {
+  is_next_month: Bool,
+  tier: TierNumber,
+  extra_fee: Nok,
+  room: Wh?,
+  planned: Int,
+  shortfall: Int,
+}
 
 // Lists each tier above the one in force, for each month that the needs reach into.
 pub fn upgrades(outlook: Outlook) -> List<Upgrade> {
-  reaches_next_month = outlook.is_last_day() and last_due(outlook) > outlook.midnight
+  reaches_next_month = outlook.is_last_day() and outlook.last_due() > outlook.midnight
   upgrades_in(outlook, false) + if reaches_next_month { upgrades_in(outlook, true) } else { [] }
 }
 
@@ -68,7 +76,9 @@ fn upgrades_in(outlook: Outlook, is_next_month: Bool) -> List<Upgrade> {
   for tier in in_force + 1..=month.tiers.size {
     changed.agree(is_next_month, TierNumber(tier))
     extra_fee = month.fee(tier) - month.fee(in_force)
-    found.push(Upgrade { is_next_month, tier, extra_fee, plan: plan(changed) })
+    (room, planned) = (room_now(changed), changed.delivered(changed.levels()))
+    shortfall = wanted(outlook) - planned
+    found.push(Upgrade { is_next_month, tier, extra_fee, room, planned, shortfall })
   }
 
   found

@@ -13,5 +13,5 @@ test "the hours add up to the plan, and no higher tier delivers less" (night: Ni
   found = plan(outlook)
   expect found.hours.sum(hour => hour.charge) == found.shares.sum()
   expect found.hours.all(hour => 0 <= hour.charge <= (hour.room else 11_000))
-  expect upgrades(outlook).all(upgrade => 0 <= upgrade.plan.shortfall <= found.shortfall)
+  expect upgrades(outlook).all(upgrade => 0 <= upgrade.shortfall <= found.shortfall)
 }

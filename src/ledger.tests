@@ -251,13 +251,11 @@ pub fn Ledger.has_room_for(self, watts: Int, level: Int, now: Moment) -> Bool {
     and @settings.tariff.tier_of(month) <= @tier_in_force(today.year_month())
 }
 
-// The limit with no needs or routines, which fills the hour to a peak that's set, or the usual one.
+// The limit with no needs or routines, which fills the hour to the usual peak.
 pub fn Ledger.unraised_watts(self, now: Moment) -> Int {
   if @is_waiting(now) { return 0 }
   (today, reading) = (clock_date(now), @fullest_reading(hour_start(now)))
-  peaks = @peaks(today.year_month())
-  var wh =
-    max(max(peaks[today.day - 1], peaks.sorted().last_items(3)[0]), @settings.daytime_house())
+  var wh = @settings.daytime_house()
   if @ceiling(today) is some(ceiling) { wh = min(wh, ceiling - @settings.margin_wh()) }
   unmetered = (reading.from + 1h - reading.to).seconds()
   spare = (wh - reading.wh) * 3_600 / unmetered - @settings.house_at(now)

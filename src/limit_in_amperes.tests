@@ -78,12 +78,12 @@ test "a need that doesn't raise the limit doesn't round it up" {
   })
 }
 
-test "nor does a peak that's already set, though it's above the usual one" {
+test "one that uses a peak that's already set does" {
   with_server(() => {
     ann = one_phase()
     report(ann, "01-05T00:00", "4.5")
     expect ask(ann, 15, "01-05T06:00").status() == 201
-    expect limits(ann) == "3.500 kW, 15 A"
+    expect limits(ann) == "3.000 kW, 14 A"
   })
 }
 

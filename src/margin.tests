@@ -55,7 +55,9 @@ test "an hour that stays clear of the margin anyway isn't lowered" {
 
 test "the margin also comes out of a peak that's already set" {
   with_server(() => {
-    limit = january_night(["5", "5", "4.999"]).get("/limit")
+    ann = january_night(["5", "5", "4.999"])
+    ask_for_60_kwh(ann)
+    limit = ann.get("/limit")
     expect limit.json_at("room_kwh") == "4.999" and limit.json_at("limit_kw") == "3.899"
   })
 }

@@ -149,11 +149,11 @@ test "the level shares what the month's peaks leave, and takes nothing from one 
   })
 }
 
-test "the level never takes the limit below what it would be with no needs or routines" {
+test "the level never keeps a need from today's peak" {
   with_server(() => {
     Keys { driver, meter, .. } = example_household("01-05T01:00")
     report(meter, "01-05T00:00", "6.001")
-    expect driver.get("/limit").json_at("limit_kw") == "5.001"
+    expect driver.get("/limit").json_at("limit_kw") == "2.000"
     _ = sundays_of(driver, 40)
     _ = ask(driver, 60, "01-05T06:00")
     expect driver.get("/limit").json_at("limit_kw") == "5.001"

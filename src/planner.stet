@@ -29,11 +29,13 @@ pub data Outlook {
   kept_next_month: Kept = Kept {},  // Only a month's last day has any use for this.
 } where day < month.peaks.size, midnight >= seconds_per_hour
 
-// What the household's hours are filled to. Only a day's highest hour counts, so there's nothing
-// to gain by giving its hours different levels.
+// The most that each day's hours are filled to. Only a day's highest hour counts, so these decide
+// what the cars get and what that costs.
 pub data Levels { today: Wh, tomorrow: Wh }
 
 pub fn Outlook.is_last_day(self) -> Bool { @day + 1 == @month.peaks.size }
+
+pub fn Outlook.last_due(self) -> Size { @demands.last()?.due else 0 }
 
 // Sets the levels from this month's bookings to come, and the next month's.
 pub fn Outlook.keep_levels_for(edit self, to_come: [Need], next_to_come: [Need]) {
@@ -96,8 +98,10 @@ fn Outlook.peak_today(self, level: Wh) -> Wh {
 // all that time.
 fn Outlook.daytime_loads(self) -> Loads { Loads { ..@night_loads, house: @month.usual_peak } }
 
-fn Outlook.loads_now(self) -> Loads {
-  if @daytime_today.start <= 0 < @daytime_today.end { @daytime_loads() } else { @night_loads }
+fn Outlook.loads_now(self) -> Loads { @loads_at(0, @daytime_today) }
+
+fn Outlook.loads_at(self, time: Int, daytime: Span) -> Loads {
+  if daytime.start <= time < daytime.end { @daytime_loads() } else { @night_loads }
 }
 
 // What the charger can deliver in `span`, which is after this hour and within one day.
@@ -109,7 +113,7 @@ fn Outlook.joules_in(self, span: Span, daytime: Span, level: Wh) -> Int {
 }
 
 // What the charger can deliver from now until `end`.
-pub fn Outlook.joules_until(self, levels: Levels, end: Int) -> Int {
+fn Outlook.joules_until(self, levels: Levels, end: Int) -> Int {
   seconds_now = max(min(end, seconds_per_hour) - @hour.elapsed, 0)
   later_today = Span { start: seconds_per_hour, end: min(end, @midnight) }
   @hour.charging_power(levels.today, @loads_now()) * seconds_now
@@ -117,31 +121,49 @@ pub fn Outlook.joules_until(self, levels: Levels, end: Int) -> Int {
     + @joules_in(Span { start: @midnight, end }, @daytime_tomorrow, levels.tomorrow)
 }
 
-fn Outlook.window(self, levels: Levels, demand: Demand) -> Span {
-  start = if demand.from is some(from) { @joules_until(levels, from) } else { 0 }
-  Span { start, end: @joules_until(levels, demand.due) }
+// The same, if the charger has a power for each hour from this one on.
+pub fn Outlook.joules_at(self, powers: [Int], end: Int) -> Int {
+  var joules = 0
+  for hour, watts in powers {
+    whole = Span { start: hour * seconds_per_hour, end: (hour + 1) * seconds_per_hour }
+    joules += watts * whole.overlap(Span { start: @hour.elapsed, end })
+  }
+
+  joules
+}
+
+fn Demand.window(self, joules_until: fn(Int) -> Int) -> Span {
+  start = if @from is some(from) { joules_until(from) } else { 0 }
+  Span { start, end: joules_until(@due) }
 }
 
 // The watt-hours that each demand gets, and the timetable that delivers them.
-pub fn Outlook.schedule(self, levels: Levels) -> (List<Int>, Timetable) {
+pub fn Outlook.schedule(self, powers: [Int]) -> (List<Int>, Timetable) {
   var timetable = Timetable(), given = 0
   shares = @demands.map(demand => {
-    earlier = given
-    given += timetable.serve(@window(levels, demand), demand.wh * joules_per_wh)
+    (earlier, window) = (given, demand.window(end => @joules_at(powers, end)))
+    given += timetable.serve(window, demand.wh * joules_per_wh)
     given / joules_per_wh - earlier / joules_per_wh
   })
 
   (shares, timetable)
 }
 
-// The total of those shares. The searches call this often, so it makes no list of them.
-pub fn Outlook.delivered(self, levels: Levels) -> Int {
+// The joules that the demands get in all. The searches call this often, so it makes no list.
+fn Outlook.served(self, joules_until: fn(Int) -> Int) -> Int {
   var timetable = Timetable(), given = 0
   for demand in @demands {
-    given += timetable.serve(@window(levels, demand), demand.wh * joules_per_wh)
+    given += timetable.serve(demand.window(joules_until), demand.wh * joules_per_wh)
   }
 
-  given / joules_per_wh
+  given
+}
+
+fn Outlook.served_at(self, powers: [Int]) -> Int { @served(end => @joules_at(powers, end)) }
+
+// The watt-hours that they get if every hour is filled to its day's level.
+pub fn Outlook.delivered(self, levels: Levels) -> Int {
+  @served(end => @joules_until(levels, end)) / joules_per_wh
 }
 
 // The house goes on drawing while the charger waits, so a plan can't count on a lower peak today.
@@ -151,6 +173,16 @@ fn Outlook.raised_by_house(self, level: Wh) -> Wh {
 }
 
 fn Outlook.free_today(self) -> Wh { @raised_by_house(@month.free_level(@day)) }
+
+fn Outlook.free_levels(self) -> Levels {
+  (month, day) = @tomorrow(@free_today())
+  Levels { today: @free_today(), tomorrow: month.free_level(day) }
+}
+
+fn Outlook.usual_levels(self) -> Levels {
+  (month, day) = @tomorrow(@free_today())
+  Levels { today: @month.usual_level(@day), tomorrow: month.usual_level(day) }
+}
 
 const search_step: Wh = 100
 
@@ -220,51 +252,108 @@ fn Outlook.best_split(self) -> Levels {
   @best_split_down_to(min(@with_no_level().best_split_down_to(least).today, free))
 }
 
-fn Levels.lowered_to(self, cap: Wh, free: Levels) -> Levels {
+fn Levels.lowered_to(self, cap: Wh, floors: Levels) -> Levels {
   Levels {
-    today: min(@today, max(cap, free.today)),
-    tomorrow: min(@tomorrow, max(cap, free.tomorrow)),
+    today: min(@today, max(cap, floors.today)),
+    tomorrow: min(@tomorrow, max(cap, floors.tomorrow)),
   }
 }
 
-// Takes the best split, and lowers it for as long as no car loses by that. Headroom that isn't
-// needed tonight is then left for other nights.
+// Takes the best split, and lowers its new peaks for as long as no car loses by that. Headroom that
+// isn't needed tonight is then left for other nights.
 pub fn Outlook.levels(self) -> Levels {
   claim @month.least_level(@day) <= result.today <= @ceiling_today()
 
-  best = @best_split()
+  (best, free) = (@best_split(), @free_levels())
   most = @delivered(best)
-  free_today = @free_today()
-  (month, day) = @tomorrow(free_today)
-  free = Levels { today: free_today, tomorrow: month.free_level(day) }
+  var levels = @lowered(best, free, most)
 
-  cap = lowest_level(max(best.today, best.tomorrow), level => {
-    @delivered(best.lowered_to(level, free)) == most
+  // A demand that only has time on one of the days may be all that holds the other up.
+  if @demands.any(demand => (demand.from else 0) >= @midnight) {
+    levels = @lowered(levels, Levels { ..levels, today: free.today }, most)
+  }
+
+  if @demands.any(demand => demand.due <= @midnight) {
+    levels = @lowered(levels, Levels { ..levels, tomorrow: free.tomorrow }, most)
+  }
+
+  levels
+}
+
+// Lowers the levels evenly toward their floors, for as long as they still deliver `most`.
+fn Outlook.lowered(self, levels: Levels, floors: Levels, most: Int) -> Levels {
+  cap = lowest_level(max(levels.today, levels.tomorrow), level => {
+    @delivered(levels.lowered_to(level, floors)) == most
   })
 
-  even = best.lowered_to(cap, free)
-  if not @demands.any(demand => (demand.from else 0) >= @midnight) { return even }
+  levels.lowered_to(cap, floors)
+}
 
-  // A demand that begins tomorrow may be all that holds the cap up, and has no use for today.
-  cap_today = lowest_level(even.today, level => {
-    @delivered(Levels { ..even, today: even.lowered_to(level, free).today }) == most
+// Gives each hour its day's level, from this one to the last deadline.
+fn Outlook.by_hour(self, levels: Levels) -> List<Wh> {
+  List.filled_by(max(@last_due().ceil_div(seconds_per_hour), 1), hour => {
+    if hour * seconds_per_hour < @midnight { levels.today } else { levels.tomorrow }
+  })
+}
+
+// The charger's power in each hour, if they're filled to these levels.
+pub fn Outlook.powers(self, hours: [Wh]) -> List<Int> {
+  List.filled_by(hours.size, index => {
+    start = index * seconds_per_hour
+    daytime = if start < @midnight { @daytime_today } else { @daytime_tomorrow }
+    hour = if index == 0 { @hour } else { Hour {} }
+    hour.charging_power(hours[index], @loads_at(start, daytime))
+  })
+}
+
+fn capped(hours: [Wh], cap: Wh, floors: [Wh]) -> List<Wh> {
+  List.filled_by(hours.size, hour => min(hours[hour], max(cap, floors[hour])))
+}
+
+// Whether one more watt in this hour would get the cars more.
+fn Outlook.is_bottleneck(self, powers: [Int], hour: Size) -> Bool {
+  var raised = copy powers
+  raised[hour] += 1
+  @served_at(raised) > @served_at(powers)
+}
+
+// What each hour is filled to. They start at their days' levels, and go down together toward the
+// usual peak until a car would lose by that. The hours that it depends on stay there, and the rest
+// go on down.
+pub fn Outlook.hourly_levels(self, levels: Levels) -> List<Wh> {
+  var hours = @by_hour(levels), floors = @by_hour(@usual_levels())
+  most = @served_at(@powers(hours))
+
+  // New peaks are as low as they can be already, so the hours that they depend on are the first.
+  free = @free_levels()
+  var too_low = @by_hour(Levels {
+    today: levels.lowered_to(max(levels.today - 1, 0), free).today,
+    tomorrow: levels.lowered_to(max(levels.tomorrow - 1, 0), free).tomorrow,
   })
 
-  Levels { ..even, today: even.lowered_to(cap_today, free).today }
+  loop {
+    powers = @powers(too_low)
+    for hour in 0..hours.size {
+      if @is_bottleneck(powers, hour) { floors[hour] = hours[hour] }
+    }
+
+    cap = lowest_level(max(levels.today, levels.tomorrow), level => {
+      @served_at(@powers(capped(hours, level, floors))) == most
+    })
+
+    hours = capped(hours, cap, floors)
+    if cap == 0 { return hours }
+    too_low = capped(hours, cap - 1, floors)
+  }
 }
 
 // Whether every demand can be met with no hour above the usual peak. A charger reports whole
 // watt-hours, so what's left of a need is rounded up, and the energy here is too.
 fn Outlook.fits_under_usual_peak(self) -> Bool {
-  (month, day) = @tomorrow(@free_today())
-  usual = Levels {
-    today: min(@month.usual_peak, @month.charging_ceiling(@day)),
-    tomorrow: min(month.usual_peak, month.charging_ceiling(day)),
-  }
-
+  usual = @usual_levels()
   var timetable = Timetable()
   for demand in @demands {
-    var window = @window(usual, demand)
+    var window = demand.window(end => @joules_until(usual, end))
     window.end += joules_per_wh - 1
     wanted = demand.wh * joules_per_wh
     if timetable.serve(window, wanted) < wanted { return false }
@@ -290,29 +379,30 @@ pub fn Outlook.offer(self) -> Offer {
   claim result.wh == result.watts * (3_600 - @hour.elapsed) / 3_600
   claim result.watts <= @night_loads.charger
 
-  // The charger gets nothing while it waits for the meter, and otherwise all that costs nothing.
+  // The charger gets nothing while it waits for the meter, and otherwise the room under the usual
+  // peak, unless the next day has more use for that.
   claim if @hour.is_waiting() { result.watts == 0 }
   claim @hour.is_waiting()
     or result.watts == @night_loads.charger
-    or final_wh(@hour, house, result.watts + 1) > @month.least_level(@day)
+    or final_wh(@hour, house, result.watts + 1) > min(@month.least_level(@day), @month.usual_peak)
 
-  // Unless the needs call for something else, the hour goes to its free level and no higher.
+  // Needs that fit under the usual peak take the hour there and no higher, whatever peaks are set.
   claim if @fits_under_usual_peak()
       and not @hour.is_waiting()
       and result.watts < @night_loads.charger {
-    final_wh(@hour, house, result.watts + 1) > @month.free_level(@day)
+    final_wh(@hour, house, result.watts + 1) > @month.usual_level(@day)
   }
 
-  claim if @fits_under_usual_peak() and result.watts > 0 {
-    final_wh(@hour, house, result.watts) <= @month.free_level(@day)
-  }
-
-  // Needs that fit under the usual peak take no hour above it, whatever peaks are set.
   claim if @fits_under_usual_peak() and result.watts > 0 {
     final_wh(@hour, house, result.watts) <= @month.usual_peak
   }
 
-  level = if @fits_under_usual_peak() { @month.free_level(@day) } else { @levels().today }
+  level = if @fits_under_usual_peak() {
+    @month.usual_level(@day)
+  } else {
+    @hourly_levels(@levels())[0]
+  }
+
   charging.offer(@month, @day, @hour, @loads_now(), level)
 }
 
@@ -350,7 +440,7 @@ pub fn Outlook.in_amps(self, watts: Watts, watts_per_amp: WattsPerAmp) -> Amps {
   }
 
   prove @has_room_for(up * watts_per_amp) == (up * watts_per_amp <= @power_at(@ceiling_today()))
-  if watts > @power_at(@month.free_level(@day)) {
+  if watts > @power_at(@month.usual_level(@day)) {
     amperes.rounded_up(watts, @power_at(@ceiling_today()), watts_per_amp)
   } else {
     amperes.rounded_down(watts, watts_per_amp)

@@ -13,7 +13,9 @@ fn Outlook.set_hours_to_midnight(edit self, hours: Int) {
   @daytime_tomorrow = daytime_before(hours + 24)
 }
 
-fn Outlook.shares(self, levels: Levels) -> List<Int> { @schedule(levels).0 }
+fn Outlook.shares(self, levels: Levels) -> List<Int> {
+  @schedule(@powers(@hourly_levels(levels))).0
+}
 
 // It's 22:00 on the day after the listed ones, and the car has to be ready at 07:00. In the
 // last of those nine hours, the house is taken to be at its usual peak.
@@ -98,9 +100,13 @@ test "a demand that begins tomorrow raises tomorrow, and today only as far as ot
 test "a demand only fits under the usual peak in the time after it begins" {
   var outlook = evening([3_000, 3_000], 0)
   outlook.demands = [Demand { wh: 4_000, from: 3_600, due: 3 * 3_600 }]
-  expect outlook.offer().watts == 2_000
+  expect outlook.fits_under_usual_peak()
   outlook.demands[0].wh = 5_000
-  expect outlook.offer().watts == 2_500
+  expect not outlook.fits_under_usual_peak()
+
+  // Even so, it has no use for this hour.
+  expect outlook.hourly_levels(outlook.levels()) == [3_000, 3_500, 3_500]
+  expect outlook.offer().watts == 2_000
 }
 
 test "a demand that begins in mid-hour isn't promised half a watt-hour too much" {

@@ -1,6 +1,6 @@
 // An hour only goes above the usual peak as far as the needs call for.
 import server/scenarios
-import ./helpers { Keys, ask, charges_in, example_household, hours_of, report }
+import ./helpers { Keys, add_routine, ask, charges_in, example_household, hours_of, report }
 import ./main
 
 with scenarios
@@ -33,5 +33,23 @@ test "a need uses today's peak before it sets a new one tomorrow" {
     expect ask(driver, kwh, "01-05T06:00").status() == 201
     expect driver.get("/limit").json_at("limit_kw") == tonight
     expect charges_in(driver.get("/plan")) == hours_of(2, tonight) + after_midnight
+  })
+}
+
+test "a need that's due early doesn't raise the hours after it, today or tomorrow" {
+  with_server(() => {
+    Keys { driver, .. } = example_household("01-04T22:00")
+    _ = ask(driver, 4, "01-04T23:00")
+    _ = ask(driver, 15, "01-05T06:00")
+    expect charges_in(driver.get("/plan")) == ["4.000", "3.000"] + hours_of(6, "2.000")
+  })
+}
+
+test "a booking doesn't raise the hours before it begins" {
+  with_server(() => {
+    Keys { driver, .. } = example_household("01-04T21:00")
+    _ = add_routine(driver, 24, ["tue"], "22:00", "06:00")
+    expect driver.get("/limit").json_at("limit_kw") == "0.000"
+    expect charges_in(driver.get("/plan")) == hours_of(1, "0.000") + hours_of(8, "3.000")
   })
 }
