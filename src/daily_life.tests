@@ -5,7 +5,8 @@ import time { YearMonth }
 import server/scenarios { TestClient }
 import ./helpers {
   Keys, Margin, add_routine, at, every_day, example_household, log_in, report_all, set_up,
-  settings_json, sign_up, skip_to_moment, usual_tiers, watts_drawn, with_key,
+  settings_json, sign_up, skip_to_moment, usual_tiers, valid_until, watts_drawn, with_key,
+  working_days,
 }
 import ./ledger { Entry, Ledger, Settings, WattsPerAmp, clock_date, clock_hour, hour_start }
 import ./main
@@ -62,24 +63,34 @@ fn Home.plug_in(edit self, wh: Int, due: Moment) {
   @cars.sort_by(car => car.due)
 }
 
-// The charger asks for its limit, draws that, and then reports what it has delivered.
-fn Home.charge(edit self, length: Duration) {
-  waiting = @cars.find_where(car => car.charged < car.wanted and @now < car.due)
-  if waiting is none and @stops_at_need { return }
-  limit = @charger.get("/limit")
-  var drawn = watts_drawn(limit, @watts_per_amp) * length.seconds()
-  if drawn > 0 { @has_charged_this_hour = true }
+// The charger asks for its limit, draws that, and then reports what it has delivered. It does so
+// again whenever a limit runs out.
+fn Home.charge_until(edit self, end: Moment) {
+  while @now < end {
+    waiting = @cars.find_where(car => car.charged < car.wanted and @now < car.due)
+    if waiting is none and @stops_at_need { break }
+    limit = @charger.get("/limit")
+    until = min(valid_until(limit), end)
+    expect @now < until
+    var drawn = watts_drawn(limit, @watts_per_amp) * (until - @now).seconds()
+    if drawn > 0 { @has_charged_this_hour = true }
 
-  if waiting is some(index) {
-    edit car = @cars[index]
-    expect limit.text_at("need_id") == car.need_id
-    if @stops_at_need { drawn = min(drawn, car.wanted - car.charged) }
-    car.charged += drawn
-    delivery = json.object().put("kwh", kwh_of(car.charged)).finish()
-    expect @charger.put("/needs/{car.need_id}/delivered", delivery).status() == 200
+    if waiting is some(index) {
+      edit car = @cars[index]
+      expect limit.text_at("need_id") == car.need_id
+      if @stops_at_need { drawn = min(drawn, car.wanted - car.charged) }
+      car.charged += drawn
+      delivery = json.object().put("kwh", kwh_of(car.charged)).finish()
+      expect @charger.put("/needs/{car.need_id}/delivered", delivery).status() == 200
+    }
+
+    @used_this_hour += drawn
+    @now = until
+    skip_to_moment(until)
   }
 
-  @used_this_hour += drawn
+  @now = end
+  skip_to_moment(end)
 }
 
 // Lets part of an hour pass, and sends a reading if one is then due.
@@ -90,11 +101,9 @@ fn Home.live(edit self, length: Duration, house_watts: Int) {
     @has_charged_this_hour = false
   }
 
-  @charge(length)
+  @charge_until(@now + length)
   @used_this_hour += house_watts * length.seconds()
   @highest_hour = max(@highest_hour, @used_this_hour)
-  @now += length
-  skip_to_moment(@now)
   if @now.seconds() % @reading_every.seconds() == 0 { @send(@reading_since(from)) }
 }
 
@@ -201,6 +210,40 @@ test "a house that draws more at night than its owner said only peaks higher by 
     expect home.cars.size == 30 and home.cars.all(car => car.charged == car.wanted)
     month = home.driver.get("/months/2027-01")
     expect month.json_at("average_kw") == average_kw and month.int_at("tier_so_far") == 2
+  })
+}
+
+test "a need in the evening is met in whole amperes, in the same tier" {
+  set_time_limit(300s)
+  (from, wh, by) =
+    each(("01-04T21:00", 30_000, "01-05T06:00"), ("01-04T20:00", 55_000, "01-05T07:00"))
+  with_server(() => {
+    var home = example_home(from, watts_per_amp: 690)
+    home.plug_in(wh, at(by))
+    while home.now < at("02-01T00:00") { home.live_an_hour() }
+    expect kwh_of(home.cars[0].charged).units >= wh - 100
+    expect home.driver.get("/months/2027-01").int_at("tier_so_far") == 2
+  })
+}
+
+test "so is each of a month's bookings" {
+  set_time_limit(300s)
+  with_server(() => {
+    var home = example_home("01-04T12:00", watts_per_amp: 690)
+    _ = add_routine(home.driver, 30, working_days, "22:00", "07:00")
+    while home.now < at("02-01T00:00") {
+      if clock_hour(home.now) == 22 {
+        if json.decode<Text?>(home.charger.get("/limit").json_at("need_id")) is some(need_id) {
+          home.cars.push(Car { need_id, due: home.now + 9h, wanted: 30_000 * joules_per_wh })
+        }
+      }
+
+      home.live_an_hour()
+    }
+
+    // The last is due on 1 February.
+    expect home.cars.size == 20 and home.cars[..19].all(car => kwh_of(car.charged) >= 29.9)
+    expect home.driver.get("/months/2027-01").int_at("tier_so_far") == 2
   })
 }
 

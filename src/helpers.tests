@@ -164,6 +164,8 @@ pub fn example_household(local: Str) -> Keys {
 
 pub fn amps_in(limit: Reply) -> Int? { json.decode<Int?>(limit.json_at("limit_a")) }
 
+pub fn valid_until(limit: Reply) -> Moment { json.decode<Moment>(limit.json_at("valid_until")) }
+
 // What a charger draws under this limit. It goes by `limit_a` if it takes amperes.
 pub fn watts_drawn(limit: Reply, watts_per_amp: Int?) -> Int {
   per_amp = watts_per_amp else return json.decode<Kilo>(limit.json_at("limit_kw")).units
