@@ -431,6 +431,31 @@ test "a car that falls behind on whole amperes catches up, and is ready" {
   })
 }
 
+type Hours = Int where 1 <= it <= 23
+type WantedKwh = Int where 1 <= it <= 70
+
+// The charger is large enough for any higher step, and the need ends with an hour.
+test "a charger that follows limit_a gets what the plan promised" (
+  drawn: Days,
+  watts_per_amp: WattsPerAmp,
+  made_after: Hours,
+  due_in: Hours,
+  kwh: WantedKwh,
+) {
+  set_time_limit(120s)
+  days = Days { ..drawn, watts_per_amp, charger_kw: 22, stops_at_need: true }
+  with_server(() => {
+    var home = days.set_up()
+    for _ in 0..made_after { home.live(1h, days.most_for_house(home.now)) }
+    home.plug_in(kwh * 1_000, home.now + 1h * due_in)
+    planned = json.decode<Kilo>(home.driver.get("/plan").json_at("planned_kwh")).units
+    while home.now < home.cars[0].due { home.live(days.pace.step, days.most_for_house(home.now)) }
+
+    // An hour can lose a second of 6 A, and a watt-hour to each reading.
+    expect kwh_of(home.cars[0].charged).units >= planned - 5 * due_in
+  })
+}
+
 // Rounding only matters if the house leaves nothing unused, and a step isn't whole watt-hours.
 test "needs with nothing to spare are met under the usual peak" (drawn: Days) {
   set_time_limit(120s)

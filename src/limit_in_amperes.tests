@@ -1,9 +1,12 @@
 // Some chargers take a whole number of amperes, and no car charges on fewer than 6.
 import server/scenarios { Reply, TestClient, kill, start }
 import ./helpers {
-  ask, ask_for_60_kwh, january_night, report, settings_json, sign_up, skip_to, sundays_of,
+  ask, ask_for_60_kwh, at, january_night, report, settings_json, sign_up, skip_to, skip_to_moment,
+  sundays_of, valid_until, watts_drawn,
 }
+import ./ledger { Settings, WattsPerAmp }
 import ./main
+import ./units { Kilo }
 
 with scenarios
 
@@ -200,5 +203,41 @@ test "rounding up before midnight can take room from the hours after it" {
     need = ann.get("/limit").text_at("need_id")
     expect ann.put("/needs/{need}/delivered", "\{\"kwh\":{charged_kwh}}").status() == 200
     expect ann.get("/plan").json_at("shortfall_kwh") == short_kwh
+  })
+}
+
+type Second = Int where 0 <= it < 3_600
+
+// With no need, or one that takes all the room, `limit_kw` stays the same from a reading on.
+test "from a reading to the hour's end, limit_a comes to the same energy as limit_kw" (
+  drawn: Settings,
+  per_amp: WattsPerAmp,
+  read_at: Second,
+) {
+  set_time_limit(120s)
+  (settings, is_needed) = (Settings { ..drawn, watts_per_amp: per_amp }, each(false, true))
+  with_server(() => {
+    var now = at("01-05T01:00") + 1s * read_at, joules = 0
+    skip_to_moment(now)
+    ann = sign_up("ann")
+    expect ann.put("/household", settings.json()).status() == 200
+    report(ann, "01-05T01:00", "{Kilo.units(settings.house * read_at / 3_600)}", 1s * read_at)
+    if is_needed { expect ask(ann, 1_000, "01-05T02:00").status() == 201 }
+
+    skip_to_moment(now)
+    watts = watts_drawn(ann.get("/limit"), none)
+    while now < at("01-05T02:00") {
+      skip_to_moment(now)
+      limit = ann.get("/limit")
+      expect now < valid_until(limit) <= at("01-05T02:00")
+      expect watts_drawn(limit, per_amp) <= settings.charger_kw * 1_000
+      joules += watts_drawn(limit, per_amp) * (valid_until(limit) - now).seconds()
+      now = valid_until(limit)
+    }
+
+    // It's short by less than a second of 6 A, unless the charger is too small for that.
+    unused = watts * (3_600 - read_at) - joules
+    expect unused >= 0
+    expect unused < 6 * per_amp or max(watts + per_amp, 6 * per_amp) > settings.charger_kw * 1_000
   })
 }
