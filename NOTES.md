@@ -1,14 +1,7 @@
 # Notes
 
 ## Open questions about the spec
-- **Should `limit_a` round up even if that takes room from tomorrow?** Taken to be yes, since no
-  rule forbids it, but it can leave a car shorter. With README.md's settings and 690 W an ampere,
-  48 kWh from 23:00 to 06:00 gets 6 A for 2.2 kW. That peak lowers every hour after midnight, so the
-  plan is then 9.3 kWh short. After rounding down to 0, it would be 0.6 short.
-- **Does rule 9 count in whole amperes, for a charger that follows `limit_a`?** Taken to be yes.
-  With README.md's settings and 230 W an ampere, 10 kWh from 01:00 to 06:00 just fits at 2 kW, but
-  not at 8 A. The car falls behind, `limit_kw` rises, and 9 A takes an hour to 3.07 kWh. Staying
-  under the usual peak would leave the car short.
+None.
 
 ## Rules that must always hold
 1. Two peaks from the same day never both count toward my tier.
@@ -44,10 +37,12 @@
     restart.
 18. `limit_a` is null, 0 or a whole number from 6 up, and never comes to more than `charger_kw`.
 19. Setting, changing or removing `watts_per_amp` changes no figure in the limit or the plan but
-    `limit_a`.
+    `limit_a` and `valid_until`.
 20. While our needs fit under my usual peak, no hour is filled above it, whatever peaks are set.
     For a charger that follows `limit_a`, they have to fit as rule 9 says.
 21. Holding an hour under its day's level never makes a plan deliver less.
+22. A charger that follows `limit_a` keeps my tier, margin and level as surely as one that follows
+    `limit_kw`, however often it asks.
 
 ## Other rules
 - An average of exactly 5 kW is in the tier that begins there, so the room ends a watt-hour short.
@@ -69,8 +64,9 @@
 - The limit doesn't stop at a need. With no need, it still fills hours to the usual peak, as far as
   the tier and the margin allow.
 - A peak that's already set is today's, or the month's third if that's higher.
-- Rules 2, 8, 12, 13, 15 and 16 hold for `limit_a` as for `limit_kw`. So it only rounds up if that
-  fits `charger_kw` and leaves the tier, the margin, and the later days' usual peak and level.
+- The limit reckons in kW, so a car that's on the lower step counts as falling behind. `limit_kw` can
+  then be higher when the charger next asks. For a need that's short, it can also dip by what comes
+  to less than a watt-hour in the rest of the hour, which puts off the higher step.
 - On the two evenings before a month's last day, today stays under the usual peak if that gets the
   cars more by leaving the room to tomorrow. It goes no lower than it would if no level were kept.
 - A booking only raises the limit before the hour in which it begins if other needs have to make way

@@ -156,7 +156,7 @@ fn Scene.check_limit(self) {
   after.entries.push(Entry { from: reading.from, to: end, wh: wh + settings.margin_wh() })
   expect watts == 0 or after.tier_so_far(@month(0)) <= @ledger.tier_in_force(@month(0))
 
-  expect amps_in(reply) == @ledger.amps(watts, level: 0, @now)
+  expect amps_in(reply) == @ledger.amps(watts, @now)
 
   if @ledger.is_waiting(@now) {
     expect watts == 0 and units_at(reply, "limit_kwh") == 0

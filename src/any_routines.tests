@@ -2,7 +2,9 @@
 import json
 import time { Date }
 import server/scenarios { Reply, TestClient, kill, start }
-import ./helpers { amps_in, at, report_all, sign_up, skip_to_moment, watts_drawn, with_key }
+import ./helpers {
+  amps_in, at, report_all, sign_up, skip_to_moment, valid_until, watts_drawn, with_key,
+}
 import ./ledger { Entry, Ledger, Routine, Settings, clock_date }
 import ./main
 import ./units { Kilo }
@@ -99,12 +101,18 @@ fn Scene.follow_the_limit(edit self) {
   today = clock_date(@now)
   month = today.year_month()
   level = @level()
-  watts = watts_drawn(@driver.get("/limit"), @ledger.settings.watts_per_amp)
-  in_force = @ledger.tier_in_force(month)
+  (in_force, from) = (@ledger.tier_in_force(month), @now)
 
-  @pass(1h)
-  @report(@now - 1h, watts + @ledger.settings.house_at(@now - 1h))
-  if watts == 0 { return }
+  var joules = 0
+  while @now < from + 1h {
+    limit = @driver.get("/limit")
+    length = valid_until(limit) - @now
+    joules += watts_drawn(limit, @ledger.settings.watts_per_amp) * length.seconds()
+    @pass(length)
+  }
+
+  @report(from, joules.ceil_div(3_600) + @ledger.settings.house_at(from))
+  if joules == 0 { return }
   expect @ledger.tier_in_force(month) == in_force
   if level > 0 and today < month.last_day() {
     expect @ledger.lets_reach(today.with_day(today.day + 1), level)
@@ -149,8 +157,8 @@ fn Scene.check_limit(self) {
 
   (watts, unraised) = (units_at(limit, "limit_kw") else 0, units_at(quiet, "limit_kw") else 0)
   expect unraised == @ledger.unraised_watts(@now)
-  expect amps_in(limit) == @ledger.amps(watts, @level(), @now)
-  expect amps_in(quiet) == @ledger.amps(unraised, level: 0, @now)
+  expect amps_in(limit) == @ledger.amps(watts, @now)
+  expect amps_in(quiet) == @ledger.amps(unraised, @now)
 
   // On the two days before the last, needs may lower the limit with no level kept.
   if not (1 <= today.year_month().last_day().day - today.day <= 2) { expect watts >= unraised }

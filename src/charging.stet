@@ -17,7 +17,9 @@ pub fn Hour.is_waiting(self) -> Bool { @usage.seconds < @lowered_at }
 
 // Nobody knows what has been used since the reading, so the charger is taken to have drawn its
 // limit all that time. Counting from now would offer the same room again at every call.
-fn Hour.unmetered_seconds(self) -> Int { seconds_per_hour - min(@usage.seconds, @elapsed) }
+pub fn Hour.unmetered_from(self) -> Seconds { min(@usage.seconds, @elapsed) }
+
+fn Hour.unmetered_seconds(self) -> Int { seconds_per_hour - @unmetered_from() }
 
 pub fn Hour.room_under(self, level: Wh) -> Wh { max(level - @usage.wh, 0) }
 

@@ -5,8 +5,8 @@ import server/http { Request, SignedIn }
 import server/verbs { Verbs }
 import ./access { Viewer }
 import ./allowance { Month }
-import ./amperes { Amps }
-import ./calendar
+import ./amperes { Amps, Steps }
+import ./calendar { seconds_per_hour }
 import ./charging { Hour, final_wh }
 import ./forecast
 import ./needs { Need }
@@ -121,7 +121,7 @@ spec fn is_right(
   keeps_tier = (wh == 0 or month.can_bear(day, hour.usage.wh + wh + margin))
     and (watts == 0 or month.can_bear(day, final_wh(hour, house, watts) + margin))
     and (watts == 0 or final_wh(hour, house, watts) + unused <= month.ceiling(day))
-    and limit.valid_until == hour_start + 1h
+    and now < limit.valid_until <= hour_start + 1h
 
   can_be_drawn =
     watts <= household.charger_kw.units and wh == watts * (3_600 - hour.elapsed) / 3_600
@@ -141,27 +141,26 @@ spec fn is_right(
     and if must_wait(state, viewer, now) { watts == 0 and wh == 0 } else { gives_usual_room }
 }
 
-// Whether `limit_a` is the power rounded down or up, and a charger that goes by it keeps the tier.
-spec fn has_right_amps(
-  limit: LimitReply,
-  month: Month,
-  state: State,
-  viewer: Viewer,
-  now: Moment,
-) -> Bool {
+// Whether `limit_a` and `valid_until` are this moment's part of two steps that stand for
+// `limit_kw`.
+spec fn has_right_amps(limit: LimitReply, state: State, viewer: Viewer, now: Moment) -> Bool {
   household = viewer.saved_household(state) else return false
-  per_amp = household.watts_per_amp else return limit.limit_a is none
+  hour_start = calendar.start_of_hour(now)
+  per_amp = household.watts_per_amp
+    else return limit.limit_a is none and limit.valid_until == hour_start + 1h
   amps = limit.limit_a else return false
-  (hour, house) = (saved_hour(state, viewer, now), house_at(household, month, now))
-  margin = household.margin_kwh.units
-  unused = if month.is_unlimited() { 0 } else { margin }
-  (day, wh) = (calendar.date_of(now).day - 1, final_wh(hour, house, amps * per_amp))
+  (hour, watts, most) =
+    (saved_hour(state, viewer, now), limit.limit_kw.units, household.charger_kw.units)
+  from = min(hour.usage.seconds, hour.elapsed)
 
-  amperes.is_rounded(amps, limit.limit_kw.units, per_amp)
-    and (amps == 0 or amps >= 6)
-    and amps * per_amp <= household.charger_kw.units
-    and (amps == 0 or month.can_bear(day, wh + margin))
-    and (amps == 0 or wh + unused <= month.ceiling(day))
+  (amps == 0 or (amps >= 6 and watts > 0)) and amps * per_amp <= most and any steps: Steps {
+    steps.stand_for(watts, from, most, per_amp)
+      and if hour.elapsed < steps.higher_from {
+        amps == steps.lower and limit.valid_until == hour_start + 1s * steps.higher_from
+      } else {
+        amps == steps.higher and limit.valid_until == hour_start + 1h
+      }
+  }
 }
 
 fn limit_at(state: State, viewer: Viewer, now: Moment) -> LimitReply {
@@ -170,15 +169,7 @@ fn limit_at(state: State, viewer: Viewer, now: Moment) -> LimitReply {
     is_right(result, viewer.month(state, calendar.date_of(now).year_month()), state, viewer, now)
   }
 
-  claim if succeeds {
-    has_right_amps(
-      result,
-      viewer.month(state, calendar.date_of(now).year_month()),
-      state,
-      viewer,
-      now,
-    )
-  }
+  claim if succeeds { has_right_amps(result, state, viewer, now) }
 
   situation = situation_at(state, viewer, now)
   prove situation.outlook.hour.is_waiting() == must_wait(state, viewer, now)
@@ -193,15 +184,19 @@ fn limit_at(state: State, viewer: Viewer, now: Moment) -> LimitReply {
 
 fn describe_limit(situation: Situation) -> LimitReply {
   Situation { now, outlook, open_needs, watts_per_amp } = situation
-  offer = outlook.offer()
+  (offer, hour) = (outlook.offer(), outlook.hour)
+  step = watts_per_amp.map(per_amp => {
+    Steps(offer.watts, hour.unmetered_from(), outlook.night_loads.charger, per_amp).at(hour.elapsed)
+  })
+
   served = open_needs.first_where(((_, need)) => need.has_begun(now) and need.remaining() > 0)
   LimitReply {
     limit_kw: Kilo.units(offer.watts),
     limit_kwh: Kilo.units(offer.wh),
-    limit_a: watts_per_amp.map(per_amp => outlook.in_amps(offer.watts, per_amp)),
-    valid_until: calendar.start_of_hour(now) + 1h,
+    limit_a: step?.amps,
+    valid_until: calendar.start_of_hour(now) + 1s * (step?.until else seconds_per_hour),
     need_id: served.map(((id, _)) => id),
-    used_kwh: Kilo.units(outlook.hour.usage.wh),
+    used_kwh: Kilo.units(hour.usage.wh),
     room_kwh: forecast.room_now(outlook).map(wh => Kilo.units(wh)),
     tier_in_force: outlook.month.tier_in_force(),
   }
@@ -299,10 +294,10 @@ fn describe_upgrade(upgrade: forecast.Upgrade, now: Moment) -> UpgradeReply {
   }
 }
 
-pub proof fn watts_per_amp_changes_only_limit_a(before: Situation, after: Situation) {
+pub proof fn watts_per_amp_changes_only_the_step(before: Situation, after: Situation) {
   require identical(after, Situation { ..before, watts_per_amp: after.watts_per_amp })
   claim describe_plan(after) == describe_plan(before)
   claim if describe_limit(before) returns was and describe_limit(after) returns limit {
-    limit == LimitReply { ..was, limit_a: limit.limit_a }
+    limit == LimitReply { ..was, limit_a: limit.limit_a, valid_until: limit.valid_until }
   }
 }

@@ -301,8 +301,8 @@ fn Days.most_for_house(self, moment: Moment) -> Int {
 }
 
 // The watt-hours that the charger can deliver between two times, under the usual peak. A usual
-// peak that's close to the tier's edge has the margin taken out of it. A charger that takes amperes
-// can only use whole ones, from 6 up.
+// peak that's close to the tier's edge has the margin taken out of it. For a charger that takes
+// amperes, rule 9 only counts whole ones, from 6 up.
 fn Days.room_under_usual_peak(self, from: Moment, to: Moment) -> Int {
   level = min(@usual_peak, 14_999 - 2 * max(@usual_peak, @house) - @margin.wh())
   joules = List.filled_by((to - from).seconds() / 60, minute => {
@@ -451,8 +451,10 @@ test "a charger that follows limit_a gets what the plan promised" (
     planned = json.decode<Kilo>(home.driver.get("/plan").json_at("planned_kwh")).units
     while home.now < home.cars[0].due { home.live(days.pace.step, days.most_for_house(home.now)) }
 
-    // An hour can lose a second of 6 A, and a watt-hour to each reading.
-    expect kwh_of(home.cars[0].charged).units >= planned - 5 * due_in
+    // An hour can lose a second of 6 A, and a watt-hour to each reading. In a need's last hour of a
+    // day, `limit_kw` can also dip as the higher step begins, which costs at most 78 Wh.
+    days_used = if clock_date(home.now - 1s) == clock_date(home.now - 1h * due_in) { 1 } else { 2 }
+    expect kwh_of(home.cars[0].charged).units >= planned - 5 * due_in - 78 * days_used
   })
 }
 

@@ -162,9 +162,11 @@ pub fn example_household(local: Str) -> Keys {
   keys
 }
 
-pub fn amps_in(limit: Reply) -> Int? { json.decode<Int?>(limit.json_at("limit_a")) }
-
 pub fn valid_until(limit: Reply) -> Moment { json.decode<Moment>(limit.json_at("valid_until")) }
+
+pub fn amps_in(limit: Reply) -> (Int?, Moment) {
+  (json.decode<Int?>(limit.json_at("limit_a")), valid_until(limit))
+}
 
 // What a charger draws under this limit. It goes by `limit_a` if it takes amperes.
 pub fn watts_drawn(limit: Reply, watts_per_amp: Int?) -> Int {

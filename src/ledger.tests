@@ -237,20 +237,6 @@ pub fn Ledger.highest_level(self, first: Date) -> Int {
   level
 }
 
-// Whether the charger can draw `watts` from this hour's reading on, and the hour end higher by the
-// margin, and leave each later day its usual peak and `level`.
-pub fn Ledger.has_room_for(self, watts: Int, level: Int, now: Moment) -> Bool {
-  (today, reading) = (clock_date(now), @fullest_reading(hour_start(now)))
-  unmetered = (reading.from + 1h - reading.to).seconds()
-  wh = reading.wh + ((watts + @settings.house_at(now)) * unmetered).ceil_div(3_600)
-
-  (peaks, kept) = (@peaks(today.year_month()), max(@settings.daytime_house(), level))
-  later = peaks[today.day..].map(peak => max(peak, kept))
-  month = peaks[..today.day - 1] + [wh + @settings.margin_wh()] + later
-  watts <= @settings.charger_kw * 1_000
-    and @settings.tariff.tier_of(month) <= @tier_in_force(today.year_month())
-}
-
 // The limit with no needs or routines, which fills the hour to the usual peak.
 pub fn Ledger.unraised_watts(self, now: Moment) -> Int {
   if @is_waiting(now) { return 0 }
@@ -262,11 +248,21 @@ pub fn Ledger.unraised_watts(self, now: Moment) -> Int {
   spare.clamp(0, @settings.charger_kw * 1_000)
 }
 
-// What `limit_a` should be, if `limit_kw` is `watts` and the month keeps `level`.
-pub fn Ledger.amps(self, watts: Int, level: Int, now: Moment) -> Int? {
-  per_amp = try @settings.watts_per_amp
-  var up = 6
-  while up * per_amp < watts { up += 1 }
-  if watts > @unraised_watts(now) and @has_room_for(up * per_amp, level, now) { return up }
-  if watts >= 6 * per_amp { watts / per_amp } else { 0 }
+// What `limit_a` and `valid_until` should be, if `limit_kw` is `watts`.
+pub fn Ledger.amps(self, watts: Int, now: Moment) -> (Int?, Moment) {
+  (from, end) = (@fullest_reading(hour_start(now)).to, hour_start(now) + 1h)
+  per_amp = @settings.watts_per_amp else return (none, end)
+  lower = if watts >= 6 * per_amp { watts / per_amp } else { 0 }
+  higher = max(lower + 1, 6)
+  if higher * per_amp > @settings.charger_kw * 1_000 { return (lower, end) }
+
+  // The higher step takes one second after another, for as long as the energy lasts.
+  var begins = end, joules = lower * per_amp * (end - from).seconds()
+  loop {
+    joules += (higher - lower) * per_amp
+    if joules > watts * (end - from).seconds() { break }
+    begins -= 1s
+  }
+
+  if now < begins { (lower, begins) } else { (higher, end) }
 }

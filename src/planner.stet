@@ -3,14 +3,13 @@
 //
 // Times here are seconds from the start of the current hour, so one that's before it is negative.
 import ./allowance { Month }
-import ./amperes { Amps }
 import ./calendar { seconds_per_hour }
 import ./charging { Hour, Loads, Offer, final_wh }
 import ./month_level { Booking, Kept, lowest_level }
 import ./needs { Need }
 import ./tariff { TierNumber }
 import ./timetable { Span, Timetable }
-import ./units { Watts, WattsPerAmp, Wh, joules_per_wh }
+import ./units { Wh, joules_per_wh }
 
 // What's left of a need. It only has a `from` if it has yet to begin.
 pub data Demand { wh: Wh, due: Size, from: Size? = none }
@@ -404,45 +403,4 @@ pub fn Outlook.offer(self) -> Offer {
   }
 
   charging.offer(@month, @day, @hour, @loads_now(), level)
-}
-
-fn Outlook.power_at(self, level: Wh) -> Watts {
-  charging.offer(@month, @day, @hour, @loads_now(), level).watts
-}
-
-// Whether the charger may draw `watts` for the rest of this hour, if a need calls for that.
-pub spec fn Outlook.has_room_for(self, watts: Int) -> Bool {
-  is_daytime = @daytime_today.start <= 0 and @daytime_today.end > 0
-  house = if is_daytime { @month.usual_peak } else { @night_loads.house }
-  not @hour.is_waiting()
-    and watts <= @night_loads.charger
-    and final_wh(@hour, house, watts) <= @month.charging_ceiling(@day)
-    and final_wh(@hour, house, watts) <= @month.ceiling_keeping(@day, @kept.level)
-    and @month.can_bear(@day, final_wh(@hour, house, watts) + @month.margin)
-}
-
-// The offer's `watts` in whole amperes. If the needs have raised it, a little too much is better
-// than a car that's short, so it's rounded up if today's ceiling allows.
-pub fn Outlook.in_amps(self, watts: Watts, watts_per_amp: WattsPerAmp) -> Amps {
-  // Rounding never takes the charger where no need could.
-  proved require watts == 0 or @has_room_for(watts)
-  claim result == 0 or @has_room_for(result * watts_per_amp)
-
-  claim amperes.is_rounded(result, watts, watts_per_amp)
-
-  // It's rounded up if the needs have raised it and there's room, and otherwise down.
-  spec is_raised = watts > Outlook { ..self, demands: [], kept: Kept {} }.offer().watts
-  spec up = max(watts.ceil_div(watts_per_amp), 6)
-  claim if is_raised and @has_room_for(up * watts_per_amp) {
-    amperes.is_rounded_up(result, watts, watts_per_amp)
-  } else {
-    amperes.is_rounded_down(result, watts, watts_per_amp)
-  }
-
-  prove @has_room_for(up * watts_per_amp) == (up * watts_per_amp <= @power_at(@ceiling_today()))
-  if watts > @power_at(@month.usual_level(@day)) {
-    amperes.rounded_up(watts, @power_at(@ceiling_today()), watts_per_amp)
-  } else {
-    amperes.rounded_down(watts, watts_per_amp)
-  }
 }
