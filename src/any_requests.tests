@@ -138,6 +138,10 @@ fn Scene.check_month(self, month: YearMonth) {
   expect units_at(reply, "average_kw") == peaks.sorted().last_items(3).sum() / 3
   expect List.filled_by(reply.int_at("days.size"), i => units_at(reply, "days.{i}.peak_kwh") else 0)
     == peaks.filter(peak => peak > 0)
+
+  coverage = @ledger.coverage(month, @now)
+  expect reply.int_at("partial_hours") == coverage.count(length => 0s < length < 1h)
+  expect reply.int_at("missing_hours") == coverage.count(length => length == 0s)
 }
 
 fn Scene.check_limit(self) {

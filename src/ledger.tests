@@ -135,6 +135,17 @@ pub fn Ledger.peaks(self, month: YearMonth) -> List<Int> {
   peaks
 }
 
+// How long the reading that's kept covers, for each of the month's hours that has ended.
+pub fn Ledger.coverage(self, month: YearMonth, now: Moment) -> List<Duration> {
+  var lengths = List<Duration>(), from = moment_of(month.first_day().day_number(), 0)
+  while clock_date(from).year_month() == month and from + 1h <= now {
+    lengths.push(@fullest_reading(from).to - from)
+    from += 1h
+  }
+
+  lengths
+}
+
 pub fn Ledger.tier_so_far(self, month: YearMonth) -> Int { @settings.tariff.tier_of(@peaks(month)) }
 
 pub fn Ledger.tier_in_force(self, month: YearMonth) -> Int {
