@@ -53,6 +53,8 @@ None.
   with no readings counts as 0.
 - Of two readings for one hour, the higher is kept, and of equal ones the later. That also goes for
   a correction of part of an hour, and for any that was saved by a build without final corrections.
+- An hour whose kept reading ends where it begins is missing, whatever its energy. Hours from before
+  the household was set up count too.
 - A reading may end up to a minute in the future, and be up to 366 days old. A request holds up to
   1,000, and saves none if one is refused.
 - Since its last reading, the charger is taken to have drawn its present limit. So without a new

@@ -87,3 +87,9 @@ pub fn start_of_hour(moment: Moment) -> Moment {
 pub fn hour_of_day(moment: Moment) -> HourOfDay {
   (moment - start_of(date_of(moment))).seconds() / seconds_per_hour
 }
+
+pub fn hours_ended(date: Date, now: Moment) -> Size {
+  today = date_of(now)
+  if date > today { return 0 }
+  if date == today { hour_of_day(now) } else { (end_of(date) - start_of(date)) / 1h }
+}

@@ -8,11 +8,12 @@ import server/private_rows { Private }
 import server/verbs { Verbs }
 import ./access { Viewer }
 import ./allowance { Month }
-import ./calendar { HourOfDay }
+import ./calendar { seconds_per_hour }
 import ./charging { Loads }
 import ./month_level { Booking, Kept }
 import ./needs { Need }
 import ./peaks
+import ./readings { Day }
 import ./state { Agreement, State, database }
 import ./tariff { TierNumber }
 import ./units { Kilo, Nok }
@@ -34,25 +35,31 @@ pub data MonthReply {
   monthly_nok: Nok,
   agreed_tier: Int?,
   tier_in_force: Int,
+  partial_hours: Int,
+  missing_hours: Int,
   days: List<DayReply>,
 }
 
 MonthReply is Json { writes_null = true }
 
-pub fn describe(state: State, viewer: Viewer, month: YearMonth) -> MonthReply {
-  peak_hours = calendar.dates_in(month).map(date => viewer.day(state, date).peak_hour())
-  reply_for(month, viewer.month(state, month), peak_hours)
+pub fn describe(state: State, viewer: Viewer, month: YearMonth, now: Moment) -> MonthReply {
+  metered = calendar.dates_in(month).map(date => viewer.day(state, date))
+  reply_for(month, viewer.month(state, month), metered, now)
 }
 
-fn reply_for(month: YearMonth, standing: Month, peak_hours: [HourOfDay]) -> MonthReply {
+fn reply_for(month: YearMonth, standing: Month, metered: [Day], now: Moment) -> MonthReply {
   top_days = peaks.top_days(standing.peaks)
 
-  var days = List<DayReply>()
+  var days = List<DayReply>(), partial_hours = 0, missing_hours = 0
   for index, date in calendar.dates_in(month) {
+    ended = metered[index].hours[..calendar.hours_ended(date, now)]
+    partial_hours += ended.count(usage => 0 < usage.seconds < seconds_per_hour)
+    missing_hours += ended.count(usage => usage.seconds == 0)
+
     if standing.peaks[index] == 0 { continue }
     days.push(DayReply {
       date,
-      peak_hour: calendar.start_of(date) + 1h * peak_hours[index],
+      peak_hour: calendar.start_of(date) + 1h * metered[index].peak_hour(),
       peak_kwh: Kilo.units(standing.peaks[index]),
       counts: top_days.has(index),
     })
@@ -66,13 +73,16 @@ fn reply_for(month: YearMonth, standing: Month, peak_hours: [HourOfDay]) -> Mont
     monthly_nok: standing.fee(standing.tier_so_far()),
     agreed_tier: standing.agreed_tier,
     tier_in_force: standing.tier_in_force(),
+    partial_hours,
+    missing_hours,
     days,
   }
 }
 
 fn show(caller: SignedIn<Text>, request: Request, month: YearMonth) -> MonthReply {
+  now = Clock.now()
   database.read(request, state => {
-    describe(state, access.viewer_for(state, caller, :see_usage), month)
+    describe(state, access.viewer_for(state, caller, :see_usage), month, now)
   })
 }
 
@@ -142,7 +152,7 @@ fn agree(
       changed.agreements.put((viewer.home(), month), Private(viewer.home(), agreement))
     })
 
-    http.json_of(200, describe(state, viewer, month))
+    http.json_of(200, describe(state, viewer, month, tx.now))
   })
 }
 

@@ -55,19 +55,20 @@ pub fn changes_no_month(
   edit state: State,
   viewer: Viewer,
   month: YearMonth,
+  now: Moment,
   other_home: Str,
   change: Change,
 ) -> ProofOnly<Bool> fails nothing {
   claim result
 
   if other_home == viewer.home() { return proof_only(true) }
-  before = outcome(() => month_routes.describe(state, viewer, month))
+  before = outcome(() => month_routes.describe(state, viewer, month, now))
   apply(edit state, other_home, change)
   prove every date: Date {
     state.days.row((viewer.home(), date)) == (old state).days.row((viewer.home(), date))
   }
 
-  after = outcome(() => month_routes.describe(state, viewer, month))
+  after = outcome(() => month_routes.describe(state, viewer, month, now))
   proof_only(identical(before, after))
 }
 
