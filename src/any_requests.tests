@@ -27,6 +27,7 @@ table Gap  | length: Duration {
 
 type Tens = Int where 0 <= it <= 6
 type HalfKwhs = Int where 0 <= it <= 24
+type Excess = Int where -1 <= it <= 1
 type Tier = Int where 1 <= it <= 4
 
 // A reading for this hour or an earlier one. Round amounts make ties and exact thresholds likely.
@@ -34,6 +35,7 @@ data Sent { ago: Gap?, minutes: Tens, half_kwhs: HalfKwhs, is_just_under: Bool }
 
 type Action =
   | report(Sent, Sent)
+  | report_the_most(Sent, excess: Excess)
   | report_all_again
   | correct(Sent)
   | contradict_corrections(is_owner: Bool)
@@ -69,10 +71,21 @@ fn Scene.month(self, months_ahead: Int) -> YearMonth {
 
 fn Scene.report(edit self, sender: TestClient, entries: List<Entry>) {
   receipt = report_all(sender, entries.map(entry => entry.json()))
+  if entries.any(entry => @ledger.refuses(entry)) {
+    expect receipt.status() == 400
+    return
+  }
+
   var recorded = 0
   for entry in entries { recorded += Int(@ledger.report(entry)) }
   expect receipt.int_at("recorded") == recorded
   expect receipt.int_at("ignored") == entries.size - recorded
+}
+
+// What's refused isn't sent again, since it would take all the rest with it.
+fn Scene.send(edit self, entries: List<Entry>) {
+  @sent.extend(entries.filter(entry => not @ledger.refuses(entry)))
+  @report(@meter, entries)
 }
 
 fn Scene.act(edit self, action: Action) {
@@ -80,8 +93,11 @@ fn Scene.act(edit self, action: Action) {
   match action {
     :report(first, second) => {
       entries: List<Entry> = [@entry(first), @entry(second)]
-      @sent.extend(entries)
-      @report(@meter, entries)
+      @send(entries)
+    }
+    :report_the_most(sent, excess) => {
+      entry = @entry(sent)
+      @send([Entry { ..entry, wh: @ledger.settings.most_in(entry.to - entry.from) + excess }])
     }
     :report_all_again => @report(@meter, @sent.reversed())
     :contradict_corrections(is_owner) => {

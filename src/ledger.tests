@@ -46,6 +46,11 @@ pub fn Settings.margin_wh(self) -> Int { @margin?.wh() else 100 }
 
 pub fn Settings.daytime_house(self) -> Int { max(@usual_peak, @house) }
 
+// The most watt-hours that a reading of this length may have.
+pub fn Settings.most_in(self, length: Duration) -> Int {
+  1_000 + (@charger_kw * 1_000 + @daytime_house() + 50_000) * length.seconds() / 3_600
+}
+
 pub fn Settings.house_at(self, moment: Moment) -> Int {
   if 6 <= clock_hour(moment) < 22 { @daytime_house() } else { @house }
 }
@@ -102,6 +107,10 @@ pub data Ledger {
 pub fn Ledger.change_settings(edit self, settings: Settings) {
   if settings.tariff != @settings.tariff { @agreements = Map() }
   @settings = settings
+}
+
+pub fn Ledger.refuses(self, entry: Entry) -> Bool {
+  entry.wh > @settings.most_in(entry.to - entry.from) and entry != @fullest_reading(entry.from)
 }
 
 // Returns whether the reading says more than was known of an hour that's still open.

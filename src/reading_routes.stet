@@ -48,6 +48,16 @@ type SentReadings = List<SentReading> where it.size <= 1_000
 data Report is Json { readings: SentReadings }
 data Receipt is Json { recorded: Int, ignored: Int }
 
+// Whether the household could have used that much in that time, or its hour already says just that.
+spec fn SentReading.is_credible(self, state: State, viewer: Viewer) -> Bool {
+  household = viewer.saved_household(state) else return true
+  daytime = max(household.usual_peak_kw.units, household.house_kw.units)
+  watts = household.charger_kw.units + daytime + 50_000
+  saved = viewer.saved_day(state, calendar.date_of(@from)).hours[calendar.hour_of_day(@from)]
+  (@kwh.units - 1_000) * 3_600_000_000 <= watts * (@to - @from).micros()
+    or (saved.wh == @kwh.units and saved.seconds == (@to - @from).seconds())
+}
+
 fn record(edit state: State, viewer: Viewer, readings: [SentReading], now: Moment) -> Int {
   // Once a reading is accepted, its own day and hour show at least that much, or are final.
   claim if succeeds {
@@ -57,6 +67,9 @@ fn record(edit state: State, viewer: Viewer, readings: [SentReading], now: Momen
       day.is_final[hour] or day.hours[hour].wh >= sent.kwh.units
     }
   }
+
+  // No reading is accepted that the household couldn't have drawn.
+  claim if succeeds { every sent in readings { sent.is_credible(old state, viewer) } }
 
   // Whoever sent them, readings change no final hour.
   claim every date: Date {
