@@ -1,7 +1,10 @@
 # Notes
 
 ## Open questions about the spec
-None.
+- **Is an impossible reading refused if it's already saved, and is sent again?** Taken to be no,
+  since the limit doesn't apply to readings already saved, and a meter that repeats its last hours
+  would otherwise lose the good ones with it. That's only for the very reading that's kept for its
+  hour, so once the owner has corrected it, it's refused.
 
 ## Rules that must always hold
 1. Two peaks from the same day never both count toward my tier.

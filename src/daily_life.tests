@@ -519,7 +519,7 @@ fn decide(decision: Decision, home: Home, edit ledger: Ledger) {
     :correct_a_wild_reading => {
       end = hour_start(home.now)
       right = Entry { ..ledger.fullest_reading(end - 1h), to: end }
-      wild = Entry { ..right, wh: 400_000 }
+      wild = Entry { ..right, wh: ledger.settings.most_in(1h) }
       expect report_all(home.meter, [wild.json()]).status() == 200
       expect owner.post("/corrections", right.json()).status() == 204
       expect report_all(home.meter, [wild.json()]).status() == 200  // The meter tries again.
@@ -631,7 +631,7 @@ test "however and whenever the owner lowers the tier, the charger doesn't go on 
       expect report_all(home.meter, [ledger.entries[index].json()]).status() == 200
     }
 
-    wild = Entry { ..ledger.entries[0], wh: 400_000 }
+    wild = Entry { ..ledger.entries[0], wh: settings.most_in(1h) }
     match lowering {
       :withdraw | :agree_to_less => decide(:agree(4), home, edit ledger)
       :lower_the_target => decide(:change(Settings { ..settings, target: 4 }), home, edit ledger)

@@ -106,7 +106,7 @@ test "only a day's highest hour counts, and days and months are Norway's" {
 test "the owner can correct a wild reading" {
   with_server(() => {
     ann = set_up("ann")
-    report(ann, "03-01T08:00", "400")
+    report(ann, "03-01T08:00", "60")
     expect ann.get("/months/2027-03").int_at("tier_so_far") == 4
     expect ann.post("/corrections", reading_json("03-01T08:00", "4")).status() == 204
     expect ann.get("/months/2027-03").int_at("tier_so_far") == 1

@@ -6,10 +6,11 @@ import server/http { Request, Response, SignedIn }
 import server/private_rows { Private }
 import server/verbs { Verbs }
 import ./access { Viewer }
+import ./allowance
 import ./calendar
 import ./readings { BadReading, Reading }
 import ./retries
-import ./state { State, database }
+import ./state { Household, State, database }
 import ./units { Kwh }
 import ./waits
 
@@ -58,6 +59,23 @@ spec fn SentReading.is_credible(self, state: State, viewer: Viewer) -> Bool {
     or (saved.wh == @kwh.units and saved.seconds == (@to - @from).seconds())
 }
 
+// A reading that's already saved passes, so that a meter which repeats it can still report the
+// rest.
+fn SentReading.check_credible(self, reading: Reading, state: State, viewer: Viewer) {
+  proved require @is_filed_as(reading)
+  claim succeeds == @is_credible(state, viewer)
+
+  if not state.households.has(viewer.home()) { return }
+  Household { charger_kw, house_kw, usual_peak_kw, .. } = viewer.household(state)
+  watts = charger_kw.units + allowance.peak_to_keep(usual_peak_kw.units, house_kw.units)
+  error.check(
+    readings.is_possible(reading.usage.wh, @to - @from, watts)
+      or viewer.day(state, reading.date).hours[reading.hour] == reading.usage,
+    "the household can't have used that much in that time",
+    code: "impossible_reading",
+  )
+}
+
 fn record(edit state: State, viewer: Viewer, readings: [SentReading], now: Moment) -> Int {
   // Once a reading is accepted, its own day and hour show at least that much, or are final.
   claim if succeeds {
@@ -69,7 +87,9 @@ fn record(edit state: State, viewer: Viewer, readings: [SentReading], now: Momen
   }
 
   // No reading is accepted that the household couldn't have drawn.
-  claim if succeeds { every sent in readings { sent.is_credible(old state, viewer) } }
+  claim if succeeds {
+    every sent in readings { sent.is_credible(old state, viewer) }
+  }
 
   // Whoever sent them, readings change no final hour.
   claim every date: Date {
@@ -80,8 +100,11 @@ fn record(edit state: State, viewer: Viewer, readings: [SentReading], now: Momen
   for done, sent in readings {
     invariant checked.size == done
     invariant every i in 0..done { readings[i].is_filed_as(checked[i]) }
+    invariant every i in 0..done { readings[i].is_credible(state, viewer) }
 
-    checked.push(sent.checked(now))
+    reading = sent.checked(now)
+    sent.check_credible(reading, state, viewer)
+    checked.push(reading)
   }
 
   viewer.record(edit state, checked)

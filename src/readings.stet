@@ -87,3 +87,13 @@ pub fn Reading.new(from: Moment, to: Moment, wh: Wh, now: Moment) -> Reading {
   usage = Usage { wh, seconds: (to - from).seconds() }
   Reading { date: calendar.date_of(from), hour: calendar.hour_of_day(from), usage }
 }
+
+// What a reading may have beyond the household's own powers. Both are generous, since a true
+// reading that's refused would make its hour look emptier than it is.
+const unlisted_watts = 50_000
+const unlisted_wh = 1_000
+
+// Whether a household whose charger and house draw up to `watts` could use `wh` in that time.
+pub fn is_possible(wh: Wh, length: Duration, watts: Int) -> Bool {
+  (wh - unlisted_wh) * 1h.micros() <= (watts + unlisted_watts) * length.micros()
+}
