@@ -63,9 +63,12 @@ pub fn Kept.shortfall(self, month: Month, night_loads: Loads) -> Int {
 // The lowest level that's enough, given that `highest` is, and so is any above one that is.
 pub fn lowest_level(highest: Wh, is_enough: fn(Wh) -> Bool) -> Wh {
   claim result <= highest
+  claim result == highest or is_enough(result)
 
   var low: Wh = 0, high = highest
   while low < high {
+    invariant high == highest or is_enough(high)
+
     middle = (low + high) / 2
     if is_enough(middle) { high = middle } else { low = middle + 1 }
   }

@@ -320,6 +320,11 @@ fn Outlook.is_bottleneck(self, powers: [Int], hour: Size) -> Bool {
 // usual peak until a car would lose by that. The hours that it depends on stay there, and the rest
 // go on down.
 pub fn Outlook.hourly_levels(self, levels: Levels) -> List<Wh> {
+  claim result.size > 0 and min(levels.today, @month.usual_level(@day)) <= result[0] <= levels.today
+
+  // Holding hours down costs the cars nothing.
+  claim @served_at(@powers(result)) == @served_at(@powers(@by_hour(levels)))
+
   var hours = @by_hour(levels), floors = @by_hour(@usual_levels())
   most = @served_at(@powers(hours))
 
@@ -330,9 +335,17 @@ pub fn Outlook.hourly_levels(self, levels: Levels) -> List<Wh> {
     tomorrow: levels.lowered_to(max(levels.tomorrow - 1, 0), free).tomorrow,
   })
 
+  spec least = min(levels.today, @month.usual_level(@day))
   loop {
+    invariant hours.size > 0 and least <= hours[0] <= levels.today
+    invariant floors.size == hours.size and least <= floors[0]
+    invariant every level in hours { level <= max(levels.today, levels.tomorrow) }
+    invariant @served_at(@powers(hours)) == most
+
     powers = @powers(too_low)
     for hour in 0..hours.size {
+      invariant floors.size == hours.size and least <= floors[0]
+
       if @is_bottleneck(powers, hour) { floors[hour] = hours[hour] }
     }
 
