@@ -1,13 +1,37 @@
-// Proves that a charger which follows its limits keeps the tier, however often it asks in an hour.
-// Nothing calls this code.
+// Proves that a charger which follows its limits keeps the tier, however often it asks in an hour,
+// and whether it goes by kW or by amperes. Nothing calls this code.
 import ./allowance { Month, month_stays_on_course }
+import ./amperes { Steps }
 import ./charging { Hour, final_wh }
 import ./peaks { top_days }
-import ./units { Watts, Wh }
+import ./units { Watts, WattsPerAmp, Wh }
+
+// What stays the same all hour. The charger goes by amperes if it has `watts_per_amp`.
+pub spec data Home { house: Watts, charger: Watts, watts_per_amp: WattsPerAmp? }
 
 // One second of an hour, in which the whole household used `joules`. The charger's latest limit was
-// `watts`, which was worked out from `month` and `hour`.
-pub spec data Second { joules: Int, watts: Watts, month: Month, hour: Hour }
+// `watts`, or in amperes `steps`, which was worked out from `month` and `hour`.
+pub spec data Second { joules: Int, watts: Watts, steps: Steps, month: Month, hour: Hour }
+
+// The watts that a limit allows: `low` until the second `rise`, and `high` from then on.
+spec data Curve { low: Int, high: Int, rise: Int }
+
+spec fn Home.curve(self, second: Second) -> Curve {
+  per_amp = @watts_per_amp else return Curve { low: second.watts, high: second.watts, rise: 3_600 }
+  Steps { lower, higher, higher_from } = second.steps
+  Curve { low: lower * per_amp, high: higher * per_amp, rise: higher_from }
+}
+
+spec fn Curve.at(self, second: Int) -> Int {
+  if second < @rise { @low } else { @high }
+}
+
+spec fn Curve.joules_until(self, end: Int) -> Int {
+  @low * end + (@high - @low) * max(end - @rise, 0)
+}
+
+// Of two curves for one home, the one with the higher rank is at least as high in every second.
+spec fn Curve.rank(self) -> Int { @low * 3_601 - @rise }
 
 spec fn joules_in(seconds: [Second]) -> Int { seconds.sum(second => second.joules) }
 
@@ -30,30 +54,27 @@ spec fn is_metered(seconds: [Second], at: Int) -> Bool {
 }
 
 // Whether the house kept within its power in second `at`, and the charger within its latest limit.
-// What this asks of the limit is claimed of each reply's power and its amperes, in
-// charging_routes.stet, for any `error` up to the margin in force.
-spec fn is_followed(
-  before: Month,
-  day: Size,
-  house: Watts,
-  error: Wh,
-  seconds: [Second],
-  at: Int,
-) -> Bool {
-  Second { joules, watts, month, hour } = seconds.get(at) else return false
-  day < before.peaks.size
-    and is_metered(seconds, at)
-    and has_reading(before, month, day, hour.usage.wh)
-    and (watts == 0 or final_wh(hour, house, watts) + error <= month.ceiling(day))
-    and 0 <= joules <= house + watts
+// What this asks of the steps is claimed of each reply, in charging_routes.stet.
+spec fn is_followed(home: Home, seconds: [Second], at: Int) -> Bool {
+  second = seconds.get(at) else return false
+  is_metered(seconds, at)
+    and 0 <= second.joules <= home.house + home.curve(second).at(at)
+    and if home.watts_per_amp is some(per_amp) {
+      second.steps.stand_for(second.watts, second.hour.usage.seconds, home.charger, per_amp)
+    }
 }
 
-// Whether the house and the charger could draw as in second `at`, from its reading to the hour's
-// end, and have the meter end at `ceiling` or less.
-spec fn is_sustainable(seconds: [Second], at: Int, ceiling: Int) -> Bool {
-  0 <= at < seconds.size and any from in 0..=at {
-    joules_in(seconds[..from]) + seconds[at].joules * (3_600 - from) < (ceiling + 1) * 3_600
-  }
+// Whether the limit reckoned that the hour would end at `wh` or less.
+spec fn Second.stays_under(self, house: Int, wh: Int) -> Bool {
+  @watts == 0 or final_wh(@hour, house, @watts) <= wh
+}
+
+// Whether the limit left `error` of its month's ceiling, where that month is `before` with the
+// hour's reading. That's claimed of each reply too, for any `error` up to the margin in force.
+spec fn Second.keeps_tier(self, before: Month, day: Size, house: Watts, error: Wh) -> Bool {
+  day < before.peaks.size
+    and has_reading(before, @month, day, @hour.usage.wh)
+    and @stays_under(house, @month.ceiling(day) - error)
 }
 
 // This is the step from one hour to the next, and `month_begins_on_course` is the first. The meter
@@ -62,15 +83,16 @@ pub proof fn followed_hour_keeps_the_tier(
   before: Month,
   after: Month,
   day: Size,
-  house: Watts,
+  home: Home,
   error: Wh,
   seconds: [Second],
   billed: Wh,
 ) {
   require day < before.peaks.size, before.is_on_course(day)
-  require house + error <= max(before.usual_peak, before.ceiling(day))
+  require home.house + error <= max(before.usual_peak, before.ceiling(day))
   require seconds.size == 3_600
-  require every at in 0..seconds.size { is_followed(before, day, house, error, seconds, at) }
+  require every at in 0..seconds.size { is_followed(home, seconds, at) }
+  require every second in seconds { second.keeps_tier(before, day, home.house, error) }
 
   require billed <= joules_in(seconds) / 3_600 + error, has_reading(before, after, day, billed)
 
@@ -79,82 +101,97 @@ pub proof fn followed_hour_keeps_the_tier(
   claim every index in 0..before.tiers.size { after.must_avoid(index) == before.must_avoid(index) }
 
   ceiling_has_room_for_the_house(before, day)
-  followed_seconds_are_sustainable(before, day, house, error, seconds, 3_600)
-  sustainable_seconds_fit(seconds, 3_600, before.ceiling(day) - error)
+  limits_stay_under_the_ceiling(before, day, home, error, seconds, 3_600)
+  hour_ends_as_reckoned(home, seconds, 3_600, before.ceiling(day) - error)
   month_stays_on_course(before, after, day, billed)
 }
 
-proof fn followed_seconds_are_sustainable(
+proof fn limits_stay_under_the_ceiling(
   before: Month,
   day: Size,
-  house: Watts,
+  home: Home,
   error: Wh,
   seconds: [Second],
   count: Size,
 ) {
-  require day < before.peaks.size, house + error <= before.ceiling(day)
+  require day < before.peaks.size, home.house + error <= before.ceiling(day)
   require count <= seconds.size, seconds.size == 3_600
-  require every at in 0..seconds.size { is_followed(before, day, house, error, seconds, at) }
+  require every at in 0..seconds.size { is_followed(home, seconds, at) }
+  require every second in seconds { second.keeps_tier(before, day, home.house, error) }
 
-  claim every at in 0..count { is_sustainable(seconds, at, before.ceiling(day) - error) }
+  claim every at in 0..count {
+    seconds[at].stays_under(home.house, before.ceiling(day) - error)
+  }
 
   if count > 0 {
-    (at, ceiling) = (count - 1, before.ceiling(day) - error)
-    second = seconds[at]
-    from = second.hour.usage.seconds
-    followed_seconds_are_sustainable(before, day, house, error, seconds, at)
-    sustainable_seconds_fit(seconds, from, ceiling)
+    second = seconds[count - 1]
+    limits_stay_under_the_ceiling(before, day, home, error, seconds, count - 1)
+    hour_ends_as_reckoned(home, seconds, second.hour.usage.seconds, before.ceiling(day) - error)
     reading_raises_no_ceiling(before, second.month, day, second.hour.usage.wh)
-    watts = second.watts
-    if watts == 0 {
-      // The house alone can draw its power for the whole hour.
-      prove joules_in(seconds[..0]) + second.joules * 3_600 < (ceiling + 1) * 3_600
-    } else {
-      // The limit reckoned with that draw from its own reading on.
-      prove final_wh(second.hour, house, watts) <= ceiling
-
-      // So the second is sustainable from that reading.
-      prove joules_in(seconds[..from]) + second.joules * (3_600 - from) < (ceiling + 1) * 3_600
-    }
   }
 }
 
-// The second that drew the most was sustainable, and none since its reading drew more.
-proof fn sustainable_seconds_fit(seconds: [Second], count: Size, ceiling: Wh) {
-  require count <= seconds.size <= 3_600
-  require every at in 0..count {
-    0 <= seconds[at].joules and is_sustainable(seconds, at, ceiling)
-  }
+// An hour ends no higher than the highest that its limits reckoned with, or the house alone. So
+// whatever room each of them leaves, such as the month's level, the hour leaves too.
+pub proof fn hour_ends_as_reckoned(home: Home, seconds: [Second], count: Size, wh: Wh) {
+  require count <= seconds.size <= 3_600, home.house <= wh
+  require every at in 0..count { is_followed(home, seconds, at) }
+  require every at in 0..count { seconds[at].stays_under(home.house, wh) }
 
-  claim 0 <= joules_in(seconds[..count]) < (ceiling + 1) * 3_600
+  claim 0 <= joules_in(seconds[..count]) < (wh + 1) * 3_600
 
+  // No second drew more than the highest limit allows in it, and that fits from its own reading on.
   if count > 0 {
-    at = busiest(seconds, count)
-    most = seconds[at].joules
-    prove every from in 0..=at {
-      joules_in(seconds[..count]) <= joules_in(seconds[..from]) + most * (3_600 - from)
-    } by {
-      adds_at_most(seconds, from, count, most)
+    top = highest(home, seconds, count)
+    (second, curve) = (seconds[top], home.curve(seconds[top]))
+    from = if second.watts == 0 { 0 } else { second.hour.usage.seconds }
+    prove every at in 0..count { 0 <= seconds[at].joules <= home.house + curve.at(at) } by {
+      higher_rank_is_higher(home, seconds, at, top)
     }
+
+    adds_at_most(seconds, from, count, home.house, curve)
+    curve_is_within_its_power(home, seconds, top, from, count)
+    prove joules_in(seconds[..from]) + (home.house + second.watts) * (3_600 - from)
+      < (wh + 1) * 3_600
+    adds_at_most(seconds, 0, count, home.house, curve)
   }
 }
 
-spec fn busiest(seconds: [Second], count: Int) -> Int {
+spec fn highest(home: Home, seconds: [Second], count: Int) -> Int {
   claim if 0 < count <= seconds.size {
-    0 <= result < count and every at in 0..count { seconds[at].joules <= seconds[result].joules }
+    0 <= result < count and every at in 0..count {
+      home.curve(seconds[at]).rank() <= home.curve(seconds[result]).rank()
+    }
   }
 
   if count <= 1 or count > seconds.size { return 0 }
-  earlier = busiest(seconds, count - 1)
-  if seconds[earlier].joules >= seconds[count - 1].joules { earlier } else { count - 1 }
+  earlier = highest(home, seconds, count - 1)
+  is_higher = home.curve(seconds[earlier]).rank() >= home.curve(seconds[count - 1]).rank()
+  if is_higher { earlier } else { count - 1 }
 }
 
-proof fn adds_at_most(seconds: [Second], from: Size, to: Size, most: Int) {
-  require from <= to <= seconds.size
-  require every at in from..to { 0 <= seconds[at].joules <= most }
-  claim 0 <= joules_in(seconds[..to]) - joules_in(seconds[..from]) <= most * (to - from)
+proof fn higher_rank_is_higher(home: Home, seconds: [Second], at: Size, top: Size) {
+  require is_followed(home, seconds, at), is_followed(home, seconds, top)
+  require home.curve(seconds[at]).rank() <= home.curve(seconds[top]).rank()
+  claim home.curve(seconds[at]).at(at) <= home.curve(seconds[top]).at(at)
+}
 
-  if from < to { adds_at_most(seconds, from, to - 1, most) }
+proof fn curve_is_within_its_power(home: Home, seconds: [Second], at: Size, from: Size, to: Size) {
+  require is_followed(home, seconds, at), from <= to <= 3_600
+  require seconds[at].watts == 0 or from == seconds[at].hour.usage.seconds
+
+  spec curve = home.curve(seconds[at])
+  claim curve.joules_until(to) - curve.joules_until(from) <= seconds[at].watts * (3_600 - from)
+}
+
+proof fn adds_at_most(seconds: [Second], from: Size, to: Size, house: Int, curve: Curve) {
+  require from <= to <= seconds.size
+  require every at in from..to { 0 <= seconds[at].joules <= house + curve.at(at) }
+  claim 0
+    <= joules_in(seconds[..to]) - joules_in(seconds[..from])
+    <= house * (to - from) + curve.joules_until(to) - curve.joules_until(from)
+
+  if from < to { adds_at_most(seconds, from, to - 1, house, curve) }
 }
 
 proof fn ceiling_has_room_for_the_house(month: Month, day: Size) {
