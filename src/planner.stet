@@ -262,6 +262,7 @@ fn Levels.lowered_to(self, cap: Wh, floors: Levels) -> Levels {
 // isn't needed tonight is then left for other nights.
 pub fn Outlook.levels(self) -> Levels {
   claim @month.least_level(@day) <= result.today <= @ceiling_today()
+  claim @delivered(result) == @delivered(@best_split())
 
   (best, free) = (@best_split(), @free_levels())
   most = @delivered(best)
