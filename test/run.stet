@@ -32,6 +32,7 @@ data PlannedNeed { id: Text }
 data HigherTier { tier: Int }
 data Plan is Json { needs: List<PlannedNeed>, higher_tiers: List<HigherTier> }
 data Bookings is Json { count: Int, tiers: List<HigherTier> }
+data Month is Json { partial_hours: Int, missing_hours: Int }
 data Limit is Json { limit_kw: Kilo, limit_a: Int }
 
 // Starts the server, and waits until it says that it's ready.
@@ -89,6 +90,12 @@ fn check_plans(api: web.Client, fewest_needs: Int, most_needs: Int) {
   if limit.limit_kw != 100 or limit.limit_a != 1_000 { panic("the charger is held back") }
 }
 
+// The history covers all of the month that it was 60 days ago.
+fn check_history(api: web.Client) {
+  month = api.get_json<Month>("/months/{time.date(Clock.now() - 24h * 60).year_month()}")
+  if month.partial_hours != 0 or month.missing_hours != 0 { panic("an hour is incomplete") }
+}
+
 // Two days from now, it's this month or the next in Norway.
 fn check_bookings(api: web.Client) {
   month = time.date(Clock.now() + 48h).year_month()
@@ -116,6 +123,7 @@ fn main() {
   _ = exec.stop(server, :kill, 0s)
   server = start()
 
+  check_history(api)
   check_plans(api, 20, 20)
   add_routines(api)
   check_plans(api, 30, 40)
