@@ -20,8 +20,8 @@
 7. Nobody outside my household can see or change its data.
 8. If my usual peak is inside my tier, my house stays within its two powers and each hour is
    reported by its end, a charger that follows its limits never takes me past the tier in force.
-   That isn't promised for a month in which I lower my tier or change my powers, or for errors
-   larger than the margin.
+   That isn't promised for a month in which I lower my tier or change my powers or
+   `watts_per_amp`, or for errors larger than the margin.
 9. In such a house, needs that fit under my usual peak never raise my three peaks above it. They
    have to fit with my margin left unused, and without the time that rule 13 stops the charger.
    For a charger that follows `limit_a`, they have to fit in whole amperes, rounded down.
@@ -43,7 +43,8 @@
     `limit_a` and `valid_until`.
 20. While our needs fit under my usual peak, no hour is filled above it, whatever peaks are set.
     For a charger that follows `limit_a`, they have to fit as rule 9 says.
-21. Holding an hour under its day's level never makes a plan deliver less.
+21. Holding the limit down never makes a plan deliver less than if every hour were filled as high as
+    its day's highest, or a peak that's already set.
 22. A charger that follows `limit_a` keeps my tier, margin and level as surely as one that follows
     `limit_kw`, however often it asks.
 
@@ -69,9 +70,9 @@
 - The limit doesn't stop at a need. With no need, it still fills hours to the usual peak, as far as
   the tier and the margin allow.
 - A peak that's already set is today's, or the month's third if that's higher.
-- The limit reckons in kW, so a car that's on the lower step counts as falling behind. `limit_kw` can
-  then be higher when the charger next asks. For a need that's short, it can also dip by what comes
-  to less than a watt-hour in the rest of the hour, which puts off the higher step.
+- The limit reckons in kW, so a car that's on the lower step counts as falling behind. `limit_kw`
+  can then be higher when the charger next asks. For a need that's short, it can also dip by what
+  comes to less than a watt-hour in the rest of the hour, which puts off the higher step.
 - On the two evenings before a month's last day, today stays under the usual peak if that gets the
   cars more by leaving the room to tomorrow. It goes no lower than it would if no level were kept.
 - A booking only raises the limit before the hour in which it begins if other needs have to make way

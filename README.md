@@ -5,11 +5,11 @@ household into a more expensive monthly grid tier.
 
 A Norwegian grid fee depends on the average of the month's three highest hours, each from a
 different day. The service works out how much room that leaves in each hour. The charger gets the
-room under a peak that's already set, which costs nothing. When a driver needs more, the limit rises
-just as far as it takes. It always stays a margin short of the edge of the owner's tier. If that
-isn't enough, the plan says what each higher tier would deliver and cost, and the owner can agree to
-one. Drivers can also enter their weekly routines, and the service then saves the month's room for
-those.
+room under the house's usual peak. When a driver needs more, the limit rises just as far as it
+takes: first toward a peak that's already set, which costs nothing, and only then to a new one. It
+always stays a margin short of the edge of the owner's tier. If that isn't enough, the plan says
+what each higher tier would deliver and cost, and the owner can agree to one. Drivers can also enter
+their weekly routines, and the service then saves the month's room for those.
 
 ## Run it
 
@@ -44,7 +44,7 @@ api $driver /plan | jq '{shortfall_kwh, higher_tiers}'
 
 # The owner agrees to tier 3, for this month only.
 api $owner /months/$(TZ=Europe/Oslo date +%Y-%m)/agreement -X PUT --json '{"tier":3}'
-api $charger /limit | jq '{limit_kw, limit_a}'
+api $charger /limit | jq '{limit_kw, limit_a, valid_until}'
 
 # The driver wants 45 kWh by 07:00 on working days, and plugs in at 22:00 the night before.
 api $driver /routines --json '{"kwh":45,"days":["mon","tue","wed","thu","fri"],
@@ -66,16 +66,16 @@ The owner may use every route, and a key only those that list its role.
 | `PUT /household` | | Sets the tiers, the target, and the three powers, the margin and `watts_per_amp` below |
 | `GET /household` | driver | Shows them |
 | `POST /keys`, `GET /keys`, `DELETE /keys/:id` | | Keys for a `meter`, a `charger` or a `driver`. Ten minutes after login, making one needs `password` |
-| `POST /readings` | meter | Each reading is the whole household's energy, charger included, `from` the start of an hour `to` a time in it or its end |
+| `POST /readings` | meter | Each reading is the whole household's energy, charger included, `from` the start of an hour `to` a time in it or its end. An impossible one gets 400, as below |
 | `POST /corrections` | | Replaces an hour with one reading, even a lower one. If that covers the whole hour, it's final: later readings for the hour count as `ignored`, even the owner's, and only another correction changes it. One that covers part of an hour leaves it open |
-| `GET /months/:month` | driver | Each day's peak, the three that count, and the tier so far |
+| `GET /months/:month` | driver | Each day's peak, the three that count, the tier so far, and `partial_hours` and `missing_hours` |
 | `GET /months/:month/bookings` | driver | For this month or the next, the `count` and `kwh` of the bookings to come. `tiers` has the tier in force and each above it, with `extra_nok`, `level_kw` and the bookings' `shortfall_kwh` at that level |
 | `PUT`, `DELETE /months/:month/agreement` | | Agrees to a higher tier for this month or the next, or takes that back |
 | `POST /needs`, `DELETE /needs/:id` | driver | Asks for `kwh` `by` a time today or tomorrow, or cancels that |
 | `GET /needs` | driver, charger | The open needs, earliest first. `from` and `routine_id` are null unless it's a booking |
 | `PUT /needs/:id/delivered` | charger | Reports the total `kwh` that this need has had |
 | `POST /routines`, `GET /routines`, `DELETE /routines/:id` | driver | Asks for `kwh` on `days` (`mon` to `sun`), `from` one `HH:MM` `by` another in Norwegian time, lists those oldest first, or ends one with its needs. A household has up to 10. A driver ends only their own, and revoking their key ends them all |
-| `GET /limit` | driver, charger | `limit_kw` until `valid_until`, which comes to `limit_kwh`, and the `need_id` to serve. `limit_a` is the limit in amperes. `room_kwh` is all that the tier leaves of this hour, and is null in the top tier |
+| `GET /limit` | driver, charger | `limit_kw`, or `limit_a` in amperes, until `valid_until`, and the `need_id` to serve. `limit_kwh` is what `limit_kw` comes to by the hour's end. `room_kwh` is all that the tier leaves of this hour, and is null in the top tier |
 | `GET /plan` | driver | Room and charge for each hour, what each need will lack, and the same for `higher_tiers`. `held_back_kwh` is how much more it would deliver if no level were kept |
 
 `charger_kw` is the most that the charger can draw. The other two powers say what the rest of the
@@ -87,8 +87,16 @@ house is taken to draw, by Norwegian clocks, every day:
 
 The limit, the plan and the higher tiers all reckon with those, for whatever part of an hour no
 reading covers yet. So room that the house leaves unused goes to the charger at the next reading.
-`room_kwh` is for the house and the charger together. A house that draws more than these powers can
-still raise its peaks, and its tier.
+`room_kwh` is for the house and the charger together.
+
+An hour only goes above the usual peak as far as the needs call for. They use a peak that's already
+set, as evenly as they can, before they set a new one.
+
+A house that draws more than these powers still raises its peaks, since an hour that the charger
+fills ends higher by the error. While the needs fit under the usual peak, that's all that it costs:
+0.15 kW too much at night makes a usual peak of 3 into 3.15. Larger needs use the peak that the
+error has raised, so it can then add up from hour to hour. An error that's larger than the margin,
+or that takes the usual peak past the tier's edge, can still cost a tier.
 
 No meter is exact, so the limit, the plan and the higher tiers leave `margin_kwh` of each hour's
 room unused, even where the room comes from a peak that's already set. It's from 0 to 2, and is 0.1
@@ -104,18 +112,37 @@ The charger must keep under `limit_kw` at all times, or else under `limit_a`, an
 `limit_kwh` any faster. It should ask again after each reading, and must stop at `valid_until` if it
 has no new limit. If you start in the middle of a month, send that month's earlier hours first.
 
+## Readings
+
+`GET /months/:month` counts the month's hours that have ended and aren't reported in full. They're
+`partial_hours` if the reading that's kept covers some of the hour, and `missing_hours` if nothing
+is covered. The service doesn't guess the rest, so the real tier may be higher unless both are 0.
+
+`POST /readings` answers 400, and saves none of the request, if a reading is more than 1 kWh above
+what `charger_kw`, the house's daytime power and another 50 kW come to in its time. With the
+settings above, that's over 17 kWh in 15 minutes, or 65 in an hour. This doesn't apply to
+corrections, to readings already saved, or before the household is set up. A smaller error is
+accepted and can lift the tier, so it still needs a correction.
+
 ## Amperes
 
 For a charger that takes whole amperes, set `watts_per_amp` to a whole number from 100 to 1,000.
 That's 230 for one phase, and 690 for three phases at 400 V. If it's null or left out there's none,
-and `limit_a` is null. It changes no other figure.
+and `limit_a` is null. It changes `limit_a` and `valid_until`, and no other figure.
 
-The charger may follow `limit_a` in place of `limit_kw`, until the same `valid_until`. As a rule,
-it's `limit_kw` rounded down to whole amperes, and is 0 if that's under 6.
+The charger may follow `limit_a` in place of `limit_kw`, but has to keep to kW or to amperes for a
+whole hour. Changing `watts_per_amp` counts as changing the household's powers, so the tier isn't
+promised for that month. `limit_a` comes to the same energy as `limit_kw`, in two steps:
 
-When the needs have raised `limit_kw` above what it would be with no needs or routines, it's rounded
-up instead, and to at least 6. It's still rounded down if that would come to more than `charger_kw`,
-or take from the tier, the margin, or the usual peak and the level that are kept for later days.
+- The lower is `limit_kw` in whole amperes, rounded down, or 0 if that's under 6. The higher is one
+  more, and at least 6.
+- `limit_kw` is reckoned from the hour's reading, or else its start. The higher step fills the end
+  of that time, for as many whole seconds as keep the energy within `limit_kw`'s.
+- Until the higher step begins, `limit_a` is the lower, and `valid_until` is that moment. From then
+  on it's the higher, until the hour ends.
+- If the higher is more than `charger_kw`, the lower lasts the whole hour.
+
+So at 690 W an ampere, 2 kW from 01:00 is 0 A until 01:31:01, and then 6 A until 02:00.
 
 ## Routines
 
@@ -144,14 +171,14 @@ takes the limit below what it would be with no needs or routines, and doesn't ch
   due in the same daytime raises the limit, even if the house then stays quiet.
 - **A plan is a forecast,** and may change between readings. If two cars are both short, much of
   one's share can move to the other.
-- **Whole amperes may deliver less than the plan shows,** since it reckons in kW, as `limit_kwh`
-  does. Room for less than 6 A goes unused, and rounding up before midnight can take room from the
-  hours after it. A need that only fits under the usual peak in kW falls behind, and raises the
-  limit later.
+- **Whole amperes may deliver less than the plan shows,** since it reckons in kW. A deadline in
+  mid-hour can miss the higher step, and there's none above `charger_kw`, so a charger that can't
+  draw 6 A gets nothing. A need that's short can also lose under 0.1 kWh a day to rounding. A need
+  that only fits under the usual peak in kW can raise the limit while the car is on the lower step.
 - **A deadline in mid-hour gets only its share of that hour,** since a limit is one steady power. So
   5 kWh from 01:00 to 01:30 is 2 short, in an hour with room for 7.
 - **A booking that begins in mid-hour** is only named in `need_id` from then on, and `valid_until`
-  is still the hour's end. A charger that waits for a `need_id` has to ask again at the `from` that
+  takes no note of it. A charger that waits for a `need_id` has to ask again at the `from` that
   `GET /needs` shows, or it loses that part of the hour.
 - **The level keeps room, and not the charger's time.** A need that's due before a booking is still
   served first, and a month's `shortfall_kwh` counts no other needs.
@@ -186,40 +213,45 @@ proved that a car gets its charge, or what the plan shows.
 - The reply's `room_kwh` is all that's left of the hour's ceiling, which is never below today's
   peak or the month's third. Only the usual peak is held back: with that counted, one more watt-hour
   would reach the next tier.
-- Outside a wait, `limit_kw` gives the charger what it can use of a peak that's already set, as far
-  as the margin allows. That it rises to the margin when a need calls for that is only tested.
+- Outside a wait, `limit_kw` gives the charger what it can use under the usual peak, as far as the
+  tier and the margin allow. On the two days before a month's last, that's only proved up to a peak
+  that's already set. That it rises further when a need calls for that is only tested.
 - Once a tier is unavoidable, the ceiling is at least what choosing that tier would give.
-- A charger that follows its latest `limit_kw` keeps the tier hour after hour, from the month's
-  start, however often it asks and however few readings come in mid-hour. This assumes that:
+- A charger that follows its latest `limit_kw`, or its latest `limit_a`, keeps the tier hour after
+  hour, from the month's start, however often it asks and however few readings come in mid-hour.
+  This assumes that:
+  - It keeps to kW or to amperes for a whole hour.
   - The house keeps to its two powers, and those are inside the tier.
   - Each hour is reported in full before the next one's first limit.
   - Readings in mid-hour are right to the watt-hour and the second. The one that ends the hour may
     be too high by the margin, if the ceiling has that much to spare above the house's own power.
   - Nothing else changes, apart from a higher target or agreement between two hours.
 - If the planner finds that the needs fit under the usual peak, it takes the hour no higher than
-  that, or than a peak that's already set. That it finds so whenever they do fit is only tested.
+  that, whatever peaks are set. That it finds so whenever they do fit is only tested.
+- By the planner's own count, the cars lose nothing when it lowers a day's new peak, or holds an
+  hour under its day's level. That no hour could be lower still is only tested.
 
 **The month's level**
 - If a level is above 0, every remaining day of the month can reach it without leaving the tier in
   force, even if one of them ends higher by the margin.
 - No need makes the planner give away the level's room. If every remaining day could reach the
   level, every later day still can after an hour that ends as the planner reckoned.
-- Keeping a level takes nothing from what `limit_kw` offers for free, which is a peak that's already
-  set or the usual peak, as far as the tier and the margin allow. For the usual peak on the two days
-  before a month's last, that's only tested.
+- Keeping a level never holds the planner's level for today under a peak that's already set or the
+  usual peak, as far as the tier and the margin allow. For the usual peak on the two days before a
+  month's last, that's only tested.
 - What's proved above of the limit, `room_kwh` and the tier holds with any routines.
 - Finding the bookings, and that the level is the lowest that gets them the most, are only tested.
 
 **Amperes**
-- The reply's `limit_a` is null just when no `watts_per_amp` is saved. Otherwise it's `limit_kw`
-  rounded down or up, is 0 or at least 6, and never comes to more than `charger_kw`. It's 0 whenever
-  `limit_kw` is, as in a wait. Where there's no room for 6 A, it can be 0 night after night while
-  the plan shows no shortfall.
-- A charger that follows it keeps the tier and the margin, as is proved above for `limit_kw`.
-- The planner rounds up just when the needs have raised the power, and the result fits the charger
-  and leaves the tier, the margin, and the later days' usual peak and level.
+- The reply's `limit_a` is null just when no `watts_per_amp` is saved. Otherwise it and
+  `valid_until` are this moment's part of the two steps above. It's 0 or at least 6, never comes to
+  more than `charger_kw`, and is 0 whenever `limit_kw` is, as in a wait.
+- However often a charger asks, in kW or in amperes, the hour ends no higher than the highest that
+  its limits reckoned with, or than the house's own power. So both keep the same margin and level.
+  This assumes what the proof of the tier does about the house, the readings and the charger.
 - Two saved states that differ only in `watts_per_amp` give the same plan, and the same limit but
-  for `limit_a`. That `PUT /household` then saves nothing else, such as a wait, is only tested.
+  for `limit_a` and `valid_until`. That `PUT /household` then saves nothing else, such as a wait, is
+  only tested.
 
 Where a rule above names the planner, it's proved of the planner alone. That `GET /limit` gives it
 the household's needs and level, and passes on its answer, is only tested.
@@ -234,6 +266,8 @@ the household's needs and level, and passes on its answer, is only tested.
   other hour. It lowers none, and changes none that's final, even if the owner sent them. That takes
   a correction. `POST /readings` saves a batch as it was sent. That it always does so before it
   answers 200, and saves nothing else, is only tested. So is which corrections make an hour final.
+- Once a household is set up, a batch is only accepted if each reading is within the limit above, or
+  is the one that's already kept for its hour. That the route accepts all such is only tested.
 
 **Other households**
 - A stored setting, reading, agreement, wait, need, routine or booking can only be read for a caller
@@ -251,8 +285,8 @@ takes or of a request that panics.
 - **The clock.** Which Norwegian day and hour a time is in, and when the daytime runs, are compared
   with a plain count for every hour from 2025 to 2060.
 - **Requests and replies.** Reading and writing JSON, corrections, and the figures for a month.
-  Generated requests are compared with a plain ledger. They include late and repeated readings,
-  agreements, new settings and margins, amperes, waits and crashes.
+  Generated requests are compared with a plain ledger. They include late, repeated and impossible
+  readings, incomplete hours, agreements, new settings and margins, amperes, waits and crashes.
 - **The planner,** which proposes how much of the room to use, and makes the figures in `GET /plan`.
   That those leave the margin, and charge nothing during a wait, is only tested too. With up to four
   needs, some of which begin later, in mid-month and on a month's last days, it's compared with a
@@ -266,7 +300,8 @@ takes or of a request that panics.
   the charger keeps the tier and that needs which fit under the usual peak raise no peak above it.
   For the tier, the days have several tariffs, targets and cars, late and repeated readings, a
   meter that's high by the margin, and an owner who steps in at any time. In generated days, the
-  charger follows either `limit_kw` or `limit_a`.
+  charger follows either `limit_kw` or `limit_a`. They also test that an error in the house's powers
+  doesn't add up while the needs fit, and that a charger in amperes gets what the plan promised.
 - **Access.** What else each role may do, finding a key's household, and that another household's
   needs, routines and keys make no difference to any reply.
 - **Failures.** That data survives crashes and simultaneous requests.

@@ -1,5 +1,7 @@
 # Reviews
 
+The owner has since decided gaps 1, 2, 6, 9 and 10, and README.md says what the service now does.
+
 ## 2027-01-07, at acf4be1
 
 **No bug found.** The gaps below follow the written rules, but can hurt a user.
