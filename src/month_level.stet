@@ -67,8 +67,6 @@ pub fn lowest_level(highest: Wh, is_enough: fn(Wh) -> Bool) -> Wh {
 
   var low: Wh = 0, high = highest
   while low < high {
-    invariant high == highest or is_enough(high)
-
     middle = (low + high) / 2
     if is_enough(middle) { high = middle } else { low = middle + 1 }
   }

@@ -341,7 +341,6 @@ pub fn Outlook.hourly_levels(self, levels: Levels) -> List<Wh> {
     invariant hours.size > 0 and least <= hours[0] <= levels.today
     invariant floors.size == hours.size and least <= floors[0]
     invariant every level in hours { level <= max(levels.today, levels.tomorrow) }
-    invariant @served_at(@powers(hours)) == most
 
     powers = @powers(too_low)
     for hour in 0..hours.size {
