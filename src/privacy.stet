@@ -64,12 +64,6 @@ pub fn changes_no_month(
   if other_home == viewer.home() { return proof_only(true) }
   before = outcome(() => month_routes.describe(state, viewer, month, now))
   apply(edit state, other_home, change)
-
-  // Without this, the proof takes a far longer search.
-  prove every date: Date {
-    state.days.row((viewer.home(), date)) == (old state).days.row((viewer.home(), date))
-  }
-
   after = outcome(() => month_routes.describe(state, viewer, month, now))
   proof_only(identical(before, after))
 }
