@@ -1,15 +1,10 @@
 # Notes
 
-## Open questions about the spec
-- **Is an impossible reading refused if it's already saved, and is sent again?** Taken to be no,
-  since the limit doesn't apply to readings already saved, and a meter that repeats its last hours
-  would otherwise lose the good ones with it. That's only for the very reading that's kept for its
-  hour, so once the owner has corrected it, it's refused.
-
 ## Rules that must always hold
 1. Two peaks from the same day never both count toward my tier.
-2. My charger is never offered energy that would break my target tier on the readings so far,
-   unless I've agreed to a higher tier for that month.
+2. Whatever the needs and routines, my charger is never offered energy that would break my target
+   tier on the readings so far, or the higher one that I've agreed to for that month. That holds
+   even if the hour ends `margin_kwh` higher than the limit reckoned with.
 3. Once a tier is unavoidable, I get all of its headroom, as if I had chosen it. The charger
    leaves my margin of it, as of any room.
 4. A peak that I've already set is mine to use again: the room in an hour is never less than what
@@ -20,33 +15,25 @@
 7. Nobody outside my household can see or change its data.
 8. If my usual peak is inside my tier, my house stays within its two powers and each hour is
    reported by its end, a charger that follows its limits never takes me past the tier in force.
-   That isn't promised for a month in which I lower my tier or change my powers or
-   `watts_per_amp`, or for errors larger than the margin.
-9. In such a house, needs that fit under my usual peak never raise my three peaks above it. They
-   have to fit with my margin left unused, and without the time that rule 13 stops the charger.
-   For a charger that follows `limit_a`, they have to fit in whole amperes, rounded down.
-   Otherwise this gives way, and the charge is made up in other hours, inside the tier.
+   One that follows `limit_a` keeps my tier, margin and level as surely as one that follows
+   `limit_kw`, however often it asks. That isn't promised for a month in which I lower my tier or
+   change my powers or `watts_per_amp`, or for errors larger than the margin.
+9. While our needs fit under my usual peak, no hour is filled above it, whatever peaks are set. So
+   in the house of rule 8, they never raise my three peaks above it. They have to fit with my margin
+   left unused, without the time that rule 12 stops the charger, and in whole amperes, rounded down,
+   if it follows `limit_a`. Otherwise the charge is made up in other hours, inside the tier.
 10. What my household can make the server keep in a day is limited, however many keys I make.
 11. The server's log never quotes a caller's own text, since that may be a key.
-12. Whenever my charger is offered anything, the hour can end `margin_kwh` higher than the limit
-    reckoned with, and I still keep the tier in force.
-13. Once I've lowered an hour's room, my charger is offered nothing more in that hour until the
+12. Once I've lowered an hour's room, my charger is offered nothing more in that hour until the
     meter has said what was used up to then. This comes before rules 3 and 4.
-14. Only I can change an hour that I've corrected in full, and only by another correction.
-15. No need, however large, takes the room that's kept for bookings to come. If the hour ends as the
+13. Only I can change an hour that I've corrected in full, and only by another correction.
+14. No need, however large, takes the room that's kept for bookings to come. If the hour ends as the
     limit reckoned, every later day of the month can still reach the level.
-16. No routine changes my tier in force or `room_kwh`, or gets the charger past them.
-17. Each booking is one need, with one `id`. What it has had, or that it's canceled, survives a
+15. Each booking is one need, with one `id`. What it has had, or that it's canceled, survives a
     restart.
-18. `limit_a` is null, 0 or a whole number from 6 up, and never comes to more than `charger_kw`.
-19. Setting, changing or removing `watts_per_amp` changes no figure in the limit or the plan but
-    `limit_a` and `valid_until`.
-20. While our needs fit under my usual peak, no hour is filled above it, whatever peaks are set.
-    For a charger that follows `limit_a`, they have to fit as rule 9 says.
-21. Holding the limit down never makes a plan deliver less than if every hour were filled as high as
+16. `limit_a` is null, 0 or a whole number from 6 up, and never comes to more than `charger_kw`.
+17. Holding the limit down never makes a plan deliver less than if every hour were filled as high as
     its day's highest, or a peak that's already set.
-22. A charger that follows `limit_a` keeps my tier, margin and level as surely as one that follows
-    `limit_kw`, however often it asks.
 
 ## Other rules
 - An average of exactly 5 kW is in the tier that begins there, so the room ends a watt-hour short.
@@ -61,6 +48,8 @@
   the household was set up count too.
 - A reading may end up to a minute in the future, and be up to 366 days old. A request holds up to
   1,000, and saves none if one is refused.
+- The very reading that's kept for an hour may be sent again, even if it's impossible. Once a
+  correction has replaced an impossible reading, it's refused.
 - Since its last reading, the charger is taken to have drawn its present limit. So without a new
   reading, `limit_kwh` shrinks as the hour passes.
 - A wait is counted in whole seconds, and goes by the `to` of the reading that's kept for the hour,
