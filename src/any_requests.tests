@@ -2,10 +2,10 @@
 import json
 import time { YearMonth }
 import server/scenarios { Reply, TestClient, kill, start }
-import ./helpers { amps_in, at, report_all, sign_up, skip_to_moment, with_key }
+import ./helpers {
+  amps_in, at, report_all, room_in, sign_up, skip_to_moment, units_at, with_key, with_server,
+}
 import ./ledger { Entry, Ledger, Settings, clock_date, hour_start }
-import ./main
-import ./units { Kilo }
 
 with scenarios
 
@@ -143,16 +143,12 @@ fn Scene.act(edit self, action: Action) {
   }
 }
 
-fn units_at(reply: Reply, path: Str) -> Int? {
-  json.decode<Kilo?>(reply.json_at(path)).map(amount => amount.units)
-}
-
 fn Scene.check_month(self, month: YearMonth) {
   (reply, peaks) = (@owner.get("/months/{month}"), @ledger.peaks(month))
   expect reply.int_at("tier_so_far") == @ledger.tier_so_far(month)
   expect reply.int_at("tier_in_force") == @ledger.tier_in_force(month)
   expect units_at(reply, "average_kw") == peaks.sorted().last_items(3).sum() / 3
-  expect List.filled_by(reply.int_at("days.size"), i => units_at(reply, "days.{i}.peak_kwh") else 0)
+  expect List.filled_by(reply.int_at("days.size"), i => units_at(reply, "days.{i}.peak_kwh"))
     == peaks.filter(peak => peak > 0)
 
   coverage = @ledger.coverage(month, @now)
@@ -165,12 +161,12 @@ fn Scene.check_limit(self) {
   (reply, settings) = (@charger.get("/limit"), @ledger.settings)
   (reading, end) = (@ledger.fullest_reading(hour_start(@now)), hour_start(@now) + 1h)
   room = @ledger.room(@now)
-  expect units_at(reply, "used_kwh") == reading.wh and units_at(reply, "room_kwh") == room
+  expect units_at(reply, "used_kwh") == reading.wh and room_in(reply) == room
   expect reply.int_at("tier_in_force") == @ledger.tier_in_force(@month(0))
 
   // If the house and the charger draw all that they may, and the meter adds the margin to that, the
   // month keeps its tier.
-  (watts, unmetered) = (units_at(reply, "limit_kw") else 0, (end - reading.to).seconds())
+  (watts, unmetered) = (units_at(reply, "limit_kw"), (end - reading.to).seconds())
   var after = copy @ledger
   wh = reading.wh + ((watts + settings.house_at(@now)) * unmetered).ceil_div(3_600)
   after.entries.push(Entry { from: reading.from, to: end, wh: wh + settings.margin_wh() })
@@ -196,7 +192,7 @@ test "whatever the owner and the meter send, the server agrees with a plain ledg
   actions: Actions,
 ) {
   set_time_limit(120s)
-  scenarios.run(main.main, () => {
+  with_server(() => {
     now = at(beginning.time)
     skip_to_moment(now)
     owner = sign_up("ann")

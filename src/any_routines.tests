@@ -3,11 +3,10 @@ import json
 import time { Date }
 import server/scenarios { Reply, TestClient, kill, start }
 import ./helpers {
-  amps_in, at, report_all, sign_up, skip_to_moment, valid_until, watts_drawn, with_key,
+  amps_in, at, report_all, room_in, sign_up, skip_to_moment, units_at, valid_until, watts_drawn,
+  with_key, with_server,
 }
 import ./ledger { Entry, Ledger, Routine, Settings, clock_date }
-import ./main
-import ./units { Kilo }
 
 with scenarios
 
@@ -39,10 +38,6 @@ type Scene {
   meters: List<TestClient>,
   now: Moment,
   ledger: Ledger,
-}
-
-fn units_at(reply: Reply, path: Str) -> Int? {
-  json.decode<Kilo?>(reply.json_at(path)).map(amount => amount.units)
 }
 
 fn Scene.report(edit self, from: Moment, wh: Int) {
@@ -94,7 +89,7 @@ fn Scene.act(edit self, action: Action) {
 
 fn Scene.level(self) -> Int {
   bookings = @driver.get("/months/{clock_date(@now).year_month()}/bookings")
-  units_at(bookings, "tiers.0.level_kw") else 0
+  units_at(bookings, "tiers.0.level_kw")
 }
 
 fn Scene.follow_the_limit(edit self) {
@@ -143,7 +138,7 @@ fn Scene.check_bookings(self, first: Date) {
     agreed.agreements[month] = tier
     highest = agreed.highest_level(first)
     most = agreed.delivered(bookings, highest)
-    level = units_at(reply, "tiers.{tier - in_force}.level_kw") else 0
+    level = units_at(reply, "tiers.{tier - in_force}.level_kw")
     expect level <= highest and agreed.delivered(bookings, level) == most
     expect level == 0 or agreed.delivered(bookings, level - 1) < most
     expect units_at(reply, "tiers.{tier - in_force}.shortfall_kwh") == wanted - most / 3_600
@@ -152,10 +147,10 @@ fn Scene.check_bookings(self, first: Date) {
 
 fn Scene.check_limit(self) {
   (limit, quiet, today) = (@driver.get("/limit"), @quiet.get("/limit"), clock_date(@now))
-  expect units_at(limit, "room_kwh") == @ledger.room(@now)
+  expect room_in(limit) == @ledger.room(@now)
   expect limit.int_at("tier_in_force") == @ledger.tier_in_force(today.year_month())
 
-  (watts, unraised) = (units_at(limit, "limit_kw") else 0, units_at(quiet, "limit_kw") else 0)
+  (watts, unraised) = (units_at(limit, "limit_kw"), units_at(quiet, "limit_kw"))
   expect unraised == @ledger.unraised_watts(@now)
   expect amps_in(limit) == @ledger.amps(watts, @now)
   expect amps_in(quiet) == @ledger.amps(unraised, @now)
@@ -192,7 +187,7 @@ test "whatever the routines, bookings and levels agree with a plain ledger, and 
   // A level matters most in a house that leaves some room.
   settings =
     each(drawn, Settings { ..drawn, house: drawn.house / 5, usual_peak: drawn.usual_peak / 3 })
-  scenarios.run(main.main, () => {
+  with_server(() => {
     var scene = Scene(at(beginning.time), settings)
     for days_ago, peak in peaks {
       if peak is some(wh) { scene.report(scene.now - 1h - 24h * days_ago, wh) }

@@ -3,13 +3,11 @@ import tasks
 import server/scenarios { Reply, TestClient, kill, start, stored_rows }
 import ./helpers {
   Keys, add_routine, ask, at, charges_in, every_day, example_household, holder_of, hours_of,
-  issue_key, log_in, set_up, skip_to, skip_to_moment, sundays_of, with_key, working_days,
+  issue_key, log_in, set_up, skip_to, skip_to_moment, sundays_of, with_key, with_server,
+  working_days,
 }
-import ./main
 
 with scenarios
-
-fn with_server(scenario: fn()) { scenarios.run(main.main, scenario) }
 
 fn listed(client: TestClient, field: Str) -> List<Text> {
   reply = client.get("/needs")

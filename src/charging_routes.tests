@@ -1,12 +1,10 @@
 import server/scenarios
 import ./helpers {
   ask, at, charges_in, hours_of, log_in, report, set_up, settings_json, skip_to, with_key,
+  with_server,
 }
-import ./main
 
 with scenarios
-
-fn with_server(scenario: fn()) { scenarios.run(main.main, scenario) }
 
 test "the charger may reuse today's peak, but not tomorrow" {
   with_server(() => {

@@ -2,13 +2,10 @@
 import tasks
 import server/scenarios { TestClient, kill, start }
 import ./helpers {
-  ask_for_60_kwh, january_night, reading_json, report, report_all, skip_to, with_key,
+  ask_for_60_kwh, january_night, reading_json, report, report_all, skip_to, with_key, with_server,
 }
-import ./main
 
 with scenarios
-
-fn with_server(scenario: fn()) { scenarios.run(main.main, scenario) }
 
 const wild_hour = "01-05T12:00"
 

@@ -5,16 +5,13 @@ import time { YearMonth }
 import server/scenarios { TestClient }
 import ./helpers {
   Keys, Margin, add_routine, at, every_day, example_household, log_in, report_all, set_up,
-  settings_json, sign_up, skip_to_moment, usual_tiers, valid_until, watts_drawn, with_key,
-  working_days,
+  settings_json, sign_up, skip_to_moment, units_at, usual_tiers, valid_until, watts_drawn, with_key,
+  with_server, working_days,
 }
 import ./ledger { Entry, Ledger, Settings, WattsPerAmp, clock_date, clock_hour, hour_start }
-import ./main
 import ./units { Kilo }
 
 with scenarios
-
-fn with_server(scenario: fn()) { scenarios.run(main.main, scenario) }
 
 // Energy is counted in joules, which is exact. Like real ones, the devices report whole watt-hours.
 const joules_per_wh = 3_600
@@ -164,7 +161,7 @@ test "45 kWh every night gets an even share of the month, in the same tier" {
     while now < at("02-01T00:00") {
       limit = charger.get("/limit")
       id = json.decode<Text?>(limit.json_at("need_id"))
-      drawn = if id is none { 0 } else { json.decode<Kilo>(limit.json_at("limit_kw")).units }
+      drawn = if id is none { 0 } else { units_at(limit, "limit_kw") }
       house = if 6 <= clock_hour(now) < 22 { 3_000 } else { 1_000 }
       reading = Entry { from: now, to: now + 1h, wh: house + drawn }
 
@@ -448,7 +445,7 @@ test "a charger that follows limit_a gets what the plan promised" (
     var home = days.set_up()
     for _ in 0..made_after { home.live(1h, days.most_for_house(home.now)) }
     home.plug_in(kwh * 1_000, home.now + 1h * due_in)
-    planned = json.decode<Kilo>(home.driver.get("/plan").json_at("planned_kwh")).units
+    planned = units_at(home.driver.get("/plan"), "planned_kwh")
     while home.now < home.cars[0].due { home.live(days.pace.step, days.most_for_house(home.now)) }
 
     // An hour can lose a second of 6 A, and a watt-hour to each reading. In a need's last hour of a

@@ -2,8 +2,11 @@
 import json
 import time
 import server/scenarios { Reply, TestClient, anonymous, as_user, move_clock }
+import ./main
 import ./tariff { Tier, Tiers }
 import ./units { Kilo, Nok }
+
+pub fn with_server(scenario: fn()) { scenarios.run(main.main, scenario) }
 
 pub fn sign_up(name: Str) -> TestClient { enter("/join", name) }
 
@@ -162,6 +165,11 @@ pub fn example_household(local: Str) -> Keys {
   keys
 }
 
+// An amount in kWh or kW, as watt-hours or watts.
+pub fn units_at(reply: Reply, path: Str) -> Int { json.decode<Kilo>(reply.json_at(path)).units }
+
+pub fn room_in(limit: Reply) -> Int? { json.decode<Kilo?>(limit.json_at("room_kwh"))?.units }
+
 pub fn valid_until(limit: Reply) -> Moment { json.decode<Moment>(limit.json_at("valid_until")) }
 
 pub fn amps_in(limit: Reply) -> (Int?, Moment) {
@@ -170,7 +178,7 @@ pub fn amps_in(limit: Reply) -> (Int?, Moment) {
 
 // What a charger draws under this limit. It goes by `limit_a` if it takes amperes.
 pub fn watts_drawn(limit: Reply, watts_per_amp: Int?) -> Int {
-  per_amp = watts_per_amp else return json.decode<Kilo>(limit.json_at("limit_kw")).units
+  per_amp = watts_per_amp else return units_at(limit, "limit_kw")
   limit.int_at("limit_a") * per_amp
 }
 

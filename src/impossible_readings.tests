@@ -2,12 +2,10 @@
 import server/scenarios { TestClient }
 import ./helpers {
   Keys, example_household, log_in, reading_json, report_all, settings_json, sign_up, skip_to,
+  with_server,
 }
-import ./main
 
 with scenarios
-
-fn with_server(scenario: fn()) { scenarios.run(main.main, scenario) }
 
 fn from_noon(kwh: Str, length: Duration) -> Text { reading_json("01-05T12:00", kwh, length) }
 

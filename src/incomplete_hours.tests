@@ -1,11 +1,8 @@
 // A month says how many of its hours the meter hasn't reported in full.
 import server/scenarios { TestClient }
-import ./helpers { Keys, example_household, report, skip_to }
-import ./main
+import ./helpers { Keys, example_household, report, skip_to, with_server }
 
 with scenarios
-
-fn with_server(scenario: fn()) { scenarios.run(main.main, scenario) }
 
 fn partial_and_missing(client: TestClient, month: Str) -> (Int, Int) {
   reply = client.get("/months/{month}")

@@ -2,15 +2,12 @@
 import server/scenarios { Reply, TestClient, kill, start }
 import ./helpers {
   ask, ask_for_60_kwh, at, january_night, report, settings_json, sign_up, skip_to, skip_to_moment,
-  sundays_of, valid_until, watts_drawn,
+  sundays_of, valid_until, watts_drawn, with_server,
 }
 import ./ledger { Settings, WattsPerAmp }
-import ./main
 import ./units { Kilo }
 
 with scenarios
-
-fn with_server(scenario: fn()) { scenarios.run(main.main, scenario) }
 
 // These are README.md's settings.
 fn set_amps(owner: TestClient, watts_per_amp: Str?, charger_kw: Str = "11") -> Reply {

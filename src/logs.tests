@@ -1,7 +1,6 @@
 // A caller may paste a key or their own words anywhere, so the log mustn't quote a request.
 import server/scenarios { checkpoint, wait }
-import ./helpers { at, issue_key, reading_json, set_up, settings_json }
-import ./main
+import ./helpers { at, issue_key, reading_json, set_up, settings_json, with_server }
 
 with scenarios
 
@@ -33,7 +32,7 @@ fn requests() -> List<(Text, Text, Text)> {
 }
 
 test "no text that a caller sends reaches the log, from a path, a header or a body" {
-  scenarios.run(main.main, () => {
+  with_server(() => {
     ann = set_up("ann")
     secret = issue_key(ann, "Ola", "driver").text_at("key")
 
@@ -52,7 +51,7 @@ test "no text that a caller sends reaches the log, from a path, a header or a bo
 
 // After restoring a backup, the operator needs this to revoke it again.
 test "the log says which key was revoked" {
-  scenarios.run(main.main, () => {
+  with_server(() => {
     ann = set_up("ann")
     (id, since) = (issue_key(ann, "Ola", "driver").text_at("id"), checkpoint())
     expect ann.delete("/keys/{id}").status() == 204

@@ -8,12 +8,10 @@ import server/scenarios { anonymous, checkpoint, day, kill, start, stored_rows, 
 import server/two_worlds
 import ./helpers {
   add_routine, ask, at, holder_of, issue_key, log_in, reading_json, report, report_all, set_up,
-  settings_json, sign_up, usual_tiers, with_key,
+  settings_json, sign_up, usual_tiers, with_key, with_server,
 }
 
 with scenarios
-
-fn with_server(scenario: fn()) { scenarios.run(main, scenario) }
 
 test "the owner's settings outlast a crash" {
   with_server(() => {

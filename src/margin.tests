@@ -1,19 +1,17 @@
 // No meter is exact, so the charger leaves some of each hour's room unused.
-import json
 import server/scenarios
-import ./helpers { ask, ask_for_60_kwh, january_night, log_in, report, settings_json, skip_to }
-import ./main
+import ./helpers {
+  ask, ask_for_60_kwh, january_night, log_in, report, settings_json, skip_to, units_at, with_server,
+}
 import ./units { Kilo }
 
 with scenarios
-
-fn with_server(scenario: fn()) { scenarios.run(main.main, scenario) }
 
 test "a meter that rounds to two decimals costs no tier" {
   with_server(() => {
     ann = january_night()
     ask_for_60_kwh(ann)
-    used = json.decode<Kilo>(ann.get("/limit").json_at("limit_kwh")).units + 1_000
+    used = units_at(ann.get("/limit"), "limit_kwh") + 1_000
 
     skip_to("01-10T02:00")
     report(ann, "01-10T01:00", "{Kilo.units(used.round_up(10))}")

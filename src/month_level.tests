@@ -2,13 +2,10 @@
 import server/scenarios { Reply, TestClient }
 import ./helpers {
   Keys, add_routine, ask, example_household, log_in, report, sign_up, skip_to, sundays_of,
-  working_days,
+  with_server, working_days,
 }
-import ./main
 
 with scenarios
-
-fn with_server(scenario: fn()) { scenarios.run(main.main, scenario) }
 
 fn bookings_in(month: Str, client: TestClient) -> Reply {
   client.get("/months/2027-{month}/bookings")

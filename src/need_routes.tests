@@ -1,11 +1,9 @@
 import tasks
 import server/scenarios { kill, start, stored_rows }
-import ./helpers { ask, holder_of, issue_key, set_up, sign_up, skip_to, with_key }
+import ./helpers { ask, holder_of, issue_key, set_up, sign_up, skip_to, with_key, with_server }
 import ./main
 
 with scenarios
-
-fn with_server(scenario: fn()) { scenarios.run(main.main, scenario) }
 
 test "a need is saved once for each idempotency key, and deliveries only add up" {
   with_server(() => {

@@ -3,12 +3,10 @@
 import server/scenarios { Reply, TestClient, stored_rows, wait }
 import ./helpers {
   ask, holder_of, issue_key, reading_json, report_all, set_up, settings_json, sundays_of, with_key,
+  with_server,
 }
-import ./main
 
 with scenarios
-
-fn with_server(scenario: fn()) { scenarios.run(main.main, scenario) }
 
 fn replies_kept() -> Int { stored_rows("kit_keys_used").size }
 

@@ -1,11 +1,8 @@
 import tasks
 import server/scenarios { kill, start }
-import ./helpers { add_routine, holder_of, issue_key, set_up, sundays_of, with_key }
-import ./main
+import ./helpers { add_routine, holder_of, issue_key, set_up, sundays_of, with_key, with_server }
 
 with scenarios
-
-fn with_server(scenario: fn()) { scenarios.run(main.main, scenario) }
 
 test "routines are listed oldest first, are saved once for each retry, and outlast a crash" {
   with_server(() => {

@@ -1,11 +1,10 @@
 // An hour only goes above the usual peak as far as the needs call for.
 import server/scenarios
-import ./helpers { Keys, add_routine, ask, charges_in, example_household, hours_of, report }
-import ./main
+import ./helpers {
+  Keys, add_routine, ask, charges_in, example_household, hours_of, report, with_server,
+}
 
 with scenarios
-
-fn with_server(scenario: fn()) { scenarios.run(main.main, scenario) }
 
 test "a peak that's already set is only used as far as a need calls for" {
   (kwh, limit_kw) = each((0, "2.000"), (10, "2.000"), (15, "3.000"), (20, "4.000"))

@@ -4,13 +4,10 @@ import tasks
 import server/scenarios { TestClient, kill, start }
 import ./helpers {
   ask_for_60_kwh, january_night, reading_json, report, report_all, settings_json, sign_up, skip_to,
-  with_key,
+  with_key, with_server,
 }
-import ./main
 
 with scenarios
-
-fn with_server(scenario: fn()) { scenarios.run(main.main, scenario) }
 
 const agreement = "/months/2027-01/agreement"
 
