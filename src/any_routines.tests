@@ -3,7 +3,7 @@ import json
 import time { Date }
 import server/scenarios { Reply, TestClient, kill, start }
 import ./helpers {
-  amps_in, at, report_all, room_in, sign_up, skip_to_moment, units_at, valid_until, watts_drawn,
+  amps_in, at, report_all, room_in, set_up, skip_to_moment, units_at, valid_until, watts_drawn,
   with_key, with_server,
 }
 import ./ledger { Entry, Ledger, Routine, Settings, clock_date }
@@ -161,11 +161,7 @@ fn Scene.check_limit(self) {
 
 fn Scene.new(now: Moment, settings: Settings) -> Scene {
   skip_to_moment(now)
-  owners = [sign_up("ann"), sign_up("bo")]
-  for owner in owners {
-    expect owner.put("/household", settings.json()).status() == 200
-  }
-
+  owners = [set_up("ann", settings.json()), set_up("bo", settings.json())]
   Scene {
     driver: with_key(owners[0], "driver"),
     quiet: with_key(owners[1], "driver"),

@@ -2,7 +2,7 @@
 import tasks
 import server/scenarios { Reply, TestClient, kill, start, stored_rows }
 import ./helpers {
-  Keys, add_routine, ask, at, charges_in, every_day, example_household, holder_of, hours_of,
+  Clients, add_routine, ask, at, charges_in, every_day, holder_of, hours_of, household_at,
   issue_key, log_in, set_up, skip_to, skip_to_moment, sundays_of, with_key, with_server,
   working_days,
 }
@@ -20,7 +20,7 @@ fn deliver(charger: TestClient, id: Str, kwh: Int) -> Reply {
 
 test "a booking is listed and planned for before it begins, and is served from then on" {
   with_server(() => {
-    Keys { driver, charger, .. } = example_household("01-11T12:00")
+    Clients { driver, charger, .. } = household_at("01-11T12:00")
     routine_id = add_routine(driver, 12, working_days, "17:00", "07:00").text_at("id")
     expect listed(charger, "from") == ["{at("01-11T17:00")}"]
     expect listed(charger, "by") == ["{at("01-12T07:00")}"]
@@ -37,7 +37,7 @@ test "a booking is listed and planned for before it begins, and is served from t
 
 test "a booking's id, what it has had and that it's canceled all outlast a crash" {
   with_server(() => {
-    Keys { driver, charger, .. } = example_household("01-11T12:00")
+    Clients { driver, charger, .. } = household_at("01-11T12:00")
     _ = add_routine(driver, 12, working_days, "17:00", "07:00")
     skip_to("01-12T01:00")
     expect listed(driver, "by") == ["{at("01-12T07:00")}", "{at("01-13T07:00")}"]
@@ -64,7 +64,7 @@ test "a booking's id, what it has had and that it's canceled all outlast a crash
 
 test "nothing is planned for a booking before it begins, and other needs are served meanwhile" {
   with_server(() => {
-    Keys { driver, charger, .. } = example_household("01-11T22:00")
+    Clients { driver, charger, .. } = household_at("01-11T22:00")
     _ = add_routine(driver, 3, ["tue"], "01:30", "03:00")
     other = ask(driver, 1, "01-12T04:00")
     expect other.json_at("from") == "null" and other.json_at("routine_id") == "null"
@@ -75,7 +75,7 @@ test "nothing is planned for a booking before it begins, and other needs are ser
 
 test "the limit reckons with a second car's booking before it begins" {
   with_server(() => {
-    Keys { driver, charger, .. } = example_household("01-09T17:00")
+    Clients { driver, charger, .. } = household_at("01-09T17:00")
     _ = sundays_of(driver, 20)
     expect charger.get("/limit").json_at("limit_kw") == "0.286"
     first = listed(driver, "id")[0]
@@ -89,7 +89,7 @@ test "the limit reckons with a second car's booking before it begins" {
 
 test "a booking that's under way when its routine is made counts, and one that has ended doesn't" {
   with_server(() => {
-    Keys { driver, charger, .. } = example_household("01-12T06:59")
+    Clients { driver, charger, .. } = household_at("01-12T06:59")
     _ = add_routine(driver, 12, ["tue"], "17:00", "07:00")
     ended = add_routine(driver, 12, ["tue"], "17:00", "06:59").text_at("id")
     expect listed(driver, "from") == ["{at("01-11T17:00")}"]
@@ -99,7 +99,7 @@ test "a booking that's under way when its routine is made counts, and one that h
 
 test "a booking takes deliveries from when it's listed to the end of the day after it's due" {
   with_server(() => {
-    Keys { driver, charger, .. } = example_household("01-11T12:00")
+    Clients { driver, charger, .. } = household_at("01-11T12:00")
     id = "{add_routine(driver, 12, ["wed"], "17:00", "07:00").text_at("id")}-2027-01-13"
     statuses = ["01-11T23:59", "01-12T00:00", "01-14T23:59", "01-15T00:00"].map(time => {
       skip_to(time)
@@ -112,7 +112,7 @@ test "a booking takes deliveries from when it's listed to the end of the day aft
 
 test "a routine keeps at most four rows, and they end with it" {
   with_server(() => {
-    Keys { driver, charger, .. } = example_household("01-11T12:00")
+    Clients { driver, charger, .. } = household_at("01-11T12:00")
     routine_id = add_routine(driver, 12, every_day, "00:00", "00:00").text_at("id")
     for day in 0..9 {
       skip_to_moment(at("01-11T12:00") + 24h * day)
@@ -157,7 +157,7 @@ test "a booking is canceled by its routine's driver or the owner, and by nobody 
 
 test "whatever fails, deliveries that race with a cancellation neither undo it nor get lost" {
   with_server(() => {
-    Keys { driver, charger, .. } = example_household("01-12T01:00")
+    Clients { driver, charger, .. } = household_at("01-12T01:00")
     _ = add_routine(driver, 12, every_day, "17:00", "07:00")
     ids = listed(driver, "id")
     replies = simulate(() => tasks.map_index(4, i => match i {

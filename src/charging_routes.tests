@@ -1,14 +1,14 @@
 import server/scenarios
 import ./helpers {
-  ask, at, charges_in, hours_of, log_in, report, set_up, settings_json, skip_to, with_key,
-  with_server,
+  ask, at, charges_in, hours_of, log_in, no_margin, report, set_up, settings_json, skip_to,
+  with_key, with_server,
 }
 
 with scenarios
 
 test "the charger may reuse today's peak, but not tomorrow" {
   with_server(() => {
-    ann = set_up("ann")
+    ann = set_up("ann", no_margin)
     (meter, charger) = (with_key(ann, "meter"), with_key(ann, "charger"))
     skip_to("03-01T22:00")
     expect charger.get("/limit").json_at("limit_kw") == "2.000"  // Up to the usual peak.
@@ -28,7 +28,7 @@ test "the charger may reuse today's peak, but not tomorrow" {
 
 test "the room shrinks as the meter reports, until a higher tier is unavoidable" {
   with_server(() => {
-    ann = set_up("ann", usual_peak_kw: 0)
+    ann = set_up("ann", settings_json(usual_peak_kw: 0, margin_kwh: "0"))
     skip_to("03-03T18:30")
     report(ann, "03-01T17:00", "5")
     report(ann, "03-02T17:00", "4")
@@ -50,7 +50,7 @@ test "the room shrinks as the meter reports, until a higher tier is unavoidable"
 
 test "a need raises the limit as far as the tier allows, and further once the owner agrees" {
   with_server(() => {
-    ann = set_up("ann")
+    ann = set_up("ann", no_margin)
     (driver, charger) = (with_key(ann, "driver"), with_key(ann, "charger"))
     skip_to("03-03T01:00")
     report(ann, "03-01T17:00", "4")
@@ -73,7 +73,7 @@ test "a need raises the limit as far as the tier allows, and further once the ow
 
 test "the plan says what a higher tier would make possible, and agreeing to it does just that" {
   with_server(() => {
-    ann = set_up("ann")
+    ann = set_up("ann", no_margin)
     driver = with_key(ann, "driver")
     skip_to("03-03T01:00")
     report(ann, "03-01T17:00", "4")
@@ -96,7 +96,7 @@ test "the plan says what a higher tier would make possible, and agreeing to it d
 
 test "an agreement ends with its month, even in the middle of a night" {
   with_server(() => {
-    charger = with_key(set_up("ann"), "charger")
+    charger = with_key(set_up("ann", no_margin), "charger")
     skip_to("03-31T22:00")  // Summer time has begun, so it's an hour before midnight.
     ann = log_in("ann")
     _ = ann.put("/months/2027-03/agreement", `{"tier":4}`)
@@ -116,7 +116,7 @@ test "an agreement ends with its month, even in the middle of a night" {
 
 test "the hour that the clocks repeat is an hour of its own" {
   with_server(() => {
-    _ = set_up("ann")
+    _ = set_up("ann", no_margin)
     skip_to("10-31T02:00")  // Clocks show 02:00 for the second time.
     ann = log_in("ann")
     report(ann, "10-31T01:00", "6")
@@ -131,7 +131,7 @@ test "the hour that the clocks repeat is an hour of its own" {
 
 test "a need at dinner time waits for the night, or for room that the house leaves unused" {
   with_server(() => {
-    ann = set_up("ann")
+    ann = set_up("ann", no_margin)
     skip_to("03-01T17:00")
     _ = ask(ann, 12, "03-02T07:00")
     limit = ann.get("/limit")
@@ -153,7 +153,7 @@ test "the daytime runs from 06:00 to 22:00 by the clock, even on a day when it c
   (day, hours) =
     each(("03-01", [5, 6, 21, 22]), ("03-28", [4, 5, 20, 21]), ("10-31", [5, 6, 21, 22]))
   with_server(() => {
-    charger = with_key(set_up("ann"), "charger")
+    charger = with_key(set_up("ann", no_margin), "charger")
     limits = hours.map(hour => {
       skip_to("{day}T{hour.zero_pad(2)}:00")
       charger.get("/limit").json_at("limit_kw")
@@ -167,7 +167,7 @@ test "the plan goes by tomorrow's clock too, in a night that's an hour shorter o
   // Each is from 21:00 to 07:00 by the clock.
   (from, by, night) = each(("03-27T21:00", "03-28T06:00", 7), ("10-30T20:00", "10-31T07:00", 9))
   with_server(() => {
-    driver = with_key(set_up("ann"), "driver")
+    driver = with_key(set_up("ann", no_margin), "driver")
     skip_to(from)
     _ = ask(driver, 3 * night + 2, by)
     expect charges_in(driver.get("/plan"))
@@ -179,8 +179,7 @@ test "by day, a peak is shared with the higher of the house's two powers" {
   // Each need takes all that sets no new peak.
   (house_kw, kwh, by_day, by_night) = each((1, 28, "4.000", "6.000"), (4, 9, "3.000", "3.000"))
   with_server(() => {
-    ann = set_up("ann")
-    expect ann.put("/household", settings_json(house_kw: house_kw)).status() == 200
+    ann = set_up("ann", settings_json(house_kw: Kilo(house_kw), margin_kwh: "0"))
     report(ann, "03-01T07:00", "7")
     skip_to("03-01T21:00")
     need = ask(ann, kwh, "03-02T06:00").text_at("id")
@@ -193,7 +192,7 @@ test "by day, a peak is shared with the higher of the house's two powers" {
 
 test "an evening's plan and its higher tiers leave the house its usual peak" {
   with_server(() => {
-    ann = set_up("ann")
+    ann = set_up("ann", no_margin)
     skip_to("03-03T17:00")
     report(ann, "03-01T17:00", "4")
     report(ann, "03-02T17:00", "4")
@@ -210,7 +209,7 @@ test "an evening's plan and its higher tiers leave the house its usual peak" {
 
 test "a month's last day isn't promised room that the house will use the day before" {
   with_server(() => {
-    driver = with_key(set_up("ann"), "driver")
+    driver = with_key(set_up("ann", no_margin), "driver")
     skip_to("03-30T09:00")
     report(log_in("ann"), "03-29T17:00", "10")
     _ = ask(driver, 30, "03-31T05:00")  // That's 06:00 by the clock.
@@ -225,7 +224,7 @@ test "a month's last day isn't promised room that the house will use the day bef
 
 test "a quiet day isn't filled to the usual peak if the month's last night needs the room" {
   with_server(() => {
-    _ = set_up("ann")
+    _ = set_up("ann", no_margin)
     skip_to("01-30T23:00")
     ann = log_in("ann")
     for day in [28, 29, 30] { report(ann, "01-{day}T17:00", "1.5") }

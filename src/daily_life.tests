@@ -4,9 +4,9 @@ import random
 import time { YearMonth }
 import server/scenarios { TestClient }
 import ./helpers {
-  Keys, Margin, add_routine, at, every_day, example_household, log_in, report_all, set_up,
-  settings_json, sign_up, skip_to_moment, units_at, usual_tiers, valid_until, watts_drawn, with_key,
-  with_server, working_days,
+  Clients, Margin, add_routine, at, every_day, household_at, log_in, no_margin, report_all,
+  settings_json, skip_to_moment, units_at, valid_until, watts_drawn, with_key, with_server,
+  working_days,
 }
 import ./ledger { Entry, Ledger, Settings, WattsPerAmp, clock_date, clock_hour, hour_start }
 import ./units { Kilo }
@@ -40,17 +40,10 @@ type Home {
   cars: List<Car> = [],
 }
 
-fn Home.new(owner: TestClient, start: Moment, reading_every: Duration) -> Home {
-  home = Home {
-    meter: with_key(owner, "meter"),
-    charger: with_key(owner, "charger"),
-    driver: with_key(owner, "driver"),
-    now: start,
-    reading_every,
-  }
-
-  skip_to_moment(start)
-  home
+fn Home.new(local: Str, settings: Str, reading_every: Duration = 1h) -> Home {
+  Clients { owner, driver, charger, meter } = household_at(local, settings)
+  watts_per_amp = json.decode<Int?>(owner.get("/household").json_at("watts_per_amp"))
+  Home { meter, charger, driver, now: at(local), reading_every, watts_per_amp }
 }
 
 fn Home.plug_in(edit self, wh: Int, due: Moment) {
@@ -119,7 +112,7 @@ fn Home.send(edit self, reading: Entry) {
 // The house draws 1 kW, and 3 kW from 17:00 to 18:00. That's when the car is plugged in, from the
 // 1st to the 30th, and it's needed at 07:00.
 fn live_through_january(wh: Int, reading_every: Duration) -> Home {
-  var home = Home(set_up("ann"), at("01-01T00:00"), reading_every)
+  var home = Home("01-01T00:00", no_margin, reading_every)
   while home.now < at("02-01T00:00") {
     if home.cars.size < 30 and home.now == at("01-01T17:00") + 24h * home.cars.size {
       home.plug_in(wh, home.now + 14h)
@@ -154,7 +147,7 @@ test "a large need at dinner time every day costs no tier" {
 test "45 kWh every night gets an even share of the month, in the same tier" {
   set_time_limit(300s)
   with_server(() => {
-    Keys { driver, charger, meter } = example_household("01-01T12:00")
+    Clients { driver, charger, meter, .. } = household_at("01-01T12:00")
     _ = add_routine(driver, 45, every_day, "22:00", "07:00")
 
     var charged = Map<Text, Int>(), now = at("01-01T12:00")
@@ -180,16 +173,6 @@ test "45 kWh every night gets an even share of the month, in the same tier" {
   })
 }
 
-// Returns a household with README.md's settings and no readings.
-fn example_home(local: Str, watts_per_amp: Int? = none) -> Home {
-  owner = sign_up("ann")
-  settings = settings_json(margin_kwh: none, watts_per_amp: json.encode(watts_per_amp))
-  expect owner.put("/household", settings).status() == 200
-  var home = Home(owner, at(local), 1h)
-  home.watts_per_amp = watts_per_amp
-  home
-}
-
 fn Home.live_an_hour(edit self, night_watts: Int = 1_000) {
   @live(1h, if 6 <= clock_hour(@now) < 22 { 3_000 } else { night_watts })
 }
@@ -198,7 +181,7 @@ test "a house that draws more at night than its owner said only peaks higher by 
   set_time_limit(300s)
   (night_watts, average_kw) = each((1_150, "3.150"), (1_500, "3.500"))
   with_server(() => {
-    var home = example_home("01-01T00:00")
+    var home = Home("01-01T00:00", settings_json())
     while home.now < at("02-01T00:00") {
       if clock_hour(home.now) == 22 and home.cars.size < 30 { home.plug_in(15_000, home.now + 8h) }
       home.live_an_hour(night_watts)
@@ -215,7 +198,7 @@ test "a need in the evening is met in whole amperes, in the same tier" {
   (from, wh, by) =
     each(("01-04T21:00", 30_000, "01-05T06:00"), ("01-04T20:00", 55_000, "01-05T07:00"))
   with_server(() => {
-    var home = example_home(from, watts_per_amp: 690)
+    var home = Home(from, settings_json(watts_per_amp: "690"))
     home.plug_in(wh, at(by))
     while home.now < at("02-01T00:00") { home.live_an_hour() }
     expect kwh_of(home.cars[0].charged).units >= wh - 100
@@ -226,7 +209,7 @@ test "a need in the evening is met in whole amperes, in the same tier" {
 test "so is each of a month's bookings" {
   set_time_limit(300s)
   with_server(() => {
-    var home = example_home("01-04T12:00", watts_per_amp: 690)
+    var home = Home("01-04T12:00", settings_json(watts_per_amp: "690"))
     _ = add_routine(home.driver, 30, working_days, "22:00", "07:00")
     while home.now < at("02-01T00:00") {
       if clock_hour(home.now) == 22 {
@@ -293,9 +276,12 @@ data Days {
   seed: u32,
 }
 
-fn Days.most_for_house(self, moment: Moment) -> Int {
-  if 6 <= clock_hour(moment) < 22 { max(@usual_peak, @house) } else { @house }
+fn Days.settings(self) -> Settings {
+  Days { charger_kw, house, usual_peak, margin, watts_per_amp, .. } = self
+  Settings { tariff: :usual, target: 2, charger_kw, house, usual_peak, margin, watts_per_amp }
 }
+
+fn Days.most_for_house(self, moment: Moment) -> Int { @settings().house_at(moment) }
 
 // The watt-hours that the charger can deliver between two times, under the usual peak. A usual
 // peak that's close to the tier's edge has the margin taken out of it. For a charger that takes
@@ -312,25 +298,16 @@ fn Days.room_under_usual_peak(self, from: Moment, to: Moment) -> Int {
   joules.sum() / joules_per_wh
 }
 
-fn Days.set_up(self) -> Home {
-  owner = sign_up("ann")
-  settings = """
-    \{"tiers":{usual_tiers},"target_tier":2,"charger_kw":{@charger_kw},
-    "house_kw":{Kilo.units(@house)},"usual_peak_kw":{Kilo.units(@usual_peak)},
-    "margin_kwh":{Kilo.units(@margin.wh())},"watts_per_amp":{json.encode(@watts_per_amp)}}
-    """
-  expect owner.put("/household", settings).status() == 200
-
+fn Days.home(self) -> Home {
   reading_every = if @is_meter_hourly { 1h } else { @pace.step }
-  var home = Home(owner, at("{@season.first_day}T00:00"), reading_every)
+  var home = Home("{@season.first_day}T00:00", @settings().json(), reading_every)
   home.stops_at_need = @stops_at_need
-  home.watts_per_amp = @watts_per_amp
   home
 }
 
 // `wanted` gives the size of a need that's made at one time and is due at another.
 fn Days.live_through(self, wanted: fn(Moment, Moment) -> Int) -> Home {
-  var home = @set_up(), rng = random.new(@seed)
+  var home = @home(), rng = random.new(@seed)
   steps_in_23_hours = 23 * 3_600 / @pace.step.seconds()
   end = home.now + 72h
   var arrival = home.now + @pace.step * rng.below(steps_in_23_hours)
@@ -387,7 +364,7 @@ test "while the needs fit, an error never adds up from hour to hour" (
   (house, usual_peak) = (drawn.house / 4, drawn.usual_peak * 3 / 5)
   days = Days { ..drawn, house, usual_peak, margin: :zero, is_meter_hourly: true }
   with_server(() => {
-    var home = days.set_up()
+    var home = days.home()
     home.live(1h, first_hour)
     home.highest_hour = 0
     for hour in 1..72 {
@@ -407,7 +384,7 @@ test "while the needs fit, an error never adds up from hour to hour" (
 test "a need that only just fits raises no peak, though its deliveries are rounded down" {
   (step, reading_every) = each((10m, 10m), (20m, 20m), (20m, 1h))
   with_server(() => {
-    var home = Home(set_up("ann"), at("03-01T22:00"), reading_every)
+    var home = Home("03-01T22:00", no_margin, reading_every)
     home.plug_in(16_000, at("03-02T06:00"))
     while home.now < at("03-02T06:00") { home.live(step, 1_000) }
     expect kwh_of(home.highest_hour) == 3 and kwh_of(home.cars[0].charged) == 16
@@ -417,11 +394,7 @@ test "a need that only just fits raises no peak, though its deliveries are round
 test "a car that falls behind on whole amperes catches up, and is ready" {
   (watts_per_amp, kwh) = (each(230, 690), each(8, 10, 15))
   with_server(() => {
-    owner = sign_up("ann")
-    settings = settings_json(margin_kwh: none, watts_per_amp: "{watts_per_amp}")
-    expect owner.put("/household", settings).status() == 200
-    var home = Home(owner, at("01-05T01:00"), 1h)
-    home.watts_per_amp = watts_per_amp
+    var home = Home("01-05T01:00", settings_json(watts_per_amp: "{watts_per_amp}"))
     home.plug_in(kwh * 1_000, at("01-05T06:00"))
     while home.now < at("01-05T06:00") { home.live(1h, 1_000) }
     expect kwh_of(home.cars[0].charged).units == kwh * 1_000
@@ -442,7 +415,7 @@ test "a charger that follows limit_a gets what the plan promised" (
   set_time_limit(120s)
   days = Days { ..drawn, watts_per_amp, charger_kw: 22, stops_at_need: true }
   with_server(() => {
-    var home = days.set_up()
+    var home = days.home()
     for _ in 0..made_after { home.live(1h, days.most_for_house(home.now)) }
     home.plug_in(kwh * 1_000, home.now + 1h * due_in)
     planned = units_at(home.driver.get("/plan"), "planned_kwh")
@@ -528,10 +501,8 @@ fn decide(decision: Decision, home: Home, edit ledger: Ledger) {
 // lowered it or its powers aren't inside it, but never in an hour that the charger has drawn in
 // since the owner's last decision.
 fn BusyDays.live_through(self) -> Ledger {
-  owner = sign_up("ann")
-  expect owner.put("/household", @settings.json()).status() == 200
   reading_every = if @is_meter_hourly { 1h } else { @pace.step }
-  var home = Home(owner, at("{@season.first_day}T00:00"), reading_every)
+  var home = Home("{@season.first_day}T00:00", @settings.json(), reading_every)
   home.post = @post
   home.stops_at_need = @stops_at_need
 
@@ -617,11 +588,9 @@ test "however and whenever the owner lowers the tier, the charger doesn't go on 
   set_time_limit(120s)
   lowering = each(Lowering.all)
   with_server(() => {
-    (owner, from) = (sign_up("ann"), at("03-10T01:00"))
-    var home = Home(owner, from, meter.step), ledger = Ledger { settings }
+    var home = Home("03-10T01:00", settings.json(), meter.step), ledger = Ledger { settings }
     home.post = post
-    home.watts_per_amp = settings.watts_per_amp
-    decide(:change(settings), home, edit ledger)
+    from = home.now
     for index, wh in peaks {
       hour = from - 24h * (index + 1)
       ledger.entries.push(Entry { from: hour, to: hour + 1h, wh })

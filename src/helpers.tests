@@ -51,14 +51,15 @@ pub fn Margin.wh(self) -> Int {
   if self is :of(wh) { wh } else { 0 }
 }
 
-// With the usual tiers, tier 2 ends at 5 kW. With no margin, a scene's figures show a tier's very
-// edge. A `margin_kwh` or a `watts_per_amp` of none is left out.
+// The body of a `PUT /household`. By default it has README.md's settings, where tier 2 ends at 5 kW
+// and the margin is 0.1 kWh. A text is sent as it is, so that it can be invalid, and a none is left
+// out.
 pub fn settings_json(
   target_tier: Int = 2,
-  usual_peak_kw: Int = 3,
+  usual_peak_kw: Kilo = 3,
   tiers: Str = usual_tiers,
-  house_kw: Int = 1,
-  margin_kwh: Str? = "0",
+  house_kw: Kilo = 1,
+  margin_kwh: Str? = none,
   charger_kw: Str = "11",
   watts_per_amp: Str? = none,
 ) -> Text {
@@ -70,10 +71,41 @@ pub fn settings_json(
     """
 }
 
+const example_settings = settings_json()
+
+// With no margin, a scene's figures show a tier's very edge.
+pub const no_margin = settings_json(margin_kwh: "0")
+
 // Returns the owner of a new household.
-pub fn set_up(name: Str, usual_peak_kw: Int = 3) -> TestClient {
+pub fn set_up(name: Str, settings: Str = example_settings) -> TestClient {
   owner = sign_up(name)
-  expect owner.put("/household", settings_json(usual_peak_kw: usual_peak_kw)).status() == 200
+  expect owner.put("/household", settings).status() == 200
+  owner
+}
+
+pub data Clients { owner: TestClient, driver: TestClient, charger: TestClient, meter: TestClient }
+
+// Sets up a household for "ann" at this time, with a key for each role and no readings.
+pub fn household_at(local: Str, settings: Str = example_settings) -> Clients {
+  skip_to(local)
+  owner = set_up("ann", settings)
+  clients = Clients {
+    driver: with_key(owner, "driver"),
+    charger: with_key(owner, "charger"),
+    meter: with_key(owner, "meter"),
+    owner,
+  }
+
+  skip_to(local)  // Signing up takes time.
+  clients
+}
+
+// Returns the owner of such a household at 01:00 on 10 January. The month has these peaks, from the
+// 2nd on, so by default an hour has room for 5.199 kWh.
+pub fn january_night(peaks: List<Text> = ["4.9", "4.9"]) -> TestClient {
+  Clients { owner, meter, .. } = household_at("01-10T01:00")
+  for index, kwh in peaks { report(meter, "01-0{index + 2}T17:00", kwh) }
+  skip_to("01-10T01:00")
   owner
 }
 
@@ -135,34 +167,6 @@ pub const every_day: List<Text> = ["mon", "tue", "wed", "thu", "fri", "sat", "su
 
 pub fn sundays_of(driver: TestClient, kwh: Int) -> Reply {
   add_routine(driver, kwh, ["sun"], "17:00", "07:00")
-}
-
-// Returns the owner of a household with README.md's settings, at 01:00 on 10 January. The month has
-// these peaks, from the 2nd on, so by default an hour has room for 5.199 kWh.
-pub fn january_night(peaks: List<Text> = ["4.9", "4.9"]) -> TestClient {
-  skip_to("01-10T01:00")
-  owner = sign_up("ann")
-  expect owner.put("/household", settings_json(margin_kwh: none)).status() == 200
-  for index, kwh in peaks { report(owner, "01-0{index + 2}T17:00", kwh) }
-  skip_to("01-10T01:00")  // Signing up takes time.
-  owner
-}
-
-pub data Keys { driver: TestClient, charger: TestClient, meter: TestClient }
-
-// Sets up a household for "ann" at this time, with README.md's settings and no readings.
-pub fn example_household(local: Str) -> Keys {
-  skip_to(local)
-  owner = sign_up("ann")
-  expect owner.put("/household", settings_json(margin_kwh: none)).status() == 200
-  keys = Keys {
-    driver: with_key(owner, "driver"),
-    charger: with_key(owner, "charger"),
-    meter: with_key(owner, "meter"),
-  }
-
-  skip_to(local)  // Signing up takes time.
-  keys
 }
 
 // An amount in kWh or kW, as watt-hours or watts.

@@ -1,8 +1,7 @@
 // A reading that no household could draw in its time is refused, since it would lift the tier.
 import server/scenarios { TestClient }
 import ./helpers {
-  Keys, example_household, log_in, reading_json, report_all, settings_json, sign_up, skip_to,
-  with_server,
+  Clients, household_at, reading_json, report_all, settings_json, sign_up, skip_to, with_server,
 }
 
 with scenarios
@@ -14,8 +13,8 @@ fn tier_in_force(client: TestClient) -> Int { client.get("/limit").int_at("tier_
 // The charger, the house by day and another 50 kW come to 64 kW.
 test "an impossible reading is refused, along with those sent with it, but not as a correction" {
   with_server(() => {
-    Keys { driver, meter, .. } = example_household("01-05T12:30")
-    (owner, good) = (log_in("ann"), reading_json("01-05T11:00", "3"))
+    Clients { owner, driver, meter, .. } = household_at("01-05T12:30")
+    good = reading_json("01-05T11:00", "3")
     for bad in [from_noon("50", 0s), from_noon("1.001", 0s), from_noon("17.001", 15m)] {
       for refusal in [report_all(meter, [bad]), report_all(owner, [good, bad])] {
         expect refusal.status() == 400 and refusal.text_at("error") == "impossible_reading"
@@ -31,8 +30,7 @@ test "an impossible reading is refused, along with those sent with it, but not a
 test "the house counts at the higher of its two powers, even at night, and to the millisecond" {
   (length, most, too_much) = each((1h, "67", "67.001"), (600ms, "1.011", "1.012"))
   with_server(() => {
-    Keys { meter, .. } = example_household("01-05T12:30")
-    expect log_in("ann").put("/household", settings_json(house_kw: 5)).status() == 200
+    Clients { meter, .. } = household_at("01-05T12:30", settings_json(house_kw: 5))
     expect report_all(meter, [reading_json("01-05T01:00", too_much, length)]).status() == 400
     expect report_all(meter, [reading_json("01-05T01:00", most, length)]).status() == 200
   })

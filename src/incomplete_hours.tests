@@ -1,6 +1,6 @@
 // A month says how many of its hours the meter hasn't reported in full.
 import server/scenarios { TestClient }
-import ./helpers { Keys, example_household, report, skip_to, with_server }
+import ./helpers { Clients, household_at, report, skip_to, with_server }
 
 with scenarios
 
@@ -11,7 +11,7 @@ fn partial_and_missing(client: TestClient, month: Str) -> (Int, Int) {
 
 test "an hour that has ended is partial or missing, until a reading that covers it is kept" {
   with_server(() => {
-    Keys { driver, meter, .. } = example_household("01-01T03:30")
+    Clients { driver, meter, .. } = household_at("01-01T03:30")
     report(meter, "01-01T00:00", "1")
     report(meter, "01-01T01:00", "0.9", 55m)
     report(meter, "01-01T03:00", "0.3", 20m)
@@ -32,7 +32,7 @@ test "a month to come has no such hours, and a past one with no readings has all
   (month, missing) =
     each(("2027-02", 0), ("9999-12", 0), ("2026-10", 745), ("2026-03", 743), ("0000-01", 744))
   with_server(() => {
-    Keys { driver, .. } = example_household("01-01T03:30")
+    Clients { driver, .. } = household_at("01-01T03:30")
     expect partial_and_missing(driver, month) == (0, missing)
   })
 }

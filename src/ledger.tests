@@ -1,7 +1,7 @@
 // A plain model of one household, for the scenes of 2027. It uses none of the server's code.
 import json
 import time { Date, YearMonth }
-import ./helpers { Margin, Tariff, at, every_day }
+import ./helpers { Margin, Tariff, at, every_day, settings_json }
 import ./units { Kilo }
 
 // The seconds since 1970, as Norwegian clocks show them.
@@ -34,12 +34,16 @@ pub data Settings {
 }
 
 pub fn Settings.json(self) -> Text {
-  margin = if @margin is none { "" } else { ",\"margin_kwh\":{Kilo.units(@margin_wh())}" }
-  """
-    \{"tiers":{json.encode(@tariff.tiers())},"target_tier":{@target},"charger_kw":{@charger_kw},
-    "watts_per_amp":{json.encode(@watts_per_amp)},
-    "house_kw":{Kilo.units(@house)},"usual_peak_kw":{Kilo.units(@usual_peak)}{margin}}
-    """
+  margin_kwh: Text? = @margin.map(margin => "{Kilo.units(margin.wh())}")
+  settings_json(
+    target_tier: @target,
+    usual_peak_kw: Kilo.units(@usual_peak),
+    tiers: json.encode(@tariff.tiers()),
+    house_kw: Kilo.units(@house),
+    margin_kwh: margin_kwh,
+    charger_kw: "{@charger_kw}",
+    watts_per_amp: json.encode(@watts_per_amp),
+  )
 }
 
 pub fn Settings.margin_wh(self) -> Int { @margin?.wh() else 100 }

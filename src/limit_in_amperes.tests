@@ -1,30 +1,19 @@
 // Some chargers take a whole number of amperes, and no car charges on fewer than 6.
 import server/scenarios { Reply, TestClient, kill, start }
 import ./helpers {
-  ask, ask_for_60_kwh, at, january_night, report, settings_json, sign_up, skip_to, skip_to_moment,
-  sundays_of, valid_until, watts_drawn, with_server,
+  ask, ask_for_60_kwh, at, household_at, january_night, report, set_up, settings_json, skip_to,
+  skip_to_moment, sundays_of, valid_until, watts_drawn, with_server,
 }
 import ./ledger { Settings, WattsPerAmp }
 import ./units { Kilo }
 
 with scenarios
 
-// These are README.md's settings.
 fn set_amps(owner: TestClient, watts_per_amp: Str?, charger_kw: Str = "11") -> Reply {
-  owner.put(
-    "/household",
-    settings_json(margin_kwh: none, charger_kw: charger_kw, watts_per_amp: watts_per_amp),
-  )
+  owner.put("/household", settings_json(charger_kw: charger_kw, watts_per_amp: watts_per_amp))
 }
 
-// Returns the owner of a household with 230 W an ampere, and no readings.
-fn one_phase(local: Str = "01-05T01:00") -> TestClient {
-  skip_to(local)
-  owner = sign_up("ann")
-  expect set_amps(owner, "230").status() == 200
-  skip_to(local)  // Signing up takes time.
-  owner
-}
+const one_phase = settings_json(watts_per_amp: "230")
 
 fn limits(client: TestClient) -> Text {
   limit = client.get("/limit")
@@ -37,7 +26,7 @@ fn wait_for_the_next_step(client: TestClient) { skip_to_moment(valid_until(clien
 
 test "watts_per_amp is a whole number from 100 to 1,000, and outlasts a restart" {
   with_server(() => {
-    ann = one_phase()
+    ann = household_at("01-05T01:00", one_phase).owner
     for accepted in ["100", "1000", "230"] {
       expect set_amps(ann, accepted).json_at("watts_per_amp") == accepted
     }
@@ -56,7 +45,7 @@ test "watts_per_amp is a whole number from 100 to 1,000, and outlasts a restart"
 
 test "null, or leaving it out, removes watts_per_amp" {
   with_server(() => {
-    ann = one_phase()
+    ann = household_at("01-05T01:00", one_phase).owner
     expect set_amps(ann, each(some("null"), none)).json_at("watts_per_amp") == "null"
     expect ann.get("/household").json_at("watts_per_amp") == "null"
     expect limits(ann) == "2.000 kW, null A until 02:00:00"
@@ -72,7 +61,7 @@ test "the lower step is the limit rounded down, or 0 under 6 A, whether or not t
     ("690", "0 A until 01:31:01"),
   )
   with_server(() => {
-    ann = one_phase()
+    ann = household_at("01-05T01:00", one_phase).owner
     expect set_amps(ann, watts_per_amp).status() == 200
     if each(false, true) { expect ask(ann, 2, "01-05T06:00").status() == 201 }
     expect limits(ann) == "2.000 kW, {lower}"
@@ -85,7 +74,7 @@ test "the lower step is the limit rounded down, or 0 under 6 A, whether or not t
 test "the higher step is one more, and at least 6, and lasts until the hour ends" {
   (watts_per_amp, lower, higher) = each(("230", 8, 9), ("690", 0, 6))
   with_server(() => {
-    ann = one_phase()
+    ann = household_at("01-05T01:00", one_phase).owner
     expect set_amps(ann, watts_per_amp).status() == 200
     expect ask(ann, 2, "01-05T06:00").status() == 201
     skip_to_moment(valid_until(ann.get("/limit")) - 1s)
@@ -97,7 +86,7 @@ test "the higher step is one more, and at least 6, and lasts until the hour ends
 
 test "the steps are reckoned from the hour's reading" {
   with_server(() => {
-    ann = one_phase("01-05T01:30")
+    ann = household_at("01-05T01:30", one_phase).owner
     expect set_amps(ann, "690").status() == 200
     expect ask(ann, 2, "01-05T06:00").status() == 201
     report(ann, "01-05T01:00", "0.5", 30m)
@@ -112,7 +101,7 @@ test "a need that raises the limit has the same two steps" {
     ("690", "0 A until 01:16:32"),
   )
   with_server(() => {
-    ann = one_phase()
+    ann = household_at("01-05T01:00", one_phase).owner
     if each(false, true) { report(ann, "01-05T00:00", "4.5") }
     expect ask(ann, 15, "01-05T06:00").status() == 201
     expect set_amps(ann, watts_per_amp).status() == 200
@@ -124,7 +113,7 @@ test "a need that raises the limit has the same two steps" {
 
 test "so does a booking" {
   with_server(() => {
-    ann = one_phase("01-09T17:00")
+    ann = household_at("01-09T17:00", one_phase).owner
     expect sundays_of(ann, 20).status() == 201
     expect limits(ann) == "0.286 kW, 0 A until 17:47:34"
   })
@@ -134,7 +123,7 @@ test "there's no higher step past charger_kw" {
   (charger_kw, watts_per_amp, amps) =
     each(("3.600", "230", 15), ("3.600", "690", 0), ("3.680", "230", 16))
   with_server(() => {
-    ann = one_phase()
+    ann = household_at("01-05T01:00", one_phase).owner
     expect set_amps(ann, watts_per_amp, charger_kw).status() == 200
     expect ask(ann, 30, "01-05T06:00").status() == 201
     expect limits(ann) == "{charger_kw} kW, {amps} A until 02:00:00"
@@ -168,7 +157,7 @@ test "and inside the tier, late in an hour that's nearly full" {
 
 test "and out of the room that's kept for bookings to come" {
   with_server(() => {
-    ann = one_phase()
+    ann = household_at("01-05T01:00", one_phase).owner
     routine = sundays_of(ann, 60).text_at("id")  // That makes the level 4.966.
     expect ask(ann, 20, "01-05T06:00").status() == 201
     expect limits(ann) == "3.967 kW, 17 A until 01:45:08"
@@ -180,7 +169,7 @@ test "and out of the room that's kept for bookings to come" {
 
 test "a charger that waits for the meter gets no amperes either" {
   with_server(() => {
-    ann = one_phase()
+    ann = household_at("01-05T01:00", one_phase).owner
     expect ask(ann, 15, "01-05T06:00").status() == 201
     expect ann.put("/months/2027-01/agreement", `{"tier":3}`).status() == 200
     skip_to("01-05T01:20")
@@ -191,7 +180,7 @@ test "a charger that waits for the meter gets no amperes either" {
 
 test "a new watts_per_amp in mid-hour starts no wait, and changes only limit_a and valid_until" {
   with_server(() => {
-    ann = one_phase()
+    ann = household_at("01-05T01:00", one_phase).owner
     expect ask(ann, 15, "01-05T06:00").status() == 201
     expect sundays_of(ann, 20).status() == 201
     expect ann.put("/months/2027-01/agreement", `{"tier":3}`).status() == 200
@@ -237,8 +226,7 @@ test "from a reading to the hour's end, limit_a comes to the same energy as limi
   with_server(() => {
     var now = at("01-05T01:00") + 1s * read_at, joules = 0
     skip_to_moment(now)
-    ann = sign_up("ann")
-    expect ann.put("/household", settings.json()).status() == 200
+    ann = set_up("ann", settings.json())
     report(ann, "01-05T01:00", "{Kilo.units(settings.house * read_at / 3_600)}", 1s * read_at)
     if is_needed { expect ask(ann, 1_000, "01-05T06:00").status() == 201 }
 

@@ -10,6 +10,7 @@ import ./helpers {
   add_routine, ask, at, holder_of, issue_key, log_in, reading_json, report, report_all, set_up,
   settings_json, sign_up, usual_tiers, with_key, with_server,
 }
+import ./units { Kilo }
 
 with scenarios
 
@@ -29,7 +30,7 @@ test "the owner's settings outlast a crash" {
 test "an owner and a driver see their own household's settings, and no other's" {
   with_server(() => {
     owners = [sign_up("ann"), sign_up("bo"), sign_up("cy")]
-    saved = List.filled_by(3, i => owners[i].put("/household", settings_json(i + 1, i)))
+    saved = List.filled_by(3, i => owners[i].put("/household", settings_json(i + 1, Kilo(i))))
     for i, owner in owners {
       expect saved[i].int_at("target_tier") == i + 1
       for reader in [owner, with_key(owner, "driver")] {
@@ -225,7 +226,7 @@ fn set_up_customer(name: Str) -> Customer {
   (owner, spare) = (sign_up(name), log_in(name))
   fee = 987_650 + (access_test.names.find(name) else panic("that's one of the names"))
   tiers = usual_tiers.replace("410", "{fee}.43")
-  _ = owner.put("/household", settings_json(tiers: tiers, watts_per_amp: "230"))
+  _ = owner.put("/household", settings_json(tiers: tiers, margin_kwh: "0", watts_per_amp: "230"))
   driver = holder_of(issue_key(owner, "{name} driver", "driver"))
   meter = holder_of(issue_key(owner, "{name} meter", "meter"))
   charger = holder_of(issue_key(owner, "{name} charger", "charger"))

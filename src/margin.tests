@@ -64,7 +64,7 @@ test "the top tier has no margin" {
   with_server(() => {
     ann = january_night()
     ask_for_60_kwh(ann)
-    expect ann.put("/household", settings_json(target_tier: 4, margin_kwh: none)).status() == 200
+    expect ann.put("/household", settings_json(target_tier: 4)).status() == 200
     expect ann.get("/limit").json_at("limit_kw") == "11.000"
   })
 }

@@ -1,7 +1,7 @@
 // The month's level, and what each tier buys.
 import server/scenarios { Reply, TestClient }
 import ./helpers {
-  Keys, add_routine, ask, example_household, log_in, report, sign_up, skip_to, sundays_of,
+  Clients, add_routine, ask, household_at, log_in, report, sign_up, skip_to, sundays_of,
   with_server, working_days,
 }
 
@@ -19,7 +19,7 @@ fn of_tiers(reply: Reply, field: Str) -> List<Text> {
 
 test "a month's bookings are those to come, and one that spans two months counts in both" {
   with_server(() => {
-    Keys { driver, .. } = example_household("01-11T12:00")
+    Clients { driver, .. } = household_at("01-11T12:00")
     _ = add_routine(driver, 12, working_days, "17:00", "07:00")
     (january, february) = (bookings_in("01", driver), bookings_in("02", driver))
     expect totals(january) == "15 180.000" and totals(february) == "21 252.000"
@@ -36,7 +36,7 @@ test "a month's bookings are those to come, and one that spans two months counts
 
 test "a booking that only touches a month at midnight has no time in it" {
   with_server(() => {
-    Keys { driver, .. } = example_household("01-30T12:00")
+    Clients { driver, .. } = household_at("01-30T12:00")
     _ = add_routine(driver, 1, ["mon"], "22:00", "00:00")
     _ = add_routine(driver, 10, ["mon"], "00:00", "02:00")
     expect totals(bookings_in("01", driver)) == "1 1.000"
@@ -46,7 +46,7 @@ test "a booking that only touches a month at midnight has no time in it" {
 
 test "each tier has its own level and shortfall" {
   with_server(() => {
-    Keys { driver, .. } = example_household("01-05T01:00")
+    Clients { driver, .. } = household_at("01-05T01:00")
     _ = sundays_of(driver, 45)
     january = bookings_in("01", driver)
     expect totals(january) == "4 180.000"
@@ -63,7 +63,7 @@ test "each tier has its own level and shortfall" {
 
 test "bookings are only shown for this month and the next, once the household is set up" {
   with_server(() => {
-    Keys { driver, .. } = example_household("01-05T01:00")
+    Clients { driver, .. } = household_at("01-05T01:00")
     expect driver.get("/months/{each("2027-03", "2026-12", "9999-12")}/bookings").status() == 400
     expect bookings_in("01", sign_up("bo")).text_at("error") == "not_set_up"
   })
@@ -71,7 +71,7 @@ test "bookings are only shown for this month and the next, once the household is
 
 test "a night that's an hour shorter takes a higher level" {
   with_server(() => {
-    Keys { driver, .. } = example_household("02-01T12:00")
+    Clients { driver, .. } = household_at("02-01T12:00")
     expect of_tiers(bookings_in("02", driver), "level_kw") == ["0.000", "0.000", "0.000"]
     _ = add_routine(driver, 16, ["sun"], "22:00", "06:00")
     expect bookings_in("02", driver).json_at("tiers.0.level_kw") == "3.000"
@@ -86,7 +86,7 @@ test "the peaks that are already set limit the level" {
     (["5", "5", "4.999"], "4.715", "0.000"),
   )
   with_server(() => {
-    Keys { driver, meter, .. } = example_household("01-05T01:00")
+    Clients { driver, meter, .. } = household_at("01-05T01:00")
     for index, kwh in peaks { report(meter, "01-0{index + 2}T17:00", kwh) }
     _ = sundays_of(driver, 40)
     january = bookings_in("01", driver)
@@ -97,7 +97,7 @@ test "the peaks that are already set limit the level" {
 
 test "the level stops where the charger can draw no more" {
   with_server(() => {
-    Keys { driver, .. } = example_household("01-25T01:00")
+    Clients { driver, .. } = household_at("01-25T01:00")
     _ = add_routine(driver, 100, ["sun"], "22:00", "06:00")
     january = bookings_in("01", driver)
     expect january.json_at("tiers.2.level_kw") == "12.000"
@@ -107,7 +107,7 @@ test "the level stops where the charger can draw no more" {
 
 test "what a booking has had before it begins lowers the level" {
   with_server(() => {
-    Keys { driver, charger, .. } = example_household("01-30T12:00")
+    Clients { driver, charger, .. } = household_at("01-30T12:00")
     _ = add_routine(driver, 16, ["sun"], "22:00", "06:00")
     _ = charger.put("/needs/{charger.get("/needs").text_at("needs.0.id")}/delivered", `{"kwh":8}`)
     january = bookings_in("01", driver)
@@ -117,7 +117,7 @@ test "what a booking has had before it begins lowers the level" {
 
 test "a large need leaves the level to later days, until the routine ends" {
   with_server(() => {
-    Keys { driver, .. } = example_household("01-05T01:00")
+    Clients { driver, .. } = household_at("01-05T01:00")
     id = sundays_of(driver, 40).text_at("id")
     _ = ask(driver, 60, "01-05T06:00")
     (limit, plan) = (driver.get("/limit"), driver.get("/plan"))
@@ -136,7 +136,7 @@ test "the level shares what the month's peaks leave, and takes nothing from one 
   (peaks, limit_kw, room, held_back) =
     each((["6"], "3.450", "5.999", "7.245"), (["5", "5", "4.999"], "3.899", "4.999", "0.000"))
   with_server(() => {
-    Keys { driver, meter, .. } = example_household("01-05T01:00")
+    Clients { driver, meter, .. } = household_at("01-05T01:00")
     for index, kwh in peaks { report(meter, "01-0{index + 2}T17:00", kwh) }
     _ = sundays_of(driver, 40)
     _ = ask(driver, 60, "01-05T06:00")
@@ -148,7 +148,7 @@ test "the level shares what the month's peaks leave, and takes nothing from one 
 
 test "the level never keeps a need from today's peak" {
   with_server(() => {
-    Keys { driver, meter, .. } = example_household("01-05T01:00")
+    Clients { driver, meter, .. } = household_at("01-05T01:00")
     report(meter, "01-05T00:00", "6.001")
     expect driver.get("/limit").json_at("limit_kw") == "2.000"
     _ = sundays_of(driver, 40)
@@ -159,7 +159,7 @@ test "the level never keeps a need from today's peak" {
 
 test "a higher tier keeps its own level, and agreeing to it delivers what the plan said" {
   with_server(() => {
-    Keys { driver, .. } = example_household("01-05T01:00")
+    Clients { driver, .. } = household_at("01-05T01:00")
     _ = sundays_of(driver, 200)
     _ = ask(driver, 60, "01-05T06:00")
     expect driver.get("/plan").json_at("higher_tiers.0.planned_kwh") == "44.835"
@@ -170,7 +170,7 @@ test "a higher tier keeps its own level, and agreeing to it delivers what the pl
 
 test "on a month's last night, tomorrow keeps the next month's level" {
   with_server(() => {
-    Keys { driver, .. } = example_household("01-31T23:00")
+    Clients { driver, .. } = household_at("01-31T23:00")
     _ = sundays_of(driver, 200)
     _ = ask(driver, 100, "02-01T02:00")
     plan = driver.get("/plan")
@@ -185,7 +185,7 @@ test "on a month's last night, tomorrow keeps the next month's level" {
 test "late in a quiet month, today is only spared for tomorrow if it would be with no level" {
   (kwh, limit_kw) = each((45, "2.000"), (90, "0.500"))
   with_server(() => {
-    Keys { driver, meter, .. } = example_household("01-29T23:00")
+    Clients { driver, meter, .. } = household_at("01-29T23:00")
     for day in [27, 28, 29] { report(meter, "01-{day}T17:00", "1.5") }
     _ = add_routine(driver, 56, ["sun"], "22:00", "06:00")
     _ = ask(driver, kwh, "01-30T06:00")

@@ -94,7 +94,7 @@ test "a change that doesn't lower this hour's room starts no wait" {
     ann = january_night()
     ask_for_60_kwh(ann)
     skip_to("01-10T01:20")
-    expect ann.put("/household", settings_json(margin_kwh: none)).status() == 200
+    expect ann.put("/household", settings_json()).status() == 200
     expect limit_kw(ann) == "4.099"
     expect ann.put("/household", settings_json(margin_kwh: "0.5")).status() == 200
     expect limit_kw(ann) == "3.699"
