@@ -53,6 +53,14 @@ fn Home.plug_in(edit self, wh: Int, due: Moment) {
   @cars.sort_by(car => car.due)
 }
 
+// A routine's car arrives as soon as the limit names its booking.
+fn Home.plug_in_if_booked(edit self, wh: Int, stay: Duration) {
+  need_id = json.decode<Text?>(@charger.get("/limit").json_at("need_id")) else return
+  if @cars.any(car => car.need_id == need_id and @now < car.due) { return }
+  expect @cars.all(car => car.need_id != need_id)
+  @cars.push(Car { need_id, due: @now + stay, wanted: wh * joules_per_wh })
+}
+
 // The charger asks for its limit, draws that, and then reports what it has delivered. It does so
 // again whenever a limit runs out.
 fn Home.charge_until(edit self, end: Moment) {
@@ -144,37 +152,25 @@ test "a large need at dinner time every day costs no tier" {
   })
 }
 
+// The house draws README.md's two powers, unless it's given another for the night.
+fn live_an_hour(edit home: Home, night_watts: Int = 1_000) {
+  home.live(1h, if 6 <= clock_hour(home.now) < 22 { 3_000 } else { night_watts })
+}
+
 test "45 kWh every night gets an even share of the month, in the same tier" {
   set_time_limit(300s)
   with_server(() => {
-    Clients { driver, charger, meter, .. } = household_at("01-01T12:00")
-    _ = add_routine(driver, 45, every_day, "22:00", "07:00")
-
-    var charged = Map<Text, Int>(), now = at("01-01T12:00")
-    while now < at("02-01T00:00") {
-      limit = charger.get("/limit")
-      id = json.decode<Text?>(limit.json_at("need_id"))
-      drawn = if id is none { 0 } else { units_at(limit, "limit_kw") }
-      house = if 6 <= clock_hour(now) < 22 { 3_000 } else { 1_000 }
-      reading = Entry { from: now, to: now + 1h, wh: house + drawn }
-
-      now += 1h
-      skip_to_moment(now)
-      expect report_all(meter, [reading.json()]).status() == 200
-      served = id else continue
-      charged.get_or_insert(served, 0) += drawn
-      delivery = json.object().put("kwh", Kilo.units(charged.get(served) else 0)).finish()
-      expect charger.put("/needs/{served}/delivered", delivery).status() == 200
+    var home = Home("01-01T12:00", settings_json())
+    _ = add_routine(home.driver, 45, every_day, "22:00", "07:00")
+    while home.now < at("02-01T00:00") {
+      home.plug_in_if_booked(45_000, 9h)
+      live_an_hour(edit home)
     }
 
     // The last is due on 1 February.
-    expect charged.size == 31 and charged.values()[..30].all(wh => 33_500 <= wh <= 33_900)
-    expect driver.get("/months/2027-01").int_at("tier_so_far") == 2
+    expect home.cars.size == 31 and home.cars[..30].all(car => 33.5 <= kwh_of(car.charged) <= 33.9)
+    expect home.driver.get("/months/2027-01").int_at("tier_so_far") == 2
   })
-}
-
-fn Home.live_an_hour(edit self, night_watts: Int = 1_000) {
-  @live(1h, if 6 <= clock_hour(@now) < 22 { 3_000 } else { night_watts })
 }
 
 test "a house that draws more at night than its owner said only peaks higher by that much" {
@@ -184,7 +180,7 @@ test "a house that draws more at night than its owner said only peaks higher by 
     var home = Home("01-01T00:00", settings_json())
     while home.now < at("02-01T00:00") {
       if clock_hour(home.now) == 22 and home.cars.size < 30 { home.plug_in(15_000, home.now + 8h) }
-      home.live_an_hour(night_watts)
+      live_an_hour(edit home, night_watts)
     }
 
     expect home.cars.size == 30 and home.cars.all(car => car.charged == car.wanted)
@@ -200,7 +196,7 @@ test "a need in the evening is met in whole amperes, in the same tier" {
   with_server(() => {
     var home = Home(from, settings_json(watts_per_amp: "690"))
     home.plug_in(wh, at(by))
-    while home.now < at("02-01T00:00") { home.live_an_hour() }
+    while home.now < at("02-01T00:00") { live_an_hour(edit home) }
     expect kwh_of(home.cars[0].charged).units >= wh - 100
     expect home.driver.get("/months/2027-01").int_at("tier_so_far") == 2
   })
@@ -212,13 +208,8 @@ test "so is each of a month's bookings" {
     var home = Home("01-04T12:00", settings_json(watts_per_amp: "690"))
     _ = add_routine(home.driver, 30, working_days, "22:00", "07:00")
     while home.now < at("02-01T00:00") {
-      if clock_hour(home.now) == 22 {
-        if json.decode<Text?>(home.charger.get("/limit").json_at("need_id")) is some(need_id) {
-          home.cars.push(Car { need_id, due: home.now + 9h, wanted: 30_000 * joules_per_wh })
-        }
-      }
-
-      home.live_an_hour()
+      home.plug_in_if_booked(30_000, 9h)
+      live_an_hour(edit home)
     }
 
     // The last is due on 1 February.
