@@ -16,7 +16,7 @@ import ./waits
 
 pub fn add_routes(edit router: http.Router<Text>) {
   // One request can hold a whole month of hours.
-  router.with(http.Options { max_body: 256 << 10 }, group => group.write("POST /readings", report))
+  router.with(http.Options { max_body: 256 << 10 }, group => group.write("POST /readings", receive))
   router.write("POST /corrections", correct)
 }
 
@@ -110,7 +110,7 @@ fn record(edit state: State, viewer: Viewer, readings: [SentReading], now: Momen
   viewer.record(edit state, checked)
 }
 
-fn report(caller: SignedIn<Text>, request: Request, sent: Report) -> Response {
+fn receive(caller: SignedIn<Text>, request: Request, sent: Report) -> Response {
   claim before record(_, _, readings, _) { readings == sent.readings }
 
   database.write(request, retries.unremembered(caller), (state, tx) => {
