@@ -19,7 +19,6 @@ import ./household_routes
 import ./key_routes
 import ./month_routes
 import ./need_routes
-import ./needs { Quota }
 import ./other_figures
 import ./privacy
 import ./reading_routes
@@ -59,10 +58,8 @@ fn sign_in(request: http.SignInRequest) -> auth.SignIn<Text> {
   members.identify_caller(request, database.members())
 }
 
-fn main() { serve(Quota {}) }
-
 // HOSTS lists the names that the server answers to, and DATA is the folder for its data.
-pub fn serve(quota: Quota) {
+fn main() {
   system.private_file_modes()  // so that this machine's other users can't read what it saves
   host = settings.host("HOST") else "127.0.0.1"
   port = settings.port("PORT") else 8080
@@ -73,7 +70,7 @@ pub fn serve(quota: Quota) {
   // Check the settings first, since opening the data may upgrade it, and that can't be undone.
   http_config.validate(host)
   options = saved_state.Options { max_idempotency_keys_per_caller: retries.max_per_day }
-  with saved_state.Store = database.open(options), settings.Given = settings.give(quota) {
+  with saved_state.Store = database.open(options) {
     // Up to four cores serve requests. They share what's provided above, and each has its own
     // copy of anything that's created inside this call.
     cores.each(config.core_count(port), _ => {

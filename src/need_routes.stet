@@ -1,12 +1,11 @@
 // What drivers need, and how much of it the charger has delivered.
 import error
 import json { Json }
-import settings
 import server/http { Request, Response, SignedIn }
 import server/private_rows { Private }
 import server/verbs { Verbs }
 import ./access
-import ./needs { CarName, Need, Quota }
+import ./needs { CarName, Need, max_open_needs }
 import ./retries
 import ./state { database }
 import ./units { Kilo, Kwh }
@@ -55,7 +54,6 @@ fn list(caller: SignedIn<Text>, request: Request) -> NeedsReply {
 data NewNeed is Json { kwh: Kwh, by: Moment, car: CarName = "" }
 
 fn create(caller: SignedIn<Text>, request: Request, new: NewNeed) -> Response {
-  quota = settings.Given<Quota>.get().open_needs
   retries.count(request, caller, :ask_for_charge)
   database.write(request, caller, (state, tx) => {
     viewer = access.writer_for(state, tx, :ask_for_charge)
@@ -66,7 +64,7 @@ fn create(caller: SignedIn<Text>, request: Request, new: NewNeed) -> Response {
     )
 
     viewer.remove_needs(edit state, need => not need.is_open(tx.now))
-    if state.needs.count_under(viewer.home()) >= quota {
+    if state.needs.count_under(viewer.home()) >= max_open_needs {
       fail error.conflict("the household has too many open needs", code: "too_many_needs")
     }
 

@@ -1,7 +1,6 @@
 import tasks
 import server/scenarios { kill, start, stored_rows }
 import ./helpers { ask, holder_of, issue_key, set_up, sign_up, skip_to, with_key, with_server }
-import ./main
 
 with scenarios
 
@@ -66,14 +65,10 @@ test "a household's drivers share a quota of 20, until a need is canceled or due
   })
 }
 
-fn serve_one_need() -> u8 {
-  main.serve(Quota { open_needs: 1 }) catch _ { return 1 }
-  0
-}
-
 test "drivers who ask at the same time can't pass the quota" {
-  scenarios.run(serve_one_need, () => {
+  with_server(() => {
     ann = sign_up("ann")
+    for _ in 0..19 { expect ask(ann, 1, "03-02T07:00").status() == 201 }
     drivers = List.filled_by(3, _ => with_key(ann, "driver"))
     statuses =
       simulate(only: [], () => tasks.map_index(3, i => ask(drivers[i], 1, "03-02T07:00").status()))

@@ -4,11 +4,6 @@ import ./units { Wh }
 
 pub const max_open_needs = 20
 
-type NeedCount = Int where 0 <= it <= max_open_needs
-
-// Only tests lower this, so that a few requests can reach it.
-pub data Quota { open_needs: NeedCount = max_open_needs }
-
 pub type CarName = Text where it.size <= 100
 
 // `driver` is the id of the caller who asked. Only a routine's booking has a `from` and a
