@@ -125,7 +125,7 @@ test "a routine keeps at most four rows, and they end with it" {
   })
 }
 
-test "bookings don't count toward the 20, and go with their driver's key" {
+test "bookings don't count toward the 20 needs, and go with their driver's key" {
   with_server(() => {
     ann = set_up("ann")
     key = issue_key(ann, "bo", "driver")

@@ -12,7 +12,7 @@ test "the charger gets the room that the house isn't expected to use" {
   expect offer_at(0, Usage {}, level: 4_000) == Offer { watts: 3_000, wh: 3_000 }
 }
 
-test "it gets no more than it can draw, and nothing once the hour is full" {
+test "the charger gets no more than it can draw, and nothing once the hour is full" {
   expect offer_at(45, Usage { wh: 500, seconds: 2_700 }) == Offer { watts: 11_000, wh: 2_750 }
   expect offer_at(45, Usage { wh: each(7_800, 9_000), seconds: 2_700 }) == Offer { watts: 0, wh: 0 }
 }

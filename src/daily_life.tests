@@ -91,7 +91,7 @@ test "a need in the evening is met in whole amperes, in the same tier" {
   })
 }
 
-test "so is each of a month's bookings" {
+test "each of a month's bookings is met in whole amperes, in the same tier" {
   set_time_limit(300s)
   with_server(() => {
     var home = Home("01-04T12:00", settings_json(watts_per_amp: "690"))

@@ -27,7 +27,7 @@ test "an impossible reading is refused, along with those sent with it, but not a
   })
 }
 
-test "the house counts at the higher of its two powers, even at night, and to the millisecond" {
+test "a reading's limit goes by the house's higher power, even at night, and to the millisecond" {
   (length, most, too_much) = each((1h, "67", "67.001"), (600ms, "1.011", "1.012"))
   with_server(() => {
     Clients { meter, .. } = household_at("01-05T12:30", settings_json(house_kw: 5))
@@ -36,7 +36,7 @@ test "the house counts at the higher of its two powers, even at night, and to th
   })
 }
 
-test "one from before the household was set up stays, and may be sent again" {
+test "an impossible reading from before the household was set up stays, and may be sent again" {
   with_server(() => {
     skip_to("01-05T12:30")
     (ann, wild) = (sign_up("ann"), from_noon("50", 0s))

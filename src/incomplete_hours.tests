@@ -28,7 +28,7 @@ test "an hour that has ended is partial or missing, until a reading that covers 
   })
 }
 
-test "a month to come has no such hours, and a past one with no readings has all of its own" {
+test "a month to come has no missing hours, and a past one with no readings misses them all" {
   (month, missing) =
     each(("2027-02", 0), ("9999-12", 0), ("2026-10", 745), ("2026-03", 743), ("0000-01", 744))
   with_server(() => {

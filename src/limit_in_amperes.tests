@@ -94,7 +94,7 @@ test "the steps are reckoned from the hour's reading" {
   })
 }
 
-test "a need that raises the limit has the same two steps" {
+test "a limit that a need raises has two steps in amperes" {
   (watts_per_amp, lower) = each(
     ("230", "13 A until 01:57:24"),
     ("250", "12 A until 02:00:00"),
@@ -111,7 +111,7 @@ test "a need that raises the limit has the same two steps" {
   })
 }
 
-test "so does a booking" {
+test "a limit that a booking raises has two steps in amperes" {
   with_server(() => {
     ann = household_at("01-09T17:00", one_phase).owner
     expect sundays_of(ann, 20).status() == 201
@@ -144,7 +144,7 @@ test "the higher step stays out of the margin, however far behind the car is" {
   })
 }
 
-test "and inside the tier, late in an hour that's nearly full" {
+test "the higher step stays inside the tier, late in an hour that's nearly full" {
   with_server(() => {
     ann = january_night()
     expect set_amps(ann, "230").status() == 200
@@ -155,7 +155,7 @@ test "and inside the tier, late in an hour that's nearly full" {
   })
 }
 
-test "and out of the room that's kept for bookings to come" {
+test "the higher step stays out of the room that's kept for bookings to come" {
   with_server(() => {
     ann = household_at("01-05T01:00", one_phase).owner
     routine = sundays_of(ann, 60).text_at("id")  // That makes the level 4.966.

@@ -5,7 +5,7 @@ expect top_days(peaks_of([1, 5, 3, 5, 4])) == [1, 3, 4]
 expect top_days(peaks_of([])) == [0, 1, 2]
 expect top_total(peaks_of([9_000])) == 9_000
 
-test "the total is that of the last three in sorted order" (first_days: List<Wh>) {
+test "a month's total is that of its three highest peaks" (first_days: List<Wh>) {
   peaks = peaks_of(first_days)
   expect top_total(peaks) == peaks.sorted().last_items(3).sum()
 }

@@ -179,7 +179,7 @@ test "each need gets what the plan promised it" (occasion: Occasion) {
 type Hours = Int where 1 <= it <= 12
 
 // Any split of the headroom then delivers as much in all, so only rounding tells them apart.
-test "so does a need that's due at midnight, when tomorrow's has as many hours" (
+test "a need that's due at midnight gets what was promised, when tomorrow's has as many hours" (
   drawn: Occasion,
   hours: Hours,
 ) {

@@ -35,7 +35,7 @@ test "each need gets what it would from a charger that always serves the one tha
 
 // No charger can give a group of needs more than their windows hold, or the rest more than they
 // ask.
-test "no other order delivers more in all" (drawn: Wishes) {
+test "no order of serving delivers more in all than earliest deadline first" (drawn: Wishes) {
   wishes = drawn.sorted_by(wish => wish.window().end)
   var timetable = Timetable()
   delivered = wishes.map(wish => timetable.serve(wish.window(), wish.wanted)).sum()
