@@ -73,6 +73,21 @@ test "nothing is planned for a booking before it begins, and other needs are ser
   })
 }
 
+test "a booking comes before a later need with the same deadline, and is served once it begins" {
+  with_server(() => {
+    Clients { driver, charger, .. } = household_at("01-04T12:00")
+    routine_id = add_routine(driver, 5, ["wed"], "22:00", "06:00").text_at("id")
+    expect listed(driver, "id") == []
+
+    skip_to("01-05T21:00")
+    (booking, other) = ("{routine_id}-2027-01-06", ask(driver, 5, "01-06T06:00").text_at("id"))
+    expect listed(driver, "id") == [booking, other]
+    expect charger.get("/limit").text_at("need_id") == other
+    skip_to("01-05T22:00")
+    expect charger.get("/limit").text_at("need_id") == booking
+  })
+}
+
 test "the limit reckons with a second car's booking before it begins" {
   with_server(() => {
     Clients { driver, charger, .. } = household_at("01-09T17:00")

@@ -1,7 +1,7 @@
 import server/scenarios
 import ./helpers {
-  ask, at, charges_in, hours_of, log_in, no_margin, report, set_up, settings_json, skip_to,
-  with_key, with_server,
+  Clients, ask, at, charges_in, hours_of, household_at, log_in, no_margin, report, set_up,
+  settings_json, skip_to, with_key, with_server,
 }
 
 with scenarios
@@ -233,5 +233,32 @@ test "a quiet day isn't filled to the usual peak if the month's last night needs
     // With today left at 1.5 kWh, tomorrow's hours can go to 11.999, which is room for 75.493.
     expect ann.get("/plan").json_at("shortfall_kwh") == "0.000"
     expect ann.get("/limit").json_at("limit_kw") == "1.000"  // The most even split that will do.
+  })
+}
+
+test "a deadline in mid-hour gets only its share of that hour" {
+  with_server(() => {
+    driver = household_at("01-05T01:00").driver
+    _ = ask(driver, 5, "01-05T01:30")
+    expect driver.get("/limit").json_at("limit_kw") == "7.898"
+    plan = driver.get("/plan")
+    expect plan.json_at("planned_kwh") == "3.949" and plan.json_at("shortfall_kwh") == "1.051"
+  })
+}
+
+test "a need that gets nothing keeps need_id until it's due, while the limit climbs" {
+  with_server(() => {
+    Clients { owner, driver, charger, .. } = household_at("01-05T01:00")
+    first = ask(driver, 5, "01-05T06:00").text_at("id")
+    second = ask(with_key(owner, "driver"), 8, "01-05T07:00").text_at("id")
+    for (clock, limit_kw, need_id) in [
+      ("01:00", "2.500", first),
+      ("05:00", "7.500", first),
+      ("06:00", "5.899", second),
+    ] {
+      skip_to("01-05T{clock}")
+      reply = charger.get("/limit")
+      expect reply.json_at("limit_kw") == limit_kw and reply.text_at("need_id") == need_id
+    }
   })
 }

@@ -1,6 +1,8 @@
 // Worked examples, each of which follows one household through a night or a month.
 import server/scenarios
-import ./helpers { add_routine, at, every_day, no_margin, settings_json, with_server, working_days }
+import ./helpers {
+  add_routine, amps_in, at, every_day, log_in, no_margin, settings_json, with_server, working_days,
+}
 import ./ledger { clock_hour }
 import ./simulator { Home, kwh_of }
 
@@ -124,5 +126,19 @@ test "a car that falls behind on whole amperes catches up, and is ready" {
     home.plug_in(kwh * 1_000, at("01-05T06:00"))
     while home.now < at("01-05T06:00") { home.live(1h, 1_000) }
     expect kwh_of(home.cars[0].charged).units == kwh * 1_000
+  })
+}
+
+test "a charger of 11 kW stops at 15 A on three phases, and delivers less than was planned" {
+  with_server(() => {
+    var home = Home("01-05T01:00", settings_json(watts_per_amp: "690"))
+    expect log_in("ann").put("/months/2027-01/agreement", `{"tier":3}`).status() == 200
+    home.plug_in(60_000, at("01-05T06:00"))
+    limit = home.charger.get("/limit")
+    expect limit.json_at("limit_kw") == "11.000" and amps_in(limit) == (some(15), at("01-05T02:00"))
+    expect home.driver.get("/plan").json_at("planned_kwh") == "55.000"
+
+    while home.now < at("01-05T06:00") { live_an_hour(edit home) }
+    expect kwh_of(home.cars[0].charged) == 51.75
   })
 }

@@ -49,3 +49,19 @@ test "an impossible reading from before the household was set up stays, and may 
     expect report_all(ann, [from_noon(each("49", "51"), 0s)]).status() == 400
   })
 }
+
+test "an impossible reading that's kept may be sent again, until a correction replaces it" {
+  with_server(() => {
+    Clients { owner, meter, .. } = household_at("01-05T12:30")
+    wild = from_noon("17", 15m)
+    expect report_all(meter, [wild]).int_at("recorded") == 1
+    expect owner.put("/household", settings_json(charger_kw: "7")).status() == 200
+    again = report_all(meter, [wild])
+    expect again.status() == 200 and again.body == `{"recorded":0,"ignored":1}`
+
+    expect owner.post("/corrections", from_noon("0.7", 15m)).status() == 204
+    refusal = report_all(meter, [wild])
+    expect refusal.status() == 400 and refusal.text_at("error") == "impossible_reading"
+    expect owner.get("/limit").json_at("used_kwh") == "0.700"
+  })
+}

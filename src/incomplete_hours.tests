@@ -1,6 +1,6 @@
 // A month says how many of its hours the meter hasn't reported in full.
 import server/scenarios { TestClient }
-import ./helpers { Clients, household_at, report, skip_to, with_server }
+import ./helpers { Clients, household_at, reading_json, report, skip_to, with_server }
 
 with scenarios
 
@@ -34,5 +34,19 @@ test "a month to come has no missing hours, and a past one with no readings miss
   with_server(() => {
     Clients { driver, .. } = household_at("01-01T03:30")
     expect partial_and_missing(driver, month) == (0, missing)
+  })
+}
+
+test "corrected hours count as reported, and an agreement's reply is the month's" {
+  with_server(() => {
+    ann = household_at("01-01T03:30").owner
+    for correction in [reading_json("01-01T00:00", "0"), reading_json("01-01T01:00", "0.6", 30m)] {
+      expect ann.post("/corrections", correction).status() == 204
+    }
+
+    agreed = ann.put("/months/2027-01/agreement", `{"tier":3}`)
+    expect agreed.body == ann.get("/months/2027-01").body
+    expect partial_and_missing(ann, "2027-01") == (1, 1)
+    expect agreed.json_at("average_kw") == "0.200" and agreed.int_at("tier_in_force") == 3
   })
 }
