@@ -1,4 +1,17 @@
 // How high an hour may go without moving the month into a dearer tier.
+//
+// Each of these words is for what the house and the charger use together in one hour:
+// - A day's *ceiling* is the most that the tier allows.
+// - The month's *level* is what its bookings call for, and is kept free on its later days.
+// - A day's *cap* is the most that the planner chooses to use of its ceiling.
+// - An hour's *fill* is how much of its day's cap the planner uses in that hour.
+//
+// The planner chooses among bounds from this file. On any day,
+//
+//   usual_cap, least_cap <= free_cap <= ceiling_keeping(level) <= charging_ceiling <= ceiling
+//
+// Today's cap is from `least_cap` to `ceiling_keeping`, and only sets a new peak above `free_cap`.
+// An hour is filled to `usual_cap`, if its day's cap allows, and further only for a need.
 import ./peaks { Peaks, reaches, top_days, top_total, top_two_except }
 import ./tariff { TierNumber, Tiers }
 import ./units { Nok, Watts, Wh, max_wh }
@@ -97,7 +110,7 @@ pub fn Month.ceiling(self, day: Size) -> Wh {
   }
 
   if @is_unlimited() { return max_wh }
-  max(@room_beside(day, @usual_peak), @level_set(day))
+  max(@room_beside(day, @usual_peak), @peak_already_set(day))
 }
 
 // What the tier leaves for a peak on `day`, if each later day reaches `kept`. It may be negative.
@@ -122,7 +135,7 @@ pub fn Month.charging_ceiling(self, day: Size) -> Wh {
 }
 
 // An hour of `day` that stays at or below this leaves the month's three peaks as they are.
-fn Month.level_set(self, day: Size) -> Wh { max(@peaks[day], @peaks[top_days(@peaks)[2]]) }
+fn Month.peak_already_set(self, day: Size) -> Wh { max(@peaks[day], @peaks[top_days(@peaks)[2]]) }
 
 // Whether `level` is up to the peaks that are already set, or as near them as the margin allows.
 spec fn Month.reuses_peaks(self, day: Size, level: Wh) -> Bool {
@@ -133,9 +146,9 @@ spec fn Month.reuses_peaks(self, day: Size, level: Wh) -> Bool {
 // How high an hour of `day` goes when no need calls for anything else. That's never to a peak
 // that's already set: a house that draws a little more than expected would then raise it hour by
 // hour.
-pub fn Month.usual_level(self, day: Size) -> Wh {
+pub fn Month.usual_cap(self, day: Size) -> Wh {
   require day < @peaks.size
-  claim result <= @usual_peak and result <= @free_level(day)
+  claim result <= @usual_peak and result <= @free_cap(day)
   claim result == @usual_peak or result + @margin >= @ceiling(day)
 
   min(@usual_peak, @charging_ceiling(day))
@@ -143,23 +156,23 @@ pub fn Month.usual_level(self, day: Size) -> Wh {
 
 // How high an hour of `day` can go at no cost: to a peak that's already set, or to the one that the
 // house is expected to set anyway.
-pub fn Month.free_level(self, day: Size) -> Wh {
+pub fn Month.free_cap(self, day: Size) -> Wh {
   require day < @peaks.size
   claim @reuses_peaks(day, result) and result <= @charging_ceiling(day)
   claim result <= max(max(@peaks[day], @peaks[top_days(@peaks)[2]]), @usual_peak)
 
-  min(max(@level_set(day), @usual_peak), @charging_ceiling(day))
+  min(max(@peak_already_set(day), @usual_peak), @charging_ceiling(day))
 }
 
 // How high an hour of `day` can go at no cost to the next day. On the two days before a month's
 // last, too few usual peaks are left to take the place of one that only the charger has set.
-pub fn Month.least_level(self, day: Size) -> Wh {
+pub fn Month.least_cap(self, day: Size) -> Wh {
   require day < @peaks.size
-  claim @reuses_peaks(day, result) and result <= @free_level(day)
-  claim result == @free_level(day) or day + 2 == @peaks.size or day + 3 == @peaks.size
+  claim @reuses_peaks(day, result) and result <= @free_cap(day)
+  claim result == @free_cap(day) or day + 2 == @peaks.size or day + 3 == @peaks.size
 
   days_left = @peaks.size - 1 - day
-  if 1 <= days_left <= 2 { min(@level_set(day), @free_level(day)) } else { @free_level(day) }
+  if 1 <= days_left <= 2 { min(@peak_already_set(day), @free_cap(day)) } else { @free_cap(day) }
 }
 
 // The peak of `other` once each day from `day` on has reached `level`.
@@ -242,10 +255,10 @@ spec fn Month.leaves_level(self, day: Int, level: Int, wh: Int) -> Bool {
 // How high the charger may take an hour of `day`, and still leave `level` to each later day.
 pub fn Month.ceiling_keeping(self, day: Size, level: Wh) -> Wh {
   require day < @peaks.size
-  claim @free_level(day) <= result <= @charging_ceiling(day)
+  claim @free_cap(day) <= result <= @charging_ceiling(day)
 
   // A new peak above the level leaves room for the level on the days to come.
-  claim result <= max(@level_set(day), level) or @leaves_level(day, level, result + @margin)
+  claim result <= max(@peak_already_set(day), level) or @leaves_level(day, level, result + @margin)
 
   if @is_unlimited() { return max_wh }
   if level <= @usual_peak {
@@ -258,7 +271,7 @@ pub fn Month.ceiling_keeping(self, day: Size, level: Wh) -> Wh {
 
   room = @room_beside(day, level)
   prove @leaves_level(day, level, room)
-  max(room - @margin, @free_level(day))
+  max(room - @margin, @free_cap(day))
 }
 
 pub proof fn unavoidable_tier_is_as_good_as_chosen(month: Month, day: Size, tier: TierNumber) {
@@ -344,7 +357,7 @@ pub proof fn hour_leaves_the_level(before: Month, after: Month, day: Size, level
     prove every other in 0..before.peaks.size {
       after.filled(other, day + 1, level) <= before.filled(other, day, level)
     }
-  } else if wh > before.level_set(day) {
+  } else if wh > before.peak_already_set(day) {
     prove before.leaves_level(day, level, wh + before.margin)
   }
 }

@@ -21,17 +21,17 @@ pub fn Hour.unmetered_from(self) -> Seconds { min(@usage.seconds, @elapsed) }
 
 fn Hour.unmetered_seconds(self) -> Int { seconds_per_hour - @unmetered_from() }
 
-pub fn Hour.room_under(self, level: Wh) -> Wh { max(level - @usage.wh, 0) }
+pub fn Hour.room_under(self, total: Wh) -> Wh { max(total - @usage.wh, 0) }
 
 // Where the hour is expected to end if the charger draws nothing more.
-pub fn Hour.level_without_charging(self, loads: Loads) -> Int {
+pub fn Hour.total_without_charging(self, loads: Loads) -> Int {
   @usage.wh + loads.house * @unmetered_seconds() / seconds_per_hour
 }
 
-// The steady power at which the charger, with the house beside it, ends the hour at `level`.
-pub fn Hour.charging_power(self, level: Wh, loads: Loads) -> Watts {
+// The steady power at which the charger, with the house beside it, ends the hour at `fill`.
+pub fn Hour.charging_power(self, fill: Wh, loads: Loads) -> Watts {
   if @is_waiting() { return 0 }
-  household_power = @room_under(level) * seconds_per_hour / @unmetered_seconds()
+  household_power = @room_under(fill) * seconds_per_hour / @unmetered_seconds()
   (household_power - loads.house).clamp(0, loads.charger)
 }
 
@@ -45,9 +45,9 @@ pub spec fn final_wh(hour: Hour, house: Int, charger: Int) -> Int {
   hour.usage.wh + ((house + charger) * seconds).ceil_div(3_600)
 }
 
-// Every limit that a charger gets comes from here. `level` is how high the hour is wanted to go,
+// Every limit that a charger gets comes from here. `fill` is how high the hour is wanted to go,
 // and can't take it into the margin under the month's ceiling.
-pub fn offer(month: Month, day: Size, hour: Hour, loads: Loads, level: Wh) -> Offer {
+pub fn offer(month: Month, day: Size, hour: Hour, loads: Loads, fill: Wh) -> Offer {
   require day < month.peaks.size
 
   // The tier holds whether the charger goes by the energy or by the power, and even if the hour
@@ -58,19 +58,19 @@ pub fn offer(month: Month, day: Size, hour: Hour, loads: Loads, level: Wh) -> Of
 
   // The hour goes no higher than it was wanted to, and leaves the later days their usual peaks.
   claim result.watts == 0
-    or final_wh(hour, loads.house, result.watts) <= min(level, month.charging_ceiling(day))
+    or final_wh(hour, loads.house, result.watts) <= min(fill, month.charging_ceiling(day))
 
   // The energy is what that power comes to in the rest of the hour.
   claim result.wh == result.watts * (3_600 - hour.elapsed) / 3_600
 
   claim if hour.is_waiting() { result.watts == 0 }
 
-  // Otherwise, one more watt would be too much for the charger, the level or the margin.
+  // Otherwise, one more watt would be too much for the charger, the fill or the margin.
   claim result.watts <= loads.charger
   claim hour.is_waiting()
     or result.watts == loads.charger
-    or final_wh(hour, loads.house, result.watts + 1) > min(level, month.charging_ceiling(day))
+    or final_wh(hour, loads.house, result.watts + 1) > min(fill, month.charging_ceiling(day))
 
-  watts = hour.charging_power(min(level, month.charging_ceiling(day)), loads)
+  watts = hour.charging_power(min(fill, month.charging_ceiling(day)), loads)
   Offer { watts, wh: watts * (seconds_per_hour - hour.elapsed) / seconds_per_hour }
 }

@@ -127,7 +127,7 @@ spec fn is_right(
     watts <= household.charger_kw.units and wh == watts * (3_600 - hour.elapsed) / 3_600
 
   gives_usual_room = watts == household.charger_kw.units
-    or final_wh(hour, house, watts + 1) > min(month.least_level(day), month.usual_peak)
+    or final_wh(hour, house, watts + 1) > min(month.least_cap(day), month.usual_peak)
 
   shows_all_room = match limit.room_kwh {
     some(room) =>

@@ -19,11 +19,11 @@ pub data PlannedHour { room: Wh?, charge: Int }
 pub data Plan { shares: List<Int>, shortfall: Int, hours: List<PlannedHour> }
 
 pub fn plan(outlook: Outlook) -> Plan {
-  levels = outlook.levels()
-  powers = outlook.powers(outlook.hourly_levels(levels))
+  caps = outlook.day_caps()
+  powers = outlook.powers(outlook.hour_fills(caps))
   (shares, timetable) = outlook.schedule(powers)
   planned = shares.sum()
-  (tomorrows_month, tomorrow) = outlook.tomorrow(levels.today)
+  (tomorrows_month, tomorrow) = outlook.tomorrow(caps.today)
 
   hours = List.filled_by(powers.size, index => {
     start = index * seconds_per_hour
@@ -49,7 +49,7 @@ fn wanted(outlook: Outlook) -> Int { outlook.demands.sum(demand => demand.wh) }
 pub fn held_back(outlook: Outlook, plan: Plan) -> Int {
   if not outlook.keeps_a_level() { return 0 }
   unkept = outlook.with_no_level()
-  max(unkept.delivered(unkept.levels()) - plan.shares.sum(), 0)
+  max(unkept.delivered(unkept.day_caps()) - plan.shares.sum(), 0)
 }
 
 // This hour's room and the plan's totals, as they would be if the owner made one agreement.
@@ -76,7 +76,7 @@ fn upgrades_in(outlook: Outlook, is_next_month: Bool) -> List<Upgrade> {
   for tier in in_force + 1..=month.tiers.size {
     changed.agree(is_next_month, TierNumber(tier))
     extra_fee = month.fee(tier) - month.fee(in_force)
-    (room, planned) = (room_now(changed), changed.delivered(changed.levels()))
+    (room, planned) = (room_now(changed), changed.delivered(changed.day_caps()))
     shortfall = wanted(outlook) - planned
     found.push(Upgrade { is_next_month, tier, extra_fee, room, planned, shortfall })
   }

@@ -3,6 +3,7 @@ import ./allowance { Month }
 import ./calendar
 import ./charging { Hour, Loads }
 import ./needs { Need }
+import ./search
 import ./timetable { Span, Timetable }
 import ./units { Wh, joules_per_wh }
 
@@ -41,35 +42,26 @@ fn delivered(bookings: [Booking], month: Month, night_loads: Loads, level: Wh) -
 }
 
 // A month's level, with the bookings that it's for.
-pub data Kept { level: Wh = 0, bookings: List<Booking> = [] }
+pub data MonthLevel { wh: Wh = 0, bookings: List<Booking> = [] }
 
 // `day` is the first of the month's days that's left.
-pub fn Kept.new(take bookings: List<Booking>, month: Month, day: Size, night_loads: Loads) -> Kept {
+pub fn MonthLevel.new(
+  take bookings: List<Booking>,
+  month: Month,
+  day: Size,
+  night_loads: Loads,
+) -> MonthLevel {
   require day < month.peaks.size
-  claim result.level == 0 or month.lets_reach(day, result.level)
+  claim result.wh == 0 or month.lets_reach(day, result.wh)
 
-  if bookings.is_empty() { return Kept {} }
+  if bookings.is_empty() { return MonthLevel {} }
   highest = month.highest_level(day)
   most = delivered(bookings, month, night_loads, highest)
-  level = lowest_level(highest, tried => delivered(bookings, month, night_loads, tried) == most)
-  Kept { level, bookings }
+  wh = search.lowest(highest, tried => delivered(bookings, month, night_loads, tried) == most)
+  MonthLevel { wh, bookings }
 }
 
-pub fn Kept.shortfall(self, month: Month, night_loads: Loads) -> Int {
+pub fn MonthLevel.shortfall(self, month: Month, night_loads: Loads) -> Int {
   @bookings.sum(booking => booking.wh)
-    - delivered(@bookings, month, night_loads, @level) / joules_per_wh
-}
-
-// The lowest level that's enough, given that `highest` is, and so is any above one that is.
-pub fn lowest_level(highest: Wh, is_enough: fn(Wh) -> Bool) -> Wh {
-  claim result <= highest
-  claim result == highest or is_enough(result)
-
-  var low: Wh = 0, high = highest
-  while low < high {
-    middle = (low + high) / 2
-    if is_enough(middle) { high = middle } else { low = middle + 1 }
-  }
-
-  high
+    - delivered(@bookings, month, night_loads, @wh) / joules_per_wh
 }

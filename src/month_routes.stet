@@ -10,7 +10,7 @@ import ./access { Viewer }
 import ./allowance { Month }
 import ./calendar { seconds_per_hour }
 import ./charging { Loads }
-import ./month_level { Booking, Kept }
+import ./month_level { Booking, MonthLevel }
 import ./needs { Need }
 import ./peaks
 import ./readings { Day }
@@ -112,12 +112,12 @@ fn bookings_reply(to_come: [Need], standing: Month, day: Size, loads: Loads) -> 
   var tiers = List<TierReply>()
   for tier in in_force..=standing.tiers.size {
     agreed = Month { ..standing, agreed_tier: TierNumber(tier) }
-    kept = Kept(copy bookings, agreed, day, loads)
+    level = MonthLevel(copy bookings, agreed, day, loads)
     tiers.push(TierReply {
       tier,
       extra_nok: standing.fee(tier) - standing.fee(in_force),
-      level_kw: Kilo.units(kept.level),
-      shortfall_kwh: Kilo.units(kept.shortfall(agreed, loads)),
+      level_kw: Kilo.units(level.wh),
+      shortfall_kwh: Kilo.units(level.shortfall(agreed, loads)),
     })
   }
 

@@ -5,8 +5,9 @@
 import ./allowance { Month }
 import ./calendar { seconds_per_hour }
 import ./charging { Hour, Loads, Offer, final_wh }
-import ./month_level { Booking, Kept, lowest_level }
+import ./month_level { Booking, MonthLevel }
 import ./needs { Need }
+import ./search
 import ./tariff { TierNumber }
 import ./timetable { Span, Timetable }
 import ./units { Wh, joules_per_wh }
@@ -24,13 +25,15 @@ pub data Outlook {
   daytime_tomorrow: Span,
   night_loads: Loads,
   demands: List<Demand>,  // Earliest deadline first.
-  kept: Kept = Kept {},
-  kept_next_month: Kept = Kept {},  // Only a month's last day has any use for this.
+  level: MonthLevel = MonthLevel {},
+  next_level: MonthLevel = MonthLevel {},  // Only a month's last day has any use for this.
 } where day < month.peaks.size, midnight >= seconds_per_hour
 
 // The most that each day's hours are filled to. Only a day's highest hour counts, so these decide
 // what the cars get and what that costs.
-pub data Levels { today: Wh, tomorrow: Wh }
+pub data DayCaps { today: Wh, tomorrow: Wh }
+
+pub fn DayCaps.highest(self) -> Wh { max(@today, @tomorrow) }
 
 pub fn Outlook.is_last_day(self) -> Bool { @day + 1 == @month.peaks.size }
 
@@ -38,33 +41,33 @@ pub fn Outlook.last_due(self) -> Size { @demands.last()?.due else 0 }
 
 // Sets the levels from this month's bookings to come, and the next month's.
 pub fn Outlook.keep_levels_for(edit self, to_come: [Need], next_to_come: [Need]) {
-  @kept = Kept(to_come.map(need => Booking.of(need)), @month, @day, @night_loads)
+  @level = MonthLevel(to_come.map(need => Booking.of(need)), @month, @day, @night_loads)
   if not @is_last_day() { return }
-  @kept_next_month = Kept(next_to_come.map(need => Booking.of(need)), @next_month, 0, @night_loads)
+  @next_level = MonthLevel(next_to_come.map(need => Booking.of(need)), @next_month, 0, @night_loads)
 }
 
-pub fn Outlook.keeps_a_level(self) -> Bool { @kept.level > 0 or @kept_next_month.level > 0 }
+pub fn Outlook.keeps_a_level(self) -> Bool { @level.wh > 0 or @next_level.wh > 0 }
 
 pub fn Outlook.with_no_level(self) -> Outlook {
-  Outlook { ..self, kept: Kept {}, kept_next_month: Kept {} }
+  Outlook { ..self, level: MonthLevel {}, next_level: MonthLevel {} }
 }
 
 // Each tier has its own level.
 pub fn Outlook.agree(edit self, is_next_month: Bool, tier: TierNumber) {
   if is_next_month {
     @next_month.agreed_tier = tier
-    @kept_next_month = Kept(@kept_next_month.bookings, @next_month, 0, @night_loads)
+    @next_level = MonthLevel(@next_level.bookings, @next_month, 0, @night_loads)
   } else {
     @month.agreed_tier = tier
-    @kept = Kept(@kept.bookings, @month, @day, @night_loads)
+    @level = MonthLevel(@level.bookings, @month, @day, @night_loads)
   }
 }
 
-fn Outlook.ceiling_today(self) -> Wh { @month.ceiling_keeping(@day, @kept.level) }
+fn Outlook.ceiling_today(self) -> Wh { @month.ceiling_keeping(@day, @level.wh) }
 
 fn Outlook.ceiling_tomorrow(self, today: Wh) -> Wh {
   (month, day) = @tomorrow(today)
-  month.ceiling_keeping(day, if @is_last_day() { @kept_next_month.level } else { @kept.level })
+  month.ceiling_keeping(day, if @is_last_day() { @next_level.wh } else { @level.wh })
 }
 
 // Tomorrow's month and its place in it, once today's hours have gone up to `today`.
@@ -76,9 +79,9 @@ pub fn Outlook.tomorrow(self, today: Wh) -> (Month, Size) {
   (month, @day + 1)
 }
 
-// The house doesn't stop at today's level. But it may draw less than expected, so a plan can't
+// The house doesn't stop at today's cap. But it may draw less than expected, so a plan can't
 // count on the headroom of a tier that it would make unavoidable.
-fn Outlook.peak_today(self, level: Wh) -> Wh {
+fn Outlook.peak_today(self, cap: Wh) -> Wh {
   later_hours = if @daytime_today.end > seconds_per_hour {
     @month.usual_peak
   } else if @midnight > seconds_per_hour {
@@ -87,10 +90,10 @@ fn Outlook.peak_today(self, level: Wh) -> Wh {
     0
   }
 
-  house_alone = max(@hour.level_without_charging(@loads_now()), later_hours)
-  if house_alone <= level { return level }
+  house_alone = max(@hour.total_without_charging(@loads_now()), later_hours)
+  if house_alone <= cap { return cap }
   edge_of_tier = Month { ..@month, usual_peak: 0 }.ceiling(@day)
-  max(level, min(house_alone, edge_of_tier))
+  max(cap, min(house_alone, edge_of_tier))
 }
 
 // Nobody knows when in the daytime the house will reach its usual peak, so it's taken to be there
@@ -104,20 +107,20 @@ fn Outlook.loads_at(self, time: Int, daytime: Span) -> Loads {
 }
 
 // What the charger can deliver in `span`, which is after this hour and within one day.
-fn Outlook.joules_in(self, span: Span, daytime: Span, level: Wh) -> Int {
+fn Outlook.joules_in(self, span: Span, daytime: Span, cap: Wh) -> Int {
   by_day = span.overlap(daytime)
   by_night = max(span.end - span.start, 0) - by_day
-  Hour {}.charging_power(level, @daytime_loads()) * by_day
-    + Hour {}.charging_power(level, @night_loads) * by_night
+  Hour {}.charging_power(cap, @daytime_loads()) * by_day
+    + Hour {}.charging_power(cap, @night_loads) * by_night
 }
 
 // What the charger can deliver from now until `end`.
-fn Outlook.joules_until(self, levels: Levels, end: Int) -> Int {
+fn Outlook.joules_until(self, caps: DayCaps, end: Int) -> Int {
   seconds_now = max(min(end, seconds_per_hour) - @hour.elapsed, 0)
   later_today = Span { start: seconds_per_hour, end: min(end, @midnight) }
-  @hour.charging_power(levels.today, @loads_now()) * seconds_now
-    + @joules_in(later_today, @daytime_today, levels.today)
-    + @joules_in(Span { start: @midnight, end }, @daytime_tomorrow, levels.tomorrow)
+  @hour.charging_power(caps.today, @loads_now()) * seconds_now
+    + @joules_in(later_today, @daytime_today, caps.today)
+    + @joules_in(Span { start: @midnight, end }, @daytime_tomorrow, caps.tomorrow)
 }
 
 // The same, if the charger has a power for each hour from this one on.
@@ -160,27 +163,27 @@ fn Outlook.served(self, joules_until: fn(Int) -> Int) -> Int {
 
 fn Outlook.served_at(self, powers: [Int]) -> Int { @served(end => @joules_at(powers, end)) }
 
-// The watt-hours that they get if every hour is filled to its day's level.
-pub fn Outlook.delivered(self, levels: Levels) -> Int {
-  @served(end => @joules_until(levels, end)) / joules_per_wh
+// The watt-hours that they get if every hour is filled to its day's cap.
+pub fn Outlook.delivered(self, caps: DayCaps) -> Int {
+  @served(end => @joules_until(caps, end)) / joules_per_wh
 }
 
 // The house goes on drawing while the charger waits, so a plan can't count on a lower peak today.
-fn Outlook.raised_by_house(self, level: Wh) -> Wh {
-  house_alone = @hour.level_without_charging(@loads_now())
-  max(level, min(house_alone, @ceiling_today()))
+fn Outlook.raised_by_house(self, cap: Wh) -> Wh {
+  house_alone = @hour.total_without_charging(@loads_now())
+  max(cap, min(house_alone, @ceiling_today()))
 }
 
-fn Outlook.free_today(self) -> Wh { @raised_by_house(@month.free_level(@day)) }
+fn Outlook.free_today(self) -> Wh { @raised_by_house(@month.free_cap(@day)) }
 
-fn Outlook.free_levels(self) -> Levels {
+fn Outlook.free_caps(self) -> DayCaps {
   (month, day) = @tomorrow(@free_today())
-  Levels { today: @free_today(), tomorrow: month.free_level(day) }
+  DayCaps { today: @free_today(), tomorrow: month.free_cap(day) }
 }
 
-fn Outlook.usual_levels(self) -> Levels {
+fn Outlook.usual_caps(self) -> DayCaps {
   (month, day) = @tomorrow(@free_today())
-  Levels { today: @month.usual_level(@day), tomorrow: month.usual_level(day) }
+  DayCaps { today: @month.usual_cap(@day), tomorrow: month.usual_cap(day) }
 }
 
 const search_step: Wh = 100
@@ -188,9 +191,9 @@ const search_step: Wh = 100
 // In the middle of an hour, the house's energy and the charger's power are each rounded down.
 const rounding_error: Wh = 2
 
-data Split { levels: Levels, delivered: Int }
+data Split { caps: DayCaps, delivered: Int }
 
-fn Split.evenness(self) -> Wh { min(@levels.today, @levels.tomorrow) }
+fn Split.evenness(self) -> Wh { min(@caps.today, @caps.tomorrow) }
 
 // Whether the split decides which car goes short.
 fn Outlook.do_cars_compete(self, delivered: Int) -> Bool {
@@ -201,7 +204,7 @@ fn Outlook.do_cars_compete(self, delivered: Int) -> Bool {
 
 // Today and tomorrow compete for the same headroom. This finds the split that delivers the most,
 // and of those the most even one.
-fn Outlook.best_split_from(self, lowest: Wh) -> Levels {
+fn Outlook.best_split_from(self, lowest: Wh) -> DayCaps {
   require lowest <= @ceiling_today()
   claim lowest <= result.today <= @ceiling_today()
 
@@ -213,23 +216,23 @@ fn Outlook.best_split_from(self, lowest: Wh) -> Levels {
   var splits = List<Split>()
   for step in lowest / search_step..=highest.ceil_div(search_step) {
     today = (step * search_step).clamp(lowest, highest)
-    levels = Levels { today, tomorrow: @ceiling_tomorrow(today) }
-    splits.push(Split { levels, delivered: @delivered(levels) })
+    caps = DayCaps { today, tomorrow: @ceiling_tomorrow(today) }
+    splits.push(Split { caps, delivered: @delivered(caps) })
   }
 
   best = splits.max_by(split => (split.delivered, split.evenness()))
     else panic("there's at least one step")
-  if not @do_cars_compete(best.delivered) { return best.levels }
+  if not @do_cars_compete(best.delivered) { return best.caps }
 
   // If rounding could break a tie, the next reading could move one car's charge to another.
   tied = splits.max_by(
     split => (split.delivered >= best.delivered - rounding_error, split.evenness())
   ) else panic("there's at least one step")
-  if tied.evenness() > best.evenness() + rounding_error { tied.levels } else { best.levels }
+  if tied.evenness() > best.evenness() + rounding_error { tied.caps } else { best.caps }
 }
 
-// Today only stays under its free level if the cars get more by that.
-fn Outlook.best_split_down_to(self, least: Wh) -> Levels {
+// Today only stays under its free cap if the cars get more by that.
+fn Outlook.best_split_down_to(self, least: Wh) -> DayCaps {
   require least <= @free_today()
   claim least <= result.today <= @ceiling_today()
 
@@ -243,71 +246,68 @@ fn Outlook.best_split_down_to(self, least: Wh) -> Levels {
 }
 
 // Keeping a level is never the reason for that.
-fn Outlook.best_split(self) -> Levels {
-  claim @month.least_level(@day) <= result.today <= @ceiling_today()
+fn Outlook.best_split(self) -> DayCaps {
+  claim @month.least_cap(@day) <= result.today <= @ceiling_today()
 
-  (free, least) = (@free_today(), @raised_by_house(@month.least_level(@day)))
+  (free, least) = (@free_today(), @raised_by_house(@month.least_cap(@day)))
   if least == free or not @keeps_a_level() { return @best_split_down_to(least) }
   @best_split_down_to(min(@with_no_level().best_split_down_to(least).today, free))
 }
 
-fn Levels.lowered_to(self, cap: Wh, floors: Levels) -> Levels {
-  Levels {
-    today: min(@today, max(cap, floors.today)),
-    tomorrow: min(@tomorrow, max(cap, floors.tomorrow)),
+fn DayCaps.lowered_to(self, bound: Wh, floors: DayCaps) -> DayCaps {
+  DayCaps {
+    today: search.lowered_to(@today, bound, floors.today),
+    tomorrow: search.lowered_to(@tomorrow, bound, floors.tomorrow),
   }
 }
 
 // Takes the best split, and lowers its new peaks for as long as no car loses by that. Headroom that
 // isn't needed tonight is then left for other nights.
-pub fn Outlook.levels(self) -> Levels {
-  claim @month.least_level(@day) <= result.today <= @ceiling_today()
+pub fn Outlook.day_caps(self) -> DayCaps {
+  claim @month.least_cap(@day) <= result.today <= @ceiling_today()
   claim @delivered(result) == @delivered(@best_split())
 
-  (best, free) = (@best_split(), @free_levels())
+  (best, free) = (@best_split(), @free_caps())
   most = @delivered(best)
-  var levels = @lowered(best, free, most)
+  var caps = @lowered(best, free, most)
 
   // A demand that only has time on one of the days may be all that holds the other up.
   if @demands.any(demand => (demand.from else 0) >= @midnight) {
-    levels = @lowered(levels, Levels { ..levels, today: free.today }, most)
+    caps = @lowered(caps, DayCaps { ..caps, today: free.today }, most)
   }
 
   if @demands.any(demand => demand.due <= @midnight) {
-    levels = @lowered(levels, Levels { ..levels, tomorrow: free.tomorrow }, most)
+    caps = @lowered(caps, DayCaps { ..caps, tomorrow: free.tomorrow }, most)
   }
 
-  levels
+  caps
 }
 
-// Lowers the levels evenly toward their floors, for as long as they still deliver `most`.
-fn Outlook.lowered(self, levels: Levels, floors: Levels, most: Int) -> Levels {
-  cap = lowest_level(max(levels.today, levels.tomorrow), level => {
-    @delivered(levels.lowered_to(level, floors)) == most
-  })
-
-  levels.lowered_to(cap, floors)
+// Lowers the caps evenly toward their floors, for as long as they still deliver `most`.
+fn Outlook.lowered(self, caps: DayCaps, floors: DayCaps, most: Int) -> DayCaps {
+  bound = search.lowest(caps.highest(), tried => @delivered(caps.lowered_to(tried, floors)) == most)
+  caps.lowered_to(bound, floors)
 }
 
-// Gives each hour its day's level, from this one to the last deadline.
-fn Outlook.by_hour(self, levels: Levels) -> List<Wh> {
+// Gives each hour its day's cap, from this one to the last deadline.
+fn Outlook.by_hour(self, caps: DayCaps) -> List<Wh> {
   List.filled_by(max(@last_due().ceil_div(seconds_per_hour), 1), hour => {
-    if hour * seconds_per_hour < @midnight { levels.today } else { levels.tomorrow }
+    if hour * seconds_per_hour < @midnight { caps.today } else { caps.tomorrow }
   })
 }
 
-// The charger's power in each hour, if they're filled to these levels.
-pub fn Outlook.powers(self, hours: [Wh]) -> List<Int> {
-  List.filled_by(hours.size, index => {
+// The charger's power in each hour, given each one's fill.
+pub fn Outlook.powers(self, fills: [Wh]) -> List<Int> {
+  List.filled_by(fills.size, index => {
     start = index * seconds_per_hour
     daytime = if start < @midnight { @daytime_today } else { @daytime_tomorrow }
     hour = if index == 0 { @hour } else { Hour {} }
-    hour.charging_power(hours[index], @loads_at(start, daytime))
+    hour.charging_power(fills[index], @loads_at(start, daytime))
   })
 }
 
-fn capped(hours: [Wh], cap: Wh, floors: [Wh]) -> List<Wh> {
-  List.filled_by(hours.size, hour => min(hours[hour], max(cap, floors[hour])))
+fn lowered_to(fills: [Wh], bound: Wh, floors: [Wh]) -> List<Wh> {
+  List.filled_by(fills.size, hour => search.lowered_to(fills[hour], bound, floors[hour]))
 }
 
 // Whether one more watt in this hour would get the cars more.
@@ -317,52 +317,57 @@ fn Outlook.is_bottleneck(self, powers: [Int], hour: Size) -> Bool {
   @served_at(raised) > @served_at(powers)
 }
 
-// What each hour is filled to. They start at their days' levels, and go down together toward the
-// usual peak until a car would lose by that. The hours that it depends on stay there, and the rest
-// go on down.
-pub fn Outlook.hourly_levels(self, levels: Levels) -> List<Wh> {
-  claim result.size > 0 and min(levels.today, @month.usual_level(@day)) <= result[0] <= levels.today
+// Each hour's fill, from this one to the last deadline. They start at their days' caps, and go down
+// together toward the usual peak until a car would lose by that. The hours that it depends on are
+// then pinned, by raising their floors, and the rest go on down.
+pub fn Outlook.hour_fills(self, caps: DayCaps) -> List<Wh> {
+  claim result.size > 0 and min(caps.today, @month.usual_cap(@day)) <= result[0] <= caps.today
 
   // Holding hours down costs the cars nothing.
-  claim @served_at(@powers(result)) == @served_at(@powers(@by_hour(levels)))
+  claim @served_at(@powers(result)) == @served_at(@powers(@by_hour(caps)))
 
-  var hours = @by_hour(levels), floors = @by_hour(@usual_levels())
-  most = @served_at(@powers(hours))
+  var fills = @by_hour(caps), floors = @by_hour(@usual_caps())
+  most = @served_at(@powers(fills))
 
-  // New peaks are as low as they can be already, so the hours that they depend on are the first.
-  free = @free_levels()
-  var too_low = @by_hour(Levels {
-    today: levels.lowered_to(max(levels.today - 1, 0), free).today,
-    tomorrow: levels.lowered_to(max(levels.tomorrow - 1, 0), free).tomorrow,
+  // `one_step_short` has the fills lowered a watt-hour further than the cars can bear, which shows
+  // the hours to pin. A cap that sets a new peak is as low as it can be already, so the first round
+  // takes a watt-hour off each of those.
+  free = @free_caps()
+  var one_step_short = @by_hour(DayCaps {
+    today: search.lowered_to(caps.today, max(caps.today - 1, 0), free.today),
+    tomorrow: search.lowered_to(caps.tomorrow, max(caps.tomorrow - 1, 0), free.tomorrow),
   })
 
-  spec least = min(levels.today, @month.usual_level(@day))
+  // This ends because `bound` falls in every round: once the hours that held it up are pinned, one
+  // watt-hour less costs the cars nothing. Each round after the first pins a new hour, so there are
+  // few.
+  spec least = min(caps.today, @month.usual_cap(@day))
   loop {
-    invariant hours.size > 0 and least <= hours[0] <= levels.today
-    invariant floors.size == hours.size and least <= floors[0]
-    invariant every level in hours { level <= max(levels.today, levels.tomorrow) }
+    invariant fills.size > 0 and least <= fills[0] <= caps.today
+    invariant floors.size == fills.size and least <= floors[0]
+    invariant every fill in fills { fill <= caps.highest() }
 
-    powers = @powers(too_low)
-    for hour in 0..hours.size {
-      invariant floors.size == hours.size and least <= floors[0]
+    powers = @powers(one_step_short)
+    for hour in 0..fills.size {
+      invariant floors.size == fills.size and least <= floors[0]
 
-      if @is_bottleneck(powers, hour) { floors[hour] = hours[hour] }
+      if @is_bottleneck(powers, hour) { floors[hour] = fills[hour] }
     }
 
-    cap = lowest_level(max(levels.today, levels.tomorrow), level => {
-      @served_at(@powers(capped(hours, level, floors))) == most
+    bound = search.lowest(caps.highest(), tried => {
+      @served_at(@powers(lowered_to(fills, tried, floors))) == most
     })
 
-    hours = capped(hours, cap, floors)
-    if cap == 0 { return hours }
-    too_low = capped(hours, cap - 1, floors)
+    fills = lowered_to(fills, bound, floors)
+    if bound == 0 { return fills }
+    one_step_short = lowered_to(fills, bound - 1, floors)
   }
 }
 
 // Whether every demand can be met with no hour above the usual peak. A charger reports whole
 // watt-hours, so what's left of a need is rounded up, and the energy here is too.
 fn Outlook.fits_under_usual_peak(self) -> Bool {
-  usual = @usual_levels()
+  usual = @usual_caps()
   var timetable = Timetable()
   for demand in @demands {
     var window = demand.window(end => @joules_until(usual, end))
@@ -385,7 +390,7 @@ pub fn Outlook.offer(self) -> Offer {
 
   // No demand takes the room that's kept for later days.
   claim result.watts == 0
-    or final_wh(@hour, house, result.watts) <= @month.ceiling_keeping(@day, @kept.level)
+    or final_wh(@hour, house, result.watts) <= @month.ceiling_keeping(@day, @level.wh)
 
   // The energy and the power say the same, and the charger can draw it.
   claim result.wh == result.watts * (3_600 - @hour.elapsed) / 3_600
@@ -396,24 +401,20 @@ pub fn Outlook.offer(self) -> Offer {
   claim if @hour.is_waiting() { result.watts == 0 }
   claim @hour.is_waiting()
     or result.watts == @night_loads.charger
-    or final_wh(@hour, house, result.watts + 1) > min(@month.least_level(@day), @month.usual_peak)
+    or final_wh(@hour, house, result.watts + 1) > min(@month.least_cap(@day), @month.usual_peak)
 
   // Needs that fit under the usual peak take the hour there and no higher, whatever peaks are set.
   claim if @fits_under_usual_peak()
       and not @hour.is_waiting()
       and result.watts < @night_loads.charger {
-    final_wh(@hour, house, result.watts + 1) > @month.usual_level(@day)
+    final_wh(@hour, house, result.watts + 1) > @month.usual_cap(@day)
   }
 
   claim if @fits_under_usual_peak() and result.watts > 0 {
     final_wh(@hour, house, result.watts) <= @month.usual_peak
   }
 
-  level = if @fits_under_usual_peak() {
-    @month.usual_level(@day)
-  } else {
-    @hourly_levels(@levels())[0]
-  }
+  fill = if @fits_under_usual_peak() { @month.usual_cap(@day) } else { @hour_fills(@day_caps())[0] }
 
-  charging.offer(@month, @day, @hour, @loads_now(), level)
+  charging.offer(@month, @day, @hour, @loads_now(), fill)
 }

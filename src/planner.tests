@@ -13,9 +13,7 @@ fn Outlook.set_hours_to_midnight(edit self, hours: Int) {
   @daytime_tomorrow = daytime_before(hours + 24)
 }
 
-fn Outlook.shares(self, levels: Levels) -> List<Int> {
-  @schedule(@powers(@hourly_levels(levels))).0
-}
+fn Outlook.shares(self, caps: DayCaps) -> List<Int> { @schedule(@powers(@hour_fills(caps))).0 }
 
 // It's 22:00 on the day after the listed ones, and the car has to be ready at 07:00. In the
 // last of those nine hours, the house is taken to be at its usual peak.
@@ -34,36 +32,37 @@ pub fn evening(earlier_peaks: [Wh], wh: Wh, usual_peak: Watts = 3_000) -> Outloo
 }
 
 test "a small need raises no peak" {
-  expect evening([4_000, 4_000, 3_500], 10_000).levels() == Levels { today: 3_500, tomorrow: 3_500 }
+  expect evening([4_000, 4_000, 3_500], 10_000).day_caps()
+    == DayCaps { today: 3_500, tomorrow: 3_500 }
 }
 
 test "a larger need is spread evenly over the night" {
   outlook = evening([3_000, 3_000], 8 * 4_000 + 2_000)
-  expect outlook.levels() == Levels { today: 5_000, tomorrow: 5_000 }
+  expect outlook.day_caps() == DayCaps { today: 5_000, tomorrow: 5_000 }
 }
 
 test "when headroom is short, it goes to the day that has more of the night" {
   outlook = evening([3_000, 3_000], 70_000)
-  expect outlook.levels() == Levels { today: 3_000, tomorrow: 8_999 }
-  expect outlook.shares(outlook.levels()) == [2 * 2_000 + 6 * 7_999 + 5_999]
+  expect outlook.day_caps() == DayCaps { today: 3_000, tomorrow: 8_999 }
+  expect outlook.shares(outlook.day_caps()) == [2 * 2_000 + 6 * 7_999 + 5_999]
 }
 
 test "a peak that's set today is used until midnight, which spares tomorrow" {
   var outlook = evening([3_000, 3_000], 12_000 + 6 * 2_500 + 500)
   outlook.month.peaks[2] = 7_000
-  expect outlook.levels() == Levels { today: 7_000, tomorrow: 3_500 }
+  expect outlook.day_caps() == DayCaps { today: 7_000, tomorrow: 3_500 }
 }
 
 test "a new month starts with all of its headroom" {
   outlook = evening(List.filled(30, Wh(4_999)), 90_000)
-  expect outlook.levels() == Levels { today: 5_001, tomorrow: 8_999 }
+  expect outlook.day_caps() == DayCaps { today: 5_001, tomorrow: 8_999 }
 }
 
 test "tomorrow isn't promised headroom that the house will use in the rest of this hour" {
   hour = Hour { usage: Usage { wh: 5_000, seconds: 1_800 }, elapsed: 1_800 }
   var outlook = Outlook { ..evening([3_000, 3_000], 90_000), hour }
   outlook.month.peaks[2] = 5_000
-  expect outlook.levels() == Levels { today: 5_500, tomorrow: 6_499 }
+  expect outlook.day_caps() == DayCaps { today: 5_500, tomorrow: 6_499 }
 }
 
 test "a lone car gets the last watt-hour, however little it's worth" {
@@ -75,7 +74,7 @@ test "a lone car gets the last watt-hour, however little it's worth" {
 test "the earliest deadline is served first" {
   var outlook = evening([5_000, 5_000, 4_999], 0)
   outlook.demands = [Demand { wh: 9_000, due: 2 * 3_600 }, Demand { wh: 9_000, due: 9 * 3_600 }]
-  expect outlook.shares(outlook.levels()) == [7_998, 9_000]
+  expect outlook.shares(outlook.day_caps()) == [7_998, 9_000]
 }
 
 test "a demand that hasn't begun leaves the hours before it to one that's due later" {
@@ -84,7 +83,7 @@ test "a demand that hasn't begun leaves the hours before it to one that's due la
     Demand { wh: 9_000, from: 3_600, due: 2 * 3_600 },
     Demand { wh: 90_000, due: 3 * 3_600 },
   ]
-  expect outlook.shares(outlook.levels()) == [3_999, 2 * 3_999]
+  expect outlook.shares(outlook.day_caps()) == [3_999, 2 * 3_999]
 }
 
 test "a demand that begins tomorrow raises tomorrow, and today only as far as others need" {
@@ -94,7 +93,7 @@ test "a demand that begins tomorrow raises tomorrow, and today only as far as ot
     Demand { wh, due: 2 * 3_600 },
     Demand { wh: 20_000, from: 3 * 3_600, due: 7 * 3_600 },
   ]
-  expect outlook.levels() == Levels { today, tomorrow: 6_000 }
+  expect outlook.day_caps() == DayCaps { today, tomorrow: 6_000 }
 }
 
 test "a demand only fits under the usual peak in the time after it begins" {
@@ -105,14 +104,14 @@ test "a demand only fits under the usual peak in the time after it begins" {
   expect not outlook.fits_under_usual_peak()
 
   // Even so, it has no use for this hour.
-  expect outlook.hourly_levels(outlook.levels()) == [3_000, 3_500, 3_500]
+  expect outlook.hour_fills(outlook.day_caps()) == [3_000, 3_500, 3_500]
   expect outlook.offer().watts == 2_000
 }
 
 test "a demand that begins in mid-hour isn't promised half a watt-hour too much" {
   var outlook = evening([3_000, 3_000], 0)
   outlook.demands = [Demand { wh: 1_000, from: 1_800, due: 3_600 }]
-  expect outlook.shares(Levels { today: 1_999, tomorrow: 0 }) == [499]
+  expect outlook.shares(DayCaps { today: 1_999, tomorrow: 0 }) == [499]
 }
 
 // Generated nights use whole hundreds of watt-hours, so that the plain search below stays short.
@@ -150,9 +149,9 @@ fn Night.house_in(self, hour: Int) -> Int {
 
 test "the house's own draw is reckoned with on both days, even if its usual peak is given as 0" {
   night = Night { peaks: [21, 0, 0, 0], usual_peak: 0, hours_today: 1, hours_tomorrow: 1, kwh: 11 }
-  expect night.outlook().levels() == Levels { today: 6_400, tomorrow: 6_499 }
+  expect night.outlook().day_caps() == DayCaps { today: 6_400, tomorrow: 6_499 }
   after_a_high_peak = Night { ..night, peaks: [0, 0, 70, 0], kwh: 7 }
-  expect after_a_high_peak.outlook().levels() == Levels { today: 4_000, tomorrow: 3_999 }
+  expect after_a_high_peak.outlook().day_caps() == DayCaps { today: 4_000, tomorrow: 3_999 }
 }
 
 // The spec's rule, worked out with nothing from the code but the example tiers' thresholds.
@@ -161,33 +160,33 @@ fn plain_tier(peaks: [Wh]) -> Int {
   [0, 2_000, 5_000, 10_000].count(from => total >= 3 * from)
 }
 
-fn with_levels(month: Month, today: Wh, tomorrow: Wh) -> List<Wh> {
+fn with_caps(month: Month, today: Wh, tomorrow: Wh) -> List<Wh> {
   month.peaks[..3] + [max(month.peaks[3], today), tomorrow]
 }
 
-test "both days' levels together keep the tier" (night: Night) {
+test "both days' caps together keep the tier" (night: Night) {
   outlook = night.outlook()
-  levels = outlook.levels()
-  expect plain_tier(with_levels(outlook.month, levels.today, levels.tomorrow))
+  caps = outlook.day_caps()
+  expect plain_tier(with_caps(outlook.month, caps.today, caps.tomorrow))
     <= max(2, plain_tier(outlook.month.peaks))
 }
 
-test "no other levels that keep the tier deliver more" (drawn: Night) {
+test "no other caps that keep the tier deliver more" (drawn: Night) {
   set_time_limit(120s)
   night = Night { ..drawn, usual_peak: each(0, drawn.usual_peak) }
   outlook = night.outlook()
-  planned = outlook.delivered(outlook.levels())
+  planned = outlook.delivered(outlook.day_caps())
   tier = max(2, plain_tier(outlook.month.peaks))
 
   // The house alone brings these two days, and the ones after them, to its usual peak.
   usual: Wh = max(night.usual_peak * 100, 1_000)
   for today in usual..=12_000 by 500 {
     for tomorrow in usual..=12_000 by 500 {
-      if plain_tier(with_levels(outlook.month, today, tomorrow) + [usual, usual]) > tier { break }
+      if plain_tier(with_caps(outlook.month, today, tomorrow) + [usual, usual]) > tier { break }
       var possible = 0
       for hour in 0..night.hours_today + night.hours_tomorrow {
-        level = if hour < night.hours_today { today } else { tomorrow }
-        possible += level - night.house_in(hour)
+        cap = if hour < night.hours_today { today } else { tomorrow }
+        possible += cap - night.house_in(hour)
       }
 
       expect planned >= min(possible, night.kwh * 1_000)
@@ -200,7 +199,7 @@ test "no other levels that keep the tier deliver more" (drawn: Night) {
 test "a charger that follows its limits gets what was planned, in the same tier" (night: Night) {
   set_time_limit(120s)
   var outlook = night.outlook(), charged = 0
-  promised = outlook.delivered(outlook.levels())
+  promised = outlook.delivered(outlook.day_caps())
   var tier = max(2, plain_tier(outlook.month.peaks))
 
   hours = night.hours_today + night.hours_tomorrow

@@ -230,7 +230,7 @@ test "a reading moves charge from a deadline in mid-hour to a later booking, to 
   expect drive.cars.map(car => car.charged / 3_600) == [2_750, 3_332]
 }
 
-// Whether both months keep their tiers if today and tomorrow peak at these levels, and each later
+// Whether both months keep their tiers if today and tomorrow peak at these caps, and each later
 // day at `later`.
 fn Drive.keeps_tiers(self, today: Int, tomorrow: Int, later: Int) -> Bool {
   so_far = @months.flat_map(month => month.peaks.map(peak => Int(peak)))
@@ -255,11 +255,11 @@ fn Drive.leaves_margin(self, today: Int, tomorrow: Int, later: Int) -> Bool {
     and (tomorrow <= house or @keeps_tiers(today, tomorrow + margin, later))
 }
 
-// The watt-hours that the cars get if the hour of each time is filled to `level_at` that time.
-fn Drive.delivered_with(self, level_at: fn(Int) -> Int) -> Int {
+// The watt-hours that the cars get if the hour of each time is filled to `fill_at` that time.
+fn Drive.delivered_with(self, fill_at: fn(Int) -> Int) -> Int {
   var cars = copy @cars, now = @now
   while cars.any(car => now < car.due) {
-    watts = (level_at(now) - @house_at(now)).clamp(0, @occasion.charger_kw * 1_000)
+    watts = (fill_at(now) - @house_at(now)).clamp(0, @occasion.charger_kw * 1_000)
     _ = share_out(edit cars, now, watts * @occasion.pace.seconds)
     now += @occasion.pace.seconds
   }
@@ -271,19 +271,19 @@ fn Drive.delivered_at(self, today: Int, tomorrow: Int) -> Int {
   @delivered_with(time => if time < seconds_per_day { today } else { tomorrow })
 }
 
-fn expect_no_better_levels(occasion: Occasion) {
+fn expect_no_better_caps(occasion: Occasion) {
   drive = Drive(Occasion { ..occasion, used_in_first_step: none })
-  levels = drive.outlook().levels()
-  expect drive.leaves_margin(levels.today, levels.tomorrow, later: 0)
+  caps = drive.outlook().day_caps()
+  expect drive.leaves_margin(caps.today, caps.tomorrow, later: 0)
 
   planned = forecast.plan(drive.outlook()).shares.sum()
-  expect planned == drive.delivered_at(levels.today, levels.tomorrow)
+  expect planned == drive.delivered_at(caps.today, caps.tomorrow)
 
   // Between cars that compete, the planner takes two watt-hours as a tie, and it may do so twice.
   // That shows when each car has a day to itself.
   tie = if drive.has_later_rival() { 4 } else { 0 }
 
-  // No level can be below what the house draws by itself. Today, its usual peak may be past.
+  // No cap can be below what the house draws by itself. Today, its usual peak may be past.
   usual = max(occasion.usual_peak, occasion.house) * 100
   least_today = if occasion.hour < 22 { usual } else { occasion.house * 100 }
   for first in [least_today, usual] {
@@ -296,9 +296,9 @@ fn expect_no_better_levels(occasion: Occasion) {
   }
 }
 
-test "on any day, the plan keeps the tiers, and no levels that do deliver more" (drawn: Occasion) {
+test "on any day, the plan keeps the tiers, and no caps that do deliver more" (drawn: Occasion) {
   set_time_limit(120s)
-  expect_no_better_levels(drawn)
+  expect_no_better_caps(drawn)
 }
 
 // Few drawn months have stayed under their usual peak, where any hour that's filled may count.
@@ -316,7 +316,7 @@ test "late on a quiet month's last days, the plan is the best one and is kept" (
 
   for edit peak in occasion.peaks { peak %= usual_peak + 1 }
 
-  expect_no_better_levels(occasion)
+  expect_no_better_caps(occasion)
   expect_promises_kept(occasion)
 }
 
@@ -329,7 +329,7 @@ fn Drive.costs_nothing(self, is_today: Bool) -> Int {
   max(usual, max(today, peaks.sorted().last_items(3)[0]))
 }
 
-// Each hour's level is rounded up to a watt-hour, so together they leave less than this to spare.
+// Each hour's fill is rounded up to a watt-hour, so together they leave less than this to spare.
 const notch = 100
 
 // Needs here begin and end on the hour, so that the plan shows how high each hour is filled.
@@ -341,9 +341,9 @@ fn expect_no_hour_too_high(occasion: Occasion) {
   }
 
   drive = Drive(Occasion { ..occasion, wishes, used_in_first_step: none })
-  (plan, levels) = (forecast.plan(drive.outlook()), drive.outlook().levels())
+  (plan, caps) = (forecast.plan(drive.outlook()), drive.outlook().day_caps())
   (planned, usual) = (plan.shares.sum(), max(occasion.usual_peak, occasion.house) * 100)
-  expect planned == drive.delivered_at(levels.today, levels.tomorrow)
+  expect planned == drive.delivered_at(caps.today, caps.tomorrow)
 
   // The limit fills this hour to the usual peak, or as far as the plan does.
   expect drive.outlook().offer().watts
@@ -353,22 +353,21 @@ fn expect_no_hour_too_high(occasion: Occasion) {
     drive.house_at(drive.now + hour * 3_600) + plan.hours[hour].charge
   })
 
-  for hour, level in filled {
-    lower = level - notch
+  for hour, fill in filled {
+    lower = fill - notch
     if lower < usual { continue }
 
-    // No other hour could take some of this one's charge, and stay under it and its own day's
-    // level.
+    // No other hour could take some of this one's charge, and stay under it and its own day's cap.
     expect planned > drive.delivered_with(time => {
       other = (time - drive.now) / 3_600
-      of_day = if time < seconds_per_day { levels.today } else { levels.tomorrow }
+      of_day = if time < seconds_per_day { caps.today } else { caps.tomorrow }
       if other == hour { lower } else { max(filled[other], min(lower - notch, of_day)) }
     })
 
     // Nor could its day do with a lower new peak, even if the other used all that costs nothing.
     is_today = occasion.hour + hour < 24
     if lower >= drive.costs_nothing(is_today) {
-      (today, tomorrow) = if is_today { (lower, levels.tomorrow) } else { (levels.today, lower) }
+      (today, tomorrow) = if is_today { (lower, caps.tomorrow) } else { (caps.today, lower) }
       expect planned > drive.delivered_at(today, tomorrow)
     }
   }
