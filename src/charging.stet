@@ -6,6 +6,10 @@ import ./units { Watts, Wh }
 
 pub data Loads { charger: Watts, house: Watts }
 
+// The daytime's loads, given the night's. Nobody knows when in the daytime the house will reach its
+// usual peak, so it's taken to be there all that time.
+pub fn Loads.by_day(self, month: Month) -> Loads { Loads { ..self, house: month.usual_peak } }
+
 // An hour that has run for `elapsed` seconds, and its latest reading. If the owner has lowered its
 // room, they last did so `lowered_at` seconds into it.
 pub data Hour { usage: Usage = Usage {}, elapsed: Seconds = 0, lowered_at: Seconds = 0 }
@@ -33,6 +37,16 @@ pub fn Hour.charging_power(self, fill: Wh, loads: Loads) -> Watts {
   if @is_waiting() { return 0 }
   household_power = @room_under(fill) * seconds_per_hour / @unmetered_seconds()
   (household_power - loads.house).clamp(0, loads.charger)
+}
+
+// What the charger draws in an hour that has yet to begin, if that's filled to `fill`.
+pub data Powers { by_day: Watts, by_night: Watts }
+
+pub fn Powers.new(month: Month, night_loads: Loads, fill: Wh) -> Powers {
+  Powers {
+    by_day: Hour {}.charging_power(fill, night_loads.by_day(month)),
+    by_night: Hour {}.charging_power(fill, night_loads),
+  }
 }
 
 // The charger may draw `watts` until the hour ends, which comes to `wh`.

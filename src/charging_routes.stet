@@ -10,9 +10,9 @@ import ./calendar { seconds_per_hour }
 import ./charging { Hour, final_wh }
 import ./forecast
 import ./needs { Need }
-import ./planner { Demand, Outlook }
+import ./planner { Outlook }
 import ./state { Household, State, Wait, database }
-import ./timetable { Span }
+import ./timetable { Demand, Span }
 import ./units { Kilo, Nok, WattsPerAmp }
 
 pub fn add_routes(edit router: http.Router<Text>) {
@@ -56,9 +56,9 @@ pub fn situation_at(state: State, viewer: Viewer, now: Moment) -> Situation {
   Situation { now, outlook, open_needs, watts_per_amp: household.watts_per_amp }
 }
 
-fn demand_for(need: Need, now: Moment) -> Demand {
+fn demand_for(need: Need, now: Moment) -> Demand<Size> {
   hour_start = calendar.start_of_hour(now)
-  var demand = Demand { wh: need.remaining(), due: (need.due - hour_start).seconds() }
+  var demand = Demand<Size> { wh: need.remaining(), due: (need.due - hour_start).seconds() }
   if need.from is some(from) and now < from { demand.from = Size((from - hour_start).seconds()) }
   demand
 }

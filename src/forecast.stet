@@ -3,6 +3,7 @@ import ./allowance { Month }
 import ./calendar { seconds_per_hour }
 import ./charging { Hour }
 import ./planner { Outlook }
+import ./supply { Schedule }
 import ./tariff { TierNumber }
 import ./units { Nok, Wh, joules_per_wh }
 
@@ -20,12 +21,12 @@ pub data Plan { shares: List<Int>, shortfall: Int, hours: List<PlannedHour> }
 
 pub fn plan(outlook: Outlook) -> Plan {
   caps = outlook.day_caps()
-  powers = outlook.powers(outlook.hour_fills(caps))
-  (shares, timetable) = outlook.schedule(powers)
+  by_hour = supply.by_hour(outlook, outlook.hour_fills(caps))
+  Schedule { shares, charges } = supply.schedule(by_hour, outlook.demands)
   planned = shares.sum()
   (tomorrows_month, tomorrow) = outlook.tomorrow(caps.today)
 
-  hours = List.filled_by(powers.size, index => {
+  hours = List.filled_by(charges.size, index => {
     start = index * seconds_per_hour
     room = if index == 0 {
       room_now(outlook)
@@ -35,9 +36,7 @@ pub fn plan(outlook: Outlook) -> Plan {
       room_in(tomorrows_month, tomorrow, Hour {})
     }
 
-    before = timetable.delivered_by(outlook.joules_at(powers, start))
-    after = timetable.delivered_by(outlook.joules_at(powers, start + seconds_per_hour))
-    PlannedHour { room, charge: after / joules_per_wh - before / joules_per_wh }
+    PlannedHour { room, charge: charges[index] }
   })
 
   Plan { shares, shortfall: wanted(outlook) - planned, hours }

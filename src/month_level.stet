@@ -1,13 +1,15 @@
 // The hourly total that a month's bookings to come call for, which is kept free on its later days.
 import ./allowance { Month }
 import ./calendar
-import ./charging { Hour, Loads }
+import ./charging { Loads, Powers }
 import ./needs { Need }
 import ./search
-import ./timetable { Span, Timetable }
+import ./timetable { Demand }
 import ./units { Wh, joules_per_wh }
 
-// A time, as the seconds of daytime and of night that have passed since 1970.
+// A time, as the seconds of daytime and of night that have passed since 1970. This is for speed.
+// A month has up to 320 bookings, and at one level it has just two powers, so two products take the
+// place of a walk through the stretches that supply.stet uses.
 pub data Elapsed { by_day: Int, by_night: Int }
 
 fn Elapsed.at(moment: Moment) -> Elapsed {
@@ -15,38 +17,27 @@ fn Elapsed.at(moment: Moment) -> Elapsed {
   Elapsed { by_day, by_night: moment.seconds() - by_day }
 }
 
-// What's left of a booking to come. Lists of these have the earliest deadline first.
-pub data Booking { wh: Wh, from: Elapsed, due: Elapsed }
-
-pub fn Booking.of(need: Need) -> Booking {
-  from = need.from else panic("a booking has a beginning")
-  Booking { wh: need.remaining(), from: Elapsed.at(from), due: Elapsed.at(need.due) }
+pub fn demands_of(bookings: [Need]) -> List<Demand<Elapsed>> {
+  bookings.map(need => {
+    from = need.from else panic("a booking has a beginning")
+    Demand<Elapsed> { wh: need.remaining(), from: Elapsed.at(from), due: Elapsed.at(need.due) }
+  })
 }
 
-// The joules that the bookings get if every hour is filled to `level`.
-fn delivered(bookings: [Booking], month: Month, night_loads: Loads, level: Wh) -> Int {
-  by_day = Hour {}.charging_power(level, Loads { ..night_loads, house: month.usual_peak })
-  by_night = Hour {}.charging_power(level, night_loads)
-
-  var timetable = Timetable(), given = 0
-  for Booking { wh, from, due } in bookings {
-    window = Span {
-      start: by_day * from.by_day + by_night * from.by_night,
-      end: by_day * due.by_day + by_night * due.by_night,
-    }
-
-    given += timetable.serve(window, wh * joules_per_wh)
-  }
-
-  given
+// The joules that the demands get if every hour is filled to `level`.
+fn delivered(demands: [Demand<Elapsed>], month: Month, night_loads: Loads, level: Wh) -> Int {
+  Powers { by_day, by_night } = Powers(month, night_loads, level)
+  timetable.total(demands, demand => {
+    demand.window(time => by_day * time.by_day + by_night * time.by_night)
+  })
 }
 
-// A month's level, with the bookings that it's for.
-pub data MonthLevel { wh: Wh = 0, bookings: List<Booking> = [] }
+// A month's level, with what's left of the bookings that it's for.
+pub data MonthLevel { wh: Wh = 0, demands: List<Demand<Elapsed>> = [] }
 
 // `day` is the first of the month's days that's left.
 pub fn MonthLevel.new(
-  take bookings: List<Booking>,
+  take demands: List<Demand<Elapsed>>,
   month: Month,
   day: Size,
   night_loads: Loads,
@@ -54,14 +45,13 @@ pub fn MonthLevel.new(
   require day < month.peaks.size
   claim result.wh == 0 or month.lets_reach(day, result.wh)
 
-  if bookings.is_empty() { return MonthLevel {} }
+  if demands.is_empty() { return MonthLevel {} }
   highest = month.highest_level(day)
-  most = delivered(bookings, month, night_loads, highest)
-  wh = search.lowest(highest, tried => delivered(bookings, month, night_loads, tried) == most)
-  MonthLevel { wh, bookings }
+  most = delivered(demands, month, night_loads, highest)
+  wh = search.lowest(highest, tried => delivered(demands, month, night_loads, tried) == most)
+  MonthLevel { wh, demands }
 }
 
 pub fn MonthLevel.shortfall(self, month: Month, night_loads: Loads) -> Int {
-  @bookings.sum(booking => booking.wh)
-    - delivered(@bookings, month, night_loads, @wh) / joules_per_wh
+  @demands.sum(demand => demand.wh) - delivered(@demands, month, night_loads, @wh) / joules_per_wh
 }

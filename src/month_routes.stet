@@ -10,7 +10,7 @@ import ./access { Viewer }
 import ./allowance { Month }
 import ./calendar { seconds_per_hour }
 import ./charging { Loads }
-import ./month_level { Booking, MonthLevel }
+import ./month_level { MonthLevel }
 import ./needs { Need }
 import ./peaks
 import ./readings { Day }
@@ -107,12 +107,12 @@ pub fn describe_bookings(
 }
 
 fn bookings_reply(to_come: [Need], standing: Month, day: Size, loads: Loads) -> BookingsReply {
-  (bookings, in_force) = (to_come.map(need => Booking.of(need)), standing.tier_in_force())
+  (demands, in_force) = (month_level.demands_of(to_come), standing.tier_in_force())
 
   var tiers = List<TierReply>()
   for tier in in_force..=standing.tiers.size {
     agreed = Month { ..standing, agreed_tier: TierNumber(tier) }
-    level = MonthLevel(copy bookings, agreed, day, loads)
+    level = MonthLevel(copy demands, agreed, day, loads)
     tiers.push(TierReply {
       tier,
       extra_nok: standing.fee(tier) - standing.fee(in_force),

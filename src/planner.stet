@@ -5,15 +5,13 @@
 import ./allowance { Month }
 import ./calendar { seconds_per_hour }
 import ./charging { Hour, Loads, Offer, final_wh }
-import ./month_level { Booking, MonthLevel }
+import ./month_level { MonthLevel }
 import ./needs { Need }
 import ./search
+import ./supply { Stretch }
 import ./tariff { TierNumber }
-import ./timetable { Span, Timetable }
+import ./timetable { Demand, Span }
 import ./units { Wh, joules_per_wh }
-
-// What's left of a need. It only has a `from` if it has yet to begin.
-pub data Demand { wh: Wh, due: Size, from: Size? = none }
 
 pub data Outlook {
   month: Month,
@@ -24,7 +22,7 @@ pub data Outlook {
   daytime_today: Span,
   daytime_tomorrow: Span,
   night_loads: Loads,
-  demands: List<Demand>,  // Earliest deadline first.
+  demands: List<Demand<Size>>,  // Earliest deadline first.
   level: MonthLevel = MonthLevel {},
   next_level: MonthLevel = MonthLevel {},  // Only a month's last day has any use for this.
 } where day < month.peaks.size, midnight >= seconds_per_hour
@@ -41,9 +39,9 @@ pub fn Outlook.last_due(self) -> Size { @demands.last()?.due else 0 }
 
 // Sets the levels from this month's bookings to come, and the next month's.
 pub fn Outlook.keep_levels_for(edit self, to_come: [Need], next_to_come: [Need]) {
-  @level = MonthLevel(to_come.map(need => Booking.of(need)), @month, @day, @night_loads)
+  @level = MonthLevel(month_level.demands_of(to_come), @month, @day, @night_loads)
   if not @is_last_day() { return }
-  @next_level = MonthLevel(next_to_come.map(need => Booking.of(need)), @next_month, 0, @night_loads)
+  @next_level = MonthLevel(month_level.demands_of(next_to_come), @next_month, 0, @night_loads)
 }
 
 pub fn Outlook.keeps_a_level(self) -> Bool { @level.wh > 0 or @next_level.wh > 0 }
@@ -56,10 +54,10 @@ pub fn Outlook.with_no_level(self) -> Outlook {
 pub fn Outlook.agree(edit self, is_next_month: Bool, tier: TierNumber) {
   if is_next_month {
     @next_month.agreed_tier = tier
-    @next_level = MonthLevel(@next_level.bookings, @next_month, 0, @night_loads)
+    @next_level = MonthLevel(@next_level.demands, @next_month, 0, @night_loads)
   } else {
     @month.agreed_tier = tier
-    @level = MonthLevel(@level.bookings, @month, @day, @night_loads)
+    @level = MonthLevel(@level.demands, @month, @day, @night_loads)
   }
 }
 
@@ -90,87 +88,26 @@ fn Outlook.peak_today(self, cap: Wh) -> Wh {
     0
   }
 
-  house_alone = max(@hour.total_without_charging(@loads_now()), later_hours)
+  house_alone = max(@hour.total_without_charging(@loads_at(0)), later_hours)
   if house_alone <= cap { return cap }
   edge_of_tier = Month { ..@month, usual_peak: 0 }.ceiling(@day)
   max(cap, min(house_alone, edge_of_tier))
 }
 
-// Nobody knows when in the daytime the house will reach its usual peak, so it's taken to be there
-// all that time.
-fn Outlook.daytime_loads(self) -> Loads { Loads { ..@night_loads, house: @month.usual_peak } }
-
-fn Outlook.loads_now(self) -> Loads { @loads_at(0, @daytime_today) }
-
-fn Outlook.loads_at(self, time: Int, daytime: Span) -> Loads {
-  if daytime.start <= time < daytime.end { @daytime_loads() } else { @night_loads }
+// What the house and the charger can draw in the hour that begins at `time`.
+pub fn Outlook.loads_at(self, time: Int) -> Loads {
+  daytime = if time < @midnight { @daytime_today } else { @daytime_tomorrow }
+  if daytime.start <= time < daytime.end { @night_loads.by_day(@month) } else { @night_loads }
 }
 
-// What the charger can deliver in `span`, which is after this hour and within one day.
-fn Outlook.joules_in(self, span: Span, daytime: Span, cap: Wh) -> Int {
-  by_day = span.overlap(daytime)
-  by_night = max(span.end - span.start, 0) - by_day
-  Hour {}.charging_power(cap, @daytime_loads()) * by_day
-    + Hour {}.charging_power(cap, @night_loads) * by_night
-}
-
-// What the charger can deliver from now until `end`.
-fn Outlook.joules_until(self, caps: DayCaps, end: Int) -> Int {
-  seconds_now = max(min(end, seconds_per_hour) - @hour.elapsed, 0)
-  later_today = Span { start: seconds_per_hour, end: min(end, @midnight) }
-  @hour.charging_power(caps.today, @loads_now()) * seconds_now
-    + @joules_in(later_today, @daytime_today, caps.today)
-    + @joules_in(Span { start: @midnight, end }, @daytime_tomorrow, caps.tomorrow)
-}
-
-// The same, if the charger has a power for each hour from this one on.
-pub fn Outlook.joules_at(self, powers: [Int], end: Int) -> Int {
-  var joules = 0
-  for hour, watts in powers {
-    whole = Span { start: hour * seconds_per_hour, end: (hour + 1) * seconds_per_hour }
-    joules += watts * whole.overlap(Span { start: @hour.elapsed, end })
-  }
-
-  joules
-}
-
-fn Demand.window(self, joules_until: fn(Int) -> Int) -> Span {
-  start = if @from is some(from) { joules_until(from) } else { 0 }
-  Span { start, end: joules_until(@due) }
-}
-
-// The watt-hours that each demand gets, and the timetable that delivers them.
-pub fn Outlook.schedule(self, powers: [Int]) -> (List<Int>, Timetable) {
-  var timetable = Timetable(), given = 0
-  shares = @demands.map(demand => {
-    (earlier, window) = (given, demand.window(end => @joules_at(powers, end)))
-    given += timetable.serve(window, demand.wh * joules_per_wh)
-    given / joules_per_wh - earlier / joules_per_wh
-  })
-
-  (shares, timetable)
-}
-
-// The joules that the demands get in all. The searches call this often, so it makes no list.
-fn Outlook.served(self, joules_until: fn(Int) -> Int) -> Int {
-  var timetable = Timetable(), given = 0
-  for demand in @demands {
-    given += timetable.serve(demand.window(joules_until), demand.wh * joules_per_wh)
-  }
-
-  given
-}
-
-fn Outlook.served_at(self, powers: [Int]) -> Int { @served(end => @joules_at(powers, end)) }
-
-// The watt-hours that they get if every hour is filled to its day's cap.
+// The watt-hours that the cars get if every hour is filled to its day's cap.
 pub fn Outlook.delivered(self, caps: DayCaps) -> Int {
-  @served(end => @joules_until(caps, end)) / joules_per_wh
+  supply.delivered(supply.by_day(self, caps.today, caps.tomorrow), @demands) / joules_per_wh
 }
 
 // The house goes on drawing while the charger waits, so a plan can't count on a lower peak today.
 fn Outlook.raised_by_house(self, cap: Wh) -> Wh {
-  house_alone = @hour.total_without_charging(@loads_now())
+  house_alone = @hour.total_without_charging(@loads_at(0))
   max(cap, min(house_alone, @ceiling_today()))
 }
 
@@ -208,7 +145,7 @@ fn Outlook.best_split_from(self, lowest: Wh) -> DayCaps {
   require lowest <= @ceiling_today()
   claim lowest <= result.today <= @ceiling_today()
 
-  heaviest = if @daytime_today.end > 0 { @daytime_loads() } else { @night_loads }
+  heaviest = if @daytime_today.end > 0 { @night_loads.by_day(@month) } else { @night_loads }
   saturating = @hour.usage.wh + heaviest.house + heaviest.charger  // The charger can use no more.
   highest = min(@ceiling_today(), max(saturating, lowest))
 
@@ -296,14 +233,9 @@ fn Outlook.by_hour(self, caps: DayCaps) -> List<Wh> {
   })
 }
 
-// The charger's power in each hour, given each one's fill.
-pub fn Outlook.powers(self, fills: [Wh]) -> List<Int> {
-  List.filled_by(fills.size, index => {
-    start = index * seconds_per_hour
-    daytime = if start < @midnight { @daytime_today } else { @daytime_tomorrow }
-    hour = if index == 0 { @hour } else { Hour {} }
-    hour.charging_power(fills[index], @loads_at(start, daytime))
-  })
+// The joules that the cars get from these fills.
+fn Outlook.served(self, fills: [Wh]) -> Int {
+  supply.delivered(supply.by_hour(self, fills), @demands)
 }
 
 fn lowered_to(fills: [Wh], bound: Wh, floors: [Wh]) -> List<Wh> {
@@ -311,10 +243,10 @@ fn lowered_to(fills: [Wh], bound: Wh, floors: [Wh]) -> List<Wh> {
 }
 
 // Whether one more watt in this hour would get the cars more.
-fn Outlook.is_bottleneck(self, powers: [Int], hour: Size) -> Bool {
-  var raised = copy powers
-  raised[hour] += 1
-  @served_at(raised) > @served_at(powers)
+fn Outlook.is_bottleneck(self, hours: [Stretch], hour: Size) -> Bool {
+  var raised = copy hours
+  raised[hour].watts += 1
+  supply.delivered(raised, @demands) > supply.delivered(hours, @demands)
 }
 
 // Each hour's fill, from this one to the last deadline. They start at their days' caps, and go down
@@ -324,10 +256,10 @@ pub fn Outlook.hour_fills(self, caps: DayCaps) -> List<Wh> {
   claim result.size > 0 and min(caps.today, @month.usual_cap(@day)) <= result[0] <= caps.today
 
   // Holding hours down costs the cars nothing.
-  claim @served_at(@powers(result)) == @served_at(@powers(@by_hour(caps)))
+  claim @served(result) == @served(@by_hour(caps))
 
   var fills = @by_hour(caps), floors = @by_hour(@usual_caps())
-  most = @served_at(@powers(fills))
+  most = @served(fills)
 
   // `one_step_short` has the fills lowered a watt-hour further than the cars can bear, which shows
   // the hours to pin. A cap that sets a new peak is as low as it can be already, so the first round
@@ -347,16 +279,15 @@ pub fn Outlook.hour_fills(self, caps: DayCaps) -> List<Wh> {
     invariant floors.size == fills.size and least <= floors[0]
     invariant every fill in fills { fill <= caps.highest() }
 
-    powers = @powers(one_step_short)
+    hours = supply.by_hour(self, one_step_short)
     for hour in 0..fills.size {
       invariant floors.size == fills.size and least <= floors[0]
 
-      if @is_bottleneck(powers, hour) { floors[hour] = fills[hour] }
+      if @is_bottleneck(hours, hour) { floors[hour] = fills[hour] }
     }
 
-    bound = search.lowest(caps.highest(), tried => {
-      @served_at(@powers(lowered_to(fills, tried, floors))) == most
-    })
+    bound =
+      search.lowest(caps.highest(), tried => @served(lowered_to(fills, tried, floors)) == most)
 
     fills = lowered_to(fills, bound, floors)
     if bound == 0 { return fills }
@@ -364,19 +295,10 @@ pub fn Outlook.hour_fills(self, caps: DayCaps) -> List<Wh> {
   }
 }
 
-// Whether every demand can be met with no hour above the usual peak. A charger reports whole
-// watt-hours, so what's left of a need is rounded up, and the energy here is too.
+// Whether every demand can be met with no hour above the usual peak.
 fn Outlook.fits_under_usual_peak(self) -> Bool {
   usual = @usual_caps()
-  var timetable = Timetable()
-  for demand in @demands {
-    var window = demand.window(end => @joules_until(usual, end))
-    window.end += joules_per_wh - 1
-    wanted = demand.wh * joules_per_wh
-    if timetable.serve(window, wanted) < wanted { return false }
-  }
-
-  true
+  supply.meets(supply.by_day(self, usual.today, usual.tomorrow), @demands)
 }
 
 pub fn Outlook.offer(self) -> Offer {
@@ -416,5 +338,5 @@ pub fn Outlook.offer(self) -> Offer {
 
   fill = if @fits_under_usual_peak() { @month.usual_cap(@day) } else { @hour_fills(@day_caps())[0] }
 
-  charging.offer(@month, @day, @hour, @loads_now(), fill)
+  charging.offer(@month, @day, @hour, @loads_at(0), fill)
 }

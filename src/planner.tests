@@ -13,7 +13,9 @@ fn Outlook.set_hours_to_midnight(edit self, hours: Int) {
   @daytime_tomorrow = daytime_before(hours + 24)
 }
 
-fn Outlook.shares(self, caps: DayCaps) -> List<Int> { @schedule(@powers(@hour_fills(caps))).0 }
+fn Outlook.shares(self, caps: DayCaps) -> List<Int> {
+  supply.schedule(supply.by_hour(self, @hour_fills(caps)), @demands).shares
+}
 
 // It's 22:00 on the day after the listed ones, and the car has to be ready at 07:00. In the
 // last of those nine hours, the house is taken to be at its usual peak.

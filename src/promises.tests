@@ -4,9 +4,9 @@ import ./allowance { Month }
 import ./charging { Hour, Loads }
 import ./forecast
 import ./helpers { Margin, Tariff }
-import ./planner { Demand, Outlook }
+import ./planner { Outlook }
 import ./readings { Usage }
-import ./timetable { Span }
+import ./timetable { Demand, Span }
 import ./units { Wh }
 
 type Hundreds = Int where 0 <= it <= 120
