@@ -10,7 +10,8 @@ import ./calendar { seconds_per_hour }
 import ./charging { Hour, final_wh }
 import ./forecast
 import ./needs { Need }
-import ./planner { Outlook }
+import ./outlook { Outlook }
+import ./planner
 import ./state { Household, State, Wait, database }
 import ./timetable { Demand, Span }
 import ./units { Kilo, Nok, WattsPerAmp }
@@ -184,7 +185,7 @@ fn limit_at(state: State, viewer: Viewer, now: Moment) -> LimitReply {
 
 fn describe_limit(situation: Situation) -> LimitReply {
   Situation { now, outlook, open_needs, watts_per_amp } = situation
-  (offer, hour) = (outlook.offer(), outlook.hour)
+  (offer, hour) = (planner.offer(outlook), outlook.hour)
   step = watts_per_amp.map(per_amp => {
     Steps(offer.watts, hour.unmetered_from(), outlook.night_loads.charger, per_amp).at(hour.elapsed)
   })

@@ -2,7 +2,9 @@
 import ./allowance { Month }
 import ./calendar { seconds_per_hour }
 import ./charging { Hour }
-import ./planner { Outlook }
+import ./day_caps
+import ./hour_fills
+import ./outlook { Outlook }
 import ./supply { Schedule }
 import ./tariff { TierNumber }
 import ./units { Nok, Wh, joules_per_wh }
@@ -20,8 +22,8 @@ pub data PlannedHour { room: Wh?, charge: Int }
 pub data Plan { shares: List<Int>, shortfall: Int, hours: List<PlannedHour> }
 
 pub fn plan(outlook: Outlook) -> Plan {
-  caps = outlook.day_caps()
-  by_hour = supply.by_hour(outlook, outlook.hour_fills(caps))
+  caps = day_caps.choose(outlook)
+  by_hour = supply.by_hour(outlook, hour_fills.choose(outlook, caps))
   Schedule { shares, charges } = supply.schedule(by_hour, outlook.demands)
   planned = shares.sum()
   (tomorrows_month, tomorrow) = outlook.tomorrow(caps.today)
@@ -48,7 +50,7 @@ fn wanted(outlook: Outlook) -> Int { outlook.demands.sum(demand => demand.wh) }
 pub fn held_back(outlook: Outlook, plan: Plan) -> Int {
   if not outlook.keeps_a_level() { return 0 }
   unkept = outlook.with_no_level()
-  max(unkept.delivered(unkept.day_caps()) - plan.shares.sum(), 0)
+  max(day_caps.delivered(unkept, day_caps.choose(unkept)) - plan.shares.sum(), 0)
 }
 
 // This hour's room and the plan's totals, as they would be if the owner made one agreement.
@@ -75,7 +77,7 @@ fn upgrades_in(outlook: Outlook, is_next_month: Bool) -> List<Upgrade> {
   for tier in in_force + 1..=month.tiers.size {
     changed.agree(is_next_month, TierNumber(tier))
     extra_fee = month.fee(tier) - month.fee(in_force)
-    (room, planned) = (room_now(changed), changed.delivered(changed.day_caps()))
+    (room, planned) = (room_now(changed), day_caps.delivered(changed, day_caps.choose(changed)))
     shortfall = wanted(outlook) - planned
     found.push(Upgrade { is_next_month, tier, extra_fee, room, planned, shortfall })
   }

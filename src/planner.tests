@@ -1,6 +1,10 @@
-import ./allowance { month_of, peak_to_keep }
+import ./allowance { Month, month_of, peak_to_keep }
+import ./charging { Hour, Loads }
+import ./day_caps { DayCaps }
 import ./readings { Usage }
-import ./units { Watts }
+import ./supply
+import ./timetable { Demand, Span }
+import ./units { Watts, Wh }
 
 // 06:00 to 22:00 of a day that ends this many hours from now.
 fn daytime_before(hours_to_midnight: Int) -> Span {
@@ -14,7 +18,7 @@ fn Outlook.set_hours_to_midnight(edit self, hours: Int) {
 }
 
 fn Outlook.shares(self, caps: DayCaps) -> List<Int> {
-  supply.schedule(supply.by_hour(self, @hour_fills(caps)), @demands).shares
+  supply.schedule(supply.by_hour(self, hour_fills.choose(self, caps)), @demands).shares
 }
 
 // It's 22:00 on the day after the listed ones, and the car has to be ready at 07:00. In the
@@ -34,49 +38,49 @@ pub fn evening(earlier_peaks: [Wh], wh: Wh, usual_peak: Watts = 3_000) -> Outloo
 }
 
 test "a small need raises no peak" {
-  expect evening([4_000, 4_000, 3_500], 10_000).day_caps()
+  expect day_caps.choose(evening([4_000, 4_000, 3_500], 10_000))
     == DayCaps { today: 3_500, tomorrow: 3_500 }
 }
 
 test "a larger need is spread evenly over the night" {
   outlook = evening([3_000, 3_000], 8 * 4_000 + 2_000)
-  expect outlook.day_caps() == DayCaps { today: 5_000, tomorrow: 5_000 }
+  expect day_caps.choose(outlook) == DayCaps { today: 5_000, tomorrow: 5_000 }
 }
 
 test "when headroom is short, it goes to the day that has more of the night" {
   outlook = evening([3_000, 3_000], 70_000)
-  expect outlook.day_caps() == DayCaps { today: 3_000, tomorrow: 8_999 }
-  expect outlook.shares(outlook.day_caps()) == [2 * 2_000 + 6 * 7_999 + 5_999]
+  expect day_caps.choose(outlook) == DayCaps { today: 3_000, tomorrow: 8_999 }
+  expect outlook.shares(day_caps.choose(outlook)) == [2 * 2_000 + 6 * 7_999 + 5_999]
 }
 
 test "a peak that's set today is used until midnight, which spares tomorrow" {
   var outlook = evening([3_000, 3_000], 12_000 + 6 * 2_500 + 500)
   outlook.month.peaks[2] = 7_000
-  expect outlook.day_caps() == DayCaps { today: 7_000, tomorrow: 3_500 }
+  expect day_caps.choose(outlook) == DayCaps { today: 7_000, tomorrow: 3_500 }
 }
 
 test "a new month starts with all of its headroom" {
   outlook = evening(List.filled(30, Wh(4_999)), 90_000)
-  expect outlook.day_caps() == DayCaps { today: 5_001, tomorrow: 8_999 }
+  expect day_caps.choose(outlook) == DayCaps { today: 5_001, tomorrow: 8_999 }
 }
 
 test "tomorrow isn't promised headroom that the house will use in the rest of this hour" {
   hour = Hour { usage: Usage { wh: 5_000, seconds: 1_800 }, elapsed: 1_800 }
   var outlook = Outlook { ..evening([3_000, 3_000], 90_000), hour }
   outlook.month.peaks[2] = 5_000
-  expect outlook.day_caps() == DayCaps { today: 5_500, tomorrow: 6_499 }
+  expect day_caps.choose(outlook) == DayCaps { today: 5_500, tomorrow: 6_499 }
 }
 
 test "a lone car gets the last watt-hour, however little it's worth" {
   var outlook = Outlook { ..evening([3_996, 3_000], 0), hour: Hour { elapsed: 1_800 } }
   outlook.demands = [Demand { wh: 90_000, due: 3_600 }]
-  expect outlook.offer().wh == (8_003 - 1_000) / 2
+  expect offer(outlook).wh == (8_003 - 1_000) / 2
 }
 
 test "the earliest deadline is served first" {
   var outlook = evening([5_000, 5_000, 4_999], 0)
   outlook.demands = [Demand { wh: 9_000, due: 2 * 3_600 }, Demand { wh: 9_000, due: 9 * 3_600 }]
-  expect outlook.shares(outlook.day_caps()) == [7_998, 9_000]
+  expect outlook.shares(day_caps.choose(outlook)) == [7_998, 9_000]
 }
 
 test "a demand that hasn't begun leaves the hours before it to one that's due later" {
@@ -85,7 +89,7 @@ test "a demand that hasn't begun leaves the hours before it to one that's due la
     Demand { wh: 9_000, from: 3_600, due: 2 * 3_600 },
     Demand { wh: 90_000, due: 3 * 3_600 },
   ]
-  expect outlook.shares(outlook.day_caps()) == [3_999, 2 * 3_999]
+  expect outlook.shares(day_caps.choose(outlook)) == [3_999, 2 * 3_999]
 }
 
 test "a demand that begins tomorrow raises tomorrow, and today only as far as others need" {
@@ -95,19 +99,19 @@ test "a demand that begins tomorrow raises tomorrow, and today only as far as ot
     Demand { wh, due: 2 * 3_600 },
     Demand { wh: 20_000, from: 3 * 3_600, due: 7 * 3_600 },
   ]
-  expect outlook.day_caps() == DayCaps { today, tomorrow: 6_000 }
+  expect day_caps.choose(outlook) == DayCaps { today, tomorrow: 6_000 }
 }
 
 test "a demand only fits under the usual peak in the time after it begins" {
   var outlook = evening([3_000, 3_000], 0)
   outlook.demands = [Demand { wh: 4_000, from: 3_600, due: 3 * 3_600 }]
-  expect outlook.fits_under_usual_peak()
+  expect fits_under_usual_peak(outlook)
   outlook.demands[0].wh = 5_000
-  expect not outlook.fits_under_usual_peak()
+  expect not fits_under_usual_peak(outlook)
 
   // Even so, it has no use for this hour.
-  expect outlook.hour_fills(outlook.day_caps()) == [3_000, 3_500, 3_500]
-  expect outlook.offer().watts == 2_000
+  expect hour_fills.choose(outlook, day_caps.choose(outlook)) == [3_000, 3_500, 3_500]
+  expect offer(outlook).watts == 2_000
 }
 
 test "a demand that begins in mid-hour isn't promised half a watt-hour too much" {
@@ -151,9 +155,9 @@ fn Night.house_in(self, hour: Int) -> Int {
 
 test "the house's own draw is reckoned with on both days, even if its usual peak is given as 0" {
   night = Night { peaks: [21, 0, 0, 0], usual_peak: 0, hours_today: 1, hours_tomorrow: 1, kwh: 11 }
-  expect night.outlook().day_caps() == DayCaps { today: 6_400, tomorrow: 6_499 }
+  expect day_caps.choose(night.outlook()) == DayCaps { today: 6_400, tomorrow: 6_499 }
   after_a_high_peak = Night { ..night, peaks: [0, 0, 70, 0], kwh: 7 }
-  expect after_a_high_peak.outlook().day_caps() == DayCaps { today: 4_000, tomorrow: 3_999 }
+  expect day_caps.choose(after_a_high_peak.outlook()) == DayCaps { today: 4_000, tomorrow: 3_999 }
 }
 
 // The spec's rule, worked out with nothing from the code but the example tiers' thresholds.
@@ -168,7 +172,7 @@ fn with_caps(month: Month, today: Wh, tomorrow: Wh) -> List<Wh> {
 
 test "both days' caps together keep the tier" (night: Night) {
   outlook = night.outlook()
-  caps = outlook.day_caps()
+  caps = day_caps.choose(outlook)
   expect plain_tier(with_caps(outlook.month, caps.today, caps.tomorrow))
     <= max(2, plain_tier(outlook.month.peaks))
 }
@@ -177,7 +181,7 @@ test "no other caps that keep the tier deliver more" (drawn: Night) {
   set_time_limit(120s)
   night = Night { ..drawn, usual_peak: each(0, drawn.usual_peak) }
   outlook = night.outlook()
-  planned = outlook.delivered(outlook.day_caps())
+  planned = day_caps.delivered(outlook, day_caps.choose(outlook))
   tier = max(2, plain_tier(outlook.month.peaks))
 
   // The house alone brings these two days, and the ones after them, to its usual peak.
@@ -201,7 +205,7 @@ test "no other caps that keep the tier deliver more" (drawn: Night) {
 test "a charger that follows its limits gets what was planned, in the same tier" (night: Night) {
   set_time_limit(120s)
   var outlook = night.outlook(), charged = 0
-  promised = outlook.delivered(outlook.day_caps())
+  promised = day_caps.delivered(outlook, day_caps.choose(outlook))
   var tier = max(2, plain_tier(outlook.month.peaks))
 
   hours = night.hours_today + night.hours_tomorrow
@@ -214,7 +218,7 @@ test "a charger that follows its limits gets what was planned, in the same tier"
       outlook.hour = Hour { usage: Usage { wh: used, seconds: elapsed }, elapsed }
       wh = max(night.kwh * 1_000 - charged, 0)
       outlook.demands = [Demand { wh, due: (hours - hour) * 3_600 }]
-      drawn = outlook.offer().watts / 2
+      drawn = offer(outlook).watts / 2
       charged += drawn
       used += drawn + night.house_in(hour) / 2
       outlook.month.peaks[outlook.day] = max(outlook.month.peaks[outlook.day], used)
@@ -232,9 +236,9 @@ test "a charger that follows its limits gets what was planned, in the same tier"
 test "a tier that the house makes unavoidable by day is the charger's from that reading on" {
   night = Night { peaks: [70, 69, 0, 0], usual_peak: 22, hours_today: 3, hours_tomorrow: 0, kwh: 3 }
   var outlook = night.outlook()
-  expect outlook.offer().watts == 0
+  expect offer(outlook).watts == 0
 
   outlook.hour = Hour { usage: Usage { wh: 1_100, seconds: 1_800 }, elapsed: 1_800 }
   outlook.month.peaks[3] = 1_100
-  expect outlook.month.tier_in_force() == 3 and outlook.offer().watts > 0
+  expect outlook.month.tier_in_force() == 3 and offer(outlook).watts > 0
 }

@@ -2,9 +2,11 @@
 // and with a plain search.
 import ./allowance { Month }
 import ./charging { Hour, Loads }
+import ./day_caps
 import ./forecast
 import ./helpers { Margin, Tariff }
-import ./planner { Outlook }
+import ./outlook { Outlook }
+import ./planner
 import ./readings { Usage }
 import ./timetable { Demand, Span }
 import ./units { Wh }
@@ -139,7 +141,7 @@ fn share_out(edit cars: List<Car>, now: Int, offered: Int) -> Int {
 
 fn Drive.take_step(edit self) {
   step = @occasion.pace.seconds
-  offered = @outlook().offer().watts * step
+  offered = planner.offer(@outlook()).watts * step
   left = share_out(edit @cars, @now, offered)
 
   (month, day) = @today()
@@ -273,7 +275,7 @@ fn Drive.delivered_at(self, today: Int, tomorrow: Int) -> Int {
 
 fn expect_no_better_caps(occasion: Occasion) {
   drive = Drive(Occasion { ..occasion, used_in_first_step: none })
-  caps = drive.outlook().day_caps()
+  caps = day_caps.choose(drive.outlook())
   expect drive.leaves_margin(caps.today, caps.tomorrow, later: 0)
 
   planned = forecast.plan(drive.outlook()).shares.sum()
@@ -341,12 +343,12 @@ fn expect_no_hour_too_high(occasion: Occasion) {
   }
 
   drive = Drive(Occasion { ..occasion, wishes, used_in_first_step: none })
-  (plan, caps) = (forecast.plan(drive.outlook()), drive.outlook().day_caps())
+  (plan, caps) = (forecast.plan(drive.outlook()), day_caps.choose(drive.outlook()))
   (planned, usual) = (plan.shares.sum(), max(occasion.usual_peak, occasion.house) * 100)
   expect planned == drive.delivered_at(caps.today, caps.tomorrow)
 
   // The limit fills this hour to the usual peak, or as far as the plan does.
-  expect drive.outlook().offer().watts
+  expect planner.offer(drive.outlook()).watts
     <= max(usual - drive.house_at(drive.now), plan.hours[0].charge + notch)
 
   filled = List.filled_by(plan.hours.size, hour => {

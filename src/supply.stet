@@ -1,7 +1,7 @@
 // What the charger can deliver today and tomorrow. Times are counted as in an `Outlook`.
 import ./calendar { seconds_per_hour }
 import ./charging { Hour, Powers }
-import ./planner { Outlook }
+import ./outlook { Outlook }
 import ./timetable { Demand, Span, Timetable }
 import ./units { Wh, joules_per_wh }
 
