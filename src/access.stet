@@ -5,10 +5,9 @@ import time { Date, YearMonth }
 import server/http
 import server/private_rows { Private, Reader }
 import server/saved_state { Tx }
-import ./allowance { Month }
-import ./calendar { Seconds, max_hours_per_day }
+import ./calendar { Seconds }
 import ./needs { Need }
-import ./readings { Day, Reading }
+import ./readings { Day }
 import ./routines { Progress, Routine }
 import ./state { Agreement, Household, Role, State, Wait }
 
@@ -74,94 +73,22 @@ pub fn Viewer.day(self, state: State, date: Date) -> Day {
   if state.days.get((@home(), date)) is some(stored) { @open(stored) } else { Day {} }
 }
 
-// Saves each reading unless its hour is final or has one that says more. Returns how many it saved.
-pub fn Viewer.record(self, edit state: State, readings: [Reading]) -> Int {
-  claim @changes_own_days_only(old state, state)
-
-  // No hour is lowered, and an hour only changes to a reading that's for it. A final hour doesn't
-  // change at all, and no reading for another is lost.
-  claim @has_filed(readings, old state, state)
-
-  var recorded = 0
-  for done, Reading { date, hour, usage } in readings {
-    invariant @has_filed(readings[..done], old state, state)
-
-    var day = @day(state, date)
-    if not day.record(hour, usage) { continue }
-    state.days.put((@home(), date), Private(@home(), day))
-    recorded += 1
-  }
-
-  recorded
-}
-
 // What's saved of a day, which claims use in place of `day`.
 pub spec fn Viewer.saved_day(self, state: State, date: Date) -> Day {
   stored = state.days.row((@home(), date)) else return Day {}
   stored.read(@reader) else Day {}
 }
 
-spec fn Viewer.has_filed(self, readings: [Reading], before: State, after: State) -> Bool {
-  (every reading in readings {
-    day = @saved_day(after, reading.date)
-    day.is_final[reading.hour] or day.hours[reading.hour].wh >= reading.usage.wh
-  })
-    and (every date: Date {
-      @saved_day(after, date).keeps_final_hours(@saved_day(before, date))
-    })
-    and every date: Date {
-      every hour in 0..max_hours_per_day {
-        (was, now) = (@saved_day(before, date).hours[hour], @saved_day(after, date).hours[hour])
-        now == was or (now.wh >= was.wh and readings.has(Reading { date, hour, usage: now }))
-      }
-    }
-}
-
-spec fn Viewer.changes_own_days_only(self, before: State, after: State) -> Bool {
-  every key: (Text, Date) {
-    after.days.row(key) == before.days.row(key)
-      or (key.0 == @home() and after.days.row(key)?.owner == @home())
-  }
-}
-
 pub spec fn Viewer.saved_household(self, state: State) -> Household? {
   (try state.households.row(@home())).read(@reader)
 }
 
-spec fn Viewer.saved_agreement(self, state: State, month: YearMonth) -> Agreement? {
+pub spec fn Viewer.saved_agreement(self, state: State, month: YearMonth) -> Agreement? {
   (try state.agreements.row((@home(), month))).read(@reader)
 }
 
-// Whether `standing` has this household's settings, its agreement for this very month, and the peak
-// of each of that month's days.
-spec fn Viewer.is_saved_as(self, state: State, month: YearMonth, standing: Month) -> Bool {
-  household = @saved_household(state) else return false
-  standing.tiers == household.tiers
-    and standing.target_tier == household.target_tier
-    and standing.usual_peak == max(household.usual_peak_kw.units, household.house_kw.units)
-    and standing.margin == household.margin_kwh.units
-    and standing.agreed_tier == @saved_agreement(state, month)?.tier
-    and standing.peaks.size == month.last_day().day
-    and every date: Date {
-      if date.year_month() == month {
-        standing.peaks.get(date.day - 1) == @saved_day(state, date).peak()
-      }
-    }
-}
-
-pub fn Viewer.month(self, state: State, month: YearMonth) -> Month {
-  claim succeeds == (@saved_household(state) is not none)
-  claim if succeeds { @is_saved_as(state, month, result) }
-
-  household = @household(state)
-  Month {
-    peaks: calendar.dates_in(month).map(date => @day(state, date).peak()),
-    tiers: household.tiers,
-    target_tier: household.target_tier,
-    agreed_tier: state.agreements.get((@home(), month)).map(stored => @open(stored).tier),
-    usual_peak: allowance.peak_to_keep(household.usual_peak_kw.units, household.house_kw.units),
-    margin: household.margin_kwh.units,
-  }
+pub fn Viewer.agreement(self, state: State, month: YearMonth) -> Agreement? {
+  state.agreements.get((@home(), month)).map(stored => @open(stored))
 }
 
 pub spec fn Viewer.saved_wait(self, state: State) -> Wait? {

@@ -12,6 +12,7 @@ import ./forecast
 import ./needs { Need }
 import ./outlook { Outlook }
 import ./planner
+import ./saved_months { standing_of }
 import ./state { Household, State, Wait, database }
 import ./timetable { Demand, Span }
 import ./units { Kilo, Nok, WattsPerAmp }
@@ -34,9 +35,9 @@ pub fn situation_at(state: State, viewer: Viewer, now: Moment) -> Situation {
   (today, hour_start) = (calendar.date_of(now), calendar.start_of_hour(now))
   usage = viewer.day(state, today).hours[calendar.hour_of_day(now)]
   var outlook = Outlook {
-    month: viewer.month(state, today.year_month()),
+    month: standing_of(state, viewer, today.year_month()),
     day: today.day - 1,
-    next_month: viewer.month(state, calendar.month_after(today)),
+    next_month: standing_of(state, viewer, calendar.month_after(today)),
     hour: Hour {
       usage,
       elapsed: (now - hour_start).seconds(),
@@ -167,7 +168,13 @@ spec fn has_right_amps(limit: LimitReply, state: State, viewer: Viewer, now: Mom
 fn limit_at(state: State, viewer: Viewer, now: Moment) -> LimitReply {
   claim succeeds == (viewer.saved_household(state) is not none)
   claim if succeeds {
-    is_right(result, viewer.month(state, calendar.date_of(now).year_month()), state, viewer, now)
+    is_right(
+      result,
+      standing_of(state, viewer, calendar.date_of(now).year_month()),
+      state,
+      viewer,
+      now,
+    )
   }
 
   claim if succeeds { has_right_amps(result, state, viewer, now) }

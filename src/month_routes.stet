@@ -14,6 +14,7 @@ import ./month_level { MonthLevel }
 import ./needs { Need }
 import ./peaks
 import ./readings { Day }
+import ./saved_months { standing_of }
 import ./state { Agreement, State, database }
 import ./tariff { TierNumber }
 import ./units { Kilo, Nok }
@@ -44,7 +45,7 @@ MonthReply is Json { writes_null = true }
 
 pub fn describe(state: State, viewer: Viewer, month: YearMonth, now: Moment) -> MonthReply {
   metered = calendar.dates_in(month).map(date => viewer.day(state, date))
-  reply_for(month, viewer.month(state, month), metered, now)
+  reply_for(month, standing_of(state, viewer, month), metered, now)
 }
 
 fn reply_for(month: YearMonth, standing: Month, metered: [Day], now: Moment) -> MonthReply {
@@ -102,7 +103,7 @@ pub fn describe_bookings(
 ) -> BookingsReply {
   today = calendar.date_of(now)
   first_day_left = if month == today.year_month() { today.day - 1 } else { 0 }
-  (standing, loads) = (viewer.month(state, month), viewer.household(state).night_loads())
+  (standing, loads) = (standing_of(state, viewer, month), viewer.household(state).night_loads())
   bookings_reply(viewer.bookings_to_come(state, month, now), standing, first_day_left, loads)
 }
 

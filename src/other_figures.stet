@@ -4,6 +4,7 @@ import time { YearMonth }
 import ./access { Viewer }
 import ./calendar
 import ./charging_routes { Situation, situation_at }
+import ./saved_months { standing_of }
 import ./state { Household, State }
 
 // Whether the household has nothing new in `after` but its `watts_per_amp`.
@@ -28,7 +29,8 @@ pub proof fn situation_is_the_same(before: State, after: State, viewer: Viewer, 
 
 proof fn month_is_the_same(before: State, after: State, viewer: Viewer, month: YearMonth) {
   require differs_only_in_amps(before, after, viewer)
-  claim if viewer.month(before, month) returns was and viewer.month(after, month) returns standing {
+  claim if standing_of(before, viewer, month) returns was
+      and standing_of(after, viewer, month) returns standing {
     identical(standing, was)
   }
 }

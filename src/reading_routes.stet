@@ -10,6 +10,7 @@ import ./allowance
 import ./calendar
 import ./readings { BadReading, Reading }
 import ./retries
+import ./saved_readings
 import ./state { Household, State, database }
 import ./units { Kwh }
 import ./waits
@@ -107,7 +108,7 @@ fn record(edit state: State, viewer: Viewer, readings: [SentReading], now: Momen
     checked.push(reading)
   }
 
-  viewer.record(edit state, checked)
+  saved_readings.record(edit state, viewer, checked)
 }
 
 fn receive(caller: SignedIn<Text>, request: Request, sent: Report) -> Response {

@@ -5,6 +5,7 @@ import ./access { Viewer }
 import ./calendar
 import ./charging { Hour }
 import ./forecast
+import ./saved_months { standing_of }
 import ./state { State, Wait }
 import ./units { Wh }
 
@@ -30,7 +31,7 @@ pub fn start_if_lowered(edit state: State, viewer: Viewer, now: Moment, change: 
 fn room_at(state: State, viewer: Viewer, now: Moment) -> Wh? {
   today = calendar.date_of(now)
   usage = viewer.day(state, today).hours[calendar.hour_of_day(now)]
-  forecast.room_in(viewer.month(state, today.year_month()), today.day - 1, Hour { usage })
+  forecast.room_in(standing_of(state, viewer, today.year_month()), today.day - 1, Hour { usage })
 }
 
 fn is_lower(room: Wh?, earlier: Wh?) -> Bool {
