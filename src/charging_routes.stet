@@ -9,10 +9,11 @@ import ./amperes { Amps, Steps }
 import ./calendar { seconds_per_hour }
 import ./charging { Hour, final_wh }
 import ./forecast
-import ./needs { Need }
 import ./outlook { Outlook }
 import ./planner
 import ./saved_months { standing_of }
+import ./saved_needs { AnyNeed }
+import ./saved_routines { bookings_to_come }
 import ./state { Household, State, Wait, database }
 import ./timetable { Demand, Span }
 import ./units { Kilo, Nok, WattsPerAmp }
@@ -26,12 +27,12 @@ pub fn add_routes(edit router: http.Router<Text>) {
 pub data Situation {
   now: Moment,
   outlook: Outlook,
-  open_needs: List<(Text, Need)>,
+  open_needs: List<AnyNeed>,
   watts_per_amp: WattsPerAmp?,
 }
 
 pub fn situation_at(state: State, viewer: Viewer, now: Moment) -> Situation {
-  (household, open_needs) = (viewer.household(state), viewer.open_needs(state, now))
+  (household, open_needs) = (viewer.household(state), saved_needs.open(state, viewer, now))
   (today, hour_start) = (calendar.date_of(now), calendar.start_of_hour(now))
   usage = viewer.day(state, today).hours[calendar.hour_of_day(now)]
   var outlook = Outlook {
@@ -47,21 +48,24 @@ pub fn situation_at(state: State, viewer: Viewer, now: Moment) -> Situation {
     daytime_today: daytime_from(hour_start, today),
     daytime_tomorrow: daytime_from(hour_start, calendar.day_after(today)),
     night_loads: household.night_loads(),
-    demands: open_needs.map(((_, need)) => demand_for(need, now)),
+    demands: open_needs.map(listed => demand_for(listed, now)),
   }
 
   outlook.keep_levels_for(
-    viewer.bookings_to_come(state, today.year_month(), now),
-    viewer.bookings_to_come(state, calendar.month_after(today), now),
+    bookings_to_come(state, viewer, today.year_month(), now),
+    bookings_to_come(state, viewer, calendar.month_after(today), now),
   )
 
   Situation { now, outlook, open_needs, watts_per_amp: household.watts_per_amp }
 }
 
-fn demand_for(need: Need, now: Moment) -> Demand<Size> {
-  hour_start = calendar.start_of_hour(now)
+fn demand_for(listed: AnyNeed, now: Moment) -> Demand<Size> {
+  (need, hour_start) = (listed.need(), calendar.start_of_hour(now))
   var demand = Demand<Size> { wh: need.remaining(), due: (need.due - hour_start).seconds() }
-  if need.from is some(from) and now < from { demand.from = Size((from - hour_start).seconds()) }
+  if listed.begins_at() is some(from) and now < from {
+    demand.from = Size((from - hour_start).seconds())
+  }
+
   demand
 }
 
@@ -197,13 +201,13 @@ fn describe_limit(situation: Situation) -> LimitReply {
     Steps(offer.watts, hour.unmetered_from(), outlook.night_loads.charger, per_amp).at(hour.elapsed)
   })
 
-  served = open_needs.first_where(((_, need)) => need.has_begun(now) and need.remaining() > 0)
+  served = open_needs.first_where(listed => listed.has_begun(now) and listed.need().remaining() > 0)
   LimitReply {
     limit_kw: Kilo.units(offer.watts),
     limit_kwh: Kilo.units(offer.wh),
     limit_a: step?.amps,
     valid_until: calendar.start_of_hour(now) + 1s * (step?.until else seconds_per_hour),
-    need_id: served.map(((id, _)) => id),
+    need_id: served.map(listed => copy listed.id()),
     used_kwh: Kilo.units(hour.usage.wh),
     room_kwh: forecast.room_now(outlook).map(wh => Kilo.units(wh)),
     tier_in_force: outlook.month.tier_in_force(),
@@ -253,9 +257,10 @@ fn describe_plan(situation: Situation) -> PlanReply {
   plan = forecast.plan(outlook)
 
   var needs = List<PlannedNeedReply>()
-  for index, (id, need) in open_needs {
+  for index, listed in open_needs {
+    need = listed.need()
     needs.push(PlannedNeedReply {
-      id,
+      id: listed.id(),
       car: need.car,
       by: need.due,
       planned_kwh: Kilo.units(plan.shares[index]),

@@ -7,6 +7,8 @@ import server/http { Request, Response, SignedIn }
 import server/members
 import server/verbs { Verbs }
 import ./access
+import ./saved_needs
+import ./saved_routines
 import ./state { Role, Seat, database, key_prefix }
 
 pub fn add_routes(edit router: http.Router<Text>) {
@@ -58,8 +60,8 @@ fn revoke(caller: SignedIn<Text>, request: Request, id: Str) -> Response {
     api_keys.revoke(edit tx, :team(viewer.home()), id)  // This fails for another household's key.
     caller_id = "{key_prefix}{id}"
     if state.keys.get(caller_id)?.home == viewer.home() { state.keys.remove(caller_id) }
-    viewer.remove_needs(edit state, need => need.driver == caller_id)
-    viewer.remove_routines_of(edit state, caller_id)
+    saved_needs.remove_one_offs(edit state, viewer, need => need.driver == caller_id)
+    saved_routines.remove_all_of(edit state, viewer, caller_id)
     tx.log_after_commit("key {id} was revoked")
     http.empty(204)
   })

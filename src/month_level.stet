@@ -1,8 +1,8 @@
 // The hourly total that a month's bookings to come call for, which is kept free on its later days.
 import ./allowance { Month }
+import ./bookings { Booking }
 import ./calendar
 import ./charging { Loads, Powers }
-import ./needs { Need }
 import ./search
 import ./timetable { Demand }
 import ./units { Wh, joules_per_wh }
@@ -17,9 +17,9 @@ fn Elapsed.at(moment: Moment) -> Elapsed {
   Elapsed { by_day, by_night: moment.seconds() - by_day }
 }
 
-pub fn demands_of(bookings: [Need]) -> List<Demand<Elapsed>> {
-  bookings.map(need => {
-    from = need.from else panic("a booking has a beginning")
+pub fn demands_of(bookings: [Booking]) -> List<Demand<Elapsed>> {
+  bookings.map(booking => {
+    Booking { from, need, .. } = booking
     Demand<Elapsed> { wh: need.remaining(), from: Elapsed.at(from), due: Elapsed.at(need.due) }
   })
 }

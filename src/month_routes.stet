@@ -8,13 +8,14 @@ import server/private_rows { Private }
 import server/verbs { Verbs }
 import ./access { Viewer }
 import ./allowance { Month }
+import ./bookings { Booking }
 import ./calendar { seconds_per_hour }
 import ./charging { Loads }
 import ./month_level { MonthLevel }
-import ./needs { Need }
 import ./peaks
 import ./readings { Day }
 import ./saved_months { standing_of }
+import ./saved_routines { bookings_to_come }
 import ./state { Agreement, State, database }
 import ./tariff { TierNumber }
 import ./units { Kilo, Nok }
@@ -104,10 +105,10 @@ pub fn describe_bookings(
   today = calendar.date_of(now)
   first_day_left = if month == today.year_month() { today.day - 1 } else { 0 }
   (standing, loads) = (standing_of(state, viewer, month), viewer.household(state).night_loads())
-  bookings_reply(viewer.bookings_to_come(state, month, now), standing, first_day_left, loads)
+  bookings_reply(bookings_to_come(state, viewer, month, now), standing, first_day_left, loads)
 }
 
-fn bookings_reply(to_come: [Need], standing: Month, day: Size, loads: Loads) -> BookingsReply {
+fn bookings_reply(to_come: [Booking], standing: Month, day: Size, loads: Loads) -> BookingsReply {
   (demands, in_force) = (month_level.demands_of(to_come), standing.tier_in_force())
 
   var tiers = List<TierReply>()
@@ -122,7 +123,8 @@ fn bookings_reply(to_come: [Need], standing: Month, day: Size, loads: Loads) -> 
     })
   }
 
-  BookingsReply { count: to_come.size, kwh: Kilo.units(to_come.sum(need => need.wh)), tiers }
+  kwh = Kilo.units(to_come.sum(booking => booking.need.wh))
+  BookingsReply { count: to_come.size, kwh, tiers }
 }
 
 fn show_bookings(caller: SignedIn<Text>, request: Request, month: YearMonth) -> BookingsReply {

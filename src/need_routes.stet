@@ -7,6 +7,7 @@ import server/verbs { Verbs }
 import ./access
 import ./needs { CarName, Need, max_open_needs }
 import ./retries
+import ./saved_needs { AnyNeed }
 import ./state { database }
 import ./units { Kilo, Kwh }
 
@@ -31,23 +32,24 @@ NeedReply is Json { writes_null = true }
 
 data NeedsReply is Json { needs: List<NeedReply> }
 
-fn describe(id: Str, need: Need) -> NeedReply {
+fn describe(listed: AnyNeed) -> NeedReply {
+  need = listed.need()
   NeedReply {
-    id,
+    id: listed.id(),
     car: need.car,
     kwh: Kilo.units(need.wh),
-    from: need.from,
+    from: listed.begins_at(),
     by: need.due,
     delivered_kwh: Kilo.units(need.delivered),
-    routine_id: need.routine_id,
+    routine_id: if listed is :booked(booking) { booking.routine_id } else { none },
   }
 }
 
 fn list(caller: SignedIn<Text>, request: Request) -> NeedsReply {
   now = Clock.now()
   database.read(request, state => {
-    open = access.viewer_for(state, caller, :see_needs).open_needs(state, now)
-    NeedsReply { needs: open.map(((id, need)) => describe(id, need)) }
+    open = saved_needs.open(state, access.viewer_for(state, caller, :see_needs), now)
+    NeedsReply { needs: open.map(describe) }
   })
 }
 
@@ -63,7 +65,7 @@ fn create(caller: SignedIn<Text>, request: Request, new: NewNeed) -> Response {
       code: "bad_deadline",
     )
 
-    viewer.remove_needs(edit state, need => not need.is_open(tx.now))
+    saved_needs.remove_one_offs(edit state, viewer, need => not need.is_open(tx.now))
     if state.needs.count_under(viewer.home()) >= max_open_needs {
       fail error.conflict("the household has too many open needs", code: "too_many_needs")
     }
@@ -71,7 +73,7 @@ fn create(caller: SignedIn<Text>, request: Request, new: NewNeed) -> Response {
     id = tx.new_id()
     need = Need { driver: tx.user_id, car: new.car, wh: new.kwh.units, due: new.by }
     state.needs.insert((viewer.home(), id), Private(viewer.home(), need))
-    http.json_of(201, describe(id, need))
+    http.json_of(201, describe(:one_off(id, need)))
   })
 }
 
@@ -79,9 +81,9 @@ fn cancel(caller: SignedIn<Text>, request: Request, id: Str) -> Response {
   retries.count(request, caller, :ask_for_charge)
   database.write(request, caller, (state, tx) => {
     viewer = access.writer_for(state, tx, :ask_for_charge)
-    need = viewer.need(state, id, tx.now)
-    viewer.permit_canceling(need)
-    viewer.cancel(edit state, id, need, tx.now)
+    found = saved_needs.find(state, viewer, id, tx.now)
+    viewer.permit_canceling(found.need())
+    saved_needs.cancel(edit state, viewer, found, tx.now)
     http.empty(204)
   })
 }
@@ -91,9 +93,8 @@ data Delivery is Json { kwh: Kwh }
 fn report_delivery(caller: SignedIn<Text>, request: Request, id: Str, sent: Delivery) -> Response {
   database.write(request, retries.unremembered(caller), (state, tx) => {
     viewer = access.writer_for(state, tx, :report_delivery)
-    var need = viewer.need(state, id, tx.now)
-    need.record_delivery(sent.kwh.units)
-    viewer.save_delivery(edit state, id, need, tx.now)
-    http.json_of(200, describe(id, need))
+    var found = saved_needs.find(state, viewer, id, tx.now)
+    saved_needs.record_delivery(edit state, viewer, edit found, sent.kwh.units, tx.now)
+    http.json_of(200, describe(found))
   })
 }

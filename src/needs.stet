@@ -1,4 +1,5 @@
 // The charge that a driver wants by morning.
+import server/store
 import ./calendar
 import ./units { Wh }
 
@@ -6,19 +7,12 @@ pub const max_open_needs = 20
 
 pub type CarName = Text where it.size <= 100
 
-// `driver` is the id of the caller who asked. Only a routine's booking has a `from` and a
-// `routine_id`.
-pub data Need {
-  driver: Text,
-  car: CarName,
-  wh: Wh,
-  due: Moment,
-  delivered: Wh = 0,
-  from: Moment? = none,
-  routine_id: Text? = none,
-}
+// `driver` is the id of the caller who asked. A one-off need is saved as just this, and a routine's
+// is part of a `Booking`.
+pub data Need { driver: Text, car: CarName, wh: Wh, due: Moment, delivered: Wh = 0 }
 
-pub fn Need.has_begun(self, now: Moment) -> Bool { (@from else now) <= now }
+// Earlier builds saved these two fields, which were none in every row.
+pub Need is store.Row { removed = ["from", "routine_id"] }
 
 pub fn Need.is_open(self, now: Moment) -> Bool { now < @due }
 

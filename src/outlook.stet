@@ -2,10 +2,10 @@
 //
 // Times here are seconds from the start of the current hour, so one that's before it is negative.
 import ./allowance { Month }
+import ./bookings { Booking }
 import ./calendar { seconds_per_hour }
 import ./charging { Hour, Loads }
 import ./month_level { MonthLevel }
-import ./needs { Need }
 import ./tariff { TierNumber }
 import ./timetable { Demand, Span }
 import ./units { Wh }
@@ -29,7 +29,7 @@ pub fn Outlook.is_last_day(self) -> Bool { @day + 1 == @month.peaks.size }
 pub fn Outlook.last_due(self) -> Size { @demands.last()?.due else 0 }
 
 // Sets the levels from this month's bookings to come, and the next month's.
-pub fn Outlook.keep_levels_for(edit self, to_come: [Need], next_to_come: [Need]) {
+pub fn Outlook.keep_levels_for(edit self, to_come: [Booking], next_to_come: [Booking]) {
   @level = MonthLevel(month_level.demands_of(to_come), @month, @day, @night_loads)
   if not @is_last_day() { return }
   @next_level = MonthLevel(month_level.demands_of(next_to_come), @next_month, 0, @night_loads)

@@ -9,6 +9,7 @@ import ./calendar { ClockTime }
 import ./needs { CarName }
 import ./retries
 import ./routines { Routine, Weekdays, max_routines }
+import ./saved_routines
 import ./state { database }
 import ./units { Kilo, Kwh }
 
@@ -70,7 +71,7 @@ fn end(caller: SignedIn<Text>, request: Request, id: Str) -> Response {
   database.write(request, caller, (state, tx) => {
     viewer = access.writer_for(state, tx, :ask_for_charge)
     viewer.permit_ending(viewer.routine(state, id))
-    viewer.remove_routine(edit state, id)
+    saved_routines.remove(edit state, viewer, id)
     http.empty(204)
   })
 }

@@ -1,9 +1,7 @@
 // The charge that a driver wants on the same days of every week.
-//
-// Bookings are worked out from their routine whenever they're wanted, so none can be made twice or
-// missed. Only what has happened to one is saved.
 import json { Json }
 import time { Date }
+import ./bookings { Booking }
 import ./calendar { ClockTime }
 import ./needs { CarName, Need }
 import ./units { Wh }
@@ -30,10 +28,8 @@ pub data Routine {
   made: Moment,
 }
 
-pub data Progress { delivered: Wh = 0, is_canceled: Bool = false }
-
 // The booking that's due on `date`, if there's one, before anything has happened to it.
-pub fn Routine.booking(self, routine_id: Str, date: Date) -> Need? {
+pub fn Routine.booking(self, routine_id: Str, date: Date) -> Booking? {
   if not @days.has(Weekday.all[date.weekday() - 1]) { return none }
   due = calendar.when_clocks_show(date, @by)
   if due <= @made { return none }
@@ -43,10 +39,6 @@ pub fn Routine.booking(self, routine_id: Str, date: Date) -> Need? {
     from = calendar.when_clocks_show(calendar.day_before(date), @from)
   }
 
-  Need { driver: @driver, car: @car, wh: @wh, due, from, routine_id: copy routine_id }
+  need = Need { driver: @driver, car: @car, wh: @wh, due }
+  Booking { id: "{routine_id}-{date}", routine_id, date, from, need }
 }
-
-pub fn booking_id(routine_id: Str, date: Date) -> Text { "{routine_id}-{date}" }
-
-// Yesterday's bookings are still known, since a charger's last report comes after the deadline.
-pub fn earliest_date_known(now: Moment) -> Date { calendar.day_before(calendar.date_of(now)) }

@@ -12,7 +12,7 @@ fn times(date: Str, from: Str, by: Str) -> Text {
 
   booking = routine.booking("", Date.parse("2027-{date}") else panic("that's a date"))
     else panic("every day has one")
-  (begins, due) = ("{booking.from else panic("a booking begins")}", "{booking.due}")
+  (begins, due) = ("{booking.from}", "{booking.need.due}")
   "{begins[5..16]} {due[5..16]}"
 }
 

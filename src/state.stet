@@ -5,10 +5,11 @@ import server/api_keys
 import server/private_rows { Private, Reader }
 import server/saved_state { Tx }
 import server/store
+import ./bookings { Progress }
 import ./charging { Loads }
 import ./needs { Need, max_open_needs }
 import ./readings { Day }
-import ./routines { Progress, Routine, max_routines }
+import ./routines { Routine, max_routines }
 import ./tariff { TierNumber, Tiers }
 import ./units { Kw, Margin, WattsPerAmp, default_margin }
 
