@@ -136,7 +136,8 @@ pub fn Viewer.routines(self, state: State) -> List<(Text, Routine)> {
 
 // A booking has no row until something happens to it.
 pub fn Viewer.progress(self, state: State, routine_id: Str, date: Date) -> Progress {
-  state.bookings.get((@home(), routine_id, date)).map(stored => @open(stored)) else Progress {}
+  state.booking_progress.get((@home(), routine_id, date)).map(stored => @open(stored))
+    else Progress {}
 }
 
 fn Viewer.open<T: Copy>(self, stored: Private<T>) -> T {

@@ -50,18 +50,18 @@ pub fn save_progress(
   claim changes_own_progress_only(viewer, old state, state)
 
   home = viewer.home()
-  for key in state.bookings.keys_in(:under((home, booking.routine_id))) {
+  for key in state.booking_progress.keys_in(:under((home, booking.routine_id))) {
     invariant changes_own_progress_only(viewer, old state, state)
 
-    if key.2 < earliest_date_known(now) { state.bookings.remove(key) }
+    if key.2 < earliest_date_known(now) { state.booking_progress.remove(key) }
   }
 
-  state.bookings.put((home, booking.routine_id, booking.date), Private(home, progress))
+  state.booking_progress.put((home, booking.routine_id, booking.date), Private(home, progress))
 }
 
 pub fn remove(edit state: State, viewer: Viewer, id: Str) {
   state.routines.remove((viewer.home(), id))
-  _ = state.bookings.remove_range(:under((viewer.home(), id)))
+  _ = state.booking_progress.remove_range(:under((viewer.home(), id)))
 }
 
 pub fn remove_all_of(edit state: State, viewer: Viewer, driver: Str) {
@@ -77,7 +77,7 @@ pub fn remove_all_of(edit state: State, viewer: Viewer, driver: Str) {
 spec fn changes_own_progress_only(viewer: Viewer, before: State, after: State) -> Bool {
   home = viewer.home()
   every key: (Text, Text, Date) {
-    after.bookings.row(key) == before.bookings.row(key)
-      or (key.0 == home and (after.bookings.row(key)?.owner else home) == home)
+    after.booking_progress.row(key) == before.booking_progress.row(key)
+      or (key.0 == home and (after.booking_progress.row(key)?.owner else home) == home)
   }
 }

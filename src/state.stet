@@ -56,10 +56,12 @@ pub type State {
   pub needs: store.Table<(Text, Text), Private<Need>> = store.Table(),
   pub waits: store.Table<Text, Private<Wait>> = store.Table(),
   pub routines: store.Table<(Text, Text), Private<Routine>> = store.Table(),
-  pub bookings: store.Table<(Text, Text, Date), Private<Progress>> = store.Table(),  // by routine
+
+  // This goes by household, routine and the date that the booking is due.
+  pub booking_progress: store.Table<(Text, Text, Date), Private<Progress>> = store.Table(),
 }
 
-pub State is store.Tables
+pub State is store.Tables { booking_progress as "bookings" }
 
 pub const database = saved_state.Database<State>.new()
 
@@ -81,7 +83,7 @@ pub fn State.remove_member(edit self, edit tx: Tx, _member_id: Str) {
     needs: _,
     waits: _,
     routines: _,
-    bookings: _,
+    booking_progress: _,
   } = self
 
   if not acts_as(@seat_of(tx.user_id), tx.user_id, :owner) { panic("a member is an owner") }
@@ -93,7 +95,7 @@ pub fn State.remove_member(edit self, edit tx: Tx, _member_id: Str) {
   _ = @needs.remove_range(:under(tx.user_id))
   @waits.remove(tx.user_id)
   _ = @routines.remove_range(:under(tx.user_id))
-  _ = @bookings.remove_range(:under(tx.user_id))
+  _ = @booking_progress.remove_range(:under(tx.user_id))
 }
 
 pub State is saved_state.Stored {
@@ -102,7 +104,7 @@ pub State is saved_state.Stored {
   // This runs after every change, whichever route made it. If a rule is broken, nothing is saved.
   fn rules(before: State, after: State, edit tx: Tx) {
     // A new table won't compile until it's listed here.
-    State { households, keys, agreements, days, needs, waits, routines, bookings } = after
+    State { households, keys, agreements, days, needs, waits, routines, booking_progress } = after
     seat = before.seat_of(tx.user_id)
 
     only_owner = households.all_changes(before.households, (home, _, row) => {
@@ -193,7 +195,7 @@ pub State is saved_state.Stored {
     kept_few_routines = tx.keeps_rule("a household's routines are within its quota", few_routines)
     proved require kept_few_routines
 
-    own_bookings = bookings.all_changes(before.bookings, ((home, _, _), _, row) => {
+    own_bookings = booking_progress.all_changes(before.booking_progress, ((home, _, _), _, row) => {
       seat?.home == home and not acts_as(seat, home, :meter) and is_kept_for(row, home)
     })
 

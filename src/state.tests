@@ -34,7 +34,7 @@ fn two_households() -> State {
     state.agreements.put((home, date.year_month()), Private(home, Agreement { tier: 1 }))
     state.needs.put((home, "1"), Private(home, need()))
     state.routines.put((home, "1"), Private(home, routine()))
-    state.bookings.put((home, "1", date), Private(home, Progress {}))
+    state.booking_progress.put((home, "1", date), Private(home, Progress {}))
     state.waits.put(home, Private(home, Wait { since: Moment.epoch() }))
     state.days.put((home, date), Private(home, Day {}))
     state.days.put((home, the_day_before), Private(home, day_with(2_000)))
@@ -169,10 +169,13 @@ test "a household's routines are within its quota" {
 test "bookings are changed by the household's owner, drivers or charger" {
   key = ("ann", "1", date)
   insider = each("ann", "key:ann-driver", "key:ann-charger")
-  expect is_allowed(insider, state => state.bookings.remove(key))
-  expect not is_allowed(insider, state => state.bookings.put(key, Private("bo", Progress {})))
+  expect is_allowed(insider, state => state.booking_progress.remove(key))
+  expect not is_allowed(
+    insider,
+    state => state.booking_progress.put(key, Private("bo", Progress {})),
+  )
   other = each("bo", "key:bo-driver", "key:ann-meter")
-  expect not is_allowed(other, state => state.bookings.remove(key))
+  expect not is_allowed(other, state => state.booking_progress.remove(key))
 }
 
 test "a removed member's rows are deleted, and nobody else's are" {
@@ -183,6 +186,6 @@ test "a removed member's rows are deleted, and nobody else's are" {
   expect state.agreements.all().keys() == [("bo", date.year_month())]
   expect state.needs.all().keys() == [("bo", "1")]
   expect state.routines.all().keys() == [("bo", "1")]
-  expect state.bookings.all().keys() == [("bo", "1", date)]
+  expect state.booking_progress.all().keys() == [("bo", "1", date)]
   expect state.days.all().keys() == [("bo", the_day_before), ("bo", date)]
 }
