@@ -54,7 +54,7 @@ spec fn is_metered(seconds: [Second], at: Int) -> Bool {
 }
 
 // Whether the house kept within its power in second `at`, and the charger within its latest limit.
-// What this asks of the steps is claimed of each reply, in charging_routes.stet.
+// What this asks of the steps is claimed of each reply, in limit_spec.stet.
 spec fn is_followed(home: Home, seconds: [Second], at: Int) -> Bool {
   second = seconds.get(at) else return false
   is_metered(seconds, at)

@@ -14,17 +14,20 @@ import server/saved_state
 import ./access
 import ./accounts
 import ./charging_routes
-import ./following
 import ./household_routes
 import ./key_routes
 import ./month_routes
 import ./need_routes
-import ./other_figures
-import ./privacy
 import ./reading_routes
 import ./retries
 import ./routine_routes
 import ./state { database }
+
+// These hold only proofs. Nothing calls them, but importing them makes their claims part of this
+// program, so that it can't be released unless they're proved.
+import ./amps_change_nothing_else
+import ./following
+import ./privacy
 
 // A saved row can only be read for someone in its household, or to check a change against the
 // rules. That takes these claims and those in src/access.stet. It trusts sign-in, and doesn't hide

@@ -4,10 +4,10 @@
 import time { Date, YearMonth }
 import server/private_rows { Private }
 import ./access { Viewer }
-import ./charging_routes
 import ./household_routes
 import ./month_routes
 import ./readings { Day }
+import ./situation { situation_at }
 import ./state { Agreement, Household, State, Wait }
 
 type Outcome<T, E> = replied(T) | refused(E)
@@ -96,8 +96,8 @@ pub fn changes_no_limit_or_plan(
   claim result
 
   if other_home == viewer.home() { return proof_only(true) }
-  before = outcome(() => charging_routes.situation_at(state, viewer, now))
+  before = outcome(() => situation_at(state, viewer, now))
   apply(edit state, other_home, change)
-  after = outcome(() => charging_routes.situation_at(state, viewer, now))
+  after = outcome(() => situation_at(state, viewer, now))
   proof_only(identical(before, after))
 }

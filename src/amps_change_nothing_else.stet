@@ -1,10 +1,13 @@
-// Proves that `watts_per_amp` changes nothing else that the limit and the plan are made from. The
-// lemma that ends charging_routes.stet goes on to the replies. Nothing calls this code.
+// Proves that `watts_per_amp` changes nothing in the limit or the plan but `limit_a` and
+// `valid_until`. The first lemma goes from the saved rows to the situation, and the last from there
+// to the replies. Nothing calls this code.
 import time { YearMonth }
 import ./access { Viewer }
 import ./calendar
-import ./charging_routes { Situation, situation_at }
+import ./limit_reply { LimitReply, describe_limit }
+import ./plan_reply { describe_plan }
 import ./saved_months { standing_of }
+import ./situation { Situation, situation_at }
 import ./state { Household, State }
 
 // Whether the household has nothing new in `after` but its `watts_per_amp`.
@@ -32,5 +35,13 @@ proof fn month_is_the_same(before: State, after: State, viewer: Viewer, month: Y
   claim if standing_of(before, viewer, month) returns was
       and standing_of(after, viewer, month) returns standing {
     identical(standing, was)
+  }
+}
+
+pub proof fn watts_per_amp_changes_only_the_step(before: Situation, after: Situation) {
+  require identical(after, Situation { ..before, watts_per_amp: after.watts_per_amp })
+  claim describe_plan(after) == describe_plan(before)
+  claim if describe_limit(before) returns was and describe_limit(after) returns limit {
+    limit == LimitReply { ..was, limit_a: limit.limit_a, valid_until: limit.valid_until }
   }
 }
