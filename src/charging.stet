@@ -27,6 +27,11 @@ fn Hour.unmetered_seconds(self) -> Int { seconds_per_hour - @unmetered_from() }
 
 pub fn Hour.room_under(self, total: Wh) -> Wh { max(total - @usage.wh, 0) }
 
+// What the tier leaves of an hour, which is none if the tier has no end.
+pub fn room_in(month: Month, day: Size, hour: Hour) -> Wh? {
+  if month.is_unlimited() { none } else { hour.room_under(month.ceiling(day)) }
+}
+
 // Where the hour is expected to end if the charger draws nothing more.
 pub fn Hour.total_without_charging(self, loads: Loads) -> Int {
   @usage.wh + loads.house * @unmetered_seconds() / seconds_per_hour

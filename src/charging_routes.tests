@@ -3,7 +3,7 @@ import ./helpers {
   Clients, ask, at, charges_in, hours_of, household_at, log_in, no_margin, report, set_up,
   settings_json, skip_to, with_key, with_server,
 }
-import ./units
+import ./units { Kilo }
 
 with scenarios
 
@@ -180,7 +180,7 @@ test "by day, a peak is shared with the higher of the house's two powers" {
   // Each need takes all that sets no new peak.
   (house_kw, kwh, by_day, by_night) = each((1, 28, "4.000", "6.000"), (4, 9, "3.000", "3.000"))
   with_server(() => {
-    ann = set_up("ann", settings_json(house_kw: units.Kilo(house_kw), margin_kwh: "0"))
+    ann = set_up("ann", settings_json(house_kw: Kilo(house_kw), margin_kwh: "0"))
     report(ann, "03-01T07:00", "7")
     skip_to("03-01T21:00")
     need = ask(ann, kwh, "03-02T06:00").text_at("id")

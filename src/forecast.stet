@@ -1,20 +1,12 @@
 // What the night is expected to bring, and what a higher tier would change.
-import ./allowance { Month }
 import ./calendar { seconds_per_hour }
-import ./charging { Hour }
+import ./charging { Hour, room_in }
 import ./day_caps
 import ./hour_fills
 import ./outlook { Outlook }
 import ./supply { Schedule }
 import ./tariff { TierNumber }
 import ./units { Nok, Wh, joules_per_wh }
-
-// What the tier leaves of an hour, which is none if the tier has no end.
-pub fn room_in(month: Month, day: Size, hour: Hour) -> Wh? {
-  if month.is_unlimited() { none } else { hour.room_under(month.ceiling(day)) }
-}
-
-pub fn room_now(outlook: Outlook) -> Wh? { room_in(outlook.month, outlook.day, outlook.hour) }
 
 pub data PlannedHour { room: Wh?, charge: Int }
 
@@ -31,7 +23,7 @@ pub fn plan(outlook: Outlook) -> Plan {
   hours = List.filled_by(charges.size, index => {
     start = index * seconds_per_hour
     room = if index == 0 {
-      room_now(outlook)
+      outlook.room_now()
     } else if start < outlook.midnight {
       room_in(outlook.month, outlook.day, Hour {})
     } else {
@@ -77,7 +69,7 @@ fn upgrades_in(outlook: Outlook, is_next_month: Bool) -> List<Upgrade> {
   for tier in in_force + 1..=month.tiers.size {
     changed.agree(is_next_month, TierNumber(tier))
     extra_fee = month.fee(tier) - month.fee(in_force)
-    (room, planned) = (room_now(changed), day_caps.delivered(changed, day_caps.choose(changed)))
+    (room, planned) = (changed.room_now(), day_caps.delivered(changed, day_caps.choose(changed)))
     shortfall = wanted(outlook) - planned
     found.push(Upgrade { is_next_month, tier, extra_fee, room, planned, shortfall })
   }

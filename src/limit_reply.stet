@@ -3,11 +3,10 @@ import json { Json }
 import ./access { Viewer }
 import ./amperes { Amps, Steps }
 import ./calendar { seconds_per_hour }
-import ./forecast
 import ./limit_spec { has_right_amps, is_right, must_wait }
 import ./planner
 import ./saved_months { standing_of }
-import ./situation { Situation, situation_at }
+import ./situation { Situation, room_at, situation_at }
 import ./state { State }
 import ./units { Kilo }
 
@@ -38,6 +37,9 @@ pub fn limit_at(state: State, viewer: Viewer, now: Moment) -> LimitReply {
 
   claim if succeeds { has_right_amps(result, state, viewer, now) }
 
+  // A wait goes by the very room that the limit shows.
+  claim if succeeds { result.room_kwh?.units == room_at(state, viewer, now) }
+
   situation = situation_at(state, viewer, now)
   prove situation.outlook.hour.is_waiting() == must_wait(state, viewer, now)
   prove viewer.saved_household(state) is some(household)
@@ -64,7 +66,7 @@ pub fn describe_limit(situation: Situation) -> LimitReply {
     valid_until: calendar.start_of_hour(now) + 1s * (step?.until else seconds_per_hour),
     need_id: served.map(listed => copy listed.id()),
     used_kwh: Kilo.units(hour.usage.wh),
-    room_kwh: forecast.room_now(outlook).map(wh => Kilo.units(wh)),
+    room_kwh: outlook.room_now().map(wh => Kilo.units(wh)),
     tier_in_force: outlook.month.tier_in_force(),
   }
 }

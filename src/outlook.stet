@@ -4,7 +4,7 @@
 import ./allowance { Month }
 import ./bookings { Booking }
 import ./calendar { seconds_per_hour }
-import ./charging { Hour, Loads }
+import ./charging { Hour, Loads, room_in }
 import ./month_level { MonthLevel }
 import ./tariff { TierNumber }
 import ./timetable { Demand, Span }
@@ -27,6 +27,8 @@ pub data Outlook {
 pub fn Outlook.is_last_day(self) -> Bool { @day + 1 == @month.peaks.size }
 
 pub fn Outlook.last_due(self) -> Size { @demands.last()?.due else 0 }
+
+pub fn Outlook.room_now(self) -> Wh? { room_in(@month, @day, @hour) }
 
 // Sets the levels from this month's bookings to come, and the next month's.
 pub fn Outlook.keep_levels_for(edit self, to_come: [Booking], next_to_come: [Booking]) {

@@ -2,10 +2,7 @@
 // has lowered an hour's room, it may have drawn far more, so it has to wait for the meter.
 import server/private_rows { Private }
 import ./access { Viewer }
-import ./calendar
-import ./charging { Hour }
-import ./forecast
-import ./saved_months { standing_of }
+import ./situation { room_at }
 import ./state { State, Wait }
 import ./units { Wh }
 
@@ -25,13 +22,6 @@ pub fn start_if_lowered(edit state: State, viewer: Viewer, now: Moment, change: 
   if is_lower(room_at(state, viewer, now), earlier) {
     state.waits.put(viewer.home(), Private(viewer.home(), Wait { since: now }))
   }
-}
-
-// The limit's `room_kwh`, which is none in the top tier.
-fn room_at(state: State, viewer: Viewer, now: Moment) -> Wh? {
-  today = calendar.date_of(now)
-  usage = viewer.day(state, today).hours[calendar.hour_of_day(now)]
-  forecast.room_in(standing_of(state, viewer, today.year_month()), today.day - 1, Hour { usage })
 }
 
 fn is_lower(room: Wh?, earlier: Wh?) -> Bool {
