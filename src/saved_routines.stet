@@ -34,9 +34,10 @@ pub fn bookings_to_come(
 ) -> List<Booking> {
   (first, after) = (month.first_day(), calendar.day_after(month.last_day()))
   (start, end) = (calendar.start_of(first), calendar.start_of(after))
-  bookings_on(state, viewer, first.through(after))
-    .filter(booking => now < booking.from < end and start < booking.need.due)
-    .sorted_by(booking => booking.need.due)
+  var found = bookings_on(state, viewer, first.through(after))
+  found.retain(booking => now < booking.from < end and start < booking.need.due)
+  found.sort_by(booking => booking.need.due)
+  found
 }
 
 // This also drops the routine's rows that nothing reads any more, so it never has more than four.
