@@ -263,3 +263,17 @@ test "a need that gets nothing keeps need_id until it's due, while the limit cli
     }
   })
 }
+
+test "README.md's example gives the figures that it shows" {
+  with_server(() => {
+    Clients { driver, charger, meter, .. } = household_at("01-05T00:10")
+    report(meter, "01-05T00:00", "0.8", 10m)
+    _ = ask(driver, 60, "01-05T06:00")
+    (limit, plan) = (charger.get("/limit"), driver.get("/plan"))
+    expect limit.json_at("limit_kw") == "8.718" and limit.json_at("room_kwh") == "8.199"
+    expect limit.text_at("valid_until") == "2027-01-05T00:00:00.000Z"
+    expect plan.json_at("planned_kwh") == "46.760" and plan.json_at("shortfall_kwh") == "13.240"
+    expect plan.json_at("higher_tiers.0.extra_nok") == "110.00"
+    expect plan.json_at("higher_tiers.0.shortfall_kwh") == "0.000"
+  })
+}
