@@ -37,9 +37,6 @@
 
 ## Other rules
 - An average of exactly 5 kW is in the tier that begins there, so the room ends a watt-hour short.
-- If `house_kw` is above `usual_peak_kw`, that's what is kept for the days to come.
-- A large need can leave later nights with little more than the usual peak or the month's level.
-- Charging goes on if the meter is silent. Peaks that are never reported can break the tier.
 - Days and months are those of Europe/Oslo. The three peaks are always divided by three, so a day
   with no readings counts as 0.
 - Of two readings for one hour, the higher is kept, and of equal ones the later. That also goes for
@@ -56,12 +53,10 @@
   even from a clock that runs ahead. The owner's reading or correction can end one too, and a
   correction that covers less of the hour brings it back.
 - A first `PUT /household` starts no wait. Nor does a new margin, which leaves `room_kwh` as it is.
-- The limit doesn't stop at a need. With no need, it still fills hours to the usual peak, as far as
-  the tier and the margin allow.
+- The limit doesn't stop once a need is met, or when there's none.
 - A peak that's already set is today's, or the month's third if that's higher.
 - The limit reckons in kW, so a car that's on the lower step counts as falling behind. `limit_kw`
-  can then be higher when the charger next asks. For a need that's short, it can also dip by what
-  comes to less than a watt-hour in the rest of the hour, which puts off the higher step.
+  can then be higher when the charger next asks, even for a need that fits under the usual peak.
 - On the two evenings before a month's last day, today stays under the usual peak if that gets the
   cars more by leaving the room to tomorrow. It goes no lower than it would if no level were kept.
 - A booking only raises the limit before the hour in which it begins if other needs have to make way
@@ -73,23 +68,24 @@
   mid-hour.
 - A plan takes today's peak to be at least what the house will draw by itself, but never counts on a
   higher tier that this would make unavoidable.
-- A peak isn't raised above the usual one for less than a watt-hour, which may only be rounding.
+- An hour isn't raised above the usual peak for less than a watt-hour, which may only be rounding.
+  So for a need that's short, `limit_kw` can dip by that much, which puts off the higher step.
 - A need that the charger reports nothing for counts as undelivered, so the limit rises toward the
   ceiling as its deadline nears.
 - Needs add up, even one driver's. A driver cancels only their own, and revoking their key cancels
-  them all. A household has at most 20 whose deadlines haven't passed, besides its bookings.
+  them all. One whose deadline has passed doesn't count toward the household's 20.
 - A booking is its routine's driver's. Of needs that are due together, it ranks as if it was made
   with its routine. It takes deliveries from when it's listed to the end of the day after it's due.
 - As for any need, the midnight that ends tomorrow counts as tomorrow. So a booking that's due on
   Wednesday at 00:00 is listed from Monday.
 - If the clocks' change makes both `from` and `by` mean 03:00, that booking begins the day before.
-- The level shares the charger among the bookings to come, and counts no other need. What one has
-  had before it begins is left out of the level and the shortfall, but not out of `kwh`.
+- The level shares the charger among the bookings to come. What one has had before it begins is left
+  out of the level and the shortfall, but not out of `kwh`.
 - The usual peak limits the level too. After a peak of 10 kWh, with a usual peak of 3, the level is
   at most 1.899, where the tier and the margin alone would allow 2.449.
 - A new target applies at once, and to later months. Changing a tier or its price withdraws every
   agreement. Past months are shown with today's tiers and target.
-- A household has up to 20 tiers that begin at up to 300 kW, and 100 keys. Its three powers are at
+- A household has up to 20 tiers that begin at up to 300 kW, and 100 keys. Each power is at
   most 100 kW, and a reading, a need or a routine at most 1,000 kWh.
 - A write that repeats an `idempotency-key` header within a day gets the first reply. Each caller
   may use 1,000 of those a day, and then gets 429 unless they leave the header out. Making and
