@@ -149,8 +149,9 @@ zone's tables, and say nothing of how long a reply takes or of a request that pa
 
 - **It isn't proved that a car gets its charge, or that the plan is right.** Nor is it proved that
   the limit rises just as far as a need calls for, or that the route gives the planner the right
-  needs and level. Plans for up to four needs are compared with a plain search, and with what each
-  car then gets. Simulated households are also followed through a January and generated days.
+  needs and level and passes on its answer. Plans for up to four needs are compared with a plain
+  search, and with what each car then gets. Simulated households are also followed through a January
+  and through generated days.
 - **Requests and replies** are compared with a plain model of the household, for generated readings,
   corrections, agreements, settings and routines. That's what checks a month's figures, finding the
   bookings, and that the level is the lowest that gets them the most.
