@@ -70,8 +70,16 @@ test "drivers who ask at the same time can't pass the quota" {
     ann = sign_up("ann")
     for _ in 0..19 { expect ask(ann, 1, "03-02T07:00").status() == 201 }
     drivers = List.filled_by(3, _ => with_key(ann, "driver"))
-    statuses =
-      simulate(only: [], () => tasks.map_index(3, i => ask(drivers[i], 1, "03-02T07:00").status()))
-    expect statuses.sorted() == [201, 409, 409]
+
+    // Filling the quota takes most of a run, so each run races for the last place several times.
+    simulate(only: [], () => {
+      for _ in 0..4 {
+        replies = tasks.map_index(3, i => ask(drivers[i], 1, "03-02T07:00"))
+        expect replies.map(reply => reply.status()).sorted() == [201, 409, 409]
+        for reply in replies {
+          if reply.status() == 201 { _ = ann.delete("/needs/{reply.text_at("id")}") }
+        }
+      }
+    })
   })
 }
